@@ -1,0 +1,85 @@
+// What one branch holds of one part, and how much of that it can spare.
+import time { Date }
+import ./amounts { Count, PackSize }
+
+// Units that the supplier will take back up to and including `return_by`.
+pub data Lot { units: Count, return_by: Date }
+
+// Whole packs that the supplier will take back up to and including `return_by`.
+pub data Batch { packs: Count, return_by: Date }
+
+pub data Shelf {
+  minimum: Count = 0,
+  demand: Count = 0,     // the units that the branch expects to sell
+  expired: Count = 0,    // the units whose return window has closed
+  lots: List<Lot> = [],  // the other units, with one lot for each date, soonest first
+}
+
+// Adds units to the shelf. They can still go back on the day of `return_by` itself.
+pub fn Shelf.add(edit self, units: Count, return_by: Date, today: Date) {
+  if units == 0 { return }
+  if return_by < today {
+    @expired += units
+    return
+  }
+
+  at = @lots.partition_point(lot => lot.return_by < return_by)
+  if at < @lots.size and @lots[at].return_by == return_by {
+    @lots[at].units += units
+  } else {
+    @lots.insert(at, Lot { units, return_by })
+  }
+}
+
+fn Shelf.in_window(self) -> Count { @lots.sum(lot => lot.units) }
+
+pub fn Shelf.on_hand(self) -> Count { @expired + @in_window() }
+
+// The stock that lets the branch meet its demand and still have its minimum.
+fn Shelf.target(self) -> Count { @minimum + @demand }
+
+pub fn Shelf.surplus(self) -> Count { max(@on_hand() - @target(), 0) }
+
+pub fn Shelf.shortfall(self) -> Count { max(@target() - @on_hand(), 0) }
+
+// The part of the shortfall that's needed just to reach the minimum.
+pub fn Shelf.below_minimum(self) -> Count { max(@minimum - @on_hand(), 0) }
+
+// The part of the surplus that can't go back, as it's too old or doesn't make up a pack.
+pub fn Shelf.unreturnable(self, pack_size: PackSize) -> Count {
+  @surplus() - @eligible_packs(pack_size, 0) * pack_size
+}
+
+// The packs that could go back once `sent` units have gone to other branches. Those are the oldest
+// units, and the branch may keep expired ones for itself, so neither uses up a lot needlessly.
+fn Shelf.eligible_packs(self, pack_size: PackSize, sent: Count) -> Count {
+  require sent <= @surplus()
+
+  min(@surplus() - sent, @in_window()) / pack_size
+}
+
+// Makes the eligible packs from the oldest units that are left inside the window, soonest first.
+// A pack that spans several lots has to go back by the date of its oldest unit.
+pub fn Shelf.batches(self, pack_size: PackSize, sent: Count) -> List<Batch> {
+  require sent <= @surplus()
+  claim result.sum(batch => batch.packs) == min(@surplus() - sent, @in_window()) / pack_size
+  claim every batch in result { @lots.any(lot => lot.return_by == batch.return_by) }
+
+  eligible = @eligible_packs(pack_size, sent)
+  var batches = List<Batch>(), packed = 0
+  var units_so_far = min(@expired - sent, 0)  // What was sent from the lots isn't there to pack.
+  for at, lot in @lots {
+    invariant units_so_far == min(@expired - sent, 0) + @lots[..at].sum(each => each.units)
+    invariant packed == max(min(units_so_far.ceil_div(pack_size), eligible), 0)
+    invariant packed == batches.sum(batch => batch.packs)
+
+    units_so_far += lot.units
+    begun = min(units_so_far.ceil_div(pack_size), eligible)
+    if begun > packed {
+      batches.push(Batch { packs: begun - packed, return_by: lot.return_by })
+      packed = begun
+    }
+  }
+
+  batches
+}
