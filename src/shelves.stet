@@ -15,6 +15,12 @@ pub data Shelf {
   lots: List<Lot> = [],  // the other units, with one lot for each date, soonest first
 }
 
+// The units that a branch has beyond its minimum and its demand. It's negative if the branch is
+// short.
+pub spec fn Shelf.excess(self) -> Int {
+  @expired + @lots.sum(lot => lot.units) - @minimum - @demand
+}
+
 // Adds units to the shelf. They can still go back on the day of `return_by` itself.
 pub fn Shelf.add(edit self, units: Count, return_by: Date, today: Date) {
   if units == 0 { return }
