@@ -3,10 +3,10 @@
 pub type Count = Int where it >= 0
 pub type PackSize = Int where it >= 1
 
-type Hundredths = Decimal(2)
+pub type Hundredths = Decimal(2)
 pub type Money = Hundredths where it >= 0
 
-type TenThousandths = Decimal(4)
+pub type TenThousandths = Decimal(4)
 pub type Percent = TenThousandths where 0 <= it <= 100
 
 // 100%, in the units that a Percent is stored in.

@@ -1,0 +1,170 @@
+// Shares one supplier's allowance among the packs that branches could send back.
+import time { Date }
+import ./amounts { Count, Money, PackSize, Percent }
+
+// The terms on which a supplier takes a part back.
+pub data Terms { pack_size: PackSize, pack_cost: Money, restocking_fee: Percent }
+
+// Eligible packs of one part at one branch, which have to go back by one date.
+pub data Offer { branch: Text, part: Text, terms: Terms, packs: Count, return_by: Date }
+
+// The packs of an offer that go back, on the branch's `own` allowance or on what was `pooled`.
+pub data Award { offer: Offer, own: Count, pooled: Count = 0 } where own + pooled <= offer.packs
+
+pub fn Award.packs(self) -> Count { @own + @pooled }
+
+pub spec fn Award.cents(self) -> Int { (@own + @pooled) * @offer.terms.pack_cost.units }
+
+spec fn Award.pack_cents(self) -> Int { @offer.terms.pack_cost.units }
+
+spec fn Award.leaves_packs(self) -> Bool { @own + @pooled < @offer.packs }
+
+pub spec fn spent(awards: [Award]) -> Int { awards.sum(award => award.cents()) }
+
+pub spec fn spent_by(awards: [Award], branch: Str) -> Int {
+  awards.sum(award => if award.offer.branch == branch { award.cents() } else { 0 })
+}
+
+spec fn own_spent_by(awards: [Award], branch: Str) -> Int {
+  awards.sum(award => if award.offer.branch == branch { award.own * award.pack_cents() } else { 0 })
+}
+
+// A branch that bought nothing has earned nothing.
+pub spec fn cents_of(amounts: Map<Text, Money>, branch: Str) -> Int {
+  if amounts.get(branch) is some(amount) { amount.units } else { 0 }
+}
+
+// Returns an award for each offer, most urgent first. Each branch first spends what it `earned` on
+// its own packs. All that's left of the allowance is then pooled, for any branch's packs.
+pub fn share(allowance: Money, earned: Map<Text, Money>, offers: [Offer]) -> List<Award> {
+  proved require earned.values().sum(amount => amount.units) <= allowance.units
+  claim is_permutation(result.map(award => award.offer), offers)
+  claim spent(result) <= allowance.units
+  claim every branch: Text { own_spent_by(result, branch) <= cents_of(earned, branch) }
+
+  // A pack stays behind only if it fits neither in what its branch has left of its earnings, nor in
+  // what's left of the whole allowance.
+  claim every award in result {
+    if award.leaves_packs() {
+      spent_by(result, award.offer.branch) + award.pack_cents()
+          > cents_of(earned, award.offer.branch)
+        and spent(result) + award.pack_cents() > allowance.units
+    }
+  }
+
+  // A pack overtakes a more urgent one that wanted the same money only by being cheaper.
+  claim every urgent in result {
+    every later in result {
+      if urgent.offer.return_by < later.offer.return_by and overtakes(later, urgent) {
+        later.pack_cents() < urgent.pack_cents()
+      }
+    }
+  }
+
+  var awards = spend_earned(earned, in_order_of_urgency(offers))
+  spend_pool(edit awards, allowance - awards.sum(award => award.offer.terms.pack_cost * award.own))
+  awards
+}
+
+// Whether `later` got money that `urgent` could have had, from the pool or from their one branch.
+spec fn overtakes(later: Award, urgent: Award) -> Bool {
+  urgent.leaves_packs()
+    and (later.pooled > 0 or (later.own > 0 and later.offer.branch == urgent.offer.branch))
+}
+
+// Among packs that are due on one day, a lower fee brings more credit for the same allowance, and
+// dearer packs go first because cheap ones are better at filling what's left.
+fn in_order_of_urgency(offers: [Offer]) -> List<Offer> {
+  offers.sorted_by(
+    offer => (
+      offer.return_by,
+      offer.terms.restocking_fee,
+      -offer.terms.pack_cost.units,
+      offer.part[..],
+      offer.branch[..],
+    )
+  )
+}
+
+fn spend_earned(earned: Map<Text, Money>, offers: [Offer]) -> List<Award> {
+  claim result.map(award => award.offer) == offers
+  claim every award in result { award.pooled == 0 }
+  claim spent(result) <= earned.values().sum(amount => amount.units)
+  claim every branch: Text { own_spent_by(result, branch) <= cents_of(earned, branch) }
+  claim every award in result {
+    if award.leaves_packs() {
+      spent_by(result, award.offer.branch) + award.pack_cents()
+        > cents_of(earned, award.offer.branch)
+    }
+  }
+
+  claim is_in_turn(result)
+
+  var awards = List<Award>(), unspent = copy earned
+  for at, offer in offers {
+    invariant awards.map(award => award.offer) == offers[..at]
+    invariant every award in awards { award.pooled == 0 }
+    invariant spent(awards) + unspent.values().sum(amount => amount.units)
+      == earned.values().sum(amount => amount.units)
+    invariant every branch: Text {
+      spent_by(awards, branch) + cents_of(unspent, branch) == cents_of(earned, branch)
+    }
+
+    invariant every award in awards {
+      if award.leaves_packs() { award.pack_cents() > cents_of(unspent, award.offer.branch) }
+    }
+
+    invariant is_in_turn(awards)
+
+    edit budget = unspent.get_or_insert(offer.branch, 0)
+    awards.push(Award { offer, own: spend(edit budget, offer.packs, offer.terms.pack_cost) })
+  }
+
+  awards
+}
+
+// Whether each award overtakes only dearer ones among those before it.
+spec fn is_in_turn(awards: [Award]) -> Bool {
+  every j, later in awards {
+    every i in 0..j {
+      if overtakes(later, awards[i]) { later.pack_cents() < awards[i].pack_cents() }
+    }
+  }
+}
+
+fn spend_pool(edit awards: List<Award>, pool: Money) {
+  proved require is_in_turn(awards) and every award in awards { award.pooled == 0 }
+  claim awards.size == (old awards).size
+  claim every i, award in awards {
+    award.offer == (old awards)[i].offer and award.own == (old awards)[i].own
+  }
+
+  claim every branch: Text { spent_by(awards, branch) >= spent_by(old awards, branch) }
+  claim spent(awards) <= spent(old awards) + pool.units
+  claim every award in awards {
+    if award.leaves_packs() {
+      spent(awards) + award.pack_cents() > spent(old awards) + pool.units
+    }
+  }
+
+  claim is_in_turn(awards)
+
+  var unspent: Money = pool
+  for at in 0..awards.size {
+    invariant spent(awards) + unspent.units == spent(old awards) + pool.units
+
+    edit award = awards[at]
+    award.pooled = spend(edit unspent, award.offer.packs - award.own, award.offer.terms.pack_cost)
+  }
+}
+
+// Pays for as many of the packs as fit in the budget, and returns how many that is.
+fn spend(edit budget: Money, packs: Count, pack_cost: Money) -> Count {
+  claim result <= packs and budget.units == (old budget).units - result * pack_cost.units
+  claim result == packs or budget < pack_cost
+  claim budget <= old budget and (result == 0 or pack_cost <= old budget)
+
+  fitting = if pack_cost == 0 { packs } else { min(packs, budget.units / pack_cost.units) }
+  budget -= pack_cost * fitting
+  fitting
+}
