@@ -1,0 +1,86 @@
+import ./samples { empty_shelves, march }
+import ./shelves { Lot }
+
+fn refusal_after(change: fn(edit Request)) -> Text {
+  var request = empty_shelves()
+  change(edit request)
+  _ = gather(request) catch refusal { return "{refusal}" }
+  "accepted"
+}
+
+fn bought(amount: Money, branch: Str = "Leeds", supplier: Str = "Acme") -> Purchase {
+  Purchase { branch, supplier, amount }
+}
+
+fn held(units: Count, day: Int, branch: Str = "Leeds", part: Str = "belt") -> Stock {
+  Stock { branch, part, units, received: march(day) }
+}
+
+fn kept(minimum: Count, branch: Str = "Leeds", part: Str = "belt") -> Demand {
+  Demand { branch, part, minimum }
+}
+
+test "rows are added up into accounts and shelves" {
+  request = Request {
+    ..empty_shelves(),
+    purchases: [bought(100), bought(0.50)],
+    stock: [held(3, 20), held(1, 9), held(2, 10), held(4, 20)],
+    demand: [Demand { branch: "Leeds", part: "belt", expected_sales: 5, minimum: 2 }],
+  }
+
+  account = gather(request)["Acme"]
+  lots = [Lot { units: 2, return_by: march(20) }, Lot { units: 7, return_by: march(30) }]
+  expect account.purchases["Leeds"] == 100.50
+  expect account.holdings["belt"].terms == Terms { pack_size: 4, pack_cost: 10, restocking_fee: 15 }
+  expect account.holdings["belt"].shelves["Leeds"]
+    == Shelf { minimum: 2, demand: 5, expired: 1, lots }
+}
+
+test "a part's own window and fee replace its supplier's" {
+  var request = Request { ..empty_shelves(), stock: [held(1, 1)] }
+  request.parts[0].return_window_days = 30
+  request.parts[0].restocking_fee_percent = 0
+  holding = gather(request)["Acme"].holdings["belt"]
+  expect holding.terms.restocking_fee == 0
+  expect holding.shelves["Leeds"].lots == [Lot { units: 1, return_by: march(31) }]
+}
+
+test "a name that isn't listed is refused" {
+  expect refusal_after(r => r.parts[0].supplier = "acme")
+    == `parts[0]: there's no supplier named "acme"`
+  expect refusal_after(r => r.purchases = [bought(1), bought(1, supplier: "X")])
+    == `purchases[1]: there's no supplier named "X"`
+  expect refusal_after(r => r.purchases = [bought(1, "X")])
+    == `purchases[0]: there's no branch named "X"`
+  expect refusal_after(r => r.stock = [held(1, 1, "X")]) == `stock[0]: there's no branch named "X"`
+  expect refusal_after(r => r.demand = [kept(1, part: "X")])
+    == `demand[0]: there's no part numbered "X"`
+}
+
+test "a row that could contradict an earlier one is refused" {
+  repeated = "an earlier row already gives this"
+  expect refusal_after(r => r.branches.push("York")) == "branches[2]: {repeated}"
+  expect refusal_after(r => r.suppliers += empty_shelves().suppliers) == "suppliers[1]: {repeated}"
+  expect refusal_after(r => r.parts += empty_shelves().parts) == "parts[1]: {repeated}"
+  expect refusal_after(r => r.demand = [kept(1), kept(1, "York"), kept(2)])
+    == "demand[2]: {repeated}"
+}
+
+test "a date that can't be right is refused" {
+  expect refusal_after(r => r.stock = [held(1, 21)]) == "stock[0]: it was received after today"
+  expect refusal_after(r => {
+    r.stock = [held(1, 1)]
+    r.suppliers[0].return_window_days = each(3_000_000, Int.max_value())
+  }) == "stock[0]: its return window ends after the year 9999"
+}
+
+test "a total that would overflow is refused" {
+  most = Int.max_value()
+  too_large = "this makes a total too large to count"
+  expect refusal_after(r => r.parts[0].pack_size = most) == "parts[0]: {too_large}"
+  expect refusal_after(r => r.purchases = [bought(Money.units(most)), bought(0.01, "York")])
+    == "purchases[1]: {too_large}"
+  expect refusal_after(r => r.stock = [held(most, 1), held(1, 1, "York")])
+    == "stock[1]: {too_large}"
+  expect refusal_after(r => r.demand = [kept(most), kept(1, "York")]) == "demand[1]: {too_large}"
+}

@@ -1,0 +1,45 @@
+// What a caller supplies to get a plan. The lists may be in any order.
+import json { Json }
+import time { Date }
+import ./amounts { Count, Money, PackSize, Percent }
+
+// Names are compared exactly, including their case and spaces.
+pub type Name = Text where not it.is_blank(), "can't be blank"
+
+pub data Request {
+  today: Date,
+  branches: List<Name>,
+  suppliers: List<Supplier>,
+  parts: List<Part>,
+  purchases: List<Purchase>,
+  stock: List<Stock>,
+  demand: List<Demand>,
+}
+
+pub Request is Json
+
+pub data Supplier {
+  name: Name,
+  allowance_percent: Percent,  // of what was bought from it
+  return_window_days: Count,   // counted from the day that a part was received
+  restocking_fee_percent: Percent = 0,
+}
+
+// A window or a fee that's given here replaces the supplier's.
+pub data Part {
+  number: Name,
+  supplier: Name,
+  unit_cost: Money,
+  pack_size: PackSize,
+  return_window_days: Count? = none,
+  restocking_fee_percent: Percent? = none,
+}
+
+// What a branch spent with a supplier in the period that the allowance covers. Rows are added up.
+pub data Purchase { branch: Name, supplier: Name, amount: Money }
+
+// Units on a branch's shelf that were received on one day. Rows are added up.
+pub data Stock { branch: Name, part: Name, units: Count, received: Date }
+
+// A branch with no row for a part has no minimum for it, and expects to sell none.
+pub data Demand { branch: Name, part: Name, expected_sales: Count = 0, minimum: Count = 0 }
