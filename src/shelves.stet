@@ -39,7 +39,7 @@ pub fn Shelf.add(edit self, units: Count, return_by: Date, today: Date) {
 
 fn Shelf.in_window(self) -> Count { @lots.sum(lot => lot.units) }
 
-pub fn Shelf.on_hand(self) -> Count { @expired + @in_window() }
+fn Shelf.on_hand(self) -> Count { @expired + @in_window() }
 
 // The stock that lets the branch meet its demand and still have its minimum.
 fn Shelf.target(self) -> Count { @minimum + @demand }

@@ -1,9 +1,7 @@
 // Moves one part's surplus to the branches that are short of it.
 import ./amounts { Count, PackSize }
+import ./plan { Transfer }
 import ./shelves { Shelf }
-
-// The sending branch picks its oldest units.
-pub data Transfer { from: Text, to: Text, units: Count }
 
 // How many units a branch may send, or may receive. Its `first` come before any branch's others.
 data Quota { branch: Text, first: Count, most: Count } where first <= most
@@ -27,7 +25,7 @@ spec fn most_for(quotas: [Quota], branch: Str) -> Int {
 }
 
 // Moves as many units as can be both spared and used. `shelves` has each branch's shelf, by name.
-pub fn match_surplus(shelves: Map<Text, Shelf>, pack_size: PackSize) -> List<Transfer> {
+pub fn match_surplus(part: Str, shelves: Map<Text, Shelf>, pack_size: PackSize) -> List<Transfer> {
   // No branch gives up what it needs, or is sent what it can't use.
   claim every branch, shelf in shelves { sent_by(result, branch) <= max(shelf.excess(), 0) }
   claim every branch, shelf in shelves { received_by(result, branch) <= max(-shelf.excess(), 0) }
@@ -39,7 +37,7 @@ pub fn match_surplus(shelves: Map<Text, Shelf>, pack_size: PackSize) -> List<Tra
   senders = sending_quotas(shelves, pack_size)
   receivers = receiving_quotas(shelves)
   moved = min(senders.sum(quota => quota.most), receivers.sum(quota => quota.most))
-  pair_up(ration(moved, senders), ration(moved, receivers))
+  pair_up(part, ration(moved, senders), ration(moved, receivers))
 }
 
 // Units that can't go back to the supplier are sent first, and then the packs of the branch whose
@@ -124,7 +122,7 @@ fn ration(units: Count, quotas: [Quota]) -> List<Portion> {
 }
 
 // Fills each receiver in turn from the senders in turn, so no two branches are paired twice.
-fn pair_up(senders: [Portion], receivers: [Portion]) -> List<Transfer> {
+fn pair_up(part: Str, senders: [Portion], receivers: [Portion]) -> List<Transfer> {
   proved require senders.sum(sender => sender.units) == receivers.sum(receiver => receiver.units)
   claim every branch: Text { sent_by(result, branch) == units_for(senders, branch) }
   claim every branch: Text { received_by(result, branch) == units_for(receivers, branch) }
@@ -145,7 +143,7 @@ fn pair_up(senders: [Portion], receivers: [Portion]) -> List<Transfer> {
 
     units = min(unsent[from].units, unfilled[to].units)
     if units > 0 {
-      transfers.push(Transfer { from: unsent[from].branch, to: unfilled[to].branch, units })
+      transfers.push(Transfer { part, from: unsent[from].branch, to: unfilled[to].branch, units })
     }
 
     unsent[from].units -= units

@@ -7,7 +7,7 @@ fn due(units: Count, day: Int) -> Lot {
 
 fn matched(shelves: [(Str, Shelf)], pack_size: PackSize = 1) -> List<Text> {
   by_branch = Map.of(shelves, ((branch, shelf)) => ("{branch}", shelf))
-  match_surplus(by_branch, pack_size).map(each => "{each.from} to {each.to}: {each.units}")
+  match_surplus("belt", by_branch, pack_size).map(each => "{each.from} to {each.to}: {each.units}")
 }
 
 test "nothing moves unless one branch has a surplus and another is short" {

@@ -1,0 +1,29 @@
+// What the library answers with: the stock to move, the packs to return and the credit for them.
+import time { Date }
+import ./amounts { Count, Money }
+
+// The sending branch picks its oldest units.
+pub data Transfer { part: Text, from: Text, to: Text, units: Count }
+
+pub data ReturnList {
+  supplier: Text,
+  allowance: Money,
+  used: Money,
+  shares: List<Share>,    // for each branch that bought or returns anything, by name
+  returns: List<Return>,  // by branch, then date, then part
+}
+
+// A branch that `used` more than it `earned` got the rest from the pool.
+pub data Share { branch: Text, earned: Money, used: Money }
+
+// After its transfers, the branch picks the oldest units that are still inside their window.
+pub data Return {
+  branch: Text,
+  part: Text,
+  return_by: Date,
+  packs: Count,
+  units: Count,
+  cost: Money,  // what counts against the allowance
+  fee: Money,
+  credit: Money,
+}
