@@ -2,6 +2,13 @@
 import time { Date }
 import ./amounts { Count, Money }
 
+pub data Plan {
+  today: Date,
+  transfers: List<Transfer>,       // by sender, then receiver, then part
+  return_lists: List<ReturnList>,  // for every supplier, by name
+  credits: List<Credit>,           // for every branch, by name
+}
+
 // The sending branch picks its oldest units.
 pub data Transfer { part: Text, from: Text, to: Text, units: Count }
 
@@ -27,3 +34,6 @@ pub data Return {
   fee: Money,
   credit: Money,
 }
+
+// The totals of a branch's returns to all suppliers.
+pub data Credit { branch: Text, cost: Money = 0, fee: Money = 0, credit: Money = 0 }
