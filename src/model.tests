@@ -1,0 +1,284 @@
+// Checks whole plans for random requests. The rules are checked straight from the request's rows,
+// and the plan is compared with a slow model that handles one unit and one pack at a time. Neither
+// calls any of the library's logic.
+import random
+import time { Date }
+import ./amounts { Money, Percent }
+import ./plan { Plan }
+import ./planner { make_plan }
+import ./request { Demand, Part, Purchase, Request, Stock, Supplier }
+import ./samples { march }
+
+// The numbers are small and few, so that ties, exact fits and pooling are all common.
+fn random_request(seed: u64) -> Request {
+  var rng = random.new(seed)
+  var request = Request {
+    today: march(20),
+    branches: ["A", "B", "C", "D"],
+    suppliers: [],
+    parts: [],
+    purchases: [],
+    stock: [],
+    demand: [],
+  }
+
+  for name in ["Acme", "Bolt"] {
+    request.suppliers.push(Supplier {
+      name,
+      allowance_percent: Percent.units(rng.below(5) * 25_000),
+      return_window_days: rng.below(8),
+      restocking_fee_percent: Percent.units(rng.below(3) * 125_000),
+    })
+
+    for _ in 0..rng.below(8) {
+      branch = request.branches[rng.below(4)]
+      request.purchases.push(Purchase {
+        branch,
+        supplier: name,
+        amount: Money.units(rng.below(900)),
+      })
+    }
+  }
+
+  for number in ["belt", "clip", "hose", "pump"] {
+    request.parts.push(Part {
+      number,
+      supplier: request.suppliers[rng.below(2)].name,
+      unit_cost: Money.units(rng.below(6) * 3),
+      pack_size: 1 + rng.below(4),
+      return_window_days: if rng.below(4) == 0 { rng.below(8) } else { none },
+      restocking_fee_percent: if rng.below(4) == 0 {
+        Percent.units(rng.below(3) * 500_000)
+      } else {
+        none
+      },
+    })
+
+    for branch in request.branches {
+      for _ in 0..rng.below(4) {
+        request.stock.push(Stock {
+          branch,
+          part: number,
+          units: rng.below(9),
+          received: march(20 - rng.below(7)),
+        })
+      }
+
+      if rng.below(2) == 0 {
+        request.demand.push(Demand {
+          branch,
+          part: number,
+          expected_sales: rng.below(8),
+          minimum: rng.below(5),
+        })
+      }
+    }
+  }
+
+  request
+}
+
+// One branch's stock of one part, with the last day for returning each unit, oldest first.
+data Bin { branch: Text, part: Part, fee: Int, minimum: Int, wanted: Int, days: List<Int> }
+
+fn bins_of(request: Request) -> List<Bin> {
+  var bins = List<Bin>()
+  for part in request.parts {
+    supplier =
+      request.suppliers.first_where(each => each.name == part.supplier) else panic("it's listed")
+    window = part.return_window_days else supplier.return_window_days
+    fee = (part.restocking_fee_percent else supplier.restocking_fee_percent).units
+    for branch in request.branches {
+      demand = request.demand.filter(row => row.branch == branch and row.part == part.number)
+      minimum = demand.sum(row => row.minimum)
+      days = request.stock
+        .filter(row => row.branch == branch and row.part == part.number)
+        .flat_map(row => List.filled(row.units, Int(row.received.day) + window))
+      wanted = minimum + demand.sum(row => row.expected_sales)
+      bins.push(Bin { branch, part, fee, minimum, wanted, days: days.sorted() })
+    }
+  }
+
+  bins
+}
+
+fn Bin.spare(self) -> Int { @days.size - @wanted }
+
+fn Bin.pack_cents(self) -> Int { @part.unit_cost.units * @part.pack_size }
+
+fn Bin.open_days(self) -> List<Int> { @days.filter(day => day >= 20) }
+
+fn Bin.packs(self) -> Int { max(min(@spare(), @open_days().size), 0) / @part.pack_size }
+
+// What one branch earned from a supplier, or with none, the supplier's whole allowance.
+fn allowed_cents(request: Request, supplier: Str, branch: Str?) -> Int {
+  rate = request.suppliers.filter(each => each.name == supplier)[0].allowance_percent
+  rows = request.purchases.filter(
+    row => row.supplier == supplier and row.branch == (branch else row.branch)
+  )
+  rows.sum(row => row.amount.units) * rate.units / 1_000_000
+}
+
+// Carries the plan out on the shelves, and looks for each harm in NOTES.md.
+fn check_rules(request: Request, plan: Plan) {
+  returns = plan.return_lists.flat_map(list => list.returns)
+  for list in plan.return_lists {
+    expect list.allowance.units == allowed_cents(request, list.supplier, none)
+    expect list.returns.sum(line => line.cost) == list.used and list.used <= list.allowance
+    expect list.shares.sum(share => share.used) == list.used
+    for share in list.shares {
+      expect share.earned.units == allowed_cents(request, list.supplier, share.branch)
+      expect share.used
+        == list.returns.filter(line => line.branch == share.branch).sum(line => line.cost)
+    }
+  }
+
+  var bins = bins_of(request)
+  for edit bin in bins { carry_out(request, plan, edit bin) }
+  for bin in bins {
+    if bin.spare() < 0 {
+      expect not returns.any(line => line.part == bin.part.number)
+      expect not bins.any(other => other.part == bin.part and other.spare() > 0)
+    }
+  }
+
+  expect plan.credits.map(total => total.branch) == request.branches.sorted()
+  for total in plan.credits {
+    own = returns.filter(line => line.branch == total.branch)
+    expect total.cost == own.sum(line => line.cost) and total.fee == own.sum(line => line.fee)
+    expect total.credit == total.cost - total.fee
+  }
+}
+
+fn carry_out(request: Request, plan: Plan, edit bin: Bin) {
+  list = plan.return_lists.filter(each => each.supplier == bin.part.supplier)[0]
+  moves = plan.transfers.filter(move => move.part == bin.part.number)
+  before = bin.days.size
+  bin.days.remove_range(0, moves.filter(move => move.from == bin.branch).sum(move => move.units))
+  for line in list.returns.filter(
+    each => each.branch == bin.branch and each.part == bin.part.number
+  ) {
+    expect line.packs > 0 and line.units == line.packs * bin.part.pack_size
+    expect line.cost == bin.part.unit_cost * line.units and line.credit == line.cost - line.fee
+    expect line.fee.units == (line.cost.units * bin.fee + 500_000) / 1_000_000
+    oldest = bin.days.count(day => day < 20)
+    expect line.return_by == march(bin.days[oldest])
+    bin.days.remove_range(oldest, oldest + line.units)
+  }
+
+  expect bin.days.size == before or bin.days.size >= bin.wanted
+  if bin.packs() > 0 {
+    used = list.returns.filter(line => line.branch == bin.branch).sum(line => line.cost.units)
+    expect used + bin.pack_cents() > allowed_cents(request, list.supplier, bin.branch)
+    expect list.used.units + bin.pack_cents() > list.allowance.units
+  }
+
+  received = moves.filter(move => move.to == bin.branch).sum(move => move.units)
+  expect received <= max(-bin.spare(), 0)
+  bin.wanted -= received
+}
+
+// Moves one unit at a time, and returns the units that each bin gains or loses.
+fn model_transfers(edit bins: List<Bin>) -> List<Int> {
+  everyone = List.filled_by(bins.size, i => i)
+  senders = everyone.sorted_by(i => (bins[i].open_days().first() else 0, bins[i].branch[..]))
+  receivers = everyone.sorted_by(i => (bins[i].spare(), bins[i].branch[..]))
+  var loose = bins.map(bin => bin.spare() - bin.packs() * bin.part.pack_size)
+  var changes = List.filled(bins.size, 0)
+  for only_minimums in [true, false] {
+    for to in receivers {
+      goal = if only_minimums { bins[to].minimum } else { bins[to].wanted }
+      while bins[to].days.size < goal {
+        able = senders.filter(i => bins[i].part == bins[to].part and bins[i].spare() > 0)
+        from = able.first_where(i => loose[i] > 0) else able.first() else break
+        unit = bins[from].days.remove(0)
+        bins[to].days.push(unit)
+        loose[from] -= 1
+        changes[from] -= 1
+        changes[to] += 1
+      }
+    }
+  }
+
+  changes
+}
+
+// A pack's last day, fee, negated cost, part and branch, so that packs sort most urgent first.
+type Pack = (Int, Int, Int, Text, Text)
+
+// Offers one pack at a time to its branch's earnings, and those that are refused to the pool.
+fn model_returns(request: Request, bins: [Bin], supplier: Str) -> List<(Text, Text, Date)> {
+  var packs = List<Pack>()
+  for bin in bins.filter(each => each.part.supplier == supplier) {
+    for n in 0..bin.packs() {
+      day = bin.open_days()[n * bin.part.pack_size]
+      packs.push((day, bin.fee, -bin.pack_cents(), bin.part.number, bin.branch))
+    }
+  }
+
+  var going = List<Pack>(), waiting = List<Pack>()
+  for pack in packs.sorted() {
+    with_pack = -going.filter(each => each.4 == pack.4).sum(each => each.2) - pack.2
+    if with_pack <= allowed_cents(request, supplier, pack.4) {
+      going.push(pack)
+    } else {
+      waiting.push(pack)
+    }
+  }
+
+  for pack in waiting {
+    if -going.sum(each => each.2) - pack.2 <= allowed_cents(request, supplier, none) {
+      going.push(pack)
+    }
+  }
+
+  going.map(pack => (pack.4, pack.3, march(pack.0))).sorted()
+}
+
+fn check_against_model(request: Request, plan: Plan) {
+  var bins = bins_of(request)
+  changes = model_transfers(edit bins)
+  for i, bin in bins {
+    moves = plan.transfers.filter(move => move.part == bin.part.number)
+    gained = moves.filter(move => move.to == bin.branch).sum(move => move.units)
+    lost = moves.filter(move => move.from == bin.branch).sum(move => move.units)
+    expect gained - lost == changes[i]
+  }
+
+  for list in plan.return_lists {
+    packs = list.returns.flat_map(
+      line => List.filled(line.packs, (line.branch, line.part, line.return_by))
+    )
+    expect packs.sorted() == model_returns(request, bins, list.supplier)
+  }
+}
+
+test "a plan keeps every rule" (seed: u64) {
+  request = random_request(seed)
+  check_rules(request, make_plan(request))
+}
+
+test "a plan matches the model" (seed: u64) {
+  request = random_request(seed)
+  check_against_model(request, make_plan(request))
+}
+
+test "the order of the rows makes no difference" (seed: u64) {
+  request = random_request(seed)
+  var shuffled = copy request, rng = random.new(seed)
+  rng.shuffle(edit shuffled.branches)
+  rng.shuffle(edit shuffled.suppliers)
+  rng.shuffle(edit shuffled.parts)
+  rng.shuffle(edit shuffled.purchases)
+  rng.shuffle(edit shuffled.stock)
+  rng.shuffle(edit shuffled.demand)
+  expect make_plan(shuffled) == make_plan(request)
+}
+
+test "the random requests often lead to transfers and to pooling" {
+  plans = List.filled_by(100, seed => make_plan(random_request(u64(seed))))
+  expect plans.count(plan => plan.transfers.size > 1) > 50
+  expect plans.count(
+    plan => plan.return_lists.any(list => list.shares.any(share => share.used > share.earned))
+  ) > 50
+}
