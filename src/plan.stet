@@ -1,4 +1,5 @@
 // What the library answers with: the stock to move, the packs to return and the credit for them.
+import json { Json }
 import time { Date }
 import ./amounts { Count, Money }
 
@@ -8,6 +9,8 @@ pub data Plan {
   return_lists: List<ReturnList>,  // for every supplier, by name
   credits: List<Credit>,           // for every branch, by name
 }
+
+pub Plan is Json
 
 // The sending branch picks its oldest units.
 pub data Transfer { part: Text, from: Text, to: Text, units: Count }
