@@ -4,6 +4,7 @@ import server/scenarios { CommandResult, run_command, start_command }
 import ./plan { Plan }
 
 const example: Str = embed "../examples/march.json"
+const example_report: Str = embed "../examples/march.txt"
 
 fn with_tool(scene: fn()) {
   scenarios.run(main, autostart: false, files: [("march.json", example)], scene)
@@ -20,9 +21,17 @@ fn run_with(from: Str, to: Str) -> CommandResult {
 
 test "a request is read from a file or from standard input" with scenarios {
   with_tool(() => {
-    ran = run_command("march.json")
-    expect ran.exit_code == 0 and ran == run_command("", input: example)
-    expect json.decode_strict<Plan>(ran.stdout).credits.map(each => each.credit) == [0, 127.50, 122]
+    expect run_command("march.json") == CommandResult { stdout: example_report }
+    expect run_command("", input: example) == CommandResult { stdout: example_report }
+  })
+}
+
+test "--json prints the library's plan" with scenarios {
+  with_tool(() => {
+    ran = run_command("--json march.json")
+    plan = json.decode_strict<Plan>(ran.stdout)
+    expect ran.exit_code == 0 and plan == make_plan(json.decode<Request>(example))
+    expect plan.credits.map(each => each.credit) == [0, 127.50, 122]
   })
 }
 
@@ -58,7 +67,7 @@ test "damaged input doesn't crash or hang the program" (position: u16, new_byte:
   index = Int(position) % input.size
   if new_byte is some(byte) { input[index] = byte } else { input.truncate(index) }
   _ = tasks.isolated(limits: tasks.Limits { cpu: :total(1s), memory: 1 << 28 }, () => {
-    _ = plan_text(input) catch _ {}
+    _ = plan_text(input, false) catch _ {}
   })
 }
 

@@ -18,8 +18,11 @@ expect_text() {
   grep -qF -- "$2" "$1" || { echo "expected '$2' in $1, but got: $(cat "$1")"; exit 1; }
 }
 
-example="$(dirname "$0")/../examples/march.json"
-expect_exit 0 "$PROGRAM" "$example"
+examples="$(dirname "$0")/../examples"
+expect_exit 0 "$PROGRAM" "$examples/march.json"
+diff "$examples/march.txt" out
+
+expect_exit 0 "$PROGRAM" --json "$examples/march.json"
 expect_text out '"credit": 127.50'
 
 echo '{' > broken.json

@@ -1,0 +1,63 @@
+// Lays a plan out as tables, for people to read.
+import unicode { Align }
+import ./amounts { Money }
+import ./plan { Credit, Plan, ReturnList, Transfer }
+
+pub fn report(plan: Plan) -> Text {
+  var sections: List<Text> = ["Plan for {plan.today}\n", transfers_section(plan.transfers)]
+  for list in plan.return_lists { sections.push(returns_section(list)) }
+  sections.push(credits_section(plan.credits))
+  sections.join("\n")
+}
+
+fn transfers_section(transfers: [Transfer]) -> Text {
+  rows: List<List<Text>> = transfers.map(each => [each.from, each.to, each.part, "{each.units}"])
+  "Transfers\n{table_of(["From", "To", "Part"], ["Units"], rows)}"
+}
+
+fn returns_section(list: ReturnList) -> Text {
+  title = "Returns to {list.supplier}: {money(list.used)} of the {money(list.allowance)} allowed"
+  lines: List<List<Text>> = list.returns.map(line => [
+    line.branch,
+    line.part,
+    "{line.return_by}",
+    "{line.packs}",
+    "{line.units}",
+    money(line.cost),
+    money(line.fee),
+    money(line.credit),
+  ])
+  shares: List<List<Text>> =
+    list.shares.map(share => [share.branch, money(share.earned), money(share.used)])
+
+  // The title goes through a table too, which keeps a name from adding lines or escape codes.
+  var section = unicode.format_table([[title]], [])
+  section += table_of(
+    ["Branch", "Part", "Return by"],
+    ["Packs", "Units", "Cost", "Fee", "Credit"],
+    lines,
+  )
+  if not shares.is_empty() {
+    section += "\n" + table_of(["Branch"], ["Earned", "Used"], shares)
+  }
+
+  section
+}
+
+fn credits_section(credits: [Credit]) -> Text {
+  rows: List<List<Text>> =
+    credits.map(each => [each.branch, money(each.cost), money(each.fee), money(each.credit)])
+  "Credits\n{table_of(["Branch"], ["Cost", "Fee", "Credit"], rows)}"
+}
+
+// Returns an indented table, whose columns of words come before its columns of numbers.
+fn table_of(words: [Text], numbers: [Text], rows: [List<Text>]) -> Text {
+  if rows.is_empty() { return "  None\n" }
+  alignments = List.filled(words.size, Align.left) + List.filled(numbers.size, Align.right)
+  unicode.format_table([words + numbers] + rows, alignments)
+    .lines()
+    .map(line => "  {line}\n")
+    .join("")
+}
+
+fn money(amount: Money) -> Text { amount.text().with_commas() }
