@@ -21,6 +21,11 @@ pub spec fn Shelf.excess(self) -> Int {
   @expired + @lots.sum(lot => lot.units) - @minimum - @demand
 }
 
+// The whole packs that are both spare and inside their window, once `sent` units have left.
+pub spec fn Shelf.packs_after(self, pack_size: PackSize, sent: Int) -> Int {
+  min(max(@excess(), 0) - sent, @lots.sum(lot => lot.units)) / pack_size
+}
+
 // Adds units to the shelf. They can still go back on the day of `return_by` itself.
 pub fn Shelf.add(edit self, units: Count, return_by: Date, today: Date) {
   if units == 0 { return }
@@ -68,7 +73,7 @@ fn Shelf.eligible_packs(self, pack_size: PackSize, sent: Count) -> Count {
 // A pack that spans several lots has to go back by the date of its oldest unit.
 pub fn Shelf.batches(self, pack_size: PackSize, sent: Count) -> List<Batch> {
   require sent <= @surplus()
-  claim result.sum(batch => batch.packs) == min(@surplus() - sent, @in_window()) / pack_size
+  claim result.sum(batch => batch.packs) == @packs_after(pack_size, sent)
   claim every batch in result { @lots.any(lot => lot.return_by == batch.return_by) }
 
   eligible = @eligible_packs(pack_size, sent)

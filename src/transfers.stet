@@ -8,12 +8,20 @@ data Quota { branch: Text, first: Count, most: Count } where first <= most
 
 data Portion { branch: Text, units: Count }
 
-pub spec fn sent_by(transfers: [Transfer], branch: Str) -> Int {
-  transfers.sum(transfer => if transfer.from == branch { transfer.units } else { 0 })
+pub spec fn sent_by(transfers: [Transfer], part: Str, branch: Str) -> Int {
+  transfers.sum(transfer => if transfer.part == part and transfer.from == branch {
+    transfer.units
+  } else {
+    0
+  })
 }
 
-pub spec fn received_by(transfers: [Transfer], branch: Str) -> Int {
-  transfers.sum(transfer => if transfer.to == branch { transfer.units } else { 0 })
+pub spec fn received_by(transfers: [Transfer], part: Str, branch: Str) -> Int {
+  transfers.sum(transfer => if transfer.part == part and transfer.to == branch {
+    transfer.units
+  } else {
+    0
+  })
 }
 
 spec fn units_for(portions: [Portion], branch: Str) -> Int {
@@ -26,13 +34,18 @@ spec fn most_for(quotas: [Quota], branch: Str) -> Int {
 
 // Moves as many units as can be both spared and used. `shelves` has each branch's shelf, by name.
 pub fn match_surplus(part: Str, shelves: Map<Text, Shelf>, pack_size: PackSize) -> List<Transfer> {
+  claim every transfer in result { transfer.part == part }
+
   // No branch gives up what it needs, or is sent what it can't use.
-  claim every branch, shelf in shelves { sent_by(result, branch) <= max(shelf.excess(), 0) }
-  claim every branch, shelf in shelves { received_by(result, branch) <= max(-shelf.excess(), 0) }
+  claim every branch, shelf in shelves { sent_by(result, part, branch) <= max(shelf.excess(), 0) }
+  claim every branch, shelf in shelves {
+    received_by(result, part, branch) <= max(-shelf.excess(), 0)
+  }
 
   // If one branch is left short, no branch is left with a surplus.
-  claim (every branch, shelf in shelves { received_by(result, branch) == max(-shelf.excess(), 0) })
-    or (every branch, shelf in shelves { sent_by(result, branch) == max(shelf.excess(), 0) })
+  claim (every branch, shelf in shelves {
+    received_by(result, part, branch) == max(-shelf.excess(), 0)
+  }) or (every branch, shelf in shelves { sent_by(result, part, branch) == max(shelf.excess(), 0) })
 
   senders = sending_quotas(shelves, pack_size)
   receivers = receiving_quotas(shelves)
@@ -124,8 +137,11 @@ fn ration(units: Count, quotas: [Quota]) -> List<Portion> {
 // Fills each receiver in turn from the senders in turn, so no two branches are paired twice.
 fn pair_up(part: Str, senders: [Portion], receivers: [Portion]) -> List<Transfer> {
   proved require senders.sum(sender => sender.units) == receivers.sum(receiver => receiver.units)
-  claim every branch: Text { sent_by(result, branch) == units_for(senders, branch) }
-  claim every branch: Text { received_by(result, branch) == units_for(receivers, branch) }
+  claim every transfer in result { transfer.part == part }
+  claim every branch: Text { sent_by(result, part, branch) == units_for(senders, branch) }
+  claim every branch: Text {
+    received_by(result, part, branch) == units_for(receivers, branch)
+  }
 
   var transfers = List<Transfer>(), unsent = copy senders, unfilled = copy receivers
   var from = 0, to = 0
@@ -134,11 +150,12 @@ fn pair_up(part: Str, senders: [Portion], receivers: [Portion]) -> List<Transfer
     invariant every receiver in unfilled[..to] { receiver.units == 0 }
     invariant unsent.sum(sender => sender.units) == unfilled.sum(receiver => receiver.units)
     invariant every branch: Text {
-      sent_by(transfers, branch) + units_for(unsent, branch) == units_for(senders, branch)
+      sent_by(transfers, part, branch) + units_for(unsent, branch) == units_for(senders, branch)
     }
 
     invariant every branch: Text {
-      received_by(transfers, branch) + units_for(unfilled, branch) == units_for(receivers, branch)
+      received_by(transfers, part, branch) + units_for(unfilled, branch)
+        == units_for(receivers, branch)
     }
 
     units = min(unsent[from].units, unfilled[to].units)
