@@ -40,7 +40,9 @@ pub fn move_stock(holdings: Map<Text, Holding>) -> (List<Transfer>, List<Offer>)
   claim every part, holding in holdings { is_matched(result.0, part, holding) }
   claim every part, holding in holdings { is_offered(result.1, result.0, part, holding) }
   claim every offer in result.1 {
-    holdings.get(offer.part) is some(holding) and offer.terms == holding.terms
+    holdings.get(offer.part) is some(holding)
+      and offer.terms == holding.terms
+      and holding.shelves.has(offer.branch)
   }
 
   var transfers = List<Transfer>(), offers = List<Offer>()
@@ -80,7 +82,10 @@ pub fn move_stock(holdings: Map<Text, Holding>) -> (List<Transfer>, List<Offer>)
 }
 
 fn offers_of(part: Str, holding: Holding, moved: [Transfer]) -> List<Offer> {
-  claim every offer in result { offer.part == part and offer.terms == holding.terms }
+  claim every offer in result {
+    offer.part == part and offer.terms == holding.terms and holding.shelves.has(offer.branch)
+  }
+
   claim is_offered(result, moved, part, holding)
 
   sent = units_sent(part, moved)

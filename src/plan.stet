@@ -24,7 +24,7 @@ pub data ReturnList {
 }
 
 // A branch that `used` more than it `earned` got the rest from the pool.
-pub data Share { branch: Text, earned: Money, used: Money }
+pub data Share { branch: Text, earned: Money = 0, used: Money = 0 }
 
 // After its transfers, the branch picks the oldest units that are still inside their window.
 pub data Return {

@@ -1,9 +1,12 @@
 // Plans the transfers and the returns of one supplier's parts.
 import ./accounts { Account }
 import ./amounts { Money, allowance_on, fee_on }
-import ./offering { move_stock }
+import ./offering { move_stock, packs_offered }
 import ./plan { Return, ReturnList, Share, Transfer }
-import ./sharing { Award, Offer, cents_of, share }
+import ./sharing { Award, Offer, Terms, cents_of, share, spent, spent_by }
+import ./transfers { received_by, sent_by }
+
+part proofs/settling
 
 pub data Settlement { transfers: List<Transfer>, list: ReturnList }
 
@@ -18,13 +21,113 @@ spec fn earned_cents(account: Account, branch: Str) -> Int {
   cents_of(account.purchases, branch) * account.allowance_percent.units / 1_000_000
 }
 
+spec fn packs_returned(returns: [Return], part: Str, branch: Str) -> Int {
+  returns.sum(line => if line.part == part and line.branch == branch { line.packs } else { 0 })
+}
+
+spec fn units_returned(returns: [Return], part: Str, branch: Str) -> Int {
+  returns.sum(line => if line.part == part and line.branch == branch { line.units } else { 0 })
+}
+
+spec fn cents_returned(returns: [Return], branch: Str) -> Int {
+  returns.sum(line => if line.branch == branch { line.cost.units } else { 0 })
+}
+
+// Whether a line is for whole packs, and has the right cost, fee and credit.
+spec fn is_priced(line: Return, terms: Terms) -> Bool {
+  line.units == line.packs * terms.pack_size
+    and line.cost.units == line.packs * terms.pack_cost.units
+    and line.fee.units == (line.cost.units * terms.restocking_fee.units + 500_000) / 1_000_000
+    and line.credit.units == line.cost.units - line.fee.units
+}
+
+// Moves surplus between branches, and then spends the allowance on the packs that are left.
 pub fn settle(supplier: Str, account: Account) -> Settlement {
+  spec moves = result.transfers
+  spec lines = result.list.returns
+
+  // Returns never exceed the allowance.
+  claim lines.sum(line => line.cost.units) <= allowance_cents(account)
+
+  // They come from a real shelf, go in whole packs, and are credited at cost less the fee.
+  claim every line in lines {
+    account.holdings.get(line.part) is some(holding)
+      and holding.shelves.has(line.branch)
+      and is_priced(line, holding.terms)
+  }
+
+  // A branch only gives up what it has beyond its minimum and its demand.
+  claim every part, holding in account.holdings {
+    every branch, shelf in holding.shelves {
+      sent_by(moves, part, branch) + units_returned(lines, part, branch) <= max(shelf.excess(), 0)
+    }
+  }
+
+  // It returns no more than it has inside the window.
+  claim every part, holding in account.holdings {
+    every branch, shelf in holding.shelves {
+      units_returned(lines, part, branch) <= shelf.lots.sum(lot => lot.units)
+    }
+  }
+
+  // Nothing goes back while any branch is still short of it.
+  claim every part, holding in account.holdings {
+    if any branch, shelf in holding.shelves {
+      shelf.excess() + received_by(moves, part, branch) < 0
+    } {
+      every branch, _ in holding.shelves { packs_returned(lines, part, branch) == 0 }
+    }
+  }
+
+  // An eligible pack stays behind only if it fits neither in what its branch has left of its
+  // earnings, nor in what's left of the allowance.
+  claim every part, holding in account.holdings {
+    every branch, shelf in holding.shelves {
+      if packs_returned(lines, part, branch)
+          < shelf.packs_after(holding.terms.pack_size, sent_by(moves, part, branch)) {
+        cents_returned(lines, branch) + holding.terms.pack_cost.units
+            > earned_cents(account, branch)
+          and lines.sum(line => line.cost.units) + holding.terms.pack_cost.units
+            > allowance_cents(account)
+      }
+    }
+  }
+
   (transfers, offers) = move_stock(account.holdings)
   allowance = allowance_on(account.purchases.values().sum(), account.allowance_percent)
   earned = earnings(account)
-  returns = returns_of(share(allowance, earned, offers))
-  used = returns.sum(line => line.cost)
-  list = ReturnList { supplier, allowance, used, shares: shares_of(earned, returns), returns }
+  awards = share(allowance, earned, offers)
+  going = returns_of(awards)
+  prove allowance.units == allowance_cents(account)
+  prove every award in awards {
+    account.holdings.get(award.offer.part) is some(holding)
+      and award.offer.terms == holding.terms
+      and holding.shelves.has(award.offer.branch)
+  }
+
+  prove every line in going {
+    account.holdings.get(line.part) is some(holding)
+      and holding.shelves.has(line.branch)
+      and is_priced(line, holding.terms)
+  }
+
+  prove every part, holding in account.holdings {
+    every branch, _ in holding.shelves { is_drawn_from(awards, offers, part, branch) }
+  } by {
+    awards_are_drawn_from_offers(awards, offers, part, branch)
+  }
+
+  prove every part, holding in account.holdings {
+    every branch, _ in holding.shelves {
+      units_returned(going, part, branch)
+        == packs_returned(going, part, branch) * holding.terms.pack_size
+    }
+  } by {
+    units_are_whole_packs(going, part, branch, holding.terms.pack_size)
+  }
+
+  used = going.sum(line => line.cost)
+  list = ReturnList { supplier, allowance, used, shares: shares_of(earned, going), returns: going }
   Settlement { transfers, list }
 }
 
@@ -56,13 +159,46 @@ fn earnings(account: Account) -> Map<Text, Money> {
 }
 
 fn returns_of(awards: [Award]) -> List<Return> {
-  awards
-    .filter(award => award.packs() > 0)
-    .map(return_of)
-    .sorted_by(line => (line.branch[..], line.return_by, line.part[..]))
+  claim result.sum(line => line.cost.units) == spent(awards)
+  claim every branch: Text { cents_returned(result, branch) == spent_by(awards, branch) }
+  claim every part: Text {
+    every branch: Text {
+      packs_returned(result, part, branch) == packs_awarded(awards, part, branch)
+    }
+  }
+
+  claim every line in result {
+    any award in awards {
+      line.part == award.offer.part
+        and line.branch == award.offer.branch
+        and is_priced(line, award.offer.terms)
+    }
+  }
+
+  var lines = List<Return>()
+  for at, award in awards {
+    invariant lines.sum(line => line.cost.units) == spent(awards[..at])
+    invariant every branch: Text {
+      cents_returned(lines, branch) == spent_by(awards[..at], branch)
+    }
+
+    invariant every part: Text {
+      every branch: Text {
+        packs_returned(lines, part, branch) == packs_awarded(awards[..at], part, branch)
+      }
+    }
+
+    if award.packs() > 0 { lines.push(return_of(award)) }
+  }
+
+  lines.sort_by(line => (line.branch[..], line.return_by, line.part[..]))
+  lines
 }
 
 fn return_of(award: Award) -> Return {
+  claim result.branch == award.offer.branch and result.part == award.offer.part
+  claim result.packs == award.own + award.pooled and is_priced(result, award.offer.terms)
+
   Offer { branch, part, terms, return_by, .. } = award.offer
   packs = award.packs()
   cost = terms.pack_cost * packs
@@ -81,13 +217,10 @@ fn return_of(award: Award) -> Return {
 
 fn shares_of(earned: Map<Text, Money>, returns: [Return]) -> List<Share> {
   var shares = Map<Text, Share>()
-  for branch, amount in earned { shares[branch] = Share { branch, earned: amount, used: 0 } }
+  for branch, amount in earned { shares[branch] = Share { branch, earned: amount } }
   for line in returns {
-    shares.get_or_insert(line.branch, Share {
-      branch: line.branch,
-      earned: 0,
-      used: 0,
-    }).used += line.cost
+    edit entry = shares.get_or_insert(line.branch, Share { branch: line.branch })
+    entry.used += line.cost
   }
 
   shares.values().sorted_by(each => each.branch[..])

@@ -17,7 +17,7 @@ pub spec fn Award.cents(self) -> Int { (@own + @pooled) * @offer.terms.pack_cost
 
 spec fn Award.pack_cents(self) -> Int { @offer.terms.pack_cost.units }
 
-spec fn Award.leaves_packs(self) -> Bool { @own + @pooled < @offer.packs }
+pub spec fn Award.leaves_packs(self) -> Bool { @own + @pooled < @offer.packs }
 
 pub spec fn spent(awards: [Award]) -> Int { awards.sum(award => award.cents()) }
 

@@ -1,0 +1,33 @@
+// The lemmas that join the sharing of an allowance to the return list.
+part of settling
+
+spec fn packs_awarded(awards: [Award], part: Str, branch: Str) -> Int {
+  awards.sum(award => if award.offer.part == part and award.offer.branch == branch {
+    award.own + award.pooled
+  } else {
+    0
+  })
+}
+
+// Whether a shelf's awards are within its offers, and fall short only where one leaves packs
+// behind.
+spec fn is_drawn_from(awards: [Award], offers: [Offer], part: Str, branch: Str) -> Bool {
+  packs_awarded(awards, part, branch) <= packs_offered(offers, part, branch)
+    and (packs_awarded(awards, part, branch) == packs_offered(offers, part, branch)
+      or any award in awards {
+        award.offer.part == part and award.offer.branch == branch and award.leaves_packs()
+      })
+}
+
+proof fn awards_are_drawn_from_offers(awards: [Award], offers: [Offer], part: Str, branch: Str) {
+  require is_permutation(awards.map(award => award.offer), offers)
+  claim is_drawn_from(awards, offers, part, branch)
+
+  prove packs_offered(offers, part, branch)
+    == packs_offered(awards.map(award => award.offer), part, branch)
+}
+
+proof fn units_are_whole_packs(lines: [Return], part: Str, branch: Str, pack_size: Int) {
+  require every line in lines { line.part != part or line.units == line.packs * pack_size }
+  claim units_returned(lines, part, branch) == packs_returned(lines, part, branch) * pack_size
+}
