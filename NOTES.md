@@ -17,3 +17,18 @@ The spec is a short brief. These are the choices that the owner is most likely t
 5. Nothing goes back to a supplier while another branch is short of it.
 6. The packs that are closest to becoming unreturnable get the allowance first.
 7. My branch is credited with what its returns cost, less the restocking fee, to the cent.
+
+## Other rules
+- A part can go back up to and including the day that it was received plus its window. A pack's date is its oldest unit's.
+- A branch's minimum and demand may be covered by units that are too old to return, which frees its newer ones.
+- If there's more surplus than is needed, units that can't be returned (too old, or short of a pack) are sent first. Then packs are sent from the branch whose window closes soonest, and a transfer may break one.
+- If there's too little surplus, every branch is first brought up to its minimum, and then to its demand. In both rounds the largest shortfall is filled first. Ties between branches go by name.
+- Transfers cost nothing, and any branch can send to any other.
+- Among packs with the same date, the lower fee goes first, then the dearer pack, then the part number, then the branch's name.
+- A pack that doesn't fit is passed over, and cheaper ones after it are still tried. Urgency comes before filling the allowance to the last cent.
+- Any branch may use the pool, even one that bought nothing from that supplier.
+- An allowance and each branch's share of it are rounded down to the cent, and the difference is pooled. A fee is rounded to the nearest cent on each line of a return list, and a half goes up.
+- A pack that costs nothing always goes back. One whose fee is 100% is still eligible, and uses allowance.
+- A part has one supplier and one unit cost, whenever it was bought.
+- Rows of purchases and of stock are added up, and the order of rows never changes a plan. Names are compared exactly.
+- A whole request is refused for an unknown field or name, a blank name, a repeated branch, supplier, part or row of demand, a negative number, a pack size of 0, a percentage over 100, stock that's received after `today`, a window that ends after the year 9999, or a total of units or cents that doesn't fit in 64 bits.
