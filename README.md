@@ -70,6 +70,6 @@ These are proved of each supplier's transfers and return list (`settle` in src/s
 - No part goes back while a branch is still short of it.
 - An eligible pack stays behind only if it fits neither in what its branch has left of its earned allowance, nor in what's left of the whole allowance.
 
-It's also proved of the sharing step (src/sharing.stet) that a pack is paid for ahead of a more urgent one, from one branch's earnings or from the pool, only if it's cheaper.
+It's also proved of the sharing step (src/sharing.stet) that if a pack stays behind, any less urgent pack that's paid for from the same branch's earnings, or from the pool, is a cheaper one.
 
 The rest is only tested: turning the request's rows into purchases and shelves, which includes deciding what's inside its window; the date on each pack; which branches send and receive first; the order of ties; the totals for each branch and supplier; and the printed output. Random requests are checked against the rules and against a model that moves one unit at a time (src/model.tests), and test/large.py checks a large one. Arithmetic is checked for overflow as it runs, and a request whose totals could overflow is refused.
