@@ -45,6 +45,29 @@ test "a part's own window and fee replace its supplier's" {
   expect holding.shelves["Leeds"].lots == [Lot { units: 1, return_by: march(31) }]
 }
 
+// Returns the last day for returning a belt, or "closed" if that's before today.
+fn last_day_of(received: Str, window_days: Count, today: Str) -> Text {
+  var request = Request { ..empty_shelves(), stock: [held(1, 1)] }
+  request.today = Date.parse(today) else panic("that's a date")
+  request.stock[0].received = Date.parse(received) else panic("that's a date")
+  request.suppliers[0].return_window_days = window_days
+  lot = gather(request)["Acme"].holdings["belt"].shelves["Leeds"].lots.first() else return "closed"
+  "{lot.return_by}"
+}
+
+test last_day_of {
+  "2027-04-25", 10, "2027-05-05"  => "2027-05-05"
+  "2027-04-25", 10, "2027-05-06"  => "closed"
+  "2026-12-31", 1, "2026-12-31"   => "2027-01-01"
+  "2026-12-30", 1, "2027-01-01"   => "closed"
+  "2027-02-28", 1, "2027-03-01"   => "2027-03-01"
+  "2028-02-28", 1, "2028-02-28"   => "2028-02-29"
+  "2028-02-28", 1, "2028-03-01"   => "closed"
+  "2027-03-01", 365, "2028-02-29" => "2028-02-29"
+  "2028-02-29", 365, "2028-02-29" => "2029-02-28"
+  "9999-12-30", 1, "9999-12-31"   => "9999-12-31"
+}
+
 test "a name that isn't listed is refused" {
   expect refusal_after(r => r.parts[0].supplier = "acme")
     == `parts[0]: there's no supplier named "acme"`

@@ -7,13 +7,56 @@ import ./amounts { Money, Percent }
 import ./plan { Plan }
 import ./planner { make_plan }
 import ./request { Demand, Part, Purchase, Request, Stock, Supplier }
-import ./samples { march }
 
-// The numbers are small and few, so that ties, exact fits and pooling are all common.
+fn date(year: Int, month: Int, day: Int) -> Date {
+  Date.of(year, month, day) else panic("the calendar has that day")
+}
+
+// The model has a calendar of its own, so that it shares no arithmetic on dates with the library.
+fn month_length(year: Int, month: Int) -> Int {
+  is_leap_year = year % 4 == 0 and (year % 100 != 0 or year % 400 == 0)
+  [31, if is_leap_year { 29 } else { 28 }, 31, 30, 31, 30, 31, 31, 30, 31, 30, 31][month - 1]
+}
+
+// Counts forward from a date, or back if `days` is negative, a month at a time.
+fn days_after(start: Date, days: Int) -> Date {
+  var year = Int(start.year), month = Int(start.month), day = Int(start.day) + days
+  while day < 1 {
+    if month == 1 { year -= 1 }
+    month = if month == 1 { 12 } else { month - 1 }
+    day += month_length(year, month)
+  }
+
+  while day > month_length(year, month) {
+    day -= month_length(year, month)
+    if month == 12 { year += 1 }
+    month = month % 12 + 1
+  }
+
+  date(year, month, day)
+}
+
+// A request's `today` is within a few days of one of these.
+const landmarks = [
+  (2027, 3, 20),  // the middle of a month
+  (2027, 5, 1),   // the end of a month
+  (2027, 1, 1),   // the end of a year
+  (2027, 3, 1),   // the end of a short February
+  (2028, 2, 29),  // a leap day
+  (2029, 3, 1),   // a year after one
+  (2100, 3, 1),   // a century with no leap day
+  (2000, 2, 29),  // a century with one
+  (1970, 1, 1),   // where day numbers turn negative
+]
+
+// The numbers are small and few, so that ties, exact fits and pooling are all common. The windows
+// and the stock's ages are all within a week of one length, so that many close around today.
 fn random_request(seed: u64) -> Request {
   var rng = random.new(seed)
+  (year, month, day) = landmarks[rng.below(landmarks.size)]
+  usual_days = [0, 0, 28, 362][rng.below(4)]
   var request = Request {
-    today: march(20),
+    today: days_after(date(year, month, day), rng.below(7) - 4),
     branches: ["A", "B", "C", "D"],
     suppliers: [],
     parts: [],
@@ -26,7 +69,7 @@ fn random_request(seed: u64) -> Request {
     request.suppliers.push(Supplier {
       name,
       allowance_percent: Percent.units(rng.below(5) * 25_000),
-      return_window_days: rng.below(8),
+      return_window_days: usual_days + rng.below(8),
       restocking_fee_percent: Percent.units(rng.below(3) * 125_000),
     })
 
@@ -46,7 +89,7 @@ fn random_request(seed: u64) -> Request {
       supplier: request.suppliers[rng.below(2)].name,
       unit_cost: Money.units(rng.below(6) * 3),
       pack_size: 1 + rng.below(4),
-      return_window_days: if rng.below(4) == 0 { rng.below(8) } else { none },
+      return_window_days: if rng.below(4) == 0 { usual_days + rng.below(8) } else { none },
       restocking_fee_percent: if rng.below(4) == 0 {
         Percent.units(rng.below(3) * 500_000)
       } else {
@@ -60,7 +103,7 @@ fn random_request(seed: u64) -> Request {
           branch,
           part: number,
           units: rng.below(9),
-          received: march(20 - rng.below(7)),
+          received: days_after(request.today, -usual_days - rng.below(7)),
         })
       }
 
@@ -79,7 +122,15 @@ fn random_request(seed: u64) -> Request {
 }
 
 // One branch's stock of one part, with the last day for returning each unit, oldest first.
-data Bin { branch: Text, part: Part, fee: Int, minimum: Int, wanted: Int, days: List<Int> }
+data Bin {
+  today: Date,
+  branch: Text,
+  part: Part,
+  fee: Int,
+  minimum: Int,
+  wanted: Int,
+  days: List<Date>,
+}
 
 fn bins_of(request: Request) -> List<Bin> {
   var bins = List<Bin>()
@@ -93,9 +144,17 @@ fn bins_of(request: Request) -> List<Bin> {
       minimum = demand.sum(row => row.minimum)
       days = request.stock
         .filter(row => row.branch == branch and row.part == part.number)
-        .flat_map(row => List.filled(row.units, Int(row.received.day) + window))
+        .flat_map(row => List.filled(row.units, days_after(row.received, window)))
       wanted = minimum + demand.sum(row => row.expected_sales)
-      bins.push(Bin { branch, part, fee, minimum, wanted, days: days.sorted() })
+      bins.push(Bin {
+        today: request.today,
+        branch,
+        part,
+        fee,
+        minimum,
+        wanted,
+        days: days.sorted(),
+      })
     }
   }
 
@@ -106,7 +165,7 @@ fn Bin.spare(self) -> Int { @days.size - @wanted }
 
 fn Bin.pack_cents(self) -> Int { @part.unit_cost.units * @part.pack_size }
 
-fn Bin.open_days(self) -> List<Int> { @days.filter(day => day >= 20) }
+fn Bin.open_days(self) -> List<Date> { @days.filter(day => day >= @today) }
 
 fn Bin.packs(self) -> Int { max(min(@spare(), @open_days().size), 0) / @part.pack_size }
 
@@ -161,8 +220,8 @@ fn carry_out(request: Request, plan: Plan, edit bin: Bin) {
     expect line.packs > 0 and line.units == line.packs * bin.part.pack_size
     expect line.cost == bin.part.unit_cost * line.units and line.credit == line.cost - line.fee
     expect line.fee.units == (line.cost.units * bin.fee + 500_000) / 1_000_000
-    oldest = bin.days.count(day => day < 20)
-    expect line.return_by == march(bin.days[oldest])
+    oldest = bin.days.count(day => day < request.today)
+    expect line.return_by == bin.days[oldest]
     bin.days.remove_range(oldest, oldest + line.units)
   }
 
@@ -181,7 +240,8 @@ fn carry_out(request: Request, plan: Plan, edit bin: Bin) {
 // Moves one unit at a time, and returns the units that each bin gains or loses.
 fn model_transfers(edit bins: List<Bin>) -> List<Int> {
   everyone = List.filled_by(bins.size, i => i)
-  senders = everyone.sorted_by(i => (bins[i].open_days().first() else 0, bins[i].branch[..]))
+  senders =
+    everyone.sorted_by(i => (bins[i].open_days().first() else date(1, 1, 1), bins[i].branch[..]))
   receivers = everyone.sorted_by(i => (bins[i].spare(), bins[i].branch[..]))
   var loose = bins.map(bin => bin.spare() - bin.packs() * bin.part.pack_size)
   var changes = List.filled(bins.size, 0)
@@ -204,7 +264,7 @@ fn model_transfers(edit bins: List<Bin>) -> List<Int> {
 }
 
 // A pack's last day, fee, negated cost, part and branch, so that packs sort most urgent first.
-type Pack = (Int, Int, Int, Text, Text)
+type Pack = (Date, Int, Int, Text, Text)
 
 // Offers one pack at a time to its branch's earnings, and those that are refused to the pool.
 fn model_returns(request: Request, bins: [Bin], supplier: Str) -> List<(Text, Text, Date)> {
@@ -232,7 +292,7 @@ fn model_returns(request: Request, bins: [Bin], supplier: Str) -> List<(Text, Te
     }
   }
 
-  going.map(pack => (pack.4, pack.3, march(pack.0))).sorted()
+  going.map(pack => (pack.4, pack.3, pack.0)).sorted()
 }
 
 fn check_against_model(request: Request, plan: Plan) {
@@ -281,4 +341,18 @@ test "the random requests often lead to transfers and to pooling" {
   expect plans.count(
     plan => plan.return_lists.any(list => list.shares.any(share => share.used > share.earned))
   ) > 50
+}
+
+test "the random returns often have a window that crosses a month, a year or a leap day" {
+  var months = 0, years = 0, leap_days = 0
+  for seed in 0..200 {
+    request = random_request(u64(seed))
+    lines = make_plan(request).return_lists.flat_map(list => list.returns)
+    later = lines.flat_map(line => request.today.through(line.return_by))
+    if later.any(day => day.month != request.today.month) { months += 1 }
+    if later.any(day => day.year != request.today.year) { years += 1 }
+    if later.any(day => day.month == 2 and day.day == 29) { leap_days += 1 }
+  }
+
+  expect months > 20 and years > 5 and leap_days > 5
 }
