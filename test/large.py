@@ -10,12 +10,12 @@ import random
 import subprocess
 import sys
 import time
-from collections import Counter
-from decimal import Decimal
+from collections import Counter, defaultdict
+from dataclasses import dataclass, field
+from decimal import ROUND_DOWN, ROUND_HALF_UP, Decimal
 
-TODAY = datetime.date(2027, 3, 20)
-WINDOW_DAYS = 365
-PERCENT = 5
+TODAY = datetime.date(2028, 3, 20)  # Most windows hold a year's end and a leap day.
+CENT = Decimal("0.01")
 
 
 def make_request(part_count):
@@ -24,73 +24,161 @@ def make_request(part_count):
     suppliers = [f"supplier-{n}" for n in range(50)]
     request = {"today": str(TODAY), "branches": branches, "parts": [], "stock": [], "demand": []}
     request["suppliers"] = [
-        {"name": name, "allowance_percent": PERCENT, "return_window_days": WINDOW_DAYS}
+        {
+            "name": name,
+            "allowance_percent": rng.choice([2.125, 5, 7.5]),
+            "return_window_days": rng.choice([180, 365, 400]),
+            "restocking_fee_percent": rng.choice([0, 12.5, 15, 33.3333]),
+        }
         for name in suppliers
     ]
     request["purchases"] = [
-        {"branch": branch, "supplier": supplier, "amount": rng.randrange(part_count)}
+        {"branch": branch, "supplier": supplier, "amount": rng.randrange(part_count * 100) / 100}
         for branch in branches
-        for supplier in suppliers
+        for supplier in rng.choices(suppliers, k=50)  # Some twice, and some not at all.
     ]
     for n in range(part_count):
-        part = f"part-{n}"
-        request["parts"].append({
-            "number": part,
+        part = {
+            "number": f"part-{n}",
             "supplier": rng.choice(suppliers),
-            "unit_cost": rng.randrange(1, 100),
+            "unit_cost": rng.randrange(1, 10_000) / 100,
             "pack_size": rng.choice([1, 2, 4, 10]),
-        })
+        }
+        if rng.randrange(10) == 0:
+            part["return_window_days"] = rng.randrange(500)
+        if rng.randrange(10) == 0:
+            part["restocking_fee_percent"] = rng.choice([0, 50, 100])
+        request["parts"].append(part)
         stockists = rng.sample(branches, 8)
         for branch in rng.choices(stockists, k=10):
             received = str(TODAY - datetime.timedelta(days=rng.randrange(500)))
-            units = rng.randrange(20)
-            request["stock"].append({"branch": branch, "part": part, "units": units, "received": received})
+            row = {"units": rng.randrange(20), "received": received}
+            request["stock"].append({"branch": branch, "part": part["number"], **row})
         for branch in stockists[:5]:
-            sales, minimum = rng.randrange(15), rng.randrange(5)
-            request["demand"].append({"branch": branch, "part": part, "expected_sales": sales, "minimum": minimum})
+            row = {"expected_sales": rng.randrange(15), "minimum": rng.randrange(5)}
+            request["demand"].append({"branch": branch, "part": part["number"], **row})
     return request
 
 
-def check(request, plan):
-    parts = {part["number"]: part for part in request["parts"]}
-    spare, in_window, taken, bought, used = Counter(), Counter(), Counter(), Counter(), Counter()
-    oldest_returnable = str(TODAY - datetime.timedelta(days=WINDOW_DAYS))
-    for row in request["stock"]:
-        spare[row["branch"], row["part"]] += row["units"]
-        if row["received"] >= oldest_returnable:
-            in_window[row["branch"], row["part"]] += row["units"]
+@dataclass
+class Shelf:
+    minimum: int = 0
+    wanted: int = 0
+    received: int = 0
+    days: list = field(default_factory=list)  # each unit's last day for returning, oldest first
+
+    def spare(self):
+        return len(self.days) + self.received - self.wanted
+
+    def expired(self):
+        return sum(day < TODAY for day in self.days)
+
+
+def percent_of(amount, percent, rounding):
+    return (Decimal(amount) * percent / 100).quantize(CENT, rounding)
+
+
+def read_shelves(request, parts):
+    """Returns the shelves by part, and then by branch."""
+    shelves = {number: defaultdict(Shelf) for number in parts}
+    for row in sorted(request["stock"], key=lambda row: row["received"]):
+        window = datetime.timedelta(days=parts[row["part"]]["return_window_days"])
+        last_day = datetime.date.fromisoformat(row["received"]) + window
+        shelves[row["part"]][row["branch"]].days += [last_day] * row["units"]
     for row in request["demand"]:
-        spare[row["branch"], row["part"]] -= row["minimum"] + row["expected_sales"]
-    for row in request["purchases"]:
-        bought[row["supplier"]] += row["amount"]
-        bought[row["supplier"], row["branch"]] += row["amount"]
+        shelf = shelves[row["part"]][row["branch"]]
+        shelf.minimum, shelf.wanted = row["minimum"], row["minimum"] + row["expected_sales"]
+    return shelves
 
-    for transfer in plan["transfers"]:
-        taken[transfer["from"], transfer["part"]] += transfer["units"]
+
+def carry_out_transfers(transfers, shelves):
+    for transfer in transfers:
+        sender, receiver = (shelves[transfer["part"]][transfer[end]] for end in ("from", "to"))
+        assert 0 < transfer["units"] <= min(sender.spare(), -receiver.spare()), transfer
+        del sender.days[:transfer["units"]]
+        receiver.received += transfer["units"]
+
+    scarce_parts = 0
+    for part, by_branch in shelves.items():
+        each = by_branch.values()
+        if any(shelf.spare() < 0 for shelf in each):
+            scarce_parts += 1
+            assert all(shelf.spare() <= 0 for shelf in each), part
+        stocked = [(shelf, len(shelf.days) + shelf.received) for shelf in each]
+        if any(units < shelf.minimum for shelf, units in stocked):
+            assert all(units <= shelf.minimum for shelf, units in stocked if shelf.received), part
+    assert transfers and scarce_parts
+
+
+def carry_out_return(line, part, shelf):
+    assert 0 < line["units"] == line["packs"] * part["pack_size"] <= shelf.spare(), line
+    assert line["cost"] == line["units"] * part["unit_cost"], line
+    fee = percent_of(line["cost"], part["restocking_fee_percent"], ROUND_HALF_UP)
+    assert (line["fee"], line["credit"]) == (fee, line["cost"] - fee), line
+    oldest = shelf.expired()
+    picked = shelf.days[oldest:oldest + line["units"]]
+    assert len(picked) == line["units"], line
+    assert {str(day) for day in picked[::part["pack_size"]]} == {line["return_by"]}, line
+    del shelf.days[oldest:oldest + line["units"]]
+
+
+def check_return_list(returns, percent, bought, parts, shelves):
+    """`bought` has what each branch bought from the supplier, and `parts` the supplier's parts."""
+    used = Counter()
+    for line in returns["returns"]:
+        carry_out_return(line, parts[line["part"]], shelves[line["part"]][line["branch"]])
+        used[line["branch"]] += line["cost"]
+
+    allowance = percent_of(sum(bought.values()), percent, ROUND_DOWN)
+    all_used = sum(used.values())
+    assert 0 < returns["used"] == all_used <= returns["allowance"] == allowance, returns["supplier"]
+    earned = Counter({name: percent_of(bought[name], percent, ROUND_DOWN) for name in bought})
+    assert returns["shares"] == [
+        {"branch": branch, "earned": earned[branch], "used": used[branch]}
+        for branch in sorted({*bought, *used})
+    ], returns["supplier"]
+
+    for number, part in parts.items():
+        pack_cost = part["pack_size"] * part["unit_cost"]
+        for branch, shelf in shelves[number].items():
+            if min(shelf.spare(), len(shelf.days) - shelf.expired()) >= part["pack_size"]:
+                assert used[branch] + pack_cost > earned[branch], (number, branch)
+                assert all_used + pack_cost > allowance, (number, branch)
+
+
+def check_credits(branches, plan):
+    totals = {name: {"branch": name, "cost": 0, "fee": 0, "credit": 0} for name in sorted(branches)}
     for returns in plan["return_lists"]:
-        supplier = returns["supplier"]
         for line in returns["returns"]:
-            part, shelf = parts[line["part"]], (line["branch"], line["part"])
-            assert part["supplier"] == supplier and line["units"] % part["pack_size"] == 0, line
-            taken[shelf] += line["units"]
-            in_window[shelf] -= line["units"]
-            used[supplier] += line["units"] * part["unit_cost"]
-            used[supplier, line["branch"]] += line["units"] * part["unit_cost"]
-        assert 0 < used[supplier] * 100 <= bought[supplier] * PERCENT, supplier
-
-    for shelf, units in spare.items():
-        assert taken[shelf] <= max(units, 0) and in_window[shelf] >= 0, shelf
-        part = parts[shelf[1]]
-        if min(units - taken[shelf], in_window[shelf]) >= part["pack_size"]:
-            account = part["supplier"], shelf[0]
-            with_one_more = used[account] + part["pack_size"] * part["unit_cost"]
-            assert with_one_more * 100 > bought[account] * PERCENT, shelf
-    assert plan["transfers"]
+            for column in "cost", "fee", "credit":
+                totals[line["branch"]][column] += line[column]
+    assert plan["credits"] == list(totals.values())
+    assert all(total["fee"] > 0 for total in plan["credits"])
 
 
-request = make_request(int(sys.argv[1]) if len(sys.argv) > 1 else 20_000)
+def check(request, plan):
+    suppliers = {supplier["name"]: supplier for supplier in request["suppliers"]}
+    # A part's own window and fee replace its supplier's.
+    parts = {part["number"]: {**suppliers[part["supplier"]], **part} for part in request["parts"]}
+    bought = defaultdict(Counter)
+    for row in request["purchases"]:
+        bought[row["supplier"]][row["branch"]] += row["amount"]
+
+    shelves = read_shelves(request, parts)
+    carry_out_transfers(plan["transfers"], shelves)
+    assert [returns["supplier"] for returns in plan["return_lists"]] == sorted(suppliers)
+    for returns in plan["return_lists"]:
+        name = returns["supplier"]
+        its_parts = {number: part for number, part in parts.items() if part["supplier"] == name}
+        percent = suppliers[name]["allowance_percent"]
+        check_return_list(returns, percent, bought[name], its_parts, shelves)
+    check_credits(request["branches"], plan)
+
+
+text = json.dumps(make_request(int(sys.argv[1]) if len(sys.argv) > 1 else 20_000))
 with open("request.json", "w") as file:
-    json.dump(request, file)
+    file.write(text)
+request = json.loads(text, parse_float=Decimal)
 started = time.monotonic()
 output = subprocess.check_output([os.environ["PROGRAM"], "--json", "request.json"])
 print(f"planned {len(request['stock']):,} rows of stock in {time.monotonic() - started:.1f} s")
