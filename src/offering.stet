@@ -3,16 +3,18 @@ import ./accounts { Holding }
 import ./amounts { Count }
 import ./plan { Transfer }
 import ./sharing { Offer }
-import ./transfers { match_surplus, received_by, sent_by }
+import ./transfers { is_between, match_surplus, received_by, sent_by }
 
 pub spec fn packs_offered(offers: [Offer], part: Str, branch: Str) -> Int {
   offers.sum(offer => if offer.part == part and offer.branch == branch { offer.packs } else { 0 })
 }
 
-// Whether a part's transfers take only surplus, and fill every shortfall or use all the surplus.
+// Whether a part's transfers take only surplus, give only what's needed, and either fill every
+// shortfall or use all the surplus.
 pub spec fn is_matched(transfers: [Transfer], part: Str, holding: Holding) -> Bool {
   (every branch, shelf in holding.shelves {
     sent_by(transfers, part, branch) <= max(shelf.excess(), 0)
+      and received_by(transfers, part, branch) <= max(-shelf.excess(), 0)
   })
     and ((every branch, shelf in holding.shelves {
       received_by(transfers, part, branch) == max(-shelf.excess(), 0)
@@ -37,6 +39,10 @@ pub spec fn is_offered(
 
 // Returns every part's transfers, and the packs that are still eligible after them.
 pub fn move_stock(holdings: Map<Text, Holding>) -> (List<Transfer>, List<Offer>) {
+  claim every transfer in result.0 {
+    holdings.get(transfer.part) is some(holding) and is_between(transfer, holding.shelves)
+  }
+
   claim every part, holding in holdings { is_matched(result.0, part, holding) }
   claim every part, holding in holdings { is_offered(result.1, result.0, part, holding) }
   claim every offer in result.1 {

@@ -1,10 +1,10 @@
 // Plans the transfers and the returns of one supplier's parts.
 import ./accounts { Account }
 import ./amounts { Money, allowance_on, fee_on }
-import ./offering { move_stock, packs_offered }
+import ./offering { is_matched, move_stock, packs_offered }
 import ./plan { Return, ReturnList, Share, Transfer }
 import ./sharing { Award, Offer, Terms, cents_of, share, spent, spent_by }
-import ./transfers { received_by, sent_by }
+import ./transfers { is_between, received_by, sent_by }
 
 part proofs/settling
 
@@ -45,6 +45,14 @@ spec fn is_priced(line: Return, terms: Terms) -> Bool {
 pub fn settle(supplier: Str, account: Account) -> Settlement {
   spec moves = result.transfers
   spec lines = result.list.returns
+
+  // Every transfer is of one of the account's parts, between two branches that have a shelf of it.
+  claim every move in moves {
+    account.holdings.get(move.part) is some(holding) and is_between(move, holding.shelves)
+  }
+
+  // No branch is sent more than it's short of, and none is left short while another has a surplus.
+  claim every part, holding in account.holdings { is_matched(moves, part, holding) }
 
   // Returns never exceed the allowance.
   claim lines.sum(line => line.cost.units) <= allowance_cents(account)

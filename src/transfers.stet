@@ -24,6 +24,11 @@ pub spec fn received_by(transfers: [Transfer], part: Str, branch: Str) -> Int {
   })
 }
 
+// Whether a transfer moves something, from one of these shelves to another.
+pub spec fn is_between(transfer: Transfer, shelves: Map<Text, Shelf>) -> Bool {
+  transfer.units > 0 and shelves.has(transfer.from) and shelves.has(transfer.to)
+}
+
 spec fn units_for(portions: [Portion], branch: Str) -> Int {
   portions.sum(portion => if portion.branch == branch { portion.units } else { 0 })
 }
@@ -34,7 +39,7 @@ spec fn most_for(quotas: [Quota], branch: Str) -> Int {
 
 // Moves as many units as can be both spared and used. `shelves` has each branch's shelf, by name.
 pub fn match_surplus(part: Str, shelves: Map<Text, Shelf>, pack_size: PackSize) -> List<Transfer> {
-  claim every transfer in result { transfer.part == part }
+  claim every transfer in result { transfer.part == part and is_between(transfer, shelves) }
 
   // No branch gives up what it needs, or is sent what it can't use.
   claim every branch, shelf in shelves { sent_by(result, part, branch) <= max(shelf.excess(), 0) }
@@ -57,6 +62,7 @@ pub fn match_surplus(part: Str, shelves: Map<Text, Shelf>, pack_size: PackSize) 
 // window closes soonest.
 fn sending_quotas(shelves: Map<Text, Shelf>, pack_size: PackSize) -> List<Quota> {
   claim every branch, shelf in shelves { most_for(result, branch) == max(shelf.excess(), 0) }
+  claim every quota in result { shelves.has(quota.branch) }
 
   shelves.entry_list()
     .sorted_by(entry => (closing_day(entry.value), entry.key[..]))
@@ -75,6 +81,7 @@ fn closing_day(shelf: Shelf) -> Int {
 // Every branch is brought up to its minimum first, and the largest shortfall comes before others.
 fn receiving_quotas(shelves: Map<Text, Shelf>) -> List<Quota> {
   claim every branch, shelf in shelves { most_for(result, branch) == max(-shelf.excess(), 0) }
+  claim every quota in result { shelves.has(quota.branch) }
 
   queue = shelves.entry_list().sorted_by(entry => (-entry.value.shortfall(), entry.key[..]))
   quotas = queue.map(entry => Quota {
@@ -101,6 +108,10 @@ fn receiving_quotas(shelves: Map<Text, Shelf>) -> List<Quota> {
 fn ration(units: Count, quotas: [Quota]) -> List<Portion> {
   proved require units <= quotas.sum(quota => quota.most)
   claim result.sum(portion => portion.units) == units
+  claim every portion in result {
+    any quota in quotas { quota.branch == portion.branch }
+  }
+
   claim every branch: Text { units_for(result, branch) <= most_for(quotas, branch) }
   claim if units == quotas.sum(quota => quota.most) {
     every branch: Text { units_for(result, branch) == most_for(quotas, branch) }
@@ -137,7 +148,15 @@ fn ration(units: Count, quotas: [Quota]) -> List<Portion> {
 // Fills each receiver in turn from the senders in turn, so no two branches are paired twice.
 fn pair_up(part: Str, senders: [Portion], receivers: [Portion]) -> List<Transfer> {
   proved require senders.sum(sender => sender.units) == receivers.sum(receiver => receiver.units)
-  claim every transfer in result { transfer.part == part }
+  claim every transfer in result { transfer.part == part and transfer.units > 0 }
+  claim every transfer in result {
+    any sender in senders { sender.branch == transfer.from }
+  }
+
+  claim every transfer in result {
+    any receiver in receivers { receiver.branch == transfer.to }
+  }
+
   claim every branch: Text { sent_by(result, part, branch) == units_for(senders, branch) }
   claim every branch: Text {
     received_by(result, part, branch) == units_for(receivers, branch)
