@@ -41,6 +41,14 @@ spec fn is_priced(line: Return, terms: Terms) -> Bool {
     and line.credit.units == line.cost.units - line.fee.units
 }
 
+// Whether there's one share for each branch that has an amount or a line, and none for any other.
+spec fn has_shares(shares: [Share], amounts: Map<Text, Money>, lines: [Return]) -> Bool {
+  every branch: Text {
+    shares.count(each => each.branch == branch)
+      == if amounts.has(branch) or lines.any(line => line.branch == branch) { 1 } else { 0 }
+  }
+}
+
 // Moves surplus between branches, and then spends the allowance on the packs that are left.
 pub fn settle(supplier: Str, account: Account) -> Settlement {
   spec moves = result.transfers
@@ -56,6 +64,16 @@ pub fn settle(supplier: Str, account: Account) -> Settlement {
 
   // Returns never exceed the allowance.
   claim lines.sum(line => line.cost.units) <= allowance_cents(account)
+
+  // The list's heading and its shares agree with the purchases and with its lines.
+  claim result.list.supplier == supplier and result.list.allowance.units == allowance_cents(account)
+  claim result.list.used.units == lines.sum(line => line.cost.units)
+  claim every each in result.list.shares {
+    each.earned.units == earned_cents(account, each.branch)
+      and each.used.units == cents_returned(lines, each.branch)
+  }
+
+  claim has_shares(result.list.shares, account.purchases, lines)
 
   // They come from a real shelf, go in whole packs, and are credited at cost less the fee.
   claim every line in lines {
@@ -142,6 +160,7 @@ pub fn settle(supplier: Str, account: Account) -> Settlement {
 // Each branch's earnings are rounded down, so the odd cents of the allowance end up in the pool.
 fn earnings(account: Account) -> Map<Text, Money> {
   claim every branch: Text { cents_of(result, branch) == earned_cents(account, branch) }
+  claim every branch: Text { result.has(branch) == account.purchases.has(branch) }
   claim result.values().sum(amount => amount.units) <= allowance_cents(account)
 
   var earned = Map<Text, Money>()
@@ -223,10 +242,26 @@ fn return_of(award: Award) -> Return {
   }
 }
 
-fn shares_of(earned: Map<Text, Money>, returns: [Return]) -> List<Share> {
+fn shares_of(earned: Map<Text, Money>, lines: [Return]) -> List<Share> {
+  claim has_shares(result, earned, lines)
+  claim every each in result {
+    each.earned.units == cents_of(earned, each.branch)
+      and each.used.units == cents_returned(lines, each.branch)
+  }
+
   var shares = Map<Text, Share>()
   for branch, amount in earned { shares[branch] = Share { branch, earned: amount } }
-  for line in returns {
+  for at, line in lines {
+    invariant every branch: Text {
+      shares.has(branch) == (earned.has(branch) or lines[..at].any(each => each.branch == branch))
+    }
+
+    invariant every branch, each in shares {
+      each.branch == branch
+        and each.earned.units == cents_of(earned, branch)
+        and each.used.units == cents_returned(lines[..at], branch)
+    }
+
     edit entry = shares.get_or_insert(line.branch, Share { branch: line.branch })
     entry.used += line.cost
   }
