@@ -29,7 +29,7 @@ spec fn units_returned(returns: [Return], part: Str, branch: Str) -> Int {
   returns.sum(line => if line.part == part and line.branch == branch { line.units } else { 0 })
 }
 
-spec fn cents_returned(returns: [Return], branch: Str) -> Int {
+pub spec fn cents_returned(returns: [Return], branch: Str) -> Int {
   returns.sum(line => if line.branch == branch { line.cost.units } else { 0 })
 }
 
