@@ -1,12 +1,22 @@
 // Makes the transfers of a supplier's parts, and finds the packs that could go back after them.
+import time { Date }
 import ./accounts { Holding }
 import ./amounts { Count }
 import ./plan { Transfer }
 import ./sharing { Offer }
+import ./shelves { packs_dated_by }
 import ./transfers { is_between, match_surplus, received_by, sent_by }
 
 pub spec fn packs_offered(offers: [Offer], part: Str, branch: Str) -> Int {
   offers.sum(offer => if offer.part == part and offer.branch == branch { offer.packs } else { 0 })
+}
+
+pub spec fn packs_offered_by(offers: [Offer], part: Str, branch: Str, day: Date) -> Int {
+  offers.sum(offer => if offer.part == part and offer.branch == branch and offer.return_by <= day {
+    offer.packs
+  } else {
+    0
+  })
 }
 
 // Whether a part's transfers take only surplus, give only what's needed, and either fill every
@@ -37,6 +47,18 @@ pub spec fn is_offered(
   }
 }
 
+// Whether each pack that's offered of a part has the date of its oldest unit.
+pub spec fn is_dated(offers: [Offer], transfers: [Transfer], part: Str, holding: Holding) -> Bool {
+  every branch, shelf in holding.shelves {
+    every day: Date {
+      if shelf.is_in_order() {
+        packs_offered_by(offers, part, branch, day)
+          == shelf.packs_due_by(holding.terms.pack_size, sent_by(transfers, part, branch), day)
+      }
+    }
+  }
+}
+
 // Returns every part's transfers, and the packs that are still eligible after them.
 pub fn move_stock(holdings: Map<Text, Holding>) -> (List<Transfer>, List<Offer>) {
   claim every transfer in result.0 {
@@ -45,6 +67,7 @@ pub fn move_stock(holdings: Map<Text, Holding>) -> (List<Transfer>, List<Offer>)
 
   claim every part, holding in holdings { is_matched(result.0, part, holding) }
   claim every part, holding in holdings { is_offered(result.1, result.0, part, holding) }
+  claim every part, holding in holdings { is_dated(result.1, result.0, part, holding) }
   claim every offer in result.1 {
     holdings.get(offer.part) is some(holding)
       and offer.terms == holding.terms
@@ -80,6 +103,15 @@ pub fn move_stock(holdings: Map<Text, Holding>) -> (List<Transfer>, List<Offer>)
       }
     }
 
+    prove every name: Text {
+      every branch: Text {
+        every day: Date {
+          packs_offered_by(offers + offered, name, branch, day)
+            == packs_offered_by(if name == part { offered } else { offers }, name, branch, day)
+        }
+      }
+    }
+
     offers.append(offered)
     transfers.append(moved)
   }
@@ -93,6 +125,7 @@ fn offers_of(part: Str, holding: Holding, moved: [Transfer]) -> List<Offer> {
   }
 
   claim is_offered(result, moved, part, holding)
+  claim is_dated(result, moved, part, holding)
 
   sent = units_sent(part, moved)
   var offers = List<Offer>()
@@ -104,6 +137,16 @@ fn offers_of(part: Str, holding: Holding, moved: [Transfer]) -> List<Offer> {
         } else {
           each.packs_after(holding.terms.pack_size, sent_by(moved, part, name))
         }
+    }
+
+    invariant every offer in offers { not _rest.has(offer.branch) }
+    invariant every name, each in holding.shelves {
+      every day: Date {
+        if each.is_in_order() and not _rest.has(name) {
+          packs_offered_by(offers, part, name, day)
+            == each.packs_due_by(holding.terms.pack_size, sent_by(moved, part, name), day)
+        }
+      }
     }
 
     batches = shelf.batches(holding.terms.pack_size, sent.get(branch) else 0)
@@ -118,6 +161,17 @@ fn offers_of(part: Str, holding: Holding, moved: [Transfer]) -> List<Offer> {
     prove every name: Text {
       packs_offered(more, part, name)
         == if name == branch { batches.sum(batch => batch.packs) } else { 0 }
+    }
+
+    prove every name: Text {
+      every day: Date {
+        packs_offered_by(offers + more, part, name, day)
+          == if name == branch {
+            packs_dated_by(batches, day)
+          } else {
+            packs_offered_by(offers, part, name, day)
+          }
+      }
     }
 
     offers.append(more)

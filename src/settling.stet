@@ -1,9 +1,10 @@
 // Plans the transfers and the returns of one supplier's parts.
+import time { Date }
 import ./accounts { Account }
 import ./amounts { Money, allowance_on, fee_on }
-import ./offering { is_matched, move_stock, packs_offered }
+import ./offering { is_matched, move_stock, packs_offered, packs_offered_by }
 import ./plan { Return, ReturnList, Share, Transfer }
-import ./sharing { Award, Offer, Terms, cents_of, share, spent, spent_by }
+import ./sharing { Award, Offer, Terms, cents_of, favors_urgent, share, spent, spent_by }
 import ./transfers { is_between, received_by, sent_by }
 
 part proofs/settling
@@ -23,6 +24,14 @@ spec fn earned_cents(account: Account, branch: Str) -> Int {
 
 spec fn packs_returned(returns: [Return], part: Str, branch: Str) -> Int {
   returns.sum(line => if line.part == part and line.branch == branch { line.packs } else { 0 })
+}
+
+spec fn packs_returned_by(lines: [Return], part: Str, branch: Str, day: Date) -> Int {
+  lines.sum(line => if line.part == part and line.branch == branch and line.return_by <= day {
+    line.packs
+  } else {
+    0
+  })
 }
 
 spec fn units_returned(returns: [Return], part: Str, branch: Str) -> Int {
@@ -82,6 +91,8 @@ pub fn settle(supplier: Str, account: Account) -> Settlement {
       and is_priced(line, holding.terms)
   }
 
+  claim every line in lines { line.packs > 0 }
+
   // A branch only gives up what it has beyond its minimum and its demand.
   claim every part, holding in account.holdings {
     every branch, shelf in holding.shelves {
@@ -93,6 +104,20 @@ pub fn settle(supplier: Str, account: Account) -> Settlement {
   claim every part, holding in account.holdings {
     every branch, shelf in holding.shelves {
       units_returned(lines, part, branch) <= shelf.lots.sum(lot => lot.units)
+    }
+  }
+
+  // A branch returns its oldest packs, and each is listed under the date of its oldest unit.
+  claim every part, holding in account.holdings {
+    every branch, shelf in holding.shelves {
+      every day: Date {
+        if shelf.is_in_order() {
+          packs_returned_by(lines, part, branch, day) == min(
+            packs_returned(lines, part, branch),
+            shelf.packs_due_by(holding.terms.pack_size, sent_by(moves, part, branch), day),
+          )
+        }
+      }
     }
   }
 
@@ -152,6 +177,17 @@ pub fn settle(supplier: Str, account: Account) -> Settlement {
     units_are_whole_packs(going, part, branch, holding.terms.pack_size)
   }
 
+  prove every part, holding in account.holdings {
+    every branch, _ in holding.shelves {
+      every day: Date {
+        packs_awarded_by(awards, part, branch, day)
+          == min(packs_awarded(awards, part, branch), packs_offered_by(offers, part, branch, day))
+      }
+    }
+  } by {
+    oldest_packs_are_awarded(awards, offers, part, branch, day, holding.terms)
+  }
+
   used = going.sum(line => line.cost)
   list = ReturnList { supplier, allowance, used, shares: shares_of(earned, going), returns: going }
   Settlement { transfers, list }
@@ -194,6 +230,15 @@ fn returns_of(awards: [Award]) -> List<Return> {
     }
   }
 
+  claim every part: Text {
+    every branch: Text {
+      every day: Date {
+        packs_returned_by(result, part, branch, day) == packs_awarded_by(awards, part, branch, day)
+      }
+    }
+  }
+
+  claim every line in result { line.packs > 0 }
   claim every line in result {
     any award in awards {
       line.part == award.offer.part
@@ -215,6 +260,15 @@ fn returns_of(awards: [Award]) -> List<Return> {
       }
     }
 
+    invariant every part: Text {
+      every branch: Text {
+        every day: Date {
+          packs_returned_by(lines, part, branch, day)
+            == packs_awarded_by(awards[..at], part, branch, day)
+        }
+      }
+    }
+
     if award.packs() > 0 { lines.push(return_of(award)) }
   }
 
@@ -224,6 +278,7 @@ fn returns_of(awards: [Award]) -> List<Return> {
 
 fn return_of(award: Award) -> Return {
   claim result.branch == award.offer.branch and result.part == award.offer.part
+  claim result.return_by == award.offer.return_by
   claim result.packs == award.own + award.pooled and is_priced(result, award.offer.terms)
 
   Offer { branch, part, terms, return_by, .. } = award.offer

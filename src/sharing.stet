@@ -53,17 +53,21 @@ pub fn share(allowance: Money, earned: Map<Text, Money>, offers: [Offer]) -> Lis
   }
 
   // A pack overtakes a more urgent one that wanted the same money only by being cheaper.
-  claim every urgent in result {
-    every later in result {
+  claim favors_urgent(result)
+
+  var awards = spend_earned(earned, in_order_of_urgency(offers))
+  spend_pool(edit awards, allowance - awards.sum(award => award.offer.terms.pack_cost * award.own))
+  awards
+}
+
+pub spec fn favors_urgent(awards: [Award]) -> Bool {
+  every urgent in awards {
+    every later in awards {
       if urgent.offer.return_by < later.offer.return_by and overtakes(later, urgent) {
         later.pack_cents() < urgent.pack_cents()
       }
     }
   }
-
-  var awards = spend_earned(earned, in_order_of_urgency(offers))
-  spend_pool(edit awards, allowance - awards.sum(award => award.offer.terms.pack_cost * award.own))
-  awards
 }
 
 // Whether `later` got money that `urgent` could have had, from the pool or from their one branch.

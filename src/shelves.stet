@@ -26,6 +26,28 @@ pub spec fn Shelf.packs_after(self, pack_size: PackSize, sent: Int) -> Int {
   min(max(@excess(), 0) - sent, @lots.sum(lot => lot.units)) / pack_size
 }
 
+// Whether the lots are soonest first, with no date twice.
+pub spec fn Shelf.is_in_order(self) -> Bool {
+  every j, later in @lots {
+    every i in 0..j { @lots[i].return_by < later.return_by }
+  }
+}
+
+pub spec fn units_due_by(lots: [Lot], day: Date) -> Int {
+  lots.sum(lot => if lot.return_by <= day { lot.units } else { 0 })
+}
+
+// How many of the eligible packs have a unit that has to go back by `day`. The oldest units were
+// the ones that were sent, and packs are made from the oldest that are left inside the window.
+pub spec fn Shelf.packs_due_by(self, pack_size: PackSize, sent: Int, day: Date) -> Int {
+  due = max(units_due_by(@lots, day) - max(sent - @expired, 0), 0)
+  min((due + pack_size - 1) / pack_size, @packs_after(pack_size, sent))
+}
+
+pub spec fn packs_dated_by(batches: [Batch], day: Date) -> Int {
+  batches.sum(batch => if batch.return_by <= day { batch.packs } else { 0 })
+}
+
 // Adds units to the shelf. They can still go back on the day of `return_by` itself.
 pub fn Shelf.add(edit self, units: Count, return_by: Date, today: Date) {
   if units == 0 { return }
@@ -75,6 +97,11 @@ pub fn Shelf.batches(self, pack_size: PackSize, sent: Count) -> List<Batch> {
   require sent <= @surplus()
   claim result.sum(batch => batch.packs) == @packs_after(pack_size, sent)
   claim every batch in result { @lots.any(lot => lot.return_by == batch.return_by) }
+  claim if @is_in_order() {
+    every day: Date {
+      packs_dated_by(result, day) == @packs_due_by(pack_size, sent, day)
+    }
+  }
 
   eligible = @eligible_packs(pack_size, sent)
   var batches = List<Batch>(), packed = 0
@@ -83,6 +110,17 @@ pub fn Shelf.batches(self, pack_size: PackSize, sent: Count) -> List<Batch> {
     invariant units_so_far == min(@expired - sent, 0) + @lots[..at].sum(each => each.units)
     invariant packed == max(min(units_so_far.ceil_div(pack_size), eligible), 0)
     invariant packed == batches.sum(batch => batch.packs)
+    invariant if @is_in_order() {
+      every day: Date {
+        packs_dated_by(batches, day) == max(
+          min(
+            (min(@expired - sent, 0) + units_due_by(@lots[..at], day)).ceil_div(pack_size),
+            eligible,
+          ),
+          0,
+        )
+      }
+    }
 
     units_so_far += lot.units
     begun = min(units_so_far.ceil_div(pack_size), eligible)

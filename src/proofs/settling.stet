@@ -9,6 +9,18 @@ spec fn packs_awarded(awards: [Award], part: Str, branch: Str) -> Int {
   })
 }
 
+spec fn packs_awarded_by(awards: [Award], part: Str, branch: Str, day: Date) -> Int {
+  awards.sum(award => if is_due_by(award.offer, part, branch, day) {
+    award.own + award.pooled
+  } else {
+    0
+  })
+}
+
+spec fn is_due_by(offer: Offer, part: Str, branch: Str, day: Date) -> Bool {
+  offer.part == part and offer.branch == branch and offer.return_by <= day
+}
+
 // Whether a shelf's awards are within its offers, and fall short only where one leaves packs
 // behind.
 spec fn is_drawn_from(awards: [Award], offers: [Offer], part: Str, branch: Str) -> Bool {
@@ -30,4 +42,29 @@ proof fn awards_are_drawn_from_offers(awards: [Award], offers: [Offer], part: St
 proof fn units_are_whole_packs(lines: [Return], part: Str, branch: Str, pack_size: Int) {
   require every line in lines { line.part != part or line.units == line.packs * pack_size }
   claim units_returned(lines, part, branch) == packs_returned(lines, part, branch) * pack_size
+}
+
+// A shelf's packs all cost the same, so none overtakes an older one.
+proof fn oldest_packs_are_awarded(
+  awards: [Award],
+  offers: [Offer],
+  part: Str,
+  branch: Str,
+  day: Date,
+  terms: Terms,
+) {
+  require is_permutation(awards.map(award => award.offer), offers) and favors_urgent(awards)
+  require every award in awards { award.offer.part != part or award.offer.terms == terms }
+  claim packs_awarded_by(awards, part, branch, day)
+    == min(packs_awarded(awards, part, branch), packs_offered_by(offers, part, branch, day))
+
+  prove packs_offered_by(offers, part, branch, day)
+    == packs_offered_by(awards.map(award => award.offer), part, branch, day)
+
+  if awards.first_where(award => is_due_by(award.offer, part, branch, day) and award.leaves_packs())
+      is not none {
+    prove packs_awarded_by(awards, part, branch, day) == packs_awarded(awards, part, branch)
+  } else {
+    prove packs_awarded_by(awards, part, branch, day) == packs_offered_by(offers, part, branch, day)
+  }
 }
