@@ -4,7 +4,9 @@ import ./accounts { Account }
 import ./amounts { Money, allowance_on, fee_on }
 import ./offering { is_matched, move_stock, packs_offered, packs_offered_by }
 import ./plan { Return, ReturnList, Share, Transfer }
-import ./sharing { Award, Offer, Terms, cents_of, favors_urgent, share, spent, spent_by }
+import ./sharing {
+  Award, Offer, Terms, cents_of, favors_urgent, own_spent_by, share, spent, spent_by,
+}
 import ./transfers { is_between, received_by, sent_by }
 
 part proofs/settling
@@ -40,6 +42,19 @@ spec fn units_returned(returns: [Return], part: Str, branch: Str) -> Int {
 
 pub spec fn cents_returned(returns: [Return], branch: Str) -> Int {
   returns.sum(line => if line.branch == branch { line.cost.units } else { 0 })
+}
+
+// The cost of a branch's lines that aren't due by `day`, and whose packs cost `pack_cents` or more.
+spec fn cents_less_urgent(lines: [Return], branch: Str, day: Date, pack_cents: Int) -> Int {
+  lines.sum(
+    line => if line.branch == branch
+        and line.return_by > day
+        and line.cost.units >= line.packs * pack_cents {
+      line.cost.units
+    } else {
+      0
+    }
+  )
 }
 
 // Whether a line is for whole packs, and has the right cost, fee and credit.
@@ -144,6 +159,23 @@ pub fn settle(supplier: Str, account: Account) -> Settlement {
     }
   }
 
+  // If an eligible pack stays behind, a less urgent one that's no cheaper goes back only from
+  // another branch, and on that branch's own earnings.
+  claim every part, holding in account.holdings {
+    every branch, shelf in holding.shelves {
+      every day: Date {
+        if shelf.is_in_order()
+            and packs_returned_by(lines, part, branch, day)
+              < shelf.packs_due_by(holding.terms.pack_size, sent_by(moves, part, branch), day) {
+          every other: Text {
+            cents_less_urgent(lines, other, day, holding.terms.pack_cost.units)
+              <= if other == branch { 0 } else { earned_cents(account, other) }
+          }
+        }
+      }
+    }
+  }
+
   (transfers, offers) = move_stock(account.holdings)
   allowance = allowance_on(account.purchases.values().sum(), account.allowance_percent)
   earned = earnings(account)
@@ -186,6 +218,16 @@ pub fn settle(supplier: Str, account: Account) -> Settlement {
     }
   } by {
     oldest_packs_are_awarded(awards, offers, part, branch, day, holding.terms)
+  }
+
+  prove every part, holding in account.holdings {
+    every branch, _ in holding.shelves {
+      every day: Date {
+        is_not_overtaken(awards, offers, part, branch, day, holding.terms)
+      }
+    }
+  } by {
+    urgent_packs_come_first(awards, offers, part, branch, day, holding.terms)
   }
 
   used = going.sum(line => line.cost)
@@ -238,6 +280,15 @@ fn returns_of(awards: [Award]) -> List<Return> {
     }
   }
 
+  claim every branch: Text {
+    every day: Date {
+      every cents: Int {
+        cents_less_urgent(result, branch, day, cents)
+          == spent_less_urgently(awards, branch, day, cents)
+      }
+    }
+  }
+
   claim every line in result { line.packs > 0 }
   claim every line in result {
     any award in awards {
@@ -265,6 +316,15 @@ fn returns_of(awards: [Award]) -> List<Return> {
         every day: Date {
           packs_returned_by(lines, part, branch, day)
             == packs_awarded_by(awards[..at], part, branch, day)
+        }
+      }
+    }
+
+    invariant every branch: Text {
+      every day: Date {
+        every cents: Int {
+          cents_less_urgent(lines, branch, day, cents)
+            == spent_less_urgently(awards[..at], branch, day, cents)
         }
       }
     }

@@ -25,7 +25,7 @@ pub spec fn spent_by(awards: [Award], branch: Str) -> Int {
   awards.sum(award => if award.offer.branch == branch { award.cents() } else { 0 })
 }
 
-spec fn own_spent_by(awards: [Award], branch: Str) -> Int {
+pub spec fn own_spent_by(awards: [Award], branch: Str) -> Int {
   awards.sum(award => if award.offer.branch == branch { award.own * award.pack_cents() } else { 0 })
 }
 

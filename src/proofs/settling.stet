@@ -21,6 +21,18 @@ spec fn is_due_by(offer: Offer, part: Str, branch: Str, day: Date) -> Bool {
   offer.part == part and offer.branch == branch and offer.return_by <= day
 }
 
+spec fn spent_less_urgently(awards: [Award], branch: Str, day: Date, pack_cents: Int) -> Int {
+  awards.sum(
+    award => if award.offer.branch == branch
+        and award.offer.return_by > day
+        and award.offer.terms.pack_cost.units >= pack_cents {
+      award.cents()
+    } else {
+      0
+    }
+  )
+}
+
 // Whether a shelf's awards are within its offers, and fall short only where one leaves packs
 // behind.
 spec fn is_drawn_from(awards: [Award], offers: [Offer], part: Str, branch: Str) -> Bool {
@@ -64,6 +76,49 @@ proof fn oldest_packs_are_awarded(
   if awards.first_where(award => is_due_by(award.offer, part, branch, day) and award.leaves_packs())
       is not none {
     prove packs_awarded_by(awards, part, branch, day) == packs_awarded(awards, part, branch)
+  } else {
+    prove packs_awarded_by(awards, part, branch, day) == packs_offered_by(offers, part, branch, day)
+  }
+}
+
+// Whether the packs that a shelf has due by `day` either all go back, or lose no money that they
+// could have had to a later pack that's no cheaper.
+spec fn is_not_overtaken(
+  awards: [Award],
+  offers: [Offer],
+  part: Str,
+  branch: Str,
+  day: Date,
+  terms: Terms,
+) -> Bool {
+  packs_awarded_by(awards, part, branch, day) == packs_offered_by(offers, part, branch, day)
+    or every other: Text {
+      spent_less_urgently(awards, other, day, terms.pack_cost.units)
+        <= if other == branch { 0 } else { own_spent_by(awards, other) }
+    }
+}
+
+proof fn urgent_packs_come_first(
+  awards: [Award],
+  offers: [Offer],
+  part: Str,
+  branch: Str,
+  day: Date,
+  terms: Terms,
+) {
+  require is_permutation(awards.map(award => award.offer), offers) and favors_urgent(awards)
+  require every award in awards { award.offer.part != part or award.offer.terms == terms }
+  claim is_not_overtaken(awards, offers, part, branch, day, terms)
+
+  prove packs_offered_by(offers, part, branch, day)
+    == packs_offered_by(awards.map(award => award.offer), part, branch, day)
+
+  if awards.first_where(award => is_due_by(award.offer, part, branch, day) and award.leaves_packs())
+      is not none {
+    prove every other: Text {
+      spent_less_urgently(awards, other, day, terms.pack_cost.units)
+        <= if other == branch { 0 } else { own_spent_by(awards, other) }
+    }
   } else {
     prove packs_awarded_by(awards, part, branch, day) == packs_offered_by(offers, part, branch, day)
   }
