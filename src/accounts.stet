@@ -2,8 +2,14 @@
 import time { Date }
 import ./amounts { Count, Money, Percent }
 import ./request { Demand, Part, Purchase, Request, Stock, Supplier }
-import ./sharing { Terms }
-import ./shelves { Shelf }
+import ./rows {
+  cents_bought, cents_bought_by, days_left, fee_rate_of, has_bought, minimum_of, sales_of,
+  units_closing_by, units_held, units_in_window, window_of,
+}
+import ./sharing { Terms, cents_of }
+import ./shelves { Shelf, units_due_by }
+
+part proofs/accounts
 
 pub data Account {
   allowance_percent: Percent,
@@ -42,22 +48,103 @@ pub Refusal is Shown {
   }
 }
 
-// Returns each supplier's account, by name.
-pub fn gather(request: Request) -> Map<Text, Account> fails Refusal {
-  var books = Books { today: request.today }
-  each_row("branches", request.branches, name => books.add_branch(name))
-  each_row("suppliers", request.suppliers, supplier => books.add_supplier(supplier))
-  each_row("parts", request.parts, part => books.add_part(part))
-  each_row("purchases", request.purchases, purchase => books.add_purchase(purchase))
-  each_row("demand", request.demand, demand => books.add_demand(demand))
-  each_row("stock", request.stock, stock => books.add_stock(stock))
-  books.accounts
+// A branch with no rows for a part has an empty shelf of it.
+pub spec fn Holding.shelf_of(self, branch: Str) -> Shelf { @shelves.get(branch) else Shelf {} }
+
+pub spec fn are_purchases_of(
+  amounts: Map<Text, Money>,
+  purchases: [Purchase],
+  supplier: Str,
+) -> Bool {
+  amounts.values().sum(amount => amount.units) == cents_bought(purchases, supplier)
+    and every branch: Text {
+      cents_of(amounts, branch) == cents_bought_by(purchases, supplier, branch)
+        and amounts.has(branch) == has_bought(purchases, supplier, branch)
+    }
 }
 
-fn each_row<T>(list: Str, rows: [T], add: fn(T) fails Reason) {
-  for row, item in rows {
-    add(item) catch reason { fail Refusal { list, row, reason } }
+pub spec fn are_terms_of(terms: Terms, supplier: Supplier, part: Part) -> Bool {
+  terms.pack_size == part.pack_size
+    and terms.pack_cost.units == part.unit_cost.units * part.pack_size
+    and terms.restocking_fee.units == fee_rate_of(supplier, part)
+}
+
+pub spec fn is_shelf_of(
+  shelf: Shelf,
+  demand: [Demand],
+  stock: [Stock],
+  part: Str,
+  branch: Str,
+  window: Int,
+  today: Date,
+) -> Bool {
+  shelf.minimum == minimum_of(demand, part, branch)
+    and shelf.demand == sales_of(demand, part, branch)
+    and shelf.expired + shelf.lots.sum(lot => lot.units) == units_held(stock, part, branch)
+    and shelf.lots.sum(lot => lot.units) == units_in_window(stock, part, branch, window, today)
+    and shelf.is_in_order()
+    and every day: Date {
+      units_due_by(shelf.lots, day) == units_closing_by(stock, part, branch, window, today, day)
+    }
+}
+
+pub spec fn is_holding_of(
+  holding: Holding,
+  request: Request,
+  supplier: Supplier,
+  part: Part,
+) -> Bool {
+  are_terms_of(holding.terms, supplier, part) and every branch: Text {
+    is_shelf_of(
+      holding.shelf_of(branch),
+      request.demand,
+      request.stock,
+      part.number,
+      branch,
+      window_of(supplier, part),
+      request.today,
+    )
   }
+}
+
+// Whether an account holds all that a request says about a supplier and its parts, and no more.
+pub spec fn is_account_of(account: Account, request: Request, supplier: Supplier) -> Bool {
+  account.allowance_percent == supplier.allowance_percent
+    and are_purchases_of(account.purchases, request.purchases, supplier.name)
+    and (every number, _ in account.holdings {
+      any part in request.parts { part.number == number and part.supplier == supplier.name }
+    })
+    and (every part in request.parts {
+      if part.supplier == supplier.name {
+        account.holdings.get(part.number) is some(holding)
+          and is_holding_of(holding, request, supplier, part)
+      }
+    })
+}
+
+// Returns each supplier's account, by name.
+pub fn gather(request: Request) -> Map<Text, Account> fails Refusal {
+  claim if succeeds {
+    every name, _ in result {
+      any supplier in request.suppliers { supplier.name == name }
+    }
+  }
+
+  claim if succeeds {
+    every supplier in request.suppliers {
+      result.get(supplier.name) is some(account) and is_account_of(account, request, supplier)
+    }
+  }
+
+  var books = Books { today: request.today }
+  books.read_branches(request)
+  books.read_suppliers(request)
+  books.read_parts(request)
+  books.read_purchases(request)
+  books.read_demand(request)
+  books.read_stock(request)
+  proof accounts_are_complete(books, request)
+  books.accounts
 }
 
 // The rows that have been read so far.
@@ -74,6 +161,97 @@ type Books {
 }
 
 data Source { supplier: Text, window_days: Count }
+
+fn Books.read_branches(edit self, request: Request) {
+  proved require @branches.is_empty()
+  claim identical(self, Books { ..old self, branches: @branches })
+  claim if succeeds { @has_branches(request.branches) }
+
+  for row, name in request.branches {
+    invariant @has_branches(request.branches[..row])
+
+    @add_branch(name) catch reason { fail Refusal { list: "branches", row, reason } }
+  }
+}
+
+fn Books.read_suppliers(edit self, request: Request) {
+  proved require @has_read([], [], [], [], [])
+  claim @today == old @today and identical(@branches, old @branches)
+  claim if succeeds { @has_read(request.suppliers, [], [], [], []) }
+
+  for row, supplier in request.suppliers {
+    invariant @has_read(request.suppliers[..row], [], [], [], [])
+
+    @add_supplier(supplier) catch reason { fail Refusal { list: "suppliers", row, reason } }
+  }
+}
+
+fn Books.read_parts(edit self, request: Request) {
+  proved require @has_read(request.suppliers, [], [], [], [])
+  claim @today == old @today and identical(@branches, old @branches)
+  claim if succeeds { @has_read(request.suppliers, request.parts, [], [], []) }
+
+  for row, part in request.parts {
+    invariant @has_read(request.suppliers, request.parts[..row], [], [], [])
+
+    @add_part(part) catch reason { fail Refusal { list: "parts", row, reason } }
+  }
+}
+
+fn Books.read_purchases(edit self, request: Request) {
+  proved require @has_read(request.suppliers, request.parts, [], [], [])
+  claim @today == old @today and identical(@branches, old @branches)
+  claim if succeeds {
+    @has_read(request.suppliers, request.parts, request.purchases, [], [])
+  }
+
+  for row, purchase in request.purchases {
+    invariant @has_suppliers(request.suppliers)
+    invariant @has_parts(request.parts)
+    invariant @has_purchases(request.purchases[..row])
+    invariant @has_shelves([], [])
+
+    @add_purchase(purchase) catch reason { fail Refusal { list: "purchases", row, reason } }
+  }
+}
+
+fn Books.read_demand(edit self, request: Request) {
+  proved require @has_read(request.suppliers, request.parts, request.purchases, [], [])
+  claim @today == old @today and identical(@branches, old @branches)
+  claim if succeeds {
+    @has_read(request.suppliers, request.parts, request.purchases, request.demand, [])
+  }
+
+  for row, demand in request.demand {
+    invariant @has_suppliers(request.suppliers)
+    invariant @has_parts(request.parts)
+    invariant @has_purchases(request.purchases)
+    invariant @has_shelves(request.demand[..row], [])
+
+    spec before = self
+    @add_demand(demand) catch reason { fail Refusal { list: "demand", row, reason } }
+    proof demand_is_read(before, self, request.demand, row)
+  }
+}
+
+fn Books.read_stock(edit self, request: Request) {
+  proved require @has_read(request.suppliers, request.parts, request.purchases, request.demand, [])
+  claim @today == old @today and identical(@branches, old @branches)
+  claim if succeeds {
+    @has_read(request.suppliers, request.parts, request.purchases, request.demand, request.stock)
+  }
+
+  for row, stock in request.stock {
+    invariant @has_suppliers(request.suppliers)
+    invariant @has_parts(request.parts)
+    invariant @has_purchases(request.purchases)
+    invariant @has_shelves(request.demand, request.stock[..row])
+
+    spec before = self
+    @add_stock(stock) catch reason { fail Refusal { list: "stock", row, reason } }
+    proof stock_is_read(before, self, request.demand, request.stock, row)
+  }
+}
 
 fn Books.add_branch(edit self, name: Str) {
   if @branches.has(name) { fail Reason.repeated }
@@ -111,6 +289,8 @@ fn Books.add_purchase(edit self, purchase: Purchase) {
 
 // Demand is read before stock, so a shelf that's already there came from an earlier row of demand.
 fn Books.add_demand(edit self, demand: Demand) {
+  claim if succeeds { @has_added_demand(old self, demand) }
+
   source = @source_of(demand.branch, demand.part)
   count(edit @all_units, demand.minimum)
   count(edit @all_units, demand.expected_sales)
@@ -120,12 +300,26 @@ fn Books.add_demand(edit self, demand: Demand) {
 }
 
 fn Books.add_stock(edit self, stock: Stock) {
+  claim if succeeds { @has_added_stock(old self, stock) }
+
   source = @source_of(stock.branch, stock.part)
   if stock.received > @today { fail Reason.not_yet_received }
-  return_by = stock.received.plus_days(source.window_days) else fail Reason.window_too_long
+  return_by = last_day(stock, source.window_days) else fail Reason.window_too_long
   count(edit @all_units, stock.units)
   edit shelves = @accounts[source.supplier].holdings[stock.part].shelves
   shelves.get_or_insert(stock.branch, Shelf {}).add(stock.units, return_by, @today)
+}
+
+// Returns the last day on which a row's units can go back, unless that's after the year 9999.
+fn last_day(stock: Stock, window_days: Count) -> Date? {
+  claim if result is some(last) {
+    every day: Date {
+      (last < day) == (days_left(stock, window_days, day) < 0)
+        and (last <= day) == (days_left(stock, window_days, day) <= 0)
+    }
+  }
+
+  stock.received.plus_days(window_days)
 }
 
 // Checks the names in a row about a shelf. A misspelled one could hide a branch's minimum.

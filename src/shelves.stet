@@ -50,6 +50,17 @@ pub spec fn packs_dated_by(batches: [Batch], day: Date) -> Int {
 
 // Adds units to the shelf. They can still go back on the day of `return_by` itself.
 pub fn Shelf.add(edit self, units: Count, return_by: Date, today: Date) {
+  claim @minimum == old @minimum and @demand == old @demand
+  claim @expired == old @expired + if return_by < today { units } else { 0 }
+  claim @lots.sum(lot => lot.units)
+    == (old @lots).sum(lot => lot.units) + if return_by < today { 0 } else { units }
+  claim every day: Date {
+    units_due_by(@lots, day)
+      == units_due_by(old @lots, day) + if today <= return_by <= day { units } else { 0 }
+  }
+
+  claim if (old self).is_in_order() { @is_in_order() }
+
   if units == 0 { return }
   if return_by < today {
     @expired += units

@@ -1,0 +1,144 @@
+// What the books hold partway through reading a request.
+part of accounts
+
+// Whether the books hold just what these rows say.
+spec fn Books.has_read(
+  self,
+  suppliers: [Supplier],
+  parts: [Part],
+  purchases: [Purchase],
+  demand: [Demand],
+  stock: [Stock],
+) -> Bool {
+  @has_suppliers(suppliers)
+    and @has_parts(parts)
+    and @has_purchases(purchases)
+    and @has_shelves(demand, stock)
+}
+
+spec fn Books.has_branches(self, branches: [Text]) -> Bool {
+  every name: Text { @branches.has(name) == branches.has(name) }
+}
+
+spec fn Books.has_suppliers(self, suppliers: [Supplier]) -> Bool {
+  (every supplier in suppliers { @suppliers.get(supplier.name) == supplier })
+    and (every name, supplier in @suppliers { suppliers.has(supplier) and supplier.name == name })
+    and (every name: Text { @accounts.has(name) == @suppliers.has(name) })
+    and (every name, account in @accounts {
+      @suppliers.get(name) is some(supplier)
+        and account.allowance_percent == supplier.allowance_percent
+    })
+}
+
+spec fn Books.has_part(self, part: Part) -> Bool {
+  @suppliers.get(part.supplier) is some(supplier)
+    and @sources.get(part.number) is some(source)
+    and source.supplier == part.supplier
+    and source.window_days == window_of(supplier, part)
+    and @accounts.get(part.supplier) is some(account)
+    and account.holdings.get(part.number) is some(holding)
+    and are_terms_of(holding.terms, supplier, part)
+}
+
+spec fn Books.has_parts(self, parts: [Part]) -> Bool {
+  (every part in parts { @has_part(part) })
+    and (every number, _ in @sources {
+      any part in parts { part.number == number }
+    })
+    and (every name, account in @accounts {
+      every number, _ in account.holdings {
+        any part in parts { part.number == number and part.supplier == name }
+      }
+    })
+}
+
+spec fn Books.has_purchases(self, purchases: [Purchase]) -> Bool {
+  every name, account in @accounts { are_purchases_of(account.purchases, purchases, name) }
+}
+
+spec fn Books.has_shelves(self, demand: [Demand], stock: [Stock]) -> Bool {
+  every part, source in @sources {
+    every branch: Text {
+      is_shelf_of(@shelf_of(part, branch), demand, stock, part, branch, source.window_days, @today)
+    }
+  }
+}
+
+spec fn Books.shelf_of(self, part: Str, branch: Str) -> Shelf {
+  source = @sources.get(part) else return Shelf {}
+  account = @accounts.get(source.supplier) else return Shelf {}
+  holding = account.holdings.get(part) else return Shelf {}
+  holding.shelf_of(branch)
+}
+
+// Whether all of the shelves but one are as they were.
+spec fn Books.has_changed_only(self, before: Books, part: Str, branch: Str) -> Bool {
+  @today == before.today and identical(@sources, before.sources) and every number: Text {
+    every name: Text {
+      (number == part and name == branch)
+        or @shelf_of(number, name) == before.shelf_of(number, name)
+    }
+  }
+}
+
+spec fn Books.has_added_demand(self, before: Books, row: Demand) -> Bool {
+  @has_changed_only(before, row.part, row.branch)
+    and before.shelf_of(row.part, row.branch) == Shelf {}
+    and @shelf_of(row.part, row.branch)
+      == Shelf { minimum: row.minimum, demand: row.expected_sales }
+}
+
+spec fn Books.has_added_stock(self, before: Books, row: Stock) -> Bool {
+  @has_changed_only(before, row.part, row.branch)
+    and @sources.get(row.part) is some(source)
+    and is_stocked(
+      @shelf_of(row.part, row.branch),
+      before.shelf_of(row.part, row.branch),
+      row,
+      source.window_days,
+      @today,
+    )
+}
+
+spec fn is_stocked(shelf: Shelf, before: Shelf, row: Stock, window: Int, today: Date) -> Bool {
+  open = if days_left(row, window, today) >= 0 { row.units } else { 0 }
+  shelf.minimum == before.minimum
+    and shelf.demand == before.demand
+    and shelf.expired == before.expired + row.units - open
+    and shelf.lots.sum(lot => lot.units) == before.lots.sum(lot => lot.units) + open
+    and (shelf.is_in_order() or not before.is_in_order())
+    and every day: Date {
+      units_due_by(shelf.lots, day)
+        == units_due_by(before.lots, day) + if days_left(row, window, day) <= 0 { open } else { 0 }
+    }
+}
+
+proof fn demand_is_read(before: Books, after: Books, demand: [Demand], row: Int) {
+  require 0 <= row < demand.size
+  require before.has_shelves(demand[..row], []) and after.has_added_demand(before, demand[row])
+  claim after.has_shelves(demand[..row + 1], [])
+}
+
+proof fn stock_is_read(before: Books, after: Books, demand: [Demand], stock: [Stock], row: Int) {
+  require 0 <= row < stock.size
+  require before.has_shelves(demand, stock[..row]) and after.has_added_stock(before, stock[row])
+  claim after.has_shelves(demand, stock[..row + 1])
+}
+
+proof fn accounts_are_complete(books: Books, request: Request) {
+  require books.today == request.today
+  require books.has_read(
+    request.suppliers, request.parts, request.purchases, request.demand, request.stock,
+  )
+  claim every supplier in request.suppliers {
+    books.accounts.get(supplier.name) is some(account) and is_account_of(account, request, supplier)
+  }
+
+  prove every part in request.parts {
+    every branch: Text {
+      books.accounts.get(part.supplier) is some(account)
+        and account.holdings.get(part.number) is some(holding)
+        and holding.shelf_of(branch) == books.shelf_of(part.number, branch)
+    }
+  }
+}
