@@ -124,6 +124,7 @@ pub spec fn is_account_of(account: Account, request: Request, supplier: Supplier
 
 // Returns each supplier's account, by name.
 pub fn gather(request: Request) -> Map<Text, Account> fails Refusal {
+  claim succeeds == rows.is_acceptable(request)
   claim if succeeds {
     every name, _ in result {
       any supplier in request.suppliers { supplier.name == name }
@@ -166,9 +167,11 @@ fn Books.read_branches(edit self, request: Request) {
   proved require @branches.is_empty()
   claim identical(self, Books { ..old self, branches: @branches })
   claim if succeeds { @has_branches(request.branches) }
+  claim succeeds == rows.are_valid_branches(request.branches)
 
   for row, name in request.branches {
     invariant @has_branches(request.branches[..row])
+    invariant rows.are_valid_branches(request.branches[..row])
 
     @add_branch(name) catch reason { fail Refusal { list: "branches", row, reason } }
   }
@@ -177,9 +180,12 @@ fn Books.read_branches(edit self, request: Request) {
 fn Books.read_suppliers(edit self, request: Request) {
   proved require @has_read([], [], [], [], [])
   claim @today == old @today and identical(@branches, old @branches)
+  claim @all_units == old @all_units and @all_cents == old @all_cents
+  claim succeeds == rows.are_valid_suppliers(request.suppliers)
   claim if succeeds { @has_read(request.suppliers, [], [], [], []) }
 
   for row, supplier in request.suppliers {
+    invariant rows.are_valid_suppliers(request.suppliers[..row])
     invariant @has_read(request.suppliers[..row], [], [], [], [])
 
     @add_supplier(supplier) catch reason { fail Refusal { list: "suppliers", row, reason } }
@@ -189,9 +195,14 @@ fn Books.read_suppliers(edit self, request: Request) {
 fn Books.read_parts(edit self, request: Request) {
   proved require @has_read(request.suppliers, [], [], [], [])
   claim @today == old @today and identical(@branches, old @branches)
+  claim @all_units == old @all_units and @all_cents == old @all_cents
+  claim succeeds == rows.are_valid_parts(request, request.parts)
+  claim if succeeds { @has_shelves_for([]) }
   claim if succeeds { @has_read(request.suppliers, request.parts, [], [], []) }
 
   for row, part in request.parts {
+    invariant rows.are_valid_parts(request, request.parts[..row])
+    invariant @has_shelves_for([])
     invariant @has_read(request.suppliers, request.parts[..row], [], [], [])
 
     @add_part(part) catch reason { fail Refusal { list: "parts", row, reason } }
@@ -200,55 +211,85 @@ fn Books.read_parts(edit self, request: Request) {
 
 fn Books.read_purchases(edit self, request: Request) {
   proved require @has_read(request.suppliers, request.parts, [], [], [])
+  proved require @has_branches(request.branches) and @has_shelves_for([]) and @all_cents == 0
   claim @today == old @today and identical(@branches, old @branches)
+  claim @all_units == old @all_units
+  claim succeeds == rows.are_valid_purchases(request, request.purchases)
+  claim if succeeds { @has_shelves_for([]) }
   claim if succeeds {
     @has_read(request.suppliers, request.parts, request.purchases, [], [])
   }
 
   for row, purchase in request.purchases {
+    invariant rows.are_valid_purchases(request, request.purchases[..row])
+    invariant @all_cents == request.purchases[..row].sum(each => each.amount.units)
+    invariant @has_shelves_for([])
     invariant @has_suppliers(request.suppliers)
     invariant @has_parts(request.parts)
     invariant @has_purchases(request.purchases[..row])
     invariant @has_shelves([], [])
 
+    spec before = self
     @add_purchase(purchase) catch reason { fail Refusal { list: "purchases", row, reason } }
+    proof purchase_is_read(before, self, request.purchases, row)
   }
 }
 
 fn Books.read_demand(edit self, request: Request) {
   proved require @has_read(request.suppliers, request.parts, request.purchases, [], [])
+  proved require @has_branches(request.branches) and @has_shelves_for([]) and @all_units == 0
   claim @today == old @today and identical(@branches, old @branches)
+  claim succeeds == rows.is_valid_demand(request, request.demand)
+  claim if succeeds { @all_units == rows.units_wanted(request.demand) }
   claim if succeeds {
     @has_read(request.suppliers, request.parts, request.purchases, request.demand, [])
   }
 
   for row, demand in request.demand {
-    invariant @has_suppliers(request.suppliers)
-    invariant @has_parts(request.parts)
-    invariant @has_purchases(request.purchases)
-    invariant @has_shelves(request.demand[..row], [])
+    invariant rows.is_valid_demand(request, request.demand[..row])
+    invariant @all_units == rows.units_wanted(request.demand[..row])
+    invariant @has_shelves_for(request.demand[..row])
+    invariant @has_read(
+      request.suppliers,
+      request.parts,
+      request.purchases,
+      request.demand[..row],
+      [],
+    )
 
     spec before = self
     @add_demand(demand) catch reason { fail Refusal { list: "demand", row, reason } }
+    proof terms_are_kept(before, self, request)
     proof demand_is_read(before, self, request.demand, row)
   }
 }
 
 fn Books.read_stock(edit self, request: Request) {
   proved require @has_read(request.suppliers, request.parts, request.purchases, request.demand, [])
+  proved require @today == request.today
+  proved require @has_branches(request.branches) and @all_units == rows.units_wanted(request.demand)
   claim @today == old @today and identical(@branches, old @branches)
+  claim succeeds == rows.is_valid_stock(request, request.stock)
   claim if succeeds {
     @has_read(request.suppliers, request.parts, request.purchases, request.demand, request.stock)
   }
 
   for row, stock in request.stock {
-    invariant @has_suppliers(request.suppliers)
-    invariant @has_parts(request.parts)
-    invariant @has_purchases(request.purchases)
-    invariant @has_shelves(request.demand, request.stock[..row])
+    invariant rows.is_valid_stock(request, request.stock[..row])
+    invariant @all_units
+      == rows.units_wanted(request.demand) + request.stock[..row].sum(each => each.units)
+    invariant @has_read(
+      request.suppliers,
+      request.parts,
+      request.purchases,
+      request.demand,
+      request.stock[..row],
+    )
 
     spec before = self
+    proof stock_is_checked(self, request, stock)
     @add_stock(stock) catch reason { fail Refusal { list: "stock", row, reason } }
+    proof terms_are_kept(before, self, request)
     proof stock_is_read(before, self, request.demand, request.stock, row)
   }
 }
@@ -280,6 +321,8 @@ fn Books.add_part(edit self, part: Part) {
 }
 
 fn Books.add_purchase(edit self, purchase: Purchase) {
+  claim if succeeds { @has_added_purchase(old self, purchase) }
+
   if not @branches.has(purchase.branch) { fail Reason.unknown_branch(purchase.branch) }
   edit account =
     @accounts.get(purchase.supplier) else fail Reason.unknown_supplier(purchase.supplier)
@@ -290,6 +333,10 @@ fn Books.add_purchase(edit self, purchase: Purchase) {
 // Demand is read before stock, so a shelf that's already there came from an earlier row of demand.
 fn Books.add_demand(edit self, demand: Demand) {
   claim if succeeds { @has_added_demand(old self, demand) }
+  claim succeeds == (old self).accepts_demand(demand)
+  claim if succeeds {
+    @all_units == old @all_units + demand.minimum + demand.expected_sales
+  }
 
   source = @source_of(demand.branch, demand.part)
   count(edit @all_units, demand.minimum)
@@ -301,6 +348,8 @@ fn Books.add_demand(edit self, demand: Demand) {
 
 fn Books.add_stock(edit self, stock: Stock) {
   claim if succeeds { @has_added_stock(old self, stock) }
+  claim succeeds == (old self).accepts_stock(stock)
+  claim if succeeds { @all_units == old @all_units + stock.units }
 
   source = @source_of(stock.branch, stock.part)
   if stock.received > @today { fail Reason.not_yet_received }
@@ -312,6 +361,7 @@ fn Books.add_stock(edit self, stock: Stock) {
 
 // Returns the last day on which a row's units can go back, unless that's after the year 9999.
 fn last_day(stock: Stock, window_days: Count) -> Date? {
+  claim (result is not none) == rows.ends_by_9999(stock, window_days)
   claim if result is some(last) {
     every day: Date {
       (last < day) == (days_left(stock, window_days, day) < 0)

@@ -1,7 +1,7 @@
 // What a request's rows say, worked out straight from them. These terms are for proofs alone. They
 // share no code with the reading of a request, so that a slip there can't change them too.
 import time { Date }
-import ./request { Demand, Part, Purchase, Stock, Supplier }
+import ./request { Demand, Part, Purchase, Request, Stock, Supplier }
 
 pub spec fn cents_bought(purchases: [Purchase], supplier: Str) -> Int {
   purchases.sum(row => if row.supplier == supplier { row.amount.units } else { 0 })
@@ -84,4 +84,83 @@ pub spec fn units_closing_by(
       0
     }
   )
+}
+
+// Whether a request has none of the faults that NOTES.md lists. Its types rule out the others.
+pub spec fn is_acceptable(request: Request) -> Bool {
+  are_valid_branches(request.branches)
+    and are_valid_suppliers(request.suppliers)
+    and are_valid_parts(request, request.parts)
+    and are_valid_purchases(request, request.purchases)
+    and is_valid_demand(request, request.demand)
+    and is_valid_stock(request, request.stock)
+}
+
+pub spec fn are_valid_branches(branches: [Text]) -> Bool {
+  every j, name in branches {
+    every i in 0..j { branches[i] != name }
+  }
+}
+
+pub spec fn are_valid_suppliers(suppliers: [Supplier]) -> Bool {
+  every j, supplier in suppliers {
+    every i in 0..j { suppliers[i].name != supplier.name }
+  }
+}
+
+pub spec fn are_valid_parts(request: Request, parts: [Part]) -> Bool {
+  (every j, part in parts {
+    every i in 0..j { parts[i].number != part.number }
+  })
+    and every part in parts {
+      has_supplier(request, part.supplier)
+        and part.unit_cost.units * part.pack_size <= Int.max_value()
+    }
+}
+
+pub spec fn are_valid_purchases(request: Request, purchases: [Purchase]) -> Bool {
+  purchases.sum(row => row.amount.units) <= Int.max_value() and every row in purchases {
+    request.branches.has(row.branch) and has_supplier(request, row.supplier)
+  }
+}
+
+pub spec fn is_valid_demand(request: Request, demand: [Demand]) -> Bool {
+  units_wanted(demand) <= Int.max_value()
+    and (every row in demand {
+      request.branches.has(row.branch) and has_part(request, row.part)
+    })
+    and every j, row in demand {
+      every i in 0..j { demand[i].part != row.part or demand[i].branch != row.branch }
+    }
+}
+
+pub spec fn is_valid_stock(request: Request, stock: [Stock]) -> Bool {
+  units_wanted(request.demand) + stock.sum(row => row.units) <= Int.max_value()
+    and every row in stock { is_valid_delivery(request, row) }
+}
+
+pub spec fn is_valid_delivery(request: Request, row: Stock) -> Bool {
+  request.branches.has(row.branch) and row.received <= request.today and any part in request.parts {
+    any supplier in request.suppliers {
+      part.number == row.part
+        and supplier.name == part.supplier
+        and ends_by_9999(row, window_of(supplier, part))
+    }
+  }
+}
+
+pub spec fn ends_by_9999(row: Stock, window: Int) -> Bool {
+  days_left(row, window, Date { year: 9999, month: 12, day: 31 }) <= 0
+}
+
+pub spec fn units_wanted(demand: [Demand]) -> Int {
+  demand.sum(row => row.minimum + row.expected_sales)
+}
+
+pub spec fn has_supplier(request: Request, name: Str) -> Bool {
+  any supplier in request.suppliers { supplier.name == name }
+}
+
+pub spec fn has_part(request: Request, number: Str) -> Bool {
+  any part in request.parts { part.number == number }
 }

@@ -65,26 +65,92 @@ spec fn Books.has_shelves(self, demand: [Demand], stock: [Stock]) -> Bool {
 }
 
 spec fn Books.shelf_of(self, part: Str, branch: Str) -> Shelf {
-  source = @sources.get(part) else return Shelf {}
-  account = @accounts.get(source.supplier) else return Shelf {}
-  holding = account.holdings.get(part) else return Shelf {}
-  holding.shelf_of(branch)
+  @find_shelf(part, branch) else Shelf {}
 }
 
-// Whether all of the shelves but one are as they were.
-spec fn Books.has_changed_only(self, before: Books, part: Str, branch: Str) -> Bool {
-  @today == before.today and identical(@sources, before.sources) and every number: Text {
-    every name: Text {
-      (number == part and name == branch)
-        or @shelf_of(number, name) == before.shelf_of(number, name)
+spec fn Books.find_shelf(self, part: Str, branch: Str) -> Shelf? {
+  source = try @sources.get(part)
+  account = try @accounts.get(source.supplier)
+  holding = try account.holdings.get(part)
+  holding.shelves.get(branch)
+}
+
+// Whether the only shelves so far are those that these rows name.
+spec fn Books.has_shelves_for(self, demand: [Demand]) -> Bool {
+  every part: Text {
+    every branch: Text {
+      (@find_shelf(part, branch) is not none)
+        == demand.any(row => row.part == part and row.branch == branch)
     }
   }
 }
 
+spec fn Books.accepts_demand(self, row: Demand) -> Bool {
+  @branches.has(row.branch)
+    and @sources.has(row.part)
+    and @find_shelf(row.part, row.branch) is none
+    and @all_units + row.minimum + row.expected_sales <= Int.max_value()
+}
+
+spec fn Books.accepts_stock(self, row: Stock) -> Bool {
+  @branches.has(row.branch)
+    and @sources.get(row.part) is some(source)
+    and row.received <= @today
+    and rows.ends_by_9999(row, source.window_days)
+    and @all_units + row.units <= Int.max_value()
+}
+
+// Whether the books differ only in their shelves and their totals.
+spec fn Books.has_terms_of(self, before: Books) -> Bool {
+  @today == before.today
+    and identical(@suppliers, before.suppliers)
+    and identical(@sources, before.sources)
+    and (every name: Text { @accounts.has(name) == before.accounts.has(name) })
+    and every name, account in @accounts {
+      before.accounts.get(name) is some(earlier)
+        and account.allowance_percent == earlier.allowance_percent
+        and identical(account.purchases, earlier.purchases)
+        and every part: Text {
+          account.holdings.get(part)?.terms == earlier.holdings.get(part)?.terms
+        }
+    }
+}
+
+// Whether all of the shelves but one are as they were.
+spec fn Books.has_changed_only(self, before: Books, part: Str, branch: Str) -> Bool {
+  @has_terms_of(before) and every number: Text {
+    every name: Text {
+      (number == part and name == branch)
+        or @find_shelf(number, name) == before.find_shelf(number, name)
+    }
+  }
+}
+
+spec fn Books.has_added_purchase(self, before: Books, row: Purchase) -> Bool {
+  every name, account in @accounts {
+    before.accounts.get(name) is some(earlier)
+      and if name == row.supplier {
+        is_bought(account.purchases, earlier.purchases, row)
+      } else {
+        identical(account.purchases, earlier.purchases)
+      }
+  }
+}
+
+spec fn is_bought(amounts: Map<Text, Money>, before: Map<Text, Money>, row: Purchase) -> Bool {
+  amounts.values().sum(amount => amount.units)
+      == before.values().sum(amount => amount.units) + row.amount.units
+    and every branch: Text {
+      amounts.has(branch) == (before.has(branch) or branch == row.branch)
+        and cents_of(amounts, branch)
+          == cents_of(before, branch) + if branch == row.branch { row.amount.units } else { 0 }
+    }
+}
+
 spec fn Books.has_added_demand(self, before: Books, row: Demand) -> Bool {
   @has_changed_only(before, row.part, row.branch)
-    and before.shelf_of(row.part, row.branch) == Shelf {}
-    and @shelf_of(row.part, row.branch)
+    and before.find_shelf(row.part, row.branch) is none
+    and @find_shelf(row.part, row.branch)
       == Shelf { minimum: row.minimum, demand: row.expected_sales }
 }
 
@@ -113,10 +179,32 @@ spec fn is_stocked(shelf: Shelf, before: Shelf, row: Stock, window: Int, today: 
     }
 }
 
+proof fn terms_are_kept(before: Books, after: Books, request: Request) {
+  require after.has_terms_of(before)
+  claim if before.has_suppliers(request.suppliers) { after.has_suppliers(request.suppliers) }
+  claim if before.has_parts(request.parts) { after.has_parts(request.parts) }
+  claim if before.has_purchases(request.purchases) { after.has_purchases(request.purchases) }
+}
+
+proof fn stock_is_checked(books: Books, request: Request, row: Stock) {
+  require books.today == request.today and books.has_branches(request.branches)
+  require books.has_suppliers(request.suppliers) and books.has_parts(request.parts)
+  claim books.accepts_stock(row)
+    == (rows.is_valid_delivery(request, row) and books.all_units + row.units <= Int.max_value())
+}
+
+proof fn purchase_is_read(before: Books, after: Books, purchases: [Purchase], row: Int) {
+  require 0 <= row < purchases.size
+  require before.has_purchases(purchases[..row])
+    and after.has_added_purchase(before, purchases[row])
+  claim after.has_purchases(purchases[..row + 1])
+}
+
 proof fn demand_is_read(before: Books, after: Books, demand: [Demand], row: Int) {
   require 0 <= row < demand.size
   require before.has_shelves(demand[..row], []) and after.has_added_demand(before, demand[row])
-  claim after.has_shelves(demand[..row + 1], [])
+  require before.has_shelves_for(demand[..row])
+  claim after.has_shelves(demand[..row + 1], []) and after.has_shelves_for(demand[..row + 1])
 }
 
 proof fn stock_is_read(before: Books, after: Books, demand: [Demand], stock: [Stock], row: Int) {
