@@ -1,12 +1,35 @@
 // The library's entry point, which turns a request into a plan. It uses no files and no clock.
-import ./accounts { Refusal, gather }
-import ./plan { Credit, Plan, ReturnList, Transfer }
-import ./request { Request }
-import ./rules { cents_credited, fees_charged, is_total_of, lists_each_branch }
-import ./settling { cents_returned, settle }
+import ./accounts { Account, Holding, Refusal, gather, is_account_of, is_holding_of }
+import ./offering { is_matched }
+import ./plan { Credit, Plan, Return, ReturnList, Transfer }
+import ./request { Part, Request, Supplier }
+import ./rows
+import ./rules {
+  all_keep_rules, cents_credited, fees_charged, is_real_transfer, is_total_of, keeps_rules,
+  lists_each_branch, lists_each_supplier,
+}
+import ./settling { Settlement, cents_returned, is_priced, settle }
+import ./transfers { is_between, received_by, sent_by }
+
+part proofs/planner
 
 // The order of a request's rows makes no difference to its plan.
 pub fn make_plan(request: Request) -> Plan fails Refusal uses nothing {
+  // A request is refused just when it has one of the faults that NOTES.md lists.
+  claim succeeds == rows.is_acceptable(request)
+  claim if succeeds { result.today == request.today }
+
+  // Each supplier has one return list, which keeps the rules for the request's own rows.
+  claim if succeeds { lists_each_supplier(result.return_lists, request) }
+  claim if succeeds {
+    all_keep_rules(request, result.transfers, result.return_lists)
+  }
+
+  // Every transfer moves some of a listed part from one listed branch to another.
+  claim if succeeds {
+    every move in result.transfers { is_real_transfer(request, move) }
+  }
+
   // Each branch has one credit, which is the total of its lines.
   claim if succeeds { lists_each_branch(result.credits, request.branches) }
   claim if succeeds {
@@ -14,13 +37,38 @@ pub fn make_plan(request: Request) -> Plan fails Refusal uses nothing {
   }
 
   var transfers = List<Transfer>(), return_lists = List<ReturnList>()
-  for supplier, account in gather(request) {
+  accounts = gather(request)
+  for supplier, account in accounts {
+    invariant every name: Text {
+      return_lists.count(list => list.supplier == name)
+        == if accounts.has(name) and not _rest.has(name) { 1 } else { 0 }
+    }
+
+    invariant are_for_lists(request, transfers, return_lists)
+    invariant all_keep_rules(request, transfers, return_lists)
+
     settlement = settle(supplier, account)
+    prove every each in request.suppliers {
+      if each.name == supplier {
+        keeps_rules(request, each, settlement.transfers, settlement.list)
+          and are_for_lists(request, settlement.transfers, [settlement.list])
+      }
+    } by {
+      settlement_keeps_rules(request, each, account, settlement)
+    }
+
+    proof one_more_supplier(request, transfers, return_lists, settlement)
     transfers.append(settlement.transfers)
     return_lists.push(settlement.list)
   }
 
+  prove every move in transfers { is_real_transfer(request, move) } by {
+    transfer_is_real(request, transfers, return_lists, move)
+  }
+
+  spec unsorted = transfers
   transfers.sort_by(transfer => (transfer.from[..], transfer.to[..], transfer.part[..]))
+  proof order_is_ignored(request, unsorted, transfers, return_lists)
   return_lists.sort_by(list => list.supplier[..])
   credits = credits_of(request.branches, return_lists)
   Plan { today: request.today, transfers, return_lists, credits }

@@ -157,6 +157,10 @@ pub spec fn units_wanted(demand: [Demand]) -> Int {
   demand.sum(row => row.minimum + row.expected_sales)
 }
 
+pub spec fn has_branch(request: Request, name: Str) -> Bool {
+  any branch in request.branches { branch == name }
+}
+
 pub spec fn has_supplier(request: Request, name: Str) -> Bool {
   any supplier in request.suppliers { supplier.name == name }
 }

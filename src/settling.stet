@@ -24,11 +24,11 @@ spec fn earned_cents(account: Account, branch: Str) -> Int {
   cents_of(account.purchases, branch) * account.allowance_percent.units / 1_000_000
 }
 
-spec fn packs_returned(returns: [Return], part: Str, branch: Str) -> Int {
+pub spec fn packs_returned(returns: [Return], part: Str, branch: Str) -> Int {
   returns.sum(line => if line.part == part and line.branch == branch { line.packs } else { 0 })
 }
 
-spec fn packs_returned_by(lines: [Return], part: Str, branch: Str, day: Date) -> Int {
+pub spec fn packs_returned_by(lines: [Return], part: Str, branch: Str, day: Date) -> Int {
   lines.sum(line => if line.part == part and line.branch == branch and line.return_by <= day {
     line.packs
   } else {
@@ -36,7 +36,7 @@ spec fn packs_returned_by(lines: [Return], part: Str, branch: Str, day: Date) ->
   })
 }
 
-spec fn units_returned(returns: [Return], part: Str, branch: Str) -> Int {
+pub spec fn units_returned(returns: [Return], part: Str, branch: Str) -> Int {
   returns.sum(line => if line.part == part and line.branch == branch { line.units } else { 0 })
 }
 
@@ -45,7 +45,7 @@ pub spec fn cents_returned(returns: [Return], branch: Str) -> Int {
 }
 
 // The cost of a branch's lines that aren't due by `day`, and whose packs cost `pack_cents` or more.
-spec fn cents_less_urgent(lines: [Return], branch: Str, day: Date, pack_cents: Int) -> Int {
+pub spec fn cents_less_urgent(lines: [Return], branch: Str, day: Date, pack_cents: Int) -> Int {
   lines.sum(
     line => if line.branch == branch
         and line.return_by > day
@@ -58,7 +58,7 @@ spec fn cents_less_urgent(lines: [Return], branch: Str, day: Date, pack_cents: I
 }
 
 // Whether a line is for whole packs, and has the right cost, fee and credit.
-spec fn is_priced(line: Return, terms: Terms) -> Bool {
+pub spec fn is_priced(line: Return, terms: Terms) -> Bool {
   line.units == line.packs * terms.pack_size
     and line.cost.units == line.packs * terms.pack_cost.units
     and line.fee.units == (line.cost.units * terms.restocking_fee.units + 500_000) / 1_000_000

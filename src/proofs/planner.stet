@@ -1,0 +1,160 @@
+// The lemmas that carry what's proved of each account over to the request and the whole plan.
+part of planner
+
+// Whether each transfer moves some of a part whose supplier has one of these lists.
+spec fn are_for_lists(request: Request, moves: [Transfer], lists: [ReturnList]) -> Bool {
+  every move in moves {
+    move.units > 0 and any part in request.parts {
+      part.number == move.part and lists.any(list => list.supplier == part.supplier)
+    }
+  }
+}
+
+// Whether two lists of transfers move the same units of a supplier's parts.
+spec fn move_the_same(request: Request, supplier: Str, a: [Transfer], b: [Transfer]) -> Bool {
+  every part in request.parts {
+    every branch: Text {
+      if part.supplier == supplier {
+        sent_by(a, part.number, branch) == sent_by(b, part.number, branch)
+          and received_by(a, part.number, branch) == received_by(b, part.number, branch)
+      }
+    }
+  }
+}
+
+proof fn rules_go_by_totals(
+  request: Request,
+  supplier: Supplier,
+  a: [Transfer],
+  b: [Transfer],
+  list: ReturnList,
+) {
+  require move_the_same(request, supplier.name, a, b)
+  claim if keeps_rules(request, supplier, a, list) { keeps_rules(request, supplier, b, list) }
+}
+
+// A part has one supplier, so one supplier's transfers don't disturb another's rules.
+proof fn one_more_supplier(
+  request: Request,
+  moves: [Transfer],
+  lists: [ReturnList],
+  settled: Settlement,
+) {
+  require rows.are_valid_parts(request, request.parts)
+  require not lists.any(list => list.supplier == settled.list.supplier)
+  require are_for_lists(request, moves, lists) and all_keep_rules(request, moves, lists)
+  require are_for_lists(request, settled.transfers, [settled.list])
+  require all_keep_rules(request, settled.transfers, [settled.list])
+  claim are_for_lists(request, moves + settled.transfers, lists + [settled.list])
+  claim all_keep_rules(request, moves + settled.transfers, lists + [settled.list])
+
+  all = moves + settled.transfers
+  prove every list in lists { move_the_same(request, list.supplier, moves, all) }
+  prove move_the_same(request, settled.list.supplier, settled.transfers, all)
+  prove every list in lists + [settled.list] {
+    every supplier in request.suppliers {
+      if supplier.name == list.supplier { keeps_rules(request, supplier, all, list) }
+    }
+  } by {
+    rules_go_by_totals(
+      request,
+      supplier,
+      if list.supplier == settled.list.supplier { settled.transfers } else { moves },
+      all,
+      list,
+    )
+  }
+}
+
+proof fn order_is_ignored(request: Request, a: [Transfer], b: [Transfer], lists: [ReturnList]) {
+  require is_permutation(a, b) and all_keep_rules(request, a, lists)
+  claim all_keep_rules(request, b, lists)
+
+  prove every list in lists {
+    every supplier in request.suppliers {
+      if supplier.name == list.supplier { keeps_rules(request, supplier, b, list) }
+    }
+  } by {
+    rules_go_by_totals(request, supplier, a, b, list)
+  }
+}
+
+proof fn settlement_keeps_rules(
+  request: Request,
+  supplier: Supplier,
+  account: Account,
+  settled: Settlement,
+) {
+  require is_account_of(account, request, supplier) and settle(supplier.name, account) == settled
+  claim keeps_rules(request, supplier, settled.transfers, settled.list)
+  claim are_for_lists(request, settled.transfers, [settled.list])
+
+  prove rules.keeps_allowance(request, supplier, settled.list)
+  prove rules.has_true_shares(request, supplier, settled.list)
+  prove every line in settled.list.returns {
+    any part in request.parts { rules.is_line_for(line, supplier, part) }
+  } by {
+    line_is_true(request, supplier, account, line)
+  }
+
+  prove every part in request.parts {
+    if part.supplier == supplier.name {
+      rules.matches_surplus(request, part.number, settled.transfers)
+    }
+  } by {
+    surplus_is_matched(request, supplier, part, account.holdings[part.number], settled.transfers)
+  }
+}
+
+proof fn line_is_true(request: Request, supplier: Supplier, account: Account, line: Return) {
+  require is_account_of(account, request, supplier) and line.packs > 0
+  require account.holdings.get(line.part) is some(holding) and is_priced(line, holding.terms)
+  claim any part in request.parts { rules.is_line_for(line, supplier, part) }
+
+  if request.parts.first_where(part => part.number == line.part and part.supplier == supplier.name)
+      is some(part) {
+    prove rules.is_line_for(line, supplier, part)
+  }
+}
+
+proof fn surplus_is_matched(
+  request: Request,
+  supplier: Supplier,
+  part: Part,
+  holding: Holding,
+  moves: [Transfer],
+) {
+  require is_holding_of(holding, request, supplier, part)
+    and is_matched(moves, part.number, holding)
+  require every move in moves {
+    move.part != part.number or is_between(move, holding.shelves)
+  }
+
+  claim rules.matches_surplus(request, part.number, moves)
+
+  prove every branch: Text {
+    rules.excess_of(request, part.number, branch) == holding.shelf_of(branch).excess()
+  }
+
+  prove every branch: Text {
+    holding.shelves.has(branch)
+      or (sent_by(moves, part.number, branch) == 0 and received_by(moves, part.number, branch) == 0)
+  }
+}
+
+// A branch with a surplus has a row of stock, and one that's short has a row of demand.
+proof fn transfer_is_real(
+  request: Request,
+  moves: [Transfer],
+  lists: [ReturnList],
+  move: Transfer,
+) {
+  require rows.is_acceptable(request) and moves.has(move)
+  require are_for_lists(request, moves, lists) and all_keep_rules(request, moves, lists)
+  claim is_real_transfer(request, move)
+
+  prove rules.matches_surplus(request, move.part, moves)
+  prove sent_by(moves, move.part, move.from) > 0 and received_by(moves, move.part, move.to) > 0
+  prove rules.excess_of(request, move.part, move.from) > 0
+    and rules.excess_of(request, move.part, move.to) < 0
+}
