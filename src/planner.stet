@@ -1,14 +1,19 @@
 // The library's entry point, which turns a request into a plan. It uses no files and no clock.
-import ./accounts { Account, Holding, Refusal, gather, is_account_of, is_holding_of }
+import time { Date }
+import ./accounts {
+  Account, Holding, Refusal, are_purchases_of, gather, is_account_of, is_holding_of,
+}
 import ./offering { is_matched }
 import ./plan { Credit, Plan, Return, ReturnList, Transfer }
 import ./request { Part, Request, Supplier }
 import ./rows
 import ./rules {
-  all_keep_rules, cents_credited, fees_charged, is_real_transfer, is_total_of, keeps_rules,
-  lists_each_branch, lists_each_supplier,
+  all_keep_rules, cents_credited, fees_charged, is_harmless_return, is_real_transfer, is_total_of,
+  keeps_rules, lists_each_branch, lists_each_supplier,
 }
-import ./settling { Settlement, cents_returned, is_priced, settle }
+import ./settling {
+  Settlement, cents_returned, is_priced, packs_returned, packs_returned_by, settle, units_returned,
+}
 import ./transfers { is_between, received_by, sent_by }
 
 part proofs/planner
@@ -28,6 +33,13 @@ pub fn make_plan(request: Request) -> Plan fails Refusal uses nothing {
   // Every transfer moves some of a listed part from one listed branch to another.
   claim if succeeds {
     every move in result.transfers { is_real_transfer(request, move) }
+  }
+
+  // Nothing goes back too late, or while a branch is short of it.
+  claim if succeeds {
+    every list in result.return_lists {
+      every line in list.returns { is_harmless_return(request, result.transfers, line) }
+    }
   }
 
   // Each branch has one credit, which is the total of its lines.
@@ -69,6 +81,12 @@ pub fn make_plan(request: Request) -> Plan fails Refusal uses nothing {
   spec unsorted = transfers
   transfers.sort_by(transfer => (transfer.from[..], transfer.to[..], transfer.part[..]))
   proof order_is_ignored(request, unsorted, transfers, return_lists)
+  prove every list in return_lists {
+    every line in list.returns { is_harmless_return(request, transfers, line) }
+  } by {
+    return_is_harmless(request, transfers, return_lists, list, line)
+  }
+
   return_lists.sort_by(list => list.supplier[..])
   credits = credits_of(request.branches, return_lists)
   Plan { today: request.today, transfers, return_lists, credits }

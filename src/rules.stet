@@ -1,11 +1,14 @@
 // The rules that a plan keeps, which `make_plan` claims. They're for proofs alone, and never run.
+import time { Date }
 import ./plan { Credit, Return, ReturnList, Transfer }
 import ./request { Part, Request, Supplier }
 import ./rows {
   cents_bought, cents_bought_by, fee_rate_of, has_bought, has_branch, has_part, has_supplier,
-  minimum_of, sales_of, units_held,
+  minimum_of, sales_of, units_closing_by, units_held, units_in_window, window_of,
 }
-import ./settling { cents_returned }
+import ./settling {
+  cents_less_urgent, cents_returned, packs_returned, packs_returned_by, units_returned,
+}
 import ./transfers { received_by, sent_by }
 
 pub spec fn all_keep_rules(request: Request, moves: [Transfer], lists: [ReturnList]) -> Bool {
@@ -27,17 +30,21 @@ pub spec fn keeps_rules(
     and has_true_shares(request, supplier, list)
     and has_true_lines(request, supplier, list.returns)
     and every part in request.parts {
-      if part.supplier == supplier.name { matches_surplus(request, part.number, moves) }
+      if part.supplier == supplier.name {
+        matches_surplus(request, part.number, moves) and every branch: Text {
+          outcome_of(request, supplier, part, branch, moves, list.returns).keeps_rules()
+        }
+      }
     }
 }
 
 // The supplier's percentage of all that was bought from it, in cents.
-spec fn allowance_of(request: Request, supplier: Supplier) -> Int {
+pub spec fn allowance_of(request: Request, supplier: Supplier) -> Int {
   cents_bought(request.purchases, supplier.name) * supplier.allowance_percent.units / 1_000_000
 }
 
 // The supplier's percentage of what one branch bought from it, in cents.
-spec fn earned_by(request: Request, supplier: Supplier, branch: Str) -> Int {
+pub spec fn earned_by(request: Request, supplier: Supplier, branch: Str) -> Int {
   cents_bought_by(request.purchases, supplier.name, branch) * supplier.allowance_percent.units
     / 1_000_000
 }
@@ -113,6 +120,118 @@ pub spec fn is_real_transfer(request: Request, move: Transfer) -> Bool {
     and has_branch(request, move.from)
     and has_branch(request, move.to)
     and move.from != move.to
+}
+
+// Whether a line is from a listed branch, can still go back today, and is of a part that no branch
+// is short of after the transfers.
+pub spec fn is_harmless_return(request: Request, moves: [Transfer], line: Return) -> Bool {
+  has_branch(request, line.branch) and line.return_by >= request.today and every branch: Text {
+    excess_of(request, line.part, branch) + received_by(moves, line.part, branch) >= 0
+  }
+}
+
+// What becomes of one part at one branch. It has `sent` some units to other branches, and `lines`
+// is the whole of the supplier's return list.
+pub spec data Outcome {
+  request: Request,
+  supplier: Supplier,
+  part: Part,
+  branch: Text,
+  sent: Int,
+  lines: List<Return>,
+}
+
+pub spec fn outcome_of(
+  request: Request,
+  supplier: Supplier,
+  part: Part,
+  branch: Text,
+  moves: [Transfer],
+  lines: [Return],
+) -> Outcome {
+  Outcome { request, supplier, part, branch, sent: sent_by(moves, part.number, branch), lines }
+}
+
+pub spec fn Outcome.keeps_rules(self) -> Bool {
+  @keeps_minimum()
+    and @keeps_window()
+    and @has_true_dates()
+    and @uses_allowance()
+    and @favors_urgent()
+}
+
+// A branch that gives up any units is left with its minimum and its expected sales.
+pub spec fn Outcome.keeps_minimum(self) -> Bool {
+  given_up = @sent + units_returned(@lines, @part.number, @branch)
+  given_up == 0 or given_up <= excess_of(@request, @part.number, @branch)
+}
+
+// It returns only units that are inside their window, and that it hasn't sent to another branch.
+pub spec fn Outcome.keeps_window(self) -> Bool {
+  units_returned(@lines, @part.number, @branch) <= @in_window() - @sent_in_window()
+}
+
+// It returns its oldest packs, and each is listed under the last day of its oldest unit.
+pub spec fn Outcome.has_true_dates(self) -> Bool {
+  every day: Date {
+    packs_returned_by(@lines, @part.number, @branch, day)
+      == min(packs_returned(@lines, @part.number, @branch), @packs_due_by(day))
+  }
+}
+
+// An eligible pack stays behind only if it fits neither in what its branch has left of its
+// earnings, nor in what's left of the allowance.
+pub spec fn Outcome.uses_allowance(self) -> Bool {
+  packs_returned(@lines, @part.number, @branch) >= @eligible_packs()
+    or (cents_returned(@lines, @branch) + @pack_cents() > earned_by(@request, @supplier, @branch)
+      and @lines.sum(line => line.cost.units) + @pack_cents() > allowance_of(@request, @supplier))
+}
+
+// If an eligible pack stays behind, a less urgent one that's no cheaper goes back only from another
+// branch, and within that branch's own earnings.
+pub spec fn Outcome.favors_urgent(self) -> Bool {
+  every day: Date {
+    if packs_returned_by(@lines, @part.number, @branch, day) < @packs_due_by(day) {
+      every other: Text {
+        cents_less_urgent(@lines, other, day, @pack_cents())
+          <= if other == @branch { 0 } else { earned_by(@request, @supplier, other) }
+      }
+    }
+  }
+}
+
+pub spec fn Outcome.pack_cents(self) -> Int { @part.unit_cost.units * @part.pack_size }
+
+pub spec fn Outcome.in_window(self) -> Int {
+  units_in_window(
+    @request.stock,
+    @part.number,
+    @branch,
+    window_of(@supplier, @part),
+    @request.today,
+  )
+}
+
+// A transfer takes the oldest units, so those that are too old to return go first.
+spec fn Outcome.sent_in_window(self) -> Int {
+  too_old = units_held(@request.stock, @part.number, @branch) - @in_window()
+  max(@sent - too_old, 0)
+}
+
+// The whole packs that are both spare and inside their window, after the transfers.
+pub spec fn Outcome.eligible_packs(self) -> Int {
+  spare = max(excess_of(@request, @part.number, @branch), 0) - @sent
+  min(spare, @in_window()) / @part.pack_size
+}
+
+// How many of those have a unit whose window closes by `day`, if the oldest are packed first.
+pub spec fn Outcome.packs_due_by(self, day: Date) -> Int {
+  window = window_of(@supplier, @part)
+  closing = units_closing_by(@request.stock, @part.number, @branch, window, @request.today, day)
+  min(
+    (max(closing - @sent_in_window(), 0) + @part.pack_size - 1) / @part.pack_size,
+    @eligible_packs(),
+  )
 }
 
 // Whether there's one list for each supplier, and none for any other name.

@@ -104,6 +104,64 @@ proof fn settlement_keeps_rules(
   } by {
     surplus_is_matched(request, supplier, part, account.holdings[part.number], settled.transfers)
   }
+
+  prove every part in request.parts {
+    every branch: Text {
+      if part.supplier == supplier.name {
+        rules.outcome_of(request, supplier, part, branch, settled.transfers, settled.list.returns)
+          .keeps_rules()
+      }
+    }
+  } by {
+    shelf_keeps_rules(
+      request,
+      supplier,
+      part,
+      branch,
+      account,
+      account.holdings[part.number],
+      settled,
+    )
+  }
+}
+
+proof fn shelf_keeps_rules(
+  request: Request,
+  supplier: Supplier,
+  part: Part,
+  branch: Text,
+  account: Account,
+  holding: Holding,
+  settled: Settlement,
+) {
+  require account.allowance_percent == supplier.allowance_percent
+  require are_purchases_of(account.purchases, request.purchases, supplier.name)
+  require identical(account.holdings.get(part.number), some(holding))
+  require is_holding_of(holding, request, supplier, part)
+  require settle(supplier.name, account) == settled
+
+  spec outcome =
+    rules.outcome_of(request, supplier, part, branch, settled.transfers, settled.list.returns)
+  claim outcome.keeps_rules()
+
+  shelf = holding.shelf_of(branch)
+  prove rules.excess_of(request, part.number, branch) == shelf.excess()
+  prove outcome.eligible_packs() == shelf.packs_after(part.pack_size, outcome.sent)
+  prove every day: Date {
+    outcome.packs_due_by(day) == shelf.packs_due_by(part.pack_size, outcome.sent, day)
+  }
+
+  if not holding.shelves.has(branch) {
+    prove outcome.sent == 0 and outcome.eligible_packs() == 0
+    prove not outcome.lines.any(line => line.part == part.number and line.branch == branch)
+    prove outcome.keeps_rules()
+  } else {
+    prove outcome.keeps_minimum()
+    prove outcome.keeps_window()
+    prove outcome.has_true_dates()
+    prove outcome.uses_allowance()
+    prove outcome.favors_urgent()
+  }
 }
 
 proof fn line_is_true(request: Request, supplier: Supplier, account: Account, line: Return) {
@@ -157,4 +215,31 @@ proof fn transfer_is_real(
   prove sent_by(moves, move.part, move.from) > 0 and received_by(moves, move.part, move.to) > 0
   prove rules.excess_of(request, move.part, move.from) > 0
     and rules.excess_of(request, move.part, move.to) < 0
+}
+
+proof fn return_is_harmless(
+  request: Request,
+  moves: [Transfer],
+  lists: [ReturnList],
+  list: ReturnList,
+  line: Return,
+) {
+  require rows.is_acceptable(request) and all_keep_rules(request, moves, lists)
+  require lists.has(list) and list.returns.has(line) and rows.has_supplier(request, list.supplier)
+  claim is_harmless_return(request, moves, line)
+
+  if request.suppliers.first_where(each => each.name == list.supplier) is some(supplier) {
+    prove keeps_rules(request, supplier, moves, list)
+    if request.parts.first_where(each => rules.is_line_for(line, supplier, each)) is some(part) {
+      outcome = rules.outcome_of(request, supplier, part, line.branch, moves, list.returns)
+      prove outcome.keeps_minimum() and outcome.has_true_dates()
+      prove units_returned(list.returns, line.part, line.branch) > 0
+      prove rules.excess_of(request, line.part, line.branch) > outcome.sent
+      prove rows.has_branch(request, line.branch)
+      prove packs_returned_by(list.returns, line.part, line.branch, line.return_by) > 0
+      prove outcome.packs_due_by(line.return_by) > 0
+      prove line.return_by.day_number() >= request.today.day_number()
+      prove line.return_by >= request.today
+    }
+  }
 }
