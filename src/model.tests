@@ -335,6 +335,62 @@ test "the order of the rows makes no difference" (seed: u64) {
   expect make_plan(shuffled) == make_plan(request)
 }
 
+test "a plan's lists are in the order that plan.stet gives, with no row twice" (seed: u64) {
+  plan = make_plan(random_request(seed))
+  expect is_rising(plan.transfers.map(move => (move.from, move.to, move.part)))
+  expect is_rising(plan.return_lists.map(list => list.supplier))
+  for list in plan.return_lists {
+    expect is_rising(list.shares.map(share => share.branch))
+    expect is_rising(list.returns.map(line => (line.branch, line.return_by, line.part)))
+  }
+}
+
+fn is_rising<T: Ordered>(keys: [T]) -> Bool {
+  List.filled_by(keys.size, i => i).all(i => i == 0 or keys[i - 1] < keys[i])
+}
+
+// The purchases nearly fill 64 bits, and about one in eight of the other numbers is huge.
+fn with_huge_numbers(seed: u64) -> Request {
+  var request = random_request(seed), rng = random.new(seed)
+  for edit supplier in request.suppliers { supplier.allowance_percent = 100 }
+  for edit row in request.purchases {
+    row.amount = Money.units(Int.max_value() / request.purchases.size)
+  }
+
+  for edit row in request.stock { row.units = sometimes_huge(edit rng, row.units) }
+  for edit row in request.demand { row.minimum = sometimes_huge(edit rng, row.minimum) }
+  for edit part in request.parts {
+    part.unit_cost = Money.units(sometimes_huge(edit rng, part.unit_cost.units))
+    part.pack_size = sometimes_huge(edit rng, part.pack_size)
+  }
+
+  request
+}
+
+fn sometimes_huge(edit rng: random.Rng, usual: Int) -> Int {
+  if rng.below(8) == 0 { Int.max_value() >> [0, 1, 2, 3, 4, 8, 32][rng.below(7)] } else { usual }
+}
+
+// The proofs only cover calls that return, so this looks for an overflow.
+test "huge numbers are planned or refused, and never crash the library" (seed: u64) {
+  plan = make_plan(with_huge_numbers(seed)) catch refusal {
+    expect refusal.reason == :too_large
+    return
+  }
+
+  expect plan.credits.sum(total => total.cost) == plan.return_lists.sum(list => list.used)
+}
+
+test "the requests with huge numbers often lead to huge returns" {
+  var huge_plans = 0
+  for seed in 0..200 {
+    plan = make_plan(with_huge_numbers(u64(seed))) catch _ { continue }
+    if plan.credits.any(total => total.cost.units > 1 << 50) { huge_plans += 1 }
+  }
+
+  expect huge_plans > 20
+}
+
 test "the random requests often lead to transfers and to pooling" {
   plans = List.filled_by(100, seed => make_plan(random_request(u64(seed))))
   expect plans.count(plan => plan.transfers.size > 1) > 50
