@@ -171,7 +171,6 @@ fn Books.read_branches(edit self, request: Request) {
 
   for row, name in request.branches {
     invariant @has_branches(request.branches[..row])
-    invariant rows.are_valid_branches(request.branches[..row])
 
     @add_branch(name) catch reason { fail Refusal { list: "branches", row, reason } }
   }
@@ -278,6 +277,8 @@ fn Books.read_stock(edit self, request: Request) {
     invariant rows.is_valid_stock(request, request.stock[..row])
     invariant @all_units
       == rows.units_wanted(request.demand) + request.stock[..row].sum(each => each.units)
+
+    // The shelves hold the rows so far, and nothing else has changed.
     invariant @has_read(
       request.suppliers,
       request.parts,

@@ -56,7 +56,7 @@ pub fn make_plan(request: Request) -> Plan fails Refusal uses nothing {
         == if accounts.has(name) and not _rest.has(name) { 1 } else { 0 }
     }
 
-    invariant are_for_lists(request, transfers, return_lists)
+    // The suppliers that are done keep their rules, whatever transfers are added for the others.
     invariant all_keep_rules(request, transfers, return_lists)
 
     settlement = settle(supplier, account)

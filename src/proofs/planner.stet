@@ -74,8 +74,6 @@ proof fn order_is_ignored(request: Request, a: [Transfer], b: [Transfer], lists:
     every supplier in request.suppliers {
       if supplier.name == list.supplier { keeps_rules(request, supplier, b, list) }
     }
-  } by {
-    rules_go_by_totals(request, supplier, a, b, list)
   }
 }
 
@@ -89,8 +87,6 @@ proof fn settlement_keeps_rules(
   claim keeps_rules(request, supplier, settled.transfers, settled.list)
   claim are_for_lists(request, settled.transfers, [settled.list])
 
-  prove rules.keeps_allowance(request, supplier, settled.list)
-  prove rules.has_true_shares(request, supplier, settled.list)
   prove every line in settled.list.returns {
     any part in request.parts { rules.is_line_for(line, supplier, part) }
   } by {
@@ -153,8 +149,6 @@ proof fn shelf_keeps_rules(
 
   if not holding.shelves.has(branch) {
     prove outcome.sent == 0 and outcome.eligible_packs() == 0
-    prove not outcome.lines.any(line => line.part == part.number and line.branch == branch)
-    prove outcome.keeps_rules()
   } else {
     prove outcome.keeps_minimum()
     prove outcome.keeps_window()

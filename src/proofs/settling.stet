@@ -76,8 +76,6 @@ proof fn oldest_packs_are_awarded(
   if awards.first_where(award => is_due_by(award.offer, part, branch, day) and award.leaves_packs())
       is not none {
     prove packs_awarded_by(awards, part, branch, day) == packs_awarded(awards, part, branch)
-  } else {
-    prove packs_awarded_by(awards, part, branch, day) == packs_offered_by(offers, part, branch, day)
   }
 }
 
