@@ -7,7 +7,8 @@ import ./rows {
   minimum_of, sales_of, units_closing_by, units_held, units_in_window, window_of,
 }
 import ./settling {
-  cents_less_urgent, cents_returned, packs_returned, packs_returned_by, units_returned,
+  cents_due_by, cents_less_urgent, cents_returned, packs_returned, packs_returned_by,
+  units_returned,
 }
 import ./transfers { received_by, sent_by }
 
@@ -158,6 +159,7 @@ pub spec fn Outcome.keeps_rules(self) -> Bool {
     and @has_true_dates()
     and @uses_allowance()
     and @favors_urgent()
+    and @spends_earnings_in_order()
 }
 
 // A branch that gives up any units is left with its minimum and its expected sales.
@@ -196,6 +198,15 @@ pub spec fn Outcome.favors_urgent(self) -> Bool {
         cents_less_urgent(@lines, other, day, @pack_cents())
           <= if other == @branch { 0 } else { earned_by(@request, @supplier, other) }
       }
+    }
+  }
+}
+
+// Nor would it have fitted in its branch's earnings in place of less urgent packs, even cheap ones.
+pub spec fn Outcome.spends_earnings_in_order(self) -> Bool {
+  every day: Date {
+    if packs_returned_by(@lines, @part.number, @branch, day) < @packs_due_by(day) {
+      cents_due_by(@lines, @branch, day) + @pack_cents() > earned_by(@request, @supplier, @branch)
     }
   }
 }

@@ -5,7 +5,8 @@ import ./amounts { Money, allowance_on, fee_on }
 import ./offering { is_matched, move_stock, packs_offered, packs_offered_by }
 import ./plan { Return, ReturnList, Share, Transfer }
 import ./sharing {
-  Award, Offer, Terms, cents_of, favors_urgent, own_spent_by, share, spent, spent_by,
+  Award, Offer, Terms, cents_of, favors_urgent, had_turn_at_earnings, own_spent_by, own_spent_until,
+  share, spent, spent_by,
 }
 import ./transfers { is_between, received_by, sent_by }
 
@@ -42,6 +43,14 @@ pub spec fn units_returned(returns: [Return], part: Str, branch: Str) -> Int {
 
 pub spec fn cents_returned(returns: [Return], branch: Str) -> Int {
   returns.sum(line => if line.branch == branch { line.cost.units } else { 0 })
+}
+
+pub spec fn cents_due_by(lines: [Return], branch: Str, day: Date) -> Int {
+  lines.sum(line => if line.branch == branch and line.return_by <= day {
+    line.cost.units
+  } else {
+    0
+  })
 }
 
 // The cost of a branch's lines that aren't due by `day`, and whose packs cost `pack_cents` or more.
@@ -176,6 +185,20 @@ pub fn settle(supplier: Str, account: Account) -> Settlement {
     }
   }
 
+  // Nor would it have fitted in its branch's earnings in place of less urgent ones.
+  claim every part, holding in account.holdings {
+    every branch, shelf in holding.shelves {
+      every day: Date {
+        if shelf.is_in_order()
+            and packs_returned_by(lines, part, branch, day)
+              < shelf.packs_due_by(holding.terms.pack_size, sent_by(moves, part, branch), day) {
+          cents_due_by(lines, branch, day) + holding.terms.pack_cost.units
+            > earned_cents(account, branch)
+        }
+      }
+    }
+  }
+
   (transfers, offers) = move_stock(account.holdings)
   allowance = allowance_on(account.purchases.values().sum(), account.allowance_percent)
   earned = earnings(account)
@@ -224,10 +247,12 @@ pub fn settle(supplier: Str, account: Account) -> Settlement {
     every branch, _ in holding.shelves {
       every day: Date {
         is_not_overtaken(awards, offers, part, branch, day, holding.terms)
+          and had_its_turn(awards, offers, part, branch, day, holding.terms, earned)
       }
     }
   } by {
     urgent_packs_come_first(awards, offers, part, branch, day, holding.terms)
+    earnings_go_to_urgent_packs(awards, offers, part, branch, day, holding.terms, earned)
   }
 
   used = going.sum(line => line.cost)
@@ -289,6 +314,12 @@ fn returns_of(awards: [Award]) -> List<Return> {
     }
   }
 
+  claim every branch: Text {
+    every day: Date {
+      cents_due_by(result, branch, day) == spent_until(awards, branch, day)
+    }
+  }
+
   claim every line in result { line.packs > 0 }
   claim every line in result {
     any award in awards {
@@ -326,6 +357,12 @@ fn returns_of(awards: [Award]) -> List<Return> {
           cents_less_urgent(lines, branch, day, cents)
             == spent_less_urgently(awards[..at], branch, day, cents)
         }
+      }
+    }
+
+    invariant every branch: Text {
+      every day: Date {
+        cents_due_by(lines, branch, day) == spent_until(awards[..at], branch, day)
       }
     }
 

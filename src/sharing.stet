@@ -29,6 +29,24 @@ pub spec fn own_spent_by(awards: [Award], branch: Str) -> Int {
   awards.sum(award => if award.offer.branch == branch { award.own * award.pack_cents() } else { 0 })
 }
 
+// What a branch spent of its own earnings on the packs that are due by `day`.
+pub spec fn own_spent_until(awards: [Award], branch: Str, day: Date) -> Int {
+  awards.sum(award => if award.offer.branch == branch and award.offer.return_by <= day {
+    award.own * award.pack_cents()
+  } else {
+    0
+  })
+}
+
+// What the pool paid for the packs that are due after `day`.
+pub spec fn pooled_after(awards: [Award], day: Date) -> Int {
+  awards.sum(award => if award.offer.return_by > day {
+    award.pooled * award.pack_cents()
+  } else {
+    0
+  })
+}
+
 // A branch that bought nothing has earned nothing.
 pub spec fn cents_of(amounts: Map<Text, Money>, branch: Str) -> Int {
   if amounts.get(branch) is some(amount) { amount.units } else { 0 }
@@ -55,6 +73,9 @@ pub fn share(allowance: Money, earned: Map<Text, Money>, offers: [Offer]) -> Lis
   // A pack overtakes a more urgent one that wanted the same money only by being cheaper.
   claim favors_urgent(result)
 
+  // And then only if the more urgent one didn't fit when its turn came.
+  claim had_turn_at_earnings(result, earned) and had_turn_at_pool(result)
+
   var awards = spend_earned(earned, in_order_of_urgency(offers))
   spend_pool(edit awards, allowance - awards.sum(award => award.offer.terms.pack_cost * award.own))
   awards
@@ -67,6 +88,29 @@ pub spec fn favors_urgent(awards: [Award]) -> Bool {
         later.pack_cents() < urgent.pack_cents()
       }
     }
+  }
+}
+
+pub spec fn had_turn_at_earnings(awards: [Award], earned: Map<Text, Money>) -> Bool {
+  every award in awards {
+    if award.leaves_packs() {
+      own_spent_until(awards, award.offer.branch, award.offer.return_by) + award.pack_cents()
+        > cents_of(earned, award.offer.branch)
+    }
+  }
+}
+
+pub spec fn had_turn_at_pool(awards: [Award]) -> Bool {
+  every award in awards {
+    if award.leaves_packs() {
+      pooled_after(awards, award.offer.return_by) < award.pack_cents()
+    }
+  }
+}
+
+spec fn is_by_date(offers: [Offer]) -> Bool {
+  every j, later in offers {
+    every i in 0..j { offers[i].return_by <= later.return_by }
   }
 }
 
@@ -91,7 +135,9 @@ fn in_order_of_urgency(offers: [Offer]) -> List<Offer> {
 }
 
 fn spend_earned(earned: Map<Text, Money>, offers: [Offer]) -> List<Award> {
+  proved require is_by_date(offers)
   claim result.map(award => award.offer) == offers
+  claim had_turn_at_earnings(result, earned)
   claim every award in result { award.pooled == 0 }
   claim spent(result) <= earned.values().sum(amount => amount.units)
   claim every branch: Text { own_spent_by(result, branch) <= cents_of(earned, branch) }
@@ -119,9 +165,11 @@ fn spend_earned(earned: Map<Text, Money>, offers: [Offer]) -> List<Award> {
     }
 
     invariant is_in_turn(awards)
+    invariant had_turn_at_earnings(awards, earned)
 
     edit budget = unspent.get_or_insert(offer.branch, 0)
     awards.push(Award { offer, own: spend(edit budget, offer.packs, offer.terms.pack_cost) })
+    prove own_spent_until(awards, offer.branch, offer.return_by) == spent_by(awards, offer.branch)
   }
 
   awards
@@ -138,6 +186,7 @@ spec fn is_in_turn(awards: [Award]) -> Bool {
 
 fn spend_pool(edit awards: List<Award>, pool: Money) {
   proved require is_in_turn(awards) and every award in awards { award.pooled == 0 }
+  proved require is_by_date(awards.map(award => award.offer))
   claim awards.size == (old awards).size
   claim every i, award in awards {
     award.offer == (old awards)[i].offer and award.own == (old awards)[i].own
@@ -151,12 +200,24 @@ fn spend_pool(edit awards: List<Award>, pool: Money) {
     }
   }
 
-  claim is_in_turn(awards)
+  claim is_in_turn(awards) and had_turn_at_pool(awards)
+  claim every branch: Text {
+    every day: Date {
+      own_spent_until(awards, branch, day) == own_spent_until(old awards, branch, day)
+    }
+  }
 
   var unspent: Money = pool
   for at in 0..awards.size {
     invariant spent(awards) + unspent.units == spent(old awards) + pool.units
+    invariant every i in at..awards.size { awards[i].pooled == 0 }
+    invariant every i in 0..at {
+      if awards[i].leaves_packs() {
+        pooled_after(awards, awards[i].offer.return_by) + unspent.units < awards[i].pack_cents()
+      }
+    }
 
+    prove pooled_after(awards, awards[at].offer.return_by) == 0
     edit award = awards[at]
     award.pooled = spend(edit unspent, award.offer.packs - award.own, award.offer.terms.pack_cost)
   }

@@ -155,6 +155,7 @@ proof fn shelf_keeps_rules(
     prove outcome.has_true_dates()
     prove outcome.uses_allowance()
     prove outcome.favors_urgent()
+    prove outcome.spends_earnings_in_order()
   }
 }
 

@@ -21,6 +21,14 @@ spec fn is_due_by(offer: Offer, part: Str, branch: Str, day: Date) -> Bool {
   offer.part == part and offer.branch == branch and offer.return_by <= day
 }
 
+spec fn spent_until(awards: [Award], branch: Str, day: Date) -> Int {
+  awards.sum(award => if award.offer.branch == branch and award.offer.return_by <= day {
+    award.cents()
+  } else {
+    0
+  })
+}
+
 spec fn spent_less_urgently(awards: [Award], branch: Str, day: Date, pack_cents: Int) -> Int {
   awards.sum(
     award => if award.offer.branch == branch
@@ -117,6 +125,46 @@ proof fn urgent_packs_come_first(
       spent_less_urgently(awards, other, day, terms.pack_cost.units)
         <= if other == branch { 0 } else { own_spent_by(awards, other) }
     }
+  } else {
+    prove packs_awarded_by(awards, part, branch, day) == packs_offered_by(offers, part, branch, day)
+  }
+}
+
+// Whether the packs that a shelf has due by `day` either all go back, or don't fit in what's left
+// of the branch's earnings after its other packs that are due by then.
+spec fn had_its_turn(
+  awards: [Award],
+  offers: [Offer],
+  part: Str,
+  branch: Str,
+  day: Date,
+  terms: Terms,
+  earned: Map<Text, Money>,
+) -> Bool {
+  packs_awarded_by(awards, part, branch, day) == packs_offered_by(offers, part, branch, day)
+    or spent_until(awards, branch, day) + terms.pack_cost.units > cents_of(earned, branch)
+}
+
+proof fn earnings_go_to_urgent_packs(
+  awards: [Award],
+  offers: [Offer],
+  part: Str,
+  branch: Str,
+  day: Date,
+  terms: Terms,
+  earned: Map<Text, Money>,
+) {
+  require is_permutation(awards.map(award => award.offer), offers)
+  require had_turn_at_earnings(awards, earned)
+  require every award in awards { award.offer.part != part or award.offer.terms == terms }
+  claim had_its_turn(awards, offers, part, branch, day, terms, earned)
+
+  prove packs_offered_by(offers, part, branch, day)
+    == packs_offered_by(awards.map(award => award.offer), part, branch, day)
+
+  if awards.first_where(award => is_due_by(award.offer, part, branch, day) and award.leaves_packs())
+      is some(left) {
+    prove own_spent_until(awards, branch, left.offer.return_by) <= spent_until(awards, branch, day)
   } else {
     prove packs_awarded_by(awards, part, branch, day) == packs_offered_by(offers, part, branch, day)
   }
