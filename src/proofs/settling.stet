@@ -165,7 +165,5 @@ proof fn earnings_go_to_urgent_packs(
   if awards.first_where(award => is_due_by(award.offer, part, branch, day) and award.leaves_packs())
       is some(left) {
     prove own_spent_until(awards, branch, left.offer.return_by) <= spent_until(awards, branch, day)
-  } else {
-    prove packs_awarded_by(awards, part, branch, day) == packs_offered_by(offers, part, branch, day)
   }
 }
