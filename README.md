@@ -62,14 +62,27 @@ Money has up to two decimal places, and a percentage up to four. Three million r
 `make_plan(request)` in src/planner.stet takes a `Request` (src/request.stet) and returns a `Plan` (src/plan.stet), or fails with a `Refusal` that names the row at fault. It uses no files and no clock. examples/library.stet is a whole program that calls it.
 
 ## What's proved, and what's tested
-These are proved of each supplier's transfers and return list (`settle` in src/settling.stet), for any purchases and shelves:
-- Returns never cost more than the supplier's allowance.
-- They go in whole packs, and each line's credit is its cost less the fee.
-- Transfers and returns together never take a branch below its minimum plus its expected sales.
-- A branch never returns more units than it has inside the window.
-- No part goes back while a branch is still short of it.
-- An eligible pack stays behind only if it fits neither in what its branch has left of its earned allowance, nor in what's left of the whole allowance.
+These are proved of `make_plan`, for every request, in terms of the request's own rows. src/rules.stet states the rules, and src/rows.stet says what the rows mean.
 
-It's also proved of the sharing step (src/sharing.stet) that if a pack stays behind, any less urgent pack that's paid for from the same branch's earnings, or from the pool, is a cheaper one.
+- **Refusals.** A request is refused just when it has one of the faults that NOTES.md lists.
+- **Allowances.** Each supplier has one return list, which never costs more than its percentage of the purchases. The list's `allowance` and `used` are right, and so is what each branch earned and used.
+- **Packs.** A line is for whole packs of one of that supplier's parts, from a listed branch. Its credit is its cost less the fee, to the cent.
+- **Minimums.** Transfers and returns together never take a branch below its minimum plus its expected sales.
+- **Transfers.** A transfer moves a listed part from one listed branch to another. No branch is sent more than it's short of, and none is left short while another has a surplus. No part goes back while a branch is still short of it.
+- **Windows.** A branch returns only units that are inside their window, and that it hasn't sent away. It returns its oldest packs, each under the last day of its oldest unit, and that day is never before today.
+- **Earned allowance.** An eligible pack stays behind only if it fits neither in what its branch has left of its earnings, nor in what's left of the whole allowance.
+- **Urgency.** If an eligible pack stays behind, it wouldn't have fitted in its branch's earnings even in place of all the less urgent packs. Less urgent packs that are no cheaper then go back only from other branches, and cost each of those no more than it earned.
+- **Credits.** Each branch has one credit, which is the total of its lines on all of the lists.
 
-The rest is only tested: turning the request's rows into purchases and shelves, which includes deciding what's inside its window; the date on each pack; which branches send and receive first; the order of ties; the totals for each branch and supplier; and the printed output. Random requests are checked against the rules and against a model that moves one unit at a time (src/model.tests), and test/large.py checks a large one. Arithmetic is checked for overflow as it runs, and a request whose totals could overflow is refused.
+A plan doesn't show which packs the pool paid for, so one more rule is proved only of the sharing step (src/sharing.stet): if a pack stays behind, all that the pool spent on less urgent packs comes to less than that pack's cost.
+
+**Where the proofs stop.** They begin at a `Request` and end at a `Plan`, and cover only calls that return. That the library never crashes isn't proved: arithmetic is checked for overflow as it runs, and a request whose totals could overflow is refused.
+
+**Only tested:**
+- which branches send and receive first, including that minimums are restored before demand is met
+- the order among packs that have the same date
+- the order of a plan's lists, and that the order of a request's rows makes no difference
+- which row and reason a refusal names
+- the command: reading JSON, which is where unknown fields, blank names and numbers out of range are refused, and all that's printed
+
+src/model.tests checks random requests against the rules, and against a model that moves one unit at a time and has its own calendar. Their windows cross the ends of months and years, and leap days. It also looks for crashes with numbers that nearly fill 64 bits. test/large.py carries out the built program's plan for 200,000 rows of stock, and checks its transfers, dates, fees, shares and credits.
