@@ -1,0 +1,45 @@
+#!/bin/sh
+# Adds the library to a new project, as its users would, and calls it from there.
+set -eu
+
+library=$(cd "$(dirname "$0")/.." && pwd)
+scratch=$(mktemp -d)
+trap 'rm -rf "$scratch"' EXIT
+cd "$scratch"
+
+stet new caller tool empty
+cd caller
+stet add "$library" acme/parts_return
+cat > src/main.stet <<'END'
+import acme/parts_return { Part, Purchase, Request, Stock, Supplier, make_plan }
+import time { Date }
+
+fn print_credit(buyer: Str) {
+  today = Date { year: 2027, month: 3, day: 20 }
+  plan = make_plan(Request {
+    today,
+    branches: ["Leeds"],
+    suppliers: [Supplier { name: "Acme", allowance_percent: 5, return_window_days: 365 }],
+    parts: [Part { number: "belt", supplier: "Acme", unit_cost: 2.50, pack_size: 4 }],
+    purchases: [Purchase { branch: buyer, supplier: "Acme", amount: 1000 }],
+    stock: [Stock { branch: "Leeds", part: "belt", units: 15, received: today }],
+    demand: [],
+  }) catch refusal {
+    Console.print("{refusal}")
+    return
+  }
+
+  Console.print("{plan.credits[0].credit}")
+}
+
+fn main() {
+  print_credit("Leeds")
+  print_credit("York")
+}
+END
+
+stet run > printed
+diff - printed <<'END'
+30.00
+purchases[0]: there's no branch named "York"
+END
