@@ -1,7 +1,6 @@
 // Calls the library directly, with no JSON.
+import parts_return { Demand, Part, Purchase, Request, Stock, Supplier, make_plan }
 import time { Date }
-import /src/planner { make_plan }
-import /src/request { Demand, Part, Purchase, Request, Stock, Supplier }
 
 fn main() {
   today = Date.of(2027, 3, 20) else panic("that's a date")

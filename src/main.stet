@@ -2,10 +2,9 @@
 import cli
 import io
 import json
+import parts_return { Request, make_plan }
 import system
-import ./planner { make_plan }
 import ./report { report }
-import ./request { Request }
 
 // Plans transfers between branches and returns to suppliers, from a request in JSON.
 data Options {

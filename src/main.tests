@@ -1,7 +1,7 @@
 // These tests run the real main on a simulated machine.
+import parts_return { Plan }
 import tasks
 import server/scenarios { CommandResult, run_command, start_command }
-import ./plan { Plan }
 
 const example: Str = embed "../examples/march.json"
 const example_report: Str = embed "../examples/march.txt"

@@ -1,7 +1,6 @@
 // Lays a plan out as tables, for people to read.
+import parts_return { Credit, Money, Plan, ReturnList, Transfer }
 import unicode { Align }
-import ./amounts { Money }
-import ./plan { Credit, Plan, ReturnList, Transfer }
 
 pub fn report(plan: Plan) -> Text {
   var sections: List<Text> = ["Plan for {plan.today}\n", transfers_section(plan.transfers)]
