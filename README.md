@@ -10,7 +10,7 @@ Shares suppliers' limited allowances for returning unsold car parts among a dist
 NOTES.md has the finer rules, and the open questions.
 
 ## The command
-    stet build -o tmp/parts-return
+    stet build src/parts-return/main.stet -o tmp/parts-return
     tmp/parts-return examples/march.json
     tmp/parts-return --json < examples/march.json
 
@@ -59,7 +59,9 @@ A request is a JSON object, as in examples/march.json. Fields in brackets may be
 Money has up to two decimal places, and a percentage up to four. Three million rows of stock take about 4 seconds and 1.5 GB.
 
 ## The library
-`make_plan(request)` in src/planner.stet takes a `Request` (src/request.stet) and returns a `Plan` (src/plan.stet), or fails with a `Refusal` that names the row at fault. It uses no files and no clock. examples/library.stet is a whole program that calls it.
+Add it to your project with `stet add DIR scope/parts_return`, where DIR is this folder and the scope is a name of your choice. Then write `import scope/parts_return`.
+
+`make_plan(request)` in parts_return.stet takes a `Request` (src/request.stet) and returns a `Plan` (src/plan.stet), or fails with a `Refusal` that names the row at fault. It uses no files and no clock. examples/library.stet is a whole program that calls it.
 
 ## What's proved, and what's tested
 These are proved of `make_plan`, for every request, in terms of the request's own rows. src/rules.stet states the rules, and src/rows.stet says what the rows mean.

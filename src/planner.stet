@@ -1,4 +1,4 @@
-// The library's entry point, which turns a request into a plan. It uses no files and no clock.
+// Turns a request into a plan. It uses no files and no clock.
 import time { Date }
 import ./accounts {
   Account, Holding, Refusal, are_purchases_of, gather, is_account_of, is_holding_of,

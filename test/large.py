@@ -176,10 +176,8 @@ def check(request, plan):
 
 
 text = json.dumps(make_request(int(sys.argv[1]) if len(sys.argv) > 1 else 20_000))
-with open("request.json", "w") as file:
-    file.write(text)
 request = json.loads(text, parse_float=Decimal)
 started = time.monotonic()
-output = subprocess.check_output([os.environ["PROGRAM"], "--json", "request.json"])
+output = subprocess.check_output([os.environ["PROGRAM"], "--json"], input=text, text=True)
 print(f"planned {len(request['stock']):,} rows of stock in {time.monotonic() - started:.1f} s")
 check(request, json.loads(output, parse_float=Decimal))

@@ -1,4 +1,4 @@
-import ./samples { march }
+import ../samples { march }
 
 test "an empty section says so, and a name can't add lines" {
   list = ReturnList {

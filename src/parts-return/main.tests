@@ -3,8 +3,8 @@ import parts_return { Plan }
 import tasks
 import server/scenarios { CommandResult, run_command, start_command }
 
-const example: Str = embed "../examples/march.json"
-const example_report: Str = embed "../examples/march.txt"
+const example: Str = embed "../../examples/march.json"
+const example_report: Str = embed "../../examples/march.txt"
 
 fn with_tool(scene: fn()) {
   scenarios.run(main, autostart: false, files: [("march.json", example)], scene)
