@@ -49,3 +49,28 @@ test "scarce units restore minimums, and then go to the largest shortfall" {
   ]
   expect matched(shelves) == ["D to C: 4", "D to B: 2"]
 }
+
+test "a branch that has sent its oldest units waits behind one whose window now closes sooner" {
+  after_a_loose_unit = [
+    ("A", Shelf { lots: [due(1, 11), due(4, 30)] }),
+    ("B", Shelf { lots: [due(4, 12)] }),
+    ("C", Shelf { demand: 5 }),
+  ]
+  expect matched(after_a_loose_unit, pack_size: 4) == ["A to C: 1", "B to C: 4"]
+
+  after_a_pack = [
+    ("A", Shelf { lots: [due(1, 11), due(100, 30)] }),
+    ("B", Shelf { lots: [due(50, 12)] }),
+    ("C", Shelf { demand: 51 }),
+  ]
+  expect matched(after_a_pack) == ["A to C: 1", "B to C: 50"]
+}
+
+test "a branch whose minimum was restored waits behind one that now lacks more" {
+  shelves = [
+    ("A", Shelf { minimum: 10, demand: 1 }),
+    ("B", Shelf { demand: 5 }),
+    ("C", Shelf { expired: 12 }),
+  ]
+  expect matched(shelves) == ["C to A: 10", "C to B: 2"]
+}
