@@ -169,6 +169,29 @@ fn Bin.open_days(self) -> List<Date> { @days.filter(day => day >= @today) }
 
 fn Bin.packs(self) -> Int { max(min(@spare(), @open_days().size), 0) / @part.pack_size }
 
+// The spare units that can't go back.
+fn Bin.loose(self) -> Int { @spare() - @packs() * @part.pack_size }
+
+// When the next window closes, once the oldest `gone` units have left.
+fn Bin.closing_day(self, gone: Int = 0) -> Date {
+  @days[gone..].first_where(day => day >= @today) else date(1, 1, 1)
+}
+
+// The units that it would still lack if it had its minimum.
+fn Bin.unmet_demand(self) -> Int { @wanted - max(@days.size, @minimum) }
+
+fn Bin.sent(self, plan: Plan) -> Int {
+  plan.transfers
+    .filter(move => move.part == @part.number and move.from == @branch)
+    .sum(move => move.units)
+}
+
+fn Bin.received(self, plan: Plan) -> Int {
+  plan.transfers
+    .filter(move => move.part == @part.number and move.to == @branch)
+    .sum(move => move.units)
+}
+
 // What one branch earned from a supplier, or with none, the supplier's whole allowance.
 fn allowed_cents(request: Request, supplier: Str, branch: Str?) -> Int {
   rate = request.suppliers.filter(each => each.name == supplier)[0].allowance_percent
@@ -211,9 +234,8 @@ fn check_rules(request: Request, plan: Plan) {
 
 fn carry_out(request: Request, plan: Plan, edit bin: Bin) {
   list = plan.return_lists.filter(each => each.supplier == bin.part.supplier)[0]
-  moves = plan.transfers.filter(move => move.part == bin.part.number)
   before = bin.days.size
-  bin.days.remove_range(0, moves.filter(move => move.from == bin.branch).sum(move => move.units))
+  bin.days.remove_range(0, bin.sent(plan))
   for line in list.returns.filter(
     each => each.branch == bin.branch and each.part == bin.part.number
   ) {
@@ -232,25 +254,27 @@ fn carry_out(request: Request, plan: Plan, edit bin: Bin) {
     expect list.used.units + bin.pack_cents() > list.allowance.units
   }
 
-  received = moves.filter(move => move.to == bin.branch).sum(move => move.units)
+  received = bin.received(plan)
   expect received <= max(-bin.spare(), 0)
   bin.wanted -= received
 }
 
-// Moves one unit at a time, and returns the units that each bin gains or loses.
+// Moves one unit at a time, and returns the units that each bin gains or loses. It looks at the
+// bins afresh for each round of receivers, and for each pack that's opened.
 fn model_transfers(edit bins: List<Bin>) -> List<Int> {
   everyone = List.filled_by(bins.size, i => i)
-  senders =
-    everyone.sorted_by(i => (bins[i].open_days().first() else date(1, 1, 1), bins[i].branch[..]))
-  receivers = everyone.sorted_by(i => (bins[i].spare(), bins[i].branch[..]))
-  var loose = bins.map(bin => bin.spare() - bin.packs() * bin.part.pack_size)
+  senders = everyone.sorted_by(i => (bins[i].closing_day(), bins[i].branch[..]))
+  var loose = bins.map(bin => bin.loose())
   var changes = List.filled(bins.size, 0)
   for only_minimums in [true, false] {
+    receivers = everyone.sorted_by(i => (bins[i].spare(), bins[i].branch[..]))
     for to in receivers {
       goal = if only_minimums { bins[to].minimum } else { bins[to].wanted }
       while bins[to].days.size < goal {
         able = senders.filter(i => bins[i].part == bins[to].part and bins[i].spare() > 0)
-        from = able.first_where(i => loose[i] > 0) else able.first() else break
+        soonest = able.min_by(i => (bins[i].closing_day(), bins[i].branch[..])) else break
+        from = able.first_where(i => loose[i] > 0) else soonest
+        if loose[from] == 0 { loose[from] = bins[from].part.pack_size }
         unit = bins[from].days.remove(0)
         bins[to].days.push(unit)
         loose[from] -= 1
@@ -298,12 +322,7 @@ fn model_returns(request: Request, bins: [Bin], supplier: Str) -> List<(Text, Te
 fn check_against_model(request: Request, plan: Plan) {
   var bins = bins_of(request)
   changes = model_transfers(edit bins)
-  for i, bin in bins {
-    moves = plan.transfers.filter(move => move.part == bin.part.number)
-    gained = moves.filter(move => move.to == bin.branch).sum(move => move.units)
-    lost = moves.filter(move => move.from == bin.branch).sum(move => move.units)
-    expect gained - lost == changes[i]
-  }
+  for i, bin in bins { expect bin.received(plan) - bin.sent(plan) == changes[i] }
 
   for list in plan.return_lists {
     packs = list.returns.flat_map(
@@ -321,6 +340,31 @@ test "a plan keeps every rule" (seed: u64) {
 test "a plan matches the model" (seed: u64) {
   request = random_request(seed)
   check_against_model(request, make_plan(request))
+}
+
+test "no spare pack is left to expire while a branch with more time sends one" (seed: u64) {
+  request = random_request(seed)
+  plan = make_plan(request)
+  bins = bins_of(request)
+  for sender in bins.filter(bin => bin.sent(plan) > max(bin.loose(), 0)) {
+    from_last_pack = (sender.sent(plan) - sender.loose() - 1) % sender.part.pack_size + 1
+    day = sender.closing_day(gone: sender.sent(plan) - from_last_pack)
+    for keeper in bins.filter(bin => bin.part == sender.part and bin.sent(plan) < bin.spare()) {
+      expect keeper.closing_day(gone: keeper.sent(plan)) >= day
+    }
+  }
+}
+
+test "no branch's demand is met before another's minimum, or a larger demand" (seed: u64) {
+  request = random_request(seed)
+  plan = make_plan(request)
+  bins = bins_of(request)
+  for served in bins.filter(bin => bin.received(plan) > max(bin.minimum - bin.days.size, 0)) {
+    for short in bins.filter(bin => bin.part == served.part and bin.received(plan) < -bin.spare()) {
+      expect short.days.size + short.received(plan) >= short.minimum
+      expect short.unmet_demand() <= served.unmet_demand()
+    }
+  }
 }
 
 test "the order of the rows makes no difference" (seed: u64) {
