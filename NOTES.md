@@ -21,8 +21,8 @@ The spec is a short brief. These are the choices that the owner is most likely t
 ## Other rules
 - A part can go back up to and including the day that it was received plus its window. A pack's date is its oldest unit's.
 - A branch's minimum and demand may be covered by units that are too old to return, which frees its newer ones.
-- If there's more surplus than is needed, units that can't be returned (too old, or short of a pack) are sent first. Then packs are sent from the branch whose window closes soonest, and a transfer may break one.
-- If there's too little surplus, every branch is first brought up to its minimum, and then to its demand. In both rounds the largest shortfall is filled first. Ties between branches go by name.
+- If there's more surplus than is needed, units that can't be returned (too old, or short of a pack) are sent first, starting with the branches whose windows have all closed or close soonest. After that, each pack is sent from the branch whose window closes soonest among the units that it still has. A transfer may break a pack.
+- If there's too little surplus, every branch is first brought up to its minimum, and then to its demand. Each round fills the largest shortfall first, which is all that a branch lacks of its minimum plus its demand when the round begins. Ties between branches go by name.
 - Transfers cost nothing, and any branch can send to any other.
 - Among packs with the same date, the lower fee goes first, then the dearer pack, then the part number, then the branch's name.
 - A pack that doesn't fit is passed over, and cheaper ones after it are still tried. Urgency comes before filling the allowance to the last cent.

@@ -114,27 +114,37 @@ pub fn Shelf.batches(self, pack_size: PackSize, sent: Count) -> List<Batch> {
     }
   }
 
-  eligible = @eligible_packs(pack_size, sent)
-  var batches = List<Batch>(), packed = 0
-  var units_so_far = min(@expired - sent, 0)  // What was sent from the lots isn't there to pack.
+  // What was sent from the lots isn't there to pack.
+  @date_packs(@eligible_packs(pack_size, sent), pack_size, min(@expired - sent, 0))
+}
+
+// The packs that the branch can send once its unreturnable units have gone. Each is dated by the
+// next window to close on the shelf, after the packs before it have gone too.
+pub fn Shelf.packs_to_send(self, pack_size: PackSize) -> List<Batch> {
+  claim result.sum(batch => batch.packs) == @packs_after(pack_size, 0)
+
+  // A transfer takes the oldest units, so any expired ones that are left go before the lots.
+  @date_packs(@eligible_packs(pack_size, 0), pack_size, @expired - @unreturnable(pack_size))
+}
+
+// Counts off packs from the oldest units, and dates each by the oldest lot that's left when it's
+// begun. `ahead` units come before the first lot, or if it's negative, are missing from the lots.
+fn Shelf.date_packs(self, packs: Count, pack_size: PackSize, ahead: Int) -> List<Batch> {
+  var batches = List<Batch>(), packed = 0, units_so_far = ahead
   for at, lot in @lots {
-    invariant units_so_far == min(@expired - sent, 0) + @lots[..at].sum(each => each.units)
-    invariant packed == max(min(units_so_far.ceil_div(pack_size), eligible), 0)
+    invariant units_so_far == ahead + @lots[..at].sum(each => each.units)
+    invariant packed
+      == if at == 0 { 0 } else { max(min(units_so_far.ceil_div(pack_size), packs), 0) }
     invariant packed == batches.sum(batch => batch.packs)
-    invariant if @is_in_order() {
+    invariant if @is_in_order() and ahead <= 0 {
       every day: Date {
-        packs_dated_by(batches, day) == max(
-          min(
-            (min(@expired - sent, 0) + units_due_by(@lots[..at], day)).ceil_div(pack_size),
-            eligible,
-          ),
-          0,
-        )
+        packs_dated_by(batches, day)
+          == max(min((ahead + units_due_by(@lots[..at], day)).ceil_div(pack_size), packs), 0)
       }
     }
 
     units_so_far += lot.units
-    begun = min(units_so_far.ceil_div(pack_size), eligible)
+    begun = min(units_so_far.ceil_div(pack_size), packs)
     if begun > packed {
       batches.push(Batch { packs: begun - packed, return_by: lot.return_by })
       packed = begun

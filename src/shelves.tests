@@ -42,3 +42,9 @@ test "transfers take the oldest units" {
   expect shelf.batches(2, sent: 6) == [batch(2, 20)]
   expect shelf.batches(2, sent: 10) == []
 }
+
+test "a pack to send is dated by the next window to close when its turn comes" {
+  expect shelf_of([(1, 11), (4, 20)]).packs_to_send(4) == [batch(1, 20)]
+  expect shelf_of([(4, 1), (4, 11), (4, 20)]).packs_to_send(4) == [batch(1, 11), batch(1, 20)]
+  expect shelf_of([(4, 1), (4, 11), (4, 20)], minimum: 4).packs_to_send(4) == [batch(2, 11)]
+}

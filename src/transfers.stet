@@ -3,9 +3,10 @@ import ./amounts { Count, PackSize }
 import ./plan { Transfer }
 import ./shelves { Shelf }
 
-// How many units a branch may send, or may receive. Its `first` come before any branch's others.
-data Quota { branch: Text, first: Count, most: Count } where first <= most
+// Units that a branch may send, or may receive. Within a round, the lowest `rank` goes first.
+data Turn { branch: Text, units: Count, rank: Int }
 
+// All that a branch does send, or does receive.
 data Portion { branch: Text, units: Count }
 
 pub spec fn sent_by(transfers: [Transfer], part: Str, branch: Str) -> Int {
@@ -33,8 +34,8 @@ spec fn units_for(portions: [Portion], branch: Str) -> Int {
   portions.sum(portion => if portion.branch == branch { portion.units } else { 0 })
 }
 
-spec fn most_for(quotas: [Quota], branch: Str) -> Int {
-  quotas.sum(quota => if quota.branch == branch { quota.most } else { 0 })
+spec fn units_queued(queue: [Turn], branch: Str) -> Int {
+  queue.sum(turn => if turn.branch == branch { turn.units } else { 0 })
 }
 
 // Moves as many units as can be both spared and used. `shelves` has each branch's shelf, by name.
@@ -52,25 +53,53 @@ pub fn match_surplus(part: Str, shelves: Map<Text, Shelf>, pack_size: PackSize) 
     received_by(result, part, branch) == max(-shelf.excess(), 0)
   }) or (every branch, shelf in shelves { sent_by(result, part, branch) == max(shelf.excess(), 0) })
 
-  senders = sending_quotas(shelves, pack_size)
-  receivers = receiving_quotas(shelves)
-  moved = min(senders.sum(quota => quota.most), receivers.sum(quota => quota.most))
+  senders = sending_queue(shelves, pack_size)
+  receivers = receiving_queue(shelves)
+  moved = min(senders.sum(turn => turn.units), receivers.sum(turn => turn.units))
   pair_up(part, ration(moved, senders), ration(moved, receivers))
 }
 
-// Units that can't go back to the supplier are sent first, and then the packs of the branch whose
-// window closes soonest.
-fn sending_quotas(shelves: Map<Text, Shelf>, pack_size: PackSize) -> List<Quota> {
-  claim every branch, shelf in shelves { most_for(result, branch) == max(shelf.excess(), 0) }
-  claim every quota in result { shelves.has(quota.branch) }
+// Units that can't go back to the supplier are sent first. Then each pack comes from the branch
+// whose window closes soonest at that point, so a branch may have several turns.
+fn sending_queue(shelves: Map<Text, Shelf>, pack_size: PackSize) -> List<Turn> {
+  claim every branch, shelf in shelves { units_queued(result, branch) == max(shelf.excess(), 0) }
+  claim every turn in result { shelves.has(turn.branch) }
 
-  shelves.entry_list()
-    .sorted_by(entry => (closing_day(entry.value), entry.key[..]))
-    .map(entry => Quota {
-      branch: entry.key,
-      first: entry.value.unreturnable(pack_size),
-      most: entry.value.surplus(),
-    })
+  var loose = List<Turn>(), packs = List<Turn>()
+  for branch, shelf in shelves {
+    invariant every turn in loose { shelves.has(turn.branch) }
+    invariant every turn in packs { shelves.has(turn.branch) }
+    invariant every name, each in shelves {
+      units_queued(loose, name) + units_queued(packs, name)
+        == if _rest.has(name) { 0 } else { max(each.excess(), 0) }
+    }
+
+    loose.push(Turn { branch, units: shelf.unreturnable(pack_size), rank: closing_day(shelf) })
+    packs.append(pack_turns(branch, shelf, pack_size))
+  }
+
+  in_order(loose) + in_order(packs)
+}
+
+fn pack_turns(branch: Str, shelf: Shelf, pack_size: PackSize) -> List<Turn> {
+  claim every turn in result { turn.branch == branch }
+  claim every name: Text {
+    units_queued(result, name)
+      == if name == branch { shelf.packs_after(pack_size, 0) * pack_size } else { 0 }
+  }
+
+  batches = shelf.packs_to_send(pack_size)
+  var turns = List<Turn>()
+  for at, batch in batches {
+    invariant every name: Text {
+      units_queued(turns, name)
+        == if name == branch { batches[..at].sum(each => each.packs) * pack_size } else { 0 }
+    }
+
+    turns.push(Turn { branch, units: batch.packs * pack_size, rank: batch.return_by.day_number() })
+  }
+
+  turns
 }
 
 // A shelf with nothing inside its window can never be returned, so it comes before any date.
@@ -78,71 +107,76 @@ fn closing_day(shelf: Shelf) -> Int {
   if shelf.lots.first() is some(lot) { lot.return_by.day_number() } else { Int.min_value() }
 }
 
-// Every branch is brought up to its minimum first, and the largest shortfall comes before others.
-fn receiving_quotas(shelves: Map<Text, Shelf>) -> List<Quota> {
-  claim every branch, shelf in shelves { most_for(result, branch) == max(-shelf.excess(), 0) }
-  claim every quota in result { shelves.has(quota.branch) }
+// Every branch is brought up to its minimum, and then to its demand. Each round begins with the
+// branch that has the largest shortfall at that point.
+fn receiving_queue(shelves: Map<Text, Shelf>) -> List<Turn> {
+  claim every branch, shelf in shelves { units_queued(result, branch) == max(-shelf.excess(), 0) }
+  claim every turn in result { shelves.has(turn.branch) }
 
-  queue = shelves.entry_list().sorted_by(entry => (-entry.value.shortfall(), entry.key[..]))
-  quotas = queue.map(entry => Quota {
-    branch: entry.key,
-    first: entry.value.below_minimum(),
-    most: entry.value.shortfall(),
-  })
-
-  prove every branch: Text {
-    most_for(quotas, branch)
-      == queue.sum(entry => if entry.key == branch { max(-entry.value.excess(), 0) } else { 0 })
-  }
-
-  prove every branch, shelf in shelves {
-    shelves.entry_list()
-        .sum(entry => if entry.key == branch { max(-entry.value.excess(), 0) } else { 0 })
-      == max(-shelf.excess(), 0)
-  }
-
-  quotas
-}
-
-// Divides `units` among the quotas in order, filling every `first` before any of the rest.
-fn ration(units: Count, quotas: [Quota]) -> List<Portion> {
-  proved require units <= quotas.sum(quota => quota.most)
-  claim result.sum(portion => portion.units) == units
-  claim every portion in result {
-    any quota in quotas { quota.branch == portion.branch }
-  }
-
-  claim every branch: Text { units_for(result, branch) <= most_for(quotas, branch) }
-  claim if units == quotas.sum(quota => quota.most) {
-    every branch: Text { units_for(result, branch) == most_for(quotas, branch) }
-  }
-
-  var for_first = min(units, quotas.sum(quota => quota.first))
-  var for_rest = units - for_first
-  var portions = List<Portion>()
-  for at, quota in quotas {
-    invariant 0 <= for_first <= quotas[at..].sum(each => each.first)
-    invariant 0 <= for_rest <= quotas[at..].sum(each => each.most - each.first)
-    invariant portions.sum(portion => portion.units) + for_first + for_rest == units
-
-    invariant if units == quotas.sum(each => each.most) {
-      for_first + for_rest == quotas[at..].sum(each => each.most)
+  var minimums = List<Turn>(), demands = List<Turn>()
+  for branch, shelf in shelves {
+    invariant every turn in minimums { shelves.has(turn.branch) }
+    invariant every turn in demands { shelves.has(turn.branch) }
+    invariant every name, each in shelves {
+      units_queued(minimums, name) + units_queued(demands, name)
+        == if _rest.has(name) { 0 } else { max(-each.excess(), 0) }
     }
 
-    invariant if units == quotas.sum(each => each.most) {
+    rest = shelf.shortfall() - shelf.below_minimum()
+    minimums.push(Turn { branch, units: shelf.below_minimum(), rank: -shelf.shortfall() })
+    demands.push(Turn { branch, units: rest, rank: -rest })
+  }
+
+  in_order(minimums) + in_order(demands)
+}
+
+fn in_order(round: [Turn]) -> List<Turn> { round.sorted_by(turn => (turn.rank, turn.branch[..])) }
+
+// Takes `units` from the front of the queue, and returns one portion for each branch.
+fn ration(units: Count, queue: [Turn]) -> List<Portion> {
+  proved require units <= queue.sum(turn => turn.units)
+  claim result.sum(portion => portion.units) == units
+  claim every portion in result {
+    any turn in queue { turn.branch == portion.branch }
+  }
+
+  claim every branch: Text { units_for(result, branch) <= units_queued(queue, branch) }
+  claim if units == queue.sum(turn => turn.units) {
+    every branch: Text { units_for(result, branch) == units_queued(queue, branch) }
+  }
+
+  var taken = Map<Text, Count>(), left: Count = units
+  for at, turn in queue {
+    invariant left == max(units - queue[..at].sum(each => each.units), 0)
+    invariant taken.values().sum() + left == units
+    invariant every branch, _ in taken {
+      any each in queue { each.branch == branch }
+    }
+
+    invariant every branch: Text {
+      (taken.get(branch) else 0) <= units_queued(queue[..at], branch)
+    }
+
+    invariant if units == queue.sum(each => each.units) {
       every branch: Text {
-        units_for(portions, branch) == most_for(quotas[..at], branch)
+        (taken.get(branch) else 0) == units_queued(queue[..at], branch)
       }
     }
 
-    first = min(for_first, quota.first)
-    rest = min(for_rest, quota.most - quota.first)
-    for_first -= first
-    for_rest -= rest
-    portions.push(Portion { branch: quota.branch, units: first + rest })
+    more = min(left, turn.units)
+    left -= more
+    taken.get_or_insert(turn.branch, 0) += more
   }
 
-  portions
+  portions_of(taken)
+}
+
+fn portions_of(taken: Map<Text, Count>) -> List<Portion> {
+  claim result.sum(portion => portion.units) == taken.values().sum()
+  claim every portion in result { taken.has(portion.branch) }
+  claim every branch: Text { units_for(result, branch) == (taken.get(branch) else 0) }
+
+  taken.entry_list().map(entry => Portion { branch: entry.key, units: entry.value })
 }
 
 // Fills each receiver in turn from the senders in turn, so no two branches are paired twice.
