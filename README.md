@@ -56,24 +56,24 @@ A request is a JSON object, as in examples/march.json. Fields in brackets may be
 | `stock` | `branch`, `part`, `units`, and the day that they were `received` |
 | `demand` | `branch`, `part`, [`expected_sales`, or 0], [`minimum`, or 0] |
 
-Money has up to two decimal places, and a percentage up to four. Three million rows of stock take about 4 seconds and 1.5 GB.
+Money has up to two decimal places, and a percentage up to four. Three million rows of stock take about 5 seconds and 1.5 GB.
 
 ## The library
 Add it to your project with `stet add DIR scope/parts_return`, where DIR is this folder and the scope is a name of your choice. Then write `import scope/parts_return`.
 
-`make_plan(request)` in parts_return.stet takes a `Request` (src/request.stet) and returns a `Plan` (src/plan.stet), or fails with a `Refusal` that names the row at fault. It uses no files and no clock. examples/library.stet is a whole program that calls it.
+`make_plan(request)` in parts_return.stet takes a `Request` (src/request.stet) and returns a `Plan` (src/plan.stet), or fails with a `Refusal` that names the row at fault. It uses no files and no clock. A request's types rule out blank names and numbers out of range, so building a row from one panics: check outside data first, or read it with `json.decode_strict<Request>`. examples/library.stet is a whole program that calls it.
 
 ## What's proved, and what's tested
 These are proved of `make_plan`, for every request, in terms of the request's own rows. src/rules.stet states the rules, and src/rows.stet says what the rows mean.
 
-- **Refusals.** A request is refused just when it has one of the faults that NOTES.md lists.
-- **Allowances.** Each supplier has one return list, which never costs more than its percentage of the purchases. The list's `allowance` and `used` are right, and so is what each branch earned and used.
+- **Refusals.** A `Request` is refused just when it has an unknown or repeated name, a repeated row of demand, a date that NOTES.md rules out, or a total that's too large.
+- **Allowances.** Each supplier has one return list, which never costs more than its percentage of the purchases. That's for one plan, and earlier returns aren't counted. The list's `allowance` and `used` are right, and so is what each branch earned and used.
 - **Packs.** A line is for whole packs of one of that supplier's parts, from a listed branch. Its credit is its cost less the fee, to the cent.
 - **Minimums.** Transfers and returns together never take a branch below its minimum plus its expected sales.
 - **Transfers.** A transfer moves a listed part from one listed branch to another. No branch is sent more than it's short of, and none is left short while another has a surplus. No part goes back while a branch is still short of it.
 - **Windows.** A branch returns only units that are inside their window, and that it hasn't sent away. It returns its oldest packs, each under the last day of its oldest unit, and that day is never before today.
 - **Earned allowance.** An eligible pack stays behind only if it fits neither in what its branch has left of its earnings, nor in what's left of the whole allowance.
-- **Urgency.** If an eligible pack stays behind, it wouldn't have fitted in its branch's earnings even in place of all the less urgent packs. Less urgent packs that are no cheaper then go back only from other branches, and cost each of those no more than it earned.
+- **Urgency.** If an eligible pack stays behind, its branch didn't earn enough for both it and the branch's returns that are at least as urgent. A less urgent pack that costs as much or more then goes back only from another branch, within what that branch earned.
 - **Credits.** Each branch has one credit, which is the total of its lines on all of the lists.
 
 A plan doesn't show which packs the pool paid for, so one more rule is proved only of the sharing step (src/sharing.stet): if a pack stays behind, all that the pool spent on less urgent packs comes to less than that pack's cost.
@@ -87,4 +87,4 @@ A plan doesn't show which packs the pool paid for, so one more rule is proved on
 - which row and reason a refusal names
 - the command: reading JSON, which is where unknown fields, blank names and numbers out of range are refused, and all that's printed
 
-src/model.tests checks random requests against the rules, and against a model that moves one unit at a time and has its own calendar. Their windows cross the ends of months and years, and leap days. It also looks for crashes with numbers that nearly fill 64 bits. test/large.py carries out the built program's plan for 200,000 rows of stock, and checks its transfers, dates, fees, shares and credits.
+src/model.tests checks random requests against the rules, and against a model that moves one unit at a time and has its own calendar. It checks which branches send and receive first, too. The requests' windows cross the ends of months and years, and leap days. It also looks for crashes with numbers that nearly fill 64 bits. test/large.py carries out the built program's plan for 200,000 rows of stock, and checks its transfers, dates, fees, shares and credits. test/caller.sh adds the library to another project, and calls it from there.
