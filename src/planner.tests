@@ -1,5 +1,5 @@
-import ./amounts { Money }
-import ./request { Demand, Part, Purchase, Stock, Supplier }
+import ./amounts { Count, Money, Percent }
+import ./request { Demand, Name, Part, Purchase, Stock, Supplier }
 import ./samples { empty_shelves, march }
 
 test "with no stock, every supplier and branch is still listed" {
@@ -47,4 +47,76 @@ test "the largest totals that are accepted are planned without overflow" {
   expect plan.transfers == [Transfer { part: "belt", from: "Leeds", to: "York", units: 5 }]
   expect plan.credits[0].cost == plan.return_lists[0].used
     and plan.return_lists[0].returns.size == 1
+}
+
+// Hull, Leeds and York each earned 100.00 of Acme's 300.00. It's March 20, 2027.
+fn three_branches() -> Request {
+  branches: List<Name> = ["Hull", "Leeds", "York"]
+  Request {
+    today: march(20),
+    branches,
+    suppliers: [Supplier { name: "Acme", allowance_percent: 5, return_window_days: 365 }],
+    parts: [],
+    purchases: branches.map(branch => Purchase { branch, supplier: "Acme", amount: 2000 }),
+    stock: [],
+    demand: [],
+  }
+}
+
+// Gives a branch packs of one unit, of a part that no other branch holds.
+fn Request.hold(
+  edit self,
+  branch: Str,
+  part: Str,
+  cost: Money,
+  due: Str,
+  packs: Count = 1,
+  fee: Percent? = none,
+) {
+  @parts.push(Part {
+    number: part,
+    supplier: "Acme",
+    unit_cost: cost,
+    pack_size: 1,
+    restocking_fee_percent: fee,
+  })
+
+  received = Date.parse(due)?.plus_days(-365) else panic("that's a date")
+  @stock.push(Stock { branch, part, units: packs, received })
+}
+
+fn Plan.returned(self) -> List<Text> {
+  @return_lists[0].returns.map(line => "{line.branch} {line.packs} {line.part}")
+}
+
+test "a pack with a 100% fee leaves the allowance to one that brings credit" {
+  var request = three_branches()
+  request.hold("York", "belt", 300, "2027-03-25", fee: 100)
+  request.hold("York", "pump", 300, "2027-03-26")
+  plan = make_plan(request)
+  expect plan.returned() == ["York 1 pump"]
+  expect plan.credits[2] == Credit { branch: "York", cost: 300, credit: 300 }
+}
+
+test "a part that costs nothing is transferred, but doesn't go back" {
+  var request = three_branches()
+  request.hold("York", "clip", 0, "2027-09-01", packs: 5)
+  request.demand = [Demand { branch: "Hull", part: "clip", minimum: 2 }]
+  plan = make_plan(request)
+  expect plan.transfers == [Transfer { part: "clip", from: "York", to: "Hull", units: 2 }]
+  expect plan.returned() == []
+}
+
+test "a supplier's 100% fee keeps its parts, and their branch's earnings are pooled" {
+  var request = three_branches()
+  request.suppliers[0].restocking_fee_percent = 100
+  request.hold("Hull", "belt", 100, "2027-03-25")
+  request.hold("York", "pump", 300, "2027-09-01", fee: 10)
+  expect make_plan(request).returned() == ["York 1 pump"]
+}
+
+test "a pack still goes back if it's only rounding that leaves no credit" {
+  var request = three_branches()
+  request.hold("York", "clip", 0.01, "2027-09-01", fee: each(50, 99.9999))
+  expect make_plan(request).credits[2] == Credit { branch: "York", cost: 0.01, fee: 0.01 }
 }
