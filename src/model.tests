@@ -169,7 +169,11 @@ fn Bin.open_days(self) -> List<Date> { @days.filter(day => day >= @today) }
 
 fn Bin.packs(self) -> Int { max(min(@spare(), @open_days().size), 0) / @part.pack_size }
 
-// The spare units that can't go back.
+fn Bin.eligible_packs(self) -> Int {
+  if @part.unit_cost == 0 or @fee == 1_000_000 { 0 } else { @packs() }
+}
+
+// The spare units that are too old to go back, or short of a pack.
 fn Bin.loose(self) -> Int { @spare() - @packs() * @part.pack_size }
 
 // When the next window closes, once the oldest `gone` units have left.
@@ -248,7 +252,7 @@ fn carry_out(request: Request, plan: Plan, edit bin: Bin) {
   }
 
   expect bin.days.size == before or bin.days.size >= bin.wanted
-  if bin.packs() > 0 {
+  if bin.eligible_packs() > 0 {
     used = list.returns.filter(line => line.branch == bin.branch).sum(line => line.cost.units)
     expect used + bin.pack_cents() > allowed_cents(request, list.supplier, bin.branch)
     expect list.used.units + bin.pack_cents() > list.allowance.units
@@ -294,7 +298,7 @@ type Pack = (Date, Int, Int, Text, Text)
 fn model_returns(request: Request, bins: [Bin], supplier: Str) -> List<(Text, Text, Date)> {
   var packs = List<Pack>()
   for bin in bins.filter(each => each.part.supplier == supplier) {
-    for n in 0..bin.packs() {
+    for n in 0..bin.eligible_packs() {
       day = bin.open_days()[n * bin.part.pack_size]
       packs.push((day, bin.fee, -bin.pack_cents(), bin.part.number, bin.branch))
     }
@@ -340,6 +344,24 @@ test "a plan keeps every rule" (seed: u64) {
 test "a plan matches the model" (seed: u64) {
   request = random_request(seed)
   check_against_model(request, make_plan(request))
+}
+
+// These requests' fees are 50% at most or else 100%, so rounding never takes a line's credit.
+test "no branch gives up stock for no credit" (seed: u64) {
+  for list in make_plan(random_request(seed)).return_lists {
+    expect list.returns.all(line => line.credit > 0)
+  }
+}
+
+test "a part's price and fee make no difference to the transfers" (seed: u64) {
+  request = random_request(seed)
+  var repriced = copy request
+  for edit part in repriced.parts {
+    part.unit_cost = 1
+    part.restocking_fee_percent = 0
+  }
+
+  expect make_plan(repriced).transfers == make_plan(request).transfers
 }
 
 test "no spare pack is left to expire while a branch with more time sends one" (seed: u64) {

@@ -32,6 +32,11 @@ pub spec fn fee_rate_of(supplier: Supplier, part: Part) -> Int {
   }
 }
 
+// Whether a part has a price, and a fee that's less than all of it.
+pub spec fn is_credited(supplier: Supplier, part: Part) -> Bool {
+  part.unit_cost.units > 0 and fee_rate_of(supplier, part) < 1_000_000
+}
+
 pub spec fn minimum_of(demand: [Demand], part: Str, branch: Str) -> Int {
   demand.sum(row => if row.part == part and row.branch == branch { row.minimum } else { 0 })
 }

@@ -4,7 +4,7 @@ import ./plan { Credit, Return, ReturnList, Transfer }
 import ./request { Part, Request, Supplier }
 import ./rows {
   cents_bought, cents_bought_by, fee_rate_of, has_bought, has_branch, has_part, has_supplier,
-  minimum_of, sales_of, units_closing_by, units_held, units_in_window, window_of,
+  is_credited, minimum_of, sales_of, units_closing_by, units_held, units_in_window, window_of,
 }
 import ./settling {
   cents_due_by, cents_less_urgent, cents_returned, packs_returned, packs_returned_by,
@@ -75,6 +75,7 @@ pub spec fn has_true_shares(request: Request, supplier: Supplier, list: ReturnLi
 }
 
 // Each line is for whole packs of one of the supplier's parts, credited at cost less the fee.
+// That part never costs nothing, or has a fee of 100%.
 pub spec fn has_true_lines(request: Request, supplier: Supplier, lines: [Return]) -> Bool {
   every line in lines {
     any part in request.parts { is_line_for(line, supplier, part) }
@@ -84,6 +85,7 @@ pub spec fn has_true_lines(request: Request, supplier: Supplier, lines: [Return]
 pub spec fn is_line_for(line: Return, supplier: Supplier, part: Part) -> Bool {
   part.number == line.part
     and part.supplier == supplier.name
+    and is_credited(supplier, part)
     and line.packs > 0
     and line.units == line.packs * part.pack_size
     and line.cost.units == line.units * part.unit_cost.units
@@ -229,10 +231,11 @@ spec fn Outcome.sent_in_window(self) -> Int {
   max(@sent - too_old, 0)
 }
 
-// The whole packs that are both spare and inside their window, after the transfers.
+// The whole packs that are both spare and inside their window, after the transfers. A part
+// that brings no credit has none.
 pub spec fn Outcome.eligible_packs(self) -> Int {
   spare = max(excess_of(@request, @part.number, @branch), 0) - @sent
-  min(spare, @in_window()) / @part.pack_size
+  if is_credited(@supplier, @part) { min(spare, @in_window()) / @part.pack_size } else { 0 }
 }
 
 // How many of those have a unit whose window closes by `day`, if the oldest are packed first.
