@@ -3,7 +3,7 @@
 Shares suppliers' limited allowances for returning unsold car parts among a distributor's branches. It's a library, with a small command that drives it.
 
 1. **Transfers.** Each branch keeps its minimum stock plus what it expects to sell. Its surplus goes first to branches that are short.
-2. **Earned allowance.** A branch earns the supplier's percentage of what it bought. It spends that on whole packs of its remaining surplus, starting with those whose return window closes soonest.
+2. **Earned allowance.** A branch earns the supplier's percentage of what it bought. It spends that on whole packs of its remaining surplus, starting with those whose return window closes soonest. A part that costs 0.00 or has a 100% fee never goes back.
 3. **The pool.** What no branch can use by itself is pooled, and spent on any branch's packs in the same order.
 4. **Credit.** A branch is credited with the cost of its returns, less the restocking fee.
 
@@ -68,7 +68,7 @@ These are proved of `make_plan`, for every request, in terms of the request's ow
 
 - **Refusals.** A `Request` is refused just when it has an unknown or repeated name, a repeated row of demand, a date that NOTES.md rules out, or a total that's too large.
 - **Allowances.** Each supplier has one return list, which never costs more than its percentage of the purchases. That's for one plan, and earlier returns aren't counted. The list's `allowance` and `used` are right, and so is what each branch earned and used.
-- **Packs.** A line is for whole packs of one of that supplier's parts, from a listed branch. Its credit is its cost less the fee, to the cent.
+- **Packs.** A line is for whole packs of one of that supplier's parts, from a listed branch. Its credit is its cost less the fee, to the cent. No line is for a part that costs 0.00 or has a 100% fee, and such a part has no eligible packs.
 - **Minimums.** Transfers and returns together never take a branch below its minimum plus its expected sales.
 - **Transfers.** A transfer moves a listed part from one listed branch to another. No branch is sent more than it's short of, and none is left short while another has a surplus. No part goes back while a branch is still short of it.
 - **Windows.** A branch returns only units that are inside their window, and that it hasn't sent away. It returns its oldest packs, each under the last day of its oldest unit, and that day is never before today.

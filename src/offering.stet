@@ -43,7 +43,11 @@ pub spec fn is_offered(
 ) -> Bool {
   every branch, shelf in holding.shelves {
     packs_offered(offers, part, branch)
-      == shelf.packs_after(holding.terms.pack_size, sent_by(transfers, part, branch))
+      == if holding.terms.brings_credit() {
+        shelf.packs_after(holding.terms.pack_size, sent_by(transfers, part, branch))
+      } else {
+        0
+      }
   }
 }
 
@@ -51,7 +55,7 @@ pub spec fn is_offered(
 pub spec fn is_dated(offers: [Offer], transfers: [Transfer], part: Str, holding: Holding) -> Bool {
   every branch, shelf in holding.shelves {
     every day: Date {
-      if shelf.is_in_order() {
+      if holding.terms.brings_credit() and shelf.is_in_order() {
         packs_offered_by(offers, part, branch, day)
           == shelf.packs_due_by(holding.terms.pack_size, sent_by(transfers, part, branch), day)
       }
@@ -127,6 +131,7 @@ fn offers_of(part: Str, holding: Holding, moved: [Transfer]) -> List<Offer> {
   claim is_offered(result, moved, part, holding)
   claim is_dated(result, moved, part, holding)
 
+  if not holding.terms.brings_credit() { return [] }
   sent = units_sent(part, moved)
   var offers = List<Offer>()
   for branch, shelf in holding.shelves {

@@ -46,7 +46,7 @@ test "the largest totals that are accepted are planned without overflow" {
   plan = make_plan(request)
   expect plan.transfers == [Transfer { part: "belt", from: "Leeds", to: "York", units: 5 }]
   expect plan.credits[0].cost == plan.return_lists[0].used
-    and plan.return_lists[0].returns.size == 1
+  expect plan.return_lists[0].returns.size == if request.parts[0].unit_cost == 0 { 0 } else { 1 }
 }
 
 // Hull, Leeds and York each earned 100.00 of Acme's 300.00. It's March 20, 2027.

@@ -112,6 +112,7 @@ pub fn settle(supplier: Str, account: Account) -> Settlement {
   claim every line in lines {
     account.holdings.get(line.part) is some(holding)
       and holding.shelves.has(line.branch)
+      and holding.terms.brings_credit()
       and is_priced(line, holding.terms)
   }
 
@@ -135,7 +136,7 @@ pub fn settle(supplier: Str, account: Account) -> Settlement {
   claim every part, holding in account.holdings {
     every branch, shelf in holding.shelves {
       every day: Date {
-        if shelf.is_in_order() {
+        if holding.terms.brings_credit() and shelf.is_in_order() {
           packs_returned_by(lines, part, branch, day) == min(
             packs_returned(lines, part, branch),
             shelf.packs_due_by(holding.terms.pack_size, sent_by(moves, part, branch), day),
@@ -158,8 +159,9 @@ pub fn settle(supplier: Str, account: Account) -> Settlement {
   // earnings, nor in what's left of the allowance.
   claim every part, holding in account.holdings {
     every branch, shelf in holding.shelves {
-      if packs_returned(lines, part, branch)
-          < shelf.packs_after(holding.terms.pack_size, sent_by(moves, part, branch)) {
+      if holding.terms.brings_credit()
+          and packs_returned(lines, part, branch)
+            < shelf.packs_after(holding.terms.pack_size, sent_by(moves, part, branch)) {
         cents_returned(lines, branch) + holding.terms.pack_cost.units
             > earned_cents(account, branch)
           and lines.sum(line => line.cost.units) + holding.terms.pack_cost.units
@@ -173,7 +175,8 @@ pub fn settle(supplier: Str, account: Account) -> Settlement {
   claim every part, holding in account.holdings {
     every branch, shelf in holding.shelves {
       every day: Date {
-        if shelf.is_in_order()
+        if holding.terms.brings_credit()
+            and shelf.is_in_order()
             and packs_returned_by(lines, part, branch, day)
               < shelf.packs_due_by(holding.terms.pack_size, sent_by(moves, part, branch), day) {
           every other: Text {
@@ -189,7 +192,8 @@ pub fn settle(supplier: Str, account: Account) -> Settlement {
   claim every part, holding in account.holdings {
     every branch, shelf in holding.shelves {
       every day: Date {
-        if shelf.is_in_order()
+        if holding.terms.brings_credit()
+            and shelf.is_in_order()
             and packs_returned_by(lines, part, branch, day)
               < shelf.packs_due_by(holding.terms.pack_size, sent_by(moves, part, branch), day) {
           cents_due_by(lines, branch, day) + holding.terms.pack_cost.units
@@ -214,6 +218,7 @@ pub fn settle(supplier: Str, account: Account) -> Settlement {
   prove every line in going {
     account.holdings.get(line.part) is some(holding)
       and holding.shelves.has(line.branch)
+      and holding.terms.brings_credit()
       and is_priced(line, holding.terms)
   }
 

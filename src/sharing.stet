@@ -5,8 +5,12 @@ import ./amounts { Count, Money, PackSize, Percent }
 // The terms on which a supplier takes a part back.
 pub data Terms { pack_size: PackSize, pack_cost: Money, restocking_fee: Percent }
 
+// A part that has no price, or whose fee takes all of it, isn't worth sending back.
+pub fn Terms.brings_credit(self) -> Bool { @pack_cost > 0 and @restocking_fee < 100 }
+
 // Eligible packs of one part at one branch, which have to go back by one date.
 pub data Offer { branch: Text, part: Text, terms: Terms, packs: Count, return_by: Date }
+  where terms.brings_credit()
 
 // The packs of an offer that go back, on the branch's `own` allowance or on what was `pooled`.
 pub data Award { offer: Offer, own: Count, pooled: Count = 0 } where own + pooled <= offer.packs
@@ -225,11 +229,12 @@ fn spend_pool(edit awards: List<Award>, pool: Money) {
 
 // Pays for as many of the packs as fit in the budget, and returns how many that is.
 fn spend(edit budget: Money, packs: Count, pack_cost: Money) -> Count {
+  proved require pack_cost > 0
   claim result <= packs and budget.units == (old budget).units - result * pack_cost.units
   claim result == packs or budget < pack_cost
   claim budget <= old budget and (result == 0 or pack_cost <= old budget)
 
-  fitting = if pack_cost == 0 { packs } else { min(packs, budget.units / pack_cost.units) }
+  fitting = min(packs, budget.units / pack_cost.units)
   budget -= pack_cost * fitting
   fitting
 }

@@ -55,8 +55,3 @@ test "on one day, the lower fee goes first, and then the dearer pack" {
   expect shared(10, 0, [offer("A", "belt", 2, 5, 11), offer("A", "hose", 1, 10, 11)])
     == ["A hose 1+0"]
 }
-
-test "packs that cost nothing need no allowance" {
-  expect shared(0, 0, [offer("A", "clip", 7, 0, 11), offer("A", "belt", 1, 0.01, 11)])
-    == ["A clip 7+0"]
-}

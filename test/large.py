@@ -41,7 +41,7 @@ def make_request(part_count):
         part = {
             "number": f"part-{n}",
             "supplier": rng.choice(suppliers),
-            "unit_cost": rng.randrange(1, 10_000) / 100,
+            "unit_cost": rng.randrange(1, 10_000) / 100 if n % 100 else 0,
             "pack_size": rng.choice([1, 2, 4, 10]),
         }
         if rng.randrange(10) == 0:
@@ -78,6 +78,10 @@ def percent_of(amount, percent, rounding):
     return (Decimal(amount) * percent / 100).quantize(CENT, rounding)
 
 
+def brings_credit(part):
+    return part["unit_cost"] > 0 and part["restocking_fee_percent"] < 100
+
+
 def read_shelves(request, parts):
     """Returns the shelves by part, and then by branch."""
     shelves = {number: defaultdict(Shelf) for number in parts}
@@ -111,6 +115,7 @@ def carry_out_transfers(transfers, shelves):
 
 
 def carry_out_return(line, part, shelf):
+    assert brings_credit(part), line
     assert 0 < line["units"] == line["packs"] * part["pack_size"] <= shelf.spare(), line
     assert line["cost"] == line["units"] * part["unit_cost"], line
     fee = percent_of(line["cost"], part["restocking_fee_percent"], ROUND_HALF_UP)
@@ -139,6 +144,8 @@ def check_return_list(returns, percent, bought, parts, shelves):
     ], returns["supplier"]
 
     for number, part in parts.items():
+        if not brings_credit(part):
+            continue
         pack_cost = part["pack_size"] * part["unit_cost"]
         for branch, shelf in shelves[number].items():
             if min(shelf.spare(), len(shelf.days) - shelf.expired()) >= part["pack_size"]:

@@ -142,14 +142,18 @@ proof fn shelf_keeps_rules(
 
   shelf = holding.shelf_of(branch)
   prove rules.excess_of(request, part.number, branch) == shelf.excess()
-  prove outcome.eligible_packs() == shelf.packs_after(part.pack_size, outcome.sent)
-  prove every day: Date {
-    outcome.packs_due_by(day) == shelf.packs_due_by(part.pack_size, outcome.sent, day)
-  }
-
+  prove holding.terms.brings_credit() == rows.is_credited(supplier, part)
   if not holding.shelves.has(branch) {
     prove outcome.sent == 0 and outcome.eligible_packs() == 0
+  } else if not holding.terms.brings_credit() {
+    prove packs_returned(settled.list.returns, part.number, branch) == 0
+    prove units_returned(settled.list.returns, part.number, branch) == 0
   } else {
+    prove outcome.eligible_packs() == shelf.packs_after(part.pack_size, outcome.sent)
+    prove every day: Date {
+      outcome.packs_due_by(day) == shelf.packs_due_by(part.pack_size, outcome.sent, day)
+    }
+
     prove outcome.keeps_minimum()
     prove outcome.keeps_window()
     prove outcome.has_true_dates()
@@ -161,7 +165,9 @@ proof fn shelf_keeps_rules(
 
 proof fn line_is_true(request: Request, supplier: Supplier, account: Account, line: Return) {
   require is_account_of(account, request, supplier) and line.packs > 0
-  require account.holdings.get(line.part) is some(holding) and is_priced(line, holding.terms)
+  require account.holdings.get(line.part) is some(holding)
+    and holding.terms.brings_credit()
+    and is_priced(line, holding.terms)
   claim any part in request.parts { rules.is_line_for(line, supplier, part) }
 
   if request.parts.first_where(part => part.number == line.part and part.supplier == supplier.name)
