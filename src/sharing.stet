@@ -57,9 +57,9 @@ pub spec fn cents_of(amounts: Map<Text, Money>, branch: Str) -> Int {
 }
 
 // Returns an award for each offer, most urgent first. Each branch first spends what it `earned` on
-// its own packs. All that's left of the allowance is then pooled, for any branch's packs.
+// its own packs, while the allowance lasts, since the earnings may add up to more than it. All
+// that's left of the allowance is then pooled, for any branch's packs.
 pub fn share(allowance: Money, earned: Map<Text, Money>, offers: [Offer]) -> List<Award> {
-  proved require earned.values().sum(amount => amount.units) <= allowance.units
   claim is_permutation(result.map(award => award.offer), offers)
   claim spent(result) <= allowance.units
   claim every branch: Text { own_spent_by(result, branch) <= cents_of(earned, branch) }
@@ -80,7 +80,7 @@ pub fn share(allowance: Money, earned: Map<Text, Money>, offers: [Offer]) -> Lis
   // And then only if the more urgent one didn't fit when its turn came.
   claim had_turn_at_earnings(result, earned) and had_turn_at_pool(result)
 
-  var awards = spend_earned(earned, in_order_of_urgency(offers))
+  var awards = spend_earned(allowance, earned, in_order_of_urgency(offers))
   spend_pool(edit awards, allowance - awards.sum(award => award.offer.terms.pack_cost * award.own))
   awards
 }
@@ -138,12 +138,12 @@ fn in_order_of_urgency(offers: [Offer]) -> List<Offer> {
   )
 }
 
-fn spend_earned(earned: Map<Text, Money>, offers: [Offer]) -> List<Award> {
+fn spend_earned(allowance: Money, earned: Map<Text, Money>, offers: [Offer]) -> List<Award> {
   proved require is_by_date(offers)
   claim result.map(award => award.offer) == offers
   claim had_turn_at_earnings(result, earned)
   claim every award in result { award.pooled == 0 }
-  claim spent(result) <= earned.values().sum(amount => amount.units)
+  claim spent(result) <= allowance.units
   claim every branch: Text { own_spent_by(result, branch) <= cents_of(earned, branch) }
   claim every award in result {
     if award.leaves_packs() {
@@ -154,12 +154,11 @@ fn spend_earned(earned: Map<Text, Money>, offers: [Offer]) -> List<Award> {
 
   claim is_in_turn(result)
 
-  var awards = List<Award>(), unspent = copy earned
+  var awards = List<Award>(), unspent = copy earned, left: Money = allowance
   for at, offer in offers {
     invariant awards.map(award => award.offer) == offers[..at]
     invariant every award in awards { award.pooled == 0 }
-    invariant spent(awards) + unspent.values().sum(amount => amount.units)
-      == earned.values().sum(amount => amount.units)
+    invariant spent(awards) + left.units == allowance.units
     invariant every branch: Text {
       spent_by(awards, branch) + cents_of(unspent, branch) == cents_of(earned, branch)
     }
@@ -172,7 +171,10 @@ fn spend_earned(earned: Map<Text, Money>, offers: [Offer]) -> List<Award> {
     invariant had_turn_at_earnings(awards, earned)
 
     edit budget = unspent.get_or_insert(offer.branch, 0)
-    awards.push(Award { offer, own: spend(edit budget, offer.packs, offer.terms.pack_cost) })
+    own = packs_within(min(budget, left), offer.packs, offer.terms.pack_cost)
+    budget -= offer.terms.pack_cost * own
+    left -= offer.terms.pack_cost * own
+    awards.push(Award { offer, own })
     prove own_spent_until(awards, offer.branch, offer.return_by) == spent_by(awards, offer.branch)
   }
 
@@ -223,18 +225,17 @@ fn spend_pool(edit awards: List<Award>, pool: Money) {
 
     prove pooled_after(awards, awards[at].offer.return_by) == 0
     edit award = awards[at]
-    award.pooled = spend(edit unspent, award.offer.packs - award.own, award.offer.terms.pack_cost)
+    award.pooled = packs_within(unspent, award.offer.packs - award.own, award.offer.terms.pack_cost)
+    unspent -= award.offer.terms.pack_cost * award.pooled
   }
 }
 
-// Pays for as many of the packs as fit in the budget, and returns how many that is.
-fn spend(edit budget: Money, packs: Count, pack_cost: Money) -> Count {
+// Returns how many of the packs fit in the budget.
+fn packs_within(budget: Money, packs: Count, pack_cost: Money) -> Count {
   proved require pack_cost > 0
-  claim result <= packs and budget.units == (old budget).units - result * pack_cost.units
-  claim result == packs or budget < pack_cost
-  claim budget <= old budget and (result == 0 or pack_cost <= old budget)
+  claim result <= packs and result * pack_cost.units <= budget.units
+  claim result == packs or budget.units - result * pack_cost.units < pack_cost.units
+  claim result == 0 or pack_cost <= budget
 
-  fitting = min(packs, budget.units / pack_cost.units)
-  budget -= pack_cost * fitting
-  fitting
+  min(packs, budget.units / pack_cost.units)
 }

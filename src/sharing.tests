@@ -10,9 +10,10 @@ fn offer(branch: Str, part: Str, packs: Count, cost: Money, day: Int, fee: Perce
   }
 }
 
-// Shares what branches A and B earned, and lists the packs that go back as own + pooled.
-fn shared(a: Money, b: Money, offers: [Offer]) -> List<Text> {
-  share(a + b, Map.of_pairs([("A", a), ("B", b)]), offers)
+// Shares what branches A and B earned, and lists the packs that go back as own + pooled. The
+// allowance is the total of their earnings, unless it's given.
+fn shared(a: Money, b: Money, offers: [Offer], allowance: Money? = none) -> List<Text> {
+  share(allowance else (a + b), Map.of_pairs([("A", a), ("B", b)]), offers)
     .filter(award => award.packs() > 0)
     .map(award => "{award.offer.branch} {award.offer.part} {award.own}+{award.pooled}")
 }
@@ -54,4 +55,20 @@ test "on one day, the lower fee goes first, and then the dearer pack" {
     == ["A hose 1+0"]
   expect shared(10, 0, [offer("A", "belt", 2, 5, 11), offer("A", "hose", 1, 10, 11)])
     == ["A hose 1+0"]
+}
+
+test "if the earnings come to more than the allowance, the most urgent packs get it" {
+  offers = [offer("A", "belt", 3, 10, 30), offer("B", "hose", 9, 10, 11)]
+  expect shared(30, 30, offers, allowance: 50) == ["B hose 3+0", "A belt 2+0"]
+  expect shared(30, 30, offers, allowance: 29.99) == ["B hose 2+0"]
+  expect shared(30, 30, offers, allowance: 0) == []
+}
+
+test "a pack that fits its earnings but not the allowance is passed over for a cheaper one" {
+  offers = [
+    offer("A", "pump", 1, 30, 12),
+    offer("A", "belt", 1, 20, 30),
+    offer("C", "hose", 9, 5, 11),
+  ]
+  expect shared(30, 30, offers, allowance: 25) == ["C hose 0+1", "A belt 1+0"]
 }
