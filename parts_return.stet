@@ -14,6 +14,7 @@ pub type Request = given.Request
 pub type Supplier = given.Supplier
 pub type Part = given.Part
 pub type Purchase = given.Purchase
+pub type EarlierReturn = given.EarlierReturn
 pub type Stock = given.Stock
 pub type Demand = given.Demand
 pub type Name = given.Name

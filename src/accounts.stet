@@ -1,7 +1,7 @@
 // Checks a request, and gathers its rows into an account for each supplier.
 import time { Date }
 import ./amounts { Count, Money, Percent }
-import ./request { Demand, Part, Purchase, Request, Stock, Supplier }
+import ./request { Demand, EarlierReturn, Part, Purchase, Request, Stock, Supplier }
 import ./rows {
   cents_bought, cents_bought_by, days_left, fee_rate_of, has_bought, minimum_of, sales_of,
   units_closing_by, units_held, units_in_window, window_of,
@@ -14,6 +14,7 @@ part proofs/accounts
 pub data Account {
   allowance_percent: Percent,
   purchases: Map<Text, Money> = Map(),   // by branch
+  earlier: Map<Text, Money> = Map(),     // what's already gone back, by branch
   holdings: Map<Text, Holding> = Map(),  // by part
 }
 
@@ -142,6 +143,7 @@ pub fn gather(request: Request) -> Map<Text, Account> fails Refusal {
   books.read_suppliers(request)
   books.read_parts(request)
   books.read_purchases(request)
+  books.read_earlier_returns(request)
   books.read_demand(request)
   books.read_stock(request)
   proof accounts_are_complete(books, request)
@@ -159,6 +161,7 @@ type Books {
   // Every sum that a plan works out is at most one of these, so if they fit, none overflows.
   all_units: Count = 0,
   all_cents: Count = 0,
+  earlier_cents: Count = 0,
 }
 
 data Source { supplier: Text, window_days: Count }
@@ -231,6 +234,14 @@ fn Books.read_purchases(edit self, request: Request) {
     spec before = self
     @add_purchase(purchase) catch reason { fail Refusal { list: "purchases", row, reason } }
     proof purchase_is_read(before, self, request.purchases, row)
+  }
+}
+
+fn Books.read_earlier_returns(edit self, request: Request) {
+  for row, earlier in request.earlier_returns {
+    @add_earlier_return(earlier) catch reason {
+      fail Refusal { list: "earlier_returns", row, reason }
+    }
   }
 }
 
@@ -329,6 +340,13 @@ fn Books.add_purchase(edit self, purchase: Purchase) {
     @accounts.get(purchase.supplier) else fail Reason.unknown_supplier(purchase.supplier)
   count(edit @all_cents, purchase.amount.units)
   account.purchases.get_or_insert(purchase.branch, 0) += purchase.amount
+}
+
+fn Books.add_earlier_return(edit self, row: EarlierReturn) {
+  if not @branches.has(row.branch) { fail Reason.unknown_branch(row.branch) }
+  edit account = @accounts.get(row.supplier) else fail Reason.unknown_supplier(row.supplier)
+  count(edit @earlier_cents, row.amount.units)
+  account.earlier.get_or_insert(row.branch, 0) += row.amount
 }
 
 // Demand is read before stock, so a shelf that's already there came from an earlier row of demand.

@@ -12,6 +12,10 @@ fn bought(amount: Money, branch: Str = "Leeds", supplier: Str = "Acme") -> Purch
   Purchase { branch, supplier, amount }
 }
 
+fn returned(amount: Money, branch: Str = "Leeds", supplier: Str = "Acme") -> EarlierReturn {
+  EarlierReturn { branch, supplier, amount }
+}
+
 fn held(units: Count, day: Int, branch: Str = "Leeds", part: Str = "belt") -> Stock {
   Stock { branch, part, units, received: march(day) }
 }
@@ -24,6 +28,7 @@ test "rows are added up into accounts and shelves" {
   request = Request {
     ..empty_shelves(),
     purchases: [bought(100), bought(0.50)],
+    earlier_returns: [returned(30), returned(0, "York"), returned(0.25)],
     stock: [held(3, 20), held(1, 9), held(2, 10), held(4, 20)],
     demand: [Demand { branch: "Leeds", part: "belt", expected_sales: 5, minimum: 2 }],
   }
@@ -31,6 +36,7 @@ test "rows are added up into accounts and shelves" {
   account = gather(request)["Acme"]
   lots = [Lot { units: 2, return_by: march(20) }, Lot { units: 7, return_by: march(30) }]
   expect account.purchases["Leeds"] == 100.50
+  expect account.earlier["Leeds"] == 30.25 and account.earlier["York"] == 0
   expect account.holdings["belt"].terms == Terms { pack_size: 4, pack_cost: 10, restocking_fee: 15 }
   expect account.holdings["belt"].shelves["Leeds"]
     == Shelf { minimum: 2, demand: 5, expired: 1, lots }
@@ -75,6 +81,10 @@ test "a name that isn't listed is refused" {
     == `purchases[1]: there's no supplier named "X"`
   expect refusal_after(r => r.purchases = [bought(1, "X")])
     == `purchases[0]: there's no branch named "X"`
+  expect refusal_after(r => r.earlier_returns = [returned(1), returned(1, supplier: "X")])
+    == `earlier_returns[1]: there's no supplier named "X"`
+  expect refusal_after(r => r.earlier_returns = [returned(1, "X")])
+    == `earlier_returns[0]: there's no branch named "X"`
   expect refusal_after(r => r.stock = [held(1, 1, "X")]) == `stock[0]: there's no branch named "X"`
   expect refusal_after(r => r.demand = [kept(1, part: "X")])
     == `demand[0]: there's no part numbered "X"`
@@ -103,7 +113,19 @@ test "a total that would overflow is refused" {
   expect refusal_after(r => r.parts[0].pack_size = most) == "parts[0]: {too_large}"
   expect refusal_after(r => r.purchases = [bought(Money.units(most)), bought(0.01, "York")])
     == "purchases[1]: {too_large}"
+  expect refusal_after(r => r.earlier_returns = [
+    returned(Money.units(most)),
+    returned(0.01, "York"),
+  ]) == "earlier_returns[1]: {too_large}"
   expect refusal_after(r => r.stock = [held(most, 1), held(1, 1, "York")])
     == "stock[1]: {too_large}"
   expect refusal_after(r => r.demand = [kept(most), kept(1, "York")]) == "demand[1]: {too_large}"
+}
+
+test "earlier returns aren't added to the total of the purchases" {
+  most = Money.units(Int.max_value())
+  expect refusal_after(r => {
+    r.purchases = [bought(most)]
+    r.earlier_returns = [returned(most)]
+  }) == "accepted"
 }

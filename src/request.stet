@@ -12,6 +12,7 @@ pub data Request {
   suppliers: List<Supplier>,
   parts: List<Part>,
   purchases: List<Purchase>,
+  earlier_returns: List<EarlierReturn> = [],
   stock: List<Stock>,
   demand: List<Demand>,
 }
@@ -37,6 +38,10 @@ pub data Part {
 
 // What a branch spent with a supplier in the period that the allowance covers. Rows are added up.
 pub data Purchase { branch: Name, supplier: Name, amount: Money }
+
+// The cost, before any fee, of what a branch has already sent back to a supplier in that period.
+// Rows are added up.
+pub data EarlierReturn { branch: Name, supplier: Name, amount: Money }
 
 // Units on a branch's shelf that were received on one day. Rows are added up.
 pub data Stock { branch: Name, part: Name, units: Count, received: Date }

@@ -19,6 +19,15 @@ fn run_with(from: Str, to: Str) -> CommandResult {
   run_command("", input: example.replace(from, to))
 }
 
+// Returns the example, with a row of earlier returns to Acme for each branch and amount.
+fn after_returns(returns: [(Str, Str)]) -> Text {
+  rows = returns.map(((branch, amount)) => {
+    "\{\"branch\": \"{branch}\", \"supplier\": \"Acme\", \"amount\": {amount}}"
+  })
+
+  example.replace(`"stock":`, "\"earlier_returns\": [{rows.join(", ")}], \"stock\":")
+}
+
 test "a request is read from a file or from standard input" with scenarios {
   with_tool(() => {
     expect run_command("march.json") == CommandResult { stdout: example_report }
@@ -51,6 +60,17 @@ test "a mistake in the request is named, and no plan is printed" with scenarios 
       == refused(`"stock[0].received": must be a date, such as 2026-01-02`)
     expect run_with(`["Hull"`, `[" "`) == refused(`"branches[0]": can't be blank`)
     expect run_with(`["Hull"`, `["hull"`) == refused(`purchases[0]: there's no branch named "Hull"`)
+  })
+}
+
+test "a mistake in an earlier return is named" with scenarios {
+  with_tool(() => {
+    expect run_command("", input: after_returns([("Bath", "150.00")]))
+      == refused(`earlier_returns[0]: there's no branch named "Bath"`)
+    expect run_command("", input: after_returns([("York", "1"), ("York", "-1")]))
+      == refused(`"earlier_returns[1].amount": must be at least 0`)
+    expect run_command("", input: after_returns([(" ", "1")]))
+      == refused(`"earlier_returns[0].branch": can't be blank`)
   })
 }
 
