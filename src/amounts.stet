@@ -19,6 +19,11 @@ pub fn allowance_on(purchases: Money, rate: Percent) -> Money {
   Money.units(purchases.units.mul_div(rate.units, whole, :floor) else never)
 }
 
+// Returns what's left of an allowance or of a branch's earnings, which is never below zero.
+pub fn left_after(amount: Money, earlier: Money) -> Money {
+  if earlier < amount { amount - earlier } else { 0 }
+}
+
 // Returns the restocking fee on parts of this cost, to the nearest cent. Half a cent is rounded up.
 pub fn fee_on(cost: Money, rate: Percent) -> Money {
   claim result.units == (cost.units * rate.units + 500_000) / 1_000_000

@@ -4,9 +4,9 @@
 import random
 import time { Date }
 import ./amounts { Money, Percent }
-import ./plan { Plan }
+import ./plan { Plan, Share }
 import ./planner { make_plan }
-import ./request { Demand, Part, Purchase, Request, Stock, Supplier }
+import ./request { Demand, EarlierReturn, Part, Purchase, Request, Stock, Supplier }
 
 fn date(year: Int, month: Int, day: Int) -> Date {
   Date.of(year, month, day) else panic("the calendar has that day")
@@ -118,6 +118,16 @@ fn random_request(seed: u64) -> Request {
     }
   }
 
+  for supplier in request.suppliers {
+    for _ in 0..[0, 0, 1, 3][rng.below(4)] {
+      request.earlier_returns.push(EarlierReturn {
+        branch: request.branches[rng.below(4)],
+        supplier: supplier.name,
+        amount: Money.units(rng.below(20) * 3),
+      })
+    }
+  }
+
   request
 }
 
@@ -205,15 +215,30 @@ fn allowed_cents(request: Request, supplier: Str, branch: Str?) -> Int {
   rows.sum(row => row.amount.units) * rate.units / 1_000_000
 }
 
+// What one branch has already returned to a supplier, or with none, what they all have.
+fn earlier_cents(request: Request, supplier: Str, branch: Str?) -> Int {
+  request.earlier_returns
+    .filter(row => row.supplier == supplier and row.branch == (branch else row.branch))
+    .sum(row => row.amount.units)
+}
+
+fn cents_left(request: Request, supplier: Str, branch: Str?) -> Int {
+  max(allowed_cents(request, supplier, branch) - earlier_cents(request, supplier, branch), 0)
+}
+
 // Carries the plan out on the shelves, and looks for each harm in NOTES.md.
 fn check_rules(request: Request, plan: Plan) {
   returns = plan.return_lists.flat_map(list => list.returns)
   for list in plan.return_lists {
     expect list.allowance.units == allowed_cents(request, list.supplier, none)
-    expect list.returns.sum(line => line.cost) == list.used and list.used <= list.allowance
+    expect list.earlier.units == earlier_cents(request, list.supplier, none)
+    expect list.returns.sum(line => line.cost) == list.used
+    expect list.returns.is_empty() or list.earlier + list.used <= list.allowance
+    expect list.shares.sum(share => share.earlier) == list.earlier
     expect list.shares.sum(share => share.used) == list.used
     for share in list.shares {
       expect share.earned.units == allowed_cents(request, list.supplier, share.branch)
+      expect share.earlier.units == earlier_cents(request, list.supplier, share.branch)
       expect share.used
         == list.returns.filter(line => line.branch == share.branch).sum(line => line.cost)
     }
@@ -254,8 +279,13 @@ fn carry_out(request: Request, plan: Plan, edit bin: Bin) {
   expect bin.days.size == before or bin.days.size >= bin.wanted
   if bin.eligible_packs() > 0 {
     used = list.returns.filter(line => line.branch == bin.branch).sum(line => line.cost.units)
-    expect used + bin.pack_cents() > allowed_cents(request, list.supplier, bin.branch)
-    expect list.used.units + bin.pack_cents() > list.allowance.units
+    left = cents_left(request, list.supplier, none)
+    on_earnings = list.shares.sum(
+      share => min(share.used.units, cents_left(request, list.supplier, share.branch))
+    )
+    expect used + bin.pack_cents() > cents_left(request, list.supplier, bin.branch)
+      or on_earnings + bin.pack_cents() > left
+    expect list.used.units + bin.pack_cents() > left
   }
 
   received = bin.received(plan)
@@ -307,7 +337,9 @@ fn model_returns(request: Request, bins: [Bin], supplier: Str) -> List<(Text, Te
   var going = List<Pack>(), waiting = List<Pack>()
   for pack in packs.sorted() {
     with_pack = -going.filter(each => each.4 == pack.4).sum(each => each.2) - pack.2
-    if with_pack <= allowed_cents(request, supplier, pack.4) {
+    all_with_pack = -going.sum(each => each.2) - pack.2
+    if with_pack <= cents_left(request, supplier, pack.4)
+        and all_with_pack <= cents_left(request, supplier, none) {
       going.push(pack)
     } else {
       waiting.push(pack)
@@ -315,7 +347,7 @@ fn model_returns(request: Request, bins: [Bin], supplier: Str) -> List<(Text, Te
   }
 
   for pack in waiting {
-    if -going.sum(each => each.2) - pack.2 <= allowed_cents(request, supplier, none) {
+    if -going.sum(each => each.2) - pack.2 <= cents_left(request, supplier, none) {
       going.push(pack)
     }
   }
@@ -353,9 +385,28 @@ test "no branch gives up stock for no credit" (seed: u64) {
   }
 }
 
-test "a part's price and fee make no difference to the transfers" (seed: u64) {
+// Each plan is told what the ones before it returned, and finds the shelves full again.
+test "a period's plans together never exceed the allowance" (seed: u64) {
+  var request = Request { ..random_request(seed), earlier_returns: [] }
+  for _ in 0..4 {
+    for list in make_plan(request).return_lists {
+      for line in list.returns {
+        request.earlier_returns.push(EarlierReturn {
+          branch: line.branch,
+          supplier: list.supplier,
+          amount: line.cost,
+        })
+      }
+
+      expect earlier_cents(request, list.supplier, none)
+        <= allowed_cents(request, list.supplier, none)
+    }
+  }
+}
+
+test "prices, fees and earlier returns make no difference to the transfers" (seed: u64) {
   request = random_request(seed)
-  var repriced = copy request
+  var repriced = Request { ..request, earlier_returns: [] }
   for edit part in repriced.parts {
     part.unit_cost = 1
     part.restocking_fee_percent = 0
@@ -396,6 +447,7 @@ test "the order of the rows makes no difference" (seed: u64) {
   rng.shuffle(edit shuffled.suppliers)
   rng.shuffle(edit shuffled.parts)
   rng.shuffle(edit shuffled.purchases)
+  rng.shuffle(edit shuffled.earlier_returns)
   rng.shuffle(edit shuffled.stock)
   rng.shuffle(edit shuffled.demand)
   expect make_plan(shuffled) == make_plan(request)
@@ -430,6 +482,10 @@ fn with_huge_numbers(seed: u64) -> Request {
     part.pack_size = sometimes_huge(edit rng, part.pack_size)
   }
 
+  for edit row in request.earlier_returns {
+    row.amount = Money.units(sometimes_huge(edit rng, row.amount.units))
+  }
+
   request
 }
 
@@ -457,12 +513,27 @@ test "the requests with huge numbers often lead to huge returns" {
   expect huge_plans > 20
 }
 
+fn has_used_pool(share: Share) -> Bool {
+  share.used > 0 and share.earlier + share.used > share.earned
+}
+
 test "the random requests often lead to transfers and to pooling" {
   plans = List.filled_by(100, seed => make_plan(random_request(u64(seed))))
   expect plans.count(plan => plan.transfers.size > 1) > 50
-  expect plans.count(
-    plan => plan.return_lists.any(list => list.shares.any(share => share.used > share.earned))
-  ) > 50
+  expect plans.count(plan => plan.return_lists.any(list => list.shares.any(has_used_pool))) > 50
+}
+
+test "the random requests often have earnings that exceed what's left of the allowance" {
+  var lists = 0
+  for seed in 0..200 {
+    request = random_request(u64(seed))
+    for list in make_plan(request).return_lists {
+      earnings = list.shares.sum(share => cents_left(request, list.supplier, share.branch))
+      if list.used > 0 and earnings > cents_left(request, list.supplier, none) { lists += 1 }
+    }
+  }
+
+  expect lists > 20
 }
 
 test "the random returns often have a window that crosses a month, a year or a leap day" {

@@ -15,16 +15,20 @@ pub Plan is Json
 // The sending branch picks its oldest units.
 pub data Transfer { part: Text, from: Text, to: Text, units: Count }
 
+// The `allowance` is the whole period's. Of that, `earlier` went back before this plan, and `used`
+// goes back in it.
 pub data ReturnList {
   supplier: Text,
   allowance: Money,
+  earlier: Money = 0,
   used: Money,
-  shares: List<Share>,    // for each branch that bought or returns anything, by name
+  shares: List<Share>,    // for each branch with purchases, earlier returns or a line, by name
   returns: List<Return>,  // by branch, then date, then part
 }
 
-// A branch that `used` more than it `earned` got the rest from the pool.
-pub data Share { branch: Text, earned: Money = 0, used: Money = 0 }
+// A branch that `used` more than what it `earned` less its `earlier` returns got the rest from the
+// pool.
+pub data Share { branch: Text, earned: Money = 0, earlier: Money = 0, used: Money = 0 }
 
 // After its transfers, the branch picks the oldest units that are still inside their window.
 pub data Return {

@@ -1,5 +1,6 @@
 import ./amounts { Count, Money, Percent }
-import ./request { Demand, Name, Part, Purchase, Stock, Supplier }
+import ./plan { Share }
+import ./request { Demand, EarlierReturn, Name, Part, Purchase, Stock, Supplier }
 import ./samples { empty_shelves, march }
 
 test "with no stock, every supplier and branch is still listed" {
@@ -85,6 +86,10 @@ fn Request.hold(
   @stock.push(Stock { branch, part, units: packs, received })
 }
 
+fn Request.add_earlier(edit self, branch: Str, amount: Money, supplier: Str = "Acme") {
+  @earlier_returns.push(EarlierReturn { branch, supplier, amount })
+}
+
 fn Plan.returned(self) -> List<Text> {
   @return_lists[0].returns.map(line => "{line.branch} {line.packs} {line.part}")
 }
@@ -119,4 +124,53 @@ test "a pack still goes back if it's only rounding that leaves no credit" {
   var request = three_branches()
   request.hold("York", "clip", 0.01, "2027-09-01", fee: each(50, 99.9999))
   expect make_plan(request).credits[2] == Credit { branch: "York", cost: 0.01, fee: 0.01 }
+}
+
+test "what's left of the allowance goes to the most urgent pack that has earnings, then the pool" {
+  var request = three_branches()
+  request.add_earlier("York", 200)
+  request.hold("Hull", "belt", 80, "2027-09-01")
+  request.hold("Leeds", "hose", 70, "2027-06-01")
+  request.hold("York", "pump", 30, "2027-03-25")
+  plan = make_plan(request)
+  expect plan.returned() == ["Leeds 1 hose", "York 1 pump"]
+  expect plan.return_lists[0].used == 100
+}
+
+test "a branch that has used its earnings waits for the pool, however urgent its pack" {
+  var request = three_branches()
+  request.add_earlier("York", 200)
+  request.hold("Hull", "belt", 80, "2027-09-01")
+  request.hold("York", "pump", 80, "2027-03-25")
+  expect make_plan(request).returned() == ["Hull 1 belt"]
+}
+
+test "a branch's earlier returns are added up, and taken from its earnings" {
+  var request = three_branches()
+  request.add_earlier("Hull", 30)
+  request.add_earlier("Hull", 40)
+  request.hold("Hull", "belt", 50, "2027-09-01")
+  request.hold("York", "pump", 50, "2027-03-25", packs: 5)
+  plan = make_plan(request)
+  expect plan.returned() == ["York 4 pump"]
+  expect plan.return_lists[0].shares[0] == Share { branch: "Hull", earned: 100, earlier: 70 }
+}
+
+test "nothing goes back once the allowance is used up" {
+  var request = three_branches()
+  earlier: Money = each(299.99, 300, 300.01, Money.units(Int.max_value()))
+  request.add_earlier("York", earlier)
+  request.hold("Hull", "clip", 0.01, "2027-09-01", packs: 5)
+  expect make_plan(request).returned() == if earlier < 300 { ["Hull 1 clip"] } else { [] }
+}
+
+test "earlier returns count against their own supplier alone, and give their branch a share" {
+  var request = two_suppliers()
+  request.add_earlier("York", 110, supplier: "Bolt")
+  request.add_earlier("York", 0)
+  lists = make_plan(request).return_lists
+  expect lists.map(list => (list.allowance, list.earlier, list.used))
+    == [(50, 0, 50), (200, 110, 90)]
+  expect lists.map(list => list.shares[1])
+    == [Share { branch: "York" }, Share { branch: "York", earlier: 110 }]
 }

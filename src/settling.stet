@@ -1,7 +1,7 @@
 // Plans the transfers and the returns of one supplier's parts.
 import time { Date }
 import ./accounts { Account }
-import ./amounts { Money, allowance_on, fee_on }
+import ./amounts { Money, allowance_on, fee_on, left_after }
 import ./offering { is_matched, move_stock, packs_offered, packs_offered_by }
 import ./plan { Return, ReturnList, Share, Transfer }
 import ./sharing {
@@ -82,7 +82,7 @@ spec fn has_shares(shares: [Share], amounts: Map<Text, Money>, lines: [Return]) 
   }
 }
 
-// Moves surplus between branches, and then spends the allowance on the packs that are left.
+// Moves surplus between branches, and then spends what's left of the allowance on spare packs.
 pub fn settle(supplier: Str, account: Account) -> Settlement {
   spec moves = result.transfers
   spec lines = result.list.returns
@@ -206,7 +206,9 @@ pub fn settle(supplier: Str, account: Account) -> Settlement {
   (transfers, offers) = move_stock(account.holdings)
   allowance = allowance_on(account.purchases.values().sum(), account.allowance_percent)
   earned = earnings(account)
-  awards = share(allowance, earned, offers)
+  earlier = account.earlier.values().sum()
+  unspent = earnings_left(earned, account.earlier)
+  awards = share(left_after(allowance, earlier), unspent, offers)
   going = returns_of(awards)
   prove allowance.units == allowance_cents(account)
   prove every award in awards {
@@ -252,16 +254,17 @@ pub fn settle(supplier: Str, account: Account) -> Settlement {
     every branch, _ in holding.shelves {
       every day: Date {
         is_not_overtaken(awards, offers, part, branch, day, holding.terms)
-          and had_its_turn(awards, offers, part, branch, day, holding.terms, earned)
+          and had_its_turn(awards, offers, part, branch, day, holding.terms, unspent)
       }
     }
   } by {
     urgent_packs_come_first(awards, offers, part, branch, day, holding.terms)
-    earnings_go_to_urgent_packs(awards, offers, part, branch, day, holding.terms, earned)
+    earnings_go_to_urgent_packs(awards, offers, part, branch, day, holding.terms, unspent)
   }
 
   used = going.sum(line => line.cost)
-  list = ReturnList { supplier, allowance, used, shares: shares_of(earned, going), returns: going }
+  shares = shares_of(earned, account.earlier, going)
+  list = ReturnList { supplier, allowance, earlier, used, shares, returns: going }
   Settlement { transfers, list }
 }
 
@@ -291,6 +294,15 @@ fn earnings(account: Account) -> Map<Text, Money> {
   }
 
   earned
+}
+
+fn earnings_left(earned: Map<Text, Money>, earlier: Map<Text, Money>) -> Map<Text, Money> {
+  var left = Map<Text, Money>()
+  for branch, amount in earned {
+    left[branch] = left_after(amount, earlier.get(branch) else 0)
+  }
+
+  left
 }
 
 fn returns_of(awards: [Award]) -> List<Return> {
@@ -399,7 +411,7 @@ fn return_of(award: Award) -> Return {
   }
 }
 
-fn shares_of(earned: Map<Text, Money>, lines: [Return]) -> List<Share> {
+fn shares_of(earned: Map<Text, Money>, earlier: Map<Text, Money>, lines: [Return]) -> List<Share> {
   claim has_shares(result, earned, lines)
   claim every each in result {
     each.earned.units == cents_of(earned, each.branch)
@@ -408,6 +420,10 @@ fn shares_of(earned: Map<Text, Money>, lines: [Return]) -> List<Share> {
 
   var shares = Map<Text, Share>()
   for branch, amount in earned { shares[branch] = Share { branch, earned: amount } }
+  for branch, amount in earlier {
+    shares.get_or_insert(branch, Share { branch }).earlier = amount
+  }
+
   for at, line in lines {
     invariant every branch: Text {
       shares.has(branch) == (earned.has(branch) or lines[..at].any(each => each.branch == branch))

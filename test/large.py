@@ -57,6 +57,11 @@ def make_request(part_count):
         for branch in stockists[:5]:
             row = {"expected_sales": rng.randrange(15), "minimum": rng.randrange(5)}
             request["demand"].append({"branch": branch, "part": part["number"], **row})
+    request["earlier_returns"] = [
+        {"branch": branch, "supplier": supplier, "amount": rng.randrange(part_count * 4) / 100}
+        for supplier in suppliers[::2]  # The others have their whole allowance.
+        for branch in rng.choices(branches, k=50)
+    ]
     return request
 
 
@@ -80,6 +85,14 @@ def percent_of(amount, percent, rounding):
 
 def brings_credit(part):
     return part["unit_cost"] > 0 and part["restocking_fee_percent"] < 100
+
+
+def add_up(rows):
+    """Returns the rows' amounts by supplier, and then by branch."""
+    totals = defaultdict(Counter)
+    for row in rows:
+        totals[row["supplier"]][row["branch"]] += row["amount"]
+    return totals
 
 
 def read_shelves(request, parts):
@@ -127,8 +140,8 @@ def carry_out_return(line, part, shelf):
     del shelf.days[oldest:oldest + line["units"]]
 
 
-def check_return_list(returns, percent, bought, parts, shelves):
-    """`bought` has what each branch bought from the supplier, and `parts` the supplier's parts."""
+def check_return_list(returns, percent, bought, earlier, parts, shelves):
+    """`bought` and `earlier` have each branch's totals with the supplier, and `parts` its parts."""
     used = Counter()
     for line in returns["returns"]:
         carry_out_return(line, parts[line["part"]], shelves[line["part"]][line["branch"]])
@@ -136,12 +149,17 @@ def check_return_list(returns, percent, bought, parts, shelves):
 
     allowance = percent_of(sum(bought.values()), percent, ROUND_DOWN)
     all_used = sum(used.values())
-    assert 0 < returns["used"] == all_used <= returns["allowance"] == allowance, returns["supplier"]
+    left = allowance - sum(earlier.values())
+    assert 0 < returns["used"] == all_used <= left, returns["supplier"]
+    assert (returns["allowance"], returns["earlier"]) == (allowance, sum(earlier.values()))
     earned = Counter({name: percent_of(bought[name], percent, ROUND_DOWN) for name in bought})
     assert returns["shares"] == [
-        {"branch": branch, "earned": earned[branch], "used": used[branch]}
-        for branch in sorted({*bought, *used})
+        {"branch": name, "earned": earned[name], "earlier": earlier[name], "used": used[name]}
+        for name in sorted({*bought, *earlier, *used})
     ], returns["supplier"]
+
+    unspent = earned - earlier  # A Counter's difference stops at zero.
+    on_earnings = sum((used & unspent).values())
 
     for number, part in parts.items():
         if not brings_credit(part):
@@ -149,8 +167,9 @@ def check_return_list(returns, percent, bought, parts, shelves):
         pack_cost = part["pack_size"] * part["unit_cost"]
         for branch, shelf in shelves[number].items():
             if min(shelf.spare(), len(shelf.days) - shelf.expired()) >= part["pack_size"]:
-                assert used[branch] + pack_cost > earned[branch], (number, branch)
-                assert all_used + pack_cost > allowance, (number, branch)
+                fits_earnings = used[branch] + pack_cost <= unspent[branch]
+                assert not fits_earnings or on_earnings + pack_cost > left, (number, branch)
+                assert all_used + pack_cost > left, (number, branch)
 
 
 def check_credits(branches, plan):
@@ -167,9 +186,7 @@ def check(request, plan):
     suppliers = {supplier["name"]: supplier for supplier in request["suppliers"]}
     # A part's own window and fee replace its supplier's.
     parts = {part["number"]: {**suppliers[part["supplier"]], **part} for part in request["parts"]}
-    bought = defaultdict(Counter)
-    for row in request["purchases"]:
-        bought[row["supplier"]][row["branch"]] += row["amount"]
+    bought, earlier = add_up(request["purchases"]), add_up(request["earlier_returns"])
 
     shelves = read_shelves(request, parts)
     carry_out_transfers(plan["transfers"], shelves)
@@ -178,7 +195,7 @@ def check(request, plan):
         name = returns["supplier"]
         its_parts = {number: part for number, part in parts.items() if part["supplier"] == name}
         percent = suppliers[name]["allowance_percent"]
-        check_return_list(returns, percent, bought[name], its_parts, shelves)
+        check_return_list(returns, percent, bought[name], earlier[name], its_parts, shelves)
     check_credits(request["branches"], plan)
 
 

@@ -44,6 +44,24 @@ test "--json prints the library's plan" with scenarios {
   })
 }
 
+test "the JSON always gives earlier returns, after the allowance and after what was earned" {
+  printed = plan_text(example, true).words().list().join(" ")
+  expect printed.contains(`"allowance": 330.00, "earlier": 0.00, "used": 290.00`)
+  expect printed.contains(`"earned": 100.00, "earlier": 0.00, "used": 0.00`)
+  expect printed.count(`"earlier": 0.00`) == 4
+}
+
+test "earlier returns above the allowance leave just the transfers" with scenarios {
+  with_tool(() => {
+    ran = run_command("--json", input: after_returns([("York", "400.00")]))
+    plan = json.decode_strict<Plan>(ran.stdout)
+    list = plan.return_lists[0]
+    expect ran.exit_code == 0
+    expect plan.transfers == make_plan(json.decode<Request>(example)).transfers
+    expect (list.allowance, list.earlier, list.used) == (330, 400, 0) and list.returns == []
+  })
+}
+
 test "a mistake in the request is named, and no plan is printed" with scenarios {
   with_tool(() => {
     expect run_with(`"minimum": 2`, `"minimun": 2`)
