@@ -11,12 +11,12 @@ stet new caller tool empty
 cd caller
 stet add "$library" acme/parts_return
 cat > src/main.stet <<'END'
-import acme/parts_return { Part, Purchase, Request, Stock, Supplier, make_plan }
+import acme/parts_return { EarlierReturn, Part, Purchase, Request, Stock, Supplier, make_plan }
 import time { Date }
 
-fn print_credit(buyer: Str) {
+fn request_of(buyer: Str) -> Request {
   today = Date { year: 2027, month: 3, day: 20 }
-  plan = make_plan(Request {
+  Request {
     today,
     branches: ["Leeds"],
     suppliers: [Supplier { name: "Acme", allowance_percent: 5, return_window_days: 365 }],
@@ -24,7 +24,11 @@ fn print_credit(buyer: Str) {
     purchases: [Purchase { branch: buyer, supplier: "Acme", amount: 1000 }],
     stock: [Stock { branch: "Leeds", part: "belt", units: 15, received: today }],
     demand: [],
-  }) catch refusal {
+  }
+}
+
+fn print_credit(request: Request) {
+  plan = make_plan(request) catch refusal {
     Console.print("{refusal}")
     return
   }
@@ -33,8 +37,10 @@ fn print_credit(buyer: Str) {
 }
 
 fn main() {
-  print_credit("Leeds")
-  print_credit("York")
+  print_credit(request_of("Leeds"))
+  print_credit(request_of("York"))
+  earlier = EarlierReturn { branch: "Leeds", supplier: "Acme", amount: 30 }
+  print_credit(Request { ..request_of("Leeds"), earlier_returns: [earlier] })
 }
 END
 
@@ -42,4 +48,5 @@ stet run > printed
 diff - printed <<'END'
 30.00
 purchases[0]: there's no branch named "York"
+20.00
 END

@@ -51,6 +51,41 @@ test "the JSON always gives earlier returns, after the allowance and after what 
   expect printed.count(`"earlier": 0.00`) == 4
 }
 
+test "a second plan shows the earlier returns" with scenarios {
+  printed = """
+    Plan for 2027-03-20
+
+    Transfers
+      From   To    Part        Units
+      Leeds  Hull  brake-disc      3
+
+    Returns to Acme: 20.00 of the 330.00 allowed, after 290.00 earlier
+      Branch  Part        Return by   Packs  Units   Cost   Fee  Credit
+      York    spark-plug  2027-12-01      2      8  20.00  0.00   20.00
+
+      Branch  Earned  Earlier   Used
+      Hull    100.00     0.00   0.00
+      Leeds   150.00   150.00   0.00
+      York     80.00   140.00  20.00
+
+    Credits
+      Branch   Cost   Fee  Credit
+      Hull     0.00  0.00    0.00
+      Leeds    0.00  0.00    0.00
+      York    20.00  0.00   20.00
+
+    """
+  with_tool(() => {
+    expect run_command("", input: after_returns([("Leeds", "150.00"), ("York", "140.00")]))
+      == CommandResult { stdout: printed }
+  })
+}
+
+test "earlier returns of nothing leave the tables as they were" {
+  expect plan_text(after_returns([]), false) == example_report
+  expect plan_text(after_returns([("York", "0.00")]), false) == example_report
+}
+
 test "earlier returns above the allowance leave just the transfers" with scenarios {
   with_tool(() => {
     ran = run_command("--json", input: after_returns([("York", "400.00")]))

@@ -15,7 +15,9 @@ fn transfers_section(transfers: [Transfer]) -> Text {
 }
 
 fn returns_section(list: ReturnList) -> Text {
-  title = "Returns to {list.supplier}: {money(list.used)} of the {money(list.allowance)} allowed"
+  var title =
+    "Returns to {list.supplier}: {money(list.used)} of the {money(list.allowance)} allowed"
+  if list.earlier > 0 { title += ", after {money(list.earlier)} earlier" }
   lines: List<List<Text>> = list.returns.map(line => [
     line.branch,
     line.part,
@@ -26,8 +28,6 @@ fn returns_section(list: ReturnList) -> Text {
     money(line.fee),
     money(line.credit),
   ])
-  shares: List<List<Text>> =
-    list.shares.map(share => [share.branch, money(share.earned), money(share.used)])
 
   // The title goes through a table too, which keeps a name from adding lines or escape codes.
   var section = unicode.format_table([[title]], [])
@@ -36,11 +36,24 @@ fn returns_section(list: ReturnList) -> Text {
     ["Packs", "Units", "Cost", "Fee", "Credit"],
     lines,
   )
-  if not shares.is_empty() {
-    section += "\n" + table_of(["Branch"], ["Earned", "Used"], shares)
+  if not list.shares.is_empty() { section += "\n" + shares_table(list) }
+  section
+}
+
+fn shares_table(list: ReturnList) -> Text {
+  if list.earlier == 0 {
+    rows: List<List<Text>> =
+      list.shares.map(share => [share.branch, money(share.earned), money(share.used)])
+    return table_of(["Branch"], ["Earned", "Used"], rows)
   }
 
-  section
+  rows: List<List<Text>> = list.shares.map(share => [
+    share.branch,
+    money(share.earned),
+    money(share.earlier),
+    money(share.used),
+  ])
+  table_of(["Branch"], ["Earned", "Earlier", "Used"], rows)
 }
 
 fn credits_section(credits: [Credit]) -> Text {
