@@ -3,8 +3,9 @@ import time { Date }
 import ./amounts { Count, Money, Percent }
 import ./request { Demand, EarlierReturn, Part, Purchase, Request, Stock, Supplier }
 import ./rows {
-  cents_bought, cents_bought_by, days_left, fee_rate_of, has_bought, minimum_of, sales_of,
-  units_closing_by, units_held, units_in_window, window_of,
+  cents_bought, cents_bought_by, cents_earlier, cents_earlier_by, days_left, fee_rate_of,
+  has_bought, has_returned, minimum_of, sales_of, units_closing_by, units_held, units_in_window,
+  window_of,
 }
 import ./sharing { Terms, cents_of }
 import ./shelves { Shelf, units_due_by }
@@ -64,6 +65,18 @@ pub spec fn are_purchases_of(
     }
 }
 
+pub spec fn are_earlier_returns_of(
+  amounts: Map<Text, Money>,
+  earlier: [EarlierReturn],
+  supplier: Str,
+) -> Bool {
+  amounts.values().sum(amount => amount.units) == cents_earlier(earlier, supplier)
+    and every branch: Text {
+      cents_of(amounts, branch) == cents_earlier_by(earlier, supplier, branch)
+        and amounts.has(branch) == has_returned(earlier, supplier, branch)
+    }
+}
+
 pub spec fn are_terms_of(terms: Terms, supplier: Supplier, part: Part) -> Bool {
   terms.pack_size == part.pack_size
     and terms.pack_cost.units == part.unit_cost.units * part.pack_size
@@ -112,6 +125,7 @@ pub spec fn is_holding_of(
 pub spec fn is_account_of(account: Account, request: Request, supplier: Supplier) -> Bool {
   account.allowance_percent == supplier.allowance_percent
     and are_purchases_of(account.purchases, request.purchases, supplier.name)
+    and are_earlier_returns_of(account.earlier, request.earlier_returns, supplier.name)
     and (every number, _ in account.holdings {
       any part in request.parts { part.number == number and part.supplier == supplier.name }
     })
@@ -180,46 +194,46 @@ fn Books.read_branches(edit self, request: Request) {
 }
 
 fn Books.read_suppliers(edit self, request: Request) {
-  proved require @has_read([], [], [], [], [])
+  proved require @has_read([], [], [], [], [], [])
   claim @today == old @today and identical(@branches, old @branches)
   claim @all_units == old @all_units and @all_cents == old @all_cents
   claim succeeds == rows.are_valid_suppliers(request.suppliers)
-  claim if succeeds { @has_read(request.suppliers, [], [], [], []) }
+  claim if succeeds { @has_read(request.suppliers, [], [], [], [], []) }
 
   for row, supplier in request.suppliers {
     invariant rows.are_valid_suppliers(request.suppliers[..row])
-    invariant @has_read(request.suppliers[..row], [], [], [], [])
+    invariant @has_read(request.suppliers[..row], [], [], [], [], [])
 
     @add_supplier(supplier) catch reason { fail Refusal { list: "suppliers", row, reason } }
   }
 }
 
 fn Books.read_parts(edit self, request: Request) {
-  proved require @has_read(request.suppliers, [], [], [], [])
+  proved require @has_read(request.suppliers, [], [], [], [], [])
   claim @today == old @today and identical(@branches, old @branches)
   claim @all_units == old @all_units and @all_cents == old @all_cents
   claim succeeds == rows.are_valid_parts(request, request.parts)
   claim if succeeds { @has_shelves_for([]) }
-  claim if succeeds { @has_read(request.suppliers, request.parts, [], [], []) }
+  claim if succeeds { @has_read(request.suppliers, request.parts, [], [], [], []) }
 
   for row, part in request.parts {
     invariant rows.are_valid_parts(request, request.parts[..row])
     invariant @has_shelves_for([])
-    invariant @has_read(request.suppliers, request.parts[..row], [], [], [])
+    invariant @has_read(request.suppliers, request.parts[..row], [], [], [], [])
 
     @add_part(part) catch reason { fail Refusal { list: "parts", row, reason } }
   }
 }
 
 fn Books.read_purchases(edit self, request: Request) {
-  proved require @has_read(request.suppliers, request.parts, [], [], [])
+  proved require @has_read(request.suppliers, request.parts, [], [], [], [])
   proved require @has_branches(request.branches) and @has_shelves_for([]) and @all_cents == 0
   claim @today == old @today and identical(@branches, old @branches)
   claim @all_units == old @all_units
   claim succeeds == rows.are_valid_purchases(request, request.purchases)
   claim if succeeds { @has_shelves_for([]) }
   claim if succeeds {
-    @has_read(request.suppliers, request.parts, request.purchases, [], [])
+    @has_read(request.suppliers, request.parts, request.purchases, [], [], [])
   }
 
   for row, purchase in request.purchases {
@@ -229,6 +243,7 @@ fn Books.read_purchases(edit self, request: Request) {
     invariant @has_suppliers(request.suppliers)
     invariant @has_parts(request.parts)
     invariant @has_purchases(request.purchases[..row])
+    invariant @has_earlier_returns([])
     invariant @has_shelves([], [])
 
     spec before = self
@@ -238,21 +253,57 @@ fn Books.read_purchases(edit self, request: Request) {
 }
 
 fn Books.read_earlier_returns(edit self, request: Request) {
+  proved require @has_read(request.suppliers, request.parts, request.purchases, [], [], [])
+  proved require @has_branches(request.branches) and @has_shelves_for([]) and @earlier_cents == 0
+  claim @today == old @today and identical(@branches, old @branches)
+  claim @all_units == old @all_units
+  claim succeeds == rows.are_valid_earlier_returns(request, request.earlier_returns)
+  claim if succeeds { @has_shelves_for([]) }
+  claim if succeeds {
+    @has_read(request.suppliers, request.parts, request.purchases, request.earlier_returns, [], [])
+  }
+
   for row, earlier in request.earlier_returns {
+    invariant rows.are_valid_earlier_returns(request, request.earlier_returns[..row])
+    invariant @earlier_cents == request.earlier_returns[..row].sum(each => each.amount.units)
+    invariant @has_shelves_for([])
+    invariant @has_suppliers(request.suppliers)
+    invariant @has_parts(request.parts)
+    invariant @has_purchases(request.purchases)
+    invariant @has_earlier_returns(request.earlier_returns[..row])
+    invariant @has_shelves([], [])
+
+    spec before = self
     @add_earlier_return(earlier) catch reason {
       fail Refusal { list: "earlier_returns", row, reason }
     }
+
+    proof earlier_return_is_read(before, self, request, row)
   }
 }
 
 fn Books.read_demand(edit self, request: Request) {
-  proved require @has_read(request.suppliers, request.parts, request.purchases, [], [])
+  proved require @has_read(
+    request.suppliers,
+    request.parts,
+    request.purchases,
+    request.earlier_returns,
+    [],
+    [],
+  )
   proved require @has_branches(request.branches) and @has_shelves_for([]) and @all_units == 0
   claim @today == old @today and identical(@branches, old @branches)
   claim succeeds == rows.is_valid_demand(request, request.demand)
   claim if succeeds { @all_units == rows.units_wanted(request.demand) }
   claim if succeeds {
-    @has_read(request.suppliers, request.parts, request.purchases, request.demand, [])
+    @has_read(
+      request.suppliers,
+      request.parts,
+      request.purchases,
+      request.earlier_returns,
+      request.demand,
+      [],
+    )
   }
 
   for row, demand in request.demand {
@@ -263,6 +314,7 @@ fn Books.read_demand(edit self, request: Request) {
       request.suppliers,
       request.parts,
       request.purchases,
+      request.earlier_returns,
       request.demand[..row],
       [],
     )
@@ -275,13 +327,23 @@ fn Books.read_demand(edit self, request: Request) {
 }
 
 fn Books.read_stock(edit self, request: Request) {
-  proved require @has_read(request.suppliers, request.parts, request.purchases, request.demand, [])
+  proved require @has_read(
+    request.suppliers,
+    request.parts,
+    request.purchases,
+    request.earlier_returns,
+    request.demand,
+    [],
+  )
   proved require @today == request.today
   proved require @has_branches(request.branches) and @all_units == rows.units_wanted(request.demand)
   claim @today == old @today and identical(@branches, old @branches)
   claim succeeds == rows.is_valid_stock(request, request.stock)
   claim if succeeds {
-    @has_read(request.suppliers, request.parts, request.purchases, request.demand, request.stock)
+    @has_read(
+      request.suppliers, request.parts, request.purchases, request.earlier_returns, request.demand,
+      request.stock,
+    )
   }
 
   for row, stock in request.stock {
@@ -294,6 +356,7 @@ fn Books.read_stock(edit self, request: Request) {
       request.suppliers,
       request.parts,
       request.purchases,
+      request.earlier_returns,
       request.demand,
       request.stock[..row],
     )
@@ -343,6 +406,8 @@ fn Books.add_purchase(edit self, purchase: Purchase) {
 }
 
 fn Books.add_earlier_return(edit self, row: EarlierReturn) {
+  claim if succeeds { @has_added_earlier_return(old self, row) }
+
   if not @branches.has(row.branch) { fail Reason.unknown_branch(row.branch) }
   edit account = @accounts.get(row.supplier) else fail Reason.unknown_supplier(row.supplier)
   count(edit @earlier_cents, row.amount.units)

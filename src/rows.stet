@@ -1,7 +1,7 @@
 // What a request's rows say, worked out straight from them. These terms are for proofs alone. They
 // share no code with the reading of a request, so that a slip there can't change them too.
 import time { Date }
-import ./request { Demand, Part, Purchase, Request, Stock, Supplier }
+import ./request { Demand, EarlierReturn, Part, Purchase, Request, Stock, Supplier }
 
 pub spec fn cents_bought(purchases: [Purchase], supplier: Str) -> Int {
   purchases.sum(row => if row.supplier == supplier { row.amount.units } else { 0 })
@@ -17,6 +17,22 @@ pub spec fn cents_bought_by(purchases: [Purchase], supplier: Str, branch: Str) -
 
 pub spec fn has_bought(purchases: [Purchase], supplier: Str, branch: Str) -> Bool {
   purchases.any(row => row.supplier == supplier and row.branch == branch)
+}
+
+pub spec fn cents_earlier(earlier: [EarlierReturn], supplier: Str) -> Int {
+  earlier.sum(row => if row.supplier == supplier { row.amount.units } else { 0 })
+}
+
+pub spec fn cents_earlier_by(earlier: [EarlierReturn], supplier: Str, branch: Str) -> Int {
+  earlier.sum(row => if row.supplier == supplier and row.branch == branch {
+    row.amount.units
+  } else {
+    0
+  })
+}
+
+pub spec fn has_returned(earlier: [EarlierReturn], supplier: Str, branch: Str) -> Bool {
+  earlier.any(row => row.supplier == supplier and row.branch == branch)
 }
 
 pub spec fn window_of(supplier: Supplier, part: Part) -> Int {
@@ -97,6 +113,7 @@ pub spec fn is_acceptable(request: Request) -> Bool {
     and are_valid_suppliers(request.suppliers)
     and are_valid_parts(request, request.parts)
     and are_valid_purchases(request, request.purchases)
+    and are_valid_earlier_returns(request, request.earlier_returns)
     and is_valid_demand(request, request.demand)
     and is_valid_stock(request, request.stock)
 }
@@ -125,6 +142,12 @@ pub spec fn are_valid_parts(request: Request, parts: [Part]) -> Bool {
 
 pub spec fn are_valid_purchases(request: Request, purchases: [Purchase]) -> Bool {
   purchases.sum(row => row.amount.units) <= Int.max_value() and every row in purchases {
+    request.branches.has(row.branch) and has_supplier(request, row.supplier)
+  }
+}
+
+pub spec fn are_valid_earlier_returns(request: Request, earlier: [EarlierReturn]) -> Bool {
+  earlier.sum(row => row.amount.units) <= Int.max_value() and every row in earlier {
     request.branches.has(row.branch) and has_supplier(request, row.supplier)
   }
 }

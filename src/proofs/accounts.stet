@@ -7,12 +7,14 @@ spec fn Books.has_read(
   suppliers: [Supplier],
   parts: [Part],
   purchases: [Purchase],
+  earlier_returns: [EarlierReturn],
   demand: [Demand],
   stock: [Stock],
 ) -> Bool {
   @has_suppliers(suppliers)
     and @has_parts(parts)
     and @has_purchases(purchases)
+    and @has_earlier_returns(earlier_returns)
     and @has_shelves(demand, stock)
 }
 
@@ -54,6 +56,10 @@ spec fn Books.has_parts(self, parts: [Part]) -> Bool {
 
 spec fn Books.has_purchases(self, purchases: [Purchase]) -> Bool {
   every name, account in @accounts { are_purchases_of(account.purchases, purchases, name) }
+}
+
+spec fn Books.has_earlier_returns(self, earlier: [EarlierReturn]) -> Bool {
+  every name, account in @accounts { are_earlier_returns_of(account.earlier, earlier, name) }
 }
 
 spec fn Books.has_shelves(self, demand: [Demand], stock: [Stock]) -> Bool {
@@ -107,11 +113,12 @@ spec fn Books.has_terms_of(self, before: Books) -> Bool {
     and identical(@sources, before.sources)
     and (every name: Text { @accounts.has(name) == before.accounts.has(name) })
     and every name, account in @accounts {
-      before.accounts.get(name) is some(earlier)
-        and account.allowance_percent == earlier.allowance_percent
-        and identical(account.purchases, earlier.purchases)
+      before.accounts.get(name) is some(was)
+        and account.allowance_percent == was.allowance_percent
+        and identical(account.purchases, was.purchases)
+        and identical(account.earlier, was.earlier)
         and every part: Text {
-          account.holdings.get(part)?.terms == earlier.holdings.get(part)?.terms
+          account.holdings.get(part)?.terms == was.holdings.get(part)?.terms
         }
     }
 }
@@ -128,22 +135,40 @@ spec fn Books.has_changed_only(self, before: Books, part: Str, branch: Str) -> B
 
 spec fn Books.has_added_purchase(self, before: Books, row: Purchase) -> Bool {
   every name, account in @accounts {
-    before.accounts.get(name) is some(earlier)
+    before.accounts.get(name) is some(was)
+      and identical(account.earlier, was.earlier)
       and if name == row.supplier {
-        is_bought(account.purchases, earlier.purchases, row)
+        is_added(account.purchases, was.purchases, row.branch, row.amount)
       } else {
-        identical(account.purchases, earlier.purchases)
+        identical(account.purchases, was.purchases)
       }
   }
 }
 
-spec fn is_bought(amounts: Map<Text, Money>, before: Map<Text, Money>, row: Purchase) -> Bool {
+spec fn Books.has_added_earlier_return(self, before: Books, row: EarlierReturn) -> Bool {
+  every name, account in @accounts {
+    before.accounts.get(name) is some(was)
+      and identical(account.purchases, was.purchases)
+      and if name == row.supplier {
+        is_added(account.earlier, was.earlier, row.branch, row.amount)
+      } else {
+        identical(account.earlier, was.earlier)
+      }
+  }
+}
+
+spec fn is_added(
+  amounts: Map<Text, Money>,
+  before: Map<Text, Money>,
+  to: Str,
+  more: Money,
+) -> Bool {
   amounts.values().sum(amount => amount.units)
-      == before.values().sum(amount => amount.units) + row.amount.units
+      == before.values().sum(amount => amount.units) + more.units
     and every branch: Text {
-      amounts.has(branch) == (before.has(branch) or branch == row.branch)
+      amounts.has(branch) == (before.has(branch) or branch == to)
         and cents_of(amounts, branch)
-          == cents_of(before, branch) + if branch == row.branch { row.amount.units } else { 0 }
+          == cents_of(before, branch) + if branch == to { more.units } else { 0 }
     }
 }
 
@@ -184,6 +209,9 @@ proof fn terms_are_kept(before: Books, after: Books, request: Request) {
   claim if before.has_suppliers(request.suppliers) { after.has_suppliers(request.suppliers) }
   claim if before.has_parts(request.parts) { after.has_parts(request.parts) }
   claim if before.has_purchases(request.purchases) { after.has_purchases(request.purchases) }
+  claim if before.has_earlier_returns(request.earlier_returns) {
+    after.has_earlier_returns(request.earlier_returns)
+  }
 }
 
 proof fn stock_is_checked(books: Books, request: Request, row: Stock) {
@@ -198,6 +226,14 @@ proof fn purchase_is_read(before: Books, after: Books, purchases: [Purchase], ro
   require before.has_purchases(purchases[..row])
     and after.has_added_purchase(before, purchases[row])
   claim after.has_purchases(purchases[..row + 1])
+}
+
+proof fn earlier_return_is_read(before: Books, after: Books, request: Request, row: Int) {
+  require 0 <= row < request.earlier_returns.size
+  require before.has_earlier_returns(request.earlier_returns[..row])
+    and after.has_added_earlier_return(before, request.earlier_returns[row])
+  claim after.has_earlier_returns(request.earlier_returns[..row + 1])
+  claim if before.has_purchases(request.purchases) { after.has_purchases(request.purchases) }
 }
 
 proof fn demand_is_read(before: Books, after: Books, demand: [Demand], row: Int) {
@@ -216,7 +252,8 @@ proof fn stock_is_read(before: Books, after: Books, demand: [Demand], stock: [St
 proof fn accounts_are_complete(books: Books, request: Request) {
   require books.today == request.today
   require books.has_read(
-    request.suppliers, request.parts, request.purchases, request.demand, request.stock,
+    request.suppliers, request.parts, request.purchases, request.earlier_returns, request.demand,
+    request.stock,
   )
   claim every supplier in request.suppliers {
     books.accounts.get(supplier.name) is some(account) and is_account_of(account, request, supplier)
