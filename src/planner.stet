@@ -1,7 +1,8 @@
 // Turns a request into a plan. It uses no files and no clock.
 import time { Date }
 import ./accounts {
-  Account, Holding, Refusal, are_purchases_of, gather, is_account_of, is_holding_of,
+  Account, Holding, Refusal, are_earlier_returns_of, are_purchases_of, gather, is_account_of,
+  is_holding_of,
 }
 import ./offering { is_matched }
 import ./plan { Credit, Plan, Return, ReturnList, Transfer }

@@ -1,14 +1,15 @@
 // The rules that a plan keeps, which `make_plan` claims. They're for proofs alone, and never run.
 import time { Date }
-import ./plan { Credit, Return, ReturnList, Transfer }
+import ./plan { Credit, Return, ReturnList, Share, Transfer }
 import ./request { Part, Request, Supplier }
 import ./rows {
-  cents_bought, cents_bought_by, fee_rate_of, has_bought, has_branch, has_part, has_supplier,
-  is_credited, minimum_of, sales_of, units_closing_by, units_held, units_in_window, window_of,
+  cents_bought, cents_bought_by, cents_earlier, cents_earlier_by, fee_rate_of, has_bought,
+  has_branch, has_part, has_returned, has_supplier, is_credited, minimum_of, sales_of,
+  units_closing_by, units_held, units_in_window, window_of,
 }
 import ./settling {
-  cents_due_by, cents_less_urgent, cents_returned, packs_returned, packs_returned_by,
-  units_returned,
+  cents_due_by, cents_less_urgent, cents_returned, cents_within_earnings, cents_within_earnings_by,
+  packs_returned, packs_returned_by, units_returned,
 }
 import ./transfers { received_by, sent_by }
 
@@ -33,7 +34,7 @@ pub spec fn keeps_rules(
     and every part in request.parts {
       if part.supplier == supplier.name {
         matches_surplus(request, part.number, moves) and every branch: Text {
-          outcome_of(request, supplier, part, branch, moves, list.returns).keeps_rules()
+          outcome_of(request, supplier, part, branch, moves, list).keeps_rules()
         }
       }
     }
@@ -50,18 +51,41 @@ pub spec fn earned_by(request: Request, supplier: Supplier, branch: Str) -> Int 
     / 1_000_000
 }
 
-// Returns never cost more than the allowance, and the list's heading gives both amounts.
-pub spec fn keeps_allowance(request: Request, supplier: Supplier, list: ReturnList) -> Bool {
-  list.allowance.units == allowance_of(request, supplier)
-    and list.used.units == list.returns.sum(line => line.cost.units)
-    and list.used <= list.allowance
+// What the period's earlier returns have left of the allowance.
+pub spec fn allowance_left(request: Request, supplier: Supplier) -> Int {
+  max(allowance_of(request, supplier) - cents_earlier(request.earlier_returns, supplier.name), 0)
 }
 
-// Each branch that bought or returns anything has one share, with what it earned and what it used.
+// What a branch's own earlier returns have left of its earnings.
+pub spec fn earnings_left(request: Request, supplier: Supplier, branch: Str) -> Int {
+  earlier = cents_earlier_by(request.earlier_returns, supplier.name, branch)
+  max(earned_by(request, supplier, branch) - earlier, 0)
+}
+
+// Whether some branch has already returned more than it earned.
+pub spec fn is_overdrawn(request: Request, supplier: Supplier) -> Bool {
+  any branch: Text {
+    cents_earlier_by(request.earlier_returns, supplier.name, branch)
+      > earned_by(request, supplier, branch)
+  }
+}
+
+// Returns never cost more than what's left of the allowance, and if that's nothing, there are none.
+// The list's heading gives the amounts.
+pub spec fn keeps_allowance(request: Request, supplier: Supplier, list: ReturnList) -> Bool {
+  list.allowance.units == allowance_of(request, supplier)
+    and list.earlier.units == cents_earlier(request.earlier_returns, supplier.name)
+    and list.used.units == list.returns.sum(line => line.cost.units)
+    and list.used.units <= allowance_left(request, supplier)
+    and (list.returns.is_empty() or list.earlier < list.allowance)
+}
+
+// Each branch with purchases, earlier returns or a line has one share, with the right amounts.
 pub spec fn has_true_shares(request: Request, supplier: Supplier, list: ReturnList) -> Bool {
   (every branch: Text {
     list.shares.count(share => share.branch == branch)
       == if has_bought(request.purchases, supplier.name, branch)
+          or has_returned(request.earlier_returns, supplier.name, branch)
           or list.returns.any(line => line.branch == branch) {
             1
           } else {
@@ -70,6 +94,8 @@ pub spec fn has_true_shares(request: Request, supplier: Supplier, list: ReturnLi
   })
     and every share in list.shares {
       share.earned.units == earned_by(request, supplier, share.branch)
+        and share.earlier.units
+          == cents_earlier_by(request.earlier_returns, supplier.name, share.branch)
         and share.used.units == cents_returned(list.returns, share.branch)
     }
 }
@@ -134,7 +160,7 @@ pub spec fn is_harmless_return(request: Request, moves: [Transfer], line: Return
 }
 
 // What becomes of one part at one branch. It has `sent` some units to other branches, and `lines`
-// is the whole of the supplier's return list.
+// and `shares` are the whole of the supplier's return list.
 pub spec data Outcome {
   request: Request,
   supplier: Supplier,
@@ -142,6 +168,7 @@ pub spec data Outcome {
   branch: Text,
   sent: Int,
   lines: List<Return>,
+  shares: List<Share>,
 }
 
 pub spec fn outcome_of(
@@ -150,9 +177,10 @@ pub spec fn outcome_of(
   part: Part,
   branch: Text,
   moves: [Transfer],
-  lines: [Return],
+  list: ReturnList,
 ) -> Outcome {
-  Outcome { request, supplier, part, branch, sent: sent_by(moves, part.number, branch), lines }
+  sent = sent_by(moves, part.number, branch)
+  Outcome { request, supplier, part, branch, sent, lines: list.returns, shares: list.shares }
 }
 
 pub spec fn Outcome.keeps_rules(self) -> Bool {
@@ -183,32 +211,42 @@ pub spec fn Outcome.has_true_dates(self) -> Bool {
   }
 }
 
-// An eligible pack stays behind only if it fits neither in what its branch has left of its
-// earnings, nor in what's left of the allowance.
+// An eligible pack stays behind only if it doesn't fit in what's left of the allowance. Nor does it
+// fit in what its branch has left of its earnings, unless branches' own returns crowded it out.
 pub spec fn Outcome.uses_allowance(self) -> Bool {
   packs_returned(@lines, @part.number, @branch) >= @eligible_packs()
-    or (cents_returned(@lines, @branch) + @pack_cents() > earned_by(@request, @supplier, @branch)
-      and @lines.sum(line => line.cost.units) + @pack_cents() > allowance_of(@request, @supplier))
+    or (@lines.sum(line => line.cost.units) + @pack_cents() > allowance_left(@request, @supplier)
+      and (cents_returned(@lines, @branch) + @pack_cents()
+          > earnings_left(@request, @supplier, @branch)
+        or @is_crowded_out_by(cents_within_earnings(@shares))))
+}
+
+// Whether a branch has used others' earnings, so that these returns leave no room for a pack.
+pub spec fn Outcome.is_crowded_out_by(self, cents: Int) -> Bool {
+  is_overdrawn(@request, @supplier) and cents + @pack_cents() > allowance_left(@request, @supplier)
 }
 
 // If an eligible pack stays behind, a less urgent one that's no cheaper goes back only from another
-// branch, and within that branch's own earnings.
+// branch, and within what's left of that branch's own earnings.
 pub spec fn Outcome.favors_urgent(self) -> Bool {
   every day: Date {
     if packs_returned_by(@lines, @part.number, @branch, day) < @packs_due_by(day) {
       every other: Text {
         cents_less_urgent(@lines, other, day, @pack_cents())
-          <= if other == @branch { 0 } else { earned_by(@request, @supplier, other) }
+          <= if other == @branch { 0 } else { earnings_left(@request, @supplier, other) }
       }
     }
   }
 }
 
 // Nor would it have fitted in its branch's earnings in place of less urgent packs, even cheap ones.
+// Only packs that are at least as urgent can crowd it out.
 pub spec fn Outcome.spends_earnings_in_order(self) -> Bool {
   every day: Date {
     if packs_returned_by(@lines, @part.number, @branch, day) < @packs_due_by(day) {
-      cents_due_by(@lines, @branch, day) + @pack_cents() > earned_by(@request, @supplier, @branch)
+      cents_due_by(@lines, @branch, day) + @pack_cents()
+          > earnings_left(@request, @supplier, @branch)
+        or @is_crowded_out_by(cents_within_earnings_by(@shares, @lines, day))
     }
   }
 }

@@ -5,8 +5,8 @@ import ./amounts { Money, allowance_on, fee_on, left_after }
 import ./offering { is_matched, move_stock, packs_offered, packs_offered_by }
 import ./plan { Return, ReturnList, Share, Transfer }
 import ./sharing {
-  Award, Offer, Terms, cents_of, favors_urgent, had_turn_at_earnings, own_spent_by, own_spent_until,
-  share, spent, spent_by,
+  Award, Offer, Terms, all_own_spent_until, cents_in, cents_of, favors_urgent, had_turn_at_earnings,
+  own_spent_by, own_spent_until, share, spent, spent_by,
 }
 import ./transfers { is_between, received_by, sent_by }
 
@@ -23,6 +23,21 @@ spec fn allowance_cents(account: Account) -> Int {
 // The supplier's percentage of what one branch bought, in cents.
 spec fn earned_cents(account: Account, branch: Str) -> Int {
   cents_of(account.purchases, branch) * account.allowance_percent.units / 1_000_000
+}
+
+spec fn allowance_left_cents(account: Account) -> Int {
+  max(allowance_cents(account) - cents_in(account.earlier), 0)
+}
+
+spec fn earnings_left_cents(account: Account, branch: Str) -> Int {
+  max(earned_cents(account, branch) - cents_of(account.earlier, branch), 0)
+}
+
+// Whether some branch has already returned more than it earned.
+spec fn is_overdrawn(account: Account) -> Bool {
+  any branch: Text {
+    cents_of(account.earlier, branch) > earned_cents(account, branch)
+  }
 }
 
 pub spec fn packs_returned(returns: [Return], part: Str, branch: Str) -> Int {
@@ -53,6 +68,21 @@ pub spec fn cents_due_by(lines: [Return], branch: Str, day: Date) -> Int {
   })
 }
 
+// What the branches return, counting each only up to what its earlier returns left of its earnings.
+pub spec fn cents_within_earnings(shares: [Share]) -> Int {
+  shares.sum(each => min(each.used.units, max(each.earned.units - each.earlier.units, 0)))
+}
+
+// The same, of just the lines that are due by `day`.
+pub spec fn cents_within_earnings_by(shares: [Share], lines: [Return], day: Date) -> Int {
+  shares.sum(
+    each => min(
+      cents_due_by(lines, each.branch, day),
+      max(each.earned.units - each.earlier.units, 0),
+    )
+  )
+}
+
 // The cost of a branch's lines that aren't due by `day`, and whose packs cost `pack_cents` or more.
 pub spec fn cents_less_urgent(lines: [Return], branch: Str, day: Date, pack_cents: Int) -> Int {
   lines.sum(
@@ -75,10 +105,19 @@ pub spec fn is_priced(line: Return, terms: Terms) -> Bool {
 }
 
 // Whether there's one share for each branch that has an amount or a line, and none for any other.
-spec fn has_shares(shares: [Share], amounts: Map<Text, Money>, lines: [Return]) -> Bool {
+spec fn has_shares(
+  shares: [Share],
+  earned: Map<Text, Money>,
+  earlier: Map<Text, Money>,
+  lines: [Return],
+) -> Bool {
   every branch: Text {
     shares.count(each => each.branch == branch)
-      == if amounts.has(branch) or lines.any(line => line.branch == branch) { 1 } else { 0 }
+      == if earned.has(branch) or earlier.has(branch) or lines.any(line => line.branch == branch) {
+        1
+      } else {
+        0
+      }
   }
 }
 
@@ -86,6 +125,7 @@ spec fn has_shares(shares: [Share], amounts: Map<Text, Money>, lines: [Return]) 
 pub fn settle(supplier: Str, account: Account) -> Settlement {
   spec moves = result.transfers
   spec lines = result.list.returns
+  spec left = allowance_left_cents(account)
 
   // Every transfer is of one of the account's parts, between two branches that have a shelf of it.
   claim every move in moves {
@@ -95,18 +135,21 @@ pub fn settle(supplier: Str, account: Account) -> Settlement {
   // No branch is sent more than it's short of, and none is left short while another has a surplus.
   claim every part, holding in account.holdings { is_matched(moves, part, holding) }
 
-  // Returns never exceed the allowance.
-  claim lines.sum(line => line.cost.units) <= allowance_cents(account)
+  // Returns never exceed what's left of the allowance.
+  claim lines.sum(line => line.cost.units) <= left
+  claim lines.is_empty() or left > 0
 
-  // The list's heading and its shares agree with the purchases and with its lines.
+  // The list's heading and its shares agree with the account and with its lines.
   claim result.list.supplier == supplier and result.list.allowance.units == allowance_cents(account)
+  claim result.list.earlier.units == cents_in(account.earlier)
   claim result.list.used.units == lines.sum(line => line.cost.units)
   claim every each in result.list.shares {
     each.earned.units == earned_cents(account, each.branch)
+      and each.earlier.units == cents_of(account.earlier, each.branch)
       and each.used.units == cents_returned(lines, each.branch)
   }
 
-  claim has_shares(result.list.shares, account.purchases, lines)
+  claim has_shares(result.list.shares, account.purchases, account.earlier, lines)
 
   // They come from a real shelf, go in whole packs, and are credited at cost less the fee.
   claim every line in lines {
@@ -155,17 +198,18 @@ pub fn settle(supplier: Str, account: Account) -> Settlement {
     }
   }
 
-  // An eligible pack stays behind only if it fits neither in what its branch has left of its
-  // earnings, nor in what's left of the allowance.
+  // An eligible pack stays behind only if it doesn't fit in what's left of the allowance. Nor does
+  // it fit in what its branch has left of its earnings, unless branches' own packs crowded it out.
   claim every part, holding in account.holdings {
     every branch, shelf in holding.shelves {
       if holding.terms.brings_credit()
           and packs_returned(lines, part, branch)
             < shelf.packs_after(holding.terms.pack_size, sent_by(moves, part, branch)) {
-        cents_returned(lines, branch) + holding.terms.pack_cost.units
-            > earned_cents(account, branch)
-          and lines.sum(line => line.cost.units) + holding.terms.pack_cost.units
-            > allowance_cents(account)
+        lines.sum(line => line.cost.units) + holding.terms.pack_cost.units > left
+          and (cents_returned(lines, branch) + holding.terms.pack_cost.units
+              > earnings_left_cents(account, branch)
+            or (is_overdrawn(account)
+              and cents_within_earnings(result.list.shares) + holding.terms.pack_cost.units > left))
       }
     }
   }
@@ -181,7 +225,7 @@ pub fn settle(supplier: Str, account: Account) -> Settlement {
               < shelf.packs_due_by(holding.terms.pack_size, sent_by(moves, part, branch), day) {
           every other: Text {
             cents_less_urgent(lines, other, day, holding.terms.pack_cost.units)
-              <= if other == branch { 0 } else { earned_cents(account, other) }
+              <= if other == branch { 0 } else { earnings_left_cents(account, other) }
           }
         }
       }
@@ -197,7 +241,11 @@ pub fn settle(supplier: Str, account: Account) -> Settlement {
             and packs_returned_by(lines, part, branch, day)
               < shelf.packs_due_by(holding.terms.pack_size, sent_by(moves, part, branch), day) {
           cents_due_by(lines, branch, day) + holding.terms.pack_cost.units
-            > earned_cents(account, branch)
+              > earnings_left_cents(account, branch)
+            or (is_overdrawn(account)
+              and cents_within_earnings_by(result.list.shares, lines, day)
+                  + holding.terms.pack_cost.units
+                > left)
         }
       }
     }
@@ -208,9 +256,12 @@ pub fn settle(supplier: Str, account: Account) -> Settlement {
   earned = earnings(account)
   earlier = account.earlier.values().sum()
   unspent = earnings_left(earned, account.earlier)
-  awards = share(left_after(allowance, earlier), unspent, offers)
+  available = left_after(allowance, earlier)
+  awards = share(available, unspent, offers)
   going = returns_of(awards)
   prove allowance.units == allowance_cents(account)
+  prove available.units == allowance_left_cents(account)
+  prove is_overdrawn(account) or cents_in(unspent) <= available.units
   prove every award in awards {
     account.holdings.get(award.offer.part) is some(holding)
       and award.offer.terms == holding.terms
@@ -254,16 +305,39 @@ pub fn settle(supplier: Str, account: Account) -> Settlement {
     every branch, _ in holding.shelves {
       every day: Date {
         is_not_overtaken(awards, offers, part, branch, day, holding.terms)
-          and had_its_turn(awards, offers, part, branch, day, holding.terms, unspent)
+          and had_its_turn(awards, offers, part, branch, day, holding.terms, available, unspent)
       }
     }
   } by {
     urgent_packs_come_first(awards, offers, part, branch, day, holding.terms)
-    earnings_go_to_urgent_packs(awards, offers, part, branch, day, holding.terms, unspent)
+    earnings_go_to_urgent_packs(
+      awards, offers, part, branch, day, holding.terms, available, unspent,
+    )
   }
 
   used = going.sum(line => line.cost)
   shares = shares_of(earned, account.earlier, going)
+  prove every branch: Text {
+    cents_of(unspent, branch) == 0 or shares.any(each => each.branch == branch)
+  }
+
+  prove every day: Date {
+    all_own_spent_until(awards, day) <= cents_within_earnings_by(shares, going, day)
+      and all_own_spent_until(awards, day) <= cents_within_earnings(shares)
+  } by {
+    own_packs_are_within_earnings(awards, unspent, shares, going, day)
+  }
+
+  prove every branch: Text {
+    every day: Date {
+      own_spent_until(awards, branch, day) <= cents_returned(going, branch)
+    }
+  }
+
+  prove every branch: Text {
+    cents_of(unspent, branch) == earnings_left_cents(account, branch)
+  }
+
   list = ReturnList { supplier, allowance, earlier, used, shares, returns: going }
   Settlement { transfers, list }
 }
@@ -297,9 +371,28 @@ fn earnings(account: Account) -> Map<Text, Money> {
 }
 
 fn earnings_left(earned: Map<Text, Money>, earlier: Map<Text, Money>) -> Map<Text, Money> {
-  var left = Map<Text, Money>()
-  for branch, amount in earned {
-    left[branch] = left_after(amount, earlier.get(branch) else 0)
+  spec is_covered = every branch: Text { cents_of(earlier, branch) <= cents_of(earned, branch) }
+  claim every branch: Text {
+    cents_of(result, branch) == max(cents_of(earned, branch) - cents_of(earlier, branch), 0)
+  }
+
+  claim if is_covered { cents_in(result) == cents_in(earned) - cents_in(earlier) }
+
+  var left = copy earned
+  for branch, amount in earlier {
+    invariant every name: Text {
+      cents_of(left, name) == max(
+        cents_of(earned, name) - if _rest.has(name) { 0 } else { cents_of(earlier, name) },
+        0,
+      )
+    }
+
+    invariant if is_covered {
+      cents_in(left)
+        == cents_in(earned) - cents_in(earlier) + _rest.entry_list().sum(each => each.value.units)
+    }
+
+    left[branch] = left_after(left.get(branch) else 0, amount)
   }
 
   left
@@ -412,26 +505,42 @@ fn return_of(award: Award) -> Return {
 }
 
 fn shares_of(earned: Map<Text, Money>, earlier: Map<Text, Money>, lines: [Return]) -> List<Share> {
-  claim has_shares(result, earned, lines)
+  claim has_shares(result, earned, earlier, lines)
   claim every each in result {
     each.earned.units == cents_of(earned, each.branch)
+      and each.earlier.units == cents_of(earlier, each.branch)
       and each.used.units == cents_returned(lines, each.branch)
   }
 
   var shares = Map<Text, Share>()
   for branch, amount in earned { shares[branch] = Share { branch, earned: amount } }
   for branch, amount in earlier {
+    invariant every name: Text {
+      shares.has(name) == (earned.has(name) or (earlier.has(name) and not _rest.has(name)))
+    }
+
+    invariant every name, each in shares {
+      each.branch == name
+        and each.earned.units == cents_of(earned, name)
+        and each.earlier.units == (if _rest.has(name) { 0 } else { cents_of(earlier, name) })
+        and each.used == 0
+    }
+
     shares.get_or_insert(branch, Share { branch }).earlier = amount
   }
 
   for at, line in lines {
     invariant every branch: Text {
-      shares.has(branch) == (earned.has(branch) or lines[..at].any(each => each.branch == branch))
+      shares.has(branch)
+        == (earned.has(branch)
+          or earlier.has(branch)
+          or lines[..at].any(each => each.branch == branch))
     }
 
     invariant every branch, each in shares {
       each.branch == branch
         and each.earned.units == cents_of(earned, branch)
+        and each.earlier.units == cents_of(earlier, branch)
         and each.used.units == cents_returned(lines[..at], branch)
     }
 

@@ -42,6 +42,11 @@ pub spec fn own_spent_until(awards: [Award], branch: Str, day: Date) -> Int {
   })
 }
 
+// What all of the branches spent of their own earnings on the packs that are due by `day`.
+pub spec fn all_own_spent_until(awards: [Award], day: Date) -> Int {
+  awards.sum(award => if award.offer.return_by <= day { award.own * award.pack_cents() } else { 0 })
+}
+
 // What the pool paid for the packs that are due after `day`.
 pub spec fn pooled_after(awards: [Award], day: Date) -> Int {
   awards.sum(award => if award.offer.return_by > day {
@@ -56,6 +61,10 @@ pub spec fn cents_of(amounts: Map<Text, Money>, branch: Str) -> Int {
   if amounts.get(branch) is some(amount) { amount.units } else { 0 }
 }
 
+pub spec fn cents_in(amounts: Map<Text, Money>) -> Int {
+  amounts.values().sum(amount => amount.units)
+}
+
 // Returns an award for each offer, most urgent first. Each branch first spends what it `earned` on
 // its own packs, while the allowance lasts, since the earnings may add up to more than it. All
 // that's left of the allowance is then pooled, for any branch's packs.
@@ -64,21 +73,19 @@ pub fn share(allowance: Money, earned: Map<Text, Money>, offers: [Offer]) -> Lis
   claim spent(result) <= allowance.units
   claim every branch: Text { own_spent_by(result, branch) <= cents_of(earned, branch) }
 
-  // A pack stays behind only if it fits neither in what its branch has left of its earnings, nor in
-  // what's left of the whole allowance.
+  // A pack stays behind only if it doesn't fit in what's left of the whole allowance.
   claim every award in result {
-    if award.leaves_packs() {
-      spent_by(result, award.offer.branch) + award.pack_cents()
-          > cents_of(earned, award.offer.branch)
-        and spent(result) + award.pack_cents() > allowance.units
-    }
+    if award.leaves_packs() { spent(result) + award.pack_cents() > allowance.units }
   }
+
+  // Nor did it fit both in its branch's earnings and in the allowance, before anything was pooled.
+  claim had_turn_at_earnings(result, allowance, earned)
 
   // A pack overtakes a more urgent one that wanted the same money only by being cheaper.
   claim favors_urgent(result)
 
   // And then only if the more urgent one didn't fit when its turn came.
-  claim had_turn_at_earnings(result, earned) and had_turn_at_pool(result)
+  claim had_turn_at_pool(result)
 
   var awards = spend_earned(allowance, earned, in_order_of_urgency(offers))
   spend_pool(edit awards, allowance - awards.sum(award => award.offer.terms.pack_cost * award.own))
@@ -95,11 +102,19 @@ pub spec fn favors_urgent(awards: [Award]) -> Bool {
   }
 }
 
-pub spec fn had_turn_at_earnings(awards: [Award], earned: Map<Text, Money>) -> Bool {
+// The allowance can run out before a branch's earnings only if the earnings come to more than it.
+pub spec fn had_turn_at_earnings(
+  awards: [Award],
+  allowance: Money,
+  earned: Map<Text, Money>,
+) -> Bool {
   every award in awards {
     if award.leaves_packs() {
       own_spent_until(awards, award.offer.branch, award.offer.return_by) + award.pack_cents()
-        > cents_of(earned, award.offer.branch)
+          > cents_of(earned, award.offer.branch)
+        or (cents_in(earned) > allowance.units
+          and all_own_spent_until(awards, award.offer.return_by) + award.pack_cents()
+            > allowance.units)
     }
   }
 }
@@ -141,17 +156,10 @@ fn in_order_of_urgency(offers: [Offer]) -> List<Offer> {
 fn spend_earned(allowance: Money, earned: Map<Text, Money>, offers: [Offer]) -> List<Award> {
   proved require is_by_date(offers)
   claim result.map(award => award.offer) == offers
-  claim had_turn_at_earnings(result, earned)
+  claim had_turn_at_earnings(result, allowance, earned)
   claim every award in result { award.pooled == 0 }
   claim spent(result) <= allowance.units
   claim every branch: Text { own_spent_by(result, branch) <= cents_of(earned, branch) }
-  claim every award in result {
-    if award.leaves_packs() {
-      spent_by(result, award.offer.branch) + award.pack_cents()
-        > cents_of(earned, award.offer.branch)
-    }
-  }
-
   claim is_in_turn(result)
 
   var awards = List<Award>(), unspent = copy earned, left: Money = allowance
@@ -159,16 +167,19 @@ fn spend_earned(allowance: Money, earned: Map<Text, Money>, offers: [Offer]) -> 
     invariant awards.map(award => award.offer) == offers[..at]
     invariant every award in awards { award.pooled == 0 }
     invariant spent(awards) + left.units == allowance.units
+    invariant spent(awards) + cents_in(unspent) == cents_in(earned)
     invariant every branch: Text {
       spent_by(awards, branch) + cents_of(unspent, branch) == cents_of(earned, branch)
     }
 
     invariant every award in awards {
-      if award.leaves_packs() { award.pack_cents() > cents_of(unspent, award.offer.branch) }
+      if award.leaves_packs() {
+        award.pack_cents() > min(cents_of(unspent, award.offer.branch), left.units)
+      }
     }
 
     invariant is_in_turn(awards)
-    invariant had_turn_at_earnings(awards, earned)
+    invariant had_turn_at_earnings(awards, allowance, earned)
 
     edit budget = unspent.get_or_insert(offer.branch, 0)
     own = packs_within(min(budget, left), offer.packs, offer.terms.pack_cost)
@@ -176,6 +187,8 @@ fn spend_earned(allowance: Money, earned: Map<Text, Money>, offers: [Offer]) -> 
     left -= offer.terms.pack_cost * own
     awards.push(Award { offer, own })
     prove own_spent_until(awards, offer.branch, offer.return_by) == spent_by(awards, offer.branch)
+    prove all_own_spent_until(awards, offer.return_by) == spent(awards)
+    prove cents_of(unspent, offer.branch) <= cents_in(unspent)
   }
 
   awards
@@ -211,6 +224,10 @@ fn spend_pool(edit awards: List<Award>, pool: Money) {
     every day: Date {
       own_spent_until(awards, branch, day) == own_spent_until(old awards, branch, day)
     }
+  }
+
+  claim every day: Date {
+    all_own_spent_until(awards, day) == all_own_spent_until(old awards, day)
   }
 
   var unspent: Money = pool

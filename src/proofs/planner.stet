@@ -104,7 +104,7 @@ proof fn settlement_keeps_rules(
   prove every part in request.parts {
     every branch: Text {
       if part.supplier == supplier.name {
-        rules.outcome_of(request, supplier, part, branch, settled.transfers, settled.list.returns)
+        rules.outcome_of(request, supplier, part, branch, settled.transfers, settled.list)
           .keeps_rules()
       }
     }
@@ -132,12 +132,12 @@ proof fn shelf_keeps_rules(
 ) {
   require account.allowance_percent == supplier.allowance_percent
   require are_purchases_of(account.purchases, request.purchases, supplier.name)
+  require are_earlier_returns_of(account.earlier, request.earlier_returns, supplier.name)
   require identical(account.holdings.get(part.number), some(holding))
   require is_holding_of(holding, request, supplier, part)
   require settle(supplier.name, account) == settled
 
-  spec outcome =
-    rules.outcome_of(request, supplier, part, branch, settled.transfers, settled.list.returns)
+  spec outcome = rules.outcome_of(request, supplier, part, branch, settled.transfers, settled.list)
   claim outcome.keeps_rules()
 
   shelf = holding.shelf_of(branch)
@@ -232,7 +232,7 @@ proof fn return_is_harmless(
   if request.suppliers.first_where(each => each.name == list.supplier) is some(supplier) {
     prove keeps_rules(request, supplier, moves, list)
     if request.parts.first_where(each => rules.is_line_for(line, supplier, each)) is some(part) {
-      outcome = rules.outcome_of(request, supplier, part, line.branch, moves, list.returns)
+      outcome = rules.outcome_of(request, supplier, part, line.branch, moves, list)
       prove outcome.keeps_minimum() and outcome.has_true_dates()
       prove units_returned(list.returns, line.part, line.branch) > 0
       prove rules.excess_of(request, line.part, line.branch) > outcome.sent

@@ -131,7 +131,8 @@ proof fn urgent_packs_come_first(
 }
 
 // Whether the packs that a shelf has due by `day` either all go back, or don't fit in what's left
-// of the branch's earnings after its other packs that are due by then.
+// of the branch's earnings after its other packs that are due by then, or of the allowance after
+// all branches' own.
 spec fn had_its_turn(
   awards: [Award],
   offers: [Offer],
@@ -139,10 +140,13 @@ spec fn had_its_turn(
   branch: Str,
   day: Date,
   terms: Terms,
+  allowance: Money,
   earned: Map<Text, Money>,
 ) -> Bool {
   packs_awarded_by(awards, part, branch, day) == packs_offered_by(offers, part, branch, day)
     or spent_until(awards, branch, day) + terms.pack_cost.units > cents_of(earned, branch)
+    or (cents_in(earned) > allowance.units
+      and all_own_spent_until(awards, day) + terms.pack_cost.units > allowance.units)
 }
 
 proof fn earnings_go_to_urgent_packs(
@@ -152,12 +156,13 @@ proof fn earnings_go_to_urgent_packs(
   branch: Str,
   day: Date,
   terms: Terms,
+  allowance: Money,
   earned: Map<Text, Money>,
 ) {
   require is_permutation(awards.map(award => award.offer), offers)
-  require had_turn_at_earnings(awards, earned)
+  require had_turn_at_earnings(awards, allowance, earned)
   require every award in awards { award.offer.part != part or award.offer.terms == terms }
-  claim had_its_turn(awards, offers, part, branch, day, terms, earned)
+  claim had_its_turn(awards, offers, part, branch, day, terms, allowance, earned)
 
   prove packs_offered_by(offers, part, branch, day)
     == packs_offered_by(awards.map(award => award.offer), part, branch, day)
@@ -165,5 +170,62 @@ proof fn earnings_go_to_urgent_packs(
   if awards.first_where(award => is_due_by(award.offer, part, branch, day) and award.leaves_packs())
       is some(left) {
     prove own_spent_until(awards, branch, left.offer.return_by) <= spent_until(awards, branch, day)
+    prove all_own_spent_until(awards, left.offer.return_by) <= all_own_spent_until(awards, day)
+  }
+}
+
+// A plan doesn't show which packs went on their branch's earnings, but its shares put a limit on
+// it.
+proof fn own_packs_are_within_earnings(
+  awards: [Award],
+  unspent: Map<Text, Money>,
+  shares: [Share],
+  lines: [Return],
+  day: Date,
+) {
+  require every branch: Text { own_spent_by(awards, branch) <= cents_of(unspent, branch) }
+  require every branch: Text {
+    spent_until(awards, branch, day) == cents_due_by(lines, branch, day)
+  }
+
+  require every branch: Text {
+    cents_of(unspent, branch) == 0 or shares.any(each => each.branch == branch)
+  }
+
+  require every each in shares {
+    cents_of(unspent, each.branch) == max(each.earned.units - each.earlier.units, 0)
+      and each.used.units == cents_returned(lines, each.branch)
+  }
+
+  claim all_own_spent_until(awards, day) <= cents_within_earnings_by(shares, lines, day)
+  claim all_own_spent_until(awards, day) <= cents_within_earnings(shares)
+
+  prove every award in awards {
+    award.own == 0 or own_spent_by(awards, award.offer.branch) > 0
+  }
+
+  own_spending_adds_up(awards, shares, day)
+  prove every each in shares {
+    own_spent_until(awards, each.branch, day)
+      <= min(own_spent_by(awards, each.branch), spent_until(awards, each.branch, day))
+  }
+}
+
+proof fn own_spending_adds_up(awards: [Award], shares: [Share], day: Date) {
+  require every award in awards {
+    award.own == 0 or shares.any(each => each.branch == award.offer.branch)
+  }
+
+  claim all_own_spent_until(awards, day)
+    <= shares.sum(each => own_spent_until(awards, each.branch, day))
+
+  if awards.last() is some(last) {
+    rest = awards[..awards.size - 1]
+    own_spending_adds_up(rest, shares, day)
+    prove shares.sum(each => own_spent_until(awards, each.branch, day))
+      == shares.sum(each => own_spent_until(rest, each.branch, day))
+        + shares.sum(each => own_spent_until([last], each.branch, day))
+    prove all_own_spent_until([last], day)
+      <= shares.sum(each => own_spent_until([last], each.branch, day))
   }
 }
