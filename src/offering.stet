@@ -82,7 +82,6 @@ pub fn move_stock(holdings: Map<Text, Holding>) -> (List<Transfer>, List<Offer>)
   for part, holding in holdings {
     invariant every transfer in transfers { not _rest.has(transfer.part) }
     invariant every offer in offers { not _rest.has(offer.part) }
-    invariant every name, each in holdings { _rest.has(name) or is_matched(transfers, name, each) }
 
     moved = match_surplus(part, holding.shelves, holding.terms.pack_size)
     offered = offers_of(part, holding, moved)

@@ -178,6 +178,7 @@ fn spend_earned(allowance: Money, earned: Map<Text, Money>, offers: [Offer]) -> 
       }
     }
 
+    // Budgets only shrink, so only a cheaper pack can fit where an earlier one didn't.
     invariant is_in_turn(awards)
     invariant had_turn_at_earnings(awards, allowance, earned)
 

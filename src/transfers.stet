@@ -115,7 +115,6 @@ fn receiving_queue(shelves: Map<Text, Shelf>) -> List<Turn> {
 
   var minimums = List<Turn>(), demands = List<Turn>()
   for branch, shelf in shelves {
-    invariant every turn in minimums { shelves.has(turn.branch) }
     invariant every name, each in shelves {
       units_queued(minimums, name) + units_queued(demands, name)
         == if _rest.has(name) { 0 } else { max(-each.excess(), 0) }

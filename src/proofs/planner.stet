@@ -147,13 +147,13 @@ proof fn shelf_keeps_rules(
     prove outcome.sent == 0 and outcome.eligible_packs() == 0
   } else if not holding.terms.brings_credit() {
     prove packs_returned(settled.list.returns, part.number, branch) == 0
-    prove units_returned(settled.list.returns, part.number, branch) == 0
   } else {
     prove outcome.eligible_packs() == shelf.packs_after(part.pack_size, outcome.sent)
     prove every day: Date {
       outcome.packs_due_by(day) == shelf.packs_due_by(part.pack_size, outcome.sent, day)
     }
 
+    // Each rule follows from `settle`'s claims.
     prove outcome.keeps_minimum()
     prove outcome.keeps_window()
     prove outcome.has_true_dates()
@@ -236,6 +236,9 @@ proof fn return_is_harmless(
       prove outcome.keeps_minimum() and outcome.has_true_dates()
       prove units_returned(list.returns, line.part, line.branch) > 0
       prove rules.excess_of(request, line.part, line.branch) > outcome.sent
+
+      // A branch with a surplus has a row of stock, and that row names a listed branch.
+      prove any row in request.stock { row.branch == line.branch }
       prove rows.has_branch(request, line.branch)
       prove packs_returned_by(list.returns, line.part, line.branch, line.return_by) > 0
       prove outcome.packs_due_by(line.return_by) > 0
