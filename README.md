@@ -3,8 +3,8 @@
 Shares suppliers' limited allowances for returning unsold car parts among a distributor's branches. It's a library, with a small command that drives it.
 
 1. **Transfers.** Each branch keeps its minimum stock plus what it expects to sell. Its surplus goes first to branches that are short.
-2. **Earned allowance.** A branch earns the supplier's percentage of what it bought. It spends that on whole packs of its remaining surplus, starting with those whose return window closes soonest. A part that costs 0.00 or has a 100% fee never goes back.
-3. **The pool.** What no branch can use by itself is pooled, and spent on any branch's packs in the same order.
+2. **Earned allowance.** A branch earns the supplier's percentage of what it bought. It spends that, less what it has already returned in the period, on whole packs of its remaining surplus, starting with those whose return window closes soonest. All branches' packs are taken together, and each has to fit in what's left of the allowance too. A part that costs 0.00 or has a 100% fee never goes back.
+3. **The pool.** What then remains of the allowance is pooled, and spent on any branch's packs in the same order.
 4. **Credit.** A branch is credited with the cost of its returns, less the restocking fee.
 
 NOTES.md has the finer rules, and the open questions.
@@ -43,6 +43,31 @@ For a transfer, pick the oldest units on the shelf. Then for a return, pick the 
 
 It exits with 1 if the request is wrong, 2 if the command line is wrong or the file can't be read, and 3 if the output was lost.
 
+## A second plan in a period
+A plan knows only what its request says, so tell it what has already gone back. Otherwise it spends the allowance again.
+
+1. Keep all of the period's `purchases`, and add any new ones.
+2. Bring `today`, `stock` and `demand` up to date.
+3. Add a row to `earlier_returns` for what each branch has sent back to each supplier. The amount is the cost before the fee, which is the branch's `Used` in the earlier plan, and not its credit. Keep these rows for every later plan in the period.
+
+examples/april.json follows the plan above. Leeds has since bought 800.00 more, and the request has:
+
+    "earlier_returns": [
+      {"branch": "Leeds", "supplier": "Acme", "amount": 150.00},
+      {"branch": "York", "supplier": "Acme", "amount": 140.00}
+    ]
+
+Its plan's section for Acme is below. The allowance and `Earned` are the whole period's, while `Used` and the credits count this plan alone. With `--json`, every list and share has `earlier`, which is 0.00 if there's none.
+
+    Returns to Acme: 50.00 of the 370.00 allowed, after 290.00 earlier
+      Branch  Part        Return by   Packs  Units   Cost   Fee  Credit
+      Leeds   brake-disc  2027-09-01      1      2  50.00  7.50   42.50
+
+      Branch  Earned  Earlier   Used
+      Hull    100.00     0.00   0.00
+      Leeds   190.00   150.00  50.00
+      York     80.00   140.00   0.00
+
 ## The request
 A request is a JSON object, as in examples/march.json. Fields in brackets may be left out.
 
@@ -53,6 +78,7 @@ A request is a JSON object, as in examples/march.json. Fields in brackets may be
 | `suppliers` | `name`, `allowance_percent`, `return_window_days`, [`restocking_fee_percent`, or 0] |
 | `parts` | `number`, `supplier`, `unit_cost`, `pack_size`, and to replace the supplier's, [`return_window_days`] and [`restocking_fee_percent`] |
 | `purchases` | `branch`, `supplier`, and the `amount` bought in the period that the allowance covers |
+| [`earlier_returns`, or none] | `branch`, `supplier`, and the `amount` already returned in that period, at cost before any fee |
 | `stock` | `branch`, `part`, `units`, and the day that they were `received` |
 | `demand` | `branch`, `part`, [`expected_sales`, or 0], [`minimum`, or 0] |
 
@@ -67,24 +93,25 @@ Add it to your project with `stet add DIR scope/parts_return`, where DIR is this
 These are proved of `make_plan`, for every request, in terms of the request's own rows. src/rules.stet states the rules, and src/rows.stet says what the rows mean.
 
 - **Refusals.** A `Request` is refused just when it has an unknown or repeated name, a repeated row of demand, a date that NOTES.md rules out, or a total that's too large.
-- **Allowances.** Each supplier has one return list, which never costs more than its percentage of the purchases. That's for one plan, and earlier returns aren't counted. The list's `allowance` and `used` are right, and so is what each branch earned and used.
+- **Allowances.** Each supplier has one return list, which never costs more than what the request's earlier returns have left of its percentage of the purchases. If they've left nothing, the list has no lines. The list's `allowance`, `earlier` and `used` are right, and so is what each branch earned, returned earlier and used.
 - **Packs.** A line is for whole packs of one of that supplier's parts, from a listed branch. Its credit is its cost less the fee, to the cent. No line is for a part that costs 0.00 or has a 100% fee, and such a part has no eligible packs.
 - **Minimums.** Transfers and returns together never take a branch below its minimum plus its expected sales.
 - **Transfers.** A transfer moves a listed part from one listed branch to another. No branch is sent more than it's short of, and none is left short while another has a surplus. No part goes back while a branch is still short of it.
 - **Windows.** A branch returns only units that are inside their window, and that it hasn't sent away. It returns its oldest packs, each under the last day of its oldest unit, and that day is never before today.
-- **Earned allowance.** An eligible pack stays behind only if it fits neither in what its branch has left of its earnings, nor in what's left of the whole allowance.
-- **Urgency.** If an eligible pack stays behind, its branch didn't earn enough for both it and the branch's returns that are at least as urgent. A less urgent pack that costs as much or more then goes back only from another branch, within what that branch earned.
+- **Earned allowance.** An eligible pack stays behind only if it doesn't fit in what's left of the whole allowance. Nor does it fit in what its branch has left of its earnings, unless it was crowded out. That means that some branch had already returned more than it earned, and that the plan's returns leave no room for the pack even if each branch's are counted only up to its remaining earnings.
+- **Urgency.** If an eligible pack stays behind, its branch hadn't enough earnings left for both it and the branch's returns that are at least as urgent, or else it was crowded out by returns that are at least as urgent. A less urgent pack that costs as much or more then goes back only from another branch, within that branch's remaining earnings.
 - **Credits.** Each branch has one credit, which is the total of its lines on all of the lists.
 
-A plan doesn't show which packs the pool paid for, so one more rule is proved only of the sharing step (src/sharing.stet): if a pack stays behind, all that the pool spent on less urgent packs comes to less than that pack's cost.
+A plan doesn't show which packs the pool paid for, so two more rules are proved only of the sharing step (src/sharing.stet). If a pack stays behind, it didn't fit both in its branch's remaining earnings and in the remaining allowance before anything was pooled. And all that the pool spent on less urgent packs comes to less than that pack's cost.
 
 **Where the proofs stop.** They begin at a `Request` and end at a `Plan`, and cover only calls that return. That the library never crashes isn't proved: arithmetic is checked for overflow as it runs, and a request whose totals could overflow is refused.
 
 **Only tested:**
 - which branches send and receive first, including that minimums are restored before demand is met
+- that prices, fees and earlier returns make no difference to the transfers
 - the order among packs that have the same date
 - the order of a plan's lists, and that the order of a request's rows makes no difference
 - which row and reason a refusal names
 - the command: reading JSON, which is where unknown fields, blank names and numbers out of range are refused, and all that's printed
 
-src/model.tests checks random requests against the rules, and against a model that moves one unit at a time and has its own calendar. It checks which branches send and receive first, too. The requests' windows cross the ends of months and years, and leap days. It also looks for crashes with numbers that nearly fill 64 bits. test/large.py carries out the built program's plan for 200,000 rows of stock, and checks its transfers, dates, fees, shares and credits. test/caller.sh adds the library to another project, and calls it from there.
+src/model.tests checks random requests against the rules, and against a model that moves one unit at a time and has its own calendar. It checks which branches send and receive first, too, and that several plans in a period stay within one allowance. The requests' windows cross the ends of months and years, and leap days. It also looks for crashes with numbers that nearly fill 64 bits. test/large.py carries out the built program's plan for 200,000 rows of stock, and checks its transfers, dates, fees, shares and credits. test/caller.sh adds the library to another project, and calls it from there.

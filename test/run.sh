@@ -26,6 +26,9 @@ cd "$scratch"
 expect_exit 0 "$PROGRAM" "$examples/march.json"
 diff "$examples/march.txt" out
 
+expect_exit 0 "$PROGRAM" "$examples/april.json"
+diff "$examples/april.txt" out
+
 expect_exit 0 "$PROGRAM" --json "$examples/march.json"
 expect_text out '"credit": 127.50'
 
