@@ -1,17 +1,20 @@
 # Notes
 
 ## Open questions
-- **Should SPEC.md's last guarantee mention earlier returns?** It says that a branch's earnings pass to others only when none of its packs fits in them. Once another branch has returned more than it earned, a pack can fit in them and still not in what's left of the allowance. We follow rule 4 below, which the owner gave later, and leave SPEC.md as it was written.
+None.
 
 ## Rules that must always hold
 1. A plan never takes the period's returns to a supplier above its allowance. If they're already there or above, nothing goes back.
 2. Parts only go back in whole packs, and only inside their return window.
 3. No transfer or return takes my branch below its minimum stock.
-4. The pool gets my branch's remaining earnings only when none of my remaining eligible packs fits both in them and in what's left of the allowance.
+4. The pool gets my branch's remaining earnings only when none of my remaining eligible packs fits both in them and in what's left of the allowance. This is what SPEC.md's last guarantee means once there are earlier returns.
 5. Nothing goes back to a supplier while another branch is short of it.
 6. The packs that are closest to becoming unreturnable get my branch's earnings first, and then the pool.
 7. My branch is credited with what its returns cost, less the restocking fee, to the cent.
 8. Nothing that costs 0.00 or has a 100% fee goes back.
+9. In an outlook, every surplus unit is accounted for just once: it's sent, returned or on one leftover line. Nothing that my branch needs is called left over.
+10. If stock and demand stay as a plan leaves them, the packs that are eligible on the day of the next plan are as many as were called waiting, for each branch and part.
+11. Giving `next_plan` never changes a transfer, a return or a credit.
 
 ## Other rules
 - Demand comes on top of the minimum: a branch keeps its minimum plus what it expects to sell.
@@ -35,3 +38,6 @@
 - A branch with a row of earlier returns has a share on that supplier's list, even if the row is for 0.00. The tables show earlier returns only for a supplier whose total is above zero.
 - Rows of purchases, of earlier returns and of stock are added up, and the order of rows never changes a plan. Names are compared exactly.
 - A whole request is refused for an unknown field or name, a blank name, a repeated branch, supplier, part or row of demand, a negative number, a pack size of 0, a percentage over 100, stock that's received after `today`, a window that ends after the year 9999, or a total of units or cents that doesn't fit in 64 bits. Purchases and earlier returns each have a total of their own.
+- A request with a `next_plan` is also refused if that isn't after `today`, or if all of its stock at cost doesn't fit in 64 bits of cents. That counts stock that's needed, expired or brings no credit. Any other fault is named before these two.
+- A branch keeps its oldest units, so its leftover is its newest. Leftover packs are counted off from the newest unit, while a return list's are still made from the oldest.
+- The tables spell a leftover's reason as the JSON does, as in `no_credit`.
