@@ -22,7 +22,8 @@ pub data Account {
 // One part, and each branch's shelf of it.
 pub data Holding { terms: Terms, shelves: Map<Text, Shelf> = Map() }
 
-// Why a request was refused. `row` is a position in the request's `list`, counted from 0.
+// Why a request was refused. `row` is a position in the request's `list`, counted from 0. If the
+// fault is in a field that isn't a list, `list` names that field and `row` is 0.
 pub data Refusal { list: Text, row: Size, reason: Reason }
 
 pub type Reason =
@@ -33,6 +34,7 @@ pub type Reason =
   | not_yet_received
   | window_too_long
   | too_large
+  | not_after_today
 
 pub Refusal is Shown {
   fn text(self) -> Text {
@@ -44,6 +46,7 @@ pub Refusal is Shown {
       :not_yet_received => "it was received after today"
       :window_too_long => "its return window ends after the year 9999"
       :too_large => "this makes a total too large to count"
+      :not_after_today => return "{@list}: it must be after today"
     }
 
     "{@list}[{@row}]: {why}"
@@ -160,8 +163,25 @@ pub fn gather(request: Request) -> Map<Text, Account> fails Refusal {
   books.read_earlier_returns(request)
   books.read_demand(request)
   books.read_stock(request)
+  check_next_plan(request)
   proof accounts_are_complete(books, request)
   books.accounts
+}
+
+// Every cost in an outlook is at most that of all the stock, so if that fits, none overflows.
+fn check_next_plan(request: Request) {
+  next_plan = request.next_plan else return
+  if next_plan <= request.today {
+    fail Refusal { list: "next_plan", row: 0, reason: :not_after_today }
+  }
+
+  unit_costs = Map.of(request.parts, part => (part.number, part.unit_cost))
+  var all_cents: Count = 0
+  for row, stock in request.stock {
+    count_cost(edit all_cents, stock.units, unit_costs[stock.part]) catch reason {
+      fail Refusal { list: "stock", row, reason }
+    }
+  }
 }
 
 // The rows that have been read so far.
@@ -464,4 +484,8 @@ fn Books.source_of(self, branch: Str, part: Str) -> Source {
 
 fn count(edit total: Count, more: Count) {
   total = total.checked_add(more) else fail Reason.too_large
+}
+
+fn count_cost(edit total: Count, units: Count, unit_cost: Money) {
+  count(edit total, unit_cost.units.checked_mul(units) else fail Reason.too_large)
 }

@@ -129,3 +129,27 @@ test "earlier returns aren't added to the total of the purchases" {
     r.earlier_returns = [returned(most)]
   }) == "accepted"
 }
+
+test "the next plan has to be after today" {
+  expect refusal_after(r => r.next_plan = march(each(19, 20)))
+    == "next_plan: it must be after today"
+  expect refusal_after(r => r.next_plan = march(21)) == "accepted"
+}
+
+// Each row of stock is a number of belts, which cost 0.07 each.
+fn refusal_of_stock(rows: [Count], next_plan: Date?) -> Text {
+  refusal_after(r => {
+    r.parts[0].unit_cost = 0.07
+    r.stock = rows.map(units => held(units, 1))
+    r.next_plan = next_plan
+  })
+}
+
+test "with a next plan, and only then, all of the stock's cost has to fit in 64 bits" {
+  most = Int.max_value() / 7  // Nothing remains, so these fill 64 bits exactly.
+  too_large = "this makes a total too large to count"
+  expect refusal_of_stock([most - 1, 1], march(21)) == "accepted"
+  expect refusal_of_stock([most, 1], march(21)) == "stock[1]: {too_large}"
+  expect refusal_of_stock([most + 1], march(21)) == "stock[0]: {too_large}"
+  expect refusal_of_stock([most + 1], none) == "accepted"
+}

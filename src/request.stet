@@ -15,6 +15,7 @@ pub data Request {
   earlier_returns: List<EarlierReturn> = [],
   stock: List<Stock>,
   demand: List<Demand>,
+  next_plan: Date? = none,  // the day when we'll next plan, which asks for an outlook
 }
 
 pub Request is Json

@@ -116,6 +116,7 @@ pub spec fn is_acceptable(request: Request) -> Bool {
     and are_valid_earlier_returns(request, request.earlier_returns)
     and is_valid_demand(request, request.demand)
     and is_valid_stock(request, request.stock)
+    and has_valid_next_plan(request)
 }
 
 pub spec fn are_valid_branches(branches: [Text]) -> Bool {
@@ -175,6 +176,19 @@ pub spec fn is_valid_delivery(request: Request, row: Stock) -> Bool {
         and ends_by_9999(row, window_of(supplier, part))
     }
   }
+}
+
+pub spec fn has_valid_next_plan(request: Request) -> Bool {
+  next_plan = request.next_plan else return true
+  next_plan > request.today and cents_in_stock(request.parts, request.stock) <= Int.max_value()
+}
+
+pub spec fn cents_in_stock(parts: [Part], stock: [Stock]) -> Int {
+  stock.sum(row => row.units * unit_cents_of(parts, row.part))
+}
+
+pub spec fn unit_cents_of(parts: [Part], number: Str) -> Int {
+  parts.sum(part => if part.number == number { part.unit_cost.units } else { 0 })
 }
 
 pub spec fn ends_by_9999(row: Stock, window: Int) -> Bool {

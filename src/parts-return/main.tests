@@ -28,6 +28,10 @@ fn after_returns(returns: [(Str, Str)]) -> Text {
   example.replace(`"stock":`, "\"earlier_returns\": [{rows.join(", ")}], \"stock\":")
 }
 
+fn with_next_plan(day: Str) -> Text {
+  example.replace(`"branches":`, "\"next_plan\": \"{day}\", \"branches\":")
+}
+
 test "a request is read from a file or from standard input" with scenarios {
   with_tool(() => {
     expect run_command("march.json") == CommandResult { stdout: example_report }
@@ -124,6 +128,13 @@ test "a mistake in an earlier return is named" with scenarios {
       == refused(`"earlier_returns[1].amount": must be at least 0`)
     expect run_command("", input: after_returns([(" ", "1")]))
       == refused(`"earlier_returns[0].branch": can't be blank`)
+  })
+}
+
+test "a next plan that isn't after today is named" with scenarios {
+  with_tool(() => {
+    expect run_command("", input: with_next_plan("2027-03-20"))
+      == refused("next_plan: it must be after today")
   })
 }
 
