@@ -26,6 +26,8 @@ pub type ReturnList = answer.ReturnList
 pub type Share = answer.Share
 pub type Return = answer.Return
 pub type Credit = answer.Credit
+pub type Outlook = answer.Outlook
+pub type Shortage = answer.Shortage
 pub type Refusal = accounts.Refusal
 pub type Reason = accounts.Reason
 
@@ -38,7 +40,8 @@ pub type Percent = amounts.Percent
 pub type TenThousandths = amounts.TenThousandths
 
 // Returns the transfers, each supplier's return list and each branch's credit, or fails with the
-// row that's at fault. It uses no files and no clock.
+// row that's at fault. If the request has a `next_plan`, the plan has an outlook too. It uses
+// no files and no clock.
 pub fn make_plan(request: Request) -> Plan fails Refusal uses nothing {
   // What's claimed of the planner holds for callers too.
   claim same as planner.make_plan

@@ -8,6 +8,7 @@ pub data Plan {
   transfers: List<Transfer>,       // by sender, then receiver, then part
   return_lists: List<ReturnList>,  // for every supplier, by name
   credits: List<Credit>,           // for every branch, by name
+  outlook: Outlook? = none,        // if the request has a `next_plan`
 }
 
 pub Plan is Json
@@ -44,3 +45,18 @@ pub data Return {
 
 // The totals of a branch's returns to all suppliers.
 pub data Credit { branch: Text, cost: Money = 0, fee: Money = 0, credit: Money = 0 }
+
+// How the shelves will stand once the plan is carried out.
+pub data Outlook {
+  next_plan: Date,
+  shortages: List<Shortage>,  // by supplier, then branch, then part
+}
+
+// What a branch still lacks of its minimum plus its expected sales, after the transfers.
+pub data Shortage {
+  supplier: Text,
+  branch: Text,
+  part: Text,
+  units: Count,
+  below_minimum: Count,  // those of the units that it needs just to reach its minimum
+}

@@ -5,6 +5,7 @@ import ./accounts {
   is_holding_of,
 }
 import ./offering { is_matched }
+import ./outlook { outlook_of }
 import ./plan { Credit, Plan, Return, ReturnList, Transfer }
 import ./request { Part, Request, Supplier }
 import ./rows
@@ -90,7 +91,12 @@ pub fn make_plan(request: Request) -> Plan fails Refusal uses nothing {
 
   return_lists.sort_by(list => list.supplier[..])
   credits = credits_of(request.branches, return_lists)
-  Plan { today: request.today, transfers, return_lists, credits }
+  var plan = Plan { today: request.today, transfers, return_lists, credits }
+  if request.next_plan is some(day) {
+    plan.outlook = outlook_of(plan, request.parts, accounts, day)
+  }
+
+  plan
 }
 
 fn credits_of(branches: [Text], lists: [ReturnList]) -> List<Credit> {
