@@ -27,6 +27,8 @@ pub type Share = answer.Share
 pub type Return = answer.Return
 pub type Credit = answer.Credit
 pub type Outlook = answer.Outlook
+pub type Leftover = answer.Leftover
+pub type LeftoverReason = answer.LeftoverReason
 pub type Shortage = answer.Shortage
 pub type Refusal = accounts.Refusal
 pub type Reason = accounts.Reason

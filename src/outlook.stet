@@ -1,13 +1,17 @@
 // Works out what a plan leaves on the shelves, and what they still lack.
 import time { Date }
 import ./accounts { Account }
-import ./amounts { Count }
-import ./plan { Outlook, Plan, Shortage }
+import ./amounts { Count, PackSize }
+import ./plan { Leftover, LeftoverReason, Outlook, Plan, Shortage }
 import ./request { Part }
+import ./sharing { Terms }
 import ./shelves { Shelf }
 
 // The units of one part that a plan moves at one branch.
-data Movement { received: Count = 0 }
+data Movement { sent: Count = 0, received: Count = 0, returned: Count = 0 }
+
+// The part of a shelf's leftover that has one reason. It may have no units.
+data Pile { reason: LeftoverReason, units: Count, return_by: Date? = none }
 
 // `accounts` has the shelves as they are before the plan is carried out.
 pub fn outlook_of(
@@ -17,26 +21,77 @@ pub fn outlook_of(
   next_plan: Date,
 ) -> Outlook {
   movements = movements_of(plan)
-  var shortages = List<Shortage>()
+  var leftovers = List<Leftover>(), shortages = List<Shortage>()
   for part in parts {
-    for branch, shelf in accounts[part.supplier].holdings[part.number].shelves {
+    holding = accounts[part.supplier].holdings[part.number]
+    for branch, shelf in holding.shelves {
       moved = movements.get((part.number, branch)) else Movement {}
+      leftovers.append(lines_of(part, branch, piles_of(shelf, holding.terms, moved, next_plan)))
       if shortage_of(part, branch, shelf, moved) is some(line) { shortages.push(line) }
     }
   }
 
+  // A reason's lines either all have a date or all have none, so any day can stand in for none.
+  leftovers.sort_by(
+    line => (
+      line.supplier[..],
+      Int(line.reason),
+      line.return_by else next_plan,
+      line.branch[..],
+      line.part[..],
+    )
+  )
   shortages.sort_by(line => (line.supplier[..], line.branch[..], line.part[..]))
-  Outlook { next_plan, shortages }
+  Outlook { next_plan, leftovers, shortages }
 }
 
 // Returns the movements by part and branch.
 fn movements_of(plan: Plan) -> Map<(Text, Text), Movement> {
   var movements = Map<(Text, Text), Movement>()
   for move in plan.transfers {
+    movements.get_or_insert((move.part, move.from), Movement {}).sent += move.units
     movements.get_or_insert((move.part, move.to), Movement {}).received += move.units
   }
 
+  for list in plan.return_lists {
+    for line in list.returns {
+      movements.get_or_insert((line.part, line.branch), Movement {}).returned += line.units
+    }
+  }
+
   movements
+}
+
+// Transfers and returns both take older units first, so what's left over inside the window is the
+// newest of the shelf as it was. Packs are counted off from that end.
+fn piles_of(shelf: Shelf, terms: Terms, moved: Movement, next_plan: Date) -> List<Pile> {
+  left = shelf.surplus() - moved.sent - moved.returned
+  if not terms.brings_credit() { return [Pile { reason: :no_credit, units: left }] }
+
+  // A transfer only reaches the lots once no expired units remain, and then `left` is the smaller.
+  open = min(left, shelf.in_window() - moved.returned)
+  packed = in_whole_packs(open, terms.pack_size)
+  waiting = in_whole_packs(min(open, shelf.in_window_on(next_plan)), terms.pack_size)
+  [
+    Pile { reason: :waiting, units: waiting, return_by: shelf.last_day_of_newest(waiting) },
+    Pile { reason: :lapsing, units: packed - waiting, return_by: shelf.last_day_of_newest(packed) },
+    Pile { reason: :loose, units: open - packed },
+    Pile { reason: :expired, units: left - open },
+  ]
+}
+
+fn in_whole_packs(units: Count, pack_size: PackSize) -> Count { units / pack_size * pack_size }
+
+fn lines_of(part: Part, branch: Str, piles: [Pile]) -> List<Leftover> {
+  piles.filter(pile => pile.units > 0).map(pile => Leftover {
+    supplier: part.supplier,
+    reason: pile.reason,
+    branch,
+    part: part.number,
+    return_by: pile.return_by,
+    units: pile.units,
+    cost: part.unit_cost * pile.units,
+  })
 }
 
 fn shortage_of(part: Part, branch: Str, shelf: Shelf, moved: Movement) -> Shortage? {

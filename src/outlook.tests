@@ -1,6 +1,6 @@
-import ./amounts { PackSize }
+import ./amounts { Money }
 import ./planner { make_plan }
-import ./request { Demand, Request, Stock, Supplier }
+import ./request { Demand, Purchase, Request, Stock, Supplier }
 
 fn day(text: Str) -> Date { Date.parse(text) else panic("that's a date") }
 
@@ -46,6 +46,7 @@ test "a shortage is what a branch still lacks after the transfers" {
   request.want("Leeds", minimum: 1, expected_sales: 1)
   request.want("Hull", minimum: 4, expected_sales: 2)
   expect outlook_for(request).shortages == [short("Hull", 3, 1), short("Leeds", 2, 1)]
+  expect outlook_for(request).leftovers == []
 }
 
 test "a branch that's sent more than its minimum can still be short of its demand" {
@@ -56,4 +57,67 @@ test "a branch that's sent more than its minimum can still be short of its deman
 
 test "a part that no branch holds is short too" {
   expect outlook_for(york_holds([], minimum: 2)).shortages == [short("York", 2, 2)]
+}
+
+fn left(reason: LeftoverReason, units: Count, cost: Money, by: Str? = none) -> Leftover {
+  return_by = by.map(text => day(text))
+  Leftover { supplier: "Acme", reason, branch: "York", part: "filter", return_by, units, cost }
+}
+
+test "a branch keeps its oldest units, so they don't lapse" {
+  request = york_holds([(1, "2027-03-25"), (1, "2027-09-01")], minimum: 1)
+  expect outlook_for(request).leftovers == [left(:waiting, 1, 10, by: "2027-09-01")]
+}
+
+fn four_deliveries() -> Request {
+  lots: List<(Count, Str)> = [
+    (5, "2027-03-01"),
+    (3, "2027-03-25"),
+    (2, "2027-04-01"),
+    (6, "2027-09-01"),
+  ]
+  york_holds(lots, pack_size: 4, minimum: 2)
+}
+
+test "packs are counted off from the newest unit, and dated by their oldest" {
+  expect outlook_for(four_deliveries()).leftovers == [
+    left(:lapsing, 4, 40, by: "2027-04-01"),
+    left(:waiting, 4, 40, by: "2027-09-01"),
+    left(:loose, 3, 30),
+    left(:expired, 3, 30),
+  ]
+}
+
+test "what's returned isn't left over, and keeps its date on the return list" {
+  var request = four_deliveries()
+  request.purchases = [Purchase { branch: "York", supplier: "Acme", amount: 800 }]
+  expect make_plan(request).return_lists[0].returns.map(line => (line.packs, line.return_by))
+    == [(1, day("2027-03-25"))]
+  expect outlook_for(request).leftovers
+    == [left(:waiting, 4, 40, by: "2027-09-01"), left(:loose, 3, 30), left(:expired, 3, 30)]
+}
+
+test "what's sent is left over at neither branch" {
+  var request = four_deliveries()
+  request.want("Hull", expected_sales: 7)
+  outlook = outlook_for(request)
+  expect make_plan(request).transfers.map(move => (move.to, move.units)) == [("Hull", 7)]
+  expect outlook.leftovers == [left(:waiting, 4, 40, by: "2027-09-01"), left(:loose, 3, 30)]
+  expect outlook.shortages == []
+}
+
+test "a part that brings no credit has one line, whatever its age" {
+  var request = four_deliveries()
+  request.parts[0].restocking_fee_percent = 100
+  expect outlook_for(request).leftovers == [left(:no_credit, 14, 140)]
+
+  request = four_deliveries()
+  request.parts[0].unit_cost = 0
+  expect outlook_for(request).leftovers == [left(:no_credit, 14, 0)]
+}
+
+test "a line has the earliest last day of its packs, which may be today or the next plan's" {
+  request = york_holds([(1, "2027-03-20"), (1, "2027-04-19"), (1, "2027-04-20"), (1, "2027-09-01")])
+  expect outlook_for(request).leftovers
+    == [left(:lapsing, 2, 20, by: "2027-03-20"), left(:waiting, 2, 20, by: "2027-04-20")]
 }

@@ -49,8 +49,28 @@ pub data Credit { branch: Text, cost: Money = 0, fee: Money = 0, credit: Money =
 // How the shelves will stand once the plan is carried out.
 pub data Outlook {
   next_plan: Date,
+  leftovers: List<Leftover>,  // by supplier, then reason, date, branch and part
   shortages: List<Shortage>,  // by supplier, then branch, then part
 }
+
+// Surplus that's neither sent nor returned. A branch keeps its oldest units, so this is its newest.
+pub data Leftover {
+  supplier: Text,
+  reason: LeftoverReason,
+  branch: Text,
+  part: Text,
+  return_by: Date? = none,  // the earliest last day of the line's packs, if it has any
+  units: Count,
+  cost: Money,  // before any fee
+}
+
+// An outlook lists them in this order.
+pub type LeftoverReason =
+  | lapsing    // in a pack whose last day is before the next plan
+  | waiting    // in a pack that can still go back on the day of the next plan
+  | loose      // inside its window, but in no pack
+  | expired    // its window has closed
+  | no_credit  // the part costs nothing or has a 100% fee, whatever its age
 
 // What a branch still lacks of its minimum plus its expected sales, after the transfers.
 pub data Shortage {

@@ -75,7 +75,24 @@ pub fn Shelf.add(edit self, units: Count, return_by: Date, today: Date) {
   }
 }
 
-fn Shelf.in_window(self) -> Count { @lots.sum(lot => lot.units) }
+pub fn Shelf.in_window(self) -> Count { @lots.sum(lot => lot.units) }
+
+// The units that will still be inside their window on a later day.
+pub fn Shelf.in_window_on(self, day: Date) -> Count {
+  @lots.sum(lot => if lot.return_by >= day { lot.units } else { 0 })
+}
+
+// The last day on which the shelf's newest `units` can all go back, if that many are inside
+// their window.
+pub fn Shelf.last_day_of_newest(self, units: Count) -> Date? {
+  var counted = 0
+  for lot in reverse @lots {
+    counted += lot.units
+    if counted >= units { return lot.return_by }
+  }
+
+  none
+}
 
 fn Shelf.on_hand(self) -> Count { @expired + @in_window() }
 
