@@ -29,6 +29,7 @@ pub type Credit = answer.Credit
 pub type Outlook = answer.Outlook
 pub type Leftover = answer.Leftover
 pub type LeftoverReason = answer.LeftoverReason
+pub type LeftoverTotal = answer.LeftoverTotal
 pub type Shortage = answer.Shortage
 pub type Refusal = accounts.Refusal
 pub type Reason = accounts.Reason

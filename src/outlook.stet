@@ -2,7 +2,7 @@
 import time { Date }
 import ./accounts { Account }
 import ./amounts { Count, PackSize }
-import ./plan { Leftover, LeftoverReason, Outlook, Plan, Shortage }
+import ./plan { Leftover, LeftoverReason, LeftoverTotal, Outlook, Plan, Shortage }
 import ./request { Part }
 import ./sharing { Terms }
 import ./shelves { Shelf }
@@ -42,7 +42,8 @@ pub fn outlook_of(
     )
   )
   shortages.sort_by(line => (line.supplier[..], line.branch[..], line.part[..]))
-  Outlook { next_plan, leftovers, shortages }
+  totals = totals_of(accounts.keys(), leftovers)
+  Outlook { next_plan, leftovers, totals, shortages }
 }
 
 // Returns the movements by part and branch.
@@ -92,6 +93,22 @@ fn lines_of(part: Part, branch: Str, piles: [Pile]) -> List<Leftover> {
     units: pile.units,
     cost: part.unit_cost * pile.units,
   })
+}
+
+fn totals_of(suppliers: [Text], lines: [Leftover]) -> List<LeftoverTotal> {
+  var totals = Map.of(suppliers.sorted(), supplier => (supplier, LeftoverTotal { supplier }))
+  for line in lines {
+    edit total = totals[line.supplier]
+    match line.reason {
+      :lapsing => total.lapsing += line.cost
+      :waiting => total.waiting += line.cost
+      :loose => total.loose += line.cost
+      :expired => total.expired += line.cost
+      :no_credit => total.no_credit += line.cost
+    }
+  }
+
+  totals.values()
 }
 
 fn shortage_of(part: Part, branch: Str, shelf: Shelf, moved: Movement) -> Shortage? {

@@ -121,3 +121,22 @@ test "a line has the earliest last day of its packs, which may be today or the n
   expect outlook_for(request).leftovers
     == [left(:lapsing, 2, 20, by: "2027-03-20"), left(:waiting, 2, 20, by: "2027-04-20")]
 }
+
+test "every supplier has a row of totals, by name" {
+  var request = four_deliveries()
+  request.suppliers.push(Supplier { name: "Able", allowance_percent: 5, return_window_days: 365 })
+  expect outlook_for(request).totals == [
+    LeftoverTotal { supplier: "Able" },
+    LeftoverTotal { supplier: "Acme", lapsing: 40, waiting: 40, loose: 30, expired: 30 },
+  ]
+}
+
+test "the dearest stock that's accepted is totaled without overflow" {
+  most = Int.max_value()
+  var request = york_holds([(most - 1, "2027-09-01"), (1, "2027-09-01")])
+  request.stock[1].branch = "Hull"
+  request.parts[0].unit_cost = 0.01
+  request.parts[0].restocking_fee_percent = 100
+  expect outlook_for(request).totals
+    == [LeftoverTotal { supplier: "Acme", no_credit: Money.units(most) }]
+}

@@ -49,8 +49,9 @@ pub data Credit { branch: Text, cost: Money = 0, fee: Money = 0, credit: Money =
 // How the shelves will stand once the plan is carried out.
 pub data Outlook {
   next_plan: Date,
-  leftovers: List<Leftover>,  // by supplier, then reason, date, branch and part
-  shortages: List<Shortage>,  // by supplier, then branch, then part
+  leftovers: List<Leftover>,    // by supplier, then reason, date, branch and part
+  totals: List<LeftoverTotal>,  // for every supplier, by name
+  shortages: List<Shortage>,    // by supplier, then branch, then part
 }
 
 // Surplus that's neither sent nor returned. A branch keeps its oldest units, so this is its newest.
@@ -71,6 +72,16 @@ pub type LeftoverReason =
   | loose      // inside its window, but in no pack
   | expired    // its window has closed
   | no_credit  // the part costs nothing or has a 100% fee, whatever its age
+
+// The cost of a supplier's leftovers, for each reason.
+pub data LeftoverTotal {
+  supplier: Text,
+  lapsing: Money = 0,
+  waiting: Money = 0,
+  loose: Money = 0,
+  expired: Money = 0,
+  no_credit: Money = 0,
+}
 
 // What a branch still lacks of its minimum plus its expected sales, after the transfers.
 pub data Shortage {
