@@ -101,6 +101,91 @@ test "earlier returns above the allowance leave just the transfers" with scenari
   })
 }
 
+test "with a next plan, the tables end with the outlook" with scenarios {
+  outlook = """
+    Left over, with the next plan on 2027-04-20
+      Supplier  Reason   Branch  Part        Return by   Units    Cost
+      Acme      lapsing  York    alternator  2027-03-25      1  120.00
+      Acme      waiting  Leeds   brake-disc  2027-09-01      2   50.00
+      Acme      loose    York    spark-plug                  1    2.50
+
+      Supplier  Lapsing  Waiting  Loose  Expired  No credit
+      Acme       120.00    50.00   2.50     0.00       0.00
+
+    Still short
+      None
+
+    """
+  with_tool(() => {
+    expect run_command("", input: with_next_plan("2027-04-20"))
+      == CommandResult { stdout: "{example_report}\n{outlook}" }
+  })
+}
+
+test "a pack is waiting if the next plan is on its last day, and lapsing if it's a day later" {
+  expect plan_text(with_next_plan("2027-03-26"), false).contains("lapsing  York    alternator")
+  expect plan_text(with_next_plan("2027-03-25"), false).contains("""
+      Acme      waiting  York    alternator  2027-03-25      1  120.00
+      Acme      waiting  Leeds   brake-disc  2027-09-01      2   50.00
+      Acme      loose    York    spark-plug                  1    2.50
+
+      Supplier  Lapsing  Waiting  Loose  Expired  No credit
+      Acme         0.00   170.00   2.50     0.00       0.00
+    """)
+}
+
+test "the tables show what's still short" {
+  request = """
+    \{
+      "today": "2027-03-20",
+      "next_plan": "2027-04-20",
+      "branches": ["Hull", "Leeds", "York"],
+      "suppliers": [\{"name": "Acme", "allowance_percent": 5, "return_window_days": 365}],
+      "parts": [\{"number": "filter", "supplier": "Acme", "unit_cost": 10.00, "pack_size": 1}],
+      "purchases": [],
+      "stock": [\{"branch": "York", "part": "filter", "units": 3, "received": "2026-09-01"}],
+      "demand": [
+        \{"branch": "Hull", "part": "filter", "minimum": 4, "expected_sales": 2},
+        \{"branch": "Leeds", "part": "filter", "minimum": 1, "expected_sales": 1}
+      ]
+    }
+    """
+  printed = plan_text(request, false)
+  expect printed.contains("York  Hull  filter      3")
+  expect printed.ends_with("""
+    Left over, with the next plan on 2027-04-20
+      None
+
+      Supplier  Lapsing  Waiting  Loose  Expired  No credit
+      Acme         0.00     0.00   0.00     0.00       0.00
+
+    Still short
+      Supplier  Branch  Part    Units  Below minimum
+      Acme      Hull    filter      3              1
+      Acme      Leeds   filter      2              1
+
+    """)
+}
+
+test "the JSON ends with the outlook, and has none without a next plan" {
+  printed = plan_text(with_next_plan("2027-04-20"), true).words().list().join(" ")
+  outlook = """
+    "outlook": \{ "next_plan": "2027-04-20", "leftovers": [
+      \{ "supplier": "Acme", "reason": "lapsing", "branch": "York", "part": "alternator",
+        "return_by": "2027-03-25", "units": 1, "cost": 120.00 },
+      \{ "supplier": "Acme", "reason": "waiting", "branch": "Leeds", "part": "brake-disc",
+        "return_by": "2027-09-01", "units": 2, "cost": 50.00 },
+      \{ "supplier": "Acme", "reason": "loose", "branch": "York", "part": "spark-plug",
+        "units": 1, "cost": 2.50 }
+    ], "totals": [
+      \{ "supplier": "Acme", "lapsing": 120.00, "waiting": 50.00, "loose": 2.50, "expired": 0.00,
+        "no_credit": 0.00 }
+    ], "shortages": [] } }
+    """
+  expect printed.ends_with(outlook.words().list().join(" "))
+  expect not plan_text(example, true).contains("outlook")
+}
+
 test "a mistake in the request is named, and no plan is printed" with scenarios {
   with_tool(() => {
     expect run_with(`"minimum": 2`, `"minimun": 2`)

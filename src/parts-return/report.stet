@@ -1,11 +1,16 @@
 // Lays a plan out as tables, for people to read.
-import parts_return { Credit, Money, Plan, ReturnList, Transfer }
+import parts_return { Credit, Money, Outlook, Plan, ReturnList, Shortage, Transfer }
 import unicode { Align }
 
 pub fn report(plan: Plan) -> Text {
   var sections: List<Text> = ["Plan for {plan.today}\n", transfers_section(plan.transfers)]
   for list in plan.return_lists { sections.push(returns_section(list)) }
   sections.push(credits_section(plan.credits))
+  if plan.outlook is some(outlook) {
+    sections.push(leftovers_section(outlook))
+    sections.push(shortages_section(outlook.shortages))
+  }
+
   sections.join("\n")
 }
 
@@ -60,6 +65,47 @@ fn credits_section(credits: [Credit]) -> Text {
   rows: List<List<Text>> =
     credits.map(each => [each.branch, money(each.cost), money(each.fee), money(each.credit)])
   "Credits\n{table_of(["Branch"], ["Cost", "Fee", "Credit"], rows)}"
+}
+
+fn leftovers_section(outlook: Outlook) -> Text {
+  lines: List<List<Text>> = outlook.leftovers.map(line => [
+    line.supplier,
+    line.reason.name,
+    line.branch,
+    line.part,
+    if line.return_by is some(day) { "{day}" } else { "" },
+    "{line.units}",
+    money(line.cost),
+  ])
+
+  totals: List<List<Text>> = outlook.totals.map(total => [
+    total.supplier,
+    money(total.lapsing),
+    money(total.waiting),
+    money(total.loose),
+    money(total.expired),
+    money(total.no_credit),
+  ])
+
+  var section = "Left over, with the next plan on {outlook.next_plan}\n"
+  section += table_of(
+    ["Supplier", "Reason", "Branch", "Part", "Return by"],
+    ["Units", "Cost"],
+    lines,
+  )
+  section += "\n"
+  section + table_of(["Supplier"], ["Lapsing", "Waiting", "Loose", "Expired", "No credit"], totals)
+}
+
+fn shortages_section(shortages: [Shortage]) -> Text {
+  rows: List<List<Text>> = shortages.map(line => [
+    line.supplier,
+    line.branch,
+    line.part,
+    "{line.units}",
+    "{line.below_minimum}",
+  ])
+  "Still short\n{table_of(["Supplier", "Branch", "Part"], ["Units", "Below minimum"], rows)}"
 }
 
 // Returns an indented table, whose columns of words come before its columns of numbers.
