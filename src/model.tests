@@ -4,7 +4,7 @@
 import random
 import time { Date }
 import ./amounts { Money, Percent }
-import ./plan { Plan, Share }
+import ./plan { Leftover, LeftoverReason, LeftoverTotal, Outlook, Plan, Share, Shortage }
 import ./planner { make_plan }
 import ./request { Demand, EarlierReturn, Part, Purchase, Request, Stock, Supplier }
 
@@ -136,6 +136,7 @@ data Bin {
   today: Date,
   branch: Text,
   part: Part,
+  window: Int,
   fee: Int,
   minimum: Int,
   wanted: Int,
@@ -160,6 +161,7 @@ fn bins_of(request: Request) -> List<Bin> {
         today: request.today,
         branch,
         part,
+        window,
         fee,
         minimum,
         wanted,
@@ -179,8 +181,10 @@ fn Bin.open_days(self) -> List<Date> { @days.filter(day => day >= @today) }
 
 fn Bin.packs(self) -> Int { max(min(@spare(), @open_days().size), 0) / @part.pack_size }
 
+fn Bin.brings_no_credit(self) -> Bool { @part.unit_cost == 0 or @fee == 1_000_000 }
+
 fn Bin.eligible_packs(self) -> Int {
-  if @part.unit_cost == 0 or @fee == 1_000_000 { 0 } else { @packs() }
+  if @brings_no_credit() { 0 } else { @packs() }
 }
 
 // The spare units that are too old to go back, or short of a pack.
@@ -441,7 +445,7 @@ test "no branch's demand is met before another's minimum, or a larger demand" (s
 }
 
 test "the order of the rows makes no difference" (seed: u64) {
-  request = random_request(seed)
+  request = with_next_plan(random_request(seed), seed)
   var shuffled = copy request, rng = random.new(seed)
   rng.shuffle(edit shuffled.branches)
   rng.shuffle(edit shuffled.suppliers)
@@ -548,4 +552,204 @@ test "the random returns often have a window that crosses a month, a year or a l
   }
 
   expect months > 20 and years > 5 and leap_days > 5
+}
+
+// The next plan is within a week, so that it's often on, or next to, a pack's last day.
+fn with_next_plan(request: Request, seed: u64) -> Request {
+  Request { ..request, next_plan: days_after(request.today, 1 + Int(seed % 7)) }
+}
+
+fn Plan.asked_outlook(self) -> Outlook { @outlook else panic("the request has a next plan") }
+
+// Carries the plan out one unit at a time. A unit that's sent keeps its last day.
+fn bins_after(request: Request, plan: Plan) -> List<Bin> {
+  var bins = bins_of(request)
+  for move in plan.transfers {
+    from = find_bin(bins, move.part, move.from)
+    to = find_bin(bins, move.part, move.to)
+    for _ in 0..move.units {
+      unit = bins[from].days.remove(0)
+      bins[to].days.push(unit)
+    }
+
+    bins[to].days.sort()
+  }
+
+  for line in plan.return_lists.flat_map(list => list.returns) {
+    edit days = bins[find_bin(bins, line.part, line.branch)].days
+    for _ in 0..line.units { _ = days.remove(days.count(day => day < request.today)) }
+  }
+
+  bins
+}
+
+fn find_bin(bins: [Bin], part: Str, branch: Str) -> Int {
+  bins.find_where(bin => bin.part.number == part and bin.branch == branch) else panic("it's listed")
+}
+
+// Gives each leftover unit its reason, and its pack's last day if it's in a pack.
+fn Bin.leftover_units(self, next_plan: Date) -> List<(LeftoverReason, Date?)> {
+  newest = @days.last_items(max(@spare(), 0)).reversed()
+  if @brings_no_credit() { return newest.map(_ => (:no_credit, none)) }
+  var units: List<(LeftoverReason, Date?)> =
+    newest.filter(day => day < @today).map(_ => (:expired, none))
+  open = newest.filter(day => day >= @today)
+  for pack in open.chunks(@part.pack_size) {
+    last_day = pack.min() else panic("a pack has units")
+    for _ in pack {
+      units.push(
+        if pack.size < @part.pack_size {
+          (:loose, none)
+        } else if last_day < next_plan {
+          (:lapsing, last_day)
+        } else {
+          (:waiting, last_day)
+        }
+      )
+    }
+  }
+
+  units
+}
+
+fn model_leftovers(
+  bins: [Bin],
+  supplier: Str,
+  reason: LeftoverReason,
+  next_plan: Date,
+) -> List<Leftover> {
+  var lines = List<Leftover>()
+  for bin in bins.filter(each => each.part.supplier == supplier) {
+    units = bin.leftover_units(next_plan).filter(unit => unit.0 == reason)
+    if units.is_empty() { continue }
+    lines.push(Leftover {
+      supplier,
+      reason,
+      branch: bin.branch,
+      part: bin.part.number,
+      return_by: units.filter_map(unit => unit.1).min(),
+      units: units.size,
+      cost: bin.part.unit_cost * units.size,
+    })
+  }
+
+  lines.sorted_by(line => (line.return_by else date(1, 1, 1), line.branch[..], line.part[..]))
+}
+
+fn model_outlook(request: Request, plan: Plan) -> Outlook {
+  next_plan = request.next_plan else panic("it has one")
+  bins = bins_after(request, plan).sorted_by(bin => (bin.branch[..], bin.part.number[..]))
+  reasons: List<LeftoverReason> = [:lapsing, :waiting, :loose, :expired, :no_credit]
+  var outlook = Outlook { next_plan, leftovers: [], totals: [], shortages: [] }
+  for supplier in request.suppliers.map(each => each.name).sorted() {
+    groups = reasons.map(reason => model_leftovers(bins, supplier, reason, next_plan))
+    for lines in groups { outlook.leftovers.extend(lines) }
+    [lapsing, waiting, loose, expired, no_credit] =
+      groups.map(lines => lines.sum(line => line.cost)) else panic("there are five")
+    outlook.totals.push(LeftoverTotal { supplier, lapsing, waiting, loose, expired, no_credit })
+    for bin in bins.filter(each => each.part.supplier == supplier and each.spare() < 0) {
+      outlook.shortages.push(Shortage {
+        supplier,
+        branch: bin.branch,
+        part: bin.part.number,
+        units: -bin.spare(),
+        below_minimum: max(bin.minimum - bin.days.size, 0),
+      })
+    }
+  }
+
+  outlook
+}
+
+test "an outlook matches the model" (seed: u64) {
+  request = with_next_plan(random_request(seed), seed)
+  plan = make_plan(request)
+  expect plan.outlook == model_outlook(request, plan)
+}
+
+test "every surplus unit is sent, returned or left over, and nothing that's needed is" (seed: u64) {
+  request = with_next_plan(random_request(seed), seed)
+  plan = make_plan(request)
+  returns = plan.return_lists.flat_map(list => list.returns)
+  for bin in bins_of(request) {
+    returned = returns
+      .filter(line => line.part == bin.part.number and line.branch == bin.branch)
+      .sum(line => line.units)
+    left = plan.asked_outlook().leftovers
+      .filter(line => line.part == bin.part.number and line.branch == bin.branch)
+      .sum(line => line.units)
+    expect bin.sent(plan) + returned + left == max(bin.spare(), 0)
+  }
+}
+
+// With allowance to spare, the next plan returns every pack that's eligible.
+test "the next plan can return just the packs that were called waiting" (seed: u64) {
+  request = with_next_plan(random_request(seed), seed)
+  plan = make_plan(request)
+  outlook = plan.asked_outlook()
+  var next = Request { ..request, today: outlook.next_plan, next_plan: none, stock: [] }
+  for edit supplier in next.suppliers {
+    supplier.allowance_percent = 100
+    next.purchases.push(Purchase { branch: "A", supplier: supplier.name, amount: 1_000_000 })
+  }
+
+  for bin in bins_after(request, plan) {
+    for day in bin.days {
+      received = days_after(day, -bin.window)
+      next.stock.push(Stock { branch: bin.branch, part: bin.part.number, units: 1, received })
+    }
+  }
+
+  returned = make_plan(next).return_lists
+    .flat_map(list => list.returns)
+    .flat_map(line => List.filled(line.units, (line.branch, line.part)))
+  waiting = outlook.leftovers
+    .filter(line => line.reason == :waiting)
+    .flat_map(line => List.filled(line.units, (line.branch, line.part)))
+  expect returned.sorted() == waiting.sorted()
+}
+
+test "a next plan changes no transfer, return or credit" (seed: u64) {
+  request = random_request(seed)
+  expect Plan { ..make_plan(with_next_plan(request, seed)), outlook: none } == make_plan(request)
+}
+
+// Huge stock nearly always costs too much, so most of these requests have theirs cut down to fit.
+fn with_huge_stock(seed: u64) -> Request {
+  var request = with_next_plan(with_huge_numbers(seed), seed)
+  if seed % 4 == 0 { return request }
+  for edit row in request.stock {
+    cents = request.parts.filter(part => part.number == row.part)[0].unit_cost.units
+    row.units = min(row.units, Int.max_value() / max(cents, 1) / 8)
+  }
+
+  request
+}
+
+test "huge numbers get an outlook or are refused, and never crash the library" (seed: u64) {
+  plan = make_plan(with_huge_stock(seed)) catch refusal {
+    expect refusal.reason == :too_large
+    return
+  }
+
+  outlook = plan.asked_outlook()
+  expect outlook.leftovers.sum(line => line.cost) == outlook.totals.sum(
+    each => each.lapsing + each.waiting + each.loose + each.expired + each.no_credit
+  )
+}
+
+test "the random outlooks often have each reason, shortages and huge costs" {
+  var outlooks = List<Outlook>(), huge_outlooks = 0
+  for seed in 0..200 {
+    outlooks.push(make_plan(with_next_plan(random_request(u64(seed)), u64(seed))).asked_outlook())
+    huge = make_plan(with_huge_stock(u64(seed))) catch _ { continue }
+    if huge.asked_outlook().leftovers.any(line => line.cost.units > 1 << 50) { huge_outlooks += 1 }
+  }
+
+  for reason in LeftoverReason.all {
+    expect outlooks.count(each => each.leftovers.any(line => line.reason == reason)) > 40
+  }
+
+  expect outlooks.count(each => each.shortages.any(line => line.below_minimum > 0)) > 5
+  expect huge_outlooks > 10
 }

@@ -11,7 +11,9 @@ stet new caller tool empty
 cd caller
 stet add "$library" acme/parts_return
 cat > src/main.stet <<'END'
-import acme/parts_return { EarlierReturn, Part, Purchase, Request, Stock, Supplier, make_plan }
+import acme/parts_return {
+  EarlierReturn, Leftover, Part, Purchase, Request, Stock, Supplier, make_plan,
+}
 import time { Date }
 
 fn request_of(buyer: Str) -> Request {
@@ -34,13 +36,20 @@ fn print_credit(request: Request) {
   }
 
   Console.print("{plan.credits[0].credit}")
+  if plan.outlook is some(outlook) {
+    for line in outlook.leftovers { Console.print(describe(line)) }
+  }
 }
+
+fn describe(line: Leftover) -> Text { "{line.units} {line.reason.name}" }
 
 fn main() {
   print_credit(request_of("Leeds"))
   print_credit(request_of("York"))
   earlier = EarlierReturn { branch: "Leeds", supplier: "Acme", amount: 30 }
   print_credit(Request { ..request_of("Leeds"), earlier_returns: [earlier] })
+  print_credit(Request { ..request_of("Leeds"), next_plan: Date.of(2027, 4, 20) })
+  print_credit(Request { ..request_of("Leeds"), next_plan: Date.of(2027, 3, 20) })
 }
 END
 
@@ -49,4 +58,7 @@ diff - printed <<'END'
 30.00
 purchases[0]: there's no branch named "York"
 20.00
+30.00
+3 loose
+next_plan: it must be after today
 END

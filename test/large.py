@@ -15,7 +15,9 @@ from dataclasses import dataclass, field
 from decimal import ROUND_DOWN, ROUND_HALF_UP, Decimal
 
 TODAY = datetime.date(2028, 3, 20)  # Most windows hold a year's end and a leap day.
+NEXT_PLAN = datetime.date(2028, 4, 20)
 CENT = Decimal("0.01")
+REASONS = ["lapsing", "waiting", "loose", "expired", "no_credit"]
 
 
 def make_request(part_count):
@@ -182,6 +184,50 @@ def check_credits(branches, plan):
     assert all(total["fee"] > 0 for total in plan["credits"])
 
 
+def leftover_units(part, shelf):
+    """Returns the last days of a shelf's leftover units by reason, newest first."""
+    newest = shelf.days[::-1][:max(shelf.spare(), 0)]
+    if not brings_credit(part):
+        return {"no_credit": newest}
+    units = defaultdict(list, expired=[day for day in newest if day < TODAY])
+    in_window, size = [day for day in newest if day >= TODAY], part["pack_size"]
+    for at in range(0, len(in_window), size):
+        pack = in_window[at:at + size]
+        reason = "loose" if len(pack) < size else "lapsing" if min(pack) < NEXT_PLAN else "waiting"
+        units[reason] += pack
+    return units
+
+
+def check_outlook(outlook, suppliers, parts, shelves):
+    """The plan has already been carried out on `shelves`."""
+    leftovers, shortages = [], []
+    totals = {name: {"supplier": name, **dict.fromkeys(REASONS, 0)} for name in sorted(suppliers)}
+    for number, part in parts.items():
+        for branch, shelf in shelves[number].items():
+            place = {"supplier": part["supplier"], "branch": branch, "part": number}
+            for reason, days in leftover_units(part, shelf).items():
+                cost = len(days) * part["unit_cost"]
+                totals[part["supplier"]][reason] += cost
+                if days:
+                    leftovers.append({**place, "reason": reason, "units": len(days), "cost": cost})
+                    if reason in ("lapsing", "waiting"):
+                        leftovers[-1]["return_by"] = str(min(days))
+            if shelf.spare() < 0:
+                below_minimum = max(shelf.minimum - len(shelf.days) - shelf.received, 0)
+                shortages.append({**place, "units": -shelf.spare(), "below_minimum": below_minimum})
+
+    leftovers.sort(key=lambda line: (
+        line["supplier"], REASONS.index(line["reason"]), line.get("return_by", ""),
+        line["branch"], line["part"],
+    ))
+    shortages.sort(key=lambda line: (line["supplier"], line["branch"], line["part"]))
+    assert {line["reason"] for line in leftovers} == set(REASONS) and shortages
+    assert outlook["next_plan"] == str(NEXT_PLAN)
+    assert outlook["leftovers"] == leftovers
+    assert outlook["totals"] == list(totals.values())
+    assert outlook["shortages"] == shortages
+
+
 def check(request, plan):
     suppliers = {supplier["name"]: supplier for supplier in request["suppliers"]}
     # A part's own window and fee replace its supplier's.
@@ -197,11 +243,20 @@ def check(request, plan):
         percent = suppliers[name]["allowance_percent"]
         check_return_list(returns, percent, bought[name], earlier[name], its_parts, shelves)
     check_credits(request["branches"], plan)
+    check_outlook(plan["outlook"], suppliers, parts, shelves)
 
 
-text = json.dumps(make_request(int(sys.argv[1]) if len(sys.argv) > 1 else 20_000))
-request = json.loads(text, parse_float=Decimal)
-started = time.monotonic()
-output = subprocess.check_output([os.environ["PROGRAM"], "--json"], input=text, text=True)
-print(f"planned {len(request['stock']):,} rows of stock in {time.monotonic() - started:.1f} s")
-check(request, json.loads(output, parse_float=Decimal))
+def run(request):
+    text = json.dumps(request)
+    started = time.monotonic()
+    output = subprocess.check_output([os.environ["PROGRAM"], "--json"], input=text, text=True)
+    print(f"planned {len(request['stock']):,} rows of stock in {time.monotonic() - started:.1f} s")
+    return json.loads(output, parse_float=Decimal)
+
+
+request = make_request(int(sys.argv[1]) if len(sys.argv) > 1 else 20_000)
+plain_plan = run(request)
+plan = run({**request, "next_plan": str(NEXT_PLAN)})
+check(json.loads(json.dumps(request), parse_float=Decimal), plan)
+del plan["outlook"]
+assert plan == plain_plan
