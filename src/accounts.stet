@@ -170,6 +170,9 @@ pub fn gather(request: Request) -> Map<Text, Account> fails Refusal {
 
 // Every cost in an outlook is at most that of all the stock, so if that fits, none overflows.
 fn check_next_plan(request: Request) {
+  proved require rows.are_valid_parts(request, request.parts)
+  claim succeeds == rows.has_valid_next_plan(request)
+
   next_plan = request.next_plan else return
   if next_plan <= request.today {
     fail Refusal { list: "next_plan", row: 0, reason: :not_after_today }
@@ -178,6 +181,8 @@ fn check_next_plan(request: Request) {
   unit_costs = Map.of(request.parts, part => (part.number, part.unit_cost))
   var all_cents: Count = 0
   for row, stock in request.stock {
+    invariant all_cents == rows.cents_in_stock(request.parts, request.stock[..row])
+
     count_cost(edit all_cents, stock.units, unit_costs[stock.part]) catch reason {
       fail Refusal { list: "stock", row, reason }
     }
