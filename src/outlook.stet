@@ -1,6 +1,6 @@
 // Works out what a plan leaves on the shelves, and what they still lack.
 import time { Date }
-import ./accounts { Account }
+import ./accounts { Account, Holding }
 import ./amounts { Count, PackSize }
 import ./plan { Leftover, LeftoverReason, LeftoverTotal, Outlook, Plan, Shortage }
 import ./request { Part }
@@ -9,6 +9,8 @@ import ./shelves { Shelf }
 
 // The units of one part that a plan moves at one branch.
 data Movement { sent: Count = 0, received: Count = 0, returned: Count = 0 }
+
+type Movements = Map<(Text, Text), Movement>  // by part and branch
 
 // The part of a shelf's leftover that has one reason. It may have no units.
 data Pile { reason: LeftoverReason, units: Count, return_by: Date? = none }
@@ -24,11 +26,8 @@ pub fn outlook_of(
   var leftovers = List<Leftover>(), shortages = List<Shortage>()
   for part in parts {
     holding = accounts[part.supplier].holdings[part.number]
-    for branch, shelf in holding.shelves {
-      moved = movements.get((part.number, branch)) else Movement {}
-      leftovers.append(lines_of(part, branch, piles_of(shelf, holding.terms, moved, next_plan)))
-      if shortage_of(part, branch, shelf, moved) is some(line) { shortages.push(line) }
-    }
+    leftovers.append(leftovers_of(part, holding, movements, next_plan))
+    shortages.append(shortages_of(part, holding, movements))
   }
 
   // A reason's lines either all have a date or all have none, so any day can stand in for none.
@@ -46,9 +45,8 @@ pub fn outlook_of(
   Outlook { next_plan, leftovers, totals, shortages }
 }
 
-// Returns the movements by part and branch.
-fn movements_of(plan: Plan) -> Map<(Text, Text), Movement> {
-  var movements = Map<(Text, Text), Movement>()
+fn movements_of(plan: Plan) -> Movements {
+  var movements = Movements()
   for move in plan.transfers {
     movements.get_or_insert((move.part, move.from), Movement {}).sent += move.units
     movements.get_or_insert((move.part, move.to), Movement {}).received += move.units
@@ -61,6 +59,25 @@ fn movements_of(plan: Plan) -> Map<(Text, Text), Movement> {
   }
 
   movements
+}
+
+fn movement_of(movements: Movements, part: Str, branch: Str) -> Movement {
+  movements.get((part, branch)) else Movement {}
+}
+
+fn leftovers_of(
+  part: Part,
+  holding: Holding,
+  movements: Movements,
+  next_plan: Date,
+) -> List<Leftover> {
+  var lines = List<Leftover>()
+  for branch, shelf in holding.shelves {
+    moved = movement_of(movements, part.number, branch)
+    lines.append(lines_of(part, branch, piles_of(shelf, holding.terms, moved, next_plan)))
+  }
+
+  lines
 }
 
 // Transfers and returns both take older units first, so what's left over inside the window is the
@@ -111,9 +128,20 @@ fn totals_of(suppliers: [Text], lines: [Leftover]) -> List<LeftoverTotal> {
   totals.values()
 }
 
-fn shortage_of(part: Part, branch: Str, shelf: Shelf, moved: Movement) -> Shortage? {
-  units = shelf.shortfall() - moved.received
-  if units == 0 { return none }
-  below_minimum = max(shelf.below_minimum() - moved.received, 0)
-  Shortage { supplier: part.supplier, branch, part: part.number, units, below_minimum }
+fn shortages_of(part: Part, holding: Holding, movements: Movements) -> List<Shortage> {
+  var lines = List<Shortage>()
+  for branch, shelf in holding.shelves {
+    if shelf.shortfall() == 0 { continue }
+    received = movement_of(movements, part.number, branch).received
+    if received == shelf.shortfall() { continue }
+    lines.push(Shortage {
+      supplier: part.supplier,
+      branch,
+      part: part.number,
+      units: shelf.shortfall() - received,
+      below_minimum: max(shelf.below_minimum() - received, 0),
+    })
+  }
+
+  lines
 }
