@@ -140,6 +140,14 @@ pub spec fn is_account_of(account: Account, request: Request, supplier: Supplier
     })
 }
 
+// Whether there's an account for each supplier, and none for any other name.
+pub spec fn are_accounts_of(accounts: Map<Text, Account>, request: Request) -> Bool {
+  (every name, _ in accounts { rows.has_supplier(request, name) })
+    and every supplier in request.suppliers {
+      accounts.get(supplier.name) is some(account) and is_account_of(account, request, supplier)
+    }
+}
+
 // Returns each supplier's account, by name.
 pub fn gather(request: Request) -> Map<Text, Account> fails Refusal {
   claim succeeds == rows.is_acceptable(request)

@@ -1,11 +1,22 @@
 // Works out what a plan leaves on the shelves, and what they still lack.
 import time { Date }
-import ./accounts { Account, Holding }
+import ./accounts { Account, Holding, are_accounts_of, is_holding_of }
 import ./amounts { Count, PackSize }
-import ./plan { Leftover, LeftoverReason, LeftoverTotal, Outlook, Plan, Shortage }
-import ./request { Part }
+import ./plan {
+  Leftover, LeftoverReason, LeftoverTotal, Outlook, Plan, Return, ReturnList, Shortage, Transfer,
+}
+import ./request { Part, Request, Supplier }
+import ./rows
+import ./rules {
+  adds_up, all_units_returned, are_true_shortages, are_true_totals, is_true_shortage, units_lacking,
+  units_short,
+}
+import ./settling { units_returned }
 import ./sharing { Terms }
 import ./shelves { Shelf }
+import ./transfers { received_by, sent_by }
+
+part proofs/outlook
 
 // The units of one part that a plan moves at one branch.
 data Movement { sent: Count = 0, received: Count = 0, returned: Count = 0 }
@@ -18,16 +29,25 @@ data Pile { reason: LeftoverReason, units: Count, return_by: Date? = none }
 // `accounts` has the shelves as they are before the plan is carried out.
 pub fn outlook_of(
   plan: Plan,
-  parts: [Part],
+  request: Request,
   accounts: Map<Text, Account>,
   next_plan: Date,
 ) -> Outlook {
+  proved require rows.are_valid_parts(request, request.parts) and are_accounts_of(accounts, request)
+  claim result.next_plan == next_plan
+  claim are_true_shortages(request, plan.transfers, result.shortages)
+  claim are_true_totals(request, result.leftovers, result.totals)
+
   movements = movements_of(plan)
   var leftovers = List<Leftover>(), shortages = List<Shortage>()
-  for part in parts {
+  for at, part in request.parts {
+    invariant has_shortages(request, plan, request.parts[..at], shortages)
+
     holding = accounts[part.supplier].holdings[part.number]
     leftovers.append(leftovers_of(part, holding, movements, next_plan))
-    shortages.append(shortages_of(part, holding, movements))
+    short = shortages_of(part, holding, movements)
+    proof shortages_are_added(request, plan, at, holding, movements, shortages, short)
+    shortages.append(short)
   }
 
   // A reason's lines either all have a date or all have none, so any day can stand in for none.
@@ -46,14 +66,27 @@ pub fn outlook_of(
 }
 
 fn movements_of(plan: Plan) -> Movements {
+  claim are_movements_of(result, plan.transfers, plan.return_lists, [])
+
   var movements = Movements()
-  for move in plan.transfers {
+  for at, move in plan.transfers {
+    invariant are_movements_of(movements, plan.transfers[..at], [], [])
+
     movements.get_or_insert((move.part, move.from), Movement {}).sent += move.units
     movements.get_or_insert((move.part, move.to), Movement {}).received += move.units
   }
 
-  for list in plan.return_lists {
-    for line in list.returns {
+  for done, list in plan.return_lists {
+    invariant are_movements_of(movements, plan.transfers, plan.return_lists[..done], [])
+
+    for at, line in list.returns {
+      invariant are_movements_of(
+        movements,
+        plan.transfers,
+        plan.return_lists[..done],
+        list.returns[..at],
+      )
+
       movements.get_or_insert((line.part, line.branch), Movement {}).returned += line.units
     }
   }
@@ -113,8 +146,17 @@ fn lines_of(part: Part, branch: Str, piles: [Pile]) -> List<Leftover> {
 }
 
 fn totals_of(suppliers: [Text], lines: [Leftover]) -> List<LeftoverTotal> {
+  claim every name: Text {
+    result.count(total => total.supplier == name) == if suppliers.has(name) { 1 } else { 0 }
+  }
+
+  claim every total in result { adds_up(total, lines) }
+
   var totals = Map.of(suppliers.sorted(), supplier => (supplier, LeftoverTotal { supplier }))
-  for line in lines {
+  for at, line in lines {
+    invariant every name: Text { totals.has(name) == suppliers.has(name) }
+    invariant every name, total in totals { total.supplier == name and adds_up(total, lines[..at]) }
+
     edit total = totals[line.supplier]
     match line.reason {
       :lapsing => total.lapsing += line.cost
@@ -129,8 +171,16 @@ fn totals_of(suppliers: [Text], lines: [Leftover]) -> List<LeftoverTotal> {
 }
 
 fn shortages_of(part: Part, holding: Holding, movements: Movements) -> List<Shortage> {
+  claim are_shortages_of(result, part, holding, movements)
+
   var lines = List<Shortage>()
   for branch, shelf in holding.shelves {
+    invariant every line in lines { is_shortage_of(line, part, holding, movements) }
+    invariant every name: Text {
+      units_short(lines, part.number, name)
+        == if _rest.has(name) { 0 } else { lacking_at(name, part, holding, movements) }
+    }
+
     if shelf.shortfall() == 0 { continue }
     received = movement_of(movements, part.number, branch).received
     if received == shelf.shortfall() { continue }

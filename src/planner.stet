@@ -50,6 +50,13 @@ pub fn make_plan(request: Request) -> Plan fails Refusal uses nothing {
     every total in result.credits { is_total_of(total, result.return_lists) }
   }
 
+  // There's an outlook just when there's a next plan, and it's true of the request and this plan.
+  claim if succeeds { result.outlook?.next_plan == request.next_plan }
+  claim if succeeds and result.outlook is some(outlook) {
+    rules.are_true_shortages(request, result.transfers, outlook.shortages)
+      and rules.are_true_totals(request, outlook.leftovers, outlook.totals)
+  }
+
   var transfers = List<Transfer>(), return_lists = List<ReturnList>()
   accounts = gather(request)
   for supplier, account in accounts {
@@ -92,9 +99,7 @@ pub fn make_plan(request: Request) -> Plan fails Refusal uses nothing {
   return_lists.sort_by(list => list.supplier[..])
   credits = credits_of(request.branches, return_lists)
   var plan = Plan { today: request.today, transfers, return_lists, credits }
-  if request.next_plan is some(day) {
-    plan.outlook = outlook_of(plan, request.parts, accounts, day)
-  }
+  if request.next_plan is some(day) { plan.outlook = outlook_of(plan, request, accounts, day) }
 
   plan
 }

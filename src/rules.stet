@@ -1,6 +1,8 @@
 // The rules that a plan keeps, which `make_plan` claims. They're for proofs alone, and never run.
 import time { Date }
-import ./plan { Credit, Return, ReturnList, Share, Transfer }
+import ./plan {
+  Credit, Leftover, LeftoverReason, LeftoverTotal, Return, ReturnList, Share, Shortage, Transfer,
+}
 import ./request { Part, Request, Supplier }
 import ./rows {
   cents_bought, cents_bought_by, cents_earlier, cents_earlier_by, fee_rate_of, has_bought,
@@ -313,4 +315,60 @@ pub spec fn fees_charged(lines: [Return], branch: Str) -> Int {
 
 pub spec fn cents_credited(lines: [Return], branch: Str) -> Int {
   lines.sum(line => if line.branch == branch { line.credit.units } else { 0 })
+}
+
+pub spec fn units_short(lines: [Shortage], part: Str, branch: Str) -> Int {
+  lines.sum(line => if line.part == part and line.branch == branch { line.units } else { 0 })
+}
+
+// What a branch still lacks of its minimum plus its expected sales, after the transfers.
+pub spec fn units_lacking(request: Request, moves: [Transfer], part: Str, branch: Str) -> Int {
+  max(-excess_of(request, part, branch) - received_by(moves, part, branch), 0)
+}
+
+// Whether all that each branch lacks of each part is on one line, and there are no other lines.
+pub spec fn are_true_shortages(request: Request, moves: [Transfer], lines: [Shortage]) -> Bool {
+  (every part in request.parts {
+    every branch: Text {
+      units_short(lines, part.number, branch) == units_lacking(request, moves, part.number, branch)
+    }
+  }) and every line in lines { is_true_shortage(request, moves, line) }
+}
+
+pub spec fn is_true_shortage(request: Request, moves: [Transfer], line: Shortage) -> Bool {
+  held =
+    units_held(request.stock, line.part, line.branch) + received_by(moves, line.part, line.branch)
+  line.units > 0
+    and line.units == units_lacking(request, moves, line.part, line.branch)
+    and line.below_minimum == max(minimum_of(request.demand, line.part, line.branch) - held, 0)
+    and any part in request.parts { part.number == line.part and part.supplier == line.supplier }
+}
+
+pub spec fn cents_left_over(lines: [Leftover], supplier: Str, reason: LeftoverReason) -> Int {
+  lines.sum(line => if line.supplier == supplier and line.reason == reason {
+    line.cost.units
+  } else {
+    0
+  })
+}
+
+// Whether a row has the cost of its supplier's lines under each reason.
+pub spec fn adds_up(total: LeftoverTotal, lines: [Leftover]) -> Bool {
+  total.lapsing.units == cents_left_over(lines, total.supplier, :lapsing)
+    and total.waiting.units == cents_left_over(lines, total.supplier, :waiting)
+    and total.loose.units == cents_left_over(lines, total.supplier, :loose)
+    and total.expired.units == cents_left_over(lines, total.supplier, :expired)
+    and total.no_credit.units == cents_left_over(lines, total.supplier, :no_credit)
+}
+
+// Whether there's one true row of totals for each supplier, and none for any other name.
+pub spec fn are_true_totals(request: Request, lines: [Leftover], totals: [LeftoverTotal]) -> Bool {
+  (every name: Text {
+    totals.count(total => total.supplier == name) == if has_supplier(request, name) { 1 } else { 0 }
+  }) and every total in totals { adds_up(total, lines) }
+}
+
+// What a branch returns of a part, on all of the lists.
+pub spec fn all_units_returned(lists: [ReturnList], part: Str, branch: Str) -> Int {
+  lists.sum(list => units_returned(list.returns, part, branch))
 }
