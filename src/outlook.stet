@@ -8,12 +8,13 @@ import ./plan {
 import ./request { Part, Request, Supplier }
 import ./rows
 import ./rules {
-  adds_up, all_units_returned, are_true_shortages, are_true_totals, is_true_shortage, units_lacking,
-  units_short,
+  Remainder, takes_only_surplus, accounts_for_surplus, are_true_leftovers, has_all_leftovers,
+  is_leftover_of, is_true_leftover, remainder_of, units_left_as, adds_up, all_units_returned,
+  are_true_shortages, are_true_totals, is_true_shortage, units_lacking, units_short,
 }
 import ./settling { units_returned }
 import ./sharing { Terms }
-import ./shelves { Shelf }
+import ./shelves { Shelf, units_due_by }
 import ./transfers { received_by, sent_by }
 
 part proofs/outlook
@@ -34,17 +35,25 @@ pub fn outlook_of(
   next_plan: Date,
 ) -> Outlook {
   proved require rows.are_valid_parts(request, request.parts) and are_accounts_of(accounts, request)
+  proved require next_plan > request.today and takes_only_surplus(request, plan)
   claim result.next_plan == next_plan
+  claim are_true_leftovers(request, plan, next_plan, result.leftovers)
+  claim accounts_for_surplus(request, plan, result.leftovers)
   claim are_true_shortages(request, plan.transfers, result.shortages)
   claim are_true_totals(request, result.leftovers, result.totals)
 
   movements = movements_of(plan)
   var leftovers = List<Leftover>(), shortages = List<Shortage>()
   for at, part in request.parts {
+    invariant has_leftovers(request, plan, next_plan, request.parts[..at], leftovers)
     invariant has_shortages(request, plan, request.parts[..at], shortages)
 
     holding = accounts[part.supplier].holdings[part.number]
-    leftovers.append(leftovers_of(part, holding, movements, next_plan))
+    left = leftovers_of(part, holding, movements, next_plan)
+    proof leftovers_are_true(request, plan, next_plan, part, holding, movements, left)
+    proof leftovers_are_added(request, plan, next_plan, at, leftovers, left)
+    leftovers.append(left)
+
     short = shortages_of(part, holding, movements)
     proof shortages_are_added(request, plan, at, holding, movements, shortages, short)
     shortages.append(short)
@@ -61,6 +70,7 @@ pub fn outlook_of(
     )
   )
   shortages.sort_by(line => (line.supplier[..], line.branch[..], line.part[..]))
+  proof surplus_is_accounted_for(request, plan, next_plan, leftovers)
   totals = totals_of(accounts.keys(), leftovers)
   Outlook { next_plan, leftovers, totals, shortages }
 }
@@ -104,8 +114,32 @@ fn leftovers_of(
   movements: Movements,
   next_plan: Date,
 ) -> List<Leftover> {
+  claim every line in result { is_on_shelf(line, part, holding, movements, next_plan) }
+  claim every branch: Text {
+    every reason: LeftoverReason {
+      units_left_as(result, part.number, branch, reason)
+        == if holding.shelves.has(branch) {
+          remainder_at(branch, part, holding, movements, next_plan).units_for(reason)
+        } else {
+          0
+        }
+    }
+  }
+
   var lines = List<Leftover>()
   for branch, shelf in holding.shelves {
+    invariant every line in lines { is_on_shelf(line, part, holding, movements, next_plan) }
+    invariant every name: Text {
+      every reason: LeftoverReason {
+        units_left_as(lines, part.number, name, reason)
+          == if holding.shelves.has(name) and not _rest.has(name) {
+            remainder_at(name, part, holding, movements, next_plan).units_for(reason)
+          } else {
+            0
+          }
+      }
+    }
+
     moved = movement_of(movements, part.number, branch)
     lines.append(lines_of(part, branch, piles_of(shelf, holding.terms, moved, next_plan)))
   }
@@ -116,6 +150,10 @@ fn leftovers_of(
 // Transfers and returns both take older units first, so what's left over inside the window is the
 // newest of the shelf as it was. Packs are counted off from that end.
 fn piles_of(shelf: Shelf, terms: Terms, moved: Movement, next_plan: Date) -> List<Pile> {
+  spec remainder = remainder_on(shelf, terms, moved, next_plan)
+  claim every reason: LeftoverReason { units_piled(result, reason) == remainder.units_for(reason) }
+  claim every pile in result { is_true_pile(pile, shelf, remainder) }
+
   left = shelf.surplus() - moved.sent - moved.returned
   if not terms.brings_credit() { return [Pile { reason: :no_credit, units: left }] }
 
@@ -134,6 +172,13 @@ fn piles_of(shelf: Shelf, terms: Terms, moved: Movement, next_plan: Date) -> Lis
 fn in_whole_packs(units: Count, pack_size: PackSize) -> Count { units / pack_size * pack_size }
 
 fn lines_of(part: Part, branch: Str, piles: [Pile]) -> List<Leftover> {
+  claim every name: Text {
+    every reason: LeftoverReason {
+      units_left_as(result, part.number, name, reason)
+        == if name == branch { units_piled(piles, reason) } else { 0 }
+    }
+  }
+
   piles.filter(pile => pile.units > 0).map(pile => Leftover {
     supplier: part.supplier,
     reason: pile.reason,

@@ -53,8 +53,14 @@ pub fn make_plan(request: Request) -> Plan fails Refusal uses nothing {
   // There's an outlook just when there's a next plan, and it's true of the request and this plan.
   claim if succeeds { result.outlook?.next_plan == request.next_plan }
   claim if succeeds and result.outlook is some(outlook) {
-    rules.are_true_shortages(request, result.transfers, outlook.shortages)
+    rules.are_true_leftovers(request, result, outlook.next_plan, outlook.leftovers)
+      and rules.are_true_shortages(request, result.transfers, outlook.shortages)
       and rules.are_true_totals(request, outlook.leftovers, outlook.totals)
+  }
+
+  // Every surplus unit is sent, returned or left over, and nothing that a branch needs is.
+  claim if succeeds and result.outlook is some(outlook) {
+    rules.accounts_for_surplus(request, result, outlook.leftovers)
   }
 
   var transfers = List<Transfer>(), return_lists = List<ReturnList>()
@@ -99,7 +105,10 @@ pub fn make_plan(request: Request) -> Plan fails Refusal uses nothing {
   return_lists.sort_by(list => list.supplier[..])
   credits = credits_of(request.branches, return_lists)
   var plan = Plan { today: request.today, transfers, return_lists, credits }
-  if request.next_plan is some(day) { plan.outlook = outlook_of(plan, request, accounts, day) }
+  if request.next_plan is some(day) {
+    proof only_surplus_is_taken(request, plan)
+    plan.outlook = outlook_of(plan, request, accounts, day)
+  }
 
   plan
 }

@@ -1,7 +1,9 @@
 // The rules that a plan keeps, which `make_plan` claims. They're for proofs alone, and never run.
 import time { Date }
+import ./amounts { PackSize }
 import ./plan {
-  Credit, Leftover, LeftoverReason, LeftoverTotal, Return, ReturnList, Share, Shortage, Transfer,
+  Credit, Leftover, LeftoverReason, LeftoverTotal, Plan, Return, ReturnList, Share, Shortage,
+  Transfer,
 }
 import ./request { Part, Request, Supplier }
 import ./rows {
@@ -371,4 +373,173 @@ pub spec fn are_true_totals(request: Request, lines: [Leftover], totals: [Leftov
 // What a branch returns of a part, on all of the lists.
 pub spec fn all_units_returned(lists: [ReturnList], part: Str, branch: Str) -> Int {
   lists.sum(list => units_returned(list.returns, part, branch))
+}
+
+// Whether a branch that has no surplus of a part neither sends nor returns any.
+pub spec fn takes_only_surplus(request: Request, plan: Plan) -> Bool {
+  every part in request.parts {
+    every branch: Text {
+      if excess_of(request, part.number, branch) <= 0 {
+        sent_by(plan.transfers, part.number, branch) == 0
+          and all_units_returned(plan.return_lists, part.number, branch) == 0
+      }
+    }
+  }
+}
+
+// What a plan leaves of one part at one branch, in units.
+pub spec data Remainder {
+  spare: Int,    // beyond its minimum and its expected sales
+  open: Int,     // inside their window today, whether they're spare or not
+  lasting: Int,  // the same, on the day of the next plan
+  pack_size: PackSize,
+  is_credited: Bool,
+}
+
+// A transfer takes the oldest units, and a return the oldest that are then inside their window.
+pub spec fn remainder_of(
+  request: Request,
+  supplier: Supplier,
+  part: Part,
+  branch: Str,
+  plan: Plan,
+  next_plan: Date,
+) -> Remainder {
+  sent = sent_by(plan.transfers, part.number, branch)
+  returned = all_units_returned(plan.return_lists, part.number, branch)
+  window = window_of(supplier, part)
+  in_window = units_in_window(request.stock, part.number, branch, window, request.today)
+  too_old = units_held(request.stock, part.number, branch) - in_window
+  open = in_window - max(sent - too_old, 0) - returned
+  Remainder {
+    spare: max(excess_of(request, part.number, branch), 0) - sent - returned,
+    open,
+    lasting: min(open, units_in_window(request.stock, part.number, branch, window, next_plan)),
+    pack_size: part.pack_size,
+    is_credited: is_credited(supplier, part),
+  }
+}
+
+// The units in the packs that are eligible on a day when `in_window` units are inside their window.
+pub spec fn Remainder.eligible_units(self, in_window: Int) -> Int {
+  min(@spare, in_window) / @pack_size * @pack_size
+}
+
+// What's waiting is just what's eligible on the day of the next plan, and what's lapsing is the
+// rest of what's eligible today.
+pub spec fn Remainder.units_for(self, reason: LeftoverReason) -> Int {
+  if not @is_credited {
+    return if reason == :no_credit { @spare } else { 0 }
+  }
+
+  match reason {
+    :waiting => @eligible_units(@lasting)
+    :lapsing => @eligible_units(@open) - @eligible_units(@lasting)
+    :loose => min(@spare, @open) - @eligible_units(@open)
+    :expired => max(@spare - @open, 0)
+    :no_credit => 0
+  }
+}
+
+// How many of the newest units it takes to reach the oldest that has one of the reasons with packs.
+pub spec fn Remainder.depth_of(self, reason: LeftoverReason) -> Int {
+  @eligible_units(if reason == :waiting { @lasting } else { @open })
+}
+
+pub spec fn units_left_as(
+  lines: [Leftover],
+  part: Str,
+  branch: Str,
+  reason: LeftoverReason,
+) -> Int {
+  lines.sum(line => if line.part == part and line.branch == branch and line.reason == reason {
+    line.units
+  } else {
+    0
+  })
+}
+
+// Whether all that each branch has left of each part for each reason is on one line, and there are
+// no other lines.
+pub spec fn are_true_leftovers(
+  request: Request,
+  plan: Plan,
+  next_plan: Date,
+  lines: [Leftover],
+) -> Bool {
+  (every part in request.parts { has_all_leftovers(request, part, plan, next_plan, lines) })
+    and every line in lines {
+      any part in request.parts { is_true_leftover(request, part, plan, next_plan, line) }
+    }
+}
+
+pub spec fn has_all_leftovers(
+  request: Request,
+  part: Part,
+  plan: Plan,
+  next_plan: Date,
+  lines: [Leftover],
+) -> Bool {
+  every supplier in request.suppliers {
+    every branch: Text {
+      every reason: LeftoverReason {
+        if supplier.name == part.supplier {
+          units_left_as(lines, part.number, branch, reason)
+            == remainder_of(request, supplier, part, branch, plan, next_plan).units_for(reason)
+        }
+      }
+    }
+  }
+}
+
+pub spec fn is_true_leftover(
+  request: Request,
+  part: Part,
+  plan: Plan,
+  next_plan: Date,
+  line: Leftover,
+) -> Bool {
+  is_leftover_of(line, part) and every supplier in request.suppliers {
+    if supplier.name == part.supplier {
+      remainder = remainder_of(request, supplier, part, line.branch, plan, next_plan)
+      line.units == remainder.units_for(line.reason)
+        and has_true_date(request, window_of(supplier, part), line, remainder.depth_of(line.reason))
+    }
+  }
+}
+
+// Whether a line is for some units of this part at cost, and has a date just if it has packs.
+pub spec fn is_leftover_of(line: Leftover, part: Part) -> Bool {
+  line.part == part.number
+    and line.supplier == part.supplier
+    and line.units > 0
+    and line.cost.units == line.units * part.unit_cost.units
+    and (line.return_by is not none) == (line.reason == :waiting or line.reason == :lapsing)
+}
+
+// A line's date is the first day after which fewer than `depth` units are inside their window.
+pub spec fn has_true_date(request: Request, window: Int, line: Leftover, depth: Int) -> Bool {
+  last = line.return_by else return true
+  every day: Date {
+    (last <= day)
+      == (units_in_window(request.stock, line.part, line.branch, window, request.today)
+          - units_closing_by(request.stock, line.part, line.branch, window, request.today, day)
+        < depth)
+  }
+}
+
+pub spec fn units_left_over(lines: [Leftover], part: Str, branch: Str) -> Int {
+  lines.sum(line => if line.part == part and line.branch == branch { line.units } else { 0 })
+}
+
+// Whether every surplus unit is sent, returned or left over just once, and no other unit is.
+pub spec fn accounts_for_surplus(request: Request, plan: Plan, lines: [Leftover]) -> Bool {
+  every part in request.parts {
+    every branch: Text {
+      sent_by(plan.transfers, part.number, branch)
+          + all_units_returned(plan.return_lists, part.number, branch)
+          + units_left_over(lines, part.number, branch)
+        == max(excess_of(request, part.number, branch), 0)
+    }
+  }
 }

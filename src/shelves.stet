@@ -44,6 +44,13 @@ pub spec fn Shelf.packs_due_by(self, pack_size: PackSize, sent: Int, day: Date) 
   min((due + pack_size - 1) / pack_size, @packs_after(pack_size, sent))
 }
 
+// Whether `last` is the first day after which fewer than `units` are inside their window.
+pub spec fn Shelf.is_last_day_of(self, last: Date, units: Int) -> Bool {
+  every day: Date {
+    (last <= day) == (@lots.sum(lot => lot.units) - units_due_by(@lots, day) < units)
+  }
+}
+
 pub spec fn packs_dated_by(batches: [Batch], day: Date) -> Int {
   batches.sum(batch => if batch.return_by <= day { batch.packs } else { 0 })
 }
@@ -85,8 +92,16 @@ pub fn Shelf.in_window_on(self, day: Date) -> Count {
 // The last day on which the shelf's newest `units` can all go back, if that many are inside
 // their window.
 pub fn Shelf.last_day_of_newest(self, units: Count) -> Date? {
+  claim if units > 0 {
+    (result is not none) == (units <= @lots.sum(lot => lot.units))
+  }
+
+  claim if @is_in_order() and units > 0 and result is some(last) { @is_last_day_of(last, units) }
+
   var counted = 0
-  for lot in reverse @lots {
+  for at, lot in reverse @lots {
+    invariant counted == @lots[at..].sum(each => each.units) and (counted < units or units == 0)
+
     counted += lot.units
     if counted >= units { return lot.return_by }
   }

@@ -79,3 +79,170 @@ proof fn shortages_are_added(
 
   claim has_shortages(request, plan, request.parts[..at + 1], lines + more)
 }
+
+spec fn remainder_on(shelf: Shelf, terms: Terms, moved: Movement, next_plan: Date) -> Remainder {
+  open = shelf.lots.sum(lot => lot.units) - max(moved.sent - shelf.expired, 0) - moved.returned
+  Remainder {
+    spare: max(shelf.excess(), 0) - moved.sent - moved.returned,
+    open,
+    lasting: min(open, units_lasting(shelf, next_plan)),
+    pack_size: terms.pack_size,
+    is_credited: terms.brings_credit(),
+  }
+}
+
+spec fn units_lasting(shelf: Shelf, day: Date) -> Int {
+  shelf.lots.sum(lot => if lot.return_by >= day { lot.units } else { 0 })
+}
+
+spec fn remainder_at(
+  branch: Str,
+  part: Part,
+  holding: Holding,
+  movements: Movements,
+  next_plan: Date,
+) -> Remainder {
+  remainder_on(
+    holding.shelf_of(branch),
+    holding.terms,
+    movement_of(movements, part.number, branch),
+    next_plan,
+  )
+}
+
+spec fn units_piled(piles: [Pile], reason: LeftoverReason) -> Int {
+  piles.sum(pile => if pile.reason == reason { pile.units } else { 0 })
+}
+
+spec fn is_true_pile(pile: Pile, shelf: Shelf, remainder: Remainder) -> Bool {
+  pile.units == remainder.units_for(pile.reason)
+    and if pile.units > 0 {
+      (pile.return_by is not none) == (pile.reason == :waiting or pile.reason == :lapsing)
+        and if shelf.is_in_order() and pile.return_by is some(last) {
+          shelf.is_last_day_of(last, remainder.depth_of(pile.reason))
+        }
+    }
+}
+
+spec fn is_on_shelf(
+  line: Leftover,
+  part: Part,
+  holding: Holding,
+  movements: Movements,
+  next_plan: Date,
+) -> Bool {
+  is_leftover_of(line, part)
+    and is_true_pile(
+      Pile { reason: line.reason, units: line.units, return_by: line.return_by },
+      holding.shelf_of(line.branch),
+      remainder_at(line.branch, part, holding, movements, next_plan),
+    )
+}
+
+// Whether the lines are just the leftovers of these parts.
+spec fn has_leftovers(
+  request: Request,
+  plan: Plan,
+  next_plan: Date,
+  parts: [Part],
+  lines: [Leftover],
+) -> Bool {
+  (every part in parts { has_all_leftovers(request, part, plan, next_plan, lines) })
+    and every line in lines {
+      any part in parts { is_true_leftover(request, part, plan, next_plan, line) }
+    }
+}
+
+proof fn leftovers_are_added(
+  request: Request,
+  plan: Plan,
+  next_plan: Date,
+  at: Int,
+  lines: [Leftover],
+  more: [Leftover],
+) {
+  require rows.are_valid_parts(request, request.parts) and 0 <= at < request.parts.size
+  require has_leftovers(request, plan, next_plan, request.parts[..at], lines)
+  require has_leftovers(request, plan, next_plan, [request.parts[at]], more)
+  claim has_leftovers(request, plan, next_plan, request.parts[..at + 1], lines + more)
+}
+
+proof fn leftovers_are_true(
+  request: Request,
+  plan: Plan,
+  next_plan: Date,
+  part: Part,
+  holding: Holding,
+  movements: Movements,
+  lines: [Leftover],
+) {
+  require every supplier in request.suppliers {
+    if supplier.name == part.supplier { is_holding_of(holding, request, supplier, part) }
+  }
+
+  require are_movements_of(movements, plan.transfers, plan.return_lists, [])
+  require next_plan > request.today
+    and takes_only_surplus(request, plan)
+    and request.parts.has(part)
+  require leftovers_of(part, holding, movements, next_plan) == lines
+  claim has_leftovers(request, plan, next_plan, [part], lines)
+
+  prove every supplier in request.suppliers {
+    every branch: Text {
+      if supplier.name == part.supplier {
+        remainder_of(request, supplier, part, branch, plan, next_plan)
+          == remainder_at(branch, part, holding, movements, next_plan)
+      }
+    }
+  } by {
+    remainders_agree(request, supplier, part, branch, plan, next_plan, holding, movements)
+  }
+}
+
+proof fn remainders_agree(
+  request: Request,
+  supplier: Supplier,
+  part: Part,
+  branch: Text,
+  plan: Plan,
+  next_plan: Date,
+  holding: Holding,
+  movements: Movements,
+) {
+  require is_holding_of(holding, request, supplier, part) and next_plan > request.today
+  require are_movements_of(movements, plan.transfers, plan.return_lists, [])
+  claim remainder_of(request, supplier, part, branch, plan, next_plan)
+    == remainder_at(branch, part, holding, movements, next_plan)
+
+  // What lasts until the next plan is all that isn't due by the day before it.
+  shelf = holding.shelf_of(branch)
+  window = rows.window_of(supplier, part)
+  eve = next_plan.plus_days(-1) else never
+  prove units_lasting(shelf, next_plan)
+    == shelf.lots.sum(lot => lot.units) - units_due_by(shelf.lots, eve)
+  prove rows.units_in_window(request.stock, part.number, branch, window, next_plan)
+    == rows.units_in_window(request.stock, part.number, branch, window, request.today)
+      - rows.units_closing_by(request.stock, part.number, branch, window, request.today, eve)
+}
+
+proof fn surplus_is_accounted_for(
+  request: Request,
+  plan: Plan,
+  next_plan: Date,
+  lines: [Leftover],
+) {
+  require rows.are_valid_parts(request, request.parts)
+  require are_true_leftovers(request, plan, next_plan, lines)
+  claim accounts_for_surplus(request, plan, lines)
+
+  prove every part in request.parts {
+    every branch: Text {
+      rules.units_left_over(lines, part.number, branch)
+        == units_left_as(lines, part.number, branch, :lapsing)
+          + units_left_as(lines, part.number, branch, :waiting)
+          + units_left_as(lines, part.number, branch, :loose)
+          + units_left_as(lines, part.number, branch, :expired)
+          + units_left_as(lines, part.number, branch, :no_credit)
+    }
+  }
+}

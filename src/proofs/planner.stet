@@ -247,3 +247,51 @@ proof fn return_is_harmless(
     }
   }
 }
+
+proof fn only_surplus_is_taken(request: Request, plan: Plan) {
+  require rows.are_valid_parts(request, request.parts)
+  require lists_each_supplier(plan.return_lists, request)
+  require all_keep_rules(request, plan.transfers, plan.return_lists)
+  claim rules.takes_only_surplus(request, plan)
+
+  prove every part in request.parts {
+    rules.matches_surplus(request, part.number, plan.transfers)
+  } by {
+    prove plan.return_lists.any(list => list.supplier == part.supplier)
+  }
+
+  prove every part in request.parts {
+    every branch: Text {
+      every list in plan.return_lists {
+        if rules.excess_of(request, part.number, branch) <= 0 {
+          units_returned(list.returns, part.number, branch) == 0
+        }
+      }
+    }
+  } by {
+    only_surplus_is_returned(request, part, branch, plan.transfers, list)
+  }
+}
+
+proof fn only_surplus_is_returned(
+  request: Request,
+  part: Part,
+  branch: Text,
+  moves: [Transfer],
+  list: ReturnList,
+) {
+  require rows.are_valid_parts(request, request.parts) and request.parts.has(part)
+  require rows.has_supplier(request, list.supplier) and all_keep_rules(request, moves, [list])
+  claim if rules.excess_of(request, part.number, branch) <= 0 {
+    units_returned(list.returns, part.number, branch) == 0
+  }
+
+  if request.suppliers.first_where(each => each.name == list.supplier) is some(supplier) {
+    prove keeps_rules(request, supplier, moves, list)
+    if part.supplier == supplier.name {
+      prove rules.outcome_of(request, supplier, part, branch, moves, list).keeps_minimum()
+    } else {
+      prove every line in list.returns { line.part != part.number }
+    }
+  }
+}
