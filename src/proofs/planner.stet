@@ -239,11 +239,9 @@ proof fn return_is_harmless(
 
       // A branch with a surplus has a row of stock, and that row names a listed branch.
       prove any row in request.stock { row.branch == line.branch }
-      prove rows.has_branch(request, line.branch)
       prove packs_returned_by(list.returns, line.part, line.branch, line.return_by) > 0
       prove outcome.packs_due_by(line.return_by) > 0
       prove line.return_by.day_number() >= request.today.day_number()
-      prove line.return_by >= request.today
     }
   }
 }
@@ -254,11 +252,7 @@ proof fn only_surplus_is_taken(request: Request, plan: Plan) {
   require all_keep_rules(request, plan.transfers, plan.return_lists)
   claim rules.takes_only_surplus(request, plan)
 
-  prove every part in request.parts {
-    rules.matches_surplus(request, part.number, plan.transfers)
-  } by {
-    prove plan.return_lists.any(list => list.supplier == part.supplier)
-  }
+  prove every part in request.parts { rules.matches_surplus(request, part.number, plan.transfers) }
 
   prove every part in request.parts {
     every branch: Text {
@@ -287,11 +281,8 @@ proof fn only_surplus_is_returned(
   }
 
   if request.suppliers.first_where(each => each.name == list.supplier) is some(supplier) {
-    prove keeps_rules(request, supplier, moves, list)
     if part.supplier == supplier.name {
       prove rules.outcome_of(request, supplier, part, branch, moves, list).keeps_minimum()
-    } else {
-      prove every line in list.returns { line.part != part.number }
     }
   }
 }
