@@ -6,8 +6,9 @@ Shares suppliers' limited allowances for returning unsold car parts among a dist
 2. **Earned allowance.** A branch earns the supplier's percentage of what it bought. It spends that, less what it has already returned in the period, on whole packs of its remaining surplus, starting with those whose return window closes soonest. All branches' packs are taken together, and each has to fit in what's left of the allowance too. A part that costs 0.00 or has a 100% fee never goes back.
 3. **The pool.** What then remains of the allowance is pooled, and spent on any branch's packs in the same order.
 4. **Credit.** A branch is credited with the cost of its returns, less the restocking fee.
+5. **Outlook.** If the request says when the next plan will be, the plan also says what it leaves behind, why, and what's still short.
 
-NOTES.md has the finer rules, and the open questions.
+NOTES.md has the finer rules.
 
 ## The command
     stet build src/parts-return/main.stet -o tmp/parts-return
@@ -68,12 +69,44 @@ Its plan's section for Acme is below. The allowance and `Earned` are the whole p
       Leeds   190.00   150.00  50.00
       York     80.00   140.00   0.00
 
+## Reading the outlook
+Add `"next_plan": "2027-04-20"` to examples/march.json. The plan is the same, and then goes on:
+
+    Left over, with the next plan on 2027-04-20
+      Supplier  Reason   Branch  Part        Return by   Units    Cost
+      Acme      lapsing  York    alternator  2027-03-25      1  120.00
+      Acme      waiting  Leeds   brake-disc  2027-09-01      2   50.00
+      Acme      loose    York    spark-plug                  1    2.50
+
+      Supplier  Lapsing  Waiting  Loose  Expired  No credit
+      Acme       120.00    50.00   2.50     0.00       0.00
+
+    Still short
+      None
+
+A leftover is what a branch has above its minimum plus its expected sales, after the transfers and returns. A branch keeps its oldest units, so these are its newest. Those inside their window are counted off into packs from the newest, and a pack's last day is its oldest unit's.
+
+| Reason | What the units are | What to do |
+|-|-|-|
+| `lapsing` | In a pack whose last day is before the next plan | Ask the supplier for more allowance, in time for `Return by` |
+| `waiting` | In a pack whose last day is the next plan's or later | Nothing yet. They'll be eligible then, but will still need allowance |
+| `loose` | Inside their window, but too few for a pack | Sell them, or write them off |
+| `expired` | Past their window | The same |
+| `no_credit` | Of a part that costs 0.00 or has a 100% fee, whatever their age | The same, unless the price or the fee is a mistake |
+
+`Return by` is the earliest last day of the line's packs. Costs are before any fee, as an allowance is. Here York's second alternator will lapse on March 25, as it costs 120.00 and only 40.00 of the allowance is left. A return list makes its packs from the oldest units, so if more allowance comes, the new plan may list a pack under an earlier date.
+
+`Still short` is what to order. Its `Units` are what a branch lacks of its minimum plus its expected sales after the transfers, and `Below minimum` is how many of those it needs just to reach its minimum.
+
+With `--json`, the plan ends with `outlook`, which has `next_plan`, `leftovers`, `totals` and `shortages`. A line with no packs has no `return_by`. src/plan.stet gives the fields, and the order of the lines.
+
 ## The request
 A request is a JSON object, as in examples/march.json. Fields in brackets may be left out.
 
 | Field | What it holds |
 |-|-|
 | `today` | The day of the plan, such as `"2027-03-20"` |
+| [`next_plan`] | The day of the next plan, which has to be after `today`. It asks for an outlook |
 | `branches` | Every branch's name |
 | `suppliers` | `name`, `allowance_percent`, `return_window_days`, [`restocking_fee_percent`, or 0] |
 | `parts` | `number`, `supplier`, `unit_cost`, `pack_size`, and to replace the supplier's, [`return_window_days`] and [`restocking_fee_percent`] |
@@ -82,12 +115,12 @@ A request is a JSON object, as in examples/march.json. Fields in brackets may be
 | `stock` | `branch`, `part`, `units`, and the day that they were `received` |
 | `demand` | `branch`, `part`, [`expected_sales`, or 0], [`minimum`, or 0] |
 
-Money has up to two decimal places, and a percentage up to four. Three million rows of stock take about 5 seconds and 1.5 GB.
+Money has up to two decimal places, and a percentage up to four. Three million rows of stock take about 5 seconds and 1.5 GB, or with an outlook, 11 seconds and 2 GB.
 
 ## The library
 Add it to your project with `stet add DIR scope/parts_return`, where DIR is this folder and the scope is a name of your choice. Then write `import scope/parts_return`.
 
-`make_plan(request)` in parts_return.stet takes a `Request` (src/request.stet) and returns a `Plan` (src/plan.stet), or fails with a `Refusal` that names the row at fault. It uses no files and no clock. A request's types rule out blank names and numbers out of range, so building a row from one panics: check outside data first, or read it with `json.decode_strict<Request>`. examples/library.stet is a whole program that calls it.
+`make_plan(request)` in parts_return.stet takes a `Request` (src/request.stet) and returns a `Plan` (src/plan.stet), or fails with a `Refusal` that names the row at fault. For a `next_plan` that isn't after today, its `list` is `next_plan` and its reason is `not_after_today`. It uses no files and no clock. A request's types rule out blank names and numbers out of range, so building a row from one panics: check outside data first, or read it with `json.decode_strict<Request>`. examples/library.stet is a whole program that calls it.
 
 ## What's proved, and what's tested
 These are proved of `make_plan`, for every request, in terms of the request's own rows. src/rules.stet states the rules, and src/rows.stet says what the rows mean.
@@ -101,6 +134,9 @@ These are proved of `make_plan`, for every request, in terms of the request's ow
 - **Earned allowance.** An eligible pack stays behind only if it doesn't fit in what's left of the whole allowance. Nor does it fit in what its branch has left of its earnings, unless it was crowded out. That means that some branch had already returned more than it earned, and that the plan's returns leave no room for the pack even if each branch's are counted only up to its remaining earnings.
 - **Urgency.** If an eligible pack stays behind, its branch hadn't enough earnings left for both it and the branch's returns that are at least as urgent, or else it was crowded out by returns that are at least as urgent. A less urgent pack that costs as much or more then goes back only from another branch, within that branch's remaining earnings.
 - **Credits.** Each branch has one credit, which is the total of its lines on all of the lists.
+- **Surplus.** A plan has an outlook just when its request has a `next_plan`. What a branch sends, returns and has left over of a part then adds up to exactly its surplus, so nothing that it needs is called left over.
+- **Leftovers.** Each branch, part and reason with any units has one line, with the right supplier, units, cost and date, and there are no other lines. The units that are waiting are just those of the packs that will be eligible on the day of the next plan, if stock and demand stay as the plan leaves them. Each supplier has one row of totals, which adds up its lines.
+- **Shortages.** Each branch and part that's still short after the transfers has one line, with the right supplier and amounts, and there are no other lines.
 
 A plan doesn't show which packs the pool paid for, so two more rules are proved only of the sharing step (src/sharing.stet). If a pack stays behind, it didn't fit both in its branch's remaining earnings and in the remaining allowance before anything was pooled. And all that the pool spent on less urgent packs comes to less than that pack's cost.
 
@@ -109,9 +145,11 @@ A plan doesn't show which packs the pool paid for, so two more rules are proved 
 **Only tested:**
 - which branches send and receive first, including that minimums are restored before demand is met
 - that prices, fees and earlier returns make no difference to the transfers
+- that giving `next_plan` changes no transfer, return or credit
+- that a plan that's really made on the day of the next plan, with allowance to spare, returns just the packs that were waiting
 - the order among packs that have the same date
-- the order of a plan's lists, and that the order of a request's rows makes no difference
+- the order of a plan's lists, including the outlook's, and that the order of a request's rows makes no difference
 - which row and reason a refusal names
 - the command: reading JSON, which is where unknown fields, blank names and numbers out of range are refused, and all that's printed
 
-src/model.tests checks random requests against the rules, and against a model that moves one unit at a time and has its own calendar. It checks which branches send and receive first, too, and that several plans in a period stay within one allowance. The requests' windows cross the ends of months and years, and leap days. It also looks for crashes with numbers that nearly fill 64 bits. test/large.py carries out the built program's plan for 200,000 rows of stock, and checks its transfers, dates, fees, shares and credits. test/caller.sh adds the library to another project, and calls it from there.
+src/model.tests checks random requests against the rules, and against a model that moves one unit at a time and has its own calendar. It checks the outlook and which branches send and receive first, too, and that several plans in a period stay within one allowance. The requests' windows cross the ends of months and years, and leap days. It also looks for crashes with numbers that nearly fill 64 bits. test/large.py carries out the built program's plan for 200,000 rows of stock, and checks its transfers, dates, fees, shares, credits and outlook. test/caller.sh adds the library to another project, and calls it from there.
