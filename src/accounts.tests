@@ -136,6 +136,13 @@ test "the next plan has to be after today" {
   expect refusal_after(r => r.next_plan = march(21)) == "accepted"
 }
 
+test "any other fault is named before the next plan's" {
+  expect refusal_after(r => {
+    r.next_plan = march(20)
+    r.stock = [held(1, 1, part: "X")]
+  }) == `stock[0]: there's no part numbered "X"`
+}
+
 // Each row of stock is a number of belts, which cost 0.07 each.
 fn refusal_of_stock(rows: [Count], next_plan: Date?) -> Text {
   refusal_after(r => {

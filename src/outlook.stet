@@ -8,9 +8,9 @@ import ./plan {
 import ./request { Part, Request, Supplier }
 import ./rows
 import ./rules {
-  Remainder, takes_only_surplus, accounts_for_surplus, are_true_leftovers, has_all_leftovers,
-  is_leftover_of, is_true_leftover, remainder_of, units_left_as, adds_up, all_units_returned,
-  are_true_shortages, are_true_totals, is_true_shortage, units_lacking, units_short,
+  Remainder, accounts_for_surplus, adds_up, all_units_returned, are_true_leftovers,
+  are_true_shortages, are_true_totals, has_all_leftovers, is_leftover_of, is_true_leftover,
+  is_true_shortage, remainder_of, takes_only_surplus, units_lacking, units_left_as, units_short,
 }
 import ./settling { units_returned }
 import ./sharing { Terms }
