@@ -1,7 +1,7 @@
 # Notes
 
 ## Open questions
-None.
+- **Does any caller `match` on a refusal's `reason` with no `else`?** Present callers should need no change, and ours don't. But none of the old reasons fits a `next_plan` that isn't after `today`, so `Reason` has a new case, `not_after_today`. The compiler will ask such a caller for one more arm.
 
 ## Rules that must always hold
 1. A plan never takes the period's returns to a supplier above its allowance. If they're already there or above, nothing goes back.
