@@ -1,12 +1,12 @@
 # Notes
 
 ## Open questions
-- **Does any caller `match` on a refusal's `reason` with no `else`?** Present callers should need no change, and ours don't. But none of the old reasons fits a `next_plan` that isn't after `today`, so `Reason` has a new case, `not_after_today`. The compiler will ask such a caller for one more arm.
+- **May a branch give up its minimum stock because an order will replace it?** An order counts toward the minimum first, and lets a branch spare more. But SPEC.md says that no branch is taken below its minimum stock, and an order has no date. So for now it may not: the minimum stays on the shelf. A branch that holds 10, with a minimum of 2, expected sales of 5 and 6 on order, can spare 8 and not 9. This only matters where a branch has a minimum, and more on order than it expects to sell.
 
 ## Rules that must always hold
 1. A plan never takes the period's returns to a supplier above its allowance. If they're already there or above, nothing goes back.
 2. Parts only go back in whole packs, and only inside their return window.
-3. No transfer or return takes my branch below its minimum stock.
+3. No transfer or return takes my branch below its minimum stock. Only what's on the shelf counts for this, whatever is on order.
 4. The pool gets my branch's remaining earnings only when none of my remaining eligible packs fits both in them and in what's left of the allowance. This is what SPEC.md's last guarantee means once there are earlier returns.
 5. Nothing goes back to a supplier while another branch is short of it.
 6. The packs that are closest to becoming unreturnable get my branch's earnings first, and then the pool.
@@ -15,9 +15,14 @@
 9. In an outlook, every surplus unit is accounted for just once: it's sent, returned or on one leftover line. Nothing that my branch needs is called left over.
 10. If stock and demand stay as a plan leaves them, the packs that are eligible on the day of the next plan are as many as were called waiting, for each branch and part.
 11. Giving `next_plan` never changes a transfer, a return or a credit.
+12. My branch is never sent, or told to order, what its orders already cover.
+13. Units on order are never themselves sent, returned or called left over.
+14. With nothing on order, every plan is as it was before requests had `on_order`.
 
 ## Other rules
-- Demand comes on top of the minimum: a branch keeps its minimum plus what it expects to sell.
+- Demand comes on top of the minimum: a branch needs its minimum plus what it expects to sell.
+- A branch is short of what its stock and its orders together leave of that need. They count toward its minimum first, both for its turn when there's too little surplus and for `below_minimum`. So a branch whose orders cover its need is sent nothing, even if its shelf is empty, and doesn't stop others from returning the part.
+- A branch's surplus is the stock that it holds beyond its minimum, and beyond the expected sales that its orders don't cover. What it keeps for its minimum is never called left over, however much is on order.
 - An allowance is measured at cost, before the fee. So are earlier returns.
 - The allowance and each branch's earnings come from the whole period's purchases. What's left of the allowance is that less all earlier returns to the supplier, and what's left of a branch's earnings is those less its own. Neither goes below zero, and earlier returns above either aren't refused.
 - All branches' packs are taken together, in order of urgency. A pack goes on its branch's earnings if it fits both in what's left of them and in what's left of the allowance. What then remains of the allowance is the pool.
@@ -27,7 +32,7 @@
 - A part can go back up to and including the day that it was received plus its window. A pack's date is its oldest unit's.
 - A branch's minimum and demand may be covered by units that are too old to return, which frees its newer ones.
 - If there's more surplus than is needed, units that can't be returned (too old, or short of a pack) are sent first, starting with the branches whose windows have all closed or close soonest. After that, each pack is sent from the branch whose window closes soonest among the units that it still has. A transfer may break a pack, even a branch's only one.
-- If there's too little surplus, every branch is first brought up to its minimum, and then to its demand. Each round fills the largest shortfall first, which is all that a branch lacks of its minimum plus its demand when the round begins. Ties between branches go by name.
+- If there's too little surplus, every branch is first brought up to its minimum, and then to its demand. Each round fills the largest shortfall first, which is all that a branch lacks of its minimum plus its demand when the round begins, counting what's on order. Ties between branches go by name.
 - Transfers cost nothing, and any branch can send to any other.
 - Among packs with the same date, the lower fee goes first, then the dearer pack, then the part number, then the branch's name.
 - A pack that doesn't fit is passed over, and cheaper ones after it are still tried. Urgency comes before filling the allowance to the last cent.
@@ -37,7 +42,7 @@
 - A part has one supplier and one unit cost, whenever it was bought.
 - A branch with a row of earlier returns has a share on that supplier's list, even if the row is for 0.00. The tables show earlier returns only for a supplier whose total is above zero.
 - Rows of purchases, of earlier returns and of stock are added up, and the order of rows never changes a plan. Names are compared exactly.
-- A whole request is refused for an unknown field or name, a blank name, a repeated branch, supplier, part or row of demand, a negative number, a pack size of 0, a percentage over 100, stock that's received after `today`, a window that ends after the year 9999, or a total of units or cents that doesn't fit in 64 bits. Purchases and earlier returns each have a total of their own.
-- A request with a `next_plan` is also refused if that isn't after `today`, or if all of its stock at cost doesn't fit in 64 bits of cents. That counts stock that's needed, expired or brings no credit. Any other fault is named before these two.
+- A whole request is refused for an unknown field or name, a blank name, a repeated branch, supplier, part or row of demand, a negative number, a pack size of 0, a percentage over 100, stock that's received after `today`, a window that ends after the year 9999, or a total of units or cents that doesn't fit in 64 bits. Purchases and earlier returns each have a total of their own. Units on order are added to the same total as minimums, expected sales and stock.
+- A request with a `next_plan` is also refused if that isn't after `today`, or if all of its stock at cost doesn't fit in 64 bits of cents. That counts stock that's needed, expired or brings no credit, but not what's on order. Any other fault is named before these two.
 - A branch keeps its oldest units, so its leftover is its newest. Leftover packs are counted off from the newest unit, while a return list's are still made from the oldest.
 - The tables spell a leftover's reason as the JSON does, as in `no_credit`.
