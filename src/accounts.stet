@@ -4,8 +4,8 @@ import ./amounts { Count, Money, Percent }
 import ./request { Demand, EarlierReturn, Part, Purchase, Request, Stock, Supplier }
 import ./rows {
   cents_bought, cents_bought_by, cents_earlier, cents_earlier_by, days_left, fee_rate_of,
-  has_bought, has_returned, minimum_of, sales_of, units_closing_by, units_held, units_in_window,
-  window_of,
+  has_bought, has_returned, minimum_of, on_order_of, sales_of, units_closing_by, units_held,
+  units_in_window, window_of,
 }
 import ./sharing { Terms, cents_of }
 import ./shelves { Shelf, units_due_by }
@@ -97,6 +97,7 @@ pub spec fn is_shelf_of(
 ) -> Bool {
   shelf.minimum == minimum_of(demand, part, branch)
     and shelf.demand == sales_of(demand, part, branch)
+    and shelf.on_order == on_order_of(demand, part, branch)
     and shelf.expired + shelf.lots.sum(lot => lot.units) == units_held(stock, part, branch)
     and shelf.lots.sum(lot => lot.units) == units_in_window(stock, part, branch, window, today)
     and shelf.is_in_order()
@@ -327,7 +328,7 @@ fn Books.read_demand(edit self, request: Request) {
   proved require @has_branches(request.branches) and @has_shelves_for([]) and @all_units == 0
   claim @today == old @today and identical(@branches, old @branches)
   claim succeeds == rows.is_valid_demand(request, request.demand)
-  claim if succeeds { @all_units == rows.units_wanted(request.demand) }
+  claim if succeeds { @all_units == rows.units_in_demand(request.demand) }
   claim if succeeds {
     @has_read(
       request.suppliers,
@@ -341,7 +342,7 @@ fn Books.read_demand(edit self, request: Request) {
 
   for row, demand in request.demand {
     invariant rows.is_valid_demand(request, request.demand[..row])
-    invariant @all_units == rows.units_wanted(request.demand[..row])
+    invariant @all_units == rows.units_in_demand(request.demand[..row])
     invariant @has_shelves_for(request.demand[..row])
     invariant @has_read(
       request.suppliers,
@@ -369,7 +370,8 @@ fn Books.read_stock(edit self, request: Request) {
     [],
   )
   proved require @today == request.today
-  proved require @has_branches(request.branches) and @all_units == rows.units_wanted(request.demand)
+  proved require @has_branches(request.branches)
+    and @all_units == rows.units_in_demand(request.demand)
   claim @today == old @today and identical(@branches, old @branches)
   claim succeeds == rows.is_valid_stock(request, request.stock)
   claim if succeeds {
@@ -382,7 +384,7 @@ fn Books.read_stock(edit self, request: Request) {
   for row, stock in request.stock {
     invariant rows.is_valid_stock(request, request.stock[..row])
     invariant @all_units
-      == rows.units_wanted(request.demand) + request.stock[..row].sum(each => each.units)
+      == rows.units_in_demand(request.demand) + request.stock[..row].sum(each => each.units)
 
     // The shelves hold the rows so far, and nothing else has changed.
     invariant @has_read(
@@ -452,15 +454,20 @@ fn Books.add_demand(edit self, demand: Demand) {
   claim if succeeds { @has_added_demand(old self, demand) }
   claim succeeds == (old self).accepts_demand(demand)
   claim if succeeds {
-    @all_units == old @all_units + demand.minimum + demand.expected_sales
+    @all_units == old @all_units + demand.minimum + demand.expected_sales + demand.on_order
   }
 
   source = @source_of(demand.branch, demand.part)
   count(edit @all_units, demand.minimum)
   count(edit @all_units, demand.expected_sales)
+  count(edit @all_units, demand.on_order)
   edit shelves = @accounts[source.supplier].holdings[demand.part].shelves
   if shelves.has(demand.branch) { fail Reason.repeated }
-  shelves[demand.branch] = Shelf { minimum: demand.minimum, demand: demand.expected_sales }
+  shelves[demand.branch] = Shelf {
+    minimum: demand.minimum,
+    demand: demand.expected_sales,
+    on_order: demand.on_order,
+  }
 }
 
 fn Books.add_stock(edit self, stock: Stock) {

@@ -30,7 +30,7 @@ test "rows are added up into accounts and shelves" {
     purchases: [bought(100), bought(0.50)],
     earlier_returns: [returned(30), returned(0, "York"), returned(0.25)],
     stock: [held(3, 20), held(1, 9), held(2, 10), held(4, 20)],
-    demand: [Demand { branch: "Leeds", part: "belt", expected_sales: 5, minimum: 2 }],
+    demand: [Demand { branch: "Leeds", part: "belt", expected_sales: 5, minimum: 2, on_order: 6 }],
   }
 
   account = gather(request)["Acme"]
@@ -39,7 +39,7 @@ test "rows are added up into accounts and shelves" {
   expect account.earlier["Leeds"] == 30.25 and account.earlier["York"] == 0
   expect account.holdings["belt"].terms == Terms { pack_size: 4, pack_cost: 10, restocking_fee: 15 }
   expect account.holdings["belt"].shelves["Leeds"]
-    == Shelf { minimum: 2, demand: 5, expired: 1, lots }
+    == Shelf { minimum: 2, demand: 5, on_order: 6, expired: 1, lots }
 }
 
 test "a part's own window and fee replace its supplier's" {
@@ -120,6 +120,18 @@ test "a total that would overflow is refused" {
   expect refusal_after(r => r.stock = [held(most, 1), held(1, 1, "York")])
     == "stock[1]: {too_large}"
   expect refusal_after(r => r.demand = [kept(most), kept(1, "York")]) == "demand[1]: {too_large}"
+}
+
+test "units on order are added to the total of the other units" {
+  too_large = "this makes a total too large to count"
+  huge_order = Demand { ..kept(1), on_order: Int.max_value() - 1 }
+  expect refusal_after(r => r.demand = [huge_order]) == "accepted"
+  expect refusal_after(r => r.demand = [Demand { ..huge_order, expected_sales: 1 }])
+    == "demand[0]: {too_large}"
+  expect refusal_after(r => {
+    r.demand = [huge_order]
+    r.stock = [held(1, 1, "York")]
+  }) == "stock[0]: {too_large}"
 }
 
 test "earlier returns aren't added to the total of the purchases" {

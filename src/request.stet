@@ -47,5 +47,11 @@ pub data EarlierReturn { branch: Name, supplier: Name, amount: Money }
 // Units on a branch's shelf that were received on one day. Rows are added up.
 pub data Stock { branch: Name, part: Name, units: Count, received: Date }
 
-// A branch with no row for a part has no minimum for it, and expects to sell none.
-pub data Demand { branch: Name, part: Name, expected_sales: Count = 0, minimum: Count = 0 }
+// A branch with no row for a part has no minimum for it, expects to sell none and has ordered none.
+pub data Demand {
+  branch: Name,
+  part: Name,
+  expected_sales: Count = 0,
+  minimum: Count = 0,
+  on_order: Count = 0,  // ordered and not yet received, so not in `stock`
+}

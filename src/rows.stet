@@ -61,6 +61,10 @@ pub spec fn sales_of(demand: [Demand], part: Str, branch: Str) -> Int {
   demand.sum(row => if row.part == part and row.branch == branch { row.expected_sales } else { 0 })
 }
 
+pub spec fn on_order_of(demand: [Demand], part: Str, branch: Str) -> Int {
+  demand.sum(row => if row.part == part and row.branch == branch { row.on_order } else { 0 })
+}
+
 pub spec fn units_held(stock: [Stock], part: Str, branch: Str) -> Int {
   stock.sum(row => if row.part == part and row.branch == branch { row.units } else { 0 })
 }
@@ -154,7 +158,7 @@ pub spec fn are_valid_earlier_returns(request: Request, earlier: [EarlierReturn]
 }
 
 pub spec fn is_valid_demand(request: Request, demand: [Demand]) -> Bool {
-  units_wanted(demand) <= Int.max_value()
+  units_in_demand(demand) <= Int.max_value()
     and (every row in demand {
       request.branches.has(row.branch) and has_part(request, row.part)
     })
@@ -164,7 +168,7 @@ pub spec fn is_valid_demand(request: Request, demand: [Demand]) -> Bool {
 }
 
 pub spec fn is_valid_stock(request: Request, stock: [Stock]) -> Bool {
-  units_wanted(request.demand) + stock.sum(row => row.units) <= Int.max_value()
+  units_in_demand(request.demand) + stock.sum(row => row.units) <= Int.max_value()
     and every row in stock { is_valid_delivery(request, row) }
 }
 
@@ -195,8 +199,8 @@ pub spec fn ends_by_9999(row: Stock, window: Int) -> Bool {
   days_left(row, window, Date { year: 9999, month: 12, day: 31 }) <= 0
 }
 
-pub spec fn units_wanted(demand: [Demand]) -> Int {
-  demand.sum(row => row.minimum + row.expected_sales)
+pub spec fn units_in_demand(demand: [Demand]) -> Int {
+  demand.sum(row => row.minimum + row.expected_sales + row.on_order)
 }
 
 pub spec fn has_branch(request: Request, name: Str) -> Bool {

@@ -11,6 +11,7 @@ pub data Batch { packs: Count, return_by: Date }
 pub data Shelf {
   minimum: Count = 0,
   demand: Count = 0,     // the units that the branch expects to sell
+  on_order: Count = 0,   // the units that it has ordered and not yet received
   expired: Count = 0,    // the units whose return window has closed
   lots: List<Lot> = [],  // the other units, with one lot for each date, soonest first
 }
@@ -57,7 +58,7 @@ pub spec fn packs_dated_by(batches: [Batch], day: Date) -> Int {
 
 // Adds units to the shelf. They can still go back on the day of `return_by` itself.
 pub fn Shelf.add(edit self, units: Count, return_by: Date, today: Date) {
-  claim @minimum == old @minimum and @demand == old @demand
+  claim @minimum == old @minimum and @demand == old @demand and @on_order == old @on_order
   claim @expired == old @expired + if return_by < today { units } else { 0 }
   claim @lots.sum(lot => lot.units)
     == (old @lots).sum(lot => lot.units) + if return_by < today { 0 } else { units }

@@ -32,6 +32,11 @@ fn with_next_plan(day: Str) -> Text {
   example.replace(`"branches":`, "\"next_plan\": \"{day}\", \"branches\":")
 }
 
+// Returns the example with a next plan, and with brake discs on order at Hull.
+fn with_order(units: Str) -> Text {
+  with_next_plan("2027-04-20").replace(`"minimum": 1`, "\"minimum\": 1, \"on_order\": {units}")
+}
+
 test "a request is read from a file or from standard input" with scenarios {
   with_tool(() => {
     expect run_command("march.json") == CommandResult { stdout: example_report }
@@ -213,6 +218,15 @@ test "a mistake in an earlier return is named" with scenarios {
       == refused(`"earlier_returns[1].amount": must be at least 0`)
     expect run_command("", input: after_returns([(" ", "1")]))
       == refused(`"earlier_returns[0].branch": can't be blank`)
+  })
+}
+
+test "a mistake in an order is named" with scenarios {
+  with_tool(() => {
+    expect run_command("", input: with_order("-1"))
+      == refused(`"demand[0].on_order": must be at least 0`)
+    expect run_command("", input: with_order("1.5"))
+      == refused(`"demand[0].on_order": must be a whole number`)
   })
 }
 

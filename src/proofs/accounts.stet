@@ -95,7 +95,7 @@ spec fn Books.accepts_demand(self, row: Demand) -> Bool {
   @branches.has(row.branch)
     and @sources.has(row.part)
     and @find_shelf(row.part, row.branch) is none
-    and @all_units + row.minimum + row.expected_sales <= Int.max_value()
+    and @all_units + row.minimum + row.expected_sales + row.on_order <= Int.max_value()
 }
 
 spec fn Books.accepts_stock(self, row: Stock) -> Bool {
@@ -176,7 +176,7 @@ spec fn Books.has_added_demand(self, before: Books, row: Demand) -> Bool {
   @has_changed_only(before, row.part, row.branch)
     and before.find_shelf(row.part, row.branch) is none
     and @find_shelf(row.part, row.branch)
-      == Shelf { minimum: row.minimum, demand: row.expected_sales }
+      == Shelf { minimum: row.minimum, demand: row.expected_sales, on_order: row.on_order }
 }
 
 spec fn Books.has_added_stock(self, before: Books, row: Stock) -> Bool {
@@ -195,6 +195,7 @@ spec fn is_stocked(shelf: Shelf, before: Shelf, row: Stock, window: Int, today: 
   open = if days_left(row, window, today) >= 0 { row.units } else { 0 }
   shelf.minimum == before.minimum
     and shelf.demand == before.demand
+    and shelf.on_order == before.on_order
     and shelf.expired == before.expired + row.units - open
     and shelf.lots.sum(lot => lot.units) == before.lots.sum(lot => lot.units) + open
     and (shelf.is_in_order() or not before.is_in_order())
