@@ -23,8 +23,14 @@ fn york_holds(lots: [(Count, Str)], pack_size: PackSize = 1, minimum: Count = 0)
   }
 }
 
-fn Request.want(edit self, branch: Str, minimum: Count = 0, expected_sales: Count = 0) {
-  @demand.push(Demand { branch, part: "filter", minimum, expected_sales })
+fn Request.want(
+  edit self,
+  branch: Str,
+  minimum: Count = 0,
+  expected_sales: Count = 0,
+  on_order: Count = 0,
+) {
+  @demand.push(Demand { branch, part: "filter", minimum, expected_sales, on_order })
 }
 
 fn outlook_for(request: Request) -> Outlook {
@@ -57,6 +63,33 @@ test "a branch that's sent more than its minimum can still be short of its deman
 
 test "a part that no branch holds is short too" {
   expect outlook_for(york_holds([], minimum: 2)).shortages == [short("York", 2, 2)]
+}
+
+fn Plan.sent(self) -> List<Text> {
+  @transfers.map(move => "{move.from} to {move.to}: {move.units}")
+}
+
+test "an order that covers a branch's minimum puts it behind one that's below its own" {
+  var request = york_holds([(3, "2027-09-01")])
+  request.want("Hull", minimum: 4, expected_sales: 2, on_order: 4)
+  request.want("Leeds", minimum: 1, expected_sales: 1)
+  expect make_plan(request).sent() == ["York to Hull: 2", "York to Leeds: 1"]
+  expect outlook_for(request).shortages == [short("Leeds", 1, 0)]
+}
+
+test "the largest shortfall is found after orders are counted, in both rounds" {
+  var request = york_holds([(2, "2027-09-01")])
+  (minimum, expected_sales) = each((3, 0), (0, 3))
+  request.want("Hull", minimum * 3, expected_sales * 3, on_order: 7)
+  request.want("Leeds", minimum, expected_sales)
+  expect make_plan(request).sent() == ["York to Leeds: 2"]
+}
+
+test "a branch isn't told to order what's already on order" {
+  var request = york_holds([])
+  request.want("Hull", minimum: 4, expected_sales: 2, on_order: 1)
+  request.want("Leeds", minimum: 1, expected_sales: 1, on_order: 2)
+  expect outlook_for(request).shortages == [short("Hull", 5, 3)]
 }
 
 fn left(reason: LeftoverReason, units: Count, cost: Money, by: Str? = none) -> Leftover {

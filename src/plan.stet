@@ -83,7 +83,8 @@ pub data LeftoverTotal {
   no_credit: Money = 0,
 }
 
-// What a branch still lacks of its minimum plus its expected sales, after the transfers.
+// What a branch still lacks of its minimum plus its expected sales, after the transfers and what it
+// has on order.
 pub data Shortage {
   supplier: Text,
   branch: Text,

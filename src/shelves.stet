@@ -117,10 +117,11 @@ fn Shelf.target(self) -> Count { @minimum + @demand }
 
 pub fn Shelf.surplus(self) -> Count { max(@on_hand() - @target(), 0) }
 
-pub fn Shelf.shortfall(self) -> Count { max(@target() - @on_hand(), 0) }
+pub fn Shelf.shortfall(self) -> Count { max(@target() - @on_hand() - @on_order, 0) }
 
-// The part of the shortfall that's needed just to reach the minimum.
-pub fn Shelf.below_minimum(self) -> Count { max(@minimum - @on_hand(), 0) }
+// The part of the shortfall that's needed just to reach the minimum. Orders count toward that
+// first.
+pub fn Shelf.below_minimum(self) -> Count { max(@minimum - @on_hand() - @on_order, 0) }
 
 // The part of the surplus that can't go back, as it's too old or doesn't make up a pack.
 pub fn Shelf.unreturnable(self, pack_size: PackSize) -> Count {

@@ -191,6 +191,55 @@ test "the JSON ends with the outlook, and has none without a next plan" {
   expect not plan_text(example, true).contains("outlook")
 }
 
+fn plan_of(request: Str) -> Plan { make_plan(json.decode_strict<Request>(request)) }
+
+test "a branch is sent that much less of what it has on order" {
+  plan = plan_of(with_order("2"))
+  before = plan_of(example)
+  expect plan.transfers.map(move => (move.from, move.to, move.units)) == [("Leeds", "Hull", 1)]
+  expect plan.return_lists == before.return_lists and plan.credits == before.credits
+  expect plan_text(with_order("2"), false).ends_with("""
+      Acme      lapsing  York    alternator  2027-03-25      1  120.00
+      Acme      waiting  Leeds   brake-disc  2027-09-01      4  100.00
+      Acme      loose    York    spark-plug                  1    2.50
+
+      Supplier  Lapsing  Waiting  Loose  Expired  No credit
+      Acme       120.00   100.00   2.50     0.00       0.00
+
+    Still short
+      None
+
+    """)
+}
+
+test "a branch whose order covers its need is sent nothing, and has nothing left over" {
+  plan = plan_of(with_order("3"))
+  before = plan_of(example)
+  expect plan.transfers == []
+  expect plan.return_lists == before.return_lists and plan.credits == before.credits
+  expect plan_text(with_order("3"), false).ends_with("""
+      Acme      lapsing  York    alternator  2027-03-25      1  120.00
+      Acme      waiting  Leeds   brake-disc  2027-09-01      4  100.00
+      Acme      loose    York    spark-plug                  1    2.50
+      Acme      expired  Leeds   brake-disc                  1   25.00
+
+      Supplier  Lapsing  Waiting  Loose  Expired  No credit
+      Acme       120.00   100.00   2.50    25.00       0.00
+
+    Still short
+      None
+
+    """)
+
+  as_json = each(false, true)
+  expect plan_text(with_order("50"), as_json) == plan_text(with_order("3"), as_json)
+}
+
+test "an order of 0 is the same as none" {
+  as_json = each(false, true)
+  expect plan_text(with_order("0"), as_json) == plan_text(with_next_plan("2027-04-20"), as_json)
+}
+
 test "a mistake in the request is named, and no plan is printed" with scenarios {
   with_tool(() => {
     expect run_with(`"minimum": 2`, `"minimun": 2`)
