@@ -155,6 +155,66 @@ test "a line has the earliest last day of its packs, which may be today or the n
     == [left(:lapsing, 2, 20, by: "2027-03-20"), left(:waiting, 2, 20, by: "2027-04-20")]
 }
 
+// York has bought this much, and holds filters that can go back until September.
+fn york_awaits(
+  on_order: Count,
+  bought: Money,
+  held: Count = 10,
+  minimum: Count = 2,
+  expected_sales: Count = 5,
+) -> Request {
+  Request {
+    ..york_holds([(held, "2027-09-01")]),
+    purchases: [Purchase { branch: "York", supplier: "Acme", amount: bought }],
+    demand: [Demand { branch: "York", part: "filter", minimum, expected_sales, on_order }],
+  }
+}
+
+fn Plan.returned(self) -> List<(Count, Money)> {
+  @return_lists[0].returns.map(line => (line.units, line.credit))
+}
+
+test "a branch can return the stock that its order will replace" {
+  expect make_plan(york_awaits(0, bought: 2000)).returned() == [(3, 30)]
+  request = york_awaits(4, bought: 2000)
+  expect make_plan(request).returned() == [(7, 70)]
+  expect outlook_for(request).leftovers == []
+}
+
+test "the stock that an order frees is sent, returned or left over like any other" {
+  var request = york_awaits(4, bought: 600)
+  request.want("Hull", expected_sales: 2)
+  expect make_plan(request).sent() == ["York to Hull: 2"]
+  expect make_plan(request).returned() == [(3, 30)]
+  expect outlook_for(request).leftovers == [left(:waiting, 2, 20, by: "2027-09-01")]
+}
+
+test "units on order are never themselves sent, returned or left over" {
+  var request = york_awaits(10, bought: 2000, held: 2, minimum: 0, expected_sales: 3)
+  expect make_plan(request).returned() == [(2, 20)]
+  expect outlook_for(request).leftovers == [] and outlook_for(request).shortages == []
+
+  request.want("Hull", expected_sales: 5)
+  expect make_plan(request).sent() == ["York to Hull: 2"]
+  expect outlook_for(request).shortages == [short("Hull", 3, 0)]
+}
+
+test "however much is on order, the minimum isn't sent, returned or left over" {
+  on_order: Count = each(5, 6, 7, 50)
+  expect make_plan(york_awaits(on_order, bought: 2000)).returned() == [(8, 80)]
+
+  var request = york_awaits(on_order, bought: 0)
+  expect outlook_for(request).leftovers == [left(:waiting, 8, 80, by: "2027-09-01")]
+  request.want("Hull", minimum: 10)
+  expect make_plan(request).sent() == ["York to Hull: 8"]
+}
+
+test "a branch that's below its minimum until a delivery neither gives up stock nor is short" {
+  request = york_awaits(50, bought: 2000, held: 1)
+  expect make_plan(request).returned() == []
+  expect outlook_for(request).leftovers == [] and outlook_for(request).shortages == []
+}
+
 test "every supplier has a row of totals, by name" {
   var request = four_deliveries()
   request.suppliers.push(Supplier { name: "Able", allowance_percent: 5, return_window_days: 365 })

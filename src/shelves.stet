@@ -115,7 +115,9 @@ fn Shelf.on_hand(self) -> Count { @expired + @in_window() }
 // The stock that lets the branch meet its demand and still have its minimum.
 fn Shelf.target(self) -> Count { @minimum + @demand }
 
-pub fn Shelf.surplus(self) -> Count { max(@on_hand() - @target(), 0) }
+// An order frees the stock that was kept for sales. It never frees the minimum, which has to stay
+// on the shelf until the delivery comes.
+pub fn Shelf.surplus(self) -> Count { max(@on_hand() - @minimum - max(@demand - @on_order, 0), 0) }
 
 pub fn Shelf.shortfall(self) -> Count { max(@target() - @on_hand() - @on_order, 0) }
 
