@@ -128,6 +128,11 @@ fn random_request(seed: u64) -> Request {
     }
   }
 
+  // A third of the requests have nothing on order.
+  if rng.below(3) > 0 {
+    for edit row in request.demand { row.on_order = rng.below(2) * rng.below(12) }
+  }
+
   request
 }
 
@@ -140,6 +145,7 @@ data Bin {
   fee: Int,
   minimum: Int,
   wanted: Int,
+  on_order: Int,
   days: List<Date>,
 }
 
@@ -165,6 +171,7 @@ fn bins_of(request: Request) -> List<Bin> {
         fee,
         minimum,
         wanted,
+        on_order: demand.sum(row => row.on_order),
         days: days.sorted(),
       })
     }
@@ -173,7 +180,14 @@ fn bins_of(request: Request) -> List<Bin> {
   bins
 }
 
-fn Bin.spare(self) -> Int { @days.size - @wanted }
+// What the branch will have once its orders come.
+fn Bin.covered(self) -> Int { @days.size + @on_order }
+
+// It's negative if the branch is short. Only units on the shelf above its minimum can be spared.
+fn Bin.spare(self) -> Int {
+  beyond_need = @covered() - @wanted
+  if beyond_need <= 0 { beyond_need } else { (@days.size - @minimum).clamp(0, beyond_need) }
+}
 
 fn Bin.pack_cents(self) -> Int { @part.unit_cost.units * @part.pack_size }
 
@@ -196,7 +210,7 @@ fn Bin.closing_day(self, gone: Int = 0) -> Date {
 }
 
 // The units that it would still lack if it had its minimum.
-fn Bin.unmet_demand(self) -> Int { @wanted - max(@days.size, @minimum) }
+fn Bin.unmet_demand(self) -> Int { @wanted - max(@covered(), @minimum) }
 
 fn Bin.sent(self, plan: Plan) -> Int {
   plan.transfers
@@ -280,7 +294,7 @@ fn carry_out(request: Request, plan: Plan, edit bin: Bin) {
     bin.days.remove_range(oldest, oldest + line.units)
   }
 
-  expect bin.days.size == before or bin.days.size >= bin.wanted
+  expect bin.days.size == before or (bin.days.size >= bin.minimum and bin.covered() >= bin.wanted)
   if bin.eligible_packs() > 0 {
     used = list.returns.filter(line => line.branch == bin.branch).sum(line => line.cost.units)
     left = cents_left(request, list.supplier, none)
@@ -308,7 +322,7 @@ fn model_transfers(edit bins: List<Bin>) -> List<Int> {
     receivers = everyone.sorted_by(i => (bins[i].spare(), bins[i].branch[..]))
     for to in receivers {
       goal = if only_minimums { bins[to].minimum } else { bins[to].wanted }
-      while bins[to].days.size < goal {
+      while bins[to].covered() < goal {
         able = senders.filter(i => bins[i].part == bins[to].part and bins[i].spare() > 0)
         soonest = able.min_by(i => (bins[i].closing_day(), bins[i].branch[..])) else break
         from = able.first_where(i => loose[i] > 0) else soonest
@@ -436,9 +450,9 @@ test "no branch's demand is met before another's minimum, or a larger demand" (s
   request = random_request(seed)
   plan = make_plan(request)
   bins = bins_of(request)
-  for served in bins.filter(bin => bin.received(plan) > max(bin.minimum - bin.days.size, 0)) {
+  for served in bins.filter(bin => bin.received(plan) > max(bin.minimum - bin.covered(), 0)) {
     for short in bins.filter(bin => bin.part == served.part and bin.received(plan) < -bin.spare()) {
-      expect short.days.size + short.received(plan) >= short.minimum
+      expect short.covered() + short.received(plan) >= short.minimum
       expect short.unmet_demand() <= served.unmet_demand()
     }
   }
@@ -488,6 +502,18 @@ fn with_huge_numbers(seed: u64) -> Request {
 
   for edit row in request.earlier_returns {
     row.amount = Money.units(sometimes_huge(edit rng, row.amount.units))
+  }
+
+  // Half of the time, one order takes all the room that's left in the total of the units.
+  var room = i128(Int.max_value())
+  for row in request.stock { room -= row.units }
+  for row in request.demand {
+    room -= i128(row.minimum) + row.expected_sales + row.on_order
+  }
+
+  if room > 0 and not request.demand.is_empty() and rng.below(2) == 0 {
+    at = rng.below(request.demand.size)
+    request.demand[at].on_order += Int(room)
   }
 
   request
@@ -583,6 +609,19 @@ fn bins_after(request: Request, plan: Plan) -> List<Bin> {
   bins
 }
 
+// The same request, with the stock as the plan leaves it.
+fn request_after(request: Request, plan: Plan) -> Request {
+  var next = Request { ..request, stock: [] }
+  for bin in bins_after(request, plan) {
+    for day in bin.days {
+      received = days_after(day, -bin.window)
+      next.stock.push(Stock { branch: bin.branch, part: bin.part.number, units: 1, received })
+    }
+  }
+
+  next
+}
+
 fn find_bin(bins: [Bin], part: Str, branch: Str) -> Int {
   bins.find_where(bin => bin.part.number == part and bin.branch == branch) else panic("it's listed")
 }
@@ -653,7 +692,7 @@ fn model_outlook(request: Request, plan: Plan) -> Outlook {
         branch: bin.branch,
         part: bin.part.number,
         units: -bin.spare(),
-        below_minimum: max(bin.minimum - bin.days.size, 0),
+        below_minimum: max(bin.minimum - bin.covered(), 0),
       })
     }
   }
@@ -682,22 +721,39 @@ test "every surplus unit is sent, returned or left over, and nothing that's need
   }
 }
 
+test "a buyer who orders what's still short is told to order nothing more" (seed: u64) {
+  request = with_next_plan(random_request(seed), seed)
+  plan = make_plan(request)
+  var next = request_after(request, plan)
+  for line in plan.asked_outlook().shortages {
+    for edit row in next.demand {
+      if row.branch == line.branch and row.part == line.part { row.on_order += line.units }
+    }
+  }
+
+  again = make_plan(next)
+  expect again.transfers == [] and again.asked_outlook().shortages == []
+}
+
+test "the random orders often cover a shortfall, free some stock or would free a minimum" {
+  bins =
+    List.filled_by(100, seed => random_request(u64(seed))).flat_map(request => bins_of(request))
+  expect bins.count(bin => bin.days.size < bin.wanted and bin.spare() == 0 and bin.on_order > 0)
+    > 20
+  expect bins.count(bin => bin.spare() < 0 and bin.on_order > 0) > 20
+  expect bins.count(bin => bin.spare() > max(bin.days.size - bin.wanted, 0)) > 20
+  expect bins.count(bin => 0 < bin.spare() < bin.covered() - bin.wanted and bin.minimum > 0) > 20
+}
+
 // With allowance to spare, the next plan returns every pack that's eligible.
 test "the next plan can return just the packs that were called waiting" (seed: u64) {
   request = with_next_plan(random_request(seed), seed)
   plan = make_plan(request)
   outlook = plan.asked_outlook()
-  var next = Request { ..request, today: outlook.next_plan, next_plan: none, stock: [] }
+  var next = Request { ..request_after(request, plan), today: outlook.next_plan, next_plan: none }
   for edit supplier in next.suppliers {
     supplier.allowance_percent = 100
     next.purchases.push(Purchase { branch: "A", supplier: supplier.name, amount: 1_000_000 })
-  }
-
-  for bin in bins_after(request, plan) {
-    for day in bin.days {
-      received = days_after(day, -bin.window)
-      next.stock.push(Stock { branch: bin.branch, part: bin.part.number, units: 1, received })
-    }
   }
 
   returned = make_plan(next).return_lists

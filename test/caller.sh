@@ -12,7 +12,7 @@ cd caller
 stet add "$library" acme/parts_return
 cat > src/main.stet <<'END'
 import acme/parts_return {
-  EarlierReturn, Leftover, Part, Purchase, Request, Stock, Supplier, make_plan,
+  Demand, EarlierReturn, Leftover, Part, Purchase, Request, Stock, Supplier, make_plan,
 }
 import time { Date }
 
@@ -50,6 +50,9 @@ fn main() {
   print_credit(Request { ..request_of("Leeds"), earlier_returns: [earlier] })
   print_credit(Request { ..request_of("Leeds"), next_plan: Date.of(2027, 4, 20) })
   print_credit(Request { ..request_of("Leeds"), next_plan: Date.of(2027, 3, 20) })
+  demand = Demand { branch: "Leeds", part: "belt", expected_sales: 10, minimum: 2 }
+  print_credit(Request { ..request_of("Leeds"), demand: [demand] })
+  print_credit(Request { ..request_of("Leeds"), demand: [Demand { ..demand, on_order: 5 }] })
 }
 END
 
@@ -61,4 +64,6 @@ purchases[0]: there's no branch named "York"
 30.00
 3 loose
 next_plan: it must be after today
+0.00
+20.00
 END

@@ -64,6 +64,8 @@ def make_request(part_count):
         for supplier in suppliers[::2]  # The others have their whole allowance.
         for branch in rng.choices(branches, k=50)
     ]
+    for row in request["demand"][::4]:
+        row["on_order"] = rng.randrange(20)
     return request
 
 
@@ -71,11 +73,16 @@ def make_request(part_count):
 class Shelf:
     minimum: int = 0
     wanted: int = 0
+    on_order: int = 0
     received: int = 0
     days: list = field(default_factory=list)  # each unit's last day for returning, oldest first
 
+    def covered(self):
+        return len(self.days) + self.received + self.on_order
+
     def spare(self):
-        return len(self.days) + self.received - self.wanted
+        """It's negative if the branch is short. Only stock above the minimum can be spared."""
+        return min(self.covered() - self.wanted, max(len(self.days) - self.minimum, 0))
 
     def expired(self):
         return sum(day < TODAY for day in self.days)
@@ -107,6 +114,7 @@ def read_shelves(request, parts):
     for row in request["demand"]:
         shelf = shelves[row["part"]][row["branch"]]
         shelf.minimum, shelf.wanted = row["minimum"], row["minimum"] + row["expected_sales"]
+        shelf.on_order = row.get("on_order", 0)
     return shelves
 
 
@@ -123,7 +131,7 @@ def carry_out_transfers(transfers, shelves):
         if any(shelf.spare() < 0 for shelf in each):
             scarce_parts += 1
             assert all(shelf.spare() <= 0 for shelf in each), part
-        stocked = [(shelf, len(shelf.days) + shelf.received) for shelf in each]
+        stocked = [(shelf, shelf.covered()) for shelf in each]
         if any(units < shelf.minimum for shelf, units in stocked):
             assert all(units <= shelf.minimum for shelf, units in stocked if shelf.received), part
     assert transfers and scarce_parts
@@ -213,7 +221,7 @@ def check_outlook(outlook, suppliers, parts, shelves):
                     if reason in ("lapsing", "waiting"):
                         leftovers[-1]["return_by"] = str(min(days))
             if shelf.spare() < 0:
-                below_minimum = max(shelf.minimum - len(shelf.days) - shelf.received, 0)
+                below_minimum = max(shelf.minimum - shelf.covered(), 0)
                 shortages.append({**place, "units": -shelf.spare(), "below_minimum": below_minimum})
 
     leftovers.sort(key=lambda line: (
