@@ -8,7 +8,7 @@ import ./plan {
 import ./request { Part, Request, Supplier }
 import ./rows {
   cents_bought, cents_bought_by, cents_earlier, cents_earlier_by, fee_rate_of, has_bought,
-  has_branch, has_part, has_returned, has_supplier, is_credited, minimum_of, sales_of,
+  has_branch, has_part, has_returned, has_supplier, is_credited, minimum_of, on_order_of, sales_of,
   units_closing_by, units_held, units_in_window, window_of,
 }
 import ./settling {
@@ -123,12 +123,16 @@ pub spec fn is_line_for(line: Return, supplier: Supplier, part: Part) -> Bool {
     and line.credit.units == line.cost.units - line.fee.units
 }
 
-// The units that a branch has beyond its minimum and its expected sales. It's negative if the
-// branch is short.
+// The units that a branch has beyond its minimum and its expected sales once its orders come, but
+// no more than it holds above its minimum now. It's negative if the branch is short.
 pub spec fn excess_of(request: Request, part: Str, branch: Str) -> Int {
-  units_held(request.stock, part, branch)
-    - minimum_of(request.demand, part, branch)
-    - sales_of(request.demand, part, branch)
+  above_minimum = units_held(request.stock, part, branch) - minimum_of(request.demand, part, branch)
+  min(
+    above_minimum
+      + on_order_of(request.demand, part, branch)
+      - sales_of(request.demand, part, branch),
+    max(above_minimum, 0),
+  )
 }
 
 // A branch sends only its surplus, and is sent only what it's short of. None is left short while
@@ -196,7 +200,8 @@ pub spec fn Outcome.keeps_rules(self) -> Bool {
     and @spends_earnings_in_order()
 }
 
-// A branch that gives up any units is left with its minimum and its expected sales.
+// A branch that gives up any units is left with its minimum, and with the expected sales that its
+// orders don't cover.
 pub spec fn Outcome.keeps_minimum(self) -> Bool {
   given_up = @sent + units_returned(@lines, @part.number, @branch)
   given_up == 0 or given_up <= excess_of(@request, @part.number, @branch)
@@ -323,7 +328,8 @@ pub spec fn units_short(lines: [Shortage], part: Str, branch: Str) -> Int {
   lines.sum(line => if line.part == part and line.branch == branch { line.units } else { 0 })
 }
 
-// What a branch still lacks of its minimum plus its expected sales, after the transfers.
+// What a branch still lacks of its minimum plus its expected sales, after the transfers and its
+// orders.
 pub spec fn units_lacking(request: Request, moves: [Transfer], part: Str, branch: Str) -> Int {
   max(-excess_of(request, part, branch) - received_by(moves, part, branch), 0)
 }
@@ -338,11 +344,12 @@ pub spec fn are_true_shortages(request: Request, moves: [Transfer], lines: [Shor
 }
 
 pub spec fn is_true_shortage(request: Request, moves: [Transfer], line: Shortage) -> Bool {
-  held =
-    units_held(request.stock, line.part, line.branch) + received_by(moves, line.part, line.branch)
+  covered = units_held(request.stock, line.part, line.branch)
+    + on_order_of(request.demand, line.part, line.branch)
+    + received_by(moves, line.part, line.branch)
   line.units > 0
     and line.units == units_lacking(request, moves, line.part, line.branch)
-    and line.below_minimum == max(minimum_of(request.demand, line.part, line.branch) - held, 0)
+    and line.below_minimum == max(minimum_of(request.demand, line.part, line.branch) - covered, 0)
     and any part in request.parts { part.number == line.part and part.supplier == line.supplier }
 }
 
@@ -389,7 +396,7 @@ pub spec fn takes_only_surplus(request: Request, plan: Plan) -> Bool {
 
 // What a plan leaves of one part at one branch, in units.
 pub spec data Remainder {
-  spare: Int,    // beyond its minimum and its expected sales
+  spare: Int,    // what's left of its surplus
   open: Int,     // inside their window today, whether they're spare or not
   lasting: Int,  // the same, on the day of the next plan
   pack_size: PackSize,

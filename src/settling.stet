@@ -161,7 +161,7 @@ pub fn settle(supplier: Str, account: Account) -> Settlement {
 
   claim every line in lines { line.packs > 0 }
 
-  // A branch only gives up what it has beyond its minimum and its demand.
+  // A branch only gives up its surplus.
   claim every part, holding in account.holdings {
     every branch, shelf in holding.shelves {
       sent_by(moves, part, branch) + units_returned(lines, part, branch) <= max(shelf.excess(), 0)

@@ -16,10 +16,11 @@ pub data Shelf {
   lots: List<Lot> = [],  // the other units, with one lot for each date, soonest first
 }
 
-// The units that a branch has beyond its minimum and its demand. It's negative if the branch is
-// short.
+// The units that a branch has beyond its minimum and its demand once its orders come, but no more
+// than it holds above its minimum now. It's negative if the branch is short.
 pub spec fn Shelf.excess(self) -> Int {
-  @expired + @lots.sum(lot => lot.units) - @minimum - @demand
+  above_minimum = @expired + @lots.sum(lot => lot.units) - @minimum
+  min(above_minimum + @on_order - @demand, max(above_minimum, 0))
 }
 
 // The whole packs that are both spare and inside their window, once `sent` units have left.

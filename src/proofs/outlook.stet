@@ -24,14 +24,15 @@ spec fn lacking_at(branch: Str, part: Part, holding: Holding, movements: Movemen
 
 spec fn is_shortage_of(line: Shortage, part: Part, holding: Holding, movements: Movements) -> Bool {
   shelf = holding.shelf_of(line.branch)
-  held = shelf.expired
+  covered = shelf.expired
     + shelf.lots.sum(lot => lot.units)
+    + shelf.on_order
     + movement_of(movements, part.number, line.branch).received
   line.supplier == part.supplier
     and line.part == part.number
     and line.units > 0
     and line.units == lacking_at(line.branch, part, holding, movements)
-    and line.below_minimum == max(shelf.minimum - held, 0)
+    and line.below_minimum == max(shelf.minimum - covered, 0)
 }
 
 spec fn are_shortages_of(
