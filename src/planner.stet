@@ -63,6 +63,17 @@ pub fn make_plan(request: Request) -> Plan fails Refusal uses nothing {
     rules.accounts_for_surplus(request, result, outlook.leftovers)
   }
 
+  // No branch is sent or told to order what its orders cover. Nor does it give up, or have left
+  // over, units that are only on order or that it needs on the shelf for its minimum.
+  claim if succeeds {
+    every part in request.parts {
+      every branch: Text {
+        rules.never_orders_twice(request, result, part.number, branch)
+          and rules.spares_only_stock(request, result, part.number, branch)
+      }
+    }
+  }
+
   var transfers = List<Transfer>(), return_lists = List<ReturnList>()
   accounts = gather(request)
   for supplier, account in accounts {
@@ -108,6 +119,15 @@ pub fn make_plan(request: Request) -> Plan fails Refusal uses nothing {
   if request.next_plan is some(day) {
     proof only_surplus_is_taken(request, plan)
     plan.outlook = outlook_of(plan, request, accounts, day)
+  }
+
+  prove every part in request.parts {
+    every branch: Text {
+      rules.never_orders_twice(request, plan, part.number, branch)
+        and rules.spares_only_stock(request, plan, part.number, branch)
+    }
+  } by {
+    orders_do_no_harm(request, plan, part, branch)
   }
 
   plan

@@ -550,3 +550,36 @@ pub spec fn accounts_for_surplus(request: Request, plan: Plan, lines: [Leftover]
     }
   }
 }
+
+// The rules below are about harm. They're put straight in terms of the rows, so that they'd catch a
+// mistake in what counts as a surplus or a shortfall.
+
+// Whether all that a branch is sent or told to order is needed on top of its stock and its orders.
+pub spec fn never_orders_twice(request: Request, plan: Plan, part: Str, branch: Str) -> Bool {
+  to_order = if plan.outlook is some(outlook) {
+    units_short(outlook.shortages, part, branch)
+  } else {
+    0
+  }
+
+  more = received_by(plan.transfers, part, branch) + to_order
+  more == 0
+    or units_held(request.stock, part, branch) + on_order_of(request.demand, part, branch) + more
+      <= minimum_of(request.demand, part, branch) + sales_of(request.demand, part, branch)
+}
+
+// Whether all that a branch sends, returns or is told is left over is on its shelf, with its
+// minimum still there besides. What it has on order plays no part.
+pub spec fn spares_only_stock(request: Request, plan: Plan, part: Str, branch: Str) -> Bool {
+  left_over = if plan.outlook is some(outlook) {
+    units_left_over(outlook.leftovers, part, branch)
+  } else {
+    0
+  }
+
+  spared = sent_by(plan.transfers, part, branch)
+    + all_units_returned(plan.return_lists, part, branch)
+    + left_over
+  spared == 0
+    or units_held(request.stock, part, branch) - spared >= minimum_of(request.demand, part, branch)
+}

@@ -286,3 +286,51 @@ proof fn only_surplus_is_returned(
     }
   }
 }
+
+proof fn orders_do_no_harm(request: Request, plan: Plan, part: Part, branch: Text) {
+  require rows.are_valid_parts(request, request.parts) and request.parts.has(part)
+  require lists_each_supplier(plan.return_lists, request)
+  require all_keep_rules(request, plan.transfers, plan.return_lists)
+  require if plan.outlook is some(outlook) {
+    rules.are_true_shortages(request, plan.transfers, outlook.shortages)
+      and rules.accounts_for_surplus(request, plan, outlook.leftovers)
+  }
+
+  claim rules.never_orders_twice(request, plan, part.number, branch)
+  claim rules.spares_only_stock(request, plan, part.number, branch)
+
+  prove rules.matches_surplus(request, part.number, plan.transfers)
+
+  one_list_returns_it(request, part, branch, plan.transfers, plan.return_lists)
+}
+
+// Only its supplier's list has lines for a part, so the lists together take no more than that one.
+proof fn one_list_returns_it(
+  request: Request,
+  part: Part,
+  branch: Text,
+  moves: [Transfer],
+  lists: [ReturnList],
+) {
+  require rows.are_valid_parts(request, request.parts) and request.parts.has(part)
+  require all_keep_rules(request, moves, lists)
+  require every list in lists { rows.has_supplier(request, list.supplier) }
+  require lists.count(list => list.supplier == part.supplier) <= 1
+
+  spec returned = rules.all_units_returned(lists, part.number, branch)
+  claim returned == 0
+    or (lists.count(list => list.supplier == part.supplier) == 1
+      and sent_by(moves, part.number, branch) + returned
+        <= rules.excess_of(request, part.number, branch))
+
+  if lists.last() is some(list) {
+    one_list_returns_it(request, part, branch, moves, lists[..lists.size - 1])
+    if request.suppliers.first_where(each => each.name == list.supplier) is some(supplier) {
+      if part.supplier == supplier.name {
+        prove rules.outcome_of(request, supplier, part, branch, moves, list).keeps_minimum()
+      } else {
+        prove units_returned(list.returns, part.number, branch) == 0
+      }
+    }
+  }
+}
