@@ -2,7 +2,7 @@
 
 Shares suppliers' limited allowances for returning unsold car parts among a distributor's branches. It's a library, with a small command that drives it.
 
-1. **Transfers.** Each branch keeps its minimum stock plus what it expects to sell. Its surplus goes first to branches that are short.
+1. **Transfers.** Each branch needs its minimum stock plus what it expects to sell, and what it has on order counts toward that. Its surplus goes first to branches that are short.
 2. **Earned allowance.** A branch earns the supplier's percentage of what it bought. It spends that, less what it has already returned in the period, on whole packs of its remaining surplus, starting with those whose return window closes soonest. All branches' packs are taken together, and each has to fit in what's left of the allowance too. A part that costs 0.00 or has a 100% fee never goes back.
 3. **The pool.** What then remains of the allowance is pooled, and spent on any branch's packs in the same order.
 4. **Credit.** A branch is credited with the cost of its returns, less the restocking fee.
@@ -48,7 +48,7 @@ It exits with 1 if the request is wrong, 2 if the command line is wrong or the f
 A plan knows only what its request says, so tell it what has already gone back. Otherwise it spends the allowance again.
 
 1. Keep all of the period's `purchases`, and add any new ones.
-2. Bring `today`, `stock` and `demand` up to date.
+2. Bring `today`, `stock` and `demand` up to date, including what's on order.
 3. Add a row to `earlier_returns` for what each branch has sent back to each supplier. The amount is the cost before the fee, which is the branch's `Used` in the earlier plan, and not its credit. Keep these rows for every later plan in the period.
 
 examples/april.json follows the plan above. Leeds has since bought 800.00 more, and the request has:
@@ -69,6 +69,17 @@ Its plan's section for Acme is below. The allowance and `Earned` are the whole p
       Leeds   190.00   150.00  50.00
       York     80.00   140.00   0.00
 
+## Entering an order
+When a branch orders a part, put the units in `on_order` on its row of `demand`, and not in `stock`. Otherwise the next plan will send them from another branch, or say to order them again. A branch has one row for a part, so add up its open orders. If Hull orders 2 brake discs, its row in examples/march.json becomes:
+
+    {"branch": "Hull", "part": "brake-disc", "expected_sales": 2, "minimum": 1, "on_order": 2}
+
+Leeds then sends Hull 1 disc, where it sent 3.
+
+**When units arrive, add them to `stock` and take them out of `on_order`,** or they'll be counted twice. Take them out if the order is canceled, too. An order has no date, and earns no allowance until it's listed in `purchases`.
+
+An order counts toward the branch's minimum first, and then its expected sales, so the branch is short of that much less. If it has stock as well, it can spare more of that, but its minimum always stays on the shelf. Say that it holds 10, with a minimum of 2 and expected sales of 5. It can spare 3 with nothing on order, 7 with 4 on order, and 8 with 5 or more.
+
 ## Reading the outlook
 Add `"next_plan": "2027-04-20"` to examples/march.json. The plan is the same, and then goes on:
 
@@ -84,7 +95,7 @@ Add `"next_plan": "2027-04-20"` to examples/march.json. The plan is the same, an
     Still short
       None
 
-A leftover is what a branch has above its minimum plus its expected sales, after the transfers and returns. A branch keeps its oldest units, so these are its newest. Those inside their window are counted off into packs from the newest, and a pack's last day is its oldest unit's.
+A leftover is what a branch holds after the transfers and returns, above its minimum plus the expected sales that its orders don't cover. A branch keeps its oldest units, so these are its newest. Those inside their window are counted off into packs from the newest, and a pack's last day is its oldest unit's.
 
 | Reason | What the units are | What to do |
 |-|-|-|
@@ -96,7 +107,7 @@ A leftover is what a branch has above its minimum plus its expected sales, after
 
 `Return by` is the earliest last day of the line's packs. Costs are before any fee, as an allowance is. Here York's second alternator will lapse on March 25, as it costs 120.00 and only 40.00 of the allowance is left. A return list makes its packs from the oldest units, so if more allowance comes, the new plan may list a pack under an earlier date.
 
-`Still short` is what to order. Its `Units` are what a branch lacks of its minimum plus its expected sales after the transfers, and `Below minimum` is how many of those it needs just to reach its minimum.
+`Still short` is what to order. Its `Units` are what a branch lacks of its minimum plus its expected sales after the transfers and what's already on order, and `Below minimum` is how many of those it needs just to reach its minimum.
 
 With `--json`, the plan ends with `outlook`, which has `next_plan`, `leftovers`, `totals` and `shortages`. A line with no packs has no `return_by`. src/plan.stet gives the fields, and the order of the lines.
 
@@ -113,7 +124,7 @@ A request is a JSON object, as in examples/march.json. Fields in brackets may be
 | `purchases` | `branch`, `supplier`, and the `amount` bought in the period that the allowance covers |
 | [`earlier_returns`, or none] | `branch`, `supplier`, and the `amount` already returned in that period, at cost before any fee |
 | `stock` | `branch`, `part`, `units`, and the day that they were `received` |
-| `demand` | `branch`, `part`, [`expected_sales`, or 0], [`minimum`, or 0] |
+| `demand` | `branch`, `part`, [`expected_sales`, or 0], [`minimum`, or 0], and the units ordered and not yet received, [`on_order`, or 0] |
 
 Money has up to two decimal places, and a percentage up to four. Three million rows of stock take about 5 seconds and 1.5 GB, or with an outlook, 11 seconds and 2 GB.
 
@@ -128,7 +139,8 @@ These are proved of `make_plan`, for every request, in terms of the request's ow
 - **Refusals.** A `Request` is refused just when it has an unknown or repeated name, a repeated row of demand, a date that NOTES.md rules out, or a total that's too large.
 - **Allowances.** Each supplier has one return list, which never costs more than what the request's earlier returns have left of its percentage of the purchases. If they've left nothing, the list has no lines. The list's `allowance`, `earlier` and `used` are right, and so is what each branch earned, returned earlier and used.
 - **Packs.** A line is for whole packs of one of that supplier's parts, from a listed branch. Its credit is its cost less the fee, to the cent. No line is for a part that costs 0.00 or has a 100% fee, and such a part has no eligible packs.
-- **Minimums.** Transfers and returns together never take a branch below its minimum plus its expected sales.
+- **Minimums.** Transfers and returns together never take a branch's shelf below its minimum, whatever it has on order. They also leave it the expected sales that its orders don't cover.
+- **Orders.** Here a branch is short of what its stock and its orders together leave of its minimum plus its expected sales. All that it's sent and told to order never comes to more than that. All that it sends, returns and has left over is on its shelf, and above its minimum.
 - **Transfers.** A transfer moves a listed part from one listed branch to another. No branch is sent more than it's short of, and none is left short while another has a surplus. No part goes back while a branch is still short of it.
 - **Windows.** A branch returns only units that are inside their window, and that it hasn't sent away. It returns its oldest packs, each under the last day of its oldest unit, and that day is never before today.
 - **Earned allowance.** An eligible pack stays behind only if it doesn't fit in what's left of the whole allowance. Nor does it fit in what its branch has left of its earnings, unless it was crowded out. That means that some branch had already returned more than it earned, and that the plan's returns leave no room for the pack even if each branch's are counted only up to its remaining earnings.
@@ -143,7 +155,8 @@ A plan doesn't show which packs the pool paid for, so two more rules are proved 
 **Where the proofs stop.** They begin at a `Request` and end at a `Plan`, and cover only calls that return. That the library never crashes isn't proved: arithmetic is checked for overflow as it runs, and a request whose totals could overflow is refused.
 
 **Only tested:**
-- which branches send and receive first, including that minimums are restored before demand is met
+- which branches send and receive first, including that minimums are restored before demand is met, and how orders change a branch's turn
+- that a request with nothing on order gets the plan that it did before there were orders
 - that prices, fees and earlier returns make no difference to the transfers
 - that giving `next_plan` changes no transfer, return or credit
 - that a plan that's really made on the day of the next plan, with allowance to spare, returns just the packs that were waiting
@@ -152,4 +165,4 @@ A plan doesn't show which packs the pool paid for, so two more rules are proved 
 - which row and reason a refusal names
 - the command: reading JSON, which is where unknown fields, blank names and numbers out of range are refused, and all that's printed
 
-src/model.tests checks random requests against the rules, and against a model that moves one unit at a time and has its own calendar. It checks the outlook and which branches send and receive first, too, and that several plans in a period stay within one allowance. The requests' windows cross the ends of months and years, and leap days. It also looks for crashes with numbers that nearly fill 64 bits. test/large.py carries out the built program's plan for 200,000 rows of stock, and checks its transfers, dates, fees, shares, credits and outlook. test/caller.sh adds the library to another project, and calls it from there.
+src/model.tests checks random requests against the rules, and against a model that moves one unit at a time and has its own calendar. It checks the outlook and which branches send and receive first, too, and that several plans in a period stay within one allowance. Most of the requests have orders, and it checks that ordering what's still short leaves nothing to send or order. The requests' windows cross the ends of months and years, and leap days. It also looks for crashes with numbers that nearly fill 64 bits. test/large.py carries out the built program's plan for 200,000 rows of stock, and checks its transfers, dates, fees, shares, credits and outlook. test/caller.sh adds the library to another project, and calls it from there.
