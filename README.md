@@ -136,21 +136,29 @@ Add it to your project with `stet add DIR scope/parts_return`, where DIR is this
 ## What's proved, and what's tested
 These are proved of `make_plan`, for every request, in terms of the request's own rows. src/rules.stet states the rules, and src/rows.stet says what the rows mean.
 
+A branch's *surplus* is its stock beyond its minimum and the expected sales that its orders don't cover. It's *short* of whatever its stock and its orders together lack of its minimum plus its expected sales. Its *eligible* packs are the whole packs of surplus that are inside their window after the transfers. A part that costs 0.00 or has a 100% fee has none.
+
 - **Refusals.** A `Request` is refused just when it has an unknown or repeated name, a repeated row of demand, a date that NOTES.md rules out, or a total that's too large.
 - **Allowances.** Each supplier has one return list, which never costs more than what the request's earlier returns have left of its percentage of the purchases. If they've left nothing, the list has no lines. The list's `allowance`, `earlier` and `used` are right, and so is what each branch earned, returned earlier and used.
-- **Packs.** A line is for whole packs of one of that supplier's parts, from a listed branch. Its credit is its cost less the fee, to the cent. No line is for a part that costs 0.00 or has a 100% fee, and such a part has no eligible packs.
+- **Packs.** A line is for whole packs of one of that supplier's parts, from a listed branch. Its credit is its cost less the fee, to the cent. No line is for a part that costs 0.00 or has a 100% fee.
 - **Minimums.** Transfers and returns together never take a branch's shelf below its minimum, whatever it has on order. They also leave it the expected sales that its orders don't cover.
-- **Orders.** Here a branch is short of what its stock and its orders together leave of its minimum plus its expected sales. All that it's sent and told to order never comes to more than that. All that it sends, returns and has left over is on its shelf, and above its minimum.
+- **Orders.** A branch is never sent, or told to order, more in all than it's short of. All that it sends, returns and has left over is on its shelf, and above its minimum.
 - **Transfers.** A transfer moves a listed part from one listed branch to another. No branch is sent more than it's short of, and none is left short while another has a surplus. No part goes back while a branch is still short of it.
 - **Windows.** A branch returns only units that are inside their window, and that it hasn't sent away. It returns its oldest packs, each under the last day of its oldest unit, and that day is never before today.
-- **Earned allowance.** An eligible pack stays behind only if it doesn't fit in what's left of the whole allowance. Nor does it fit in what its branch has left of its earnings, unless it was crowded out. That means that some branch had already returned more than it earned, and that the plan's returns leave no room for the pack even if each branch's are counted only up to its remaining earnings.
-- **Urgency.** If an eligible pack stays behind, its branch hadn't enough earnings left for both it and the branch's returns that are at least as urgent, or else it was crowded out by returns that are at least as urgent. A less urgent pack that costs as much or more then goes back only from another branch, within that branch's remaining earnings.
+- **Earned allowance.** An eligible pack stays behind only if it doesn't fit in what the plan leaves of the allowance. Nor does it fit in what the plan leaves of its branch's earnings, unless it was crowded out (see below).
+- **Urgency.** A branch's earnings go to its most urgent packs first: an eligible pack stays behind only if it doesn't fit in them after the branch's returns that are at least as urgent, or if it was crowded out by returns that are at least as urgent. A less urgent pack goes back in its place only if that's cheaper, or is another branch's and within that branch's remaining earnings.
 - **Credits.** Each branch has one credit, which is the total of its lines on all of the lists.
 - **Surplus.** A plan has an outlook just when its request has a `next_plan`. What a branch sends, returns and has left over of a part then adds up to exactly its surplus, so nothing that it needs is called left over.
-- **Leftovers.** Each branch, part and reason with any units has one line, with the right supplier, units, cost and date, and there are no other lines. The units that are waiting are just those of the packs that will be eligible on the day of the next plan, if stock and demand stay as the plan leaves them. Each supplier has one row of totals, which adds up its lines.
+- **Leftovers.** Each branch, part and reason with any units has one line, with the right supplier, units, cost and date, and there are no other lines. As many packs are waiting as will be eligible on the day of the next plan, if stock and demand stay as the plan leaves them. Each supplier has one row of totals, which adds up its lines.
 - **Shortages.** Each branch and part that's still short after the transfers has one line, with the right supplier and amounts, and there are no other lines.
 
-A plan doesn't show which packs the pool paid for, so two more rules are proved only of the sharing step (src/sharing.stet). If a pack stays behind, it didn't fit both in its branch's remaining earnings and in the remaining allowance before anything was pooled. And all that the pool spent on less urgent packs comes to less than that pack's cost.
+A pack is *crowded out* when the returns that branches make within their own earnings leave no room for it in the allowance. That can only happen if some branch had already returned more than it earned.
+
+Urgency goes by the date on a return list, which is that of a pack's oldest unit, even if the branch could have kept that unit for itself. So it isn't proved that as little as possible lapses: a pack that an outlook would call `waiting` can take the allowance from one that's `lapsing`.
+
+A plan doesn't show which packs the pool paid for. So two more rules about a pack that stays behind are proved only of the sharing step (src/sharing.stet), and the whole plan is only tested against a model:
+- Before anything was pooled, it was too dear for what was left of its branch's earnings, or of the allowance.
+- All that the pool spent on less urgent packs comes to less than its cost.
 
 **Where the proofs stop.** They begin at a `Request` and end at a `Plan`, and cover only calls that return. That the library never crashes isn't proved: arithmetic is checked for overflow as it runs, and a request whose totals could overflow is refused.
 
@@ -159,7 +167,7 @@ A plan doesn't show which packs the pool paid for, so two more rules are proved 
 - that a request with nothing on order gets the plan that it did before there were orders
 - that prices, fees and earlier returns make no difference to the transfers
 - that giving `next_plan` changes no transfer, return or credit
-- that a plan that's really made on the day of the next plan, with allowance to spare, returns just the packs that were waiting
+- that a plan that's really made on the day of the next plan, with allowance to spare, returns as many packs as were waiting
 - the order among packs that have the same date
 - the order of a plan's lists, including the outlook's, and that the order of a request's rows makes no difference
 - which row and reason a refusal names
