@@ -174,3 +174,82 @@ test "earlier returns count against their own supplier alone, and give their bra
   expect lists.map(list => list.shares[1])
     == [Share { branch: "York" }, Share { branch: "York", earlier: 110 }]
 }
+
+fn day(text: Str) -> Date { Date.parse(text) else panic("that's a date") }
+
+// Belts and pumps cost 100.00, in packs of one. Nobody holds any, and only York has bought from
+// Acme.
+fn york_bought(amount: Money) -> Request {
+  numbers: List<Name> = ["belt", "pump"]
+  Request {
+    ..three_branches(),
+    next_plan: day("2027-04-20"),
+    parts: numbers.map(number => Part { number, supplier: "Acme", unit_cost: 100, pack_size: 1 }),
+    purchases: [Purchase { branch: "York", supplier: "Acme", amount }],
+  }
+}
+
+fn Request.receive(edit self, branch: Str, units: Count, part: Str, received: Str) {
+  @stock.push(Stock { branch, part, units, received: day(received) })
+}
+
+// York has a minimum of one belt. It holds one that has five days left, and a newer one.
+fn with_spare_belt(bought: Money) -> Request {
+  var request = york_bought(bought)
+  request.receive("York", 1, "belt", "2026-03-25")
+  request.receive("York", 1, "belt", "2026-09-01")
+  request.demand.push(Demand { branch: "York", part: "belt", minimum: 1 })
+  request
+}
+
+fn Plan.due(self) -> List<Text> {
+  @return_lists[0].returns.map(line => "{line.branch} {line.packs} {line.part} by {line.return_by}")
+}
+
+fn Plan.left_over(self) -> List<Text> {
+  outlook = @outlook else panic("the request has a next plan")
+  outlook.leftovers.map(line => {
+    until = line.return_by.map(last => " until {last}") else ""
+    "{line.branch} {line.units} {line.part} {line.reason.name}{until}"
+  })
+}
+
+test "a pack that would lapse goes back before one that can wait" {
+  var request = with_spare_belt(2000)
+  request.receive("York", 1, "pump", "2026-03-26")
+  expect make_plan(request).due() == ["York 1 pump by 2027-03-26"]
+  expect make_plan(request).left_over() == ["York 1 belt waiting until 2027-09-01"]
+  expect make_plan(Request { ..request, next_plan: none }).due() == ["York 1 pump by 2027-03-26"]
+}
+
+test "a spare pack isn't dated by a unit that its branch keeps" {
+  var request = with_spare_belt(4000)
+  request.receive("York", 1, "pump", "2026-03-26")
+  request.next_plan = each(request.next_plan, none)
+  expect make_plan(request).due() == ["York 1 pump by 2027-03-26", "York 1 belt by 2027-09-01"]
+}
+
+test "a pack that would lapse is sent before one that can wait" {
+  var request = with_spare_belt(0)
+  request.receive("Leeds", 1, "belt", "2026-03-26")
+  request.demand.push(Demand { branch: "Hull", part: "belt", minimum: 1 })
+  plan = make_plan(request)
+  expect plan.transfers == [Transfer { part: "belt", from: "Leeds", to: "Hull", units: 1 }]
+  expect plan.left_over() == ["York 1 belt waiting until 2027-09-01"]
+}
+
+test "a return list's packs are counted off from the newest unit" {
+  var request = york_bought(8000)
+  request.parts[0].pack_size = 2
+  request.receive("York", 3, "belt", "2026-03-25")
+  request.receive("York", 2, "belt", "2026-04-01")
+  request.receive("York", 3, "belt", "2026-09-01")
+  request.demand = [Demand { branch: "York", part: "belt", minimum: 3 }]
+  expect make_plan(request).due() == ["York 1 belt by 2027-04-01", "York 1 belt by 2027-09-01"]
+  expect make_plan(request).left_over() == ["York 1 belt loose"]
+
+  request.purchases[0].amount = 4000
+  expect make_plan(request).due() == ["York 1 belt by 2027-04-01"]
+  expect make_plan(request).left_over()
+    == ["York 2 belt waiting until 2027-09-01", "York 1 belt loose"]
+}
