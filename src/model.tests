@@ -745,24 +745,69 @@ test "the random orders often cover a shortfall, free some stock or would free a
   expect bins.count(bin => 0 < bin.spare() < bin.covered() - bin.wanted and bin.minimum > 0) > 20
 }
 
-// With allowance to spare, the next plan returns every pack that's eligible.
+// With allowance to spare, a plan returns every pack that's eligible.
+fn with_ample_allowance(request: Request) -> Request {
+  var ample = copy request
+  for edit supplier in ample.suppliers {
+    supplier.allowance_percent = 100
+    ample.purchases.push(Purchase { branch: "A", supplier: supplier.name, amount: 1_000_000 })
+  }
+
+  ample
+}
+
 test "the next plan can return just the packs that were called waiting" (seed: u64) {
   request = with_next_plan(random_request(seed), seed)
   plan = make_plan(request)
   outlook = plan.asked_outlook()
-  var next = Request { ..request_after(request, plan), today: outlook.next_plan, next_plan: none }
-  for edit supplier in next.suppliers {
-    supplier.allowance_percent = 100
-    next.purchases.push(Purchase { branch: "A", supplier: supplier.name, amount: 1_000_000 })
-  }
-
-  returned = make_plan(next).return_lists
+  next = Request { ..request_after(request, plan), today: outlook.next_plan, next_plan: none }
+  returned = make_plan(with_ample_allowance(next)).return_lists
     .flat_map(list => list.returns)
     .flat_map(line => List.filled(line.units, (line.branch, line.part)))
   waiting = outlook.leftovers
     .filter(line => line.reason == :waiting)
     .flat_map(line => List.filled(line.units, (line.branch, line.part)))
   expect returned.sorted() == waiting.sorted()
+}
+
+test "a pack has the same last day whether it's returned or left over" (seed: u64) {
+  request = with_next_plan(random_request(seed), seed)
+  outlook = make_plan(request).asked_outlook()
+  all_packs = make_plan(with_ample_allowance(request)).return_lists.flat_map(list => list.returns)
+  for line in outlook.leftovers.filter(each => each.return_by is not none) {
+    days = all_packs
+      .filter(each => each.part == line.part and each.branch == line.branch)
+      .flat_map(each => List.filled(each.units, each.return_by))
+      .filter(day => (day < outlook.next_plan) == (line.reason == :lapsing))
+    expect days.last_items(line.units).size == line.units
+    expect days.last_items(line.units).min() == line.return_by
+  }
+}
+
+// The same request, but the units that each branch keeps anyway are on their last day or past it.
+fn with_kept_units_aged(request: Request) -> Request {
+  var aged = Request { ..request, stock: [] }
+  for bin in bins_of(request) {
+    for at, day in bin.days {
+      last_day = if at < bin.days.size - bin.spare() { min(day, request.today) } else { day }
+      received = days_after(last_day, -bin.window)
+      aged.stock.push(Stock { branch: bin.branch, part: bin.part.number, units: 1, received })
+    }
+  }
+
+  aged
+}
+
+test "the units that a branch keeps never decide which packs are sent or returned" (seed: u64) {
+  request = random_request(seed)
+  plan = make_plan(request)
+  aged = make_plan(with_kept_units_aged(request))
+  expect aged.return_lists == plan.return_lists
+
+  // Their age does decide whose loose units go first.
+  for bin in bins_of(request) {
+    expect max(bin.sent(aged), bin.loose()) == max(bin.sent(plan), bin.loose())
+  }
 }
 
 test "a next plan changes no transfer, return or credit" (seed: u64) {

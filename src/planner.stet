@@ -74,6 +74,19 @@ pub fn make_plan(request: Request) -> Plan fails Refusal uses nothing {
     }
   }
 
+  // A pack has the same last day whether it's returned or left over.
+  claim if succeeds and result.outlook is some(outlook) {
+    every supplier in request.suppliers {
+      every part in request.parts {
+        every branch: Text {
+          if part.supplier == supplier.name and rows.is_credited(supplier, part) {
+            rules.dates_packs_alike(request, result, outlook, supplier, part, branch)
+          }
+        }
+      }
+    }
+  }
+
   var transfers = List<Transfer>(), return_lists = List<ReturnList>()
   accounts = gather(request)
   for supplier, account in accounts {

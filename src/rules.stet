@@ -2,8 +2,8 @@
 import time { Date }
 import ./amounts { PackSize }
 import ./plan {
-  Credit, Leftover, LeftoverReason, LeftoverTotal, Plan, Return, ReturnList, Share, Shortage,
-  Transfer,
+  Credit, Leftover, LeftoverReason, LeftoverTotal, Outlook, Plan, Return, ReturnList, Share,
+  Shortage, Transfer,
 }
 import ./request { Part, Request, Supplier }
 import ./rows {
@@ -582,4 +582,36 @@ pub spec fn spares_only_stock(request: Request, plan: Plan, part: Str, branch: S
     + left_over
   spared == 0
     or units_held(request.stock, part, branch) - spared >= minimum_of(request.demand, part, branch)
+}
+
+// Whether the packs that a branch returns with a date on or after the next plan, and those that
+// it's told are waiting, are just the spare packs that could wait until then if it returned none.
+// So a pack that can wait is never dated as urgent, and one that can't is never dated as safe.
+pub spec fn dates_packs_alike(
+  request: Request,
+  plan: Plan,
+  outlook: Outlook,
+  supplier: Supplier,
+  part: Part,
+  branch: Str,
+) -> Bool {
+  spare =
+    max(excess_of(request, part.number, branch), 0) - sent_by(plan.transfers, part.number, branch)
+  window = window_of(supplier, part)
+  lasting = units_in_window(request.stock, part.number, branch, window, outlook.next_plan)
+  every list in plan.return_lists {
+    if list.supplier == supplier.name {
+      packs_returned_from(list.returns, part.number, branch, outlook.next_plan) * part.pack_size
+          + units_left_as(outlook.leftovers, part.number, branch, :waiting)
+        == min(spare, lasting) / part.pack_size * part.pack_size
+    }
+  }
+}
+
+pub spec fn packs_returned_from(lines: [Return], part: Str, branch: Str, day: Date) -> Int {
+  lines.sum(line => if line.part == part and line.branch == branch and line.return_by >= day {
+    line.packs
+  } else {
+    0
+  })
 }
