@@ -17,7 +17,7 @@
 11. Giving `next_plan` never changes a transfer, a return or a credit.
 12. My branch is never sent, or told to order, what its orders already cover.
 13. Units on order are never themselves sent, returned or called left over.
-14. With nothing on order, every plan is as it was before requests had `on_order`.
+14. Units that my branch keeps anyway never make its spare packs more urgent: a pack has the same last day whether it's returned or left over.
 
 ## Other rules
 - Demand comes on top of the minimum: a branch needs its minimum plus what it expects to sell.
@@ -29,9 +29,10 @@
 - A branch's own pack that fits its earnings goes before an urgent one that needs the pool.
 - The branch that returns a pack gets its credit. Nobody is paid for unused allowance, or for a transfer.
 - A pack may mix deliveries: any units of one part at one branch make one up, if they're all inside the return window.
-- A part can go back up to and including the day that it was received plus its window. A pack's date is its oldest unit's.
+- A part can go back up to and including the day that it was received plus its window.
+- A branch's spare packs are counted off from its newest unit, and a pack's last day is its oldest unit's. That one day decides which branch sends a pack, which packs get earnings and the pool, and `Return by` on a return list and in an outlook.
 - A branch's minimum and demand may be covered by units that are too old to return, which frees its newer ones.
-- If there's more surplus than is needed, units that can't be returned (too old, or short of a pack) are sent first, starting with the branches whose windows have all closed or close soonest. After that, each pack is sent from the branch whose window closes soonest among the units that it still has. A transfer may break a pack, even a branch's only one.
+- If there's more surplus than is needed, units that can't be returned (too old, or short of a pack) are sent first, starting with the branches whose windows have all closed or close soonest. After that, the pack with the earliest last day is sent first, and ties go by the branch's name. A transfer takes the branch's oldest units, and may break a pack, even a branch's only one.
 - If there's too little surplus, every branch is first brought up to its minimum, and then to its demand. Each round fills the largest shortfall first, which is all that a branch lacks of its minimum plus its demand when the round begins, counting what's on order. Ties between branches go by name.
 - Transfers cost nothing, and any branch can send to any other.
 - Among packs with the same date, the lower fee goes first, then the dearer pack, then the part number, then the branch's name.
@@ -44,5 +45,5 @@
 - Rows of purchases, of earlier returns and of stock are added up, and the order of rows never changes a plan. Names are compared exactly.
 - A whole request is refused for an unknown field or name, a blank name, a repeated branch, supplier, part or row of demand, a negative number, a pack size of 0, a percentage over 100, stock that's received after `today`, a window that ends after the year 9999, or a total of units or cents that doesn't fit in 64 bits. Purchases and earlier returns each have a total of their own. Units on order are added to the same total as minimums, expected sales and stock.
 - A request with a `next_plan` is also refused if that isn't after `today`, or if all of its stock at cost doesn't fit in 64 bits of cents. That counts stock that's needed, expired or brings no credit, but not what's on order. Any other fault is named before these two.
-- A branch keeps its oldest units, so its leftover is its newest. Leftover packs are counted off from the newest unit, while a return list's are still made from the oldest.
+- A branch keeps its oldest units, so its leftover is its newest.
 - The tables spell a leftover's reason as the JSON does, as in `no_credit`.

@@ -3,7 +3,7 @@
 Shares suppliers' limited allowances for returning unsold car parts among a distributor's branches. It's a library, with a small command that drives it.
 
 1. **Transfers.** Each branch needs its minimum stock plus what it expects to sell, and what it has on order counts toward that. Its surplus goes first to branches that are short.
-2. **Earned allowance.** A branch earns the supplier's percentage of what it bought. It spends that, less what it has already returned in the period, on whole packs of its remaining surplus, starting with those whose return window closes soonest. All branches' packs are taken together, and each has to fit in what's left of the allowance too. A part that costs 0.00 or has a 100% fee never goes back.
+2. **Earned allowance.** A branch earns the supplier's percentage of what it bought. It spends that, less what it has already returned in the period, on whole packs of its remaining surplus, starting with those whose last day is soonest. All branches' packs are taken together, and each has to fit in what's left of the allowance too. A part that costs 0.00 or has a 100% fee never goes back.
 3. **The pool.** What then remains of the allowance is pooled, and spent on any branch's packs in the same order.
 4. **Credit.** A branch is credited with the cost of its returns, less the restocking fee.
 5. **Outlook.** If the request says when the next plan will be, the plan also says what it leaves behind, why, and what's still short.
@@ -40,7 +40,9 @@ The first prints the plan below, and the second prints it as JSON. Hull has noth
       Leeds   150.00  22.50  127.50
       York    140.00  18.00  122.00
 
-For a transfer, pick the oldest units on the shelf. Then for a return, pick the oldest that are still inside their window.
+For a transfer, pick the oldest units on the shelf. Then for a return, pick the oldest units that will be inside their window on the day that they go back.
+
+`Return by` is a pack's *last day*. A branch's spare packs are counted off from its newest unit, and a pack's last day is its oldest unit's, so the units that a branch keeps anyway never make a pack urgent. The same day decides which branch sends a pack and which packs get the allowance, and is the one in the outlook.
 
 It exits with 1 if the request is wrong, 2 if the command line is wrong or the file can't be read, and 3 if the output was lost.
 
@@ -105,7 +107,7 @@ A leftover is what a branch holds after the transfers and returns, above its min
 | `expired` | Past their window | The same |
 | `no_credit` | Of a part that costs 0.00 or has a 100% fee, whatever their age | The same, unless the price or the fee is a mistake |
 
-`Return by` is the earliest last day of the line's packs. Costs are before any fee, as an allowance is. Here York's second alternator will lapse on March 25, as it costs 120.00 and only 40.00 of the allowance is left. A return list makes its packs from the oldest units, so if more allowance comes, the new plan may list a pack under an earlier date.
+`Return by` is the earliest last day of the line's packs. Costs are before any fee, as an allowance is. Here York's second alternator will lapse on March 25, as it costs 120.00 and only 40.00 of the allowance is left.
 
 `Still short` is what to order. Its `Units` are what a branch lacks of its minimum plus its expected sales after the transfers and what's already on order, and `Below minimum` is how many of those it needs just to reach its minimum.
 
@@ -144,7 +146,8 @@ A branch's *surplus* is its stock beyond its minimum and the expected sales that
 - **Minimums.** Transfers and returns together never take a branch's shelf below its minimum, whatever it has on order. They also leave it the expected sales that its orders don't cover.
 - **Orders.** A branch is never sent, or told to order, more in all than it's short of. All that it sends, returns and has left over is on its shelf, and above its minimum.
 - **Transfers.** A transfer moves a listed part from one listed branch to another. No branch is sent more than it's short of, and none is left short while another has a surplus. No part goes back while a branch is still short of it.
-- **Windows.** A branch returns only units that are inside their window, and that it hasn't sent away. It returns its oldest packs, each under the last day of its oldest unit, and that day is never before today.
+- **Windows.** A branch returns only units that are inside their window, and that it hasn't sent away. Of each part, it returns its most urgent packs, each under its last day, and that day is never before today.
+- **One last day.** The packs that a branch returns with a date on or after the next plan, and those that are `waiting`, are just as many as could wait until then if it returned none.
 - **Earned allowance.** An eligible pack stays behind only if it doesn't fit in what the plan leaves of the allowance. Nor does it fit in what the plan leaves of its branch's earnings, unless it was crowded out (see below).
 - **Urgency.** A branch's earnings go to its most urgent packs first: an eligible pack stays behind only if it doesn't fit in them after the branch's returns that are at least as urgent, or if it was crowded out by returns that are at least as urgent. A less urgent pack goes back in its place only if that's cheaper, or is another branch's and within that branch's remaining earnings.
 - **Credits.** Each branch has one credit, which is the total of its lines on all of the lists.
@@ -154,7 +157,7 @@ A branch's *surplus* is its stock beyond its minimum and the expected sales that
 
 A pack is *crowded out* when the returns that branches make within their own earnings leave no room for it in the allowance. That can only happen if some branch had already returned more than it earned.
 
-Urgency goes by the date on a return list, which is that of a pack's oldest unit, even if the branch could have kept that unit for itself. So it isn't proved that as little as possible lapses: a pack that an outlook would call `waiting` can take the allowance from one that's `lapsing`.
+Urgency goes by a pack's last day. That doesn't mean that as little as possible lapses: a pack that could wait still goes ahead of one that's `lapsing` if it's on its own branch's earnings, or if it fits where the other doesn't.
 
 A plan doesn't show which packs the pool paid for. So two more rules about a pack that stays behind are proved only of the sharing step (src/sharing.stet), and the whole plan is only tested against a model:
 - Before anything was pooled, it was too dear for what was left of its branch's earnings, or of the allowance.
@@ -163,8 +166,8 @@ A plan doesn't show which packs the pool paid for. So two more rules about a pac
 **Where the proofs stop.** They begin at a `Request` and end at a `Plan`, and cover only calls that return. That the library never crashes isn't proved: arithmetic is checked for overflow as it runs, and a request whose totals could overflow is refused.
 
 **Only tested:**
-- which branches send and receive first, including that minimums are restored before demand is met, and how orders change a branch's turn
-- that a request with nothing on order gets the plan that it did before there were orders
+- which branches send and receive first, including that packs are sent in order of their last days, that minimums are restored before demand is met, and how orders change a branch's turn
+- that a branch that picks its units as above can return every pack on any day up to its `Return by`
 - that prices, fees and earlier returns make no difference to the transfers
 - that giving `next_plan` changes no transfer, return or credit
 - that a plan that's really made on the day of the next plan, with allowance to spare, returns as many packs as were waiting

@@ -204,9 +204,13 @@ fn Bin.eligible_packs(self) -> Int {
 // The spare units that are too old to go back, or short of a pack.
 fn Bin.loose(self) -> Int { @spare() - @packs() * @part.pack_size }
 
-// When the next window closes, once the oldest `gone` units have left.
-fn Bin.closing_day(self, gone: Int = 0) -> Date {
-  @days[gone..].first_where(day => day >= @today) else date(1, 1, 1)
+// When the shelf's next window closes.
+fn Bin.closing_day(self) -> Date { @open_days().first() else date(1, 1, 1) }
+
+// The spare packs' last days, soonest first. The packs are counted off from the newest unit.
+fn Bin.pack_days(self) -> List<Date> {
+  packs = @days.last_items(@packs() * @part.pack_size).chunks(@part.pack_size)
+  packs.map(pack => pack.min() else panic("a pack has units"))
 }
 
 // The units that it would still lack if it had its minimum.
@@ -289,8 +293,8 @@ fn carry_out(request: Request, plan: Plan, edit bin: Bin) {
     expect line.packs > 0 and line.units == line.packs * bin.part.pack_size
     expect line.cost == bin.part.unit_cost * line.units and line.credit == line.cost - line.fee
     expect line.fee.units == (line.cost.units * bin.fee + 500_000) / 1_000_000
+    expect bin.pack_days().first_items(line.packs) == List.filled(line.packs, line.return_by)
     oldest = bin.days.count(day => day < request.today)
-    expect line.return_by == bin.days[oldest]
     bin.days.remove_range(oldest, oldest + line.units)
   }
 
@@ -324,8 +328,9 @@ fn model_transfers(edit bins: List<Bin>) -> List<Int> {
       goal = if only_minimums { bins[to].minimum } else { bins[to].wanted }
       while bins[to].covered() < goal {
         able = senders.filter(i => bins[i].part == bins[to].part and bins[i].spare() > 0)
-        soonest = able.min_by(i => (bins[i].closing_day(), bins[i].branch[..])) else break
-        from = able.first_where(i => loose[i] > 0) else soonest
+        from = able.first_where(i => loose[i] > 0)
+          else able.min_by(i => (bins[i].pack_days()[0], bins[i].branch[..]))
+          else break
         if loose[from] == 0 { loose[from] = bins[from].part.pack_size }
         unit = bins[from].days.remove(0)
         bins[to].days.push(unit)
@@ -346,8 +351,7 @@ type Pack = (Date, Int, Int, Text, Text)
 fn model_returns(request: Request, bins: [Bin], supplier: Str) -> List<(Text, Text, Date)> {
   var packs = List<Pack>()
   for bin in bins.filter(each => each.part.supplier == supplier) {
-    for n in 0..bin.eligible_packs() {
-      day = bin.open_days()[n * bin.part.pack_size]
+    for day in bin.pack_days().first_items(bin.eligible_packs()) {
       packs.push((day, bin.fee, -bin.pack_cents(), bin.part.number, bin.branch))
     }
   }
@@ -438,11 +442,36 @@ test "no spare pack is left to expire while a branch with more time sends one" (
   plan = make_plan(request)
   bins = bins_of(request)
   for sender in bins.filter(bin => bin.sent(plan) > max(bin.loose(), 0)) {
-    from_last_pack = (sender.sent(plan) - sender.loose() - 1) % sender.part.pack_size + 1
-    day = sender.closing_day(gone: sender.sent(plan) - from_last_pack)
+    day = sender.pack_days()[(sender.sent(plan) - sender.loose() - 1) / sender.part.pack_size]
     for keeper in bins.filter(bin => bin.part == sender.part and bin.sent(plan) < bin.spare()) {
-      expect keeper.closing_day(gone: keeper.sent(plan)) >= day
+      expect keeper.sent(plan) >= keeper.loose()
+      opened = (keeper.sent(plan) - keeper.loose()) / keeper.part.pack_size
+      expect keeper.pack_days()[opened] >= day
     }
+  }
+}
+
+// Each pack goes back on a random day, up to its line's date.
+test "a branch that picks its oldest open units can return every pack in time" (seed: u64) {
+  request = random_request(seed)
+  plan = make_plan(request)
+  returns = plan.return_lists.flat_map(list => list.returns)
+  var rng = random.new(seed)
+  for bin in bins_of(request) {
+    going = returns
+      .filter(line => line.part == bin.part.number and line.branch == bin.branch)
+      .flat_map(line => List.filled(line.packs, line.return_by))
+      .map(last_day => max(days_after(last_day, -rng.below(4)), request.today))
+    var days = copy bin.days[bin.sent(plan)..]
+    for day in going.sorted() {
+      closed = days.count(last_day => last_day < day)
+      expect days.size - closed >= bin.part.pack_size
+      days.remove_range(closed, closed + bin.part.pack_size)
+    }
+
+    // The packs that stay behind are as they were.
+    expect Bin { ..bin, days }.pack_days()
+      == bin.pack_days().last_items(Bin { ..bin, days }.packs())
   }
 }
 

@@ -51,7 +51,7 @@ pub spec fn is_offered(
   }
 }
 
-// Whether each pack that's offered of a part has the date of its oldest unit.
+// Whether each pack that's offered of a part is listed under its last day.
 pub spec fn is_dated(offers: [Offer], transfers: [Transfer], part: Str, holding: Holding) -> Bool {
   every branch, shelf in holding.shelves {
     every day: Date {

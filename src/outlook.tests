@@ -121,11 +121,11 @@ test "packs are counted off from the newest unit, and dated by their oldest" {
   ]
 }
 
-test "what's returned isn't left over, and keeps its date on the return list" {
+test "what's returned isn't left over, and has the same date on the return list" {
   var request = four_deliveries()
   request.purchases = [Purchase { branch: "York", supplier: "Acme", amount: 800 }]
   expect make_plan(request).return_lists[0].returns.map(line => (line.packs, line.return_by))
-    == [(1, day("2027-03-25"))]
+    == [(1, day("2027-04-01"))]
   expect outlook_for(request).leftovers
     == [left(:waiting, 4, 40, by: "2027-09-01"), left(:loose, 3, 30), left(:expired, 3, 30)]
 }

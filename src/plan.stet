@@ -31,7 +31,8 @@ pub data ReturnList {
 // pool.
 pub data Share { branch: Text, earned: Money = 0, earlier: Money = 0, used: Money = 0 }
 
-// After its transfers, the branch picks the oldest units that are still inside their window.
+// After its transfers, the branch picks the oldest units that will be inside their window on the
+// day that they go back. `return_by` is the packs' last day, as it would be in an outlook.
 pub data Return {
   branch: Text,
   part: Text,

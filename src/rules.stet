@@ -212,7 +212,7 @@ pub spec fn Outcome.keeps_window(self) -> Bool {
   units_returned(@lines, @part.number, @branch) <= @in_window() - @sent_in_window()
 }
 
-// It returns its oldest packs, and each is listed under the last day of its oldest unit.
+// It returns its most urgent packs, and each is listed under its last day.
 pub spec fn Outcome.has_true_dates(self) -> Bool {
   every day: Date {
     packs_returned_by(@lines, @part.number, @branch, day)
@@ -285,14 +285,12 @@ pub spec fn Outcome.eligible_packs(self) -> Int {
   if is_credited(@supplier, @part) { min(spare, @in_window()) / @part.pack_size } else { 0 }
 }
 
-// How many of those have a unit whose window closes by `day`, if the oldest are packed first.
+// How many of those have a unit whose window closes by `day`, if they're counted off from the
+// newest.
 pub spec fn Outcome.packs_due_by(self, day: Date) -> Int {
   window = window_of(@supplier, @part)
   closing = units_closing_by(@request.stock, @part.number, @branch, window, @request.today, day)
-  min(
-    (max(closing - @sent_in_window(), 0) + @part.pack_size - 1) / @part.pack_size,
-    @eligible_packs(),
-  )
+  max(@eligible_packs() - (@in_window() - closing) / @part.pack_size, 0)
 }
 
 // Whether there's one list for each supplier, and none for any other name.

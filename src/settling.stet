@@ -175,7 +175,7 @@ pub fn settle(supplier: Str, account: Account) -> Settlement {
     }
   }
 
-  // A branch returns its oldest packs, and each is listed under the date of its oldest unit.
+  // A branch returns its most urgent packs, and each is listed under its last day.
   claim every part, holding in account.holdings {
     every branch, shelf in holding.shelves {
       every day: Date {

@@ -39,11 +39,11 @@ pub spec fn units_due_by(lots: [Lot], day: Date) -> Int {
   lots.sum(lot => if lot.return_by <= day { lot.units } else { 0 })
 }
 
-// How many of the eligible packs have a unit that has to go back by `day`. The oldest units were
-// the ones that were sent, and packs are made from the oldest that are left inside the window.
+// How many of the eligible packs have to go back by `day`. They're counted off from the newest
+// unit, so that's as many as the units that last longer can't make up.
 pub spec fn Shelf.packs_due_by(self, pack_size: PackSize, sent: Int, day: Date) -> Int {
-  due = max(units_due_by(@lots, day) - max(sent - @expired, 0), 0)
-  min((due + pack_size - 1) / pack_size, @packs_after(pack_size, sent))
+  lasting = @lots.sum(lot => lot.units) - units_due_by(@lots, day)
+  max(@packs_after(pack_size, sent) - lasting / pack_size, 0)
 }
 
 // Whether `last` is the first day after which fewer than `units` are inside their window.
@@ -139,8 +139,8 @@ fn Shelf.eligible_packs(self, pack_size: PackSize, sent: Count) -> Count {
   min(@surplus() - sent, @in_window()) / pack_size
 }
 
-// Makes the eligible packs from the oldest units that are left inside the window, soonest first.
-// A pack that spans several lots has to go back by the date of its oldest unit.
+// Dates the eligible packs, soonest first. They're counted off from the newest unit, so the units
+// that the branch keeps never make one more urgent. A pack's last day is its oldest unit's.
 pub fn Shelf.batches(self, pack_size: PackSize, sent: Count) -> List<Batch> {
   require sent <= @surplus()
   claim result.sum(batch => batch.packs) == @packs_after(pack_size, sent)
@@ -151,40 +151,27 @@ pub fn Shelf.batches(self, pack_size: PackSize, sent: Count) -> List<Batch> {
     }
   }
 
-  // What was sent from the lots isn't there to pack.
-  @date_packs(@eligible_packs(pack_size, sent), pack_size, min(@expired - sent, 0))
-}
-
-// The packs that the branch can send once its unreturnable units have gone. Each is dated by the
-// next window to close on the shelf, after the packs before it have gone too.
-pub fn Shelf.packs_to_send(self, pack_size: PackSize) -> List<Batch> {
-  claim result.sum(batch => batch.packs) == @packs_after(pack_size, 0)
-
-  // A transfer takes the oldest units, so any expired ones that are left go before the lots.
-  @date_packs(@eligible_packs(pack_size, 0), pack_size, @expired - @unreturnable(pack_size))
-}
-
-// Counts off packs from the oldest units, and dates each by the oldest lot that's left when it's
-// begun. `ahead` units come before the first lot, or if it's negative, are missing from the lots.
-fn Shelf.date_packs(self, packs: Count, pack_size: PackSize, ahead: Int) -> List<Batch> {
-  var batches = List<Batch>(), packed = 0, units_so_far = ahead
+  var batches = List<Batch>(), undated = @eligible_packs(pack_size, sent), newer = @in_window()
   for at, lot in @lots {
-    invariant units_so_far == ahead + @lots[..at].sum(each => each.units)
-    invariant packed
-      == if at == 0 { 0 } else { max(min(units_so_far.ceil_div(pack_size), packs), 0) }
-    invariant packed == batches.sum(batch => batch.packs)
-    invariant if @is_in_order() and ahead <= 0 {
+    invariant newer == @lots[at..].sum(each => each.units)
+    invariant undated == min(@packs_after(pack_size, sent), newer / pack_size)
+    invariant batches.sum(batch => batch.packs) + undated == @packs_after(pack_size, sent)
+    invariant if @is_in_order() {
       every day: Date {
-        packs_dated_by(batches, day)
-          == max(min((ahead + units_due_by(@lots[..at], day)).ceil_div(pack_size), packs), 0)
+        packs_dated_by(batches, day) == max(
+          @packs_after(pack_size, sent)
+            - (@lots.sum(each => each.units) - units_due_by(@lots[..at], day)) / pack_size,
+          0,
+        )
       }
     }
 
-    units_so_far += lot.units
-    begun = min(units_so_far.ceil_div(pack_size), packs)
-    if begun > packed {
-      batches.push(Batch { packs: begun - packed, return_by: lot.return_by })
-      packed = begun
+    // The packs that the newer lots can't make up have to go back with this one.
+    newer -= lot.units
+    due = undated - newer / pack_size
+    if due > 0 {
+      batches.push(Batch { packs: due, return_by: lot.return_by })
+      undated -= due
     }
   }
 

@@ -27,7 +27,7 @@ test "lots are put in order of date, and those of one date are joined" {
 
 test "a pack that spans lots goes back by its oldest unit's date" {
   shelf = shelf_of([(5, 11), (1, 12), (7, 13)])
-  expect shelf.batches(4, sent: 0) == [batch(2, 11), batch(1, 13)]
+  expect shelf.batches(4, sent: 0) == [batch(1, 11), batch(1, 12), batch(1, 13)]
   expect shelf.unreturnable(4) == 1
 }
 
@@ -43,8 +43,9 @@ test "transfers take the oldest units" {
   expect shelf.batches(2, sent: 10) == []
 }
 
-test "a pack to send is dated by the next window to close when its turn comes" {
-  expect shelf_of([(1, 11), (4, 20)]).packs_to_send(4) == [batch(1, 20)]
-  expect shelf_of([(4, 1), (4, 11), (4, 20)]).packs_to_send(4) == [batch(1, 11), batch(1, 20)]
-  expect shelf_of([(4, 1), (4, 11), (4, 20)], minimum: 4).packs_to_send(4) == [batch(2, 11)]
+test "a pack isn't dated by units that are loose, expired or kept" {
+  expect shelf_of([(1, 11), (4, 20)]).batches(4, sent: 0) == [batch(1, 20)]
+  lots: List<(Count, Int)> = [(4, 1), (4, 11), (4, 20)]
+  expect shelf_of(lots, minimum: each(0, 4)).batches(4, sent: 0) == [batch(1, 11), batch(1, 20)]
+  expect shelf_of(lots, minimum: 8).batches(4, sent: 0) == [batch(1, 20)]
 }

@@ -59,8 +59,8 @@ pub fn match_surplus(part: Str, shelves: Map<Text, Shelf>, pack_size: PackSize) 
   pair_up(part, ration(moved, senders), ration(moved, receivers))
 }
 
-// Units that can't go back to the supplier are sent first. Then each pack comes from the branch
-// whose window closes soonest at that point, so a branch may have several turns.
+// Units that can't go back to the supplier are sent first. Then the packs go in order of their last
+// days, so a branch may have several turns.
 fn sending_queue(shelves: Map<Text, Shelf>, pack_size: PackSize) -> List<Turn> {
   claim every branch, shelf in shelves { units_queued(result, branch) == max(shelf.excess(), 0) }
   claim every turn in result { shelves.has(turn.branch) }
@@ -88,7 +88,7 @@ fn pack_turns(branch: Str, shelf: Shelf, pack_size: PackSize) -> List<Turn> {
       == if name == branch { shelf.packs_after(pack_size, 0) * pack_size } else { 0 }
   }
 
-  batches = shelf.packs_to_send(pack_size)
+  batches = shelf.batches(pack_size, sent: 0)
   var turns = List<Turn>()
   for at, batch in batches {
     invariant every name: Text {

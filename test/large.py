@@ -143,10 +143,11 @@ def carry_out_return(line, part, shelf):
     assert line["cost"] == line["units"] * part["unit_cost"], line
     fee = percent_of(line["cost"], part["restocking_fee_percent"], ROUND_HALF_UP)
     assert (line["fee"], line["credit"]) == (fee, line["cost"] - fee), line
-    oldest = shelf.expired()
-    picked = shelf.days[oldest:oldest + line["units"]]
-    assert len(picked) == line["units"], line
-    assert {str(day) for day in picked[::part["pack_size"]]} == {line["return_by"]}, line
+    oldest, size = shelf.expired(), part["pack_size"]
+    packed = min(shelf.spare(), len(shelf.days) - oldest) // size * size
+    assert line["units"] <= packed, line
+    most_urgent = shelf.days[-packed:][:line["units"]]  # Packs are counted off from the newest unit.
+    assert {str(day) for day in most_urgent[::size]} == {line["return_by"]}, line
     del shelf.days[oldest:oldest + line["units"]]
 
 
