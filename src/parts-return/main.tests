@@ -240,6 +240,54 @@ test "an order of 0 is the same as none" {
   expect plan_text(with_order("0"), as_json) == plan_text(with_next_plan("2027-04-20"), as_json)
 }
 
+// Returns a request with Acme's extra allowance in it.
+fn with_extra(request: Str, amount: Str) -> Text {
+  request.replace(`"allowance_percent"`, "\"extra_allowance\": {amount}, \"allowance_percent\"")
+}
+
+test "allowance that's granted for a lapsing pack sends it back" with scenarios {
+  printed = """
+    Plan for 2027-03-20
+
+    Transfers
+      From   To    Part        Units
+      Leeds  Hull  brake-disc      3
+
+    Returns to Acme: 410.00 of the 450.00 allowed
+      Branch  Part        Return by   Packs  Units    Cost    Fee  Credit
+      Leeds   brake-disc  2027-09-01      3      6  150.00  22.50  127.50
+      York    alternator  2027-03-25      2      2  240.00  36.00  204.00
+      York    spark-plug  2027-12-01      2      8   20.00   0.00   20.00
+
+      Branch  Earned    Used
+      Hull    100.00    0.00
+      Leeds   150.00  150.00
+      York     80.00  260.00
+
+    Credits
+      Branch    Cost    Fee  Credit
+      Hull      0.00   0.00    0.00
+      Leeds   150.00  22.50  127.50
+      York    260.00  36.00  224.00
+
+    Left over, with the next plan on 2027-04-20
+      Supplier  Reason   Branch  Part        Return by   Units   Cost
+      Acme      waiting  Leeds   brake-disc  2027-09-01      2  50.00
+      Acme      loose    York    spark-plug                  1   2.50
+
+      Supplier  Lapsing  Waiting  Loose  Expired  No credit
+      Acme         0.00    50.00   2.50     0.00       0.00
+
+    Still short
+      None
+
+    """
+  with_tool(() => {
+    expect run_command("", input: with_extra(with_next_plan("2027-04-20"), "120.00"))
+      == CommandResult { stdout: printed }
+  })
+}
+
 test "a mistake in the request is named, and no plan is printed" with scenarios {
   with_tool(() => {
     expect run_with(`"minimum": 2`, `"minimun": 2`)
