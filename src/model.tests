@@ -133,6 +133,10 @@ fn random_request(seed: u64) -> Request {
     for edit row in request.demand { row.on_order = rng.below(2) * rng.below(12) }
   }
 
+  for edit supplier in request.suppliers {
+    if rng.below(3) == 0 { supplier.extra_allowance = Money.units(rng.below(60)) }
+  }
+
   request
 }
 
@@ -230,11 +234,12 @@ fn Bin.received(self, plan: Plan) -> Int {
 
 // What one branch earned from a supplier, or with none, the supplier's whole allowance.
 fn allowed_cents(request: Request, supplier: Str, branch: Str?) -> Int {
-  rate = request.suppliers.filter(each => each.name == supplier)[0].allowance_percent
+  terms = request.suppliers.filter(each => each.name == supplier)[0]
   rows = request.purchases.filter(
     row => row.supplier == supplier and row.branch == (branch else row.branch)
   )
-  rows.sum(row => row.amount.units) * rate.units / 1_000_000
+  earned = rows.sum(row => row.amount.units) * terms.allowance_percent.units / 1_000_000
+  if branch is none { earned + terms.extra_allowance.units } else { earned }
 }
 
 // What one branch has already returned to a supplier, or with none, what they all have.
@@ -837,6 +842,32 @@ test "the units that a branch keeps never decide which packs are sent or returne
   for bin in bins_of(request) {
     expect max(bin.sent(aged), bin.loose()) == max(bin.sent(plan), bin.loose())
   }
+}
+
+// The totals of the suppliers to which no branch has returned more than it earned.
+fn Plan.totals_within_earnings(self) -> List<LeftoverTotal> {
+  lists = @return_lists.filter(list => list.shares.all(share => share.earlier <= share.earned))
+  @asked_outlook().totals.filter(total => lists.any(list => list.supplier == total.supplier))
+}
+
+test "a grant of all that's lapsing leaves nothing lapsing" (seed: u64) {
+  request = with_next_plan(random_request(seed), seed)
+  for total in make_plan(request).totals_within_earnings() {
+    var granted = copy request
+    for edit supplier in granted.suppliers {
+      if supplier.name == total.supplier { supplier.extra_allowance += total.lapsing }
+    }
+
+    after =
+      make_plan(granted).asked_outlook().totals.filter(each => each.supplier == total.supplier)
+    expect after == [LeftoverTotal { ..total, lapsing: 0, waiting: after[0].waiting }]
+  }
+}
+
+test "the random outlooks often call for a grant while other packs are waiting" {
+  plans = List.filled_by(200, n => make_plan(with_next_plan(random_request(u64(n)), u64(n))))
+  totals = plans.flat_map(plan => plan.totals_within_earnings())
+  expect totals.count(total => total.lapsing > 0 and total.waiting > 0) > 20
 }
 
 test "a next plan changes no transfer, return or credit" (seed: u64) {

@@ -25,6 +25,7 @@ pub data Supplier {
   allowance_percent: Percent,  // of what was bought from it
   return_window_days: Count,   // counted from the day that a part was received
   restocking_fee_percent: Percent = 0,
+  extra_allowance: Money = 0,  // granted for the period, and earned by no branch
 }
 
 // A window or a fee that's given here replaces the supplier's.

@@ -44,9 +44,10 @@ pub spec fn keeps_rules(
     }
 }
 
-// The supplier's percentage of all that was bought from it, in cents.
+// The supplier's percentage of all that was bought from it, and its extra allowance, in cents.
 pub spec fn allowance_of(request: Request, supplier: Supplier) -> Int {
   cents_bought(request.purchases, supplier.name) * supplier.allowance_percent.units / 1_000_000
+    + supplier.extra_allowance.units
 }
 
 // The supplier's percentage of what one branch bought from it, in cents.
