@@ -18,13 +18,14 @@
 12. My branch is never sent, or told to order, what its orders already cover.
 13. Units on order are never themselves sent, returned or called left over.
 14. Units that my branch keeps anyway never make its spare packs more urgent: a pack has the same last day whether it's returned or left over.
+15. If no branch has returned more than it earned, adding a supplier's whole `lapsing` total to its `extra_allowance` leaves none of its packs lapsing.
 
 ## Other rules
 - Demand comes on top of the minimum: a branch needs its minimum plus what it expects to sell.
 - A branch is short of what its stock and its orders together leave of that need. They count toward its minimum first, both for its turn when there's too little surplus and for `below_minimum`. So a branch whose orders cover its need is sent nothing, even if its shelf is empty, and doesn't stop others from returning the part.
 - A branch's surplus is the stock that it holds beyond its minimum, and beyond the expected sales that its orders don't cover. What it keeps for its minimum is never called left over, however much is on order.
 - An allowance is measured at cost, before the fee. So are earlier returns.
-- The allowance and each branch's earnings come from the whole period's purchases. What's left of the allowance is that less all earlier returns to the supplier, and what's left of a branch's earnings is those less its own. Neither goes below zero, and earlier returns above either aren't refused.
+- The allowance and each branch's earnings come from the whole period's purchases. A supplier's `extra_allowance` is added to the allowance, and no branch earns any of it. What's left of the allowance is that less all earlier returns to the supplier, and what's left of a branch's earnings is those less its own. Neither goes below zero, and earlier returns above either aren't refused.
 - All branches' packs are taken together, in order of urgency. A pack goes on its branch's earnings if it fits both in what's left of them and in what's left of the allowance. What then remains of the allowance is the pool.
 - A branch's own pack that fits its earnings goes before an urgent one that needs the pool.
 - The branch that returns a pack gets its credit. Nobody is paid for unused allowance, or for a transfer.
@@ -43,7 +44,7 @@
 - A part has one supplier and one unit cost, whenever it was bought.
 - A branch with a row of earlier returns has a share on that supplier's list, even if the row is for 0.00. The tables show earlier returns only for a supplier whose total is above zero.
 - Rows of purchases, of earlier returns and of stock are added up, and the order of rows never changes a plan. Names are compared exactly.
-- A whole request is refused for an unknown field or name, a blank name, a repeated branch, supplier, part or row of demand, a negative number, a pack size of 0, a percentage over 100, stock that's received after `today`, a window that ends after the year 9999, or a total of units or cents that doesn't fit in 64 bits. Purchases and earlier returns each have a total of their own. Units on order are added to the same total as minimums, expected sales and stock.
+- A whole request is refused for an unknown field or name, a blank name, a repeated branch, supplier, part or row of demand, a negative number, a pack size of 0, a percentage over 100, stock that's received after `today`, a window that ends after the year 9999, or a total of units or cents that doesn't fit in 64 bits. Purchases, earlier returns and allowances with their extras each have a total of their own, over all suppliers. Units on order are added to the same total as minimums, expected sales and stock.
 - A request with a `next_plan` is also refused if that isn't after `today`, or if all of its stock at cost doesn't fit in 64 bits of cents. That counts stock that's needed, expired or brings no credit, but not what's on order. Any other fault is named before these two.
 - A branch keeps its oldest units, so its leftover is its newest.
 - The tables spell a leftover's reason as the JSON does, as in `no_credit`.

@@ -121,7 +121,7 @@ A request is a JSON object, as in examples/march.json. Fields in brackets may be
 | `today` | The day of the plan, such as `"2027-03-20"` |
 | [`next_plan`] | The day of the next plan, which has to be after `today`. It asks for an outlook |
 | `branches` | Every branch's name |
-| `suppliers` | `name`, `allowance_percent`, `return_window_days`, [`restocking_fee_percent`, or 0] |
+| `suppliers` | `name`, `allowance_percent`, `return_window_days`, [`restocking_fee_percent`, or 0], and the money granted for the period on top of the percentage, [`extra_allowance`, or 0.00] |
 | `parts` | `number`, `supplier`, `unit_cost`, `pack_size`, and to replace the supplier's, [`return_window_days`] and [`restocking_fee_percent`] |
 | `purchases` | `branch`, `supplier`, and the `amount` bought in the period that the allowance covers |
 | [`earlier_returns`, or none] | `branch`, `supplier`, and the `amount` already returned in that period, at cost before any fee |

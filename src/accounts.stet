@@ -1,6 +1,6 @@
 // Checks a request, and gathers its rows into an account for each supplier.
 import time { Date }
-import ./amounts { Count, Money, Percent }
+import ./amounts { Count, Money, Percent, allowance_on }
 import ./request { Demand, EarlierReturn, Part, Purchase, Request, Stock, Supplier }
 import ./rows {
   cents_bought, cents_bought_by, cents_earlier, cents_earlier_by, days_left, fee_rate_of,
@@ -14,9 +14,15 @@ part proofs/accounts
 
 pub data Account {
   allowance_percent: Percent,
+  extra_allowance: Money,
   purchases: Map<Text, Money> = Map(),   // by branch
   earlier: Map<Text, Money> = Map(),     // what's already gone back, by branch
   holdings: Map<Text, Holding> = Map(),  // by part
+}
+
+// The part of the allowance that the branches earned together.
+pub fn Account.allowance_on_purchases(self) -> Money {
+  allowance_on(@purchases.values().sum(), @allowance_percent)
 }
 
 // One part, and each branch's shelf of it.
@@ -128,6 +134,7 @@ pub spec fn is_holding_of(
 // Whether an account holds all that a request says about a supplier and its parts, and no more.
 pub spec fn is_account_of(account: Account, request: Request, supplier: Supplier) -> Bool {
   account.allowance_percent == supplier.allowance_percent
+    and account.extra_allowance == supplier.extra_allowance
     and are_purchases_of(account.purchases, request.purchases, supplier.name)
     and are_earlier_returns_of(account.earlier, request.earlier_returns, supplier.name)
     and (every number, _ in account.holdings {
@@ -172,9 +179,25 @@ pub fn gather(request: Request) -> Map<Text, Account> fails Refusal {
   books.read_earlier_returns(request)
   books.read_demand(request)
   books.read_stock(request)
-  check_next_plan(request)
   proof accounts_are_complete(books, request)
+  check_allowances(request, books.accounts)
+  check_next_plan(request)
   books.accounts
+}
+
+// A branch's credit covers every supplier, so their allowances have to fit together too.
+fn check_allowances(request: Request, accounts: Map<Text, Account>) {
+  proved require are_accounts_of(accounts, request)
+  claim succeeds == rows.has_valid_allowances(request)
+
+  var all_cents: Count = 0
+  for row, supplier in request.suppliers {
+    invariant all_cents == request.suppliers[..row].sum(each => rows.allowance_of(request, each))
+
+    count_allowance(edit all_cents, accounts[supplier.name]) catch reason {
+      fail Refusal { list: "suppliers", row, reason }
+    }
+  }
 }
 
 // Every cost in an outlook is at most that of all the stock, so if that fits, none overflows.
@@ -206,7 +229,8 @@ type Books {
   sources: Map<Text, Source> = Map(),  // by part
   accounts: Map<Text, Account> = Map(),
 
-  // Every sum that a plan works out is at most one of these, so if they fit, none overflows.
+  // Every sum that a plan works out is at most one of these, or the total of the allowances, so if
+  // they fit, none overflows.
   all_units: Count = 0,
   all_cents: Count = 0,
   earlier_cents: Count = 0,
@@ -412,7 +436,10 @@ fn Books.add_branch(edit self, name: Str) {
 fn Books.add_supplier(edit self, supplier: Supplier) {
   if @suppliers.has(supplier.name) { fail Reason.repeated }
   @suppliers[supplier.name] = supplier
-  @accounts[supplier.name] = Account { allowance_percent: supplier.allowance_percent }
+  @accounts[supplier.name] = Account {
+    allowance_percent: supplier.allowance_percent,
+    extra_allowance: supplier.extra_allowance,
+  }
 }
 
 fn Books.add_part(edit self, part: Part) {
@@ -504,6 +531,11 @@ fn Books.source_of(self, branch: Str, part: Str) -> Source {
 
 fn count(edit total: Count, more: Count) {
   total = total.checked_add(more) else fail Reason.too_large
+}
+
+fn count_allowance(edit total: Count, account: Account) {
+  count(edit total, account.allowance_on_purchases().units)
+  count(edit total, account.extra_allowance.units)
 }
 
 fn count_cost(edit total: Count, units: Count, unit_cost: Money) {

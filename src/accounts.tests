@@ -142,6 +142,20 @@ test "earlier returns aren't added to the total of the purchases" {
   }) == "accepted"
 }
 
+// Acme allows 100.00 on these purchases.
+fn refusal_of_extra(extra: Money) -> Text {
+  refusal_after(r => {
+    r.purchases = [bought(2000)]
+    r.suppliers[0].extra_allowance = extra
+  })
+}
+
+test "an allowance has to fit in 64 bits, with its extra" {
+  most = Money.units(Int.max_value())
+  expect refusal_of_extra(most - 100) == "accepted"
+  expect refusal_of_extra(most - 99.99) == "suppliers[0]: this makes a total too large to count"
+}
+
 test "the next plan has to be after today" {
   expect refusal_after(r => r.next_plan = march(each(19, 20)))
     == "next_plan: it must be after today"

@@ -519,10 +519,14 @@ fn is_rising<T: Ordered>(keys: [T]) -> Bool {
   List.filled_by(keys.size, i => i).all(i => i == 0 or keys[i - 1] < keys[i])
 }
 
-// The purchases nearly fill 64 bits, and about one in eight of the other numbers is huge.
+// The allowances nearly fill 64 bits, and about one in eight of the other numbers is huge.
 fn with_huge_numbers(seed: u64) -> Request {
   var request = random_request(seed), rng = random.new(seed)
-  for edit supplier in request.suppliers { supplier.allowance_percent = 100 }
+  for edit supplier in request.suppliers {
+    supplier.allowance_percent = 100
+    supplier.extra_allowance = 0
+  }
+
   for edit row in request.purchases {
     row.amount = Money.units(Int.max_value() / request.purchases.size)
   }
@@ -548,6 +552,14 @@ fn with_huge_numbers(seed: u64) -> Request {
   if room > 0 and not request.demand.is_empty() and rng.below(2) == 0 {
     at = rng.below(request.demand.size)
     request.demand[at].on_order += Int(room)
+  }
+
+  // A third of the time, extra allowances take the place of half of the purchases, or more.
+  if rng.below(3) == 0 {
+    for edit row in request.purchases { row.amount = Money.units(row.amount.units / 2) }
+    for edit supplier in request.suppliers {
+      supplier.extra_allowance = Money.units(Int.max_value() >> [1, 2, 2, 2][rng.below(4)])
+    }
   }
 
   request

@@ -16,8 +16,8 @@ pub Plan is Json
 // The sending branch picks its oldest units.
 pub data Transfer { part: Text, from: Text, to: Text, units: Count }
 
-// The `allowance` is the whole period's. Of that, `earlier` went back before this plan, and `used`
-// goes back in it.
+// The `allowance` is the whole period's, with any extra. Of that, `earlier` went back before this
+// plan, and `used` goes back in it.
 pub data ReturnList {
   supplier: Text,
   allowance: Money,

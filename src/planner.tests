@@ -253,3 +253,32 @@ test "a return list's packs are counted off from the newest unit" {
   expect make_plan(request).left_over()
     == ["York 2 belt waiting until 2027-09-01", "York 1 belt loose"]
 }
+
+test "no branch earns any of an extra allowance, and earlier returns count against it" {
+  var request = Request { ..york_bought(0), purchases: [] }
+  request.suppliers[0].extra_allowance = 150
+  request.receive("York", 2, "pump", "2026-03-26")
+  plan = make_plan(request)
+  expect plan.return_lists[0].allowance == 150
+  expect plan.return_lists[0].shares == [Share { branch: "York", earned: 0, used: 100 }]
+  expect plan.left_over() == ["York 1 pump lapsing until 2027-03-26"]
+
+  request.add_earlier("Hull", 50)
+  expect make_plan(request).returned() == ["York 1 pump"]
+  request.earlier_returns[0].amount = 50.01
+  expect make_plan(request).returned() == []
+}
+
+test "the largest extra allowances that are accepted are credited without overflow" {
+  most = Int.max_value()
+  var request = Request { ..two_suppliers(), purchases: [] }
+  for at, cents in [most / 2, most - most / 2] {
+    request.suppliers[at].extra_allowance = Money.units(cents)
+    request.parts[at].unit_cost = Money.units(cents)
+    request.parts[at].pack_size = 1
+  }
+
+  expect make_plan(request).credits[0].cost == Money.units(most)
+  request.suppliers[0].extra_allowance += 0.01
+  expect make_plan(request) fails Refusal { list: "suppliers", row: 1, reason: :too_large }
+}

@@ -15,6 +15,12 @@ pub spec fn cents_bought_by(purchases: [Purchase], supplier: Str, branch: Str) -
   })
 }
 
+// The supplier's percentage of all that was bought from it, and its extra allowance, in cents.
+pub spec fn allowance_of(request: Request, supplier: Supplier) -> Int {
+  cents_bought(request.purchases, supplier.name) * supplier.allowance_percent.units / 1_000_000
+    + supplier.extra_allowance.units
+}
+
 pub spec fn has_bought(purchases: [Purchase], supplier: Str, branch: Str) -> Bool {
   purchases.any(row => row.supplier == supplier and row.branch == branch)
 }
@@ -120,6 +126,7 @@ pub spec fn is_acceptable(request: Request) -> Bool {
     and are_valid_earlier_returns(request, request.earlier_returns)
     and is_valid_demand(request, request.demand)
     and is_valid_stock(request, request.stock)
+    and has_valid_allowances(request)
     and has_valid_next_plan(request)
 }
 
@@ -180,6 +187,10 @@ pub spec fn is_valid_delivery(request: Request, row: Stock) -> Bool {
         and ends_by_9999(row, window_of(supplier, part))
     }
   }
+}
+
+pub spec fn has_valid_allowances(request: Request) -> Bool {
+  request.suppliers.sum(supplier => allowance_of(request, supplier)) <= Int.max_value()
 }
 
 pub spec fn has_valid_next_plan(request: Request) -> Bool {

@@ -7,7 +7,7 @@ import ./plan {
 }
 import ./request { Part, Request, Supplier }
 import ./rows {
-  cents_bought, cents_bought_by, cents_earlier, cents_earlier_by, fee_rate_of, has_bought,
+  allowance_of, cents_bought_by, cents_earlier, cents_earlier_by, fee_rate_of, has_bought,
   has_branch, has_part, has_returned, has_supplier, is_credited, minimum_of, on_order_of, sales_of,
   units_closing_by, units_held, units_in_window, window_of,
 }
@@ -42,12 +42,6 @@ pub spec fn keeps_rules(
         }
       }
     }
-}
-
-// The supplier's percentage of all that was bought from it, and its extra allowance, in cents.
-pub spec fn allowance_of(request: Request, supplier: Supplier) -> Int {
-  cents_bought(request.purchases, supplier.name) * supplier.allowance_percent.units / 1_000_000
-    + supplier.extra_allowance.units
 }
 
 // The supplier's percentage of what one branch bought from it, in cents.

@@ -15,9 +15,13 @@ part proofs/settling
 pub data Settlement { transfers: List<Transfer>, list: ReturnList }
 
 // The supplier's percentage of all that was bought, in cents.
-spec fn allowance_cents(account: Account) -> Int {
+spec fn all_earned_cents(account: Account) -> Int {
   account.purchases.values().sum(bought => bought.units) * account.allowance_percent.units
     / 1_000_000
+}
+
+spec fn allowance_cents(account: Account) -> Int {
+  all_earned_cents(account) + account.extra_allowance.units
 }
 
 // The supplier's percentage of what one branch bought, in cents.
@@ -252,7 +256,7 @@ pub fn settle(supplier: Str, account: Account) -> Settlement {
   }
 
   (transfers, offers) = move_stock(account.holdings)
-  allowance = allowance_on(account.purchases.values().sum(), account.allowance_percent)
+  allowance = account.allowance_on_purchases() + account.extra_allowance
   earned = earnings(account)
   earlier = account.earlier.values().sum()
   unspent = earnings_left(earned, account.earlier)
@@ -346,7 +350,7 @@ pub fn settle(supplier: Str, account: Account) -> Settlement {
 fn earnings(account: Account) -> Map<Text, Money> {
   claim every branch: Text { cents_of(result, branch) == earned_cents(account, branch) }
   claim every branch: Text { result.has(branch) == account.purchases.has(branch) }
-  claim result.values().sum(amount => amount.units) <= allowance_cents(account)
+  claim result.values().sum(amount => amount.units) <= all_earned_cents(account)
 
   var earned = Map<Text, Money>()
   for branch, bought in account.purchases {

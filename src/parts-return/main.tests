@@ -5,6 +5,7 @@ import server/scenarios { CommandResult, run_command, start_command }
 
 const example: Str = embed "../../examples/march.json"
 const example_report: Str = embed "../../examples/march.txt"
+const april: Str = embed "../../examples/april.json"
 
 fn with_tool(scene: fn()) {
   scenarios.run(main, autostart: false, files: [("march.json", example)], scene)
@@ -285,6 +286,23 @@ test "allowance that's granted for a lapsing pack sends it back" with scenarios 
   with_tool(() => {
     expect run_command("", input: with_extra(with_next_plan("2027-04-20"), "120.00"))
       == CommandResult { stdout: printed }
+  })
+}
+
+test "an extra allowance of 0 is the same as none" {
+  request = each(example, april)
+  as_json = each(false, true)
+  expect plan_text(with_extra(request, "0"), as_json) == plan_text(request, as_json)
+}
+
+test "a mistake in an extra allowance is named" with scenarios {
+  with_tool(() => {
+    expect run_command("", input: with_extra(example, "-1"))
+      == refused(`"suppliers[0].extra_allowance": must be at least 0`)
+    expect run_command("", input: with_extra(example, "0.001"))
+      == refused(`"suppliers[0].extra_allowance": must have at most 2 digits after the point`)
+    expect run_command("", input: with_extra(example, "92233720368547758.07"))
+      == refused("suppliers[0]: this makes a total too large to count")
   })
 }
 

@@ -29,6 +29,7 @@ spec fn Books.has_suppliers(self, suppliers: [Supplier]) -> Bool {
     and (every name, account in @accounts {
       @suppliers.get(name) is some(supplier)
         and account.allowance_percent == supplier.allowance_percent
+        and account.extra_allowance == supplier.extra_allowance
     })
 }
 
@@ -115,6 +116,7 @@ spec fn Books.has_terms_of(self, before: Books) -> Bool {
     and every name, account in @accounts {
       before.accounts.get(name) is some(was)
         and account.allowance_percent == was.allowance_percent
+        and account.extra_allowance == was.extra_allowance
         and identical(account.purchases, was.purchases)
         and identical(account.earlier, was.earlier)
         and every part: Text {

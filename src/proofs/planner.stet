@@ -131,6 +131,7 @@ proof fn shelf_keeps_rules(
   settled: Settlement,
 ) {
   require account.allowance_percent == supplier.allowance_percent
+  require account.extra_allowance == supplier.extra_allowance
   require are_purchases_of(account.purchases, request.purchases, supplier.name)
   require are_earlier_returns_of(account.earlier, request.earlier_returns, supplier.name)
   require identical(account.holdings.get(part.number), some(holding))
