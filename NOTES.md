@@ -28,6 +28,7 @@
 - The allowance and each branch's earnings come from the whole period's purchases. A supplier's `extra_allowance` is added to the allowance, and no branch earns any of it. What's left of the allowance is that less all earlier returns to the supplier, and what's left of a branch's earnings is those less its own. Neither goes below zero, and earlier returns above either aren't refused.
 - All branches' packs are taken together, in order of urgency. A pack goes on its branch's earnings if it fits both in what's left of them and in what's left of the allowance. What then remains of the allowance is the pool.
 - A branch's own pack that fits its earnings goes before an urgent one that needs the pool.
+- If some branch has already returned more than it earned, an extra allowance may go to packs that fit in other branches' earnings before any of it is pooled.
 - The branch that returns a pack gets its credit. Nobody is paid for unused allowance, or for a transfer.
 - A pack may mix deliveries: any units of one part at one branch make one up, if they're all inside the return window.
 - A part can go back up to and including the day that it was received plus its window.

@@ -4,7 +4,7 @@ Shares suppliers' limited allowances for returning unsold car parts among a dist
 
 1. **Transfers.** Each branch needs its minimum stock plus what it expects to sell, and what it has on order counts toward that. Its surplus goes first to branches that are short.
 2. **Earned allowance.** A branch earns the supplier's percentage of what it bought. It spends that, less what it has already returned in the period, on whole packs of its remaining surplus, starting with those whose last day is soonest. All branches' packs are taken together, and each has to fit in what's left of the allowance too. A part that costs 0.00 or has a 100% fee never goes back.
-3. **The pool.** What then remains of the allowance is pooled, and spent on any branch's packs in the same order.
+3. **The pool.** What then remains of the allowance, with any extra that the supplier granted, is pooled, and spent on any branch's packs in the same order.
 4. **Credit.** A branch is credited with the cost of its returns, less the restocking fee.
 5. **Outlook.** If the request says when the next plan will be, the plan also says what it leaves behind, why, and what's still short.
 
@@ -49,7 +49,7 @@ It exits with 1 if the request is wrong, 2 if the command line is wrong or the f
 ## A second plan in a period
 A plan knows only what its request says, so tell it what has already gone back. Otherwise it spends the allowance again.
 
-1. Keep all of the period's `purchases`, and add any new ones.
+1. Keep all of the period's `purchases` and `extra_allowance`, and add any that's new.
 2. Bring `today`, `stock` and `demand` up to date, including what's on order.
 3. Add a row to `earlier_returns` for what each branch has sent back to each supplier. The amount is the cost before the fee, which is the branch's `Used` in the earlier plan, and not its credit. Keep these rows for every later plan in the period.
 
@@ -101,7 +101,7 @@ A leftover is what a branch holds after the transfers and returns, above its min
 
 | Reason | What the units are | What to do |
 |-|-|-|
-| `lapsing` | In a pack whose last day is before the next plan | Ask the supplier for more allowance, in time for `Return by` |
+| `lapsing` | In a pack whose last day is before the next plan | Ask the supplier for more allowance, in time for `Return by`, and enter the grant as below |
 | `waiting` | In a pack whose last day is the next plan's or later | Nothing yet. They'll be eligible then, but will still need allowance |
 | `loose` | Inside their window, but too few for a pack | Sell them, or write them off |
 | `expired` | Past their window | The same |
@@ -112,6 +112,18 @@ A leftover is what a branch holds after the transfers and returns, above its min
 `Still short` is what to order. Its `Units` are what a branch lacks of its minimum plus its expected sales after the transfers and what's already on order, and `Below minimum` is how many of those it needs just to reach its minimum.
 
 With `--json`, the plan ends with `outlook`, which has `next_plan`, `leftovers`, `totals` and `shortages`. A line with no packs has no `return_by`. src/plan.stet gives the fields, and the order of the lines.
+
+## Entering a grant
+When a supplier grants more allowance, add the amount to its `extra_allowance` and plan again. Leave `allowance_percent` as it is, since branches would spend a higher percentage on their own packs, even those that can wait. The outlook above has 120.00 lapsing. If Acme grants that, its row in examples/march.json becomes:
+
+    {"name": "Acme", "allowance_percent": 5, "return_window_days": 365, "restocking_fee_percent": 15,
+     "extra_allowance": 120.00}
+
+The plan then returns 410.00 of the 450.00 allowed, with both of York's alternators, and the credits come to 351.50. No branch earns any of the extra, so it goes to the most urgent packs through the pool.
+
+**Keep the extra in every later request of the period,** and add any further grant to it. Earlier returns count against the whole allowance, so without it they'd use up what the branches earned. If the first plan has already been carried out, follow the steps for a second plan too.
+
+A grant of a supplier's whole `lapsing` total leaves nothing of theirs lapsing, provided that no branch's earlier returns are more than it earned. If one's are, as after it has used the pool or an earlier grant, other branches may have earnings that the allowance no longer covers. Their packs then get the new grant first, so check the new plan's outlook.
 
 ## The request
 A request is a JSON object, as in examples/march.json. Fields in brackets may be left out.
@@ -141,7 +153,7 @@ These are proved of `make_plan`, for every request, in terms of the request's ow
 A branch's *surplus* is its stock beyond its minimum and the expected sales that its orders don't cover. It's *short* of whatever its stock and its orders together lack of its minimum plus its expected sales. Its *eligible* packs are the whole packs of surplus that are inside their window after the transfers. A part that costs 0.00 or has a 100% fee has none.
 
 - **Refusals.** A `Request` is refused just when it has an unknown or repeated name, a repeated row of demand, a date that NOTES.md rules out, or a total that's too large.
-- **Allowances.** Each supplier has one return list, which never costs more than what the request's earlier returns have left of its percentage of the purchases. If they've left nothing, the list has no lines. The list's `allowance`, `earlier` and `used` are right, and so is what each branch earned, returned earlier and used.
+- **Allowances.** Each supplier has one return list, which never costs more than what the request's earlier returns have left of its percentage of the purchases plus its extra allowance. If they've left nothing, the list has no lines. The list's `allowance`, `earlier` and `used` are right, and so is what each branch earned, returned earlier and used. No branch earns any of the extra.
 - **Packs.** A line is for whole packs of one of that supplier's parts, from a listed branch. Its credit is its cost less the fee, to the cent. No line is for a part that costs 0.00 or has a 100% fee.
 - **Minimums.** Transfers and returns together never take a branch's shelf below its minimum, whatever it has on order. They also leave it the expected sales that its orders don't cover.
 - **Orders.** A branch is never sent, or told to order, more in all than it's short of. All that it sends, returns and has left over is on its shelf, and above its minimum.
@@ -168,6 +180,7 @@ A plan doesn't show which packs the pool paid for. So two more rules about a pac
 **Only tested:**
 - which branches send and receive first, including that packs are sent in order of their last days, that minimums are restored before demand is met, and how orders change a branch's turn
 - that a branch that picks its units as above can return every pack on any day up to its `Return by`
+- that a grant of a supplier's whole `lapsing` total leaves nothing lapsing, if no branch has returned more than it earned
 - that prices, fees and earlier returns make no difference to the transfers
 - that giving `next_plan` changes no transfer, return or credit
 - that a plan that's really made on the day of the next plan, with allowance to spare, returns as many packs as were waiting
@@ -176,4 +189,4 @@ A plan doesn't show which packs the pool paid for. So two more rules about a pac
 - which row and reason a refusal names
 - the command: reading JSON, which is where unknown fields, blank names and numbers out of range are refused, and all that's printed
 
-src/model.tests checks random requests against the rules, and against a model that moves one unit at a time and has its own calendar. It checks the outlook and which branches send and receive first, too, and that several plans in a period stay within one allowance. Most of the requests have orders, and it checks that ordering what's still short leaves nothing to send or order. The requests' windows cross the ends of months and years, and leap days. It also looks for crashes with numbers that nearly fill 64 bits. test/large.py carries out the built program's plan for 200,000 rows of stock, and checks its transfers, dates, fees, shares, credits and outlook. test/caller.sh adds the library to another project, and calls it from there.
+src/model.tests checks random requests against the rules, and against a model that moves one unit at a time and has its own calendar. It checks the outlook and which branches send and receive first, too, and that several plans in a period stay within one allowance. Most of the requests have orders, and it checks that ordering what's still short leaves nothing to send or order. The requests' windows cross the ends of months and years, and leap days. It also looks for crashes with numbers that nearly fill 64 bits. test/large.py carries out the built program's plan for 200,000 rows of stock, and checks its transfers, dates, fees, shares, credits and outlook, and then grants what's lapsing. test/caller.sh adds the library to another project, and calls it from there.

@@ -53,6 +53,9 @@ fn main() {
   demand = Demand { branch: "Leeds", part: "belt", expected_sales: 10, minimum: 2 }
   print_credit(Request { ..request_of("Leeds"), demand: [demand] })
   print_credit(Request { ..request_of("Leeds"), demand: [Demand { ..demand, on_order: 5 }] })
+  var granted = Request { ..request_of("Leeds"), purchases: [] }
+  granted.suppliers[0].extra_allowance = 15
+  print_credit(granted)
 }
 END
 
@@ -66,4 +69,5 @@ purchases[0]: there's no branch named "York"
 next_plan: it must be after today
 0.00
 20.00
+10.00
 END

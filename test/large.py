@@ -66,6 +66,8 @@ def make_request(part_count):
     ]
     for row in request["demand"][::4]:
         row["on_order"] = rng.randrange(20)
+    for supplier in request["suppliers"][::3]:
+        supplier["extra_allowance"] = rng.randrange(part_count * 50) / 100
     return request
 
 
@@ -146,19 +148,20 @@ def carry_out_return(line, part, shelf):
     oldest, size = shelf.expired(), part["pack_size"]
     packed = min(shelf.spare(), len(shelf.days) - oldest) // size * size
     assert line["units"] <= packed, line
-    most_urgent = shelf.days[-packed:][:line["units"]]  # Packs are counted off from the newest unit.
+    most_urgent = shelf.days[-packed:][:line["units"]]  # Packs are counted from the newest unit.
     assert {str(day) for day in most_urgent[::size]} == {line["return_by"]}, line
     del shelf.days[oldest:oldest + line["units"]]
 
 
-def check_return_list(returns, percent, bought, earlier, parts, shelves):
+def check_return_list(returns, supplier, bought, earlier, parts, shelves):
     """`bought` and `earlier` have each branch's totals with the supplier, and `parts` its parts."""
     used = Counter()
     for line in returns["returns"]:
         carry_out_return(line, parts[line["part"]], shelves[line["part"]][line["branch"]])
         used[line["branch"]] += line["cost"]
 
-    allowance = percent_of(sum(bought.values()), percent, ROUND_DOWN)
+    percent, extra = supplier["allowance_percent"], supplier.get("extra_allowance", 0)
+    allowance = percent_of(sum(bought.values()), percent, ROUND_DOWN) + extra
     all_used = sum(used.values())
     left = allowance - sum(earlier.values())
     assert 0 < returns["used"] == all_used <= left, returns["supplier"]
@@ -249,8 +252,7 @@ def check(request, plan):
     for returns in plan["return_lists"]:
         name = returns["supplier"]
         its_parts = {number: part for number, part in parts.items() if part["supplier"] == name}
-        percent = suppliers[name]["allowance_percent"]
-        check_return_list(returns, percent, bought[name], earlier[name], its_parts, shelves)
+        check_return_list(returns, suppliers[name], bought[name], earlier[name], its_parts, shelves)
     check_credits(request["branches"], plan)
     check_outlook(plan["outlook"], suppliers, parts, shelves)
 
@@ -263,9 +265,27 @@ def run(request):
     return json.loads(output, parse_float=Decimal)
 
 
+def check_grants(request, plan):
+    """Grants each supplier's whole lapsing total, where no branch has overdrawn its earnings."""
+    grants = {
+        total["supplier"]: total["lapsing"]
+        for total, returns in zip(plan["outlook"]["totals"], plan["return_lists"])
+        if all(share["earlier"] <= share["earned"] for share in returns["shares"])
+    }
+    suppliers = [dict(supplier) for supplier in request["suppliers"]]
+    for supplier in suppliers:
+        extra = Decimal(str(supplier.get("extra_allowance", 0))) + grants.get(supplier["name"], 0)
+        supplier["extra_allowance"] = float(extra)
+    granted = run({**request, "suppliers": suppliers, "next_plan": str(NEXT_PLAN)})
+    totals = granted["outlook"]["totals"]
+    assert any(grants.values())
+    assert all(total["lapsing"] == 0 for total in totals if total["supplier"] in grants)
+
+
 request = make_request(int(sys.argv[1]) if len(sys.argv) > 1 else 20_000)
 plain_plan = run(request)
 plan = run({**request, "next_plan": str(NEXT_PLAN)})
 check(json.loads(json.dumps(request), parse_float=Decimal), plan)
+check_grants(request, plan)
 del plan["outlook"]
 assert plan == plain_plan
