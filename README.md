@@ -50,7 +50,7 @@ It exits with 1 if the request is wrong, 2 if the command line is wrong or the f
 A plan knows only what its request says, so tell it what has already gone back. Otherwise it spends the allowance again.
 
 1. Keep all of the period's `purchases` and `extra_allowance`, and add any that's new.
-2. Bring `today`, `stock` and `demand` up to date, including what's on order.
+2. Bring `today`, `stock` and `demand` up to date, including what's on order or on the road between branches.
 3. Add a row to `earlier_returns` for what each branch has sent back to each supplier. The amount is the cost before the fee, which is the branch's `Used` in the earlier plan, and not its credit. Keep these rows for every later plan in the period.
 
 examples/april.json follows the plan above. Leeds has since bought 800.00 more, and the request has:
@@ -81,6 +81,13 @@ Leeds then sends Hull 1 disc, where it sent 3.
 **When units arrive, add them to `stock` and take them out of `on_order`,** or they'll be counted twice. Take them out if the order is canceled, too. An order has no date, and earns no allowance until it's listed in `purchases`.
 
 An order counts toward the branch's minimum first, and then its expected sales, so the branch is short of that much less. If it has stock as well, it can spare more of that, but its minimum always stays on the shelf. Say that it holds 10, with a minimum of 2 and expected sales of 5. It can spare 3 with nothing on order, 7 with 4 on order, and 8 with 5 or more.
+
+## Entering a transfer
+**`received` is always the day of the supplier's delivery,** even for units that came from another branch. A transfer doesn't restart the return window, so send each unit's delivery date along with it. If the receiver enters the day that the transfer came, a plan may return units that have expired.
+
+**A transfer that's on the road goes in the receiver's `on_order`, and in nobody's `stock`.** Otherwise the next plan will send the units again, or say to order them. When they arrive, move them from `on_order` to the receiver's `stock`, under their delivery date.
+
+A request can't show either mistake, so neither is refused.
 
 ## Reading the outlook
 Add `"next_plan": "2027-04-20"` to examples/march.json. The plan is the same, and then goes on:
@@ -137,8 +144,8 @@ A request is a JSON object, as in examples/march.json. Fields in brackets may be
 | `parts` | `number`, `supplier`, `unit_cost`, `pack_size`, and to replace the supplier's, [`return_window_days`] and [`restocking_fee_percent`] |
 | `purchases` | `branch`, `supplier`, and the `amount` bought in the period that the allowance covers |
 | [`earlier_returns`, or none] | `branch`, `supplier`, and the `amount` already returned in that period, at cost before any fee |
-| `stock` | `branch`, `part`, `units`, and the day that they were `received` |
-| `demand` | `branch`, `part`, [`expected_sales`, or 0], [`minimum`, or 0], and the units ordered and not yet received, [`on_order`, or 0] |
+| `stock` | `branch`, `part`, `units`, and the day that they were `received` from the supplier, at whichever branch |
+| `demand` | `branch`, `part`, [`expected_sales`, or 0], [`minimum`, or 0], and the units that are ordered or on the road from another branch, [`on_order`, or 0] |
 
 Money has up to two decimal places, and a percentage up to four. Three million rows of stock take about 5 seconds and 1.5 GB, or with an outlook, 11 seconds and 2 GB.
 

@@ -282,3 +282,17 @@ test "the largest extra allowances that are accepted are credited without overfl
   request.suppliers[0].extra_allowance += 0.01
   expect make_plan(request) fails Refusal { list: "suppliers", row: 1, reason: :too_large }
 }
+
+test "a transfer is on order while it's on the road, and then keeps its delivery date" {
+  var request = Request { ..york_bought(0), purchases: [] }
+  request.demand = [Demand { branch: "Hull", part: "belt", minimum: 2, on_order: 2 }]
+  expect make_plan(request).outlook?.shortages == []
+
+  request.today = day("2027-04-20")
+  request.next_plan = day("2027-05-20")
+  request.demand = []
+  request.receive("Hull", 2, "belt", "2025-01-10")
+  request.purchases = [Purchase { branch: "Hull", supplier: "Acme", amount: 4000 }]
+  expect make_plan(request).returned() == []
+  expect make_plan(request).left_over() == ["Hull 2 belt expired"]
+}

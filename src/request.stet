@@ -23,7 +23,7 @@ pub Request is Json
 pub data Supplier {
   name: Name,
   allowance_percent: Percent,  // of what was bought from it
-  return_window_days: Count,   // counted from the day that a part was received
+  return_window_days: Count,   // counted from the day that it delivered a part
   restocking_fee_percent: Percent = 0,
   extra_allowance: Money = 0,  // granted for the period, and earned by no branch
 }
@@ -45,7 +45,8 @@ pub data Purchase { branch: Name, supplier: Name, amount: Money }
 // Rows are added up.
 pub data EarlierReturn { branch: Name, supplier: Name, amount: Money }
 
-// Units on a branch's shelf that were received on one day. Rows are added up.
+// Units on a branch's shelf that the supplier delivered on one day, even if that was to another
+// branch. Rows are added up.
 pub data Stock { branch: Name, part: Name, units: Count, received: Date }
 
 // A branch with no row for a part has no minimum for it, expects to sell none and has ordered none.
@@ -54,5 +55,5 @@ pub data Demand {
   part: Name,
   expected_sales: Count = 0,
   minimum: Count = 0,
-  on_order: Count = 0,  // ordered and not yet received, so not in `stock`
+  on_order: Count = 0,  // ordered or on the road from another branch, so in nobody's `stock`
 }
