@@ -1,8 +1,5 @@
 # Notes
 
-## Open questions
-- **May a branch give up its minimum stock because an order will replace it?** An order counts toward the minimum first, and lets a branch spare more. But SPEC.md says that no branch is taken below its minimum stock, and an order has no date. So for now it may not: the minimum stays on the shelf. A branch that holds 10, with a minimum of 2, expected sales of 5 and 6 on order, can spare 8 and not 9. This only matters where a branch has a minimum, and more on order than it expects to sell.
-
 ## Rules that must always hold
 1. A plan never takes the period's returns to a supplier above its allowance. If they're already there or above, nothing goes back.
 2. Parts only go back in whole packs, and only inside their return window.
@@ -24,6 +21,7 @@
 - Demand comes on top of the minimum: a branch needs its minimum plus what it expects to sell.
 - A branch is short of what its stock and its orders together leave of that need. They count toward its minimum first, both for its turn when there's too little surplus and for `below_minimum`. So a branch whose orders cover its need is sent nothing, even if its shelf is empty, and doesn't stop others from returning the part.
 - A branch's surplus is the stock that it holds beyond its minimum, and beyond the expected sales that its orders don't cover. What it keeps for its minimum is never called left over, however much is on order.
+- A plan doesn't mark where it relies on an order.
 - An allowance is measured at cost, before the fee. So are earlier returns.
 - The allowance and each branch's earnings come from the whole period's purchases. A supplier's `extra_allowance` is added to the allowance, and no branch earns any of it. What's left of the allowance is that less all earlier returns to the supplier, and what's left of a branch's earnings is those less its own. Neither goes below zero, and earlier returns above either aren't refused.
 - All branches' packs are taken together, in order of urgency. A pack goes on its branch's earnings if it fits both in what's left of them and in what's left of the allowance. What then remains of the allowance is the pool.

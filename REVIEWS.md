@@ -35,3 +35,6 @@ Today is 2027-03-20 and `next_plan` is 2027-04-20. In cases 6 and 7, Acme and it
 5. **Extra allowance can't be entered for the packs that it was granted for, and more of it can bring less credit.** For examples/march.json, the outlook says to ask for allowance for York's lapsing alternator, at 120.00. A request has no field for a grant, so the buyer raises `allowance_percent` to 6.8182, which makes 450.00. Leeds's share of that goes to brake discs that could wait until September, 110.00 is unused, and the alternator still lapses. The credits come to 292.00, where a smaller grant (6.2122, or 410.00) returns the alternator and brings 351.50. Unlike case 1, this comes from a branch's own packs going before the pool. Of 2,409 random requests that were given their whole `lapsing` total in this way, 2,053 still had something lapsing, and 26 had more than before. *Should a request be able to add an amount straight to a supplier's pool?*
 6. **When packs tie, the branch whose name comes first takes the whole pool.** Hull and York each hold 10 belts received on 2026-03-26. Hull bought nothing, York 2,000.00 and Leeds 18,000.00. Hull is credited 900.00 and York 100.00, and York's other 9 lapse. The total is the best possible, and NOTES.md gives the rule. But branches that got one shipment on one day will tie every time, and the same one always wins. *Should tied branches share the pool?*
 7. **Scarce stock tops up a well-stocked branch while another has none.** York can spare 5 belts. Hull holds 15, with a minimum of 20 and no expected sales. Leeds holds none, with a minimum of 2 and expected sales of 1. Hull gets all 5, as its shortfall is the largest, so the only branch that expects a sale has nothing to sell. The outlook does list Leeds as short. *Should an empty shelf come first?*
+
+## The owner's answers
+All seven cases are settled. For 1, a pack now has one last day. For 2, README.md says how to enter a transfer. For 5, a supplier may have `extra_allowance`. Cases 3, 4, 6 and 7 stay as built.
