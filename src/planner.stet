@@ -6,7 +6,7 @@ import ./accounts {
 }
 import ./offering { is_matched }
 import ./outlook { outlook_of }
-import ./plan { Credit, Plan, Return, ReturnList, Transfer }
+import ./plan { Credit, Outlook, Plan, Return, ReturnList, Transfer }
 import ./request { Part, Request, Supplier }
 import ./rows
 import ./rules {
@@ -14,7 +14,8 @@ import ./rules {
   keeps_rules, lists_each_branch, lists_each_supplier,
 }
 import ./settling {
-  Settlement, cents_returned, is_priced, packs_returned, packs_returned_by, settle, units_returned,
+  Settlement, cents_returned, is_priced, packs_returned, packs_returned_by, settle,
+  units_are_whole_packs, units_returned,
 }
 import ./transfers { is_between, received_by, sent_by }
 
@@ -131,7 +132,20 @@ pub fn make_plan(request: Request) -> Plan fails Refusal uses nothing {
   var plan = Plan { today: request.today, transfers, return_lists, credits }
   if request.next_plan is some(day) {
     proof only_surplus_is_taken(request, plan)
-    plan.outlook = outlook_of(plan, request, accounts, day)
+    outlook = outlook_of(plan, request, accounts, day)
+    prove every supplier in request.suppliers {
+      every part in request.parts {
+        every branch: Text {
+          if part.supplier == supplier.name and rows.is_credited(supplier, part) {
+            rules.dates_packs_alike(request, plan, outlook, supplier, part, branch)
+          }
+        }
+      }
+    } by {
+      packs_are_dated_alike(request, plan, outlook, supplier, part, branch)
+    }
+
+    plan.outlook = outlook
   }
 
   prove every part in request.parts {

@@ -588,17 +588,30 @@ pub spec fn dates_packs_alike(
   part: Part,
   branch: Str,
 ) -> Bool {
-  spare =
-    max(excess_of(request, part.number, branch), 0) - sent_by(plan.transfers, part.number, branch)
-  window = window_of(supplier, part)
-  lasting = units_in_window(request.stock, part.number, branch, window, outlook.next_plan)
   every list in plan.return_lists {
     if list.supplier == supplier.name {
       packs_returned_from(list.returns, part.number, branch, outlook.next_plan) * part.pack_size
           + units_left_as(outlook.leftovers, part.number, branch, :waiting)
-        == min(spare, lasting) / part.pack_size * part.pack_size
+        == units_that_could_wait(request, supplier, part, branch, plan, outlook.next_plan)
     }
   }
+}
+
+// The units in the whole packs that are spare after the transfers, and still inside their window on
+// the day of the next plan.
+pub spec fn units_that_could_wait(
+  request: Request,
+  supplier: Supplier,
+  part: Part,
+  branch: Str,
+  plan: Plan,
+  next_plan: Date,
+) -> Int {
+  sent = sent_by(plan.transfers, part.number, branch)
+  spare = max(excess_of(request, part.number, branch), 0) - sent
+  window = window_of(supplier, part)
+  lasting = units_in_window(request.stock, part.number, branch, window, next_plan)
+  min(spare, lasting) / part.pack_size * part.pack_size
 }
 
 pub spec fn packs_returned_from(lines: [Return], part: Str, branch: Str, day: Date) -> Int {

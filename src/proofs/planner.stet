@@ -335,3 +335,125 @@ proof fn one_list_returns_it(
     }
   }
 }
+
+proof fn packs_are_dated_alike(
+  request: Request,
+  plan: Plan,
+  outlook: Outlook,
+  supplier: Supplier,
+  part: Part,
+  branch: Text,
+) {
+  require rows.are_valid_parts(request, request.parts) and request.parts.has(part)
+  require request.suppliers.has(supplier) and outlook.next_plan > request.today
+  require lists_each_supplier(plan.return_lists, request)
+  require all_keep_rules(request, plan.transfers, plan.return_lists)
+  require rules.are_true_leftovers(request, plan, outlook.next_plan, outlook.leftovers)
+  claim if part.supplier == supplier.name and rows.is_credited(supplier, part) {
+    rules.dates_packs_alike(request, plan, outlook, supplier, part, branch)
+  }
+
+  if part.supplier == supplier.name and rows.is_credited(supplier, part) {
+    remainder = rules.remainder_of(request, supplier, part, branch, plan, outlook.next_plan)
+    prove rules.has_all_leftovers(request, part, plan, outlook.next_plan, outlook.leftovers)
+    prove rules.units_left_as(outlook.leftovers, part.number, branch, :waiting)
+      == remainder.units_for(:waiting)
+    prove every list in plan.return_lists {
+      if list.supplier == supplier.name {
+        rules.packs_returned_from(list.returns, part.number, branch, outlook.next_plan)
+              * part.pack_size
+            + remainder.units_for(:waiting)
+          == rules.units_that_could_wait(request, supplier, part, branch, plan, outlook.next_plan)
+      }
+    } by {
+      only_its_list_returns_it(request, part, branch, plan.transfers, plan.return_lists, list)
+      waiting_packs_add_up(request, supplier, part, branch, plan, list, outlook.next_plan)
+    }
+  }
+}
+
+proof fn waiting_packs_add_up(
+  request: Request,
+  supplier: Supplier,
+  part: Part,
+  branch: Text,
+  plan: Plan,
+  list: ReturnList,
+  next_plan: Date,
+) {
+  require rows.are_valid_parts(request, request.parts) and request.parts.has(part)
+  require part.supplier == supplier.name and rows.is_credited(supplier, part)
+  require keeps_rules(request, supplier, plan.transfers, list) and next_plan > request.today
+  require rules.all_units_returned(plan.return_lists, part.number, branch)
+    == units_returned(list.returns, part.number, branch)
+
+  spec remainder = rules.remainder_of(request, supplier, part, branch, plan, next_plan)
+  spec later = rules.packs_returned_from(list.returns, part.number, branch, next_plan)
+  claim later * part.pack_size + remainder.units_for(:waiting)
+    == rules.units_that_could_wait(request, supplier, part, branch, plan, next_plan)
+
+  outcome = rules.outcome_of(request, supplier, part, branch, plan.transfers, list)
+  window = rows.window_of(supplier, part)
+  eve = next_plan.plus_days(-1) else never
+  lasting = rows.units_in_window(request.stock, part.number, branch, window, next_plan)
+  returned = packs_returned(list.returns, part.number, branch)
+  spare = max(rules.excess_of(request, part.number, branch), 0) - outcome.sent
+  usable = min(spare, outcome.in_window())
+  prove outcome.keeps_minimum() and outcome.keeps_window() and outcome.has_true_dates()
+  prove every line in list.returns {
+    line.part != part.number or line.units == line.packs * part.pack_size
+  }
+
+  units_are_whole_packs(list.returns, part.number, branch, part.pack_size)
+  prove lasting
+    == outcome.in_window()
+      - rows.units_closing_by(request.stock, part.number, branch, window, request.today, eve)
+  prove later == returned - packs_returned_by(list.returns, part.number, branch, eve)
+  prove outcome.packs_due_by(eve) == max(usable / part.pack_size - lasting / part.pack_size, 0)
+  prove later == returned - min(returned, outcome.packs_due_by(eve))
+  prove outcome.in_window() <= rows.units_held(request.stock, part.number, branch)
+  prove spare <= rows.units_held(request.stock, part.number, branch) - outcome.sent
+  prove min(remainder.spare, remainder.lasting) == min(usable - returned * part.pack_size, lasting)
+  prove min(spare, lasting) == min(usable, lasting)
+  prove returned * part.pack_size <= usable
+  returns_leave_the_newest_packs(usable, lasting, returned, part.pack_size)
+}
+
+// Of the packs in `units`, the most urgent are returned, and the newest `lasting` units can wait.
+proof fn returns_leave_the_newest_packs(units: Int, lasting: Int, returned: Int, size: Int) {
+  require size >= 1 and lasting >= 0 and returned >= 0 and returned * size <= units
+
+  spec later = returned - min(returned, max(units / size - lasting / size, 0))
+  claim later * size + min(units - returned * size, lasting) / size * size
+    == min(units, lasting) / size * size
+
+  prove (units - returned * size) / size == units / size - returned
+  prove min(units - returned * size, lasting) / size == min(units / size - returned, lasting / size)
+  prove min(units, lasting) / size == min(units / size, lasting / size)
+}
+
+proof fn only_its_list_returns_it(
+  request: Request,
+  part: Part,
+  branch: Text,
+  moves: [Transfer],
+  lists: [ReturnList],
+  own: ReturnList,
+) {
+  require rows.are_valid_parts(request, request.parts) and request.parts.has(part)
+  require all_keep_rules(request, moves, lists) and own.supplier == part.supplier
+  require every list in lists { rows.has_supplier(request, list.supplier) }
+  require lists.count(list => list.supplier == part.supplier) == 1 and lists.has(own)
+  claim rules.all_units_returned(lists, part.number, branch)
+    == units_returned(own.returns, part.number, branch)
+
+  if lists.last() is some(list) {
+    rest = lists[..lists.size - 1]
+    if list.supplier == part.supplier {
+      one_list_returns_it(request, part, branch, moves, rest)
+    } else {
+      only_its_list_returns_it(request, part, branch, moves, rest, own)
+      one_list_returns_it(request, part, branch, moves, [list])
+    }
+  }
+}

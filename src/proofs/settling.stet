@@ -59,7 +59,7 @@ proof fn awards_are_drawn_from_offers(awards: [Award], offers: [Offer], part: St
     == packs_offered(awards.map(award => award.offer), part, branch)
 }
 
-proof fn units_are_whole_packs(lines: [Return], part: Str, branch: Str, pack_size: Int) {
+pub proof fn units_are_whole_packs(lines: [Return], part: Str, branch: Str, pack_size: Int) {
   require every line in lines { line.part != part or line.units == line.packs * pack_size }
   claim units_returned(lines, part, branch) == packs_returned(lines, part, branch) * pack_size
 }
