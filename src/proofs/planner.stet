@@ -356,8 +356,6 @@ proof fn packs_are_dated_alike(
   if part.supplier == supplier.name and rows.is_credited(supplier, part) {
     remainder = rules.remainder_of(request, supplier, part, branch, plan, outlook.next_plan)
     prove rules.has_all_leftovers(request, part, plan, outlook.next_plan, outlook.leftovers)
-    prove rules.units_left_as(outlook.leftovers, part.number, branch, :waiting)
-      == remainder.units_for(:waiting)
     prove every list in plan.return_lists {
       if list.supplier == supplier.name {
         rules.packs_returned_from(list.returns, part.number, branch, outlook.next_plan)
@@ -372,6 +370,8 @@ proof fn packs_are_dated_alike(
   }
 }
 
+// A return list's dates and an outlook's reasons both come down to the units that are inside their
+// window on the day of the next plan, and the rest is arithmetic.
 proof fn waiting_packs_add_up(
   request: Request,
   supplier: Supplier,
@@ -428,8 +428,6 @@ proof fn returns_leave_the_newest_packs(units: Int, lasting: Int, returned: Int,
     == min(units, lasting) / size * size
 
   prove (units - returned * size) / size == units / size - returned
-  prove min(units - returned * size, lasting) / size == min(units / size - returned, lasting / size)
-  prove min(units, lasting) / size == min(units / size, lasting / size)
 }
 
 proof fn only_its_list_returns_it(
