@@ -166,7 +166,7 @@ A branch's *surplus* is its stock beyond its minimum and the expected sales that
 - **Orders.** A branch is never sent, or told to order, more in all than it's short of. All that it sends, returns and has left over is on its shelf, and above its minimum.
 - **Transfers.** A transfer moves a listed part from one listed branch to another. No branch is sent more than it's short of, and none is left short while another has a surplus. No part goes back while a branch is still short of it.
 - **Windows.** A branch returns only units that are inside their window, and that it hasn't sent away. Of each part, it returns its most urgent packs, each under its last day, and that day is never before today.
-- **One last day.** The packs that a branch returns with a date on or after the next plan, and those that are `waiting`, are just as many as could wait until then if it returned none.
+- **One last day.** For each part that brings credit, the packs that a branch returns with a date on or after the next plan, and those that are `waiting`, are just as many as could wait until then if it returned none.
 - **Earned allowance.** An eligible pack stays behind only if it doesn't fit in what the plan leaves of the allowance. Nor does it fit in what the plan leaves of its branch's earnings, unless it was crowded out (see below).
 - **Urgency.** A branch's earnings go to its most urgent packs first: an eligible pack stays behind only if it doesn't fit in them after the branch's returns that are at least as urgent, or if it was crowded out by returns that are at least as urgent. A less urgent pack goes back in its place only if that's cheaper, or is another branch's and within that branch's remaining earnings.
 - **Credits.** Each branch has one credit, which is the total of its lines on all of the lists.
@@ -176,7 +176,7 @@ A branch's *surplus* is its stock beyond its minimum and the expected sales that
 
 A pack is *crowded out* when the returns that branches make within their own earnings leave no room for it in the allowance. That can only happen if some branch had already returned more than it earned.
 
-Urgency goes by a pack's last day. That doesn't mean that as little as possible lapses: a pack that could wait still goes ahead of one that's `lapsing` if it's on its own branch's earnings, or if it fits where the other doesn't.
+Urgency goes by a pack's last day. That doesn't mean that as little as possible lapses: a pack that could wait still goes ahead of one that's `lapsing` if it's another branch's and fits in that branch's earnings, or if it fits where the other doesn't.
 
 A plan doesn't show which packs the pool paid for. So two more rules about a pack that stays behind are proved only of the sharing step (src/sharing.stet), and the whole plan is only tested against a model:
 - Before anything was pooled, it was too dear for what was left of its branch's earnings, or of the allowance.
