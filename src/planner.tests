@@ -1,5 +1,5 @@
 import ./amounts { Count, Money, Percent }
-import ./plan { Share }
+import ./plan { LeftoverTotal, Share, Shortage }
 import ./request { Demand, EarlierReturn, Name, Part, Purchase, Stock, Supplier }
 import ./samples { empty_shelves, march }
 
@@ -295,4 +295,84 @@ test "a transfer is on order while it's on the road, and then keeps its delivery
   request.purchases = [Purchase { branch: "Hull", supplier: "Acme", amount: 4000 }]
   expect make_plan(request).returned() == []
   expect make_plan(request).left_over() == ["Hull 2 belt expired"]
+}
+
+test "when packs tie, the branch whose name comes first takes the whole pool" {
+  var request = york_bought(2000)
+  request.purchases.push(Purchase { branch: "Leeds", supplier: "Acme", amount: 18_000 })
+  request.receive("Hull", 10, "belt", "2026-03-26")
+  request.receive("York", 10, "belt", "2026-03-26")
+  plan = make_plan(request)
+  expect plan.due() == ["Hull 9 belt by 2027-03-26", "York 1 belt by 2027-03-26"]
+  expect plan.credits.map(total => total.credit) == [900, 0, 100]
+  expect plan.left_over()
+    == ["Hull 1 belt lapsing until 2027-03-26", "York 9 belt lapsing until 2027-03-26"]
+}
+
+test "when a branch's packs tie, the part whose number comes first goes back" {
+  var request = york_bought(2000)
+  request.receive("York", 1, "pump", "2026-03-26")
+  request.receive("York", 1, "belt", "2026-03-26")
+  plan = make_plan(request)
+  expect plan.due() == ["York 1 belt by 2027-03-26"]
+  expect plan.left_over() == ["York 1 pump lapsing until 2027-03-26"]
+}
+
+test "when senders tie, the branch whose name comes first sends all that it can" {
+  var request = Request { ..york_bought(0), purchases: [] }
+  request.receive("York", 2, "belt", "2026-03-26")
+  request.receive("Leeds", 2, "belt", "2026-03-26")
+  request.demand = [Demand { branch: "Hull", part: "belt", minimum: 3 }]
+  plan = make_plan(request)
+  expect plan.transfers.map(move => (move.from, move.to, move.units))
+    == [("Leeds", "Hull", 2), ("York", "Hull", 1)]
+  expect plan.left_over() == ["York 1 belt lapsing until 2027-03-26"]
+}
+
+test "scarce stock goes to the largest shortfall, even if another branch's shelf is empty" {
+  var request = Request { ..york_bought(0), purchases: [] }
+  request.receive("York", 5, "belt", "2026-09-01")
+  request.receive("Hull", 15, "belt", "2026-09-01")
+  request.demand = [
+    Demand { branch: "Hull", part: "belt", minimum: 20 },
+    Demand { branch: "Leeds", part: "belt", minimum: 2, expected_sales: 1 },
+  ]
+  plan = make_plan(request)
+  expect plan.transfers == [Transfer { part: "belt", from: "York", to: "Hull", units: 5 }]
+  expect plan.outlook?.shortages
+    == [Shortage { supplier: "Acme", branch: "Leeds", part: "belt", units: 3, below_minimum: 2 }]
+}
+
+test "once a branch has returned more than it earned, a grant goes to others' earnings first" {
+  var request = york_bought(0)
+  request.purchases = [Purchase { branch: "Hull", supplier: "Acme", amount: 2000 }]
+  request.add_earlier("York", 100)
+  request.receive("Hull", 1, "belt", "2026-09-01")
+  request.receive("York", 1, "pump", "2026-03-26")
+  expect make_plan(request).due() == []
+  expect make_plan(request).outlook?.totals
+    == [LeftoverTotal { supplier: "Acme", lapsing: 100, waiting: 100 }]
+
+  request.suppliers[0].extra_allowance = 100
+  expect make_plan(request).due() == ["Hull 1 belt by 2027-09-01"]
+  expect make_plan(request).left_over() == ["York 1 pump lapsing until 2027-03-26"]
+
+  request.suppliers[0].extra_allowance = 200
+  expect make_plan(request).due() == ["Hull 1 belt by 2027-09-01", "York 1 pump by 2027-03-26"]
+}
+
+test "a fee is rounded on each line, and packs share a line if they have the same last day" {
+  var request = york_bought(2000)
+  request.parts[0].unit_cost = 10.05
+  request.suppliers[0].restocking_fee_percent = 10
+  request.receive("York", 1, "belt", "2026-09-01")
+  request.receive("York", 1, "belt", "2026-09-02")
+  apart = make_plan(request)
+  expect apart.return_lists[0].returns.map(line => line.fee) == [1.01, 1.01]
+  expect apart.credits[2] == Credit { branch: "York", cost: 20.10, fee: 2.02, credit: 18.08 }
+
+  request.stock[1].received = day("2026-09-01")
+  together = make_plan(request)
+  expect together.return_lists[0].returns.map(line => line.fee) == [2.01]
+  expect together.credits[2] == Credit { branch: "York", cost: 20.10, fee: 2.01, credit: 18.09 }
 }

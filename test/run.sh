@@ -39,5 +39,14 @@ test ! -s out
 expect_exit 2 "$PROGRAM" missing
 expect_text err 'no such file or folder'
 
+expect_exit 2 "$PROGRAM" --jsn "$examples/march.json"
+expect_text err --jsn
+test ! -s out
+
 expect_exit 0 "$PROGRAM" --help
 expect_text out usage
+
+# Every write to /dev/full fails, as it would on a full disk.
+onto_full_disk() { "$@" > /dev/full; }
+expect_exit 3 onto_full_disk "$PROGRAM" "$examples/march.json"
+expect_text err 'the output is incomplete'

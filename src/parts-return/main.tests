@@ -45,6 +45,13 @@ test "a request is read from a file or from standard input" with scenarios {
   })
 }
 
+test "an amount may be in quotes" with scenarios {
+  expect example.count("2000.00") == 1
+  with_tool(() => {
+    expect run_with("2000.00", `"2000.00"`) == CommandResult { stdout: example_report }
+  })
+}
+
 test "--json prints the library's plan" with scenarios {
   with_tool(() => {
     ran = run_command("--json march.json")
