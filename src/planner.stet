@@ -14,8 +14,8 @@ import ./rules {
   keeps_rules, lists_each_branch, lists_each_supplier,
 }
 import ./settling {
-  Settlement, cents_returned, is_priced, packs_returned, packs_returned_by, settle,
-  units_are_whole_packs, units_returned,
+  SettledShelf, Settlement, cents_returned, is_priced, packs_returned, packs_returned_by, settle,
+  settled_shelf, units_are_whole_packs, units_returned,
 }
 import ./transfers { is_between, received_by, sent_by }
 

@@ -149,19 +149,58 @@ proof fn shelf_keeps_rules(
   } else if not holding.terms.brings_credit() {
     prove packs_returned(settled.list.returns, part.number, branch) == 0
   } else {
+    budgets_agree(request, supplier, account)
+    on_shelf = settled_shelf(account, part.number, holding.terms, branch, shelf, settled)
+    prove on_shelf.keeps_rules()
     prove outcome.eligible_packs() == shelf.packs_after(part.pack_size, outcome.sent)
-    prove every day: Date {
-      outcome.packs_due_by(day) == shelf.packs_due_by(part.pack_size, outcome.sent, day)
-    }
-
-    // Each rule follows from `settle`'s claims.
-    prove outcome.keeps_minimum()
-    prove outcome.keeps_window()
-    prove outcome.has_true_dates()
-    prove outcome.uses_allowance()
-    prove outcome.favors_urgent()
-    prove outcome.spends_earnings_in_order()
+    prove every day: Date { outcome.packs_due_by(day) == on_shelf.packs_due_by(day) }
+    outcome_keeps_rules(outcome, on_shelf)
   }
+}
+
+// Whether an account leaves as much of the allowance and the earnings as the request's rows do.
+spec fn has_budgets_of(account: Account, request: Request, supplier: Supplier) -> Bool {
+  settling.allowance_left_cents(account) == rules.allowance_left(request, supplier)
+    and (every branch: Text {
+      settling.earnings_left_cents(account, branch)
+        == rules.earnings_left(request, supplier, branch)
+    })
+    and if settling.is_overdrawn(account) { rules.is_overdrawn(request, supplier) }
+}
+
+proof fn budgets_agree(request: Request, supplier: Supplier, account: Account) {
+  require account.allowance_percent == supplier.allowance_percent
+  require account.extra_allowance == supplier.extra_allowance
+  require are_purchases_of(account.purchases, request.purchases, supplier.name)
+  require are_earlier_returns_of(account.earlier, request.earlier_returns, supplier.name)
+  claim has_budgets_of(account, request, supplier)
+}
+
+// Once their terms are known to agree, each of a request's rules is one of `settle`'s.
+proof fn outcome_keeps_rules(outcome: rules.Outcome, settled: SettledShelf) {
+  spec shelf = settled.shelf
+
+  require settled.keeps_rules() and settled.terms.brings_credit() and shelf.is_in_order()
+  require has_budgets_of(settled.account, outcome.request, outcome.supplier)
+  require outcome.part.number == settled.part and outcome.branch == settled.branch
+  require outcome.lines == settled.list.returns and outcome.shares == settled.list.shares
+  require outcome.sent == settled.sent and settled.sent >= 0
+  require outcome.pack_cents() == settled.terms.pack_cost.units
+  require rules.excess_of(outcome.request, settled.part, settled.branch) == shelf.excess()
+  require outcome.in_window() == shelf.lots.sum(lot => lot.units)
+  require rows.units_held(outcome.request.stock, settled.part, settled.branch)
+    == shelf.expired + outcome.in_window()
+  require outcome.eligible_packs() == shelf.packs_after(settled.terms.pack_size, settled.sent)
+  require every day: Date { outcome.packs_due_by(day) == settled.packs_due_by(day) }
+
+  claim outcome.keeps_rules()
+
+  prove outcome.keeps_minimum()
+  prove outcome.keeps_window()
+  prove outcome.has_true_dates()
+  prove outcome.uses_allowance()
+  prove outcome.favors_urgent()
+  prove outcome.spends_earnings_in_order()
 }
 
 proof fn line_is_true(request: Request, supplier: Supplier, account: Account, line: Return) {

@@ -1,6 +1,141 @@
 // The lemmas that join the sharing of an allowance to the return list.
 part of settling
 
+// Whether the sharing step was given what's left of the allowance and of each branch's earnings.
+spec fn are_budgets_of(account: Account, available: Money, unspent: Map<Text, Money>) -> Bool {
+  available.units == allowance_left_cents(account)
+    and (every branch: Text {
+      cents_of(unspent, branch) == earnings_left_cents(account, branch)
+    })
+    and (is_overdrawn(account) or cents_in(unspent) <= available.units)
+}
+
+proof fn awards_keep_rules(
+  account: Account,
+  offers: List<Offer>,
+  available: Money,
+  unspent: Map<Text, Money>,
+  awards: List<Award>,
+  settled: Settlement,
+) {
+  require move_stock(account.holdings) == (settled.transfers, offers)
+  require are_budgets_of(account, available, unspent)
+  require share(available, unspent, offers) == awards
+  require returns_of(awards) == settled.list.returns and has_true_shares(account, settled.list)
+  claim has_true_lines(account, settled.list.returns)
+  claim returns_nothing_needed(account, settled)
+  claim treats_shelves_fairly(account, settled)
+
+  lines = settled.list.returns
+  shares = settled.list.shares
+  prove every award in awards {
+    account.holdings.get(award.offer.part) is some(holding)
+      and award.offer.terms == holding.terms
+      and holding.shelves.has(award.offer.branch)
+  }
+
+  prove has_true_lines(account, lines)
+  prove every part, holding in account.holdings {
+    every branch, _ in holding.shelves { is_drawn_from(awards, offers, part, branch) }
+  } by {
+    awards_are_drawn_from_offers(awards, offers, part, branch)
+  }
+
+  prove returns_nothing_needed(account, settled)
+  prove every branch: Text {
+    cents_of(unspent, branch) == 0 or shares.any(each => each.branch == branch)
+  }
+
+  prove every day: Date {
+    all_own_spent_until(awards, day) <= cents_within_earnings_by(shares, lines, day)
+      and all_own_spent_until(awards, day) <= cents_within_earnings(shares)
+  } by {
+    own_packs_are_within_earnings(awards, unspent, shares, lines, day)
+  }
+
+  prove every part, holding in account.holdings {
+    every branch, shelf in holding.shelves {
+      settled_shelf(account, part, holding.terms, branch, shelf, settled).keeps_rules()
+    }
+  } by {
+    shelf_is_treated_fairly(
+      settled_shelf(account, part, holding.terms, branch, shelf, settled),
+      offers,
+      available,
+      unspent,
+      awards,
+    )
+  }
+}
+
+// Whether the offers of a shelf are just its eligible packs, each under its last day.
+spec fn SettledShelf.is_offered_in(self, offers: [Offer]) -> Bool {
+  @sent <= max(@shelf.excess(), 0)
+    and packs_offered(offers, @part, @branch)
+      == (if @terms.brings_credit() { @shelf.packs_after(@terms.pack_size, @sent) } else { 0 })
+    and every day: Date {
+      if @terms.brings_credit() and @shelf.is_in_order() {
+        packs_offered_by(offers, @part, @branch, day) == @packs_due_by(day)
+      }
+    }
+}
+
+proof fn shelf_is_treated_fairly(
+  settled: SettledShelf,
+  offers: List<Offer>,
+  available: Money,
+  unspent: Map<Text, Money>,
+  awards: List<Award>,
+) {
+  spec part = settled.part
+  spec branch = settled.branch
+  spec terms = settled.terms
+  spec lines = settled.list.returns
+
+  require settled.is_offered_in(offers) and are_budgets_of(settled.account, available, unspent)
+  require share(available, unspent, offers) == awards and returns_of(awards) == lines
+  require every award in awards { award.offer.part != part or award.offer.terms == terms }
+  require every day: Date {
+    all_own_spent_until(awards, day) <= cents_within_earnings_by(settled.list.shares, lines, day)
+      and all_own_spent_until(awards, day) <= cents_within_earnings(settled.list.shares)
+  }
+
+  claim settled.keeps_rules()
+
+  awards_are_drawn_from_offers(awards, offers, part, branch)
+  units_are_whole_packs(lines, part, branch, terms.pack_size)
+  prove settled.gives_up_only_spare_units()
+  if terms.brings_credit() {
+    prove every day: Date {
+      own_spent_until(awards, branch, day) <= cents_returned(lines, branch)
+    }
+
+    prove settled.uses_allowance()
+    if settled.shelf.is_in_order() {
+      prove every day: Date {
+        packs_awarded_by(awards, part, branch, day)
+          == min(packs_awarded(awards, part, branch), packs_offered_by(offers, part, branch, day))
+      } by {
+        oldest_packs_are_awarded(awards, offers, part, branch, day, terms)
+      }
+
+      prove settled.has_true_dates()
+      prove every day: Date { is_not_overtaken(awards, offers, part, branch, day, terms) } by {
+        urgent_packs_come_first(awards, offers, part, branch, day, terms)
+      }
+
+      prove settled.favors_urgent()
+      prove every day: Date {
+        had_its_turn(awards, offers, part, branch, day, terms, available, unspent)
+      } by {
+        earnings_go_to_urgent_packs(awards, offers, part, branch, day, terms, available, unspent)
+      }
+
+      prove settled.spends_earnings_in_order()
+    }
+  }
+}
+
 spec fn packs_awarded(awards: [Award], part: Str, branch: Str) -> Int {
   awards.sum(award => if award.offer.part == part and award.offer.branch == branch {
     award.own + award.pooled
