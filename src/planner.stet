@@ -1,8 +1,8 @@
 // Turns a request into a plan. It uses no files and no clock.
 import time { Date }
 import ./accounts {
-  Account, Holding, Refusal, are_earlier_returns_of, are_purchases_of, gather, is_account_of,
-  is_holding_of,
+  Account, Holding, Refusal, are_accounts_of, are_earlier_returns_of, are_purchases_of, gather,
+  is_account_of, is_holding_of,
 }
 import ./offering { is_matched }
 import ./outlook { outlook_of }
@@ -10,8 +10,9 @@ import ./plan { Credit, Outlook, Plan, Return, ReturnList, Transfer }
 import ./request { Part, Request, Supplier }
 import ./rows
 import ./rules {
-  all_keep_rules, cents_credited, fees_charged, is_harmless_return, is_real_transfer, is_total_of,
-  keeps_rules, lists_each_branch, lists_each_supplier,
+  all_keep_rules, are_harmless_returns, are_real_transfers, are_true_credits, cents_credited,
+  fees_charged, has_one_last_day, heeds_orders, is_harmless_return, is_real_transfer, is_total_of,
+  is_true_outlook, keeps_rules, lists_each_supplier,
 }
 import ./settling {
   SettledShelf, Settlement, cents_returned, is_priced, packs_returned, packs_returned_by, settle,
@@ -33,63 +34,52 @@ pub fn make_plan(request: Request) -> Plan fails Refusal uses nothing {
     all_keep_rules(request, result.transfers, result.return_lists)
   }
 
-  // Every transfer moves some of a listed part from one listed branch to another.
+  // Transfers are between listed branches, and nothing goes back too late or while it's needed.
+  claim if succeeds { are_real_transfers(request, result.transfers) }
   claim if succeeds {
-    every move in result.transfers { is_real_transfer(request, move) }
-  }
-
-  // Nothing goes back too late, or while a branch is short of it.
-  claim if succeeds {
-    every list in result.return_lists {
-      every line in list.returns { is_harmless_return(request, result.transfers, line) }
-    }
+    are_harmless_returns(request, result.transfers, result.return_lists)
   }
 
   // Each branch has one credit, which is the total of its lines.
-  claim if succeeds { lists_each_branch(result.credits, request.branches) }
   claim if succeeds {
-    every total in result.credits { is_total_of(total, result.return_lists) }
+    are_true_credits(request.branches, result.return_lists, result.credits)
   }
 
   // There's an outlook just when there's a next plan, and it's true of the request and this plan.
   claim if succeeds { result.outlook?.next_plan == request.next_plan }
   claim if succeeds and result.outlook is some(outlook) {
-    rules.are_true_leftovers(request, result, outlook.next_plan, outlook.leftovers)
-      and rules.are_true_shortages(request, result.transfers, outlook.shortages)
-      and rules.are_true_totals(request, outlook.leftovers, outlook.totals)
+    is_true_outlook(request, result, outlook)
   }
 
-  // Every surplus unit is sent, returned or left over, and nothing that a branch needs is.
-  claim if succeeds and result.outlook is some(outlook) {
-    rules.accounts_for_surplus(request, result, outlook.leftovers)
-  }
-
-  // No branch is sent or told to order what its orders cover. Nor does it give up, or have left
-  // over, units that are only on order or that it needs on the shelf for its minimum.
-  claim if succeeds {
-    every part in request.parts {
-      every branch: Text {
-        rules.never_orders_twice(request, result, part.number, branch)
-          and rules.spares_only_stock(request, result, part.number, branch)
-      }
-    }
-  }
+  // Nothing that's on order is ordered again, or given up in place of a branch's minimum.
+  claim if succeeds { heeds_orders(request, result) }
 
   // A pack has the same last day whether it's returned or left over.
-  claim if succeeds and result.outlook is some(outlook) {
-    every supplier in request.suppliers {
-      every part in request.parts {
-        every branch: Text {
-          if part.supplier == supplier.name and rows.is_credited(supplier, part) {
-            rules.dates_packs_alike(request, result, outlook, supplier, part, branch)
-          }
-        }
-      }
-    }
+  claim if succeeds { has_one_last_day(request, result) }
+
+  accounts = gather(request)
+  (transfers, return_lists) = settle_all(request, accounts)
+  credits = credits_of(request.branches, return_lists)
+  var plan = Plan { today: request.today, transfers, return_lists, credits }
+  if request.next_plan is some(day) {
+    proof only_surplus_is_taken(request, plan)
+    plan.outlook = outlook_of(plan, request, accounts, day)
   }
 
+  proof plan_does_no_harm(request, plan)
+  plan
+}
+
+// Returns all suppliers' transfers and return lists, in the order that a plan gives them.
+fn settle_all(
+  request: Request,
+  accounts: Map<Text, Account>,
+) -> (List<Transfer>, List<ReturnList>) {
+  proved require rows.is_acceptable(request) and are_accounts_of(accounts, request)
+  claim lists_each_supplier(result.1, request) and all_keep_rules(request, result.0, result.1)
+  claim are_real_transfers(request, result.0)
+
   var transfers = List<Transfer>(), return_lists = List<ReturnList>()
-  accounts = gather(request)
   for supplier, account in accounts {
     invariant every name: Text {
       return_lists.count(list => list.supplier == name)
@@ -98,71 +88,25 @@ pub fn make_plan(request: Request) -> Plan fails Refusal uses nothing {
 
     // The suppliers that are done keep their rules, whatever transfers are added for the others.
     invariant all_keep_rules(request, transfers, return_lists)
+    invariant are_for_lists(request, transfers, return_lists)
 
     settlement = settle(supplier, account)
-    prove every each in request.suppliers {
-      if each.name == supplier {
-        keeps_rules(request, each, settlement.transfers, settlement.list)
-          and are_for_lists(request, settlement.transfers, [settlement.list])
-      }
-    } by {
-      settlement_keeps_rules(request, each, account, settlement)
-    }
-
+    proof account_is_settled(request, accounts, supplier, settlement)
     proof one_more_supplier(request, transfers, return_lists, settlement)
     transfers.append(settlement.transfers)
     return_lists.push(settlement.list)
   }
 
-  prove every move in transfers { is_real_transfer(request, move) } by {
-    transfer_is_real(request, transfers, return_lists, move)
-  }
-
+  proof transfers_are_real(request, transfers, return_lists)
   spec unsorted = transfers
   transfers.sort_by(transfer => (transfer.from[..], transfer.to[..], transfer.part[..]))
   proof order_is_ignored(request, unsorted, transfers, return_lists)
-  prove every list in return_lists {
-    every line in list.returns { is_harmless_return(request, transfers, line) }
-  } by {
-    return_is_harmless(request, transfers, return_lists, list, line)
-  }
-
   return_lists.sort_by(list => list.supplier[..])
-  credits = credits_of(request.branches, return_lists)
-  var plan = Plan { today: request.today, transfers, return_lists, credits }
-  if request.next_plan is some(day) {
-    proof only_surplus_is_taken(request, plan)
-    outlook = outlook_of(plan, request, accounts, day)
-    prove every supplier in request.suppliers {
-      every part in request.parts {
-        every branch: Text {
-          if part.supplier == supplier.name and rows.is_credited(supplier, part) {
-            rules.dates_packs_alike(request, plan, outlook, supplier, part, branch)
-          }
-        }
-      }
-    } by {
-      packs_are_dated_alike(request, plan, outlook, supplier, part, branch)
-    }
-
-    plan.outlook = outlook
-  }
-
-  prove every part in request.parts {
-    every branch: Text {
-      rules.never_orders_twice(request, plan, part.number, branch)
-        and rules.spares_only_stock(request, plan, part.number, branch)
-    }
-  } by {
-    orders_do_no_harm(request, plan, part, branch)
-  }
-
-  plan
+  (transfers, return_lists)
 }
 
 fn credits_of(branches: [Text], lists: [ReturnList]) -> List<Credit> {
-  claim lists_each_branch(result, branches)
-  claim every total in result { is_total_of(total, lists) }
+  claim are_true_credits(branches, lists, result)
 
   var credits = Map.of(branches.sorted(), branch => (branch, Credit { branch }))
   for done, list in lists {

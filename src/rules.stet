@@ -145,6 +145,10 @@ pub spec fn matches_surplus(request: Request, part: Str, moves: [Transfer]) -> B
       }))
 }
 
+pub spec fn are_real_transfers(request: Request, moves: [Transfer]) -> Bool {
+  every move in moves { is_real_transfer(request, move) }
+}
+
 // Whether a transfer moves some of a listed part from one listed branch to another.
 pub spec fn is_real_transfer(request: Request, move: Transfer) -> Bool {
   move.units > 0
@@ -152,6 +156,12 @@ pub spec fn is_real_transfer(request: Request, move: Transfer) -> Bool {
     and has_branch(request, move.from)
     and has_branch(request, move.to)
     and move.from != move.to
+}
+
+pub spec fn are_harmless_returns(request: Request, moves: [Transfer], lists: [ReturnList]) -> Bool {
+  every list in lists {
+    every line in list.returns { is_harmless_return(request, moves, line) }
+  }
 }
 
 // Whether a line is from a listed branch, can still go back today, and is of a part that no branch
@@ -295,11 +305,11 @@ pub spec fn lists_each_supplier(lists: [ReturnList], request: Request) -> Bool {
   }
 }
 
-// Whether there's one credit for each branch, and none for any other name.
-pub spec fn lists_each_branch(credits: [Credit], branches: [Text]) -> Bool {
-  every branch: Text {
+// Whether there's one true credit for each branch, and none for any other name.
+pub spec fn are_true_credits(branches: [Text], lists: [ReturnList], credits: [Credit]) -> Bool {
+  (every branch: Text {
     credits.count(total => total.branch == branch) == if branches.has(branch) { 1 } else { 0 }
-  }
+  }) and every total in credits { is_total_of(total, lists) }
 }
 
 // Whether a credit is the total of its branch's lines on all of the return lists.
@@ -319,6 +329,13 @@ pub spec fn cents_credited(lines: [Return], branch: Str) -> Int {
 
 pub spec fn units_short(lines: [Shortage], part: Str, branch: Str) -> Int {
   lines.sum(line => if line.part == part and line.branch == branch { line.units } else { 0 })
+}
+
+pub spec fn is_true_outlook(request: Request, plan: Plan, outlook: Outlook) -> Bool {
+  are_true_leftovers(request, plan, outlook.next_plan, outlook.leftovers)
+    and accounts_for_surplus(request, plan, outlook.leftovers)
+    and are_true_totals(request, outlook.leftovers, outlook.totals)
+    and are_true_shortages(request, plan.transfers, outlook.shortages)
 }
 
 // What a branch still lacks of its minimum plus its expected sales, after the transfers and its
@@ -547,6 +564,17 @@ pub spec fn accounts_for_surplus(request: Request, plan: Plan, lines: [Leftover]
 // The rules below are about harm. They're put straight in terms of the rows, so that they'd catch a
 // mistake in what counts as a surplus or a shortfall.
 
+// No branch is sent or told to order what its orders cover. Nor does it give up, or have left over,
+// units that are only on order or that it needs on the shelf for its minimum.
+pub spec fn heeds_orders(request: Request, plan: Plan) -> Bool {
+  every part in request.parts {
+    every branch: Text {
+      never_orders_twice(request, plan, part.number, branch)
+        and spares_only_stock(request, plan, part.number, branch)
+    }
+  }
+}
+
 // Whether all that a branch is sent or told to order is needed on top of its stock and its orders.
 pub spec fn never_orders_twice(request: Request, plan: Plan, part: Str, branch: Str) -> Bool {
   to_order = if plan.outlook is some(outlook) {
@@ -575,6 +603,20 @@ pub spec fn spares_only_stock(request: Request, plan: Plan, part: Str, branch: S
     + left_over
   spared == 0
     or units_held(request.stock, part, branch) - spared >= minimum_of(request.demand, part, branch)
+}
+
+// A pack that brings credit has the same last day whether it's returned or left over.
+pub spec fn has_one_last_day(request: Request, plan: Plan) -> Bool {
+  outlook = plan.outlook else return true
+  every supplier in request.suppliers {
+    every part in request.parts {
+      every branch: Text {
+        if part.supplier == supplier.name and is_credited(supplier, part) {
+          dates_packs_alike(request, plan, outlook, supplier, part, branch)
+        }
+      }
+    }
+  }
 }
 
 // Whether the packs that a branch returns with a date on or after the next plan, and those that

@@ -77,6 +77,27 @@ proof fn order_is_ignored(request: Request, a: [Transfer], b: [Transfer], lists:
   }
 }
 
+proof fn account_is_settled(
+  request: Request,
+  accounts: Map<Text, Account>,
+  name: Text,
+  settled: Settlement,
+) {
+  require are_accounts_of(accounts, request) and accounts.has(name)
+  require settle(name, accounts[name]) == settled
+  claim all_keep_rules(request, settled.transfers, [settled.list])
+  claim are_for_lists(request, settled.transfers, [settled.list])
+
+  prove every supplier in request.suppliers {
+    if supplier.name == name {
+      keeps_rules(request, supplier, settled.transfers, settled.list)
+        and are_for_lists(request, settled.transfers, [settled.list])
+    }
+  } by {
+    settlement_keeps_rules(request, supplier, accounts[name], settled)
+  }
+}
+
 proof fn settlement_keeps_rules(
   request: Request,
   supplier: Supplier,
@@ -241,6 +262,16 @@ proof fn surplus_is_matched(
   }
 }
 
+proof fn transfers_are_real(request: Request, moves: [Transfer], lists: [ReturnList]) {
+  require rows.is_acceptable(request)
+  require are_for_lists(request, moves, lists) and all_keep_rules(request, moves, lists)
+  claim are_real_transfers(request, moves)
+
+  prove every move in moves { is_real_transfer(request, move) } by {
+    transfer_is_real(request, moves, lists, move)
+  }
+}
+
 // A branch with a surplus has a row of stock, and one that's short has a row of demand.
 proof fn transfer_is_real(
   request: Request,
@@ -256,6 +287,47 @@ proof fn transfer_is_real(
   prove sent_by(moves, move.part, move.from) > 0 and received_by(moves, move.part, move.to) > 0
   prove rules.excess_of(request, move.part, move.from) > 0
     and rules.excess_of(request, move.part, move.to) < 0
+}
+
+// The rules about harm follow from those for the return lists and the outlook.
+proof fn plan_does_no_harm(request: Request, plan: Plan) {
+  require rows.is_acceptable(request) and lists_each_supplier(plan.return_lists, request)
+  require all_keep_rules(request, plan.transfers, plan.return_lists)
+  require if plan.outlook is some(outlook) {
+    outlook.next_plan > request.today and is_true_outlook(request, plan, outlook)
+  }
+
+  claim are_harmless_returns(request, plan.transfers, plan.return_lists)
+  claim heeds_orders(request, plan) and has_one_last_day(request, plan)
+
+  prove every list in plan.return_lists {
+    every line in list.returns { is_harmless_return(request, plan.transfers, line) }
+  } by {
+    return_is_harmless(request, plan.transfers, plan.return_lists, list, line)
+  }
+
+  prove every part in request.parts {
+    every branch: Text {
+      rules.never_orders_twice(request, plan, part.number, branch)
+        and rules.spares_only_stock(request, plan, part.number, branch)
+    }
+  } by {
+    orders_do_no_harm(request, plan, part, branch)
+  }
+
+  if plan.outlook is some(outlook) {
+    prove every supplier in request.suppliers {
+      every part in request.parts {
+        every branch: Text {
+          if part.supplier == supplier.name and rows.is_credited(supplier, part) {
+            rules.dates_packs_alike(request, plan, outlook, supplier, part, branch)
+          }
+        }
+      }
+    } by {
+      packs_are_dated_alike(request, plan, outlook, supplier, part, branch)
+    }
+  }
 }
 
 proof fn return_is_harmless(
