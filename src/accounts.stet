@@ -8,7 +8,7 @@ import ./rows {
   units_in_window, window_of,
 }
 import ./sharing { Terms, cents_of }
-import ./shelves { Shelf, units_due_by }
+import ./shelves { Shelf, units_due_by, units_in }
 
 part proofs/accounts
 
@@ -102,10 +102,10 @@ pub spec fn is_shelf_of(
   today: Date,
 ) -> Bool {
   shelf.minimum == minimum_of(demand, part, branch)
-    and shelf.demand == sales_of(demand, part, branch)
+    and shelf.expected_sales == sales_of(demand, part, branch)
     and shelf.on_order == on_order_of(demand, part, branch)
-    and shelf.expired + shelf.lots.sum(lot => lot.units) == units_held(stock, part, branch)
-    and shelf.lots.sum(lot => lot.units) == units_in_window(stock, part, branch, window, today)
+    and shelf.expired + units_in(shelf.lots) == units_held(stock, part, branch)
+    and units_in(shelf.lots) == units_in_window(stock, part, branch, window, today)
     and shelf.is_in_order()
     and every day: Date {
       units_due_by(shelf.lots, day) == units_closing_by(stock, part, branch, window, today, day)
@@ -492,7 +492,7 @@ fn Books.add_demand(edit self, demand: Demand) {
   if shelves.has(demand.branch) { fail Reason.repeated }
   shelves[demand.branch] = Shelf {
     minimum: demand.minimum,
-    demand: demand.expected_sales,
+    expected_sales: demand.expected_sales,
     on_order: demand.on_order,
   }
 }

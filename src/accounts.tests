@@ -39,7 +39,7 @@ test "rows are added up into accounts and shelves" {
   expect account.earlier["Leeds"] == 30.25 and account.earlier["York"] == 0
   expect account.holdings["belt"].terms == Terms { pack_size: 4, pack_cost: 10, restocking_fee: 15 }
   expect account.holdings["belt"].shelves["Leeds"]
-    == Shelf { minimum: 2, demand: 5, on_order: 6, expired: 1, lots }
+    == Shelf { minimum: 2, expected_sales: 5, on_order: 6, expired: 1, lots }
 }
 
 test "a part's own window and fee replace its supplier's" {

@@ -14,7 +14,7 @@ import ./rules {
 }
 import ./settling { units_returned }
 import ./sharing { Terms }
-import ./shelves { Shelf, units_due_by }
+import ./shelves { Shelf, units_due_by, units_in }
 import ./transfers { received_by, sent_by }
 
 part proofs/outlook

@@ -18,6 +18,7 @@ import ./settling {
   SettledShelf, Settlement, cents_returned, is_priced, packs_returned, packs_returned_by, settle,
   settled_shelf, units_are_whole_packs, units_returned,
 }
+import ./shelves { units_in }
 import ./transfers { is_between, received_by, sent_by }
 
 part proofs/planner

@@ -8,7 +8,7 @@ import ./sharing {
   Award, Offer, Terms, all_own_spent_until, cents_in, cents_of, favors_urgent, had_turn_at_earnings,
   own_spent_by, own_spent_until, share, spent, spent_by,
 }
-import ./shelves { Shelf }
+import ./shelves { Shelf, units_in }
 import ./transfers { is_between, received_by, sent_by }
 
 part specs/settling, proofs/settling

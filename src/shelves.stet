@@ -10,22 +10,24 @@ pub data Batch { packs: Count, return_by: Date }
 
 pub data Shelf {
   minimum: Count = 0,
-  demand: Count = 0,     // the units that the branch expects to sell
+  expected_sales: Count = 0,
   on_order: Count = 0,   // the units that it has ordered and not yet received
   expired: Count = 0,    // the units whose return window has closed
   lots: List<Lot> = [],  // the other units, with one lot for each date, soonest first
 }
 
-// The units that a branch has beyond its minimum and its demand once its orders come, but no more
-// than it holds above its minimum now. It's negative if the branch is short.
+pub spec fn units_in(lots: [Lot]) -> Int { lots.sum(lot => lot.units) }
+
+// The units that a branch has beyond its minimum and its expected sales once its orders come, but
+// no more than it holds above its minimum now. It's negative if the branch is short.
 pub spec fn Shelf.excess(self) -> Int {
-  above_minimum = @expired + @lots.sum(lot => lot.units) - @minimum
-  min(above_minimum + @on_order - @demand, max(above_minimum, 0))
+  above_minimum = @expired + units_in(@lots) - @minimum
+  min(above_minimum + @on_order - @expected_sales, max(above_minimum, 0))
 }
 
 // The whole packs that are both spare and inside their window, once `sent` units have left.
 pub spec fn Shelf.packs_after(self, pack_size: PackSize, sent: Int) -> Int {
-  min(max(@excess(), 0) - sent, @lots.sum(lot => lot.units)) / pack_size
+  min(max(@excess(), 0) - sent, units_in(@lots)) / pack_size
 }
 
 // Whether the lots are soonest first, with no date twice.
@@ -39,17 +41,17 @@ pub spec fn units_due_by(lots: [Lot], day: Date) -> Int {
   lots.sum(lot => if lot.return_by <= day { lot.units } else { 0 })
 }
 
-// How many of the eligible packs have to go back by `day`. They're counted off from the newest
+// How many of the spare packs have to go back by `day`. They're counted off from the newest
 // unit, so that's as many as the units that last longer can't make up.
 pub spec fn Shelf.packs_due_by(self, pack_size: PackSize, sent: Int, day: Date) -> Int {
-  lasting = @lots.sum(lot => lot.units) - units_due_by(@lots, day)
+  lasting = units_in(@lots) - units_due_by(@lots, day)
   max(@packs_after(pack_size, sent) - lasting / pack_size, 0)
 }
 
 // Whether `last` is the first day after which fewer than `units` are inside their window.
 pub spec fn Shelf.is_last_day_of(self, last: Date, units: Int) -> Bool {
   every day: Date {
-    (last <= day) == (@lots.sum(lot => lot.units) - units_due_by(@lots, day) < units)
+    (last <= day) == (units_in(@lots) - units_due_by(@lots, day) < units)
   }
 }
 
@@ -59,10 +61,11 @@ pub spec fn packs_dated_by(batches: [Batch], day: Date) -> Int {
 
 // Adds units to the shelf. They can still go back on the day of `return_by` itself.
 pub fn Shelf.add(edit self, units: Count, return_by: Date, today: Date) {
-  claim @minimum == old @minimum and @demand == old @demand and @on_order == old @on_order
+  claim @minimum == old @minimum
+    and @expected_sales == old @expected_sales
+    and @on_order == old @on_order
   claim @expired == old @expired + if return_by < today { units } else { 0 }
-  claim @lots.sum(lot => lot.units)
-    == (old @lots).sum(lot => lot.units) + if return_by < today { 0 } else { units }
+  claim units_in(@lots) == units_in(old @lots) + if return_by < today { 0 } else { units }
   claim every day: Date {
     units_due_by(@lots, day)
       == units_due_by(old @lots, day) + if today <= return_by <= day { units } else { 0 }
@@ -94,15 +97,13 @@ pub fn Shelf.in_window_on(self, day: Date) -> Count {
 // The last day on which the shelf's newest `units` can all go back, if that many are inside
 // their window.
 pub fn Shelf.last_day_of_newest(self, units: Count) -> Date? {
-  claim if units > 0 {
-    (result is not none) == (units <= @lots.sum(lot => lot.units))
-  }
+  claim if units > 0 { (result is not none) == (units <= units_in(@lots)) }
 
   claim if @is_in_order() and units > 0 and result is some(last) { @is_last_day_of(last, units) }
 
   var counted = 0
   for at, lot in reverse @lots {
-    invariant counted == @lots[at..].sum(each => each.units) and (counted < units or units == 0)
+    invariant counted == units_in(@lots[at..]) and (counted < units or units == 0)
 
     counted += lot.units
     if counted >= units { return lot.return_by }
@@ -113,12 +114,14 @@ pub fn Shelf.last_day_of_newest(self, units: Count) -> Date? {
 
 fn Shelf.on_hand(self) -> Count { @expired + @in_window() }
 
-// The stock that lets the branch meet its demand and still have its minimum.
-fn Shelf.target(self) -> Count { @minimum + @demand }
+// The stock that lets the branch make its expected sales and still have its minimum.
+fn Shelf.target(self) -> Count { @minimum + @expected_sales }
 
 // An order frees the stock that was kept for sales. It never frees the minimum, which has to stay
 // on the shelf until the delivery comes.
-pub fn Shelf.surplus(self) -> Count { max(@on_hand() - @minimum - max(@demand - @on_order, 0), 0) }
+pub fn Shelf.surplus(self) -> Count {
+  max(@on_hand() - @minimum - max(@expected_sales - @on_order, 0), 0)
+}
 
 pub fn Shelf.shortfall(self) -> Count { max(@target() - @on_hand() - @on_order, 0) }
 
@@ -128,18 +131,19 @@ pub fn Shelf.below_minimum(self) -> Count { max(@minimum - @on_hand() - @on_orde
 
 // The part of the surplus that can't go back, as it's too old or doesn't make up a pack.
 pub fn Shelf.unreturnable(self, pack_size: PackSize) -> Count {
-  @surplus() - @eligible_packs(pack_size, 0) * pack_size
+  @surplus() - @spare_packs(pack_size, 0) * pack_size
 }
 
-// The packs that could go back once `sent` units have gone to other branches. Those are the oldest
-// units, and the branch may keep expired ones for itself, so neither uses up a lot needlessly.
-fn Shelf.eligible_packs(self, pack_size: PackSize, sent: Count) -> Count {
+// The whole packs of surplus that are inside their window once `sent` units have gone to other
+// branches. Those are the oldest units, and the branch may keep expired ones for itself, so neither
+// uses up a lot needlessly. A spare pack is only eligible if its part brings credit.
+fn Shelf.spare_packs(self, pack_size: PackSize, sent: Count) -> Count {
   require sent <= @surplus()
 
   min(@surplus() - sent, @in_window()) / pack_size
 }
 
-// Dates the eligible packs, soonest first. They're counted off from the newest unit, so the units
+// Dates the spare packs, soonest first. They're counted off from the newest unit, so the units
 // that the branch keeps never make one more urgent. A pack's last day is its oldest unit's.
 pub fn Shelf.batches(self, pack_size: PackSize, sent: Count) -> List<Batch> {
   require sent <= @surplus()
@@ -151,16 +155,16 @@ pub fn Shelf.batches(self, pack_size: PackSize, sent: Count) -> List<Batch> {
     }
   }
 
-  var batches = List<Batch>(), undated = @eligible_packs(pack_size, sent), newer = @in_window()
+  var batches = List<Batch>(), undated = @spare_packs(pack_size, sent), newer = @in_window()
   for at, lot in @lots {
-    invariant newer == @lots[at..].sum(each => each.units)
+    invariant newer == units_in(@lots[at..])
     invariant undated == min(@packs_after(pack_size, sent), newer / pack_size)
     invariant batches.sum(batch => batch.packs) + undated == @packs_after(pack_size, sent)
     invariant if @is_in_order() {
       every day: Date {
         packs_dated_by(batches, day) == max(
           @packs_after(pack_size, sent)
-            - (@lots.sum(each => each.units) - units_due_by(@lots[..at], day)) / pack_size,
+            - (units_in(@lots) - units_due_by(@lots[..at], day)) / pack_size,
           0,
         )
       }

@@ -1,18 +1,18 @@
 fn march(day: Int) -> Date { Date.of(2027, 3, day) else panic("March has that day") }
 
 // Returns a shelf as of March 10. Each lot is its units, and the day that they have to go back by.
-fn shelf_of(lots: [(Count, Int)], minimum: Count = 0, demand: Count = 0) -> Shelf {
-  var shelf = Shelf { minimum, demand }
+fn shelf_of(lots: [(Count, Int)], minimum: Count = 0, expected_sales: Count = 0) -> Shelf {
+  var shelf = Shelf { minimum, expected_sales }
   for (units, day) in lots { shelf.add(units, march(day), today: march(10)) }
   shelf
 }
 
 fn batch(packs: Count, day: Int) -> Batch { Batch { packs, return_by: march(day) } }
 
-test "a branch keeps its minimum and its demand" {
-  full = shelf_of([(10, 20)], minimum: 2, demand: 5)
+test "a branch keeps its minimum and its expected sales" {
+  full = shelf_of([(10, 20)], minimum: 2, expected_sales: 5)
   expect (full.surplus(), full.shortfall(), full.below_minimum()) == (3, 0, 0)
-  low = shelf_of([(1, 20)], minimum: 3, demand: 5)
+  low = shelf_of([(1, 20)], minimum: 3, expected_sales: 5)
   expect (low.surplus(), low.shortfall(), low.below_minimum()) == (0, 7, 2)
 }
 

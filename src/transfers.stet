@@ -107,25 +107,25 @@ fn closing_day(shelf: Shelf) -> Int {
   if shelf.lots.first() is some(lot) { lot.return_by.day_number() } else { Int.min_value() }
 }
 
-// Every branch is brought up to its minimum, and then to its demand. Each round begins with the
-// branch that has the largest shortfall at that point.
+// Every branch is brought up to its minimum, and then gets its expected sales. Each round begins
+// with the branch that has the largest shortfall at that point.
 fn receiving_queue(shelves: Map<Text, Shelf>) -> List<Turn> {
   claim every branch, shelf in shelves { units_queued(result, branch) == max(-shelf.excess(), 0) }
   claim every turn in result { shelves.has(turn.branch) }
 
-  var minimums = List<Turn>(), demands = List<Turn>()
+  var minimums = List<Turn>(), sales = List<Turn>()
   for branch, shelf in shelves {
     invariant every name, each in shelves {
-      units_queued(minimums, name) + units_queued(demands, name)
+      units_queued(minimums, name) + units_queued(sales, name)
         == if _rest.has(name) { 0 } else { max(-each.excess(), 0) }
     }
 
     rest = shelf.shortfall() - shelf.below_minimum()
     minimums.push(Turn { branch, units: shelf.below_minimum(), rank: -shelf.shortfall() })
-    demands.push(Turn { branch, units: rest, rank: -rest })
+    sales.push(Turn { branch, units: rest, rank: -rest })
   }
 
-  in_order(minimums) + in_order(demands)
+  in_order(minimums) + in_order(sales)
 }
 
 fn in_order(round: [Turn]) -> List<Turn> { round.sorted_by(turn => (turn.rank, turn.branch[..])) }

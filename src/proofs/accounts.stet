@@ -178,7 +178,7 @@ spec fn Books.has_added_demand(self, before: Books, row: Demand) -> Bool {
   @has_changed_only(before, row.part, row.branch)
     and before.find_shelf(row.part, row.branch) is none
     and @find_shelf(row.part, row.branch)
-      == Shelf { minimum: row.minimum, demand: row.expected_sales, on_order: row.on_order }
+      == Shelf { minimum: row.minimum, expected_sales: row.expected_sales, on_order: row.on_order }
 }
 
 spec fn Books.has_added_stock(self, before: Books, row: Stock) -> Bool {
@@ -196,10 +196,10 @@ spec fn Books.has_added_stock(self, before: Books, row: Stock) -> Bool {
 spec fn is_stocked(shelf: Shelf, before: Shelf, row: Stock, window: Int, today: Date) -> Bool {
   open = if days_left(row, window, today) >= 0 { row.units } else { 0 }
   shelf.minimum == before.minimum
-    and shelf.demand == before.demand
+    and shelf.expected_sales == before.expected_sales
     and shelf.on_order == before.on_order
     and shelf.expired == before.expired + row.units - open
-    and shelf.lots.sum(lot => lot.units) == before.lots.sum(lot => lot.units) + open
+    and units_in(shelf.lots) == units_in(before.lots) + open
     and (shelf.is_in_order() or not before.is_in_order())
     and every day: Date {
       units_due_by(shelf.lots, day)

@@ -25,7 +25,7 @@ spec fn lacking_at(branch: Str, part: Part, holding: Holding, movements: Movemen
 spec fn is_shortage_of(line: Shortage, part: Part, holding: Holding, movements: Movements) -> Bool {
   shelf = holding.shelf_of(line.branch)
   covered = shelf.expired
-    + shelf.lots.sum(lot => lot.units)
+    + units_in(shelf.lots)
     + shelf.on_order
     + movement_of(movements, part.number, line.branch).received
   line.supplier == part.supplier
@@ -82,7 +82,7 @@ proof fn shortages_are_added(
 }
 
 spec fn remainder_on(shelf: Shelf, terms: Terms, moved: Movement, next_plan: Date) -> Remainder {
-  open = shelf.lots.sum(lot => lot.units) - max(moved.sent - shelf.expired, 0) - moved.returned
+  open = units_in(shelf.lots) - max(moved.sent - shelf.expired, 0) - moved.returned
   Remainder {
     spare: max(shelf.excess(), 0) - moved.sent - moved.returned,
     open,
@@ -219,8 +219,7 @@ proof fn remainders_agree(
   shelf = holding.shelf_of(branch)
   window = rows.window_of(supplier, part)
   eve = next_plan.plus_days(-1) else never
-  prove units_lasting(shelf, next_plan)
-    == shelf.lots.sum(lot => lot.units) - units_due_by(shelf.lots, eve)
+  prove units_lasting(shelf, next_plan) == units_in(shelf.lots) - units_due_by(shelf.lots, eve)
   prove rows.units_in_window(request.stock, part.number, branch, window, next_plan)
     == rows.units_in_window(request.stock, part.number, branch, window, request.today)
       - rows.units_closing_by(request.stock, part.number, branch, window, request.today, eve)

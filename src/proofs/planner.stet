@@ -208,7 +208,7 @@ proof fn outcome_keeps_rules(outcome: rules.Outcome, settled: SettledShelf) {
   require outcome.sent == settled.sent and settled.sent >= 0
   require outcome.pack_cents() == settled.terms.pack_cost.units
   require rules.excess_of(outcome.request, settled.part, settled.branch) == shelf.excess()
-  require outcome.in_window() == shelf.lots.sum(lot => lot.units)
+  require outcome.in_window() == units_in(shelf.lots)
   require rows.units_held(outcome.request.stock, settled.part, settled.branch)
     == shelf.expired + outcome.in_window()
   require outcome.eligible_packs() == shelf.packs_after(settled.terms.pack_size, settled.sent)

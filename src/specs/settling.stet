@@ -152,7 +152,7 @@ pub spec fn SettledShelf.keeps_rules(self) -> Bool {
 // A branch gives up only its surplus, and returns no more than it has inside the window.
 spec fn SettledShelf.gives_up_only_spare_units(self) -> Bool {
   returned = units_returned(@list.returns, @part, @branch)
-  @sent + returned <= max(@shelf.excess(), 0) and returned <= @shelf.lots.sum(lot => lot.units)
+  @sent + returned <= max(@shelf.excess(), 0) and returned <= units_in(@shelf.lots)
 }
 
 // It returns its most urgent packs, and each is listed under its last day.
