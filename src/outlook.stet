@@ -14,7 +14,10 @@ import ./rules {
 }
 import ./settling { units_returned }
 import ./sharing { Terms }
-import ./shelves { Shelf, units_due_by, units_in }
+import ./shelves {
+  Batch, Shelf, are_soonest_first, packs_dated_by, packs_in, units_due_by, units_in,
+  units_outlasting,
+}
 import ./transfers { received_by, sent_by }
 
 part proofs/outlook
@@ -114,6 +117,7 @@ fn leftovers_of(
   movements: Movements,
   next_plan: Date,
 ) -> List<Leftover> {
+  proved require every _, shelf in holding.shelves { shelf.is_in_order() }
   claim every line in result { is_on_shelf(line, part, holding, movements, next_plan) }
   claim every branch: Text {
     every reason: LeftoverReason {
@@ -150,6 +154,8 @@ fn leftovers_of(
 // Transfers and returns both take older units first, so what's left over inside the window is the
 // newest of the shelf as it was. Packs are counted off from that end.
 fn piles_of(shelf: Shelf, terms: Terms, moved: Movement, next_plan: Date) -> List<Pile> {
+  proved require shelf.is_in_order()
+
   spec remainder = remainder_on(shelf, terms, moved, next_plan)
   claim every reason: LeftoverReason { units_piled(result, reason) == remainder.units_for(reason) }
   claim every pile in result { is_true_pile(pile, shelf, remainder) }
@@ -158,18 +164,23 @@ fn piles_of(shelf: Shelf, terms: Terms, moved: Movement, next_plan: Date) -> Lis
   if not terms.brings_credit() { return [Pile { reason: :no_credit, units: left }] }
 
   // A transfer only reaches the lots once no expired units remain, and then `left` is the smaller.
-  open = min(left, shelf.in_window() - moved.returned)
-  packed = in_whole_packs(open, terms.pack_size)
-  waiting = in_whole_packs(min(open, shelf.in_window_on(next_plan)), terms.pack_size)
+  open: Count = min(left, shelf.in_window() - moved.returned)
+  if left == 0 { return [] }
+  batches = shelf.newest_packs(open / terms.pack_size, terms.pack_size)
+  lapsing = batches.partition_point(batch => batch.return_by < next_plan)
+  proof batches_are_split(shelf, batches, terms.pack_size, next_plan, lapsing)
   [
-    Pile { reason: :waiting, units: waiting, return_by: shelf.last_day_of_newest(waiting) },
-    Pile { reason: :lapsing, units: packed - waiting, return_by: shelf.last_day_of_newest(packed) },
-    Pile { reason: :loose, units: open - packed },
+    pile_of(:lapsing, batches[..lapsing], terms.pack_size),
+    pile_of(:waiting, batches[lapsing..], terms.pack_size),
+    Pile { reason: :loose, units: open % terms.pack_size },
     Pile { reason: :expired, units: left - open },
   ]
 }
 
-fn in_whole_packs(units: Count, pack_size: PackSize) -> Count { units / pack_size * pack_size }
+fn pile_of(reason: LeftoverReason, batches: [Batch], pack_size: PackSize) -> Pile {
+  units = batches.sum(batch => batch.packs) * pack_size
+  Pile { reason, units, return_by: batches.first()?.return_by }
+}
 
 fn lines_of(part: Part, branch: Str, piles: [Pile]) -> List<Leftover> {
   claim every name: Text {
@@ -179,15 +190,21 @@ fn lines_of(part: Part, branch: Str, piles: [Pile]) -> List<Leftover> {
     }
   }
 
-  piles.filter(pile => pile.units > 0).map(pile => Leftover {
-    supplier: part.supplier,
-    reason: pile.reason,
-    branch,
-    part: part.number,
-    return_by: pile.return_by,
-    units: pile.units,
-    cost: part.unit_cost * pile.units,
-  })
+  var lines = List<Leftover>()
+  for pile in piles {
+    if pile.units == 0 { continue }
+    lines.push(Leftover {
+      supplier: part.supplier,
+      reason: pile.reason,
+      branch,
+      part: part.number,
+      return_by: pile.return_by,
+      units: pile.units,
+      cost: part.unit_cost * pile.units,
+    })
+  }
+
+  lines
 }
 
 fn totals_of(suppliers: [Text], lines: [Leftover]) -> List<LeftoverTotal> {

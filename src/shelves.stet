@@ -41,19 +41,36 @@ pub spec fn units_due_by(lots: [Lot], day: Date) -> Int {
   lots.sum(lot => if lot.return_by <= day { lot.units } else { 0 })
 }
 
-// How many of the spare packs have to go back by `day`. They're counted off from the newest
-// unit, so that's as many as the units that last longer can't make up.
-pub spec fn Shelf.packs_due_by(self, pack_size: PackSize, sent: Int, day: Date) -> Int {
-  lasting = units_in(@lots) - units_due_by(@lots, day)
-  max(@packs_after(pack_size, sent) - lasting / pack_size, 0)
+// The units that are still inside their window once `day` is over.
+pub spec fn units_outlasting(lots: [Lot], day: Date) -> Int {
+  units_in(lots) - units_due_by(lots, day)
 }
 
-// Whether `last` is the first day after which fewer than `units` are inside their window.
-pub spec fn Shelf.is_last_day_of(self, last: Date, units: Int) -> Bool {
-  every day: Date {
-    (last <= day) == (units_in(@lots) - units_due_by(@lots, day) < units)
+// How many of the newest `packs` have to go back by `day`. That's as many as the units that last
+// longer can't make up.
+pub spec fn Shelf.newest_due_by(self, packs: Int, pack_size: PackSize, day: Date) -> Int {
+  max(packs - units_outlasting(@lots, day) / pack_size, 0)
+}
+
+// The same, of the packs that are spare once `sent` units have left.
+pub spec fn Shelf.packs_due_by(self, pack_size: PackSize, sent: Int, day: Date) -> Int {
+  @newest_due_by(@packs_after(pack_size, sent), pack_size, day)
+}
+
+// Whether the batches are the newest `packs`, soonest first and each under its last day.
+pub spec fn Shelf.has_newest(self, batches: [Batch], packs: Int, pack_size: PackSize) -> Bool {
+  are_soonest_first(batches) and every day: Date {
+    packs_dated_by(batches, day) == @newest_due_by(packs, pack_size, day)
   }
 }
+
+pub spec fn are_soonest_first(batches: [Batch]) -> Bool {
+  every j, later in batches {
+    later.packs > 0 and every i in 0..j { batches[i].return_by < later.return_by }
+  }
+}
+
+pub spec fn packs_in(batches: [Batch]) -> Int { batches.sum(batch => batch.packs) }
 
 pub spec fn packs_dated_by(batches: [Batch], day: Date) -> Int {
   batches.sum(batch => if batch.return_by <= day { batch.packs } else { 0 })
@@ -89,29 +106,6 @@ pub fn Shelf.add(edit self, units: Count, return_by: Date, today: Date) {
 
 pub fn Shelf.in_window(self) -> Count { @lots.sum(lot => lot.units) }
 
-// The units that will still be inside their window on a later day.
-pub fn Shelf.in_window_on(self, day: Date) -> Count {
-  @lots.sum(lot => if lot.return_by >= day { lot.units } else { 0 })
-}
-
-// The last day on which the shelf's newest `units` can all go back, if that many are inside
-// their window.
-pub fn Shelf.last_day_of_newest(self, units: Count) -> Date? {
-  claim if units > 0 { (result is not none) == (units <= units_in(@lots)) }
-
-  claim if @is_in_order() and units > 0 and result is some(last) { @is_last_day_of(last, units) }
-
-  var counted = 0
-  for at, lot in reverse @lots {
-    invariant counted == units_in(@lots[at..]) and (counted < units or units == 0)
-
-    counted += lot.units
-    if counted >= units { return lot.return_by }
-  }
-
-  none
-}
-
 fn Shelf.on_hand(self) -> Count { @expired + @in_window() }
 
 // The stock that lets the branch make its expected sales and still have its minimum.
@@ -143,11 +137,10 @@ fn Shelf.spare_packs(self, pack_size: PackSize, sent: Count) -> Count {
   min(@surplus() - sent, @in_window()) / pack_size
 }
 
-// Dates the spare packs, soonest first. They're counted off from the newest unit, so the units
-// that the branch keeps never make one more urgent. A pack's last day is its oldest unit's.
+// Dates the packs that are spare once `sent` units have gone to other branches.
 pub fn Shelf.batches(self, pack_size: PackSize, sent: Count) -> List<Batch> {
   require sent <= @surplus()
-  claim result.sum(batch => batch.packs) == @packs_after(pack_size, sent)
+  claim packs_in(result) == @packs_after(pack_size, sent)
   claim every batch in result { @lots.any(lot => lot.return_by == batch.return_by) }
   claim if @is_in_order() {
     every day: Date {
@@ -155,18 +148,29 @@ pub fn Shelf.batches(self, pack_size: PackSize, sent: Count) -> List<Batch> {
     }
   }
 
-  var batches = List<Batch>(), undated = @spare_packs(pack_size, sent), newer = @in_window()
+  @newest_packs(@spare_packs(pack_size, sent), pack_size)
+}
+
+// Counts `packs` off from the newest unit, and dates them, soonest first. A pack's last day is its
+// oldest unit's, so the units that the branch keeps never make one more urgent. Transfers, returns
+// and the outlook all get their last days from here.
+pub fn Shelf.newest_packs(self, packs: Count, pack_size: PackSize) -> List<Batch> {
+  proved require packs <= units_in(@lots) / pack_size
+  claim packs_in(result) == packs
+  claim every batch in result { @lots.any(lot => lot.return_by == batch.return_by) }
+  claim if @is_in_order() { @has_newest(result, packs, pack_size) }
+
+  var batches = List<Batch>(), undated: Count = packs, newer = @in_window()
   for at, lot in @lots {
     invariant newer == units_in(@lots[at..])
-    invariant undated == min(@packs_after(pack_size, sent), newer / pack_size)
-    invariant batches.sum(batch => batch.packs) + undated == @packs_after(pack_size, sent)
+    invariant undated == min(packs, newer / pack_size)
+    invariant packs_in(batches) + undated == packs
+    invariant every batch in batches { @lots[..at].any(each => each.return_by == batch.return_by) }
+    invariant if @is_in_order() { are_soonest_first(batches) }
     invariant if @is_in_order() {
       every day: Date {
-        packs_dated_by(batches, day) == max(
-          @packs_after(pack_size, sent)
-            - (units_in(@lots) - units_due_by(@lots[..at], day)) / pack_size,
-          0,
-        )
+        packs_dated_by(batches, day)
+          == max(packs - (units_in(@lots) - units_due_by(@lots[..at], day)) / pack_size, 0)
       }
     }
 

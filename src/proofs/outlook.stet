@@ -119,10 +119,79 @@ spec fn is_true_pile(pile: Pile, shelf: Shelf, remainder: Remainder) -> Bool {
   pile.units == remainder.units_for(pile.reason)
     and if pile.units > 0 {
       (pile.return_by is not none) == (pile.reason == :waiting or pile.reason == :lapsing)
-        and if shelf.is_in_order() and pile.return_by is some(last) {
-          shelf.is_last_day_of(last, remainder.depth_of(pile.reason))
+        and if pile.return_by is some(last) {
+          is_last_day_of(last, shelf, remainder.depth_of(pile.reason))
         }
     }
+}
+
+// Whether `last` is the first day after which fewer than `units` are inside their window.
+spec fn is_last_day_of(last: Date, shelf: Shelf, units: Int) -> Bool {
+  every day: Date { (last <= day) == (units_outlasting(shelf.lots, day) < units) }
+}
+
+// The batches from `at` on are the packs that can wait, and each pile begins with its soonest date.
+proof fn batches_are_split(
+  shelf: Shelf,
+  batches: [Batch],
+  pack_size: PackSize,
+  next_plan: Date,
+  at: Int,
+) {
+  spec packs = packs_in(batches)
+
+  require shelf.has_newest(batches, packs, pack_size) and packs <= units_in(shelf.lots) / pack_size
+  require 0 <= at <= batches.size
+  require every i, batch in batches { (batch.return_by < next_plan) == (i < at) }
+
+  spec waiting = packs_in(batches[at..])
+  claim waiting == min(packs, units_lasting(shelf, next_plan) / pack_size)
+  claim if at > 0 {
+    is_last_day_of(batches[0].return_by, shelf, packs * pack_size)
+  }
+
+  claim if at < batches.size {
+    is_last_day_of(batches[at].return_by, shelf, waiting * pack_size)
+  }
+
+  if next_plan.plus_days(-1) is some(eve) {
+    prove packs_dated_by(batches[at..], eve) == 0
+    prove packs_dated_by(batches, eve) == packs_in(batches[..at])
+    prove units_lasting(shelf, next_plan) == units_outlasting(shelf.lots, eve)
+  } else {
+    prove at == 0 and units_lasting(shelf, next_plan) == units_in(shelf.lots)
+  }
+
+  if at > 0 { batch_has_last_day(shelf, batches, pack_size, 0) }
+  if at < batches.size { batch_has_last_day(shelf, batches, pack_size, at) }
+}
+
+// A batch's date is the last on which it and all of the newer ones can go back.
+proof fn batch_has_last_day(shelf: Shelf, batches: [Batch], pack_size: PackSize, at: Int) {
+  require shelf.has_newest(batches, packs_in(batches), pack_size) and 0 <= at < batches.size
+  claim is_last_day_of(batches[at].return_by, shelf, packs_in(batches[at..]) * pack_size)
+
+  prove every day: Date {
+    (batches[at].return_by <= day) == (packs_dated_by(batches, day) > packs_in(batches[..at]))
+  } by {
+    dates_follow_positions(batches, at, day)
+  }
+
+  prove every day: Date {
+    (batches[at].return_by <= day)
+      == (units_outlasting(shelf.lots, day) / pack_size < packs_in(batches[at..]))
+  }
+}
+
+proof fn dates_follow_positions(batches: [Batch], at: Int, day: Date) {
+  require are_soonest_first(batches) and 0 <= at < batches.size
+  claim (batches[at].return_by <= day) == (packs_dated_by(batches, day) > packs_in(batches[..at]))
+
+  if batches[at].return_by <= day {
+    prove packs_dated_by(batches[..at + 1], day) == packs_in(batches[..at + 1])
+  } else {
+    prove packs_dated_by(batches[at..], day) == 0
+  }
 }
 
 spec fn is_on_shelf(
@@ -185,6 +254,7 @@ proof fn leftovers_are_true(
   require next_plan > request.today
     and takes_only_surplus(request, plan)
     and request.parts.has(part)
+  require every _, shelf in holding.shelves { shelf.is_in_order() }
   require leftovers_of(part, holding, movements, next_plan) == lines
   claim has_leftovers(request, plan, next_plan, [part], lines)
 
