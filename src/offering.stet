@@ -5,7 +5,8 @@ import ./amounts { Count }
 import ./plan { Transfer }
 import ./sharing { Offer }
 import ./shelves { packs_dated_by }
-import ./transfers { is_between, match_surplus, received_by, sent_by }
+import ./tallies { received_by, sent_by }
+import ./transfers { is_between, match_surplus }
 
 pub spec fn packs_offered(offers: [Offer], part: Str, branch: Str) -> Int {
   offers.sum(offer => if offer.part == part and offer.branch == branch { offer.packs } else { 0 })

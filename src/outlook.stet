@@ -8,17 +8,19 @@ import ./plan {
 import ./request { Part, Request, Supplier }
 import ./rows
 import ./rules {
-  Remainder, accounts_for_surplus, adds_up, all_units_returned, are_true_leftovers,
-  are_true_shortages, are_true_totals, has_all_leftovers, is_leftover_of, is_true_leftover,
-  is_true_shortage, remainder_of, takes_only_surplus, units_lacking, units_left_as, units_short,
+  Remainder, accounts_for_surplus, adds_up, are_true_leftovers, are_true_shortages, are_true_totals,
+  has_all_leftovers, is_leftover_of, is_true_leftover, is_true_shortage, remainder_of,
+  takes_only_surplus, units_lacking,
 }
-import ./settling { units_returned }
 import ./sharing { Terms }
 import ./shelves {
   Batch, Shelf, are_soonest_first, packs_dated_by, packs_in, units_due_by, units_in,
   units_outlasting,
 }
-import ./transfers { received_by, sent_by }
+import ./tallies {
+  all_units_returned, received_by, sent_by, units_left_as, units_left_over, units_returned,
+  units_short,
+}
 
 part proofs/outlook
 

@@ -10,16 +10,19 @@ import ./plan { Credit, Outlook, Plan, Return, ReturnList, Transfer }
 import ./request { Part, Request, Supplier }
 import ./rows
 import ./rules {
-  all_keep_rules, are_harmless_returns, are_real_transfers, are_true_credits, cents_credited,
-  fees_charged, has_one_last_day, heeds_orders, is_harmless_return, is_real_transfer, is_total_of,
-  is_true_outlook, keeps_rules, lists_each_supplier,
+  all_keep_rules, are_harmless_returns, are_real_transfers, are_true_credits, has_one_last_day,
+  heeds_orders, is_harmless_return, is_real_transfer, is_total_of, is_true_outlook, keeps_rules,
+  lists_each_supplier,
 }
 import ./settling {
-  SettledShelf, Settlement, cents_returned, is_priced, packs_returned, packs_returned_by, settle,
-  settled_shelf, units_are_whole_packs, units_returned,
+  SettledShelf, Settlement, is_priced, settle, settled_shelf, units_are_whole_packs,
 }
 import ./shelves { units_in }
-import ./transfers { is_between, received_by, sent_by }
+import ./tallies {
+  all_units_returned, cents_credited, cents_returned, fees_charged, packs_returned,
+  packs_returned_by, packs_returned_from, received_by, sent_by, units_returned,
+}
+import ./transfers { is_between }
 
 part proofs/planner
 

@@ -41,6 +41,31 @@ pub spec fn has_returned(earlier: [EarlierReturn], supplier: Str, branch: Str) -
   earlier.any(row => row.supplier == supplier and row.branch == branch)
 }
 
+// The supplier's percentage of what one branch bought from it, in cents.
+pub spec fn earned_by(request: Request, supplier: Supplier, branch: Str) -> Int {
+  cents_bought_by(request.purchases, supplier.name, branch) * supplier.allowance_percent.units
+    / 1_000_000
+}
+
+// What the period's earlier returns have left of the allowance.
+pub spec fn allowance_left(request: Request, supplier: Supplier) -> Int {
+  max(allowance_of(request, supplier) - cents_earlier(request.earlier_returns, supplier.name), 0)
+}
+
+// What a branch's own earlier returns have left of its earnings.
+pub spec fn earnings_left(request: Request, supplier: Supplier, branch: Str) -> Int {
+  earlier = cents_earlier_by(request.earlier_returns, supplier.name, branch)
+  max(earned_by(request, supplier, branch) - earlier, 0)
+}
+
+// Whether some branch has already returned more than it earned.
+pub spec fn is_overdrawn(request: Request, supplier: Supplier) -> Bool {
+  any branch: Text {
+    cents_earlier_by(request.earlier_returns, supplier.name, branch)
+      > earned_by(request, supplier, branch)
+  }
+}
+
 pub spec fn window_of(supplier: Supplier, part: Part) -> Int {
   if part.return_window_days is some(days) { days } else { supplier.return_window_days }
 }
@@ -73,6 +98,18 @@ pub spec fn on_order_of(demand: [Demand], part: Str, branch: Str) -> Int {
 
 pub spec fn units_held(stock: [Stock], part: Str, branch: Str) -> Int {
   stock.sum(row => if row.part == part and row.branch == branch { row.units } else { 0 })
+}
+
+// The units that a branch has beyond its minimum and its expected sales once its orders come, but
+// no more than it holds above its minimum now. It's negative if the branch is short.
+pub spec fn excess_of(request: Request, part: Str, branch: Str) -> Int {
+  above_minimum = units_held(request.stock, part, branch) - minimum_of(request.demand, part, branch)
+  min(
+    above_minimum
+      + on_order_of(request.demand, part, branch)
+      - sales_of(request.demand, part, branch),
+    max(above_minimum, 0),
+  )
 }
 
 // The days that a row's units have left to go back in. It's 0 on the last day of their window.

@@ -7,15 +7,17 @@ import ./plan {
 }
 import ./request { Part, Request, Supplier }
 import ./rows {
-  allowance_of, cents_bought_by, cents_earlier, cents_earlier_by, fee_rate_of, has_bought,
-  has_branch, has_part, has_returned, has_supplier, is_credited, minimum_of, on_order_of, sales_of,
-  units_closing_by, units_held, units_in_window, window_of,
+  allowance_left, allowance_of, cents_earlier, cents_earlier_by, earned_by, earnings_left,
+  excess_of, fee_rate_of, has_bought, has_branch, has_part, has_returned, has_supplier, is_credited,
+  is_overdrawn, minimum_of, on_order_of, sales_of, units_closing_by, units_held, units_in_window,
+  window_of,
 }
-import ./settling {
-  cents_due_by, cents_less_urgent, cents_returned, cents_within_earnings, cents_within_earnings_by,
-  packs_returned, packs_returned_by, units_returned,
+import ./tallies {
+  all_units_returned, cents_credited, cents_due_by, cents_left_over, cents_less_urgent,
+  cents_returned, cents_within_earnings, cents_within_earnings_by, fees_charged, packs_returned,
+  packs_returned_by, packs_returned_from, received_by, sent_by, units_left_as, units_left_over,
+  units_returned, units_short,
 }
-import ./transfers { received_by, sent_by }
 
 pub spec fn all_keep_rules(request: Request, moves: [Transfer], lists: [ReturnList]) -> Bool {
   every list in lists {
@@ -42,31 +44,6 @@ pub spec fn keeps_rules(
         }
       }
     }
-}
-
-// The supplier's percentage of what one branch bought from it, in cents.
-pub spec fn earned_by(request: Request, supplier: Supplier, branch: Str) -> Int {
-  cents_bought_by(request.purchases, supplier.name, branch) * supplier.allowance_percent.units
-    / 1_000_000
-}
-
-// What the period's earlier returns have left of the allowance.
-pub spec fn allowance_left(request: Request, supplier: Supplier) -> Int {
-  max(allowance_of(request, supplier) - cents_earlier(request.earlier_returns, supplier.name), 0)
-}
-
-// What a branch's own earlier returns have left of its earnings.
-pub spec fn earnings_left(request: Request, supplier: Supplier, branch: Str) -> Int {
-  earlier = cents_earlier_by(request.earlier_returns, supplier.name, branch)
-  max(earned_by(request, supplier, branch) - earlier, 0)
-}
-
-// Whether some branch has already returned more than it earned.
-pub spec fn is_overdrawn(request: Request, supplier: Supplier) -> Bool {
-  any branch: Text {
-    cents_earlier_by(request.earlier_returns, supplier.name, branch)
-      > earned_by(request, supplier, branch)
-  }
 }
 
 // Returns never cost more than what's left of the allowance, and if that's nothing, there are none.
@@ -116,18 +93,6 @@ pub spec fn is_line_for(line: Return, supplier: Supplier, part: Part) -> Bool {
     and line.cost.units == line.units * part.unit_cost.units
     and line.fee.units == (line.cost.units * fee_rate_of(supplier, part) + 500_000) / 1_000_000
     and line.credit.units == line.cost.units - line.fee.units
-}
-
-// The units that a branch has beyond its minimum and its expected sales once its orders come, but
-// no more than it holds above its minimum now. It's negative if the branch is short.
-pub spec fn excess_of(request: Request, part: Str, branch: Str) -> Int {
-  above_minimum = units_held(request.stock, part, branch) - minimum_of(request.demand, part, branch)
-  min(
-    above_minimum
-      + on_order_of(request.demand, part, branch)
-      - sales_of(request.demand, part, branch),
-    max(above_minimum, 0),
-  )
 }
 
 // A branch sends only its surplus, and is sent only what it's short of. None is left short while
@@ -319,18 +284,6 @@ pub spec fn is_total_of(total: Credit, lists: [ReturnList]) -> Bool {
     and total.credit.units == lists.sum(list => cents_credited(list.returns, total.branch))
 }
 
-pub spec fn fees_charged(lines: [Return], branch: Str) -> Int {
-  lines.sum(line => if line.branch == branch { line.fee.units } else { 0 })
-}
-
-pub spec fn cents_credited(lines: [Return], branch: Str) -> Int {
-  lines.sum(line => if line.branch == branch { line.credit.units } else { 0 })
-}
-
-pub spec fn units_short(lines: [Shortage], part: Str, branch: Str) -> Int {
-  lines.sum(line => if line.part == part and line.branch == branch { line.units } else { 0 })
-}
-
 pub spec fn is_true_outlook(request: Request, plan: Plan, outlook: Outlook) -> Bool {
   are_true_leftovers(request, plan, outlook.next_plan, outlook.leftovers)
     and accounts_for_surplus(request, plan, outlook.leftovers)
@@ -363,14 +316,6 @@ pub spec fn is_true_shortage(request: Request, moves: [Transfer], line: Shortage
     and any part in request.parts { part.number == line.part and part.supplier == line.supplier }
 }
 
-pub spec fn cents_left_over(lines: [Leftover], supplier: Str, reason: LeftoverReason) -> Int {
-  lines.sum(line => if line.supplier == supplier and line.reason == reason {
-    line.cost.units
-  } else {
-    0
-  })
-}
-
 // Whether a row has the cost of its supplier's lines under each reason.
 pub spec fn adds_up(total: LeftoverTotal, lines: [Leftover]) -> Bool {
   total.lapsing.units == cents_left_over(lines, total.supplier, :lapsing)
@@ -385,11 +330,6 @@ pub spec fn are_true_totals(request: Request, lines: [Leftover], totals: [Leftov
   (every name: Text {
     totals.count(total => total.supplier == name) == if has_supplier(request, name) { 1 } else { 0 }
   }) and every total in totals { adds_up(total, lines) }
-}
-
-// What a branch returns of a part, on all of the lists.
-pub spec fn all_units_returned(lists: [ReturnList], part: Str, branch: Str) -> Int {
-  lists.sum(list => units_returned(list.returns, part, branch))
 }
 
 // Whether a branch that has no surplus of a part neither sends nor returns any.
@@ -463,19 +403,6 @@ pub spec fn Remainder.depth_of(self, reason: LeftoverReason) -> Int {
   @eligible_units(if reason == :waiting { @lasting } else { @open })
 }
 
-pub spec fn units_left_as(
-  lines: [Leftover],
-  part: Str,
-  branch: Str,
-  reason: LeftoverReason,
-) -> Int {
-  lines.sum(line => if line.part == part and line.branch == branch and line.reason == reason {
-    line.units
-  } else {
-    0
-  })
-}
-
 // Whether all that each branch has left of each part for each reason is on one line, and there are
 // no other lines.
 pub spec fn are_true_leftovers(
@@ -543,10 +470,6 @@ pub spec fn has_true_date(request: Request, window: Int, line: Leftover, depth: 
           - units_closing_by(request.stock, line.part, line.branch, window, request.today, day)
         < depth)
   }
-}
-
-pub spec fn units_left_over(lines: [Leftover], part: Str, branch: Str) -> Int {
-  lines.sum(line => if line.part == part and line.branch == branch { line.units } else { 0 })
 }
 
 // Whether every surplus unit is sent, returned or left over just once, and no other unit is.
@@ -654,12 +577,4 @@ pub spec fn units_that_could_wait(
   window = window_of(supplier, part)
   lasting = units_in_window(request.stock, part.number, branch, window, next_plan)
   min(spare, lasting) / part.pack_size * part.pack_size
-}
-
-pub spec fn packs_returned_from(lines: [Return], part: Str, branch: Str, day: Date) -> Int {
-  lines.sum(line => if line.part == part and line.branch == branch and line.return_by >= day {
-    line.packs
-  } else {
-    0
-  })
 }

@@ -9,67 +9,15 @@ import ./sharing {
   own_spent_by, own_spent_until, share, spent, spent_by,
 }
 import ./shelves { Shelf, units_in }
-import ./transfers { is_between, received_by, sent_by }
+import ./tallies {
+  cents_due_by, cents_less_urgent, cents_returned, cents_within_earnings, cents_within_earnings_by,
+  packs_returned, packs_returned_by, received_by, sent_by, units_returned,
+}
+import ./transfers { is_between }
 
 part specs/settling, proofs/settling
 
 pub data Settlement { transfers: List<Transfer>, list: ReturnList }
-
-pub spec fn packs_returned(returns: [Return], part: Str, branch: Str) -> Int {
-  returns.sum(line => if line.part == part and line.branch == branch { line.packs } else { 0 })
-}
-
-pub spec fn packs_returned_by(lines: [Return], part: Str, branch: Str, day: Date) -> Int {
-  lines.sum(line => if line.part == part and line.branch == branch and line.return_by <= day {
-    line.packs
-  } else {
-    0
-  })
-}
-
-pub spec fn units_returned(returns: [Return], part: Str, branch: Str) -> Int {
-  returns.sum(line => if line.part == part and line.branch == branch { line.units } else { 0 })
-}
-
-pub spec fn cents_returned(returns: [Return], branch: Str) -> Int {
-  returns.sum(line => if line.branch == branch { line.cost.units } else { 0 })
-}
-
-pub spec fn cents_due_by(lines: [Return], branch: Str, day: Date) -> Int {
-  lines.sum(line => if line.branch == branch and line.return_by <= day {
-    line.cost.units
-  } else {
-    0
-  })
-}
-
-// What the branches return, counting each only up to what its earlier returns left of its earnings.
-pub spec fn cents_within_earnings(shares: [Share]) -> Int {
-  shares.sum(each => min(each.used.units, max(each.earned.units - each.earlier.units, 0)))
-}
-
-// The same, of just the lines that are due by `day`.
-pub spec fn cents_within_earnings_by(shares: [Share], lines: [Return], day: Date) -> Int {
-  shares.sum(
-    each => min(
-      cents_due_by(lines, each.branch, day),
-      max(each.earned.units - each.earlier.units, 0),
-    )
-  )
-}
-
-// The cost of a branch's lines that aren't due by `day`, and whose packs cost `pack_cents` or more.
-pub spec fn cents_less_urgent(lines: [Return], branch: Str, day: Date, pack_cents: Int) -> Int {
-  lines.sum(
-    line => if line.branch == branch
-        and line.return_by > day
-        and line.cost.units >= line.packs * pack_cents {
-      line.cost.units
-    } else {
-      0
-    }
-  )
-}
 
 // Moves surplus between branches, and then spends what's left of the allowance on spare packs.
 pub fn settle(supplier: Str, account: Account) -> Settlement {

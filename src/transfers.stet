@@ -2,28 +2,13 @@
 import ./amounts { Count, PackSize }
 import ./plan { Transfer }
 import ./shelves { Shelf }
+import ./tallies { received_by, sent_by }
 
 // Units that a branch may send, or may receive. Within a round, the lowest `rank` goes first.
 data Turn { branch: Text, units: Count, rank: Int }
 
 // All that a branch does send, or does receive.
 data Portion { branch: Text, units: Count }
-
-pub spec fn sent_by(transfers: [Transfer], part: Str, branch: Str) -> Int {
-  transfers.sum(transfer => if transfer.part == part and transfer.from == branch {
-    transfer.units
-  } else {
-    0
-  })
-}
-
-pub spec fn received_by(transfers: [Transfer], part: Str, branch: Str) -> Int {
-  transfers.sum(transfer => if transfer.part == part and transfer.to == branch {
-    transfer.units
-  } else {
-    0
-  })
-}
 
 // Whether a transfer moves something, from one of these shelves to another.
 pub spec fn is_between(transfer: Transfer, shelves: Map<Text, Shelf>) -> Bool {

@@ -307,7 +307,7 @@ proof fn surplus_is_accounted_for(
 
   prove every part in request.parts {
     every branch: Text {
-      rules.units_left_over(lines, part.number, branch)
+      units_left_over(lines, part.number, branch)
         == units_left_as(lines, part.number, branch, :lapsing)
           + units_left_as(lines, part.number, branch, :waiting)
           + units_left_as(lines, part.number, branch, :loose)

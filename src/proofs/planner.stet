@@ -163,7 +163,7 @@ proof fn shelf_keeps_rules(
   claim outcome.keeps_rules()
 
   shelf = holding.shelf_of(branch)
-  prove rules.excess_of(request, part.number, branch) == shelf.excess()
+  prove rows.excess_of(request, part.number, branch) == shelf.excess()
   prove holding.terms.brings_credit() == rows.is_credited(supplier, part)
   if not holding.shelves.has(branch) {
     prove outcome.sent == 0 and outcome.eligible_packs() == 0
@@ -181,12 +181,11 @@ proof fn shelf_keeps_rules(
 
 // Whether an account leaves as much of the allowance and the earnings as the request's rows do.
 spec fn has_budgets_of(account: Account, request: Request, supplier: Supplier) -> Bool {
-  settling.allowance_left_cents(account) == rules.allowance_left(request, supplier)
+  settling.allowance_left_cents(account) == rows.allowance_left(request, supplier)
     and (every branch: Text {
-      settling.earnings_left_cents(account, branch)
-        == rules.earnings_left(request, supplier, branch)
+      settling.earnings_left_cents(account, branch) == rows.earnings_left(request, supplier, branch)
     })
-    and if settling.is_overdrawn(account) { rules.is_overdrawn(request, supplier) }
+    and if settling.is_overdrawn(account) { rows.is_overdrawn(request, supplier) }
 }
 
 proof fn budgets_agree(request: Request, supplier: Supplier, account: Account) {
@@ -207,7 +206,7 @@ proof fn outcome_keeps_rules(outcome: rules.Outcome, settled: SettledShelf) {
   require outcome.lines == settled.list.returns and outcome.shares == settled.list.shares
   require outcome.sent == settled.sent and settled.sent >= 0
   require outcome.pack_cents() == settled.terms.pack_cost.units
-  require rules.excess_of(outcome.request, settled.part, settled.branch) == shelf.excess()
+  require rows.excess_of(outcome.request, settled.part, settled.branch) == shelf.excess()
   require outcome.in_window() == units_in(shelf.lots)
   require rows.units_held(outcome.request.stock, settled.part, settled.branch)
     == shelf.expired + outcome.in_window()
@@ -253,7 +252,7 @@ proof fn surplus_is_matched(
   claim rules.matches_surplus(request, part.number, moves)
 
   prove every branch: Text {
-    rules.excess_of(request, part.number, branch) == holding.shelf_of(branch).excess()
+    rows.excess_of(request, part.number, branch) == holding.shelf_of(branch).excess()
   }
 
   prove every branch: Text {
@@ -285,8 +284,8 @@ proof fn transfer_is_real(
 
   prove rules.matches_surplus(request, move.part, moves)
   prove sent_by(moves, move.part, move.from) > 0 and received_by(moves, move.part, move.to) > 0
-  prove rules.excess_of(request, move.part, move.from) > 0
-    and rules.excess_of(request, move.part, move.to) < 0
+  prove rows.excess_of(request, move.part, move.from) > 0
+    and rows.excess_of(request, move.part, move.to) < 0
 }
 
 // The rules about harm follow from those for the return lists and the outlook.
@@ -347,7 +346,7 @@ proof fn return_is_harmless(
       outcome = rules.outcome_of(request, supplier, part, line.branch, moves, list)
       prove outcome.keeps_minimum() and outcome.has_true_dates()
       prove units_returned(list.returns, line.part, line.branch) > 0
-      prove rules.excess_of(request, line.part, line.branch) > outcome.sent
+      prove rows.excess_of(request, line.part, line.branch) > outcome.sent
 
       // A branch with a surplus has a row of stock, and that row names a listed branch.
       prove any row in request.stock { row.branch == line.branch }
@@ -369,7 +368,7 @@ proof fn only_surplus_is_taken(request: Request, plan: Plan) {
   prove every part in request.parts {
     every branch: Text {
       every list in plan.return_lists {
-        if rules.excess_of(request, part.number, branch) <= 0 {
+        if rows.excess_of(request, part.number, branch) <= 0 {
           units_returned(list.returns, part.number, branch) == 0
         }
       }
@@ -388,7 +387,7 @@ proof fn only_surplus_is_returned(
 ) {
   require rows.are_valid_parts(request, request.parts) and request.parts.has(part)
   require rows.has_supplier(request, list.supplier) and all_keep_rules(request, moves, [list])
-  claim if rules.excess_of(request, part.number, branch) <= 0 {
+  claim if rows.excess_of(request, part.number, branch) <= 0 {
     units_returned(list.returns, part.number, branch) == 0
   }
 
@@ -429,11 +428,11 @@ proof fn one_list_returns_it(
   require every list in lists { rows.has_supplier(request, list.supplier) }
   require lists.count(list => list.supplier == part.supplier) <= 1
 
-  spec returned = rules.all_units_returned(lists, part.number, branch)
+  spec returned = all_units_returned(lists, part.number, branch)
   claim returned == 0
     or (lists.count(list => list.supplier == part.supplier) == 1
       and sent_by(moves, part.number, branch) + returned
-        <= rules.excess_of(request, part.number, branch))
+        <= rows.excess_of(request, part.number, branch))
 
   if lists.last() is some(list) {
     one_list_returns_it(request, part, branch, moves, lists[..lists.size - 1])
@@ -469,8 +468,7 @@ proof fn packs_are_dated_alike(
     prove rules.has_all_leftovers(request, part, plan, outlook.next_plan, outlook.leftovers)
     prove every list in plan.return_lists {
       if list.supplier == supplier.name {
-        rules.packs_returned_from(list.returns, part.number, branch, outlook.next_plan)
-              * part.pack_size
+        packs_returned_from(list.returns, part.number, branch, outlook.next_plan) * part.pack_size
             + remainder.units_for(:waiting)
           == rules.units_that_could_wait(request, supplier, part, branch, plan, outlook.next_plan)
       }
@@ -495,11 +493,11 @@ proof fn waiting_packs_add_up(
   require rows.are_valid_parts(request, request.parts) and request.parts.has(part)
   require part.supplier == supplier.name and rows.is_credited(supplier, part)
   require keeps_rules(request, supplier, plan.transfers, list) and next_plan > request.today
-  require rules.all_units_returned(plan.return_lists, part.number, branch)
+  require all_units_returned(plan.return_lists, part.number, branch)
     == units_returned(list.returns, part.number, branch)
 
   spec remainder = rules.remainder_of(request, supplier, part, branch, plan, next_plan)
-  spec later = rules.packs_returned_from(list.returns, part.number, branch, next_plan)
+  spec later = packs_returned_from(list.returns, part.number, branch, next_plan)
   claim later * part.pack_size + remainder.units_for(:waiting)
     == rules.units_that_could_wait(request, supplier, part, branch, plan, next_plan)
 
@@ -508,7 +506,7 @@ proof fn waiting_packs_add_up(
   eve = next_plan.plus_days(-1) else never
   lasting = rows.units_in_window(request.stock, part.number, branch, window, next_plan)
   returned = packs_returned(list.returns, part.number, branch)
-  spare = max(rules.excess_of(request, part.number, branch), 0) - outcome.sent
+  spare = max(rows.excess_of(request, part.number, branch), 0) - outcome.sent
   usable = min(spare, outcome.in_window())
   prove outcome.keeps_minimum() and outcome.keeps_window() and outcome.has_true_dates()
   prove every line in list.returns {
@@ -553,7 +551,7 @@ proof fn only_its_list_returns_it(
   require all_keep_rules(request, moves, lists) and own.supplier == part.supplier
   require every list in lists { rows.has_supplier(request, list.supplier) }
   require lists.count(list => list.supplier == part.supplier) == 1 and lists.has(own)
-  claim rules.all_units_returned(lists, part.number, branch)
+  claim all_units_returned(lists, part.number, branch)
     == units_returned(own.returns, part.number, branch)
 
   if lists.last() is some(list) {
