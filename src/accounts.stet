@@ -4,11 +4,11 @@ import ./amounts { Count, Money, Percent, allowance_on }
 import ./request { Demand, EarlierReturn, Part, Purchase, Request, Stock, Supplier }
 import ./rows {
   cents_bought, cents_bought_by, cents_earlier, cents_earlier_by, days_left, fee_rate_of,
-  has_bought, has_returned, minimum_of, on_order_of, sales_of, units_closing_by, units_held,
+  has_bought, has_returned, minimum_of, on_order_of, sales_of, units_closing_until, units_held,
   units_in_window, window_of,
 }
 import ./sharing { Terms, cents_of }
-import ./shelves { Shelf, units_due_by, units_in }
+import ./shelves { Shelf, units_due_until, units_in }
 
 part proofs/accounts
 
@@ -108,7 +108,8 @@ pub spec fn is_shelf_of(
     and units_in(shelf.lots) == units_in_window(stock, part, branch, window, today)
     and shelf.is_in_order()
     and every day: Date {
-      units_due_by(shelf.lots, day) == units_closing_by(stock, part, branch, window, today, day)
+      units_due_until(shelf.lots, day)
+        == units_closing_until(stock, part, branch, window, today, day)
     }
 }
 
@@ -512,7 +513,7 @@ fn Books.add_stock(edit self, stock: Stock) {
 
 // Returns the last day on which a row's units can go back, unless that's after the year 9999.
 fn last_day(stock: Stock, window_days: Count) -> Date? {
-  claim (result is not none) == rows.ends_by_9999(stock, window_days)
+  claim (result is not none) == rows.has_valid_window(stock, window_days)
   claim if result is some(last) {
     every day: Date {
       (last < day) == (days_left(stock, window_days, day) < 0)

@@ -4,7 +4,7 @@ import ./accounts { Holding }
 import ./amounts { Count }
 import ./plan { Transfer }
 import ./sharing { Offer }
-import ./shelves { packs_dated_by }
+import ./shelves { packs_dated_until }
 import ./tallies { received_by, sent_by }
 import ./transfers { is_between, match_surplus }
 
@@ -12,7 +12,7 @@ pub spec fn packs_offered(offers: [Offer], part: Str, branch: Str) -> Int {
   offers.sum(offer => if offer.part == part and offer.branch == branch { offer.packs } else { 0 })
 }
 
-pub spec fn packs_offered_by(offers: [Offer], part: Str, branch: Str, day: Date) -> Int {
+pub spec fn packs_offered_until(offers: [Offer], part: Str, branch: Str, day: Date) -> Int {
   offers.sum(offer => if offer.part == part and offer.branch == branch and offer.return_by <= day {
     offer.packs
   } else {
@@ -57,8 +57,8 @@ pub spec fn is_dated(offers: [Offer], transfers: [Transfer], part: Str, holding:
   every branch, shelf in holding.shelves {
     every day: Date {
       if holding.terms.brings_credit() and shelf.is_in_order() {
-        packs_offered_by(offers, part, branch, day)
-          == shelf.packs_due_by(holding.terms.pack_size, sent_by(transfers, part, branch), day)
+        packs_offered_until(offers, part, branch, day)
+          == shelf.packs_due_until(holding.terms.pack_size, sent_by(transfers, part, branch), day)
       }
     }
   }
@@ -110,8 +110,8 @@ pub fn move_stock(holdings: Map<Text, Holding>) -> (List<Transfer>, List<Offer>)
     prove every name: Text {
       every branch: Text {
         every day: Date {
-          packs_offered_by(offers + offered, name, branch, day)
-            == packs_offered_by(if name == part { offered } else { offers }, name, branch, day)
+          packs_offered_until(offers + offered, name, branch, day)
+            == packs_offered_until(if name == part { offered } else { offers }, name, branch, day)
         }
       }
     }
@@ -148,8 +148,8 @@ fn offers_of(part: Str, holding: Holding, moved: [Transfer]) -> List<Offer> {
     invariant every name, each in holding.shelves {
       every day: Date {
         if each.is_in_order() and not _rest.has(name) {
-          packs_offered_by(offers, part, name, day)
-            == each.packs_due_by(holding.terms.pack_size, sent_by(moved, part, name), day)
+          packs_offered_until(offers, part, name, day)
+            == each.packs_due_until(holding.terms.pack_size, sent_by(moved, part, name), day)
         }
       }
     }
@@ -170,11 +170,11 @@ fn offers_of(part: Str, holding: Holding, moved: [Transfer]) -> List<Offer> {
 
     prove every name: Text {
       every day: Date {
-        packs_offered_by(offers + more, part, name, day)
+        packs_offered_until(offers + more, part, name, day)
           == if name == branch {
-            packs_dated_by(batches, day)
+            packs_dated_until(batches, day)
           } else {
-            packs_offered_by(offers, part, name, day)
+            packs_offered_until(offers, part, name, day)
           }
       }
     }

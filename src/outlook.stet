@@ -14,7 +14,7 @@ import ./rules {
 }
 import ./sharing { Terms }
 import ./shelves {
-  Batch, Shelf, are_soonest_first, packs_dated_by, packs_in, units_due_by, units_in,
+  Batch, Shelf, are_soonest_first, packs_dated_until, packs_in, units_due_until, units_in,
   units_outlasting,
 }
 import ./tallies {

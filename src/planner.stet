@@ -20,7 +20,7 @@ import ./settling {
 import ./shelves { units_in }
 import ./tallies {
   all_units_returned, cents_credited, cents_returned, fees_charged, packs_returned,
-  packs_returned_by, packs_returned_from, received_by, sent_by, units_returned,
+  packs_returned_from, packs_returned_until, received_by, sent_by, units_returned,
 }
 import ./transfers { is_between }
 

@@ -134,7 +134,7 @@ pub spec fn units_in_window(
 }
 
 // The units that can go back today, but not after `day`.
-pub spec fn units_closing_by(
+pub spec fn units_closing_until(
   stock: [Stock],
   part: Str,
   branch: Str,
@@ -221,7 +221,7 @@ pub spec fn is_valid_delivery(request: Request, row: Stock) -> Bool {
     any supplier in request.suppliers {
       part.number == row.part
         and supplier.name == part.supplier
-        and ends_by_9999(row, window_of(supplier, part))
+        and has_valid_window(row, window_of(supplier, part))
     }
   }
 }
@@ -243,7 +243,7 @@ pub spec fn unit_cents_of(parts: [Part], number: Str) -> Int {
   parts.sum(part => if part.number == number { part.unit_cost.units } else { 0 })
 }
 
-pub spec fn ends_by_9999(row: Stock, window: Int) -> Bool {
+pub spec fn has_valid_window(row: Stock, window: Int) -> Bool {
   days_left(row, window, Date { year: 9999, month: 12, day: 31 }) <= 0
 }
 

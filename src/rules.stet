@@ -9,14 +9,14 @@ import ./request { Part, Request, Supplier }
 import ./rows {
   allowance_left, allowance_of, cents_earlier, cents_earlier_by, earned_by, earnings_left,
   excess_of, fee_rate_of, has_bought, has_branch, has_part, has_returned, has_supplier, is_credited,
-  is_overdrawn, minimum_of, on_order_of, sales_of, units_closing_by, units_held, units_in_window,
+  is_overdrawn, minimum_of, on_order_of, sales_of, units_closing_until, units_held, units_in_window,
   window_of,
 }
 import ./tallies {
-  all_units_returned, cents_credited, cents_due_by, cents_left_over, cents_less_urgent,
-  cents_returned, cents_within_earnings, cents_within_earnings_by, fees_charged, packs_returned,
-  packs_returned_by, packs_returned_from, received_by, sent_by, units_left_as, units_left_over,
-  units_returned, units_short,
+  all_units_returned, cents_credited, cents_left_over, cents_less_urgent, cents_returned,
+  cents_returned_until, cents_within_earnings, cents_within_earnings_until, fees_charged,
+  packs_returned, packs_returned_from, packs_returned_until, received_by, sent_by, units_left_as,
+  units_left_over, units_returned, units_short,
 }
 
 pub spec fn all_keep_rules(request: Request, moves: [Transfer], lists: [ReturnList]) -> Bool {
@@ -185,8 +185,8 @@ pub spec fn Outcome.keeps_window(self) -> Bool {
 // It returns its most urgent packs, and each is listed under its last day.
 pub spec fn Outcome.has_true_dates(self) -> Bool {
   every day: Date {
-    packs_returned_by(@lines, @part.number, @branch, day)
-      == min(packs_returned(@lines, @part.number, @branch), @packs_due_by(day))
+    packs_returned_until(@lines, @part.number, @branch, day)
+      == min(packs_returned(@lines, @part.number, @branch), @packs_due_until(day))
   }
 }
 
@@ -197,11 +197,11 @@ pub spec fn Outcome.uses_allowance(self) -> Bool {
     or (@lines.sum(line => line.cost.units) + @pack_cents() > allowance_left(@request, @supplier)
       and (cents_returned(@lines, @branch) + @pack_cents()
           > earnings_left(@request, @supplier, @branch)
-        or @is_crowded_out_by(cents_within_earnings(@shares))))
+        or @is_crowded_out_after(cents_within_earnings(@shares))))
 }
 
 // Whether a branch has used others' earnings, so that these returns leave no room for a pack.
-pub spec fn Outcome.is_crowded_out_by(self, cents: Int) -> Bool {
+pub spec fn Outcome.is_crowded_out_after(self, cents: Int) -> Bool {
   is_overdrawn(@request, @supplier) and cents + @pack_cents() > allowance_left(@request, @supplier)
 }
 
@@ -209,7 +209,7 @@ pub spec fn Outcome.is_crowded_out_by(self, cents: Int) -> Bool {
 // branch, and within what's left of that branch's own earnings.
 pub spec fn Outcome.favors_urgent(self) -> Bool {
   every day: Date {
-    if packs_returned_by(@lines, @part.number, @branch, day) < @packs_due_by(day) {
+    if packs_returned_until(@lines, @part.number, @branch, day) < @packs_due_until(day) {
       every other: Text {
         cents_less_urgent(@lines, other, day, @pack_cents())
           <= if other == @branch { 0 } else { earnings_left(@request, @supplier, other) }
@@ -222,10 +222,10 @@ pub spec fn Outcome.favors_urgent(self) -> Bool {
 // Only packs that are at least as urgent can crowd it out.
 pub spec fn Outcome.spends_earnings_in_order(self) -> Bool {
   every day: Date {
-    if packs_returned_by(@lines, @part.number, @branch, day) < @packs_due_by(day) {
-      cents_due_by(@lines, @branch, day) + @pack_cents()
+    if packs_returned_until(@lines, @part.number, @branch, day) < @packs_due_until(day) {
+      cents_returned_until(@lines, @branch, day) + @pack_cents()
           > earnings_left(@request, @supplier, @branch)
-        or @is_crowded_out_by(cents_within_earnings_by(@shares, @lines, day))
+        or @is_crowded_out_after(cents_within_earnings_until(@shares, @lines, day))
     }
   }
 }
@@ -257,9 +257,9 @@ pub spec fn Outcome.eligible_packs(self) -> Int {
 
 // How many of those have a unit whose window closes by `day`, if they're counted off from the
 // newest.
-pub spec fn Outcome.packs_due_by(self, day: Date) -> Int {
+pub spec fn Outcome.packs_due_until(self, day: Date) -> Int {
   window = window_of(@supplier, @part)
-  closing = units_closing_by(@request.stock, @part.number, @branch, window, @request.today, day)
+  closing = units_closing_until(@request.stock, @part.number, @branch, window, @request.today, day)
   max(@eligible_packs() - (@in_window() - closing) / @part.pack_size, 0)
 }
 
@@ -467,7 +467,7 @@ pub spec fn has_true_date(request: Request, window: Int, line: Leftover, depth: 
   every day: Date {
     (last <= day)
       == (units_in_window(request.stock, line.part, line.branch, window, request.today)
-          - units_closing_by(request.stock, line.part, line.branch, window, request.today, day)
+          - units_closing_until(request.stock, line.part, line.branch, window, request.today, day)
         < depth)
   }
 }

@@ -2,7 +2,7 @@
 import time { Date }
 import ./accounts { Account }
 import ./amounts { Money, allowance_on, fee_on, left_after }
-import ./offering { is_matched, move_stock, packs_offered, packs_offered_by }
+import ./offering { is_matched, move_stock, packs_offered, packs_offered_until }
 import ./plan { Return, ReturnList, Share, Transfer }
 import ./sharing {
   Award, Offer, Terms, all_own_spent_until, cents_in, cents_of, favors_urgent, had_turn_at_earnings,
@@ -10,8 +10,9 @@ import ./sharing {
 }
 import ./shelves { Shelf, units_in }
 import ./tallies {
-  cents_due_by, cents_less_urgent, cents_returned, cents_within_earnings, cents_within_earnings_by,
-  packs_returned, packs_returned_by, received_by, sent_by, units_returned,
+  cents_less_urgent, cents_returned, cents_returned_until, cents_within_earnings,
+  cents_within_earnings_until, packs_returned, packs_returned_until, received_by, sent_by,
+  units_returned,
 }
 import ./transfers { is_between }
 
@@ -34,16 +35,16 @@ pub fn settle(supplier: Str, account: Account) -> Settlement {
   allowance = account.allowance_on_purchases() + account.extra_allowance
   earlier = account.earlier.values().sum()
   earned = earnings(account)
-  available = left_after(allowance, earlier)
-  unspent = earnings_left(earned, account.earlier)
-  awards = share(available, unspent, offers)
+  allowance_left = left_after(allowance, earlier)
+  earnings_left = earnings_after(earned, account.earlier)
+  awards = share(allowance_left, earnings_left, offers)
 
   returns = returns_of(awards)
   used = returns.sum(line => line.cost)
   shares = shares_of(earned, account.earlier, returns)
   list = ReturnList { supplier, allowance, earlier, used, shares, returns }
   settled = Settlement { transfers, list }
-  proof awards_keep_rules(account, offers, available, unspent, awards, settled)
+  proof awards_keep_rules(account, offers, allowance_left, earnings_left, awards, settled)
   settled
 }
 
@@ -75,7 +76,7 @@ fn earnings(account: Account) -> Map<Text, Money> {
   earned
 }
 
-fn earnings_left(earned: Map<Text, Money>, earlier: Map<Text, Money>) -> Map<Text, Money> {
+fn earnings_after(earned: Map<Text, Money>, earlier: Map<Text, Money>) -> Map<Text, Money> {
   spec is_covered = every branch: Text { cents_of(earlier, branch) <= cents_of(earned, branch) }
   claim every branch: Text {
     cents_of(result, branch) == max(cents_of(earned, branch) - cents_of(earlier, branch), 0)
@@ -115,7 +116,8 @@ fn returns_of(awards: [Award]) -> List<Return> {
   claim every part: Text {
     every branch: Text {
       every day: Date {
-        packs_returned_by(result, part, branch, day) == packs_awarded_by(awards, part, branch, day)
+        packs_returned_until(result, part, branch, day)
+          == packs_awarded_until(awards, part, branch, day)
       }
     }
   }
@@ -131,7 +133,7 @@ fn returns_of(awards: [Award]) -> List<Return> {
 
   claim every branch: Text {
     every day: Date {
-      cents_due_by(result, branch, day) == spent_until(awards, branch, day)
+      cents_returned_until(result, branch, day) == spent_until(awards, branch, day)
     }
   }
 
@@ -160,8 +162,8 @@ fn returns_of(awards: [Award]) -> List<Return> {
     invariant every part: Text {
       every branch: Text {
         every day: Date {
-          packs_returned_by(lines, part, branch, day)
-            == packs_awarded_by(awards[..at], part, branch, day)
+          packs_returned_until(lines, part, branch, day)
+            == packs_awarded_until(awards[..at], part, branch, day)
         }
       }
     }
@@ -177,7 +179,7 @@ fn returns_of(awards: [Award]) -> List<Return> {
 
     invariant every branch: Text {
       every day: Date {
-        cents_due_by(lines, branch, day) == spent_until(awards[..at], branch, day)
+        cents_returned_until(lines, branch, day) == spent_until(awards[..at], branch, day)
       }
     }
 

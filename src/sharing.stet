@@ -12,7 +12,7 @@ pub fn Terms.brings_credit(self) -> Bool { @pack_cost > 0 and @restocking_fee < 
 pub data Offer { branch: Text, part: Text, terms: Terms, packs: Count, return_by: Date }
   where terms.brings_credit()
 
-// The packs of an offer that go back, on the branch's `own` allowance or on what was `pooled`.
+// The packs of an offer that go back, on the branch's `own` earnings or on what was `pooled`.
 pub data Award { offer: Offer, own: Count, pooled: Count = 0 } where own + pooled <= offer.packs
 
 pub fn Award.packs(self) -> Count { @own + @pooled }
@@ -65,21 +65,28 @@ pub spec fn cents_in(amounts: Map<Text, Money>) -> Int {
   amounts.values().sum(amount => amount.units)
 }
 
-// Returns an award for each offer, most urgent first. Each branch first spends what it `earned` on
-// its own packs, while the allowance lasts, since the earnings may add up to more than it. All
-// that's left of the allowance is then pooled, for any branch's packs.
-pub fn share(allowance: Money, earned: Map<Text, Money>, offers: [Offer]) -> List<Award> {
+// Returns an award for each offer, most urgent first. It's given what the period's earlier returns
+// have left of the allowance, and of each branch's earnings. Each branch first spends those on its
+// own packs, while the allowance lasts, since the earnings may add up to more than it. All that
+// remains of the allowance is then pooled, for any branch's packs.
+pub fn share(
+  allowance_left: Money,
+  earnings_left: Map<Text, Money>,
+  offers: [Offer],
+) -> List<Award> {
   claim is_permutation(result.map(award => award.offer), offers)
-  claim spent(result) <= allowance.units
-  claim every branch: Text { own_spent_by(result, branch) <= cents_of(earned, branch) }
+  claim spent(result) <= allowance_left.units
+  claim every branch: Text {
+    own_spent_by(result, branch) <= cents_of(earnings_left, branch)
+  }
 
   // A pack stays behind only if it doesn't fit in what's left of the whole allowance.
   claim every award in result {
-    if award.leaves_packs() { spent(result) + award.pack_cents() > allowance.units }
+    if award.leaves_packs() { spent(result) + award.pack_cents() > allowance_left.units }
   }
 
   // Nor did it fit both in its branch's earnings and in the allowance, before anything was pooled.
-  claim had_turn_at_earnings(result, allowance, earned)
+  claim had_turn_at_earnings(result, allowance_left, earnings_left)
 
   // A pack overtakes a more urgent one that wanted the same money only by being cheaper.
   claim favors_urgent(result)
@@ -87,8 +94,9 @@ pub fn share(allowance: Money, earned: Map<Text, Money>, offers: [Offer]) -> Lis
   // And then only if the more urgent one didn't fit when its turn came.
   claim had_turn_at_pool(result)
 
-  var awards = spend_earned(allowance, earned, in_order_of_urgency(offers))
-  spend_pool(edit awards, allowance - awards.sum(award => award.offer.terms.pack_cost * award.own))
+  var awards = spend_earned(allowance_left, earnings_left, in_order_of_urgency(offers))
+  pool = allowance_left - awards.sum(award => award.offer.terms.pack_cost * award.own)
+  spend_pool(edit awards, pool)
   awards
 }
 
@@ -105,16 +113,16 @@ pub spec fn favors_urgent(awards: [Award]) -> Bool {
 // The allowance can run out before a branch's earnings only if the earnings come to more than it.
 pub spec fn had_turn_at_earnings(
   awards: [Award],
-  allowance: Money,
-  earned: Map<Text, Money>,
+  allowance_left: Money,
+  earnings_left: Map<Text, Money>,
 ) -> Bool {
   every award in awards {
     if award.leaves_packs() {
       own_spent_until(awards, award.offer.branch, award.offer.return_by) + award.pack_cents()
-          > cents_of(earned, award.offer.branch)
-        or (cents_in(earned) > allowance.units
+          > cents_of(earnings_left, award.offer.branch)
+        or (cents_in(earnings_left) > allowance_left.units
           and all_own_spent_until(awards, award.offer.return_by) + award.pack_cents()
-            > allowance.units)
+            > allowance_left.units)
     }
   }
 }
@@ -127,7 +135,7 @@ pub spec fn had_turn_at_pool(awards: [Award]) -> Bool {
   }
 }
 
-spec fn is_by_date(offers: [Offer]) -> Bool {
+spec fn is_in_date_order(offers: [Offer]) -> Bool {
   every j, later in offers {
     every i in 0..j { offers[i].return_by <= later.return_by }
   }
@@ -153,23 +161,30 @@ fn in_order_of_urgency(offers: [Offer]) -> List<Offer> {
   )
 }
 
-fn spend_earned(allowance: Money, earned: Map<Text, Money>, offers: [Offer]) -> List<Award> {
-  proved require is_by_date(offers)
+fn spend_earned(
+  allowance_left: Money,
+  earnings_left: Map<Text, Money>,
+  offers: [Offer],
+) -> List<Award> {
+  proved require is_in_date_order(offers)
   claim result.map(award => award.offer) == offers
-  claim had_turn_at_earnings(result, allowance, earned)
+  claim had_turn_at_earnings(result, allowance_left, earnings_left)
   claim every award in result { award.pooled == 0 }
-  claim spent(result) <= allowance.units
-  claim every branch: Text { own_spent_by(result, branch) <= cents_of(earned, branch) }
+  claim spent(result) <= allowance_left.units
+  claim every branch: Text {
+    own_spent_by(result, branch) <= cents_of(earnings_left, branch)
+  }
+
   claim is_in_turn(result)
 
-  var awards = List<Award>(), unspent = copy earned, left: Money = allowance
+  var awards = List<Award>(), unspent = copy earnings_left, left: Money = allowance_left
   for at, offer in offers {
     invariant awards.map(award => award.offer) == offers[..at]
     invariant every award in awards { award.pooled == 0 }
-    invariant spent(awards) + left.units == allowance.units
-    invariant spent(awards) + cents_in(unspent) == cents_in(earned)
+    invariant spent(awards) + left.units == allowance_left.units
+    invariant spent(awards) + cents_in(unspent) == cents_in(earnings_left)
     invariant every branch: Text {
-      spent_by(awards, branch) + cents_of(unspent, branch) == cents_of(earned, branch)
+      spent_by(awards, branch) + cents_of(unspent, branch) == cents_of(earnings_left, branch)
     }
 
     invariant every award in awards {
@@ -180,7 +195,7 @@ fn spend_earned(allowance: Money, earned: Map<Text, Money>, offers: [Offer]) -> 
 
     // Budgets only shrink, so only a cheaper pack can fit where an earlier one didn't.
     invariant is_in_turn(awards)
-    invariant had_turn_at_earnings(awards, allowance, earned)
+    invariant had_turn_at_earnings(awards, allowance_left, earnings_left)
 
     edit budget = unspent.get_or_insert(offer.branch, 0)
     own = packs_within(min(budget, left), offer.packs, offer.terms.pack_cost)
@@ -206,7 +221,7 @@ spec fn is_in_turn(awards: [Award]) -> Bool {
 
 fn spend_pool(edit awards: List<Award>, pool: Money) {
   proved require is_in_turn(awards) and every award in awards { award.pooled == 0 }
-  proved require is_by_date(awards.map(award => award.offer))
+  proved require is_in_date_order(awards.map(award => award.offer))
   claim awards.size == (old awards).size
   claim every i, award in awards {
     award.offer == (old awards)[i].offer and award.own == (old awards)[i].own

@@ -37,30 +37,30 @@ pub spec fn Shelf.is_in_order(self) -> Bool {
   }
 }
 
-pub spec fn units_due_by(lots: [Lot], day: Date) -> Int {
+pub spec fn units_due_until(lots: [Lot], day: Date) -> Int {
   lots.sum(lot => if lot.return_by <= day { lot.units } else { 0 })
 }
 
 // The units that are still inside their window once `day` is over.
 pub spec fn units_outlasting(lots: [Lot], day: Date) -> Int {
-  units_in(lots) - units_due_by(lots, day)
+  units_in(lots) - units_due_until(lots, day)
 }
 
 // How many of the newest `packs` have to go back by `day`. That's as many as the units that last
 // longer can't make up.
-pub spec fn Shelf.newest_due_by(self, packs: Int, pack_size: PackSize, day: Date) -> Int {
+pub spec fn Shelf.newest_due_until(self, packs: Int, pack_size: PackSize, day: Date) -> Int {
   max(packs - units_outlasting(@lots, day) / pack_size, 0)
 }
 
 // The same, of the packs that are spare once `sent` units have left.
-pub spec fn Shelf.packs_due_by(self, pack_size: PackSize, sent: Int, day: Date) -> Int {
-  @newest_due_by(@packs_after(pack_size, sent), pack_size, day)
+pub spec fn Shelf.packs_due_until(self, pack_size: PackSize, sent: Int, day: Date) -> Int {
+  @newest_due_until(@packs_after(pack_size, sent), pack_size, day)
 }
 
 // Whether the batches are the newest `packs`, soonest first and each under its last day.
 pub spec fn Shelf.has_newest(self, batches: [Batch], packs: Int, pack_size: PackSize) -> Bool {
   are_soonest_first(batches) and every day: Date {
-    packs_dated_by(batches, day) == @newest_due_by(packs, pack_size, day)
+    packs_dated_until(batches, day) == @newest_due_until(packs, pack_size, day)
   }
 }
 
@@ -72,7 +72,7 @@ pub spec fn are_soonest_first(batches: [Batch]) -> Bool {
 
 pub spec fn packs_in(batches: [Batch]) -> Int { batches.sum(batch => batch.packs) }
 
-pub spec fn packs_dated_by(batches: [Batch], day: Date) -> Int {
+pub spec fn packs_dated_until(batches: [Batch], day: Date) -> Int {
   batches.sum(batch => if batch.return_by <= day { batch.packs } else { 0 })
 }
 
@@ -84,8 +84,8 @@ pub fn Shelf.add(edit self, units: Count, return_by: Date, today: Date) {
   claim @expired == old @expired + if return_by < today { units } else { 0 }
   claim units_in(@lots) == units_in(old @lots) + if return_by < today { 0 } else { units }
   claim every day: Date {
-    units_due_by(@lots, day)
-      == units_due_by(old @lots, day) + if today <= return_by <= day { units } else { 0 }
+    units_due_until(@lots, day)
+      == units_due_until(old @lots, day) + if today <= return_by <= day { units } else { 0 }
   }
 
   claim if (old self).is_in_order() { @is_in_order() }
@@ -144,7 +144,7 @@ pub fn Shelf.batches(self, pack_size: PackSize, sent: Count) -> List<Batch> {
   claim every batch in result { @lots.any(lot => lot.return_by == batch.return_by) }
   claim if @is_in_order() {
     every day: Date {
-      packs_dated_by(result, day) == @packs_due_by(pack_size, sent, day)
+      packs_dated_until(result, day) == @packs_due_until(pack_size, sent, day)
     }
   }
 
@@ -169,8 +169,8 @@ pub fn Shelf.newest_packs(self, packs: Count, pack_size: PackSize) -> List<Batch
     invariant if @is_in_order() { are_soonest_first(batches) }
     invariant if @is_in_order() {
       every day: Date {
-        packs_dated_by(batches, day)
-          == max(packs - (units_in(@lots) - units_due_by(@lots[..at], day)) / pack_size, 0)
+        packs_dated_until(batches, day)
+          == max(packs - (units_in(@lots) - units_due_until(@lots[..at], day)) / pack_size, 0)
       }
     }
 

@@ -1,4 +1,5 @@
 // What a plan's lines add up to. These terms are for proofs alone, as those in src/rows.stet are.
+// Here and in the other terms, `_by` names a branch, and `_until` a day that's included.
 import time { Date }
 import ./plan { Leftover, LeftoverReason, Return, ReturnList, Share, Shortage, Transfer }
 
@@ -22,7 +23,7 @@ pub spec fn packs_returned(returns: [Return], part: Str, branch: Str) -> Int {
   returns.sum(line => if line.part == part and line.branch == branch { line.packs } else { 0 })
 }
 
-pub spec fn packs_returned_by(lines: [Return], part: Str, branch: Str, day: Date) -> Int {
+pub spec fn packs_returned_until(lines: [Return], part: Str, branch: Str, day: Date) -> Int {
   lines.sum(line => if line.part == part and line.branch == branch and line.return_by <= day {
     line.packs
   } else {
@@ -51,7 +52,7 @@ pub spec fn cents_returned(returns: [Return], branch: Str) -> Int {
   returns.sum(line => if line.branch == branch { line.cost.units } else { 0 })
 }
 
-pub spec fn cents_due_by(lines: [Return], branch: Str, day: Date) -> Int {
+pub spec fn cents_returned_until(lines: [Return], branch: Str, day: Date) -> Int {
   lines.sum(line => if line.branch == branch and line.return_by <= day {
     line.cost.units
   } else {
@@ -73,10 +74,10 @@ pub spec fn cents_within_earnings(shares: [Share]) -> Int {
 }
 
 // The same, of just the lines that are due by `day`.
-pub spec fn cents_within_earnings_by(shares: [Share], lines: [Return], day: Date) -> Int {
+pub spec fn cents_within_earnings_until(shares: [Share], lines: [Return], day: Date) -> Int {
   shares.sum(
     each => min(
-      cents_due_by(lines, each.branch, day),
+      cents_returned_until(lines, each.branch, day),
       max(each.earned.units - each.earlier.units, 0),
     )
   )

@@ -103,7 +103,7 @@ spec fn Books.accepts_stock(self, row: Stock) -> Bool {
   @branches.has(row.branch)
     and @sources.get(row.part) is some(source)
     and row.received <= @today
-    and rows.ends_by_9999(row, source.window_days)
+    and rows.has_valid_window(row, source.window_days)
     and @all_units + row.units <= Int.max_value()
 }
 
@@ -202,8 +202,9 @@ spec fn is_stocked(shelf: Shelf, before: Shelf, row: Stock, window: Int, today: 
     and units_in(shelf.lots) == units_in(before.lots) + open
     and (shelf.is_in_order() or not before.is_in_order())
     and every day: Date {
-      units_due_by(shelf.lots, day)
-        == units_due_by(before.lots, day) + if days_left(row, window, day) <= 0 { open } else { 0 }
+      units_due_until(shelf.lots, day)
+        == units_due_until(before.lots, day)
+          + if days_left(row, window, day) <= 0 { open } else { 0 }
     }
 }
 

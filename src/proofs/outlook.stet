@@ -155,8 +155,8 @@ proof fn batches_are_split(
   }
 
   if next_plan.plus_days(-1) is some(eve) {
-    prove packs_dated_by(batches[at..], eve) == 0
-    prove packs_dated_by(batches, eve) == packs_in(batches[..at])
+    prove packs_dated_until(batches[at..], eve) == 0
+    prove packs_dated_until(batches, eve) == packs_in(batches[..at])
     prove units_lasting(shelf, next_plan) == units_outlasting(shelf.lots, eve)
   } else {
     prove at == 0 and units_lasting(shelf, next_plan) == units_in(shelf.lots)
@@ -172,7 +172,7 @@ proof fn batch_has_last_day(shelf: Shelf, batches: [Batch], pack_size: PackSize,
   claim is_last_day_of(batches[at].return_by, shelf, packs_in(batches[at..]) * pack_size)
 
   prove every day: Date {
-    (batches[at].return_by <= day) == (packs_dated_by(batches, day) > packs_in(batches[..at]))
+    (batches[at].return_by <= day) == (packs_dated_until(batches, day) > packs_in(batches[..at]))
   } by {
     dates_follow_positions(batches, at, day)
   }
@@ -185,12 +185,13 @@ proof fn batch_has_last_day(shelf: Shelf, batches: [Batch], pack_size: PackSize,
 
 proof fn dates_follow_positions(batches: [Batch], at: Int, day: Date) {
   require are_soonest_first(batches) and 0 <= at < batches.size
-  claim (batches[at].return_by <= day) == (packs_dated_by(batches, day) > packs_in(batches[..at]))
+  claim (batches[at].return_by <= day)
+    == (packs_dated_until(batches, day) > packs_in(batches[..at]))
 
   if batches[at].return_by <= day {
-    prove packs_dated_by(batches[..at + 1], day) == packs_in(batches[..at + 1])
+    prove packs_dated_until(batches[..at + 1], day) == packs_in(batches[..at + 1])
   } else {
-    prove packs_dated_by(batches[at..], day) == 0
+    prove packs_dated_until(batches[at..], day) == 0
   }
 }
 
@@ -289,10 +290,10 @@ proof fn remainders_agree(
   shelf = holding.shelf_of(branch)
   window = rows.window_of(supplier, part)
   eve = next_plan.plus_days(-1) else never
-  prove units_lasting(shelf, next_plan) == units_in(shelf.lots) - units_due_by(shelf.lots, eve)
+  prove units_lasting(shelf, next_plan) == units_in(shelf.lots) - units_due_until(shelf.lots, eve)
   prove rows.units_in_window(request.stock, part.number, branch, window, next_plan)
     == rows.units_in_window(request.stock, part.number, branch, window, request.today)
-      - rows.units_closing_by(request.stock, part.number, branch, window, request.today, eve)
+      - rows.units_closing_until(request.stock, part.number, branch, window, request.today, eve)
 }
 
 proof fn surplus_is_accounted_for(

@@ -174,7 +174,10 @@ proof fn shelf_keeps_rules(
     on_shelf = settled_shelf(account, part.number, holding.terms, branch, shelf, settled)
     prove on_shelf.keeps_rules()
     prove outcome.eligible_packs() == shelf.packs_after(part.pack_size, outcome.sent)
-    prove every day: Date { outcome.packs_due_by(day) == on_shelf.packs_due_by(day) }
+    prove every day: Date {
+      outcome.packs_due_until(day) == on_shelf.packs_due_until(day)
+    }
+
     outcome_keeps_rules(outcome, on_shelf)
   }
 }
@@ -211,7 +214,7 @@ proof fn outcome_keeps_rules(outcome: rules.Outcome, settled: SettledShelf) {
   require rows.units_held(outcome.request.stock, settled.part, settled.branch)
     == shelf.expired + outcome.in_window()
   require outcome.eligible_packs() == shelf.packs_after(settled.terms.pack_size, settled.sent)
-  require every day: Date { outcome.packs_due_by(day) == settled.packs_due_by(day) }
+  require every day: Date { outcome.packs_due_until(day) == settled.packs_due_until(day) }
 
   claim outcome.keeps_rules()
 
@@ -350,8 +353,8 @@ proof fn return_is_harmless(
 
       // A branch with a surplus has a row of stock, and that row names a listed branch.
       prove any row in request.stock { row.branch == line.branch }
-      prove packs_returned_by(list.returns, line.part, line.branch, line.return_by) > 0
-      prove outcome.packs_due_by(line.return_by) > 0
+      prove packs_returned_until(list.returns, line.part, line.branch, line.return_by) > 0
+      prove outcome.packs_due_until(line.return_by) > 0
       prove line.return_by.day_number() >= request.today.day_number()
     }
   }
@@ -516,10 +519,10 @@ proof fn waiting_packs_add_up(
   units_are_whole_packs(list.returns, part.number, branch, part.pack_size)
   prove lasting
     == outcome.in_window()
-      - rows.units_closing_by(request.stock, part.number, branch, window, request.today, eve)
-  prove later == returned - packs_returned_by(list.returns, part.number, branch, eve)
-  prove outcome.packs_due_by(eve) == max(usable / part.pack_size - lasting / part.pack_size, 0)
-  prove later == returned - min(returned, outcome.packs_due_by(eve))
+      - rows.units_closing_until(request.stock, part.number, branch, window, request.today, eve)
+  prove later == returned - packs_returned_until(list.returns, part.number, branch, eve)
+  prove outcome.packs_due_until(eve) == max(usable / part.pack_size - lasting / part.pack_size, 0)
+  prove later == returned - min(returned, outcome.packs_due_until(eve))
   prove outcome.in_window() <= rows.units_held(request.stock, part.number, branch)
   prove spare <= rows.units_held(request.stock, part.number, branch) - outcome.sent
   prove min(remainder.spare, remainder.lasting) == min(usable - returned * part.pack_size, lasting)

@@ -2,25 +2,29 @@
 part of settling
 
 // Whether the sharing step was given what's left of the allowance and of each branch's earnings.
-spec fn are_budgets_of(account: Account, available: Money, unspent: Map<Text, Money>) -> Bool {
-  available.units == allowance_left_cents(account)
+spec fn are_budgets_of(
+  account: Account,
+  allowance_left: Money,
+  earnings_left: Map<Text, Money>,
+) -> Bool {
+  allowance_left.units == allowance_left_cents(account)
     and (every branch: Text {
-      cents_of(unspent, branch) == earnings_left_cents(account, branch)
+      cents_of(earnings_left, branch) == earnings_left_cents(account, branch)
     })
-    and (is_overdrawn(account) or cents_in(unspent) <= available.units)
+    and (is_overdrawn(account) or cents_in(earnings_left) <= allowance_left.units)
 }
 
 proof fn awards_keep_rules(
   account: Account,
   offers: List<Offer>,
-  available: Money,
-  unspent: Map<Text, Money>,
+  allowance_left: Money,
+  earnings_left: Map<Text, Money>,
   awards: List<Award>,
   settled: Settlement,
 ) {
   require move_stock(account.holdings) == (settled.transfers, offers)
-  require are_budgets_of(account, available, unspent)
-  require share(available, unspent, offers) == awards
+  require are_budgets_of(account, allowance_left, earnings_left)
+  require share(allowance_left, earnings_left, offers) == awards
   require returns_of(awards) == settled.list.returns and has_true_shares(account, settled.list)
   claim has_true_lines(account, settled.list.returns)
   claim returns_nothing_needed(account, settled)
@@ -43,14 +47,14 @@ proof fn awards_keep_rules(
 
   prove returns_nothing_needed(account, settled)
   prove every branch: Text {
-    cents_of(unspent, branch) == 0 or shares.any(each => each.branch == branch)
+    cents_of(earnings_left, branch) == 0 or shares.any(each => each.branch == branch)
   }
 
   prove every day: Date {
-    all_own_spent_until(awards, day) <= cents_within_earnings_by(shares, lines, day)
+    all_own_spent_until(awards, day) <= cents_within_earnings_until(shares, lines, day)
       and all_own_spent_until(awards, day) <= cents_within_earnings(shares)
   } by {
-    own_packs_are_within_earnings(awards, unspent, shares, lines, day)
+    own_packs_are_within_earnings(awards, earnings_left, shares, lines, day)
   }
 
   prove every part, holding in account.holdings {
@@ -61,8 +65,8 @@ proof fn awards_keep_rules(
     shelf_is_treated_fairly(
       settled_shelf(account, part, holding.terms, branch, shelf, settled),
       offers,
-      available,
-      unspent,
+      allowance_left,
+      earnings_left,
       awards,
     )
   }
@@ -75,7 +79,7 @@ spec fn SettledShelf.is_offered_in(self, offers: [Offer]) -> Bool {
       == (if @terms.brings_credit() { @shelf.packs_after(@terms.pack_size, @sent) } else { 0 })
     and every day: Date {
       if @terms.brings_credit() and @shelf.is_in_order() {
-        packs_offered_by(offers, @part, @branch, day) == @packs_due_by(day)
+        packs_offered_until(offers, @part, @branch, day) == @packs_due_until(day)
       }
     }
 }
@@ -83,8 +87,8 @@ spec fn SettledShelf.is_offered_in(self, offers: [Offer]) -> Bool {
 proof fn shelf_is_treated_fairly(
   settled: SettledShelf,
   offers: List<Offer>,
-  available: Money,
-  unspent: Map<Text, Money>,
+  allowance_left: Money,
+  earnings_left: Map<Text, Money>,
   awards: List<Award>,
 ) {
   spec part = settled.part
@@ -92,11 +96,12 @@ proof fn shelf_is_treated_fairly(
   spec terms = settled.terms
   spec lines = settled.list.returns
 
-  require settled.is_offered_in(offers) and are_budgets_of(settled.account, available, unspent)
-  require share(available, unspent, offers) == awards and returns_of(awards) == lines
+  require settled.is_offered_in(offers)
+    and are_budgets_of(settled.account, allowance_left, earnings_left)
+  require share(allowance_left, earnings_left, offers) == awards and returns_of(awards) == lines
   require every award in awards { award.offer.part != part or award.offer.terms == terms }
   require every day: Date {
-    all_own_spent_until(awards, day) <= cents_within_earnings_by(settled.list.shares, lines, day)
+    all_own_spent_until(awards, day) <= cents_within_earnings_until(settled.list.shares, lines, day)
       and all_own_spent_until(awards, day) <= cents_within_earnings(settled.list.shares)
   }
 
@@ -113,8 +118,10 @@ proof fn shelf_is_treated_fairly(
     prove settled.uses_allowance()
     if settled.shelf.is_in_order() {
       prove every day: Date {
-        packs_awarded_by(awards, part, branch, day)
-          == min(packs_awarded(awards, part, branch), packs_offered_by(offers, part, branch, day))
+        packs_awarded_until(awards, part, branch, day) == min(
+          packs_awarded(awards, part, branch),
+          packs_offered_until(offers, part, branch, day),
+        )
       } by {
         oldest_packs_are_awarded(awards, offers, part, branch, day, terms)
       }
@@ -126,9 +133,11 @@ proof fn shelf_is_treated_fairly(
 
       prove settled.favors_urgent()
       prove every day: Date {
-        had_its_turn(awards, offers, part, branch, day, terms, available, unspent)
+        had_its_turn(awards, offers, part, branch, day, terms, allowance_left, earnings_left)
       } by {
-        earnings_go_to_urgent_packs(awards, offers, part, branch, day, terms, available, unspent)
+        earnings_go_to_urgent_packs(
+          awards, offers, part, branch, day, terms, allowance_left, earnings_left,
+        )
       }
 
       prove settled.spends_earnings_in_order()
@@ -144,15 +153,15 @@ spec fn packs_awarded(awards: [Award], part: Str, branch: Str) -> Int {
   })
 }
 
-spec fn packs_awarded_by(awards: [Award], part: Str, branch: Str, day: Date) -> Int {
-  awards.sum(award => if is_due_by(award.offer, part, branch, day) {
+spec fn packs_awarded_until(awards: [Award], part: Str, branch: Str, day: Date) -> Int {
+  awards.sum(award => if is_offered_until(award.offer, part, branch, day) {
     award.own + award.pooled
   } else {
     0
   })
 }
 
-spec fn is_due_by(offer: Offer, part: Str, branch: Str, day: Date) -> Bool {
+spec fn is_offered_until(offer: Offer, part: Str, branch: Str, day: Date) -> Bool {
   offer.part == part and offer.branch == branch and offer.return_by <= day
 }
 
@@ -210,15 +219,16 @@ proof fn oldest_packs_are_awarded(
 ) {
   require is_permutation(awards.map(award => award.offer), offers) and favors_urgent(awards)
   require every award in awards { award.offer.part != part or award.offer.terms == terms }
-  claim packs_awarded_by(awards, part, branch, day)
-    == min(packs_awarded(awards, part, branch), packs_offered_by(offers, part, branch, day))
+  claim packs_awarded_until(awards, part, branch, day)
+    == min(packs_awarded(awards, part, branch), packs_offered_until(offers, part, branch, day))
 
-  prove packs_offered_by(offers, part, branch, day)
-    == packs_offered_by(awards.map(award => award.offer), part, branch, day)
+  prove packs_offered_until(offers, part, branch, day)
+    == packs_offered_until(awards.map(award => award.offer), part, branch, day)
 
-  if awards.first_where(award => is_due_by(award.offer, part, branch, day) and award.leaves_packs())
-      is not none {
-    prove packs_awarded_by(awards, part, branch, day) == packs_awarded(awards, part, branch)
+  if awards.first_where(
+    award => is_offered_until(award.offer, part, branch, day) and award.leaves_packs()
+  ) is not none {
+    prove packs_awarded_until(awards, part, branch, day) == packs_awarded(awards, part, branch)
   }
 }
 
@@ -232,7 +242,7 @@ spec fn is_not_overtaken(
   day: Date,
   terms: Terms,
 ) -> Bool {
-  packs_awarded_by(awards, part, branch, day) == packs_offered_by(offers, part, branch, day)
+  packs_awarded_until(awards, part, branch, day) == packs_offered_until(offers, part, branch, day)
     or every other: Text {
       spent_less_urgently(awards, other, day, terms.pack_cost.units)
         <= if other == branch { 0 } else { own_spent_by(awards, other) }
@@ -251,17 +261,19 @@ proof fn urgent_packs_come_first(
   require every award in awards { award.offer.part != part or award.offer.terms == terms }
   claim is_not_overtaken(awards, offers, part, branch, day, terms)
 
-  prove packs_offered_by(offers, part, branch, day)
-    == packs_offered_by(awards.map(award => award.offer), part, branch, day)
+  prove packs_offered_until(offers, part, branch, day)
+    == packs_offered_until(awards.map(award => award.offer), part, branch, day)
 
-  if awards.first_where(award => is_due_by(award.offer, part, branch, day) and award.leaves_packs())
-      is not none {
+  if awards.first_where(
+    award => is_offered_until(award.offer, part, branch, day) and award.leaves_packs()
+  ) is not none {
     prove every other: Text {
       spent_less_urgently(awards, other, day, terms.pack_cost.units)
         <= if other == branch { 0 } else { own_spent_by(awards, other) }
     }
   } else {
-    prove packs_awarded_by(awards, part, branch, day) == packs_offered_by(offers, part, branch, day)
+    prove packs_awarded_until(awards, part, branch, day)
+      == packs_offered_until(offers, part, branch, day)
   }
 }
 
@@ -275,13 +287,13 @@ spec fn had_its_turn(
   branch: Str,
   day: Date,
   terms: Terms,
-  allowance: Money,
-  earned: Map<Text, Money>,
+  allowance_left: Money,
+  earnings_left: Map<Text, Money>,
 ) -> Bool {
-  packs_awarded_by(awards, part, branch, day) == packs_offered_by(offers, part, branch, day)
-    or spent_until(awards, branch, day) + terms.pack_cost.units > cents_of(earned, branch)
-    or (cents_in(earned) > allowance.units
-      and all_own_spent_until(awards, day) + terms.pack_cost.units > allowance.units)
+  packs_awarded_until(awards, part, branch, day) == packs_offered_until(offers, part, branch, day)
+    or spent_until(awards, branch, day) + terms.pack_cost.units > cents_of(earnings_left, branch)
+    or (cents_in(earnings_left) > allowance_left.units
+      and all_own_spent_until(awards, day) + terms.pack_cost.units > allowance_left.units)
 }
 
 proof fn earnings_go_to_urgent_packs(
@@ -291,19 +303,20 @@ proof fn earnings_go_to_urgent_packs(
   branch: Str,
   day: Date,
   terms: Terms,
-  allowance: Money,
-  earned: Map<Text, Money>,
+  allowance_left: Money,
+  earnings_left: Map<Text, Money>,
 ) {
   require is_permutation(awards.map(award => award.offer), offers)
-  require had_turn_at_earnings(awards, allowance, earned)
+  require had_turn_at_earnings(awards, allowance_left, earnings_left)
   require every award in awards { award.offer.part != part or award.offer.terms == terms }
-  claim had_its_turn(awards, offers, part, branch, day, terms, allowance, earned)
+  claim had_its_turn(awards, offers, part, branch, day, terms, allowance_left, earnings_left)
 
-  prove packs_offered_by(offers, part, branch, day)
-    == packs_offered_by(awards.map(award => award.offer), part, branch, day)
+  prove packs_offered_until(offers, part, branch, day)
+    == packs_offered_until(awards.map(award => award.offer), part, branch, day)
 
-  if awards.first_where(award => is_due_by(award.offer, part, branch, day) and award.leaves_packs())
-      is some(left) {
+  if awards.first_where(
+    award => is_offered_until(award.offer, part, branch, day) and award.leaves_packs()
+  ) is some(left) {
     prove own_spent_until(awards, branch, left.offer.return_by) <= spent_until(awards, branch, day)
     prove all_own_spent_until(awards, left.offer.return_by) <= all_own_spent_until(awards, day)
   }
@@ -313,26 +326,29 @@ proof fn earnings_go_to_urgent_packs(
 // it.
 proof fn own_packs_are_within_earnings(
   awards: [Award],
-  unspent: Map<Text, Money>,
+  earnings_left: Map<Text, Money>,
   shares: [Share],
   lines: [Return],
   day: Date,
 ) {
-  require every branch: Text { own_spent_by(awards, branch) <= cents_of(unspent, branch) }
   require every branch: Text {
-    spent_until(awards, branch, day) == cents_due_by(lines, branch, day)
+    own_spent_by(awards, branch) <= cents_of(earnings_left, branch)
   }
 
   require every branch: Text {
-    cents_of(unspent, branch) == 0 or shares.any(each => each.branch == branch)
+    spent_until(awards, branch, day) == cents_returned_until(lines, branch, day)
+  }
+
+  require every branch: Text {
+    cents_of(earnings_left, branch) == 0 or shares.any(each => each.branch == branch)
   }
 
   require every each in shares {
-    cents_of(unspent, each.branch) == max(each.earned.units - each.earlier.units, 0)
+    cents_of(earnings_left, each.branch) == max(each.earned.units - each.earlier.units, 0)
       and each.used.units == cents_returned(lines, each.branch)
   }
 
-  claim all_own_spent_until(awards, day) <= cents_within_earnings_by(shares, lines, day)
+  claim all_own_spent_until(awards, day) <= cents_within_earnings_until(shares, lines, day)
   claim all_own_spent_until(awards, day) <= cents_within_earnings(shares)
 
   prove every award in awards {

@@ -158,8 +158,8 @@ spec fn SettledShelf.gives_up_only_spare_units(self) -> Bool {
 // It returns its most urgent packs, and each is listed under its last day.
 spec fn SettledShelf.has_true_dates(self) -> Bool {
   every day: Date {
-    packs_returned_by(@list.returns, @part, @branch, day)
-      == min(packs_returned(@list.returns, @part, @branch), @packs_due_by(day))
+    packs_returned_until(@list.returns, @part, @branch, day)
+      == min(packs_returned(@list.returns, @part, @branch), @packs_due_until(day))
   }
 }
 
@@ -190,19 +190,19 @@ spec fn SettledShelf.favors_urgent(self) -> Bool {
 spec fn SettledShelf.spends_earnings_in_order(self) -> Bool {
   every day: Date {
     if @leaves_pack_due(day) {
-      @exceeds_earnings_after(cents_due_by(@list.returns, @branch, day))
-        or @is_crowded_out_after(cents_within_earnings_by(@list.shares, @list.returns, day))
+      @exceeds_earnings_after(cents_returned_until(@list.returns, @branch, day))
+        or @is_crowded_out_after(cents_within_earnings_until(@list.shares, @list.returns, day))
     }
   }
 }
 
-pub spec fn SettledShelf.packs_due_by(self, day: Date) -> Int {
-  @shelf.packs_due_by(@terms.pack_size, @sent, day)
+pub spec fn SettledShelf.packs_due_until(self, day: Date) -> Int {
+  @shelf.packs_due_until(@terms.pack_size, @sent, day)
 }
 
 // Whether a pack stays behind whose last day is `day` or sooner.
 spec fn SettledShelf.leaves_pack_due(self, day: Date) -> Bool {
-  packs_returned_by(@list.returns, @part, @branch, day) < @packs_due_by(day)
+  packs_returned_until(@list.returns, @part, @branch, day) < @packs_due_until(day)
 }
 
 // Whether one more pack is too dear for the allowance, once `cents` have been spent.
