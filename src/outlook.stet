@@ -10,7 +10,7 @@ import ./rows
 import ./rules {
   Remainder, accounts_for_surplus, adds_up, are_true_leftovers, are_true_shortages, are_true_totals,
   has_all_leftovers, is_leftover_of, is_true_leftover, is_true_shortage, remainder_of,
-  takes_only_surplus, units_lacking,
+  units_lacking,
 }
 import ./sharing { Terms }
 import ./shelves {
@@ -31,6 +31,18 @@ type Movements = Map<(Text, Text), Movement>  // by part and branch
 
 // The part of a shelf's leftover that has one reason. It may have no units.
 data Pile { reason: LeftoverReason, units: Count, return_by: Date? = none }
+
+// Whether a branch that has no surplus of a part neither sends nor returns any.
+pub spec fn takes_only_surplus(request: Request, plan: Plan) -> Bool {
+  every part in request.parts {
+    every branch: Text {
+      if rows.excess_of(request, part.number, branch) <= 0 {
+        sent_by(plan.transfers, part.number, branch) == 0
+          and all_units_returned(plan.return_lists, part.number, branch) == 0
+      }
+    }
+  }
+}
 
 // `accounts` has the shelves as they are before the plan is carried out.
 pub fn outlook_of(

@@ -5,7 +5,7 @@ import ./accounts {
   is_account_of, is_holding_of,
 }
 import ./offering { is_matched }
-import ./outlook { outlook_of }
+import ./outlook { outlook_of, takes_only_surplus }
 import ./plan { Credit, Outlook, Plan, Return, ReturnList, Transfer }
 import ./request { Part, Request, Supplier }
 import ./rows

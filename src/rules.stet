@@ -332,18 +332,6 @@ pub spec fn are_true_totals(request: Request, lines: [Leftover], totals: [Leftov
   }) and every total in totals { adds_up(total, lines) }
 }
 
-// Whether a branch that has no surplus of a part neither sends nor returns any.
-pub spec fn takes_only_surplus(request: Request, plan: Plan) -> Bool {
-  every part in request.parts {
-    every branch: Text {
-      if excess_of(request, part.number, branch) <= 0 {
-        sent_by(plan.transfers, part.number, branch) == 0
-          and all_units_returned(plan.return_lists, part.number, branch) == 0
-      }
-    }
-  }
-}
-
 // What a plan leaves of one part at one branch, in units.
 pub spec data Remainder {
   spare: Int,    // what's left of its surplus

@@ -360,44 +360,76 @@ proof fn return_is_harmless(
   }
 }
 
+// A part has one supplier, so all that goes back of it is on that supplier's list.
+proof fn only_its_supplier_lists_it(
+  request: Request,
+  plan: Plan,
+  part: Part,
+  branch: Text,
+  own: ReturnList,
+) {
+  spec lists = plan.return_lists
+
+  require rows.are_valid_parts(request, request.parts) and request.parts.has(part)
+  require lists_each_supplier(lists, request) and all_keep_rules(request, plan.transfers, lists)
+  require lists.has(own) and own.supplier == part.supplier
+
+  claim all_units_returned(lists, part.number, branch)
+    == units_returned(own.returns, part.number, branch)
+
+  prove every list in lists { rows.has_supplier(request, list.supplier) }
+  prove every list in lists {
+    any supplier in request.suppliers {
+      supplier.name == list.supplier and rules.has_true_lines(request, supplier, list.returns)
+    }
+  }
+
+  prove every list in lists {
+    every line in list.returns { line.part != part.number or list.supplier == part.supplier }
+  }
+
+  prove every list in lists {
+    list.supplier == part.supplier or units_returned(list.returns, part.number, branch) == 0
+  }
+
+  if lists.find(own) is some(at) {
+    prove lists.count(list => list.supplier == part.supplier) == 1
+    prove every i, list in lists { i == at or list.supplier != part.supplier }
+    prove all_units_returned(lists[..at], part.number, branch) == 0
+    prove all_units_returned(lists[at + 1..], part.number, branch) == 0
+  }
+}
+
+// All that a branch sends and returns of a part comes out of its surplus.
+proof fn surplus_covers_it(request: Request, plan: Plan, part: Part, branch: Text) {
+  require rows.are_valid_parts(request, request.parts) and request.parts.has(part)
+  require lists_each_supplier(plan.return_lists, request)
+  require all_keep_rules(request, plan.transfers, plan.return_lists)
+  claim sent_by(plan.transfers, part.number, branch)
+      + all_units_returned(plan.return_lists, part.number, branch)
+    <= max(rows.excess_of(request, part.number, branch), 0)
+
+  if request.suppliers.first_where(each => each.name == part.supplier) is some(supplier)
+      and plan.return_lists.first_where(each => each.supplier == part.supplier) is some(list) {
+    only_its_supplier_lists_it(request, plan, part, branch, list)
+    prove rules.outcome_of(request, supplier, part, branch, plan.transfers, list).keeps_minimum()
+  }
+}
+
 proof fn only_surplus_is_taken(request: Request, plan: Plan) {
   require rows.are_valid_parts(request, request.parts)
   require lists_each_supplier(plan.return_lists, request)
   require all_keep_rules(request, plan.transfers, plan.return_lists)
-  claim rules.takes_only_surplus(request, plan)
-
-  prove every part in request.parts { rules.matches_surplus(request, part.number, plan.transfers) }
+  claim takes_only_surplus(request, plan)
 
   prove every part in request.parts {
     every branch: Text {
-      every list in plan.return_lists {
-        if rows.excess_of(request, part.number, branch) <= 0 {
-          units_returned(list.returns, part.number, branch) == 0
-        }
-      }
+      sent_by(plan.transfers, part.number, branch)
+          + all_units_returned(plan.return_lists, part.number, branch)
+        <= max(rows.excess_of(request, part.number, branch), 0)
     }
   } by {
-    only_surplus_is_returned(request, part, branch, plan.transfers, list)
-  }
-}
-
-proof fn only_surplus_is_returned(
-  request: Request,
-  part: Part,
-  branch: Text,
-  moves: [Transfer],
-  list: ReturnList,
-) {
-  require rows.are_valid_parts(request, request.parts) and request.parts.has(part)
-  require rows.has_supplier(request, list.supplier) and all_keep_rules(request, moves, [list])
-  claim if rows.excess_of(request, part.number, branch) <= 0 {
-    units_returned(list.returns, part.number, branch) == 0
-  }
-
-  if request.suppliers.first_where(each => each.name == list.supplier) is some(supplier) {
-    if part.supplier == supplier.name {
-      prove rules.outcome_of(request, supplier, part, branch, moves, list).keeps_minimum()
-    }
+    surplus_covers_it(request, plan, part, branch)
   }
 }
 
@@ -415,38 +447,7 @@ proof fn orders_do_no_harm(request: Request, plan: Plan, part: Part, branch: Tex
 
   prove rules.matches_surplus(request, part.number, plan.transfers)
 
-  one_list_returns_it(request, part, branch, plan.transfers, plan.return_lists)
-}
-
-// Only its supplier's list has lines for a part, so the lists together take no more than that one.
-proof fn one_list_returns_it(
-  request: Request,
-  part: Part,
-  branch: Text,
-  moves: [Transfer],
-  lists: [ReturnList],
-) {
-  require rows.are_valid_parts(request, request.parts) and request.parts.has(part)
-  require all_keep_rules(request, moves, lists)
-  require every list in lists { rows.has_supplier(request, list.supplier) }
-  require lists.count(list => list.supplier == part.supplier) <= 1
-
-  spec returned = all_units_returned(lists, part.number, branch)
-  claim returned == 0
-    or (lists.count(list => list.supplier == part.supplier) == 1
-      and sent_by(moves, part.number, branch) + returned
-        <= rows.excess_of(request, part.number, branch))
-
-  if lists.last() is some(list) {
-    one_list_returns_it(request, part, branch, moves, lists[..lists.size - 1])
-    if request.suppliers.first_where(each => each.name == list.supplier) is some(supplier) {
-      if part.supplier == supplier.name {
-        prove rules.outcome_of(request, supplier, part, branch, moves, list).keeps_minimum()
-      } else {
-        prove units_returned(list.returns, part.number, branch) == 0
-      }
-    }
-  }
+  surplus_covers_it(request, plan, part, branch)
 }
 
 proof fn packs_are_dated_alike(
@@ -476,7 +477,7 @@ proof fn packs_are_dated_alike(
           == rules.units_that_could_wait(request, supplier, part, branch, plan, outlook.next_plan)
       }
     } by {
-      only_its_list_returns_it(request, part, branch, plan.transfers, plan.return_lists, list)
+      only_its_supplier_lists_it(request, plan, part, branch, list)
       waiting_packs_add_up(request, supplier, part, branch, plan, list, outlook.next_plan)
     }
   }
@@ -540,30 +541,4 @@ proof fn returns_leave_the_newest_packs(units: Int, lasting: Int, returned: Int,
     == min(units, lasting) / size * size
 
   prove (units - returned * size) / size == units / size - returned
-}
-
-proof fn only_its_list_returns_it(
-  request: Request,
-  part: Part,
-  branch: Text,
-  moves: [Transfer],
-  lists: [ReturnList],
-  own: ReturnList,
-) {
-  require rows.are_valid_parts(request, request.parts) and request.parts.has(part)
-  require all_keep_rules(request, moves, lists) and own.supplier == part.supplier
-  require every list in lists { rows.has_supplier(request, list.supplier) }
-  require lists.count(list => list.supplier == part.supplier) == 1 and lists.has(own)
-  claim all_units_returned(lists, part.number, branch)
-    == units_returned(own.returns, part.number, branch)
-
-  if lists.last() is some(list) {
-    rest = lists[..lists.size - 1]
-    if list.supplier == part.supplier {
-      one_list_returns_it(request, part, branch, moves, rest)
-    } else {
-      only_its_list_returns_it(request, part, branch, moves, rest, own)
-      one_list_returns_it(request, part, branch, moves, [list])
-    }
-  }
 }
