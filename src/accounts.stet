@@ -7,6 +7,7 @@ import ./rows {
   has_bought, has_returned, minimum_of, on_order_of, sales_of, units_closing_until, units_held,
   units_in_window, window_of,
 }
+import ./rules
 import ./sharing { Terms, cents_of }
 import ./shelves { Shelf, units_due_until, units_in }
 
@@ -159,7 +160,7 @@ pub spec fn are_accounts_of(accounts: Map<Text, Account>, request: Request) -> B
 
 // Returns each supplier's account, by name.
 pub fn gather(request: Request) -> Map<Text, Account> fails Refusal {
-  claim succeeds == rows.is_acceptable(request)
+  claim succeeds == rules.is_acceptable(request)
   claim if succeeds {
     every name, _ in result {
       any supplier in request.suppliers { supplier.name == name }
@@ -189,7 +190,7 @@ pub fn gather(request: Request) -> Map<Text, Account> fails Refusal {
 // A branch's credit covers every supplier, so their allowances have to fit together too.
 fn check_allowances(request: Request, accounts: Map<Text, Account>) {
   proved require are_accounts_of(accounts, request)
-  claim succeeds == rows.has_valid_allowances(request)
+  claim succeeds == rules.has_valid_allowances(request)
 
   var all_cents: Count = 0
   for row, supplier in request.suppliers {
@@ -203,8 +204,8 @@ fn check_allowances(request: Request, accounts: Map<Text, Account>) {
 
 // Every cost in an outlook is at most that of all the stock, so if that fits, none overflows.
 fn check_next_plan(request: Request) {
-  proved require rows.are_valid_parts(request, request.parts)
-  claim succeeds == rows.has_valid_next_plan(request)
+  proved require rules.are_valid_parts(request, request.parts)
+  claim succeeds == rules.has_valid_next_plan(request)
 
   next_plan = request.next_plan else return
   if next_plan <= request.today {
@@ -243,7 +244,7 @@ fn Books.read_branches(edit self, request: Request) {
   proved require @branches.is_empty()
   claim identical(self, Books { ..old self, branches: @branches })
   claim if succeeds { @has_branches(request.branches) }
-  claim succeeds == rows.are_valid_branches(request.branches)
+  claim succeeds == rules.are_valid_branches(request.branches)
 
   for row, name in request.branches {
     invariant @has_branches(request.branches[..row])
@@ -256,11 +257,11 @@ fn Books.read_suppliers(edit self, request: Request) {
   proved require @has_read([], [], [], [], [], [])
   claim @today == old @today and identical(@branches, old @branches)
   claim @all_units == old @all_units and @all_cents == old @all_cents
-  claim succeeds == rows.are_valid_suppliers(request.suppliers)
+  claim succeeds == rules.are_valid_suppliers(request.suppliers)
   claim if succeeds { @has_read(request.suppliers, [], [], [], [], []) }
 
   for row, supplier in request.suppliers {
-    invariant rows.are_valid_suppliers(request.suppliers[..row])
+    invariant rules.are_valid_suppliers(request.suppliers[..row])
     invariant @has_read(request.suppliers[..row], [], [], [], [], [])
 
     @add_supplier(supplier) catch reason { fail Refusal { list: "suppliers", row, reason } }
@@ -271,12 +272,12 @@ fn Books.read_parts(edit self, request: Request) {
   proved require @has_read(request.suppliers, [], [], [], [], [])
   claim @today == old @today and identical(@branches, old @branches)
   claim @all_units == old @all_units and @all_cents == old @all_cents
-  claim succeeds == rows.are_valid_parts(request, request.parts)
+  claim succeeds == rules.are_valid_parts(request, request.parts)
   claim if succeeds { @has_shelves_for([]) }
   claim if succeeds { @has_read(request.suppliers, request.parts, [], [], [], []) }
 
   for row, part in request.parts {
-    invariant rows.are_valid_parts(request, request.parts[..row])
+    invariant rules.are_valid_parts(request, request.parts[..row])
     invariant @has_shelves_for([])
     invariant @has_read(request.suppliers, request.parts[..row], [], [], [], [])
 
@@ -289,14 +290,14 @@ fn Books.read_purchases(edit self, request: Request) {
   proved require @has_branches(request.branches) and @has_shelves_for([]) and @all_cents == 0
   claim @today == old @today and identical(@branches, old @branches)
   claim @all_units == old @all_units
-  claim succeeds == rows.are_valid_purchases(request, request.purchases)
+  claim succeeds == rules.are_valid_purchases(request, request.purchases)
   claim if succeeds { @has_shelves_for([]) }
   claim if succeeds {
     @has_read(request.suppliers, request.parts, request.purchases, [], [], [])
   }
 
   for row, purchase in request.purchases {
-    invariant rows.are_valid_purchases(request, request.purchases[..row])
+    invariant rules.are_valid_purchases(request, request.purchases[..row])
     invariant @all_cents == request.purchases[..row].sum(each => each.amount.units)
     invariant @has_shelves_for([])
     invariant @has_suppliers(request.suppliers)
@@ -316,14 +317,14 @@ fn Books.read_earlier_returns(edit self, request: Request) {
   proved require @has_branches(request.branches) and @has_shelves_for([]) and @earlier_cents == 0
   claim @today == old @today and identical(@branches, old @branches)
   claim @all_units == old @all_units
-  claim succeeds == rows.are_valid_earlier_returns(request, request.earlier_returns)
+  claim succeeds == rules.are_valid_earlier_returns(request, request.earlier_returns)
   claim if succeeds { @has_shelves_for([]) }
   claim if succeeds {
     @has_read(request.suppliers, request.parts, request.purchases, request.earlier_returns, [], [])
   }
 
   for row, earlier in request.earlier_returns {
-    invariant rows.are_valid_earlier_returns(request, request.earlier_returns[..row])
+    invariant rules.are_valid_earlier_returns(request, request.earlier_returns[..row])
     invariant @earlier_cents == request.earlier_returns[..row].sum(each => each.amount.units)
     invariant @has_shelves_for([])
     invariant @has_suppliers(request.suppliers)
@@ -352,7 +353,7 @@ fn Books.read_demand(edit self, request: Request) {
   )
   proved require @has_branches(request.branches) and @has_shelves_for([]) and @all_units == 0
   claim @today == old @today and identical(@branches, old @branches)
-  claim succeeds == rows.is_valid_demand(request, request.demand)
+  claim succeeds == rules.is_valid_demand(request, request.demand)
   claim if succeeds { @all_units == rows.units_in_demand(request.demand) }
   claim if succeeds {
     @has_read(
@@ -366,7 +367,7 @@ fn Books.read_demand(edit self, request: Request) {
   }
 
   for row, demand in request.demand {
-    invariant rows.is_valid_demand(request, request.demand[..row])
+    invariant rules.is_valid_demand(request, request.demand[..row])
     invariant @all_units == rows.units_in_demand(request.demand[..row])
     invariant @has_shelves_for(request.demand[..row])
     invariant @has_read(
@@ -398,7 +399,7 @@ fn Books.read_stock(edit self, request: Request) {
   proved require @has_branches(request.branches)
     and @all_units == rows.units_in_demand(request.demand)
   claim @today == old @today and identical(@branches, old @branches)
-  claim succeeds == rows.is_valid_stock(request, request.stock)
+  claim succeeds == rules.is_valid_stock(request, request.stock)
   claim if succeeds {
     @has_read(
       request.suppliers, request.parts, request.purchases, request.earlier_returns, request.demand,
@@ -407,7 +408,7 @@ fn Books.read_stock(edit self, request: Request) {
   }
 
   for row, stock in request.stock {
-    invariant rows.is_valid_stock(request, request.stock[..row])
+    invariant rules.is_valid_stock(request, request.stock[..row])
     invariant @all_units
       == rows.units_in_demand(request.demand) + request.stock[..row].sum(each => each.units)
 
@@ -513,7 +514,7 @@ fn Books.add_stock(edit self, stock: Stock) {
 
 // Returns the last day on which a row's units can go back, unless that's after the year 9999.
 fn last_day(stock: Stock, window_days: Count) -> Date? {
-  claim (result is not none) == rows.has_valid_window(stock, window_days)
+  claim (result is not none) == rules.has_valid_window(stock, window_days)
   claim if result is some(last) {
     every day: Date {
       (last < day) == (days_left(stock, window_days, day) < 0)

@@ -51,7 +51,8 @@ pub fn outlook_of(
   accounts: Map<Text, Account>,
   next_plan: Date,
 ) -> Outlook {
-  proved require rows.are_valid_parts(request, request.parts) and are_accounts_of(accounts, request)
+  proved require rules.are_valid_parts(request, request.parts)
+    and are_accounts_of(accounts, request)
   proved require next_plan > request.today and takes_only_surplus(request, plan)
   claim result.next_plan == next_plan
   claim are_true_leftovers(request, plan, next_plan, result.leftovers)

@@ -29,7 +29,7 @@ part proofs/planner
 // The order of a request's rows makes no difference to its plan.
 pub fn make_plan(request: Request) -> Plan fails Refusal uses nothing {
   // A request is refused just when it has one of the faults that NOTES.md lists.
-  claim succeeds == rows.is_acceptable(request)
+  claim succeeds == rules.is_acceptable(request)
   claim if succeeds { result.today == request.today }
 
   // Each supplier has one return list, which keeps the rules for the request's own rows.
@@ -79,7 +79,7 @@ fn settle_all(
   request: Request,
   accounts: Map<Text, Account>,
 ) -> (List<Transfer>, List<ReturnList>) {
-  proved require rows.is_acceptable(request) and are_accounts_of(accounts, request)
+  proved require rules.is_acceptable(request) and are_accounts_of(accounts, request)
   claim lists_each_supplier(result.1, request) and all_keep_rules(request, result.0, result.1)
   claim are_real_transfers(request, result.0)
 

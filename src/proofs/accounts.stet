@@ -103,7 +103,7 @@ spec fn Books.accepts_stock(self, row: Stock) -> Bool {
   @branches.has(row.branch)
     and @sources.get(row.part) is some(source)
     and row.received <= @today
-    and rows.has_valid_window(row, source.window_days)
+    and rules.has_valid_window(row, source.window_days)
     and @all_units + row.units <= Int.max_value()
 }
 
@@ -222,7 +222,7 @@ proof fn stock_is_checked(books: Books, request: Request, row: Stock) {
   require books.today == request.today and books.has_branches(request.branches)
   require books.has_suppliers(request.suppliers) and books.has_parts(request.parts)
   claim books.accepts_stock(row)
-    == (rows.is_valid_delivery(request, row) and books.all_units + row.units <= Int.max_value())
+    == (rules.is_valid_delivery(request, row) and books.all_units + row.units <= Int.max_value())
 }
 
 proof fn purchase_is_read(before: Books, after: Books, purchases: [Purchase], row: Int) {

@@ -69,7 +69,7 @@ proof fn shortages_are_added(
   lines: [Shortage],
   more: [Shortage],
 ) {
-  require rows.are_valid_parts(request, request.parts) and 0 <= at < request.parts.size
+  require rules.are_valid_parts(request, request.parts) and 0 <= at < request.parts.size
 
   spec part = request.parts[at]
 
@@ -232,7 +232,7 @@ proof fn leftovers_are_added(
   lines: [Leftover],
   more: [Leftover],
 ) {
-  require rows.are_valid_parts(request, request.parts) and 0 <= at < request.parts.size
+  require rules.are_valid_parts(request, request.parts) and 0 <= at < request.parts.size
   require has_leftovers(request, plan, next_plan, request.parts[..at], lines)
   require has_leftovers(request, plan, next_plan, [request.parts[at]], more)
   claim has_leftovers(request, plan, next_plan, request.parts[..at + 1], lines + more)
@@ -302,7 +302,7 @@ proof fn surplus_is_accounted_for(
   next_plan: Date,
   lines: [Leftover],
 ) {
-  require rows.are_valid_parts(request, request.parts)
+  require rules.are_valid_parts(request, request.parts)
   require are_true_leftovers(request, plan, next_plan, lines)
   claim accounts_for_surplus(request, plan, lines)
 

@@ -40,7 +40,7 @@ proof fn one_more_supplier(
   lists: [ReturnList],
   settled: Settlement,
 ) {
-  require rows.are_valid_parts(request, request.parts)
+  require rules.are_valid_parts(request, request.parts)
   require not lists.any(list => list.supplier == settled.list.supplier)
   require are_for_lists(request, moves, lists) and all_keep_rules(request, moves, lists)
   require are_for_lists(request, settled.transfers, [settled.list])
@@ -265,7 +265,7 @@ proof fn surplus_is_matched(
 }
 
 proof fn transfers_are_real(request: Request, moves: [Transfer], lists: [ReturnList]) {
-  require rows.is_acceptable(request)
+  require rules.is_acceptable(request)
   require are_for_lists(request, moves, lists) and all_keep_rules(request, moves, lists)
   claim are_real_transfers(request, moves)
 
@@ -281,7 +281,7 @@ proof fn transfer_is_real(
   lists: [ReturnList],
   move: Transfer,
 ) {
-  require rows.is_acceptable(request) and moves.has(move)
+  require rules.is_acceptable(request) and moves.has(move)
   require are_for_lists(request, moves, lists) and all_keep_rules(request, moves, lists)
   claim is_real_transfer(request, move)
 
@@ -293,7 +293,7 @@ proof fn transfer_is_real(
 
 // The rules about harm follow from those for the return lists and the outlook.
 proof fn plan_does_no_harm(request: Request, plan: Plan) {
-  require rows.is_acceptable(request) and lists_each_supplier(plan.return_lists, request)
+  require rules.is_acceptable(request) and lists_each_supplier(plan.return_lists, request)
   require all_keep_rules(request, plan.transfers, plan.return_lists)
   require if plan.outlook is some(outlook) {
     outlook.next_plan > request.today and is_true_outlook(request, plan, outlook)
@@ -339,7 +339,7 @@ proof fn return_is_harmless(
   list: ReturnList,
   line: Return,
 ) {
-  require rows.is_acceptable(request) and all_keep_rules(request, moves, lists)
+  require rules.is_acceptable(request) and all_keep_rules(request, moves, lists)
   require lists.has(list) and list.returns.has(line) and rows.has_supplier(request, list.supplier)
   claim is_harmless_return(request, moves, line)
 
@@ -370,7 +370,7 @@ proof fn only_its_supplier_lists_it(
 ) {
   spec lists = plan.return_lists
 
-  require rows.are_valid_parts(request, request.parts) and request.parts.has(part)
+  require rules.are_valid_parts(request, request.parts) and request.parts.has(part)
   require lists_each_supplier(lists, request) and all_keep_rules(request, plan.transfers, lists)
   require lists.has(own) and own.supplier == part.supplier
 
@@ -402,7 +402,7 @@ proof fn only_its_supplier_lists_it(
 
 // All that a branch sends and returns of a part comes out of its surplus.
 proof fn surplus_covers_it(request: Request, plan: Plan, part: Part, branch: Text) {
-  require rows.are_valid_parts(request, request.parts) and request.parts.has(part)
+  require rules.are_valid_parts(request, request.parts) and request.parts.has(part)
   require lists_each_supplier(plan.return_lists, request)
   require all_keep_rules(request, plan.transfers, plan.return_lists)
   claim sent_by(plan.transfers, part.number, branch)
@@ -417,7 +417,7 @@ proof fn surplus_covers_it(request: Request, plan: Plan, part: Part, branch: Tex
 }
 
 proof fn only_surplus_is_taken(request: Request, plan: Plan) {
-  require rows.are_valid_parts(request, request.parts)
+  require rules.are_valid_parts(request, request.parts)
   require lists_each_supplier(plan.return_lists, request)
   require all_keep_rules(request, plan.transfers, plan.return_lists)
   claim takes_only_surplus(request, plan)
@@ -434,7 +434,7 @@ proof fn only_surplus_is_taken(request: Request, plan: Plan) {
 }
 
 proof fn orders_do_no_harm(request: Request, plan: Plan, part: Part, branch: Text) {
-  require rows.are_valid_parts(request, request.parts) and request.parts.has(part)
+  require rules.are_valid_parts(request, request.parts) and request.parts.has(part)
   require lists_each_supplier(plan.return_lists, request)
   require all_keep_rules(request, plan.transfers, plan.return_lists)
   require if plan.outlook is some(outlook) {
@@ -458,7 +458,7 @@ proof fn packs_are_dated_alike(
   part: Part,
   branch: Text,
 ) {
-  require rows.are_valid_parts(request, request.parts) and request.parts.has(part)
+  require rules.are_valid_parts(request, request.parts) and request.parts.has(part)
   require request.suppliers.has(supplier) and outlook.next_plan > request.today
   require lists_each_supplier(plan.return_lists, request)
   require all_keep_rules(request, plan.transfers, plan.return_lists)
@@ -494,7 +494,7 @@ proof fn waiting_packs_add_up(
   list: ReturnList,
   next_plan: Date,
 ) {
-  require rows.are_valid_parts(request, request.parts) and request.parts.has(part)
+  require rules.are_valid_parts(request, request.parts) and request.parts.has(part)
   require part.supplier == supplier.name and rows.is_credited(supplier, part)
   require keeps_rules(request, supplier, plan.transfers, list) and next_plan > request.today
   require all_units_returned(plan.return_lists, part.number, branch)
