@@ -3,10 +3,10 @@
 
 pub module
 
-import ./src/accounts
 import ./src/amounts
 import ./src/plan as answer
 import ./src/planner
+import ./src/refusals
 import ./src/request as given
 
 // What a caller supplies.
@@ -31,8 +31,8 @@ pub type Leftover = answer.Leftover
 pub type LeftoverReason = answer.LeftoverReason
 pub type LeftoverTotal = answer.LeftoverTotal
 pub type Shortage = answer.Shortage
-pub type Refusal = accounts.Refusal
-pub type Reason = accounts.Reason
+pub type Refusal = refusals.Refusal
+pub type Reason = refusals.Reason
 
 // The numbers in both.
 pub type Count = amounts.Count

@@ -1,17 +1,14 @@
-// Checks a request, and gathers its rows into an account for each supplier.
+// All that a request says about one supplier, and what it means for an account to say just that.
 import time { Date }
-import ./amounts { Count, Money, Percent, allowance_on }
+import ./amounts { Money, Percent, allowance_on }
 import ./request { Demand, EarlierReturn, Part, Purchase, Request, Stock, Supplier }
 import ./rows {
-  cents_bought, cents_bought_by, cents_earlier, cents_earlier_by, days_left, fee_rate_of,
-  has_bought, has_returned, minimum_of, on_order_of, sales_of, units_closing_until, units_held,
+  cents_bought, cents_bought_by, cents_earlier, cents_earlier_by, fee_rate_of, has_bought,
+  has_returned, has_supplier, minimum_of, on_order_of, sales_of, units_closing_until, units_held,
   units_in_window, window_of,
 }
-import ./rules
 import ./sharing { Terms, cents_of }
 import ./shelves { Shelf, units_due_until, units_in }
-
-part proofs/accounts
 
 pub data Account {
   allowance_percent: Percent,
@@ -29,39 +26,33 @@ pub fn Account.allowance_on_purchases(self) -> Money {
 // One part, and each branch's shelf of it.
 pub data Holding { terms: Terms, shelves: Map<Text, Shelf> = Map() }
 
-// Why a request was refused. `row` is a position in the request's `list`, counted from 0. If the
-// fault is in a field that isn't a list, `list` names that field and `row` is 0.
-pub data Refusal { list: Text, row: Size, reason: Reason }
-
-pub type Reason =
-  | unknown_branch(Text)
-  | unknown_supplier(Text)
-  | unknown_part(Text)
-  | repeated
-  | not_yet_received
-  | window_too_long
-  | too_large
-  | not_after_today
-
-pub Refusal is Shown {
-  fn text(self) -> Text {
-    why = match @reason {
-      :unknown_branch(name) => "there's no branch named \"{name}\""
-      :unknown_supplier(name) => "there's no supplier named \"{name}\""
-      :unknown_part(number) => "there's no part numbered \"{number}\""
-      :repeated => "an earlier row already gives this"
-      :not_yet_received => "it was received after today"
-      :window_too_long => "its return window ends after the year 9999"
-      :too_large => "this makes a total too large to count"
-      :not_after_today => return "{@list}: it must be after today"
-    }
-
-    "{@list}[{@row}]: {why}"
-  }
-}
-
 // A branch with no rows for a part has an empty shelf of it.
 pub spec fn Holding.shelf_of(self, branch: Str) -> Shelf { @shelves.get(branch) else Shelf {} }
+
+// Whether there's an account for each supplier, and none for any other name.
+pub spec fn are_accounts_of(accounts: Map<Text, Account>, request: Request) -> Bool {
+  (every name, _ in accounts { has_supplier(request, name) })
+    and every supplier in request.suppliers {
+      accounts.get(supplier.name) is some(account) and is_account_of(account, request, supplier)
+    }
+}
+
+// Whether an account holds all that a request says about a supplier and its parts, and no more.
+pub spec fn is_account_of(account: Account, request: Request, supplier: Supplier) -> Bool {
+  account.allowance_percent == supplier.allowance_percent
+    and account.extra_allowance == supplier.extra_allowance
+    and are_purchases_of(account.purchases, request.purchases, supplier.name)
+    and are_earlier_returns_of(account.earlier, request.earlier_returns, supplier.name)
+    and (every number, _ in account.holdings {
+      any part in request.parts { part.number == number and part.supplier == supplier.name }
+    })
+    and (every part in request.parts {
+      if part.supplier == supplier.name {
+        account.holdings.get(part.number) is some(holding)
+          and is_holding_of(holding, request, supplier, part)
+      }
+    })
+}
 
 pub spec fn are_purchases_of(
   amounts: Map<Text, Money>,
@@ -85,6 +76,25 @@ pub spec fn are_earlier_returns_of(
       cents_of(amounts, branch) == cents_earlier_by(earlier, supplier, branch)
         and amounts.has(branch) == has_returned(earlier, supplier, branch)
     }
+}
+
+pub spec fn is_holding_of(
+  holding: Holding,
+  request: Request,
+  supplier: Supplier,
+  part: Part,
+) -> Bool {
+  are_terms_of(holding.terms, supplier, part) and every branch: Text {
+    is_shelf_of(
+      holding.shelf_of(branch),
+      request.demand,
+      request.stock,
+      part.number,
+      branch,
+      window_of(supplier, part),
+      request.today,
+    )
+  }
 }
 
 pub spec fn are_terms_of(terms: Terms, supplier: Supplier, part: Part) -> Bool {
@@ -112,434 +122,4 @@ pub spec fn is_shelf_of(
       units_due_until(shelf.lots, day)
         == units_closing_until(stock, part, branch, window, today, day)
     }
-}
-
-pub spec fn is_holding_of(
-  holding: Holding,
-  request: Request,
-  supplier: Supplier,
-  part: Part,
-) -> Bool {
-  are_terms_of(holding.terms, supplier, part) and every branch: Text {
-    is_shelf_of(
-      holding.shelf_of(branch),
-      request.demand,
-      request.stock,
-      part.number,
-      branch,
-      window_of(supplier, part),
-      request.today,
-    )
-  }
-}
-
-// Whether an account holds all that a request says about a supplier and its parts, and no more.
-pub spec fn is_account_of(account: Account, request: Request, supplier: Supplier) -> Bool {
-  account.allowance_percent == supplier.allowance_percent
-    and account.extra_allowance == supplier.extra_allowance
-    and are_purchases_of(account.purchases, request.purchases, supplier.name)
-    and are_earlier_returns_of(account.earlier, request.earlier_returns, supplier.name)
-    and (every number, _ in account.holdings {
-      any part in request.parts { part.number == number and part.supplier == supplier.name }
-    })
-    and (every part in request.parts {
-      if part.supplier == supplier.name {
-        account.holdings.get(part.number) is some(holding)
-          and is_holding_of(holding, request, supplier, part)
-      }
-    })
-}
-
-// Whether there's an account for each supplier, and none for any other name.
-pub spec fn are_accounts_of(accounts: Map<Text, Account>, request: Request) -> Bool {
-  (every name, _ in accounts { rows.has_supplier(request, name) })
-    and every supplier in request.suppliers {
-      accounts.get(supplier.name) is some(account) and is_account_of(account, request, supplier)
-    }
-}
-
-// Returns each supplier's account, by name.
-pub fn gather(request: Request) -> Map<Text, Account> fails Refusal {
-  claim succeeds == rules.is_acceptable(request)
-  claim if succeeds {
-    every name, _ in result {
-      any supplier in request.suppliers { supplier.name == name }
-    }
-  }
-
-  claim if succeeds {
-    every supplier in request.suppliers {
-      result.get(supplier.name) is some(account) and is_account_of(account, request, supplier)
-    }
-  }
-
-  var books = Books { today: request.today }
-  books.read_branches(request)
-  books.read_suppliers(request)
-  books.read_parts(request)
-  books.read_purchases(request)
-  books.read_earlier_returns(request)
-  books.read_demand(request)
-  books.read_stock(request)
-  proof accounts_are_complete(books, request)
-  check_allowances(request, books.accounts)
-  check_next_plan(request)
-  books.accounts
-}
-
-// A branch's credit covers every supplier, so their allowances have to fit together too.
-fn check_allowances(request: Request, accounts: Map<Text, Account>) {
-  proved require are_accounts_of(accounts, request)
-  claim succeeds == rules.has_valid_allowances(request)
-
-  var all_cents: Count = 0
-  for row, supplier in request.suppliers {
-    invariant all_cents == request.suppliers[..row].sum(each => rows.allowance_of(request, each))
-
-    count_allowance(edit all_cents, accounts[supplier.name]) catch reason {
-      fail Refusal { list: "suppliers", row, reason }
-    }
-  }
-}
-
-// Every cost in an outlook is at most that of all the stock, so if that fits, none overflows.
-fn check_next_plan(request: Request) {
-  proved require rules.are_valid_parts(request, request.parts)
-  claim succeeds == rules.has_valid_next_plan(request)
-
-  next_plan = request.next_plan else return
-  if next_plan <= request.today {
-    fail Refusal { list: "next_plan", row: 0, reason: :not_after_today }
-  }
-
-  unit_costs = Map.of(request.parts, part => (part.number, part.unit_cost))
-  var all_cents: Count = 0
-  for row, stock in request.stock {
-    invariant all_cents == rows.cents_in_stock(request.parts, request.stock[..row])
-
-    count_cost(edit all_cents, stock.units, unit_costs[stock.part]) catch reason {
-      fail Refusal { list: "stock", row, reason }
-    }
-  }
-}
-
-// The rows that have been read so far.
-type Books {
-  today: Date,
-  branches: Set<Text> = Set(),
-  suppliers: Map<Text, Supplier> = Map(),
-  sources: Map<Text, Source> = Map(),  // by part
-  accounts: Map<Text, Account> = Map(),
-
-  // Every sum that a plan works out is at most one of these, or the total of the allowances, so if
-  // they fit, none overflows.
-  all_units: Count = 0,
-  all_cents: Count = 0,
-  earlier_cents: Count = 0,
-}
-
-data Source { supplier: Text, window_days: Count }
-
-fn Books.read_branches(edit self, request: Request) {
-  proved require @branches.is_empty()
-  claim identical(self, Books { ..old self, branches: @branches })
-  claim if succeeds { @has_branches(request.branches) }
-  claim succeeds == rules.are_valid_branches(request.branches)
-
-  for row, name in request.branches {
-    invariant @has_branches(request.branches[..row])
-
-    @add_branch(name) catch reason { fail Refusal { list: "branches", row, reason } }
-  }
-}
-
-fn Books.read_suppliers(edit self, request: Request) {
-  proved require @has_read([], [], [], [], [], [])
-  claim @today == old @today and identical(@branches, old @branches)
-  claim @all_units == old @all_units and @all_cents == old @all_cents
-  claim succeeds == rules.are_valid_suppliers(request.suppliers)
-  claim if succeeds { @has_read(request.suppliers, [], [], [], [], []) }
-
-  for row, supplier in request.suppliers {
-    invariant rules.are_valid_suppliers(request.suppliers[..row])
-    invariant @has_read(request.suppliers[..row], [], [], [], [], [])
-
-    @add_supplier(supplier) catch reason { fail Refusal { list: "suppliers", row, reason } }
-  }
-}
-
-fn Books.read_parts(edit self, request: Request) {
-  proved require @has_read(request.suppliers, [], [], [], [], [])
-  claim @today == old @today and identical(@branches, old @branches)
-  claim @all_units == old @all_units and @all_cents == old @all_cents
-  claim succeeds == rules.are_valid_parts(request, request.parts)
-  claim if succeeds { @has_shelves_for([]) }
-  claim if succeeds { @has_read(request.suppliers, request.parts, [], [], [], []) }
-
-  for row, part in request.parts {
-    invariant rules.are_valid_parts(request, request.parts[..row])
-    invariant @has_shelves_for([])
-    invariant @has_read(request.suppliers, request.parts[..row], [], [], [], [])
-
-    @add_part(part) catch reason { fail Refusal { list: "parts", row, reason } }
-  }
-}
-
-fn Books.read_purchases(edit self, request: Request) {
-  proved require @has_read(request.suppliers, request.parts, [], [], [], [])
-  proved require @has_branches(request.branches) and @has_shelves_for([]) and @all_cents == 0
-  claim @today == old @today and identical(@branches, old @branches)
-  claim @all_units == old @all_units
-  claim succeeds == rules.are_valid_purchases(request, request.purchases)
-  claim if succeeds { @has_shelves_for([]) }
-  claim if succeeds {
-    @has_read(request.suppliers, request.parts, request.purchases, [], [], [])
-  }
-
-  for row, purchase in request.purchases {
-    invariant rules.are_valid_purchases(request, request.purchases[..row])
-    invariant @all_cents == request.purchases[..row].sum(each => each.amount.units)
-    invariant @has_shelves_for([])
-    invariant @has_suppliers(request.suppliers)
-    invariant @has_parts(request.parts)
-    invariant @has_purchases(request.purchases[..row])
-    invariant @has_earlier_returns([])
-    invariant @has_shelves([], [])
-
-    spec before = self
-    @add_purchase(purchase) catch reason { fail Refusal { list: "purchases", row, reason } }
-    proof purchase_is_read(before, self, request.purchases, row)
-  }
-}
-
-fn Books.read_earlier_returns(edit self, request: Request) {
-  proved require @has_read(request.suppliers, request.parts, request.purchases, [], [], [])
-  proved require @has_branches(request.branches) and @has_shelves_for([]) and @earlier_cents == 0
-  claim @today == old @today and identical(@branches, old @branches)
-  claim @all_units == old @all_units
-  claim succeeds == rules.are_valid_earlier_returns(request, request.earlier_returns)
-  claim if succeeds { @has_shelves_for([]) }
-  claim if succeeds {
-    @has_read(request.suppliers, request.parts, request.purchases, request.earlier_returns, [], [])
-  }
-
-  for row, earlier in request.earlier_returns {
-    invariant rules.are_valid_earlier_returns(request, request.earlier_returns[..row])
-    invariant @earlier_cents == request.earlier_returns[..row].sum(each => each.amount.units)
-    invariant @has_shelves_for([])
-    invariant @has_suppliers(request.suppliers)
-    invariant @has_parts(request.parts)
-    invariant @has_purchases(request.purchases)
-    invariant @has_earlier_returns(request.earlier_returns[..row])
-    invariant @has_shelves([], [])
-
-    spec before = self
-    @add_earlier_return(earlier) catch reason {
-      fail Refusal { list: "earlier_returns", row, reason }
-    }
-
-    proof earlier_return_is_read(before, self, request, row)
-  }
-}
-
-fn Books.read_demand(edit self, request: Request) {
-  proved require @has_read(
-    request.suppliers,
-    request.parts,
-    request.purchases,
-    request.earlier_returns,
-    [],
-    [],
-  )
-  proved require @has_branches(request.branches) and @has_shelves_for([]) and @all_units == 0
-  claim @today == old @today and identical(@branches, old @branches)
-  claim succeeds == rules.is_valid_demand(request, request.demand)
-  claim if succeeds { @all_units == rows.units_in_demand(request.demand) }
-  claim if succeeds {
-    @has_read(
-      request.suppliers,
-      request.parts,
-      request.purchases,
-      request.earlier_returns,
-      request.demand,
-      [],
-    )
-  }
-
-  for row, demand in request.demand {
-    invariant rules.is_valid_demand(request, request.demand[..row])
-    invariant @all_units == rows.units_in_demand(request.demand[..row])
-    invariant @has_shelves_for(request.demand[..row])
-    invariant @has_read(
-      request.suppliers,
-      request.parts,
-      request.purchases,
-      request.earlier_returns,
-      request.demand[..row],
-      [],
-    )
-
-    spec before = self
-    @add_demand(demand) catch reason { fail Refusal { list: "demand", row, reason } }
-    proof terms_are_kept(before, self, request)
-    proof demand_is_read(before, self, request.demand, row)
-  }
-}
-
-fn Books.read_stock(edit self, request: Request) {
-  proved require @has_read(
-    request.suppliers,
-    request.parts,
-    request.purchases,
-    request.earlier_returns,
-    request.demand,
-    [],
-  )
-  proved require @today == request.today
-  proved require @has_branches(request.branches)
-    and @all_units == rows.units_in_demand(request.demand)
-  claim @today == old @today and identical(@branches, old @branches)
-  claim succeeds == rules.is_valid_stock(request, request.stock)
-  claim if succeeds {
-    @has_read(
-      request.suppliers, request.parts, request.purchases, request.earlier_returns, request.demand,
-      request.stock,
-    )
-  }
-
-  for row, stock in request.stock {
-    invariant rules.is_valid_stock(request, request.stock[..row])
-    invariant @all_units
-      == rows.units_in_demand(request.demand) + request.stock[..row].sum(each => each.units)
-
-    // The shelves hold the rows so far, and nothing else has changed.
-    invariant @has_read(
-      request.suppliers,
-      request.parts,
-      request.purchases,
-      request.earlier_returns,
-      request.demand,
-      request.stock[..row],
-    )
-
-    spec before = self
-    proof stock_is_checked(self, request, stock)
-    @add_stock(stock) catch reason { fail Refusal { list: "stock", row, reason } }
-    proof terms_are_kept(before, self, request)
-    proof stock_is_read(before, self, request.demand, request.stock, row)
-  }
-}
-
-fn Books.add_branch(edit self, name: Str) {
-  if @branches.has(name) { fail Reason.repeated }
-  @branches.add(name)
-}
-
-fn Books.add_supplier(edit self, supplier: Supplier) {
-  if @suppliers.has(supplier.name) { fail Reason.repeated }
-  @suppliers[supplier.name] = supplier
-  @accounts[supplier.name] = Account {
-    allowance_percent: supplier.allowance_percent,
-    extra_allowance: supplier.extra_allowance,
-  }
-}
-
-fn Books.add_part(edit self, part: Part) {
-  if @sources.has(part.number) { fail Reason.repeated }
-  supplier = @suppliers.get(part.supplier) else fail Reason.unknown_supplier(part.supplier)
-  pack_cents = part.unit_cost.units.checked_mul(part.pack_size) else fail Reason.too_large
-  terms = Terms {
-    pack_size: part.pack_size,
-    pack_cost: Money.units(pack_cents),
-    restocking_fee: part.restocking_fee_percent else supplier.restocking_fee_percent,
-  }
-
-  window_days = part.return_window_days else supplier.return_window_days
-  @sources[part.number] = Source { supplier: part.supplier, window_days }
-  @accounts[part.supplier].holdings[part.number] = Holding { terms }
-}
-
-fn Books.add_purchase(edit self, purchase: Purchase) {
-  claim if succeeds { @has_added_purchase(old self, purchase) }
-
-  if not @branches.has(purchase.branch) { fail Reason.unknown_branch(purchase.branch) }
-  edit account =
-    @accounts.get(purchase.supplier) else fail Reason.unknown_supplier(purchase.supplier)
-  count(edit @all_cents, purchase.amount.units)
-  account.purchases.get_or_insert(purchase.branch, 0) += purchase.amount
-}
-
-fn Books.add_earlier_return(edit self, row: EarlierReturn) {
-  claim if succeeds { @has_added_earlier_return(old self, row) }
-
-  if not @branches.has(row.branch) { fail Reason.unknown_branch(row.branch) }
-  edit account = @accounts.get(row.supplier) else fail Reason.unknown_supplier(row.supplier)
-  count(edit @earlier_cents, row.amount.units)
-  account.earlier.get_or_insert(row.branch, 0) += row.amount
-}
-
-// Demand is read before stock, so a shelf that's already there came from an earlier row of demand.
-fn Books.add_demand(edit self, demand: Demand) {
-  claim if succeeds { @has_added_demand(old self, demand) }
-  claim succeeds == (old self).accepts_demand(demand)
-  claim if succeeds {
-    @all_units == old @all_units + demand.minimum + demand.expected_sales + demand.on_order
-  }
-
-  source = @source_of(demand.branch, demand.part)
-  count(edit @all_units, demand.minimum)
-  count(edit @all_units, demand.expected_sales)
-  count(edit @all_units, demand.on_order)
-  edit shelves = @accounts[source.supplier].holdings[demand.part].shelves
-  if shelves.has(demand.branch) { fail Reason.repeated }
-  shelves[demand.branch] = Shelf {
-    minimum: demand.minimum,
-    expected_sales: demand.expected_sales,
-    on_order: demand.on_order,
-  }
-}
-
-fn Books.add_stock(edit self, stock: Stock) {
-  claim if succeeds { @has_added_stock(old self, stock) }
-  claim succeeds == (old self).accepts_stock(stock)
-  claim if succeeds { @all_units == old @all_units + stock.units }
-
-  source = @source_of(stock.branch, stock.part)
-  if stock.received > @today { fail Reason.not_yet_received }
-  return_by = last_day(stock, source.window_days) else fail Reason.window_too_long
-  count(edit @all_units, stock.units)
-  edit shelves = @accounts[source.supplier].holdings[stock.part].shelves
-  shelves.get_or_insert(stock.branch, Shelf {}).add(stock.units, return_by, @today)
-}
-
-// Returns the last day on which a row's units can go back, unless that's after the year 9999.
-fn last_day(stock: Stock, window_days: Count) -> Date? {
-  claim (result is not none) == rules.has_valid_window(stock, window_days)
-  claim if result is some(last) {
-    every day: Date {
-      (last < day) == (days_left(stock, window_days, day) < 0)
-        and (last <= day) == (days_left(stock, window_days, day) <= 0)
-    }
-  }
-
-  stock.received.plus_days(window_days)
-}
-
-// Checks the names in a row about a shelf. A misspelled one could hide a branch's minimum.
-fn Books.source_of(self, branch: Str, part: Str) -> Source {
-  if not @branches.has(branch) { fail Reason.unknown_branch(branch) }
-  @sources.get(part) else fail Reason.unknown_part(part)
-}
-
-fn count(edit total: Count, more: Count) {
-  total = total.checked_add(more) else fail Reason.too_large
-}
-
-fn count_allowance(edit total: Count, account: Account) {
-  count(edit total, account.allowance_on_purchases().units)
-  count(edit total, account.extra_allowance.units)
-}
-
-fn count_cost(edit total: Count, units: Count, unit_cost: Money) {
-  count(edit total, unit_cost.units.checked_mul(units) else fail Reason.too_large)
 }

@@ -1,12 +1,14 @@
 // Turns a request into a plan. It uses no files and no clock.
 import time { Date }
 import ./accounts {
-  Account, Holding, Refusal, are_accounts_of, are_earlier_returns_of, are_purchases_of, gather,
-  is_account_of, is_holding_of,
+  Account, Holding, are_accounts_of, are_earlier_returns_of, are_purchases_of, is_account_of,
+  is_holding_of,
 }
+import ./gathering { gather }
 import ./offering { is_matched }
 import ./outlook { outlook_of, takes_only_surplus }
 import ./plan { Credit, Outlook, Plan, Return, ReturnList, Transfer }
+import ./refusals { Refusal }
 import ./request { Part, Request, Supplier }
 import ./rows
 import ./rules {

@@ -1,4 +1,4 @@
-import ./accounts { gather }
+import ./gathering { gather }
 import ./request { Demand, Purchase, Request, Stock }
 import ./samples { empty_shelves, march }
 

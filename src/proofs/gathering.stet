@@ -1,5 +1,5 @@
 // What the books hold partway through reading a request.
-part of accounts
+part of gathering
 
 // Whether the books hold just what these rows say.
 spec fn Books.has_read(
@@ -259,9 +259,7 @@ proof fn accounts_are_complete(books: Books, request: Request) {
     request.suppliers, request.parts, request.purchases, request.earlier_returns, request.demand,
     request.stock,
   )
-  claim every supplier in request.suppliers {
-    books.accounts.get(supplier.name) is some(account) and is_account_of(account, request, supplier)
-  }
+  claim are_accounts_of(books.accounts, request)
 
   prove every part in request.parts {
     every branch: Text {
