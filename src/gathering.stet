@@ -5,6 +5,7 @@ import ./accounts {
   is_shelf_of,
 }
 import ./amounts { Count, Money }
+import ./overflow { Totals, cost_of }
 import ./refusals { Reason, Refusal }
 import ./request { Demand, EarlierReturn, Part, Purchase, Request, Stock, Supplier }
 import ./rows { days_left, window_of }
@@ -28,44 +29,17 @@ pub fn gather(request: Request) -> Map<Text, Account> fails Refusal {
   books.read_demand(request)
   books.read_stock(request)
   proof accounts_are_complete(books, request)
-  check_allowances(request, books.accounts)
+  books.totals.count_allowances(request, books.accounts)
   check_next_plan(request)
+  books.totals.count_stock_cost(request)
   books.accounts
 }
 
-// A branch's credit covers every supplier, so their allowances have to fit together too.
-fn check_allowances(request: Request, accounts: Map<Text, Account>) {
-  proved require are_accounts_of(accounts, request)
-  claim succeeds == rules.has_valid_allowances(request)
-
-  var all_cents: Count = 0
-  for row, supplier in request.suppliers {
-    invariant all_cents == request.suppliers[..row].sum(each => rows.allowance_of(request, each))
-
-    count_allowance(edit all_cents, accounts[supplier.name]) catch reason {
-      fail Refusal { list: "suppliers", row, reason }
-    }
-  }
-}
-
-// Every cost in an outlook is at most that of all the stock, so if that fits, none overflows.
 fn check_next_plan(request: Request) {
-  proved require rules.are_valid_parts(request, request.parts)
   claim succeeds == rules.has_valid_next_plan(request)
 
-  next_plan = request.next_plan else return
-  if next_plan <= request.today {
+  if request.next_plan is some(day) and day <= request.today {
     fail Refusal { list: "next_plan", row: 0, reason: :not_after_today }
-  }
-
-  unit_costs = Map.of(request.parts, part => (part.number, part.unit_cost))
-  var all_cents: Count = 0
-  for row, stock in request.stock {
-    invariant all_cents == rows.cents_in_stock(request.parts, request.stock[..row])
-
-    count_cost(edit all_cents, stock.units, unit_costs[stock.part]) catch reason {
-      fail Refusal { list: "stock", row, reason }
-    }
   }
 }
 
@@ -76,12 +50,7 @@ type Books {
   suppliers: Map<Text, Supplier> = Map(),
   sources: Map<Text, Source> = Map(),  // by part
   accounts: Map<Text, Account> = Map(),
-
-  // Every sum that a plan works out is at most one of these, or the total of the allowances, so if
-  // they fit, none overflows.
-  all_units: Count = 0,
-  all_cents: Count = 0,
-  earlier_cents: Count = 0,
+  totals: Totals = Totals {},
 }
 
 data Source { supplier: Text, window_days: Count }
@@ -102,7 +71,7 @@ fn Books.read_branches(edit self, request: Request) {
 fn Books.read_suppliers(edit self, request: Request) {
   proved require @has_read([], [], [], [], [], [])
   claim @today == old @today and identical(@branches, old @branches)
-  claim @all_units == old @all_units and @all_cents == old @all_cents
+  claim @totals == old @totals
   claim succeeds == rules.are_valid_suppliers(request.suppliers)
   claim if succeeds { @has_read(request.suppliers, [], [], [], [], []) }
 
@@ -117,7 +86,7 @@ fn Books.read_suppliers(edit self, request: Request) {
 fn Books.read_parts(edit self, request: Request) {
   proved require @has_read(request.suppliers, [], [], [], [], [])
   claim @today == old @today and identical(@branches, old @branches)
-  claim @all_units == old @all_units and @all_cents == old @all_cents
+  claim @totals == old @totals
   claim succeeds == rules.are_valid_parts(request, request.parts)
   claim if succeeds { @has_shelves_for([]) }
   claim if succeeds { @has_read(request.suppliers, request.parts, [], [], [], []) }
@@ -133,9 +102,11 @@ fn Books.read_parts(edit self, request: Request) {
 
 fn Books.read_purchases(edit self, request: Request) {
   proved require @has_read(request.suppliers, request.parts, [], [], [], [])
-  proved require @has_branches(request.branches) and @has_shelves_for([]) and @all_cents == 0
+  proved require @has_branches(request.branches)
+    and @has_shelves_for([])
+    and @totals.purchase_cents == 0
   claim @today == old @today and identical(@branches, old @branches)
-  claim @all_units == old @all_units
+  claim @totals.units == old @totals.units
   claim succeeds == rules.are_valid_purchases(request, request.purchases)
   claim if succeeds { @has_shelves_for([]) }
   claim if succeeds {
@@ -144,7 +115,7 @@ fn Books.read_purchases(edit self, request: Request) {
 
   for row, purchase in request.purchases {
     invariant rules.are_valid_purchases(request, request.purchases[..row])
-    invariant @all_cents == request.purchases[..row].sum(each => each.amount.units)
+    invariant @totals.purchase_cents == request.purchases[..row].sum(each => each.amount.units)
     invariant @has_shelves_for([])
     invariant @has_suppliers(request.suppliers)
     invariant @has_parts(request.parts)
@@ -160,9 +131,11 @@ fn Books.read_purchases(edit self, request: Request) {
 
 fn Books.read_earlier_returns(edit self, request: Request) {
   proved require @has_read(request.suppliers, request.parts, request.purchases, [], [], [])
-  proved require @has_branches(request.branches) and @has_shelves_for([]) and @earlier_cents == 0
+  proved require @has_branches(request.branches)
+    and @has_shelves_for([])
+    and @totals.earlier_cents == 0
   claim @today == old @today and identical(@branches, old @branches)
-  claim @all_units == old @all_units
+  claim @totals.units == old @totals.units
   claim succeeds == rules.are_valid_earlier_returns(request, request.earlier_returns)
   claim if succeeds { @has_shelves_for([]) }
   claim if succeeds {
@@ -171,7 +144,7 @@ fn Books.read_earlier_returns(edit self, request: Request) {
 
   for row, earlier in request.earlier_returns {
     invariant rules.are_valid_earlier_returns(request, request.earlier_returns[..row])
-    invariant @earlier_cents == request.earlier_returns[..row].sum(each => each.amount.units)
+    invariant @totals.earlier_cents == request.earlier_returns[..row].sum(each => each.amount.units)
     invariant @has_shelves_for([])
     invariant @has_suppliers(request.suppliers)
     invariant @has_parts(request.parts)
@@ -197,10 +170,10 @@ fn Books.read_demand(edit self, request: Request) {
     [],
     [],
   )
-  proved require @has_branches(request.branches) and @has_shelves_for([]) and @all_units == 0
+  proved require @has_branches(request.branches) and @has_shelves_for([]) and @totals.units == 0
   claim @today == old @today and identical(@branches, old @branches)
   claim succeeds == rules.is_valid_demand(request, request.demand)
-  claim if succeeds { @all_units == rows.units_in_demand(request.demand) }
+  claim if succeeds { @totals.units == rows.units_in_demand(request.demand) }
   claim if succeeds {
     @has_read(
       request.suppliers,
@@ -214,7 +187,7 @@ fn Books.read_demand(edit self, request: Request) {
 
   for row, demand in request.demand {
     invariant rules.is_valid_demand(request, request.demand[..row])
-    invariant @all_units == rows.units_in_demand(request.demand[..row])
+    invariant @totals.units == rows.units_in_demand(request.demand[..row])
     invariant @has_shelves_for(request.demand[..row])
     invariant @has_read(
       request.suppliers,
@@ -243,7 +216,7 @@ fn Books.read_stock(edit self, request: Request) {
   )
   proved require @today == request.today
   proved require @has_branches(request.branches)
-    and @all_units == rows.units_in_demand(request.demand)
+    and @totals.units == rows.units_in_demand(request.demand)
   claim @today == old @today and identical(@branches, old @branches)
   claim succeeds == rules.is_valid_stock(request, request.stock)
   claim if succeeds {
@@ -255,7 +228,7 @@ fn Books.read_stock(edit self, request: Request) {
 
   for row, stock in request.stock {
     invariant rules.is_valid_stock(request, request.stock[..row])
-    invariant @all_units
+    invariant @totals.units
       == rows.units_in_demand(request.demand) + request.stock[..row].sum(each => each.units)
 
     // The shelves hold the rows so far, and nothing else has changed.
@@ -293,10 +266,9 @@ fn Books.add_supplier(edit self, supplier: Supplier) {
 fn Books.add_part(edit self, part: Part) {
   if @sources.has(part.number) { fail Reason.repeated }
   supplier = @suppliers.get(part.supplier) else fail Reason.unknown_supplier(part.supplier)
-  pack_cents = part.unit_cost.units.checked_mul(part.pack_size) else fail Reason.too_large
   terms = Terms {
     pack_size: part.pack_size,
-    pack_cost: Money.units(pack_cents),
+    pack_cost: cost_of(part.pack_size, part.unit_cost),
     restocking_fee: part.restocking_fee_percent else supplier.restocking_fee_percent,
   }
 
@@ -311,7 +283,7 @@ fn Books.add_purchase(edit self, purchase: Purchase) {
   if not @branches.has(purchase.branch) { fail Reason.unknown_branch(purchase.branch) }
   edit account =
     @accounts.get(purchase.supplier) else fail Reason.unknown_supplier(purchase.supplier)
-  count(edit @all_cents, purchase.amount.units)
+  @totals.count_purchase(purchase)
   account.purchases.get_or_insert(purchase.branch, 0) += purchase.amount
 }
 
@@ -320,7 +292,7 @@ fn Books.add_earlier_return(edit self, row: EarlierReturn) {
 
   if not @branches.has(row.branch) { fail Reason.unknown_branch(row.branch) }
   edit account = @accounts.get(row.supplier) else fail Reason.unknown_supplier(row.supplier)
-  count(edit @earlier_cents, row.amount.units)
+  @totals.count_earlier_return(row)
   account.earlier.get_or_insert(row.branch, 0) += row.amount
 }
 
@@ -329,13 +301,11 @@ fn Books.add_demand(edit self, demand: Demand) {
   claim if succeeds { @has_added_demand(old self, demand) }
   claim succeeds == (old self).accepts_demand(demand)
   claim if succeeds {
-    @all_units == old @all_units + demand.minimum + demand.expected_sales + demand.on_order
+    @totals.units == old @totals.units + demand.minimum + demand.expected_sales + demand.on_order
   }
 
   source = @source_of(demand.branch, demand.part)
-  count(edit @all_units, demand.minimum)
-  count(edit @all_units, demand.expected_sales)
-  count(edit @all_units, demand.on_order)
+  @totals.count_demand(demand)
   edit shelves = @accounts[source.supplier].holdings[demand.part].shelves
   if shelves.has(demand.branch) { fail Reason.repeated }
   shelves[demand.branch] = Shelf {
@@ -348,12 +318,12 @@ fn Books.add_demand(edit self, demand: Demand) {
 fn Books.add_stock(edit self, stock: Stock) {
   claim if succeeds { @has_added_stock(old self, stock) }
   claim succeeds == (old self).accepts_stock(stock)
-  claim if succeeds { @all_units == old @all_units + stock.units }
+  claim if succeeds { @totals.units == old @totals.units + stock.units }
 
   source = @source_of(stock.branch, stock.part)
   if stock.received > @today { fail Reason.not_yet_received }
   return_by = last_day(stock, source.window_days) else fail Reason.window_too_long
-  count(edit @all_units, stock.units)
+  @totals.count_stock(stock)
   edit shelves = @accounts[source.supplier].holdings[stock.part].shelves
   shelves.get_or_insert(stock.branch, Shelf {}).add(stock.units, return_by, @today)
 }
@@ -375,17 +345,4 @@ fn last_day(stock: Stock, window_days: Count) -> Date? {
 fn Books.source_of(self, branch: Str, part: Str) -> Source {
   if not @branches.has(branch) { fail Reason.unknown_branch(branch) }
   @sources.get(part) else fail Reason.unknown_part(part)
-}
-
-fn count(edit total: Count, more: Count) {
-  total = total.checked_add(more) else fail Reason.too_large
-}
-
-fn count_allowance(edit total: Count, account: Account) {
-  count(edit total, account.allowance_on_purchases().units)
-  count(edit total, account.extra_allowance.units)
-}
-
-fn count_cost(edit total: Count, units: Count, unit_cost: Money) {
-  count(edit total, unit_cost.units.checked_mul(units) else fail Reason.too_large)
 }

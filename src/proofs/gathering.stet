@@ -96,7 +96,7 @@ spec fn Books.accepts_demand(self, row: Demand) -> Bool {
   @branches.has(row.branch)
     and @sources.has(row.part)
     and @find_shelf(row.part, row.branch) is none
-    and @all_units + row.minimum + row.expected_sales + row.on_order <= Int.max_value()
+    and @totals.units + row.minimum + row.expected_sales + row.on_order <= Int.max_value()
 }
 
 spec fn Books.accepts_stock(self, row: Stock) -> Bool {
@@ -104,7 +104,7 @@ spec fn Books.accepts_stock(self, row: Stock) -> Bool {
     and @sources.get(row.part) is some(source)
     and row.received <= @today
     and rules.has_valid_window(row, source.window_days)
-    and @all_units + row.units <= Int.max_value()
+    and @totals.units + row.units <= Int.max_value()
 }
 
 // Whether the books differ only in their shelves and their totals.
@@ -222,7 +222,7 @@ proof fn stock_is_checked(books: Books, request: Request, row: Stock) {
   require books.today == request.today and books.has_branches(request.branches)
   require books.has_suppliers(request.suppliers) and books.has_parts(request.parts)
   claim books.accepts_stock(row)
-    == (rules.is_valid_delivery(request, row) and books.all_units + row.units <= Int.max_value())
+    == (rules.is_valid_delivery(request, row) and books.totals.units + row.units <= Int.max_value())
 }
 
 proof fn purchase_is_read(before: Books, after: Books, purchases: [Purchase], row: Int) {

@@ -12,6 +12,7 @@ pub spec fn is_acceptable(request: Request) -> Bool {
     and is_valid_stock(request, request.stock)
     and has_valid_allowances(request)
     and has_valid_next_plan(request)
+    and has_valid_stock_cost(request)
 }
 
 pub spec fn are_valid_branches(branches: [Text]) -> Bool {
@@ -83,5 +84,9 @@ pub spec fn has_valid_allowances(request: Request) -> Bool {
 
 pub spec fn has_valid_next_plan(request: Request) -> Bool {
   next_plan = request.next_plan else return true
-  next_plan > request.today and cents_in_stock(request.parts, request.stock) <= Int.max_value()
+  next_plan > request.today
+}
+
+pub spec fn has_valid_stock_cost(request: Request) -> Bool {
+  request.next_plan is none or cents_in_stock(request.parts, request.stock) <= Int.max_value()
 }
