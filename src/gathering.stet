@@ -69,39 +69,39 @@ fn Books.read_branches(edit self, request: Request) {
 }
 
 fn Books.read_suppliers(edit self, request: Request) {
-  proved require @has_read([], [], [], [], [], [])
+  proved require @has_read_up_to(request, :suppliers)
   claim @today == old @today and identical(@branches, old @branches)
   claim @totals == old @totals
   claim succeeds == rules.are_valid_suppliers(request.suppliers)
-  claim if succeeds { @has_read(request.suppliers, [], [], [], [], []) }
+  claim if succeeds { @has_read_up_to(request, :parts) }
 
   for row, supplier in request.suppliers {
     invariant rules.are_valid_suppliers(request.suppliers[..row])
-    invariant @has_read(request.suppliers[..row], [], [], [], [], [])
+    invariant @is_reading(request, :suppliers, row)
 
     @add_supplier(supplier) catch reason { fail Refusal { list: "suppliers", row, reason } }
   }
 }
 
 fn Books.read_parts(edit self, request: Request) {
-  proved require @has_read(request.suppliers, [], [], [], [], [])
+  proved require @has_read_up_to(request, :parts)
   claim @today == old @today and identical(@branches, old @branches)
   claim @totals == old @totals
   claim succeeds == rules.are_valid_parts(request, request.parts)
   claim if succeeds { @has_shelves_for([]) }
-  claim if succeeds { @has_read(request.suppliers, request.parts, [], [], [], []) }
+  claim if succeeds { @has_read_up_to(request, :purchases) }
 
   for row, part in request.parts {
     invariant rules.are_valid_parts(request, request.parts[..row])
     invariant @has_shelves_for([])
-    invariant @has_read(request.suppliers, request.parts[..row], [], [], [], [])
+    invariant @is_reading(request, :parts, row)
 
     @add_part(part) catch reason { fail Refusal { list: "parts", row, reason } }
   }
 }
 
 fn Books.read_purchases(edit self, request: Request) {
-  proved require @has_read(request.suppliers, request.parts, [], [], [], [])
+  proved require @has_read_up_to(request, :purchases)
   proved require @has_branches(request.branches)
     and @has_shelves_for([])
     and @totals.purchase_cents == 0
@@ -109,19 +109,13 @@ fn Books.read_purchases(edit self, request: Request) {
   claim @totals.units == old @totals.units
   claim succeeds == rules.are_valid_purchases(request, request.purchases)
   claim if succeeds { @has_shelves_for([]) }
-  claim if succeeds {
-    @has_read(request.suppliers, request.parts, request.purchases, [], [], [])
-  }
+  claim if succeeds { @has_read_up_to(request, :earlier_returns) }
 
   for row, purchase in request.purchases {
     invariant rules.are_valid_purchases(request, request.purchases[..row])
     invariant @totals.purchase_cents == request.purchases[..row].sum(each => each.amount.units)
     invariant @has_shelves_for([])
-    invariant @has_suppliers(request.suppliers)
-    invariant @has_parts(request.parts)
-    invariant @has_purchases(request.purchases[..row])
-    invariant @has_earlier_returns([])
-    invariant @has_shelves([], [])
+    invariant @is_reading(request, :purchases, row)
 
     spec before = self
     @add_purchase(purchase) catch reason { fail Refusal { list: "purchases", row, reason } }
@@ -130,7 +124,7 @@ fn Books.read_purchases(edit self, request: Request) {
 }
 
 fn Books.read_earlier_returns(edit self, request: Request) {
-  proved require @has_read(request.suppliers, request.parts, request.purchases, [], [], [])
+  proved require @has_read_up_to(request, :earlier_returns)
   proved require @has_branches(request.branches)
     and @has_shelves_for([])
     and @totals.earlier_cents == 0
@@ -138,19 +132,13 @@ fn Books.read_earlier_returns(edit self, request: Request) {
   claim @totals.units == old @totals.units
   claim succeeds == rules.are_valid_earlier_returns(request, request.earlier_returns)
   claim if succeeds { @has_shelves_for([]) }
-  claim if succeeds {
-    @has_read(request.suppliers, request.parts, request.purchases, request.earlier_returns, [], [])
-  }
+  claim if succeeds { @has_read_up_to(request, :demand) }
 
   for row, earlier in request.earlier_returns {
     invariant rules.are_valid_earlier_returns(request, request.earlier_returns[..row])
     invariant @totals.earlier_cents == request.earlier_returns[..row].sum(each => each.amount.units)
     invariant @has_shelves_for([])
-    invariant @has_suppliers(request.suppliers)
-    invariant @has_parts(request.parts)
-    invariant @has_purchases(request.purchases)
-    invariant @has_earlier_returns(request.earlier_returns[..row])
-    invariant @has_shelves([], [])
+    invariant @is_reading(request, :earlier_returns, row)
 
     spec before = self
     @add_earlier_return(earlier) catch reason {
@@ -162,41 +150,18 @@ fn Books.read_earlier_returns(edit self, request: Request) {
 }
 
 fn Books.read_demand(edit self, request: Request) {
-  proved require @has_read(
-    request.suppliers,
-    request.parts,
-    request.purchases,
-    request.earlier_returns,
-    [],
-    [],
-  )
+  proved require @has_read_up_to(request, :demand)
   proved require @has_branches(request.branches) and @has_shelves_for([]) and @totals.units == 0
   claim @today == old @today and identical(@branches, old @branches)
   claim succeeds == rules.is_valid_demand(request, request.demand)
   claim if succeeds { @totals.units == rows.units_in_demand(request.demand) }
-  claim if succeeds {
-    @has_read(
-      request.suppliers,
-      request.parts,
-      request.purchases,
-      request.earlier_returns,
-      request.demand,
-      [],
-    )
-  }
+  claim if succeeds { @has_read_up_to(request, :stock) }
 
   for row, demand in request.demand {
     invariant rules.is_valid_demand(request, request.demand[..row])
     invariant @totals.units == rows.units_in_demand(request.demand[..row])
     invariant @has_shelves_for(request.demand[..row])
-    invariant @has_read(
-      request.suppliers,
-      request.parts,
-      request.purchases,
-      request.earlier_returns,
-      request.demand[..row],
-      [],
-    )
+    invariant @is_reading(request, :demand, row)
 
     spec before = self
     @add_demand(demand) catch reason { fail Refusal { list: "demand", row, reason } }
@@ -206,40 +171,19 @@ fn Books.read_demand(edit self, request: Request) {
 }
 
 fn Books.read_stock(edit self, request: Request) {
-  proved require @has_read(
-    request.suppliers,
-    request.parts,
-    request.purchases,
-    request.earlier_returns,
-    request.demand,
-    [],
-  )
+  proved require @has_read_up_to(request, :stock)
   proved require @today == request.today
   proved require @has_branches(request.branches)
     and @totals.units == rows.units_in_demand(request.demand)
   claim @today == old @today and identical(@branches, old @branches)
   claim succeeds == rules.is_valid_stock(request, request.stock)
-  claim if succeeds {
-    @has_read(
-      request.suppliers, request.parts, request.purchases, request.earlier_returns, request.demand,
-      request.stock,
-    )
-  }
+  claim if succeeds { @has_read_up_to(request, :end) }
 
   for row, stock in request.stock {
     invariant rules.is_valid_stock(request, request.stock[..row])
     invariant @totals.units
       == rows.units_in_demand(request.demand) + request.stock[..row].sum(each => each.units)
-
-    // The shelves hold the rows so far, and nothing else has changed.
-    invariant @has_read(
-      request.suppliers,
-      request.parts,
-      request.purchases,
-      request.earlier_returns,
-      request.demand,
-      request.stock[..row],
-    )
+    invariant @is_reading(request, :stock, row)
 
     spec before = self
     proof stock_is_checked(self, request, stock)

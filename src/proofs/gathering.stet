@@ -1,21 +1,28 @@
 // What the books hold partway through reading a request.
 part of gathering
 
-// Whether the books hold just what these rows say.
-spec fn Books.has_read(
-  self,
-  suppliers: [Supplier],
-  parts: [Part],
-  purchases: [Purchase],
-  earlier_returns: [EarlierReturn],
-  demand: [Demand],
-  stock: [Stock],
-) -> Bool {
-  @has_suppliers(suppliers)
-    and @has_parts(parts)
-    and @has_purchases(purchases)
-    and @has_earlier_returns(earlier_returns)
-    and @has_shelves(demand, stock)
+// The lists of rows that go into the accounts, in the order that they're read.
+type Section = suppliers | parts | purchases | earlier_returns | demand | stock | end
+
+// Whether the books hold just what the sections before `next` say.
+spec fn Books.has_read_up_to(self, request: Request, next: Section) -> Bool {
+  @is_reading(request, next, 0)
+}
+
+// The same, with the first `count` rows of `next` as well.
+spec fn Books.is_reading(self, request: Request, next: Section, count: Int) -> Bool {
+  @has_suppliers(rows_read(request.suppliers, :suppliers, next, count))
+    and @has_parts(rows_read(request.parts, :parts, next, count))
+    and @has_purchases(rows_read(request.purchases, :purchases, next, count))
+    and @has_earlier_returns(rows_read(request.earlier_returns, :earlier_returns, next, count))
+    and @has_shelves(
+      rows_read(request.demand, :demand, next, count),
+      rows_read(request.stock, :stock, next, count),
+    )
+}
+
+spec fn rows_read<T: Exact>(all: [T], section: Section, next: Section, count: Int) -> [T] {
+  if Int(section) < Int(next) { all } else if section == next { all[..count] } else { [] }
 }
 
 spec fn Books.has_branches(self, branches: [Text]) -> Bool {
@@ -255,10 +262,7 @@ proof fn stock_is_read(before: Books, after: Books, demand: [Demand], stock: [St
 
 proof fn accounts_are_complete(books: Books, request: Request) {
   require books.today == request.today
-  require books.has_read(
-    request.suppliers, request.parts, request.purchases, request.earlier_returns, request.demand,
-    request.stock,
-  )
+  require books.has_read_up_to(request, :end)
   claim are_accounts_of(books.accounts, request)
 
   prove every part in request.parts {
