@@ -4,7 +4,7 @@
 import random
 import time { Date }
 import ./amounts { Money, Percent }
-import ./plan { Leftover, LeftoverReason, LeftoverTotal, Outlook, Plan, Share, Shortage }
+import ./plan { Leftover, LeftoverReason, LeftoverTotal, Outlook, Plan, Return, Share, Shortage }
 import ./planner { make_plan }
 import ./request { Demand, EarlierReturn, Part, Purchase, Request, Stock, Supplier }
 
@@ -232,6 +232,12 @@ fn Bin.received(self, plan: Plan) -> Int {
     .sum(move => move.units)
 }
 
+fn Bin.lines_in(self, plan: Plan) -> List<Return> {
+  plan.return_lists
+    .flat_map(list => list.returns)
+    .filter(line => line.part == @part.number and line.branch == @branch)
+}
+
 // What one branch earned from a supplier, or with none, the supplier's whole allowance.
 fn allowed_cents(request: Request, supplier: Str, branch: Str?) -> Int {
   terms = request.suppliers.filter(each => each.name == supplier)[0]
@@ -271,8 +277,8 @@ fn check_rules(request: Request, plan: Plan) {
     }
   }
 
-  var bins = bins_of(request)
-  for edit bin in bins { carry_out(request, plan, edit bin) }
+  bins = bins_after(request, plan)
+  for at, before in bins_of(request) { check_bin(request, plan, before, bins[at]) }
   for bin in bins {
     if bin.spare() < 0 {
       expect not returns.any(line => line.part == bin.part.number)
@@ -288,22 +294,21 @@ fn check_rules(request: Request, plan: Plan) {
   }
 }
 
-fn carry_out(request: Request, plan: Plan, edit bin: Bin) {
+// Checks what a plan does to one bin, which is `before` at first and `bin` afterward.
+fn check_bin(request: Request, plan: Plan, before: Bin, bin: Bin) {
   list = plan.return_lists.filter(each => each.supplier == bin.part.supplier)[0]
-  before = bin.days.size
-  bin.days.remove_range(0, bin.sent(plan))
-  for line in list.returns.filter(
-    each => each.branch == bin.branch and each.part == bin.part.number
-  ) {
+  lines = bin.lines_in(plan)
+  for line in lines {
     expect line.packs > 0 and line.units == line.packs * bin.part.pack_size
     expect line.cost == bin.part.unit_cost * line.units and line.credit == line.cost - line.fee
     expect line.fee.units == (line.cost.units * bin.fee + 500_000) / 1_000_000
-    expect bin.pack_days().first_items(line.packs) == List.filled(line.packs, line.return_by)
-    oldest = bin.days.count(day => day < request.today)
-    bin.days.remove_range(oldest, oldest + line.units)
   }
 
-  expect bin.days.size == before or (bin.days.size >= bin.minimum and bin.covered() >= bin.wanted)
+  expect before.received(plan) <= max(-before.spare(), 0)
+  if before.sent(plan) > 0 or not lines.is_empty() {
+    expect bin.days.size >= bin.minimum and bin.covered() >= bin.wanted
+  }
+
   if bin.eligible_packs() > 0 {
     used = list.returns.filter(line => line.branch == bin.branch).sum(line => line.cost.units)
     left = cents_left(request, list.supplier, none)
@@ -314,10 +319,6 @@ fn carry_out(request: Request, plan: Plan, edit bin: Bin) {
       or on_earnings + bin.pack_cents() > left
     expect list.used.units + bin.pack_cents() > left
   }
-
-  received = bin.received(plan)
-  expect received <= max(-bin.spare(), 0)
-  bin.wanted -= received
 }
 
 // Moves one unit at a time, and returns the units that each bin gains or loses. It looks at the
@@ -460,11 +461,9 @@ test "no spare pack is left to expire while a branch with more time sends one" (
 test "a branch that picks its oldest open units can return every pack in time" (seed: u64) {
   request = random_request(seed)
   plan = make_plan(request)
-  returns = plan.return_lists.flat_map(list => list.returns)
   var rng = random.new(seed)
   for bin in bins_of(request) {
-    going = returns
-      .filter(line => line.part == bin.part.number and line.branch == bin.branch)
+    going = bin.lines_in(plan)
       .flat_map(line => List.filled(line.packs, line.return_by))
       .map(last_day => max(days_after(last_day, -rng.below(4)), request.today))
     var days = copy bin.days[bin.sent(plan)..]
@@ -493,7 +492,7 @@ test "no branch's demand is met before another's minimum, or a larger demand" (s
 }
 
 test "the order of the rows makes no difference" (seed: u64) {
-  request = with_next_plan(random_request(seed), seed)
+  request = random_request_with_outlook(seed)
   var shuffled = copy request, rng = random.new(seed)
   rng.shuffle(edit shuffled.branches)
   rng.shuffle(edit shuffled.suppliers)
@@ -631,9 +630,12 @@ fn with_next_plan(request: Request, seed: u64) -> Request {
   Request { ..request, next_plan: days_after(request.today, 1 + Int(seed % 7)) }
 }
 
+fn random_request_with_outlook(seed: u64) -> Request { with_next_plan(random_request(seed), seed) }
+
 fn Plan.asked_outlook(self) -> Outlook { @outlook else panic("the request has a next plan") }
 
-// Carries the plan out one unit at a time. A unit that's sent keeps its last day.
+// Carries the plan out one unit at a time. A unit that's sent keeps its last day, and a line has to
+// be for its bin's most urgent packs.
 fn bins_after(request: Request, plan: Plan) -> List<Bin> {
   var bins = bins_of(request)
   for move in plan.transfers {
@@ -648,8 +650,11 @@ fn bins_after(request: Request, plan: Plan) -> List<Bin> {
   }
 
   for line in plan.return_lists.flat_map(list => list.returns) {
-    edit days = bins[find_bin(bins, line.part, line.branch)].days
-    for _ in 0..line.units { _ = days.remove(days.count(day => day < request.today)) }
+    edit bin = bins[find_bin(bins, line.part, line.branch)]
+    expect bin.pack_days().first_items(line.packs) == List.filled(line.packs, line.return_by)
+    for _ in 0..line.units {
+      _ = bin.days.remove(bin.days.count(day => day < request.today))
+    }
   }
 
   bins
@@ -747,19 +752,16 @@ fn model_outlook(request: Request, plan: Plan) -> Outlook {
 }
 
 test "an outlook matches the model" (seed: u64) {
-  request = with_next_plan(random_request(seed), seed)
+  request = random_request_with_outlook(seed)
   plan = make_plan(request)
   expect plan.outlook == model_outlook(request, plan)
 }
 
 test "every surplus unit is sent, returned or left over, and nothing that's needed is" (seed: u64) {
-  request = with_next_plan(random_request(seed), seed)
+  request = random_request_with_outlook(seed)
   plan = make_plan(request)
-  returns = plan.return_lists.flat_map(list => list.returns)
   for bin in bins_of(request) {
-    returned = returns
-      .filter(line => line.part == bin.part.number and line.branch == bin.branch)
-      .sum(line => line.units)
+    returned = bin.lines_in(plan).sum(line => line.units)
     left = plan.asked_outlook().leftovers
       .filter(line => line.part == bin.part.number and line.branch == bin.branch)
       .sum(line => line.units)
@@ -768,7 +770,7 @@ test "every surplus unit is sent, returned or left over, and nothing that's need
 }
 
 test "a buyer who orders what's still short is told to order nothing more" (seed: u64) {
-  request = with_next_plan(random_request(seed), seed)
+  request = random_request_with_outlook(seed)
   plan = make_plan(request)
   var next = request_after(request, plan)
   for line in plan.asked_outlook().shortages {
@@ -803,7 +805,7 @@ fn with_ample_allowance(request: Request) -> Request {
 }
 
 test "the next plan can return just the packs that were called waiting" (seed: u64) {
-  request = with_next_plan(random_request(seed), seed)
+  request = random_request_with_outlook(seed)
   plan = make_plan(request)
   outlook = plan.asked_outlook()
   next = Request { ..request_after(request, plan), today: outlook.next_plan, next_plan: none }
@@ -817,7 +819,7 @@ test "the next plan can return just the packs that were called waiting" (seed: u
 }
 
 test "a pack has the same last day whether it's returned or left over" (seed: u64) {
-  request = with_next_plan(random_request(seed), seed)
+  request = random_request_with_outlook(seed)
   outlook = make_plan(request).asked_outlook()
   all_packs = make_plan(with_ample_allowance(request)).return_lists.flat_map(list => list.returns)
   for line in outlook.leftovers.filter(each => each.return_by is not none) {
@@ -863,7 +865,7 @@ fn Plan.totals_within_earnings(self) -> List<LeftoverTotal> {
 }
 
 test "a grant of all that's lapsing leaves nothing lapsing" (seed: u64) {
-  request = with_next_plan(random_request(seed), seed)
+  request = random_request_with_outlook(seed)
   for total in make_plan(request).totals_within_earnings() {
     var granted = copy request
     for edit supplier in granted.suppliers {
@@ -877,7 +879,7 @@ test "a grant of all that's lapsing leaves nothing lapsing" (seed: u64) {
 }
 
 test "the random outlooks often call for a grant while other packs are waiting" {
-  plans = List.filled_by(200, n => make_plan(with_next_plan(random_request(u64(n)), u64(n))))
+  plans = List.filled_by(200, n => make_plan(random_request_with_outlook(u64(n))))
   totals = plans.flat_map(plan => plan.totals_within_earnings())
   expect totals.count(total => total.lapsing > 0 and total.waiting > 0) > 20
 }
@@ -914,7 +916,7 @@ test "huge numbers get an outlook or are refused, and never crash the library" (
 test "the random outlooks often have each reason, shortages and huge costs" {
   var outlooks = List<Outlook>(), huge_outlooks = 0
   for seed in 0..200 {
-    outlooks.push(make_plan(with_next_plan(random_request(u64(seed)), u64(seed))).asked_outlook())
+    outlooks.push(make_plan(random_request_with_outlook(u64(seed))).asked_outlook())
     huge = make_plan(with_huge_stock(u64(seed))) catch _ { continue }
     if huge.asked_outlook().leftovers.any(line => line.cost.units > 1 << 50) { huge_outlooks += 1 }
   }
