@@ -1,5 +1,6 @@
-// Helpers for writing requests in tests.
+// Helpers for writing requests, and reading plans, in tests.
 import time { Date }
+import ./plan { Outlook, Plan }
 import ./request { Part, Request, Supplier }
 
 pub fn march(day: Int) -> Date { Date.of(2027, 3, day) else panic("March has that day") }
@@ -23,3 +24,5 @@ pub fn empty_shelves() -> Request {
     demand: [],
   }
 }
+
+pub fn outlook_in(plan: Plan) -> Outlook { plan.outlook else panic("the request has a next plan") }
