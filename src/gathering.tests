@@ -1,4 +1,4 @@
-import ./samples { empty_shelves, march }
+import ./samples { date, empty_shelves, march }
 import ./shelves { Lot }
 
 fn refusal_after(change: fn(edit Request)) -> Text {
@@ -54,8 +54,8 @@ test "a part's own window and fee replace its supplier's" {
 // Returns the last day for returning a belt, or "closed" if that's before today.
 fn last_day_of(received: Str, window_days: Count, today: Str) -> Text {
   var request = Request { ..empty_shelves(), stock: [held(1, 1)] }
-  request.today = Date.parse(today) else panic("that's a date")
-  request.stock[0].received = Date.parse(received) else panic("that's a date")
+  request.today = date(today)
+  request.stock[0].received = date(received)
   request.suppliers[0].return_window_days = window_days
   lot = gather(request)["Acme"].holdings["belt"].shelves["Leeds"].lots.first() else return "closed"
   "{lot.return_by}"

@@ -1,7 +1,10 @@
-import ./amounts { Count, Money, Percent }
+import ./amounts { Money }
 import ./plan { LeftoverTotal, Share, Shortage }
-import ./request { Demand, EarlierReturn, Name, Part, Purchase, Stock, Supplier }
-import ./samples { empty_shelves, march }
+import ./request { Purchase, Stock }
+import ./samples {
+  add_earlier, buy, date, empty_shelves, left_over, march, price, receive, returned, sent,
+  three_branches, want,
+}
 
 test "with no stock, every supplier and branch is still listed" {
   expect make_plan(empty_shelves()) == Plan {
@@ -43,131 +46,108 @@ test "the largest totals that are accepted are planned without overflow" {
   request.parts[0].pack_size = each(1, 7, 1_000_000_000)
   request.purchases = [Purchase { branch: "York", supplier: "Acme", amount: Money.units(most) }]
   request.stock = [Stock { branch: "Leeds", part: "belt", units: most - 5, received: march(20) }]
-  request.demand = [Demand { branch: "York", part: "belt", minimum: 5 }]
+  want(edit request, "York", "belt", minimum: 5)
   plan = make_plan(request)
   expect plan.transfers == [Transfer { part: "belt", from: "Leeds", to: "York", units: 5 }]
   expect plan.credits[0].cost == plan.return_lists[0].used
   expect plan.return_lists[0].returns.size == if request.parts[0].unit_cost == 0 { 0 } else { 1 }
 }
 
-// Hull, Leeds and York each earned 100.00 of Acme's 300.00. It's March 20, 2027.
-fn three_branches() -> Request {
-  branches: List<Name> = ["Hull", "Leeds", "York"]
-  Request {
-    today: march(20),
-    branches,
-    suppliers: [Supplier { name: "Acme", allowance_percent: 5, return_window_days: 365 }],
-    parts: [],
-    purchases: branches.map(branch => Purchase { branch, supplier: "Acme", amount: 2000 }),
-    stock: [],
-    demand: [],
-  }
-}
-
-// Gives a branch packs of one unit, of a part that no other branch holds.
-fn Request.hold(
-  edit self,
-  branch: Str,
-  part: Str,
-  cost: Money,
-  due: Str,
-  packs: Count = 1,
-  fee: Percent? = none,
-) {
-  @parts.push(Part {
-    number: part,
-    supplier: "Acme",
-    unit_cost: cost,
-    pack_size: 1,
-    restocking_fee_percent: fee,
-  })
-
-  received = Date.parse(due)?.plus_days(-365) else panic("that's a date")
-  @stock.push(Stock { branch, part, units: packs, received })
-}
-
-fn Request.add_earlier(edit self, branch: Str, amount: Money, supplier: Str = "Acme") {
-  @earlier_returns.push(EarlierReturn { branch, supplier, amount })
-}
-
-fn Plan.returned(self) -> List<Text> {
-  @return_lists[0].returns.map(line => "{line.branch} {line.packs} {line.part}")
+// Hull, Leeds and York each earned 100.00 of Acme's 300.00.
+fn equal_earnings() -> Request {
+  var request = Request { ..three_branches(), next_plan: none }
+  for branch in ["Hull", "Leeds", "York"] { buy(edit request, branch, 2000) }
+  request
 }
 
 test "a pack with a 100% fee leaves the allowance to one that brings credit" {
-  var request = three_branches()
-  request.hold("York", "belt", 300, "2027-03-25", fee: 100)
-  request.hold("York", "pump", 300, "2027-03-26")
+  var request = equal_earnings()
+  price(edit request, "belt", 300, fee: 100)
+  receive(edit request, "York", 1, "belt", "2026-03-25")
+  price(edit request, "pump", 300)
+  receive(edit request, "York", 1, "pump", "2026-03-26")
   plan = make_plan(request)
-  expect plan.returned() == ["York 1 pump"]
+  expect returned(plan) == ["York 1 pump by 2027-03-26"]
   expect plan.credits[2] == Credit { branch: "York", cost: 300, credit: 300 }
 }
 
 test "a part that costs nothing is transferred, but doesn't go back" {
-  var request = three_branches()
-  request.hold("York", "clip", 0, "2027-09-01", packs: 5)
-  request.demand = [Demand { branch: "Hull", part: "clip", minimum: 2 }]
+  var request = equal_earnings()
+  price(edit request, "clip", 0)
+  receive(edit request, "York", 5, "clip", "2026-09-01")
+  want(edit request, "Hull", "clip", minimum: 2)
   plan = make_plan(request)
   expect plan.transfers == [Transfer { part: "clip", from: "York", to: "Hull", units: 2 }]
-  expect plan.returned() == []
+  expect returned(plan) == []
 }
 
 test "a supplier's 100% fee keeps its parts, and their branch's earnings are pooled" {
-  var request = three_branches()
+  var request = equal_earnings()
   request.suppliers[0].restocking_fee_percent = 100
-  request.hold("Hull", "belt", 100, "2027-03-25")
-  request.hold("York", "pump", 300, "2027-09-01", fee: 10)
-  expect make_plan(request).returned() == ["York 1 pump"]
+  receive(edit request, "Hull", 1, "belt", "2026-03-25")
+  price(edit request, "pump", 300, fee: 10)
+  receive(edit request, "York", 1, "pump", "2026-09-01")
+  expect returned(make_plan(request)) == ["York 1 pump by 2027-09-01"]
 }
 
 test "a pack still goes back if it's only rounding that leaves no credit" {
-  var request = three_branches()
-  request.hold("York", "clip", 0.01, "2027-09-01", fee: each(50, 99.9999))
+  var request = equal_earnings()
+  price(edit request, "clip", 0.01, fee: each(50, 99.9999))
+  receive(edit request, "York", 1, "clip", "2026-09-01")
   expect make_plan(request).credits[2] == Credit { branch: "York", cost: 0.01, fee: 0.01 }
 }
 
 test "what's left of the allowance goes to the most urgent pack that has earnings, then the pool" {
-  var request = three_branches()
-  request.add_earlier("York", 200)
-  request.hold("Hull", "belt", 80, "2027-09-01")
-  request.hold("Leeds", "hose", 70, "2027-06-01")
-  request.hold("York", "pump", 30, "2027-03-25")
+  var request = equal_earnings()
+  add_earlier(edit request, "York", 200)
+  price(edit request, "belt", 80)
+  receive(edit request, "Hull", 1, "belt", "2026-09-01")
+  price(edit request, "hose", 70)
+  receive(edit request, "Leeds", 1, "hose", "2026-06-01")
+  price(edit request, "pump", 30)
+  receive(edit request, "York", 1, "pump", "2026-03-25")
   plan = make_plan(request)
-  expect plan.returned() == ["Leeds 1 hose", "York 1 pump"]
+  expect returned(plan) == ["Leeds 1 hose by 2027-06-01", "York 1 pump by 2027-03-25"]
   expect plan.return_lists[0].used == 100
 }
 
 test "a branch that has used its earnings waits for the pool, however urgent its pack" {
-  var request = three_branches()
-  request.add_earlier("York", 200)
-  request.hold("Hull", "belt", 80, "2027-09-01")
-  request.hold("York", "pump", 80, "2027-03-25")
-  expect make_plan(request).returned() == ["Hull 1 belt"]
+  var request = equal_earnings()
+  add_earlier(edit request, "York", 200)
+  price(edit request, "belt", 80)
+  receive(edit request, "Hull", 1, "belt", "2026-09-01")
+  price(edit request, "pump", 80)
+  receive(edit request, "York", 1, "pump", "2026-03-25")
+  expect returned(make_plan(request)) == ["Hull 1 belt by 2027-09-01"]
 }
 
 test "a branch's earlier returns are added up, and taken from its earnings" {
-  var request = three_branches()
-  request.add_earlier("Hull", 30)
-  request.add_earlier("Hull", 40)
-  request.hold("Hull", "belt", 50, "2027-09-01")
-  request.hold("York", "pump", 50, "2027-03-25", packs: 5)
+  var request = equal_earnings()
+  add_earlier(edit request, "Hull", 30)
+  add_earlier(edit request, "Hull", 40)
+  price(edit request, "belt", 50)
+  receive(edit request, "Hull", 1, "belt", "2026-09-01")
+  price(edit request, "pump", 50)
+  receive(edit request, "York", 5, "pump", "2026-03-25")
   plan = make_plan(request)
-  expect plan.returned() == ["York 4 pump"]
+  expect returned(plan) == ["York 4 pump by 2027-03-25"]
   expect plan.return_lists[0].shares[0] == Share { branch: "Hull", earned: 100, earlier: 70 }
 }
 
 test "nothing goes back once the allowance is used up" {
-  var request = three_branches()
+  var request = equal_earnings()
   earlier: Money = each(299.99, 300, 300.01, Money.units(Int.max_value()))
-  request.add_earlier("York", earlier)
-  request.hold("Hull", "clip", 0.01, "2027-09-01", packs: 5)
-  expect make_plan(request).returned() == if earlier < 300 { ["Hull 1 clip"] } else { [] }
+  add_earlier(edit request, "York", earlier)
+  price(edit request, "clip", 0.01)
+  receive(edit request, "Hull", 5, "clip", "2026-09-01")
+  expect returned(make_plan(request))
+    == if earlier < 300 { ["Hull 1 clip by 2027-09-01"] } else { [] }
 }
 
 test "earlier returns count against their own supplier alone, and give their branch a share" {
   var request = two_suppliers()
-  request.add_earlier("York", 110, supplier: "Bolt")
-  request.add_earlier("York", 0)
+  add_earlier(edit request, "York", 110, supplier: "Bolt")
+  add_earlier(edit request, "York", 0)
   lists = make_plan(request).return_lists
   expect lists.map(list => (list.allowance, list.earlier, list.used))
     == [(50, 0, 50), (200, 110, 90)]
@@ -175,98 +155,71 @@ test "earlier returns count against their own supplier alone, and give their bra
     == [Share { branch: "York" }, Share { branch: "York", earlier: 110 }]
 }
 
-fn day(text: Str) -> Date { Date.parse(text) else panic("that's a date") }
-
-// Belts and pumps cost 100.00, in packs of one. Nobody holds any, and only York has bought from
-// Acme.
-fn york_bought(amount: Money) -> Request {
-  numbers: List<Name> = ["belt", "pump"]
-  Request {
-    ..three_branches(),
-    next_plan: day("2027-04-20"),
-    parts: numbers.map(number => Part { number, supplier: "Acme", unit_cost: 100, pack_size: 1 }),
-    purchases: [Purchase { branch: "York", supplier: "Acme", amount }],
-  }
-}
-
-fn Request.receive(edit self, branch: Str, units: Count, part: Str, received: Str) {
-  @stock.push(Stock { branch, part, units, received: day(received) })
-}
-
 // York has a minimum of one belt. It holds one that has five days left, and a newer one.
 fn with_spare_belt(bought: Money) -> Request {
-  var request = york_bought(bought)
-  request.receive("York", 1, "belt", "2026-03-25")
-  request.receive("York", 1, "belt", "2026-09-01")
-  request.demand.push(Demand { branch: "York", part: "belt", minimum: 1 })
+  var request = three_branches()
+  buy(edit request, "York", bought)
+  receive(edit request, "York", 1, "belt", "2026-03-25")
+  receive(edit request, "York", 1, "belt", "2026-09-01")
+  want(edit request, "York", "belt", minimum: 1)
   request
-}
-
-fn Plan.due(self) -> List<Text> {
-  @return_lists[0].returns.map(line => "{line.branch} {line.packs} {line.part} by {line.return_by}")
-}
-
-fn Plan.left_over(self) -> List<Text> {
-  outlook = @outlook else panic("the request has a next plan")
-  outlook.leftovers.map(line => {
-    until = line.return_by.map(last => " until {last}") else ""
-    "{line.branch} {line.units} {line.part} {line.reason.name}{until}"
-  })
 }
 
 test "a pack that would lapse goes back before one that can wait" {
   var request = with_spare_belt(2000)
-  request.receive("York", 1, "pump", "2026-03-26")
-  expect make_plan(request).due() == ["York 1 pump by 2027-03-26"]
-  expect make_plan(request).left_over() == ["York 1 belt waiting until 2027-09-01"]
-  expect make_plan(Request { ..request, next_plan: none }).due() == ["York 1 pump by 2027-03-26"]
+  receive(edit request, "York", 1, "pump", "2026-03-26")
+  expect returned(make_plan(request)) == ["York 1 pump by 2027-03-26"]
+  expect left_over(make_plan(request)) == ["York 1 belt waiting until 2027-09-01"]
+  expect returned(make_plan(Request { ..request, next_plan: none }))
+    == ["York 1 pump by 2027-03-26"]
 }
 
 test "a spare pack isn't dated by a unit that its branch keeps" {
   var request = with_spare_belt(4000)
-  request.receive("York", 1, "pump", "2026-03-26")
+  receive(edit request, "York", 1, "pump", "2026-03-26")
   request.next_plan = each(request.next_plan, none)
-  expect make_plan(request).due() == ["York 1 pump by 2027-03-26", "York 1 belt by 2027-09-01"]
+  expect returned(make_plan(request)) == ["York 1 pump by 2027-03-26", "York 1 belt by 2027-09-01"]
 }
 
 test "a pack that would lapse is sent before one that can wait" {
   var request = with_spare_belt(0)
-  request.receive("Leeds", 1, "belt", "2026-03-26")
-  request.demand.push(Demand { branch: "Hull", part: "belt", minimum: 1 })
+  receive(edit request, "Leeds", 1, "belt", "2026-03-26")
+  want(edit request, "Hull", "belt", minimum: 1)
   plan = make_plan(request)
   expect plan.transfers == [Transfer { part: "belt", from: "Leeds", to: "Hull", units: 1 }]
-  expect plan.left_over() == ["York 1 belt waiting until 2027-09-01"]
+  expect left_over(plan) == ["York 1 belt waiting until 2027-09-01"]
 }
 
 test "a return list's packs are counted off from the newest unit" {
-  var request = york_bought(8000)
-  request.parts[0].pack_size = 2
-  request.receive("York", 3, "belt", "2026-03-25")
-  request.receive("York", 2, "belt", "2026-04-01")
-  request.receive("York", 3, "belt", "2026-09-01")
-  request.demand = [Demand { branch: "York", part: "belt", minimum: 3 }]
-  expect make_plan(request).due() == ["York 1 belt by 2027-04-01", "York 1 belt by 2027-09-01"]
-  expect make_plan(request).left_over() == ["York 1 belt loose"]
+  var request = three_branches()
+  buy(edit request, "York", 8000)
+  price(edit request, "belt", 100, pack_size: 2)
+  receive(edit request, "York", 3, "belt", "2026-03-25")
+  receive(edit request, "York", 2, "belt", "2026-04-01")
+  receive(edit request, "York", 3, "belt", "2026-09-01")
+  want(edit request, "York", "belt", minimum: 3)
+  expect returned(make_plan(request)) == ["York 1 belt by 2027-04-01", "York 1 belt by 2027-09-01"]
+  expect left_over(make_plan(request)) == ["York 1 belt loose"]
 
   request.purchases[0].amount = 4000
-  expect make_plan(request).due() == ["York 1 belt by 2027-04-01"]
-  expect make_plan(request).left_over()
+  expect returned(make_plan(request)) == ["York 1 belt by 2027-04-01"]
+  expect left_over(make_plan(request))
     == ["York 2 belt waiting until 2027-09-01", "York 1 belt loose"]
 }
 
 test "no branch earns any of an extra allowance, and earlier returns count against it" {
-  var request = Request { ..york_bought(0), purchases: [] }
+  var request = three_branches()
   request.suppliers[0].extra_allowance = 150
-  request.receive("York", 2, "pump", "2026-03-26")
+  receive(edit request, "York", 2, "pump", "2026-03-26")
   plan = make_plan(request)
   expect plan.return_lists[0].allowance == 150
   expect plan.return_lists[0].shares == [Share { branch: "York", earned: 0, used: 100 }]
-  expect plan.left_over() == ["York 1 pump lapsing until 2027-03-26"]
+  expect left_over(plan) == ["York 1 pump lapsing until 2027-03-26"]
 
-  request.add_earlier("Hull", 50)
-  expect make_plan(request).returned() == ["York 1 pump"]
+  add_earlier(edit request, "Hull", 50)
+  expect returned(make_plan(request)) == ["York 1 pump by 2027-03-26"]
   request.earlier_returns[0].amount = 50.01
-  expect make_plan(request).returned() == []
+  expect returned(make_plan(request)) == []
 }
 
 test "the largest extra allowances that are accepted are credited without overflow" {
@@ -284,59 +237,58 @@ test "the largest extra allowances that are accepted are credited without overfl
 }
 
 test "a transfer is on order while it's on the road, and then keeps its delivery date" {
-  var request = Request { ..york_bought(0), purchases: [] }
-  request.demand = [Demand { branch: "Hull", part: "belt", minimum: 2, on_order: 2 }]
+  var request = three_branches()
+  want(edit request, "Hull", "belt", minimum: 2, on_order: 2)
   expect make_plan(request).outlook?.shortages == []
 
-  request.today = day("2027-04-20")
-  request.next_plan = day("2027-05-20")
+  request.today = date("2027-04-20")
+  request.next_plan = date("2027-05-20")
   request.demand = []
-  request.receive("Hull", 2, "belt", "2025-01-10")
-  request.purchases = [Purchase { branch: "Hull", supplier: "Acme", amount: 4000 }]
-  expect make_plan(request).returned() == []
-  expect make_plan(request).left_over() == ["Hull 2 belt expired"]
+  receive(edit request, "Hull", 2, "belt", "2025-01-10")
+  buy(edit request, "Hull", 4000)
+  expect returned(make_plan(request)) == []
+  expect left_over(make_plan(request)) == ["Hull 2 belt expired"]
 }
 
 test "when packs tie, the branch whose name comes first takes the whole pool" {
-  var request = york_bought(2000)
-  request.purchases.push(Purchase { branch: "Leeds", supplier: "Acme", amount: 18_000 })
-  request.receive("Hull", 10, "belt", "2026-03-26")
-  request.receive("York", 10, "belt", "2026-03-26")
+  var request = three_branches()
+  buy(edit request, "York", 2000)
+  buy(edit request, "Leeds", 18_000)
+  receive(edit request, "Hull", 10, "belt", "2026-03-26")
+  receive(edit request, "York", 10, "belt", "2026-03-26")
   plan = make_plan(request)
-  expect plan.due() == ["Hull 9 belt by 2027-03-26", "York 1 belt by 2027-03-26"]
+  expect returned(plan) == ["Hull 9 belt by 2027-03-26", "York 1 belt by 2027-03-26"]
   expect plan.credits.map(total => total.credit) == [900, 0, 100]
-  expect plan.left_over()
+  expect left_over(plan)
     == ["Hull 1 belt lapsing until 2027-03-26", "York 9 belt lapsing until 2027-03-26"]
 }
 
 test "when a branch's packs tie, the part whose number comes first goes back" {
-  var request = york_bought(2000)
-  request.receive("York", 1, "pump", "2026-03-26")
-  request.receive("York", 1, "belt", "2026-03-26")
+  var request = three_branches()
+  buy(edit request, "York", 2000)
+  receive(edit request, "York", 1, "pump", "2026-03-26")
+  receive(edit request, "York", 1, "belt", "2026-03-26")
   plan = make_plan(request)
-  expect plan.due() == ["York 1 belt by 2027-03-26"]
-  expect plan.left_over() == ["York 1 pump lapsing until 2027-03-26"]
+  expect returned(plan) == ["York 1 belt by 2027-03-26"]
+  expect left_over(plan) == ["York 1 pump lapsing until 2027-03-26"]
 }
 
 test "when senders tie, the branch whose name comes first sends all that it can" {
-  var request = Request { ..york_bought(0), purchases: [] }
-  request.receive("York", 2, "belt", "2026-03-26")
-  request.receive("Leeds", 2, "belt", "2026-03-26")
-  request.demand = [Demand { branch: "Hull", part: "belt", minimum: 3 }]
+  var request = three_branches()
+  receive(edit request, "York", 2, "belt", "2026-03-26")
+  receive(edit request, "Leeds", 2, "belt", "2026-03-26")
+  want(edit request, "Hull", "belt", minimum: 3)
   plan = make_plan(request)
-  expect plan.transfers.map(move => (move.from, move.to, move.units))
-    == [("Leeds", "Hull", 2), ("York", "Hull", 1)]
-  expect plan.left_over() == ["York 1 belt lapsing until 2027-03-26"]
+  expect sent(plan) == ["Leeds to Hull: 2", "York to Hull: 1"]
+  expect left_over(plan) == ["York 1 belt lapsing until 2027-03-26"]
 }
 
 test "scarce stock goes to the largest shortfall, even if another branch's shelf is empty" {
-  var request = Request { ..york_bought(0), purchases: [] }
-  request.receive("York", 5, "belt", "2026-09-01")
-  request.receive("Hull", 15, "belt", "2026-09-01")
-  request.demand = [
-    Demand { branch: "Hull", part: "belt", minimum: 20 },
-    Demand { branch: "Leeds", part: "belt", minimum: 2, expected_sales: 1 },
-  ]
+  var request = three_branches()
+  receive(edit request, "York", 5, "belt", "2026-09-01")
+  receive(edit request, "Hull", 15, "belt", "2026-09-01")
+  want(edit request, "Hull", "belt", minimum: 20)
+  want(edit request, "Leeds", "belt", minimum: 2, expected_sales: 1)
   plan = make_plan(request)
   expect plan.transfers == [Transfer { part: "belt", from: "York", to: "Hull", units: 5 }]
   expect plan.outlook?.shortages
@@ -344,34 +296,35 @@ test "scarce stock goes to the largest shortfall, even if another branch's shelf
 }
 
 test "once a branch has returned more than it earned, a grant goes to others' earnings first" {
-  var request = york_bought(0)
-  request.purchases = [Purchase { branch: "Hull", supplier: "Acme", amount: 2000 }]
-  request.add_earlier("York", 100)
-  request.receive("Hull", 1, "belt", "2026-09-01")
-  request.receive("York", 1, "pump", "2026-03-26")
-  expect make_plan(request).due() == []
+  var request = three_branches()
+  buy(edit request, "Hull", 2000)
+  add_earlier(edit request, "York", 100)
+  receive(edit request, "Hull", 1, "belt", "2026-09-01")
+  receive(edit request, "York", 1, "pump", "2026-03-26")
+  expect returned(make_plan(request)) == []
   expect make_plan(request).outlook?.totals
     == [LeftoverTotal { supplier: "Acme", lapsing: 100, waiting: 100 }]
 
   request.suppliers[0].extra_allowance = 100
-  expect make_plan(request).due() == ["Hull 1 belt by 2027-09-01"]
-  expect make_plan(request).left_over() == ["York 1 pump lapsing until 2027-03-26"]
+  expect returned(make_plan(request)) == ["Hull 1 belt by 2027-09-01"]
+  expect left_over(make_plan(request)) == ["York 1 pump lapsing until 2027-03-26"]
 
   request.suppliers[0].extra_allowance = 200
-  expect make_plan(request).due() == ["Hull 1 belt by 2027-09-01", "York 1 pump by 2027-03-26"]
+  expect returned(make_plan(request)) == ["Hull 1 belt by 2027-09-01", "York 1 pump by 2027-03-26"]
 }
 
 test "a fee is rounded on each line, and packs share a line if they have the same last day" {
-  var request = york_bought(2000)
-  request.parts[0].unit_cost = 10.05
+  var request = three_branches()
+  buy(edit request, "York", 2000)
+  price(edit request, "belt", 10.05)
   request.suppliers[0].restocking_fee_percent = 10
-  request.receive("York", 1, "belt", "2026-09-01")
-  request.receive("York", 1, "belt", "2026-09-02")
+  receive(edit request, "York", 1, "belt", "2026-09-01")
+  receive(edit request, "York", 1, "belt", "2026-09-02")
   apart = make_plan(request)
   expect apart.return_lists[0].returns.map(line => line.fee) == [1.01, 1.01]
   expect apart.credits[2] == Credit { branch: "York", cost: 20.10, fee: 2.02, credit: 18.08 }
 
-  request.stock[1].received = day("2026-09-01")
+  request.stock[1].received = date("2026-09-01")
   together = make_plan(request)
   expect together.return_lists[0].returns.map(line => line.fee) == [2.01]
   expect together.credits[2] == Credit { branch: "York", cost: 20.10, fee: 2.01, credit: 18.09 }

@@ -1,13 +1,9 @@
+import ./samples { march }
+
 // An offer of packs that have to go back by a day in March.
 fn offer(branch: Str, part: Str, packs: Count, cost: Money, day: Int, fee: Percent = 0) -> Offer {
   terms = Terms { pack_size: 1, pack_cost: cost, restocking_fee: fee }
-  Offer {
-    branch,
-    part,
-    terms,
-    packs,
-    return_by: Date.of(2027, 3, day) else panic("March has that day"),
-  }
+  Offer { branch, part, terms, packs, return_by: march(day) }
 }
 
 // Shares what branches A and B earned, and lists the packs that go back as own + pooled. The

@@ -1,4 +1,4 @@
-fn march(day: Int) -> Date { Date.of(2027, 3, day) else panic("March has that day") }
+import ./samples { march }
 
 // Returns a shelf as of March 10. Each lot is its units, and the day that they have to go back by.
 fn shelf_of(lots: [(Count, Int)], minimum: Count = 0, expected_sales: Count = 0) -> Shelf {

@@ -1,9 +1,7 @@
-import time { Date }
+import ./samples { march }
 import ./shelves { Lot }
 
-fn due(units: Count, day: Int) -> Lot {
-  Lot { units, return_by: Date.of(2027, 3, day) else panic("March has that day") }
-}
+fn due(units: Count, day: Int) -> Lot { Lot { units, return_by: march(day) } }
 
 fn matched(shelves: [(Str, Shelf)], pack_size: PackSize = 1) -> List<Text> {
   by_branch = Map.of(shelves, ((branch, shelf)) => ("{branch}", shelf))
