@@ -2,10 +2,15 @@ import ./amounts { Money }
 import ./planner { make_plan }
 import ./samples { buy, date, outlook_in, price, receive, returned, sent, three_branches, want }
 
-fn outlook_for(request: Request) -> Outlook { outlook_in(make_plan(request)) }
+pub fn outlook_for(request: Request) -> Outlook { outlook_in(make_plan(request)) }
 
-fn short(branch: Str, units: Count, below_minimum: Count) -> Shortage {
+pub fn short(branch: Str, units: Count, below_minimum: Count) -> Shortage {
   Shortage { supplier: "Acme", branch, part: "filter", units, below_minimum }
+}
+
+pub fn left(reason: LeftoverReason, units: Count, cost: Money, by: Str? = none) -> Leftover {
+  return_by = by.map(text => date(text))
+  Leftover { supplier: "Acme", reason, branch: "York", part: "filter", return_by, units, cost }
 }
 
 test "a plan has an outlook only if the request has a next plan" {
@@ -35,36 +40,6 @@ test "a part that no branch holds is short too" {
   var request = three_branches()
   want(edit request, "York", "filter", minimum: 2)
   expect outlook_for(request).shortages == [short("York", 2, 2)]
-}
-
-test "an order that covers a branch's minimum puts it behind one that's below its own" {
-  var request = three_branches()
-  receive(edit request, "York", 3, "filter", "2026-09-01")
-  want(edit request, "Hull", "filter", minimum: 4, expected_sales: 2, on_order: 4)
-  want(edit request, "Leeds", "filter", minimum: 1, expected_sales: 1)
-  expect sent(make_plan(request)) == ["York to Hull: 2", "York to Leeds: 1"]
-  expect outlook_for(request).shortages == [short("Leeds", 1, 0)]
-}
-
-test "the largest shortfall is found after orders are counted, in both rounds" {
-  var request = three_branches()
-  receive(edit request, "York", 2, "filter", "2026-09-01")
-  (minimum, expected_sales) = each((3, 0), (0, 3))
-  want(edit request, "Hull", "filter", minimum * 3, expected_sales * 3, on_order: 7)
-  want(edit request, "Leeds", "filter", minimum, expected_sales)
-  expect sent(make_plan(request)) == ["York to Leeds: 2"]
-}
-
-test "a branch isn't told to order what's already on order" {
-  var request = three_branches()
-  want(edit request, "Hull", "filter", minimum: 4, expected_sales: 2, on_order: 1)
-  want(edit request, "Leeds", "filter", minimum: 1, expected_sales: 1, on_order: 2)
-  expect outlook_for(request).shortages == [short("Hull", 5, 3)]
-}
-
-fn left(reason: LeftoverReason, units: Count, cost: Money, by: Str? = none) -> Leftover {
-  return_by = by.map(text => date(text))
-  Leftover { supplier: "Acme", reason, branch: "York", part: "filter", return_by, units, cost }
 }
 
 test "a branch keeps its oldest units, so they don't lapse" {
@@ -130,66 +105,6 @@ test "a line has the earliest last day of its packs, which may be today or the n
   receive(edit request, "York", 1, "filter", "2026-09-01")
   expect outlook_for(request).leftovers
     == [left(:lapsing, 2, 20, by: "2027-03-20"), left(:waiting, 2, 20, by: "2027-04-20")]
-}
-
-// York has bought this much, and holds filters that can go back until September.
-fn york_awaits(
-  on_order: Count,
-  bought: Money,
-  held: Count = 10,
-  minimum: Count = 2,
-  expected_sales: Count = 5,
-) -> Request {
-  var request = three_branches()
-  buy(edit request, "York", bought)
-  receive(edit request, "York", held, "filter", "2026-09-01")
-  want(edit request, "York", "filter", minimum, expected_sales, on_order)
-  request
-}
-
-fn units_and_credits(plan: Plan) -> List<(Count, Money)> {
-  plan.return_lists[0].returns.map(line => (line.units, line.credit))
-}
-
-test "a branch can return the stock that its order will replace" {
-  expect units_and_credits(make_plan(york_awaits(0, bought: 2000))) == [(3, 30)]
-  request = york_awaits(4, bought: 2000)
-  expect units_and_credits(make_plan(request)) == [(7, 70)]
-  expect outlook_for(request).leftovers == []
-}
-
-test "the stock that an order frees is sent, returned or left over like any other" {
-  var request = york_awaits(4, bought: 600)
-  want(edit request, "Hull", "filter", expected_sales: 2)
-  expect sent(make_plan(request)) == ["York to Hull: 2"]
-  expect units_and_credits(make_plan(request)) == [(3, 30)]
-  expect outlook_for(request).leftovers == [left(:waiting, 2, 20, by: "2027-09-01")]
-}
-
-test "units on order are never themselves sent, returned or left over" {
-  var request = york_awaits(10, bought: 2000, held: 2, minimum: 0, expected_sales: 3)
-  expect units_and_credits(make_plan(request)) == [(2, 20)]
-  expect outlook_for(request).leftovers == [] and outlook_for(request).shortages == []
-
-  want(edit request, "Hull", "filter", expected_sales: 5)
-  expect sent(make_plan(request)) == ["York to Hull: 2"]
-  expect outlook_for(request).shortages == [short("Hull", 3, 0)]
-}
-
-test "however much is on order, the minimum isn't sent, returned or left over" {
-  on_order: Count = each(5, 6, 7, 50)
-  expect units_and_credits(make_plan(york_awaits(on_order, bought: 2000))) == [(8, 80)]
-
-  var request = york_awaits(on_order, bought: 0)
-  expect outlook_for(request).leftovers == [left(:waiting, 8, 80, by: "2027-09-01")]
-  want(edit request, "Hull", "filter", minimum: 10)
-  expect sent(make_plan(request)) == ["York to Hull: 8"]
-}
-
-test "a branch that's below its minimum until a delivery neither gives up stock nor is short" {
-  request = york_awaits(50, bought: 2000, held: 1)
-  expect units_and_credits(make_plan(request)) == []
-  expect outlook_for(request).leftovers == [] and outlook_for(request).shortages == []
 }
 
 test "every supplier has a row of totals, by name" {

@@ -236,20 +236,6 @@ test "the largest extra allowances that are accepted are credited without overfl
   expect make_plan(request) fails Refusal { list: "suppliers", row: 1, reason: :too_large }
 }
 
-test "a transfer is on order while it's on the road, and then keeps its delivery date" {
-  var request = three_branches()
-  want(edit request, "Hull", "belt", minimum: 2, on_order: 2)
-  expect make_plan(request).outlook?.shortages == []
-
-  request.today = date("2027-04-20")
-  request.next_plan = date("2027-05-20")
-  request.demand = []
-  receive(edit request, "Hull", 2, "belt", "2025-01-10")
-  buy(edit request, "Hull", 4000)
-  expect returned(make_plan(request)) == []
-  expect left_over(make_plan(request)) == ["Hull 2 belt expired"]
-}
-
 test "when packs tie, the branch whose name comes first takes the whole pool" {
   var request = three_branches()
   buy(edit request, "York", 2000)
