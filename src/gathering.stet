@@ -183,6 +183,8 @@ fn Books.read_stock(edit self, request: Request) {
     invariant rules.is_valid_stock(request, request.stock[..row])
     invariant @totals.units
       == rows.units_in_demand(request.demand) + request.stock[..row].sum(each => each.units)
+
+    // The shelves hold the rows so far, and nothing else has changed.
     invariant @is_reading(request, :stock, row)
 
     spec before = self

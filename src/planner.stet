@@ -94,7 +94,6 @@ fn settle_all(
 
     // The suppliers that are done keep their rules, whatever transfers are added for the others.
     invariant all_keep_rules(request, transfers, return_lists)
-    invariant are_for_lists(request, transfers, return_lists)
 
     settlement = settle(supplier, account)
     proof account_is_settled(request, accounts, supplier, settlement)

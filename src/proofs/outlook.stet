@@ -176,23 +176,12 @@ proof fn batch_has_last_day(shelf: Shelf, batches: [Batch], pack_size: PackSize,
   } by {
     dates_follow_positions(batches, at, day)
   }
-
-  prove every day: Date {
-    (batches[at].return_by <= day)
-      == (units_outlasting(shelf.lots, day) / pack_size < packs_in(batches[at..]))
-  }
 }
 
 proof fn dates_follow_positions(batches: [Batch], at: Int, day: Date) {
   require are_soonest_first(batches) and 0 <= at < batches.size
   claim (batches[at].return_by <= day)
     == (packs_dated_until(batches, day) > packs_in(batches[..at]))
-
-  if batches[at].return_by <= day {
-    prove packs_dated_until(batches[..at + 1], day) == packs_in(batches[..at + 1])
-  } else {
-    prove packs_dated_until(batches[at..], day) == 0
-  }
 }
 
 spec fn is_on_shelf(

@@ -379,24 +379,11 @@ proof fn only_its_supplier_lists_it(
 
   prove every list in lists { rows.has_supplier(request, list.supplier) }
   prove every list in lists {
-    any supplier in request.suppliers {
-      supplier.name == list.supplier and rules.has_true_lines(request, supplier, list.returns)
-    }
-  }
-
-  prove every list in lists {
     every line in list.returns { line.part != part.number or list.supplier == part.supplier }
   }
 
-  prove every list in lists {
-    list.supplier == part.supplier or units_returned(list.returns, part.number, branch) == 0
-  }
-
   if lists.find(own) is some(at) {
-    prove lists.count(list => list.supplier == part.supplier) == 1
     prove every i, list in lists { i == at or list.supplier != part.supplier }
-    prove all_units_returned(lists[..at], part.number, branch) == 0
-    prove all_units_returned(lists[at + 1..], part.number, branch) == 0
   }
 }
 

@@ -38,14 +38,12 @@ proof fn awards_keep_rules(
       and holding.shelves.has(award.offer.branch)
   }
 
-  prove has_true_lines(account, lines)
   prove every part, holding in account.holdings {
     every branch, _ in holding.shelves { is_drawn_from(awards, offers, part, branch) }
   } by {
     awards_are_drawn_from_offers(awards, offers, part, branch)
   }
 
-  prove returns_nothing_needed(account, settled)
   prove every branch: Text {
     cents_of(earnings_left, branch) == 0 or shares.any(each => each.branch == branch)
   }
