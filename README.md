@@ -182,21 +182,21 @@ These are proved of `make_plan`, for every request. src/rules.stet and the files
 - A branch is never sent, or told to order, more in all than it's short of.
 
 ### Every return is one that the supplier allows
-- Each supplier has one return list, which never costs more than earlier returns have left of the allowance.
-- A line is for whole packs of one of that supplier's parts, and never of a part that would bring no credit.
-- A branch returns only units that are inside their window, and that it hasn't sent away. Of each part, it returns its most urgent packs, each under its last day.
+- Each supplier has one return list, which never costs more than earlier returns have left of the allowance. If they've left nothing, the list has no lines.
+- A line is from a listed branch. It's for whole packs of one of that supplier's parts, and never of a part that would bring no credit.
+- A branch returns only units that are inside their window, and that it hasn't sent away. Of each part, it returns its most urgent packs, each under its last day, and that day is never before today.
 - The amounts on each list are right to the cent, and so are what each branch earned and used. Each branch has one credit, which is the total of its lines.
 
-### The allowance is shared fairly
+### Urgent packs come first
 - An eligible pack stays behind only if it doesn't fit in what the plan leaves of the allowance.
-- Nor does it fit in its branch's earnings, after that branch's returns that are at least as urgent. The one exception is when some branch had already returned more than it earned, and such urgent returns, within their own branches' earnings, leave no room for it in the allowance.
+- Nor does it fit in its branch's earnings, after that branch's earlier returns and its packs in this plan that are at least as urgent. There's one exception. If some branch had already returned more than it earned, packs that are at least as urgent, and within their own branches' earnings, may leave no room for it in the allowance.
 - A less urgent pack goes back in its place only if that's cheaper, or is another branch's and within that branch's remaining earnings.
 
 ### The outlook is true
 - A plan has an outlook just when its request has a `next_plan`. What a branch sends, returns and has left over of a part then adds up to exactly its surplus.
-- Each leftover and each shortage has one line, which is right, and there are no other lines. Each supplier's totals add up its leftovers.
+- A branch has one line for each part and reason that it has leftovers of, and one for each part that it's still short of. Those lines are right, and there are no others. Each supplier's totals add up its leftovers.
 - As many packs are `waiting` as will be eligible on the day of the next plan, if stock and demand stay as the plan leaves them.
-- A branch's `waiting` packs, and those that it returns with a date on or after the next plan, are just as many as could wait until then if it returned none.
+- For each part that brings credit, a branch's `waiting` packs and those that it returns with a date on or after the next plan are together just as many as could wait until then if it returned none.
 
 ### Where the proofs stop
 A `Request` is proved to be refused just when it has an unknown or repeated name, a repeated row of demand, a date that NOTES.md rules out, or a total that's too large. The proofs begin at a `Request` and end at a `Plan`, and they cover only calls that return. That the library never crashes isn't proved, though its arithmetic is checked for overflow as it runs.
