@@ -2,7 +2,7 @@
 part of gathering
 
 // The lists of rows that go into the accounts, in the order that they're read.
-type Section = suppliers | parts | purchases | earlier_returns | demand | stock | end
+spec type Section = suppliers | parts | purchases | earlier_returns | demand | stock | end
 
 // Whether the books hold just what the sections before `next` say.
 spec fn Books.has_read_up_to(self, request: Request, next: Section) -> Bool {
